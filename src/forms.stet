@@ -1,0 +1,99 @@
+// A file of a template, and how its blanks are filled.
+import codec
+import sha256
+import ./blanks { Values }
+
+// A SHA-256, in hexadecimal.
+pub type Digest = Text
+
+pub fn digest(contents: [u8]) -> Digest { codec.hex(sha256.sha256(contents)) }
+
+pub type Form {
+  pub readonly original: Digest,  // of the template's file
+  blank_names: List<Text>,
+  body: Body,
+}
+
+type Body = plain(Text) | markup(Text) | csv(Text) | verbatim(List<u8>)
+
+pub fn Form.new(name: Str, take contents: List<u8>) -> Form {
+  original = digest(contents)
+  body = read_body(name.cut_last('.').1?.lower_ascii() else "", contents)
+  blank_names = match body {
+    :plain(text) | :markup(text) | :csv(text) => blanks.find_all(text).map(blank => blank.name)
+    :verbatim(_) => []
+  }
+
+  Form { original, blank_names, body }
+}
+
+fn read_body(extension: Str, take contents: List<u8>) -> Body {
+  // A PDF may be all text, but it has a table of offsets that filling would spoil.
+  if contents.has(0) or contents.starts_with("%PDF") { return :verbatim(contents) }
+  text = contents.utf8() else return :verbatim(contents)
+  match extension {
+    "html" | "htm" | "xml" | "svg" | "fodt" | "fods" => :markup(text)
+    "csv" => :csv(text)
+    else => :plain(text)
+  }
+}
+
+// Stands for what `fill` would return, and is much quicker. It changes only with the template's
+// file, or with the value of a blank that this form has.
+pub fn Form.edition(self, values: Values) -> Digest {
+  // No value has a slash or a NUL, since each comes from a folder's name.
+  used = @blank_names.map(name => values.get(name) else "\0")
+  digest("{@original}/{used.join("/")}")
+}
+
+pub fn Form.fill(self, values: Values) -> List<u8> {
+  match @body {
+    :plain(text) => blanks.fill(text, values).into_bytes()
+    :markup(text) => blanks.fill(text, escaped(values, escape_markup)).into_bytes()
+    :csv(text) => fill_csv(text, values).into_bytes()
+    :verbatim(contents) => contents
+  }
+}
+
+fn escaped(values: Values, escape: fn(Str) -> Text) -> Values {
+  Map.of_pairs(values.map((name, value) => (name, escape(value))))
+}
+
+fn escape_markup(value: Str) -> Text {
+  var markup = ""
+  for c in value.chars {
+    match c {
+      '&' | '<' | '>' | '"' | '\'' => markup.add("&#{Int(c)};")
+      '\0'..='\u{1f}' | '\u{fffe}' | '\u{ffff}' => markup.push(' ')  // XML can't hold these.
+      else => markup.push_char(c)
+    }
+  }
+
+  markup
+}
+
+// Fills each cell by itself, so that a comma in a name can't shift the columns.
+fn fill_csv(text: Str, values: Values) -> Text {
+  separator: u8 = if text.count(";") > text.count(",") { ';' } else { ',' }
+  var start = text.size - text.trim_prefix("\u{feff}").size, is_quoted = false
+  var filled = copy text[..start]
+  for at, byte in text.bytes {
+    if byte == '"' { is_quoted = not is_quoted }
+    if not is_quoted and (byte == separator or byte is '\r' | '\n') {
+      filled.add(fill_cell(text[start..at], separator, values))
+      filled.push_char(Char(byte))
+      start = at + 1
+    }
+  }
+
+  filled + fill_cell(text[start..], separator, values)
+}
+
+fn fill_cell(cell: Str, separator: u8, values: Values) -> Text {
+  if cell.starts_with(`"`) { return blanks.fill(cell, escaped(values, double_quotes)) }
+  filled = blanks.fill(cell, values)
+  needs_quotes = filled.bytes.any(byte => byte == separator or byte is '"' | '\r' | '\n')
+  if needs_quotes and filled != cell { "\"{double_quotes(filled)}\"" } else { filled }
+}
+
+fn double_quotes(value: Str) -> Text { value.replace(`"`, `""`) }
