@@ -1,0 +1,112 @@
+// The templates, as read from the Templates folder, and the choice of one for a folder.
+import io
+import time
+import unicode
+import ./blanks { Values }
+import ./forms { Form }
+import ./names
+import ./patterns { Pattern }
+
+// The file in each template that has its patterns, one on each line.
+pub const patterns_file = "applies-to.txt"
+
+// A form, or else a subfolder. `source` is its path in the template, which may have blanks.
+pub data Entry { source: Text, form: Form? }
+
+// A subfolder comes before the entries that are in it.
+pub data Template { name: Text, patterns: List<Pattern>, entries: List<Entry> }
+
+// `unused` names the folders in Templates that have no patterns yet.
+pub data Catalog { templates: List<Template> = [], unused: List<Text> = [] }
+
+pub data Mistake { path: Text, message: Text }
+
+// A template that fits a folder: its position in the catalog, and what its pattern found.
+pub data Fit { index: Size, precision: Int, found: Values }
+
+// Returns every way in which a template fits the folder at `path`.
+pub fn Catalog.fits(self, path: Str) -> List<Fit> {
+  var fits = List<Fit>()
+  if path.split('/').any(name => name.starts_with(".")) { return fits }
+  for index, template in @templates {
+    for pattern in template.patterns {
+      found = pattern.fit(path) else continue
+      fits.push(Fit { index, precision: pattern.precision(), found })
+    }
+  }
+
+  fits
+}
+
+// Returns the most precise fit, and of equal ones the first.
+pub fn best(fits: [Fit]) -> Fit? { fits.min_by(fit => -fit.precision) }
+
+// Returns the value of each blank for the folder at `path`, which was first furnished on `date`.
+pub fn Fit.values(self, path: Str, date: time.Date) -> Values {
+  var values = Values()
+  values["name"] = unicode.nfc(names.last(path))
+  values["parent"] = unicode.nfc(names.last(names.parent(path)))
+  values["date"] = "{date}"
+  for name, value in @found { values[name] = value }
+  values
+}
+
+// Reads all the templates. One mistake fails them all, or the folders that were meant for the
+// broken template could get another.
+pub fn load(root: io.Folder) -> Catalog {
+  var catalog = Catalog {}
+  for entry in root.list(names.templates) {
+    if entry.stat.kind is not :folder or is_ignored(entry.name) { continue }
+    path = names.join(names.templates, entry.name)
+    template_patterns = load_patterns(root, names.join(path, patterns_file))
+    if template_patterns.is_empty() {
+      catalog.unused.push(path)
+    } else {
+      entries = load_entries(root, path)
+      catalog.templates.push(Template { name: entry.name, patterns: template_patterns, entries })
+    }
+  }
+
+  catalog
+}
+
+fn load_patterns(root: io.Folder, path: Str) -> List<Pattern> {
+  text = root.read_text(path) catch io.Error { reason: :missing, .. } { "" }
+  var found = List<Pattern>()
+  for index, line in text.trim_prefix("\u{feff}").lines() {
+    if line.is_blank() or line.starts_with("#") { continue }
+    pattern = patterns.parse(line.trim()) catch mistake {
+      fail Mistake { path, message: "line {index + 1}: {mistake.message}" }
+    }
+
+    found.push(pattern)
+  }
+
+  found
+}
+
+fn load_entries(root: io.Folder, top: Str) -> List<Entry> {
+  var entries = List<Entry>()
+  for entry in root.walk(top, path => not is_ignored(names.last(path))) {
+    name = names.last(entry.name)
+    if entry.name == patterns_file or is_ignored(name) { continue }
+    path = names.join(top, entry.name)
+    form: Form? = match entry.stat.kind {
+      :folder => none
+      :file => Form(name, root.read(path))
+      else => fail Mistake { path, message: "a template can hold only files and folders" }
+    }
+
+    entries.push(Entry { source: entry.name, form })
+  }
+
+  entries
+}
+
+// Hidden files, and what editors and file managers leave behind, are no part of a template.
+pub fn is_ignored(name: Str) -> Bool {
+  name.starts_with(".")
+    or name.ends_with("~")
+    or names.is_editor_lock(name)
+    or names.is_litter(name)
+}
