@@ -1,0 +1,28 @@
+// Tells one folder from another, whatever it's called and wherever it's moved.
+import file_details
+import io
+import unix
+
+// Linux soon gives a removed folder's inode to a new one, so the time of birth is needed too. It's
+// in nanoseconds since 1970, or none on a disk that doesn't keep it. The device is left out, since
+// its number may change at a restart.
+pub data FolderId { inode: Int, born: Int? }
+
+pub fn of(folder: io.Folder) -> FolderId {
+  born: Int? = match FileInfo.id_of(folder.handle) {
+    :ok(details) => details.created
+    :unsupported => none
+    :failed(reason) => fail folder.error("", reason)
+  }
+
+  FolderId { inode: file_details.metadata_of(folder).inode, born }
+}
+
+// Opens the folder `id`, or returns none if it's no longer at `path`.
+pub fn open(root: io.Folder, path: Str, id: FolderId) -> io.Folder? {
+  folder = root.subfolder(path) catch io.Error { reason: :missing | :not_folder | :link, .. } {
+    return none
+  }
+
+  if of(folder) == id { folder } else { none }
+}

@@ -1,0 +1,71 @@
+// What was put into one furnished folder. An item stays in the record after someone deletes it,
+// which is what keeps it from being put back.
+import json { Json }
+import time
+import ./forms { Digest }
+import ./identity { FolderId }
+import ./names
+
+pub data Record {
+  folder: FolderId,
+  path: Text,  // where the folder was when its template was chosen
+  template: Text,
+  date: time.Date,  // when it was first furnished
+  // By their paths in the template. A subfolder's ends in a slash.
+  items: Map<Text, Item> = Map(),
+  // A step that was about to be taken. Only the disk can say whether it was.
+  pending: Step? = none,
+}
+
+pub Record is Json { is_saved = true }
+
+pub data Item {
+  path: Text,         // below the furnished folder
+  original: Digest?,  // of the template's file as it was last seen, or none for a subfolder
+  origin: Origin,
+}
+
+// `theirs` is something that already had the name, and so stands in for the template's item.
+pub type Origin = form(Written) | subfolder(FolderId) | theirs
+
+pub data Written { edition: Digest, digest: Digest }
+
+// One change to a furnished folder. `item` is the item as it will be, or for a withdrawal as it
+// was.
+pub data Step { kind: StepKind, key: Text, item: Item }
+
+pub type StepKind = add | replace | move | withdraw
+
+// Notes that `step` was taken.
+pub fn Record.apply(edit self, step: Step) {
+  // An item is forgotten only when it's withdrawn.
+  claim every key: Text {
+    if (old @items).has(key) and not (step.kind is :withdraw and key == step.key) {
+      @items.has(key)
+    }
+  }
+
+  claim if step.kind is not :withdraw { @items.has(step.key) }
+
+  if step.kind is :withdraw {
+    _ = @items.swap_remove(step.key)
+    return
+  }
+
+  if step.kind is :move and @items.get(step.key) is some(before) {
+    @move_contents(before.path, step.item.path)
+  }
+
+  @items[step.key] = step.item
+}
+
+fn Record.move_contents(edit self, from: Str, to: Str) {
+  claim every key: Text { @items.has(key) == (old @items).has(key) }
+
+  for _, edit item in @items {
+    if names.below(item.path, from) is some(rest) { item.path = names.join(to, rest) }
+  }
+}
+
+// Whether an item has this path, or had it until someone deleted it.
+pub fn Record.holds(self, path: Str) -> Bool { @items.any((_, item) => item.path == path) }
