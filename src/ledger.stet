@@ -1,0 +1,38 @@
+// The furnished folders' records, each in a file of its own below .furnish. They're kept outside
+// the folders so that emptying a folder can't make it look new.
+import io
+import json
+import ./identity { FolderId }
+import ./names
+import ./records { Record }
+
+// `records` has only what's known to be on the disk.
+pub type Ledger { folder: io.Folder, pub readonly records: Map<FolderId, Record> }
+
+pub data Damaged { path: Text }
+
+// Fails if any record is damaged, since without it a deleted form could be put back.
+pub fn open(root: io.Folder) -> Ledger {
+  path = names.join(names.state, "records")
+  root.make_folders(path)
+  var ledger = Ledger { folder: root.subfolder(path), records: Map() }
+  for name in ledger.folder.list_names() {
+    if name.starts_with(".") or not name.ends_with(".json") { continue }
+    record = json.decode_saved<Record>(ledger.folder.read(name)) catch json.Error(_) {
+      fail Damaged { path: ledger.folder.name_of(name) }
+    }
+
+    ledger.records[record.folder] = record
+  }
+
+  ledger
+}
+
+pub fn Ledger.save(edit self, record: Record) {
+  @folder.save(file_name(record.folder), json.encode(record))
+  @records[record.folder] = record
+}
+
+fn file_name(id: FolderId) -> Text {
+  if id.born is some(born) { "{id.inode}-{born}.json" } else { "{id.inode}.json" }
+}

@@ -1,0 +1,230 @@
+// Changes a furnished folder, one step at a time, while other people may be using it.
+//
+// Each step is prepared under the draft's name, saved in the record as pending, and then taken by
+// one rename. `conclude` then works out from the disk alone whether it was taken, so the same code
+// serves after a failure or a crash.
+//
+// A form is never written to or removed where it stands. It's swapped or moved to the draft's name,
+// where nobody else will open it, and checked again there. If it was edited at the last moment,
+// it's given back.
+import codec
+import file_details
+import io
+import sha256
+import system
+import ./forms { Digest }
+import ./identity
+import ./ledger { Ledger }
+import ./names { draft }
+import ./plan { Condition }
+import ./records { Item, Record, Step }
+
+pub type Workbench { folder: io.Folder, pub record: Record }
+
+pub fn open(take folder: io.Folder, take record: Record, edit book: Ledger) -> Workbench {
+  var bench = Workbench { folder, record }
+  bench.tidy(edit book)
+  bench
+}
+
+// Finishes or undoes the step that a failure or a crash left.
+pub fn Workbench.tidy(edit self, edit book: Ledger) {
+  if @record.pending is not none or @has(draft) { _ = @conclude(edit book) }
+}
+
+// Prepares a form that has no earlier version.
+pub fn Workbench.draft_form(self, contents: [u8]) {
+  file = @folder.create_new(draft, none)
+  file.add(contents)
+  @share_like_folder(file, 0o666)
+  file.sync()
+  file.close()
+  @folder.sync()
+}
+
+// Prepares a new version of the form at `path`, with the same owner and permissions.
+pub fn Workbench.draft_revision(self, path: Str, contents: [u8]) {
+  @folder.stage(path, contents, at: draft)
+}
+
+pub fn Workbench.draft_subfolder(self) -> identity.FolderId {
+  @folder.make_folders(draft)
+  made = @folder.subfolder(draft)
+  @share_like_folder(made, 0o3777)
+  identity.of(made)
+}
+
+// Lets whoever may use the folder use what's put in it, as far as this user can arrange that.
+fn Workbench.share_like_folder(self, made: any file_details.Opened, mode_mask: Int) {
+  like = file_details.metadata_of(@folder)
+  now = file_details.metadata_of(made)
+  {
+    file_details.set_metadata(made, mode: like.mode & mode_mask)
+    if now.group != like.group { file_details.set_metadata(made, group: like.group) }
+    if now.user != like.user { file_details.set_metadata(made, user: like.user) }
+  } catch io.Error { reason: :denied | :unsupported, .. } {}
+}
+
+// Fails with :changed if someone else's change got in the way.
+pub fn Workbench.take_step(edit self, step: Step, edit book: Ledger) {
+  // The draft of an earlier step may hold someone's work.
+  require @record.pending is none
+
+  book.save(Record { ..@record, pending: step })
+  @record.pending = step
+  @act(step) catch e {
+    _ = @conclude(edit book)
+    fail e
+  }
+
+  if not @conclude(edit book) { fail @folder.error(step.item.path, :changed) }
+}
+
+// These aren't durable until `conclude` syncs them.
+fn Workbench.act(self, step: Step) {
+  path = step.item.path
+  match step.kind {
+    :add => @folder.rename_new(draft, path, durable: false)
+    :replace => if not @folder.swap(draft, path, durable: false) {
+      fail @folder.error(path, :unsupported)
+    }
+    :move => @folder.rename_new(@item_before(step).path, path, durable: false)
+    :withdraw => if step.item.origin is :subfolder(_) {
+      _ = @folder.remove_folder_if_empty(path, durable: false)
+    } else {
+      @folder.rename_new(path, draft, durable: false)
+    }
+  }
+}
+
+fn Workbench.item_before(self, step: Step) -> Item {
+  @record.items.get(step.key) else panic("only an add is for an item that isn't in the record")
+}
+
+// Records whether the pending step was taken, and returns that. The draft is the evidence, so it's
+// removed only when no saved step depends on it.
+fn Workbench.conclude(edit self, edit book: Ledger) -> Bool {
+  var concluded = Record { ..@record, pending: none }, was_taken = false
+  if @record.pending is some(step) {
+    was_taken = @was_taken(step)
+    @sync_above(step.item.path)
+    if step.kind is :move { @sync_above(@item_before(step).path) }
+    @folder.sync()
+    if was_taken { concluded.apply(step) }
+  }
+
+  book.save(concluded)
+  @record = concluded
+  @folder.remove(draft)
+  was_taken
+}
+
+fn Workbench.sync_above(self, path: Str) {
+  above = names.parent(path)
+  if not above.is_empty() and @has_subfolder(above) { @folder.sync(above) }
+}
+
+// When this returns, the draft holds nothing of anyone else's.
+fn Workbench.was_taken(self, step: Step) -> Bool {
+  path = step.item.path
+  match step.kind {
+    :add => not @has(draft)
+    :move => not @has(@item_before(step).path) and @has(path)
+    :replace => {
+      if not @has(draft) { return @holds_untouched(path, step.item) }
+      if @holds_untouched(draft, @item_before(step)) { return true }
+      if @holds_untouched(draft, step.item) { return false }
+      if @holds_untouched(path, step.item) {
+        _ = @folder.swap(draft, path)
+        if @holds_untouched(draft, step.item) { return false }
+      }
+
+      @give_back(path)
+      false
+    }
+    :withdraw => {
+      if step.item.origin is :subfolder(_) { return not @has(path) }
+      if not @has(draft) { return false }
+      if @holds_untouched(draft, step.item) { return true }
+      @give_back(path)
+      false
+    }
+  }
+}
+
+// Moves someone's work from the draft's name back to `path`, or else to a new name that's easy to
+// find.
+fn Workbench.give_back(self, path: Str) {
+  var at = copy path, copies = 0
+  loop {
+    @folder.rename_new(draft, at) catch io.Error {
+      reason: :exists | :missing | :not_folder | :link,
+      ..,
+    } {
+      if not @has(draft) { return }
+      copies += 1
+      at = "Recovered {copies} {names.last(path).last_bytes(200)}"
+      continue
+    }
+
+    return
+  }
+}
+
+pub fn Workbench.condition(self, item: Item) -> Condition {
+  if not @has(item.path) { return :absent }
+  match item.origin {
+    :theirs => :edited
+    :subfolder(_) => if not @has_subfolder(item.path) {
+      :edited
+    } else if @is_busy(item.path) {
+      :in_use
+    } else {
+      :untouched
+    }
+    :form(written) => if @digest(item.path) != written.digest {
+      :edited
+    } else if @is_open(item.path) {
+      :in_use
+    } else {
+      :untouched
+    }
+  }
+}
+
+// Writers are looked for first. Once a draft has none, its contents can't change.
+fn Workbench.holds_untouched(self, path: Str, item: Item) -> Bool {
+  :form(written) = item.origin else return false
+  @has(path) and @folder.is_open_for_writing(path) == false and @digest(path) == written.digest
+}
+
+// Returns none for anything but a regular file.
+fn Workbench.digest(self, path: Str) -> Digest? {
+  if @folder.stat(path)?.kind != :file { return none }
+  var hash = sha256.Sha256.new()
+  @folder.open(path).read_with(chunk => hash.add(chunk))
+  codec.hex(hash.digest())
+}
+
+// A form counts as open if the system can't tell.
+fn Workbench.is_open(self, path: Str) -> Bool {
+  @folder.is_open_for_writing(path) != false
+    or @folder.list_names(names.parent(path))
+      .any(name => names.is_editor_lock_for(name, names.last(path)))
+}
+
+fn Workbench.is_busy(self, subfolder: Str) -> Bool {
+  @folder.walk(subfolder, _ => true).any(entry => {
+    names.is_editor_lock(names.last(entry.name))
+      or @folder.is_open_for_writing(names.join(subfolder, entry.name)) == true
+  })
+}
+
+// What's at `path`. Nothing behind a link is in the folder.
+fn Workbench.kind_at(self, path: Str) -> system.FileKind? {
+  @folder.stat(path)?.kind catch io.Error { reason: :link, .. } { none }
+}
+
+pub fn Workbench.has(self, path: Str) -> Bool { @kind_at(path) is not none }
+pub fn Workbench.has_subfolder(self, path: Str) -> Bool { @kind_at(path) == :folder }
+pub fn Workbench.is_empty(self, subfolder: Str) -> Bool { @folder.list_names(subfolder).is_empty() }
