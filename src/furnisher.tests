@@ -1,0 +1,135 @@
+import file_details
+import system { FakeDisk }
+import time
+import ./identity
+
+with Fs, Disk, FileInfo, FileControl = FakeDisk.new()
+
+// Furnishes root/job as if it were called `name`, from a template with these forms. Returns what
+// was left alone.
+fn furnish_as(name: Str, files: [(Str, Str)]) -> Text {
+  io.remove_tree("root/Templates")
+  Fs.files["root/Templates/A/applies-to.txt"] = "*".bytes
+  for (path, text) in files { Fs.files["root/Templates/A/{path}"] = text.bytes }
+  io.make_folders("root/job")
+
+  root = io.Folder.open_to_edit("root")
+  var book = ledger.open(root)
+  folder = root.subfolder("job")
+  id = identity.of(folder)
+  blank = Record { folder: id, path: "job", template: "A", date: time.date(Moment.epoch()) }
+  record = copy (book.records.get(id) else blank)
+  values = Map.of_pairs([(copy "name", copy name)])
+  outcome = furnish(folder, record, templates.load(root).templates[0], values, edit book)
+  outcome.left_alone
+    .map(item => match item.why {
+      :because(reason) => "{item.path}: {reason.name}"
+      :failed(message) => "{item.path}: {message}"
+    })
+    .join(", ")
+}
+
+fn contents() -> Text {
+  job = io.Folder.open_to_read("root/job")
+  var shown = List<Text>()
+  for entry in job.walk("", _ => true) {
+    shown.push(
+      if entry.stat.kind is :file {
+        "{entry.name}={job.read_text(entry.name)}"
+      } else {
+        "{entry.name}/"
+      }
+    )
+  }
+
+  shown.join(" ")
+}
+
+test "a rename refills and renames the untouched forms, and lists the others" {
+  files = [(`a-{{name}}`, `{{name}}`), (`b-{{name}}`, `{{name}}`), ("c", `{{name}}`), ("d", "-")]
+  expect furnish_as("1", files) == "" and contents() == "a-1=1 b-1=1 c=1 d=-"
+  io.save("root/job/b-1", "mine")
+  io.remove("root/job/c")
+  io.save("root/job/d", "mine")
+  expect furnish_as("2", files) == "b-1: edited, c: deleted"
+  expect contents() == "a-2=2 b-1=mine d=mine"
+}
+
+test "a revision adds, replaces and withdraws" {
+  _ = furnish_as("1", [("keep", "k1"), ("old/gone", "g"), ("used/signed", "s")])
+  io.save("root/job/used/signed", "mine")
+  expect furnish_as("1", [("keep", "k2"), ("new/form", "n")]) == "used/signed: edited, used: edited"
+  expect contents() == "keep=k2 new/ new/form=n used/ used/signed=mine"
+}
+
+test "a deleted form stays deleted when the template drops it and then has it again" {
+  _ = furnish_as("1", [("a", "a"), ("b", "b")])
+  io.remove("root/job/a")
+  expect furnish_as("1", []) == "" and contents() == ""
+  _ = furnish_as("1", [("a", "a"), ("b", "b")])
+  expect contents() == "b=b"
+}
+
+test "a deleted subfolder isn't put back for a new form" {
+  _ = furnish_as("1", [("sub/a", "a")])
+  io.remove_tree("root/job/sub")
+  expect furnish_as("1", [("sub/a", "a"), ("sub/b", "b")]) == "sub/b: no_subfolder"
+  expect contents() == ""
+}
+
+test "a subfolder is renamed with what people have put in it" {
+  files = [(`{{name}}/a`, `{{name}}`)]
+  _ = furnish_as("1", files)
+  io.save("root/job/1/photo", "mine")
+  expect furnish_as("2", files) == "" and contents() == "2/ 2/a=2 2/photo=mine"
+}
+
+test "someone's own file stands in for a form, even after they delete it" {
+  Fs.files["root/job/sub/a"] = "mine".bytes
+  files = [("sub/a", "a"), ("sub/b", "b")]
+  expect furnish_as("1", files) == "sub/a: edited" and contents() == "sub/ sub/a=mine sub/b=b"
+  io.remove("root/job/sub/a")
+  expect furnish_as("1", files) == "sub/a: deleted" and contents() == "sub/ sub/b=b"
+}
+
+test "a form whose new name is taken is refilled under its old one" {
+  files = [(`{{name}}`, `{{name}}`)]
+  _ = furnish_as("1", files)
+  io.save("root/job/2", "mine")
+  expect furnish_as("2", files) == "1: name_taken" and contents() == "1=2 2=mine"
+}
+
+test "a form that's open waits until it's closed" {
+  _ = furnish_as("1", [("a", `{{name}}`)])
+  if each(true, false) {
+    file = io.open_to_write("root/job/a")
+    expect furnish_as("2", [("a", `{{name}}`)]) == "a: in_use"
+    file.close()
+  } else {
+    io.save("root/job/.~lock.a#", "")
+    expect furnish_as("2", [("a", `{{name}}`)]) == "a: in_use"
+    io.remove("root/job/.~lock.a#")
+  }
+
+  expect furnish_as("2", [("a", `{{name}}`)]) == "" and contents() == "a=2"
+}
+
+test "a name can't lead a form out of its folder" {
+  name = each("..", ".", ".furnish-draft", "x".repeat(256))
+  expect furnish_as(name, [(`{{name}}/a`, "a")]).starts_with("{name}: bad_name")
+  expect contents() == "" and not io.exists("root/a")
+}
+
+test "a link in place of a subfolder isn't followed" {
+  _ = furnish_as("1", [("sub/a", "a")])
+  io.rename("root/job/sub", "root/elsewhere")
+  file_details.make_symlink("../elsewhere", "root/job/sub")
+  expect furnish_as("1", [("sub/a", "a2"), ("sub/b", "b")]) == "sub/a: deleted, sub/b: no_subfolder"
+  expect io.list_names("root/elsewhere") == ["a"] and io.read_text("root/elsewhere/a") == "a"
+}
+
+test "a disk that can't swap files keeps the old form, and gets the new one" {
+  Fs.supports_swaps = false
+  _ = furnish_as("1", [("a", "a")])
+  expect furnish_as("1", [("a", "a2"), ("b", "b")]).starts_with("a: ") and contents() == "a=a b=b"
+}
