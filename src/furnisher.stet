@@ -8,6 +8,7 @@ import ./ledger { Ledger }
 import ./names
 import ./plan { Condition, Need, Reason, Target, Wanted }
 import ./records { Item, Origin, Record, Step, StepKind, Written }
+import ./renames
 import ./templates { Entry, Template }
 import ./workbench { Workbench }
 
@@ -33,7 +34,8 @@ pub fn furnish(
   edit book: Ledger,
 ) -> Outcome {
   var furnisher = Furnisher { bench: workbench.open(folder, record, edit book), values }
-  keys = Set.of(template.entries.map(key_of))
+  renames.follow(edit furnisher.bench.record, template, furnisher.values)
+  keys = Set.of(template.entries.map(entry => entry.key()))
   dropped = furnisher.bench.record.items.keys().filter(key => not keys.has(key)).sorted()
 
   // Dropped forms go first, to free their names. Dropped subfolders go last, and from the inside
@@ -42,7 +44,7 @@ pub fn furnish(
     if not key.ends_with("/") { furnisher.attend_to(key, none, edit book) }
   }
 
-  for entry in template.entries { furnisher.attend_to(key_of(entry), entry, edit book) }
+  for entry in template.entries { furnisher.attend_to(entry.key(), entry, edit book) }
   for key in reverse dropped {
     if key.ends_with("/") { furnisher.attend_to(key, none, edit book) }
   }
@@ -52,10 +54,6 @@ pub fn furnish(
   }
 
   take furnisher.outcome
-}
-
-fn key_of(entry: Entry) -> Text {
-  if entry.form is none { "{entry.source}/" } else { entry.source }
 }
 
 // One item's failure doesn't hold up the others.

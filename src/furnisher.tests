@@ -133,3 +133,14 @@ test "a disk that can't swap files keeps the old form, and gets the new one" {
   _ = furnish_as("1", [("a", "a")])
   expect furnish_as("1", [("a", "a2"), ("b", "b")]).starts_with("a: ") and contents() == "a=a b=b"
 }
+
+test "a form that's renamed or moved in the template is still the same form" {
+  (after, path, text) =
+    each(("b", "b", "v2"), ("sub/a-\{\{name}}", "sub/a-1", "v3"), ("a-1", "a-1", "v3"))
+  _ = furnish_as("1", [(`a-{{name}}`, "v1")])
+  is_deleted = each(true, false)
+  if is_deleted { io.remove("root/job/a-1") }
+  _ = furnish_as("1", [(`a-{{name}}`, "v2")])
+  _ = furnish_as("1", [(after, text)])
+  expect contents().trim_prefix("sub/").trim() == if is_deleted { "" } else { "{path}={text}" }
+}

@@ -13,6 +13,11 @@ pub const patterns_file = "applies-to.txt"
 // A form, or else a subfolder. `source` is its path in the template, which may have blanks.
 pub data Entry { source: Text, form: Form? }
 
+// What a folder's record files the entry under.
+pub fn Entry.key(self) -> Text {
+  if @form is none { "{@source}/" } else { @source }
+}
+
 // A subfolder comes before the entries that are in it.
 pub data Template { name: Text, patterns: List<Pattern>, entries: List<Entry> }
 
