@@ -5,14 +5,20 @@ import ./identity
 
 with Fs, Disk, FileInfo, FileControl = FakeDisk.new()
 
-// Furnishes root/job as if it were called `name`, from a template with these forms. Returns what
-// was left alone.
 fn furnish_as(name: Str, files: [(Str, Str)]) -> Text {
+  write_template(files)
+  furnish_job(name)
+}
+
+fn write_template(files: [(Str, Str)]) {
   io.remove_tree("root/Templates")
   Fs.files["root/Templates/A/applies-to.txt"] = "*".bytes
   for (path, text) in files { Fs.files["root/Templates/A/{path}"] = text.bytes }
   io.make_folders("root/job")
+}
 
+// Furnishes root/job as if it were called `name`, and returns what was left alone.
+fn furnish_job(name: Str) -> Text {
   root = io.Folder.open_to_edit("root")
   var book = ledger.open(root)
   folder = root.subfolder("job")
@@ -143,4 +149,103 @@ test "a form that's renamed or moved in the template is still the same form" {
   _ = furnish_as("1", [(`a-{{name}}`, "v2")])
   _ = furnish_as("1", [(after, text)])
   expect contents().trim_prefix("sub/").trim() == if is_deleted { "" } else { "{path}={text}" }
+}
+
+// The model has one of these for each form, and knows nothing of records or digests.
+type Slot = a | b | c
+type Version = first | second
+type Name = x | y
+type Deed = edit_form(Slot) | delete(Slot) | revise(Slot, Version) | drop(Slot) | rename(Name)
+
+data Model {
+  offered: Version? = none,
+  path: Text? = none,
+  text: Text = "",
+  is_edited: Bool = false,
+  is_deleted: Bool = false,
+}
+
+test "any mix of edits, deletions, renames and revisions agrees with a plain model" (
+  deeds: List<Deed>,
+) {
+  set_time_limit(120s)
+  var models = [Model {}, Model {}, Model {}], name = Name.x
+  for deed in deeds {
+    match deed {
+      :edit_form(slot) | :delete(slot) => {
+        edit model = models[slot_index(slot)]
+        if model.path is some(path) and not model.is_deleted {
+          if deed is :delete(_) {
+            io.remove("root/job/{path}")
+          } else {
+            io.save("root/job/{path}", "mine")
+          }
+
+          (model.text, model.is_edited, model.is_deleted) = ("mine", true, deed is :delete(_))
+        }
+      }
+      :revise(slot, version) => models[slot_index(slot)].offered = version
+      :drop(slot) => models[slot_index(slot)].offered = none
+      :rename(to) => name = to
+    }
+
+    var files = List<(Text, Text)>(), expected = List<Text>()
+    for slot in Slot.all {
+      edit model = models[slot_index(slot)]
+      if model.offered is some(version) {
+        files.push(("{slot}-\{\{name}}", "{slot} {version} \{\{name}}"))
+        if not model.is_edited {
+          (model.path, model.text) = ("{slot}-{name}", "{slot} {version} {name}")
+        }
+      } else if not model.is_edited {
+        model.path = none
+      }
+
+      if model.path is some(path) and not model.is_deleted { expected.push("{path}={model.text}") }
+    }
+
+    _ = furnish_as(name.name, files.map(((path, text)) => (path[..], text[..])))
+    expect contents() == expected.join(" ")
+  }
+}
+
+fn slot_index(slot: Slot) -> Int { Slot.all.find(slot) else panic("it's a slot") }
+
+const before_revision: List<(Str, Str)> = [
+  (`{{name}}/a`, `{{name}}`),
+  ("edited", "1"),
+  ("old", "o"),
+]
+
+const after_revision: List<(Str, Str)> = [
+  (`{{name}}/a`, `{{name}}`),
+  ("edited", "2"),
+  ("new/b", "b"),
+]
+
+test "whenever the power or the disk fails, the next run finishes the job" {
+  _ = furnish_as("1", before_revision)
+  io.save("root/job/edited", "mine")
+  write_template(after_revision)
+  is_power_cut = each(true, false)
+  changes = each(0..=130)
+  if is_power_cut { Disk.power_loss_after = changes } else { Fs.failing_changes = [changes] }
+  finished = furnish_job("2") catch _ { "failed" }
+  if changes == 130 { expect finished == "edited: edited" }  // So no moment was left out.
+
+  Fs.failing_changes = []
+  if is_power_cut { Disk.restart(each(0..4)) }
+  expect furnish_as("2", after_revision) == "edited: edited"
+  expect contents() == "2/ 2/a=2 edited=mine new/ new/b=b"
+}
+
+test "whenever the power fails, a form that's deleted before the next run stays deleted" {
+  write_template([("a", "a"), ("b", "b")])
+  Disk.power_loss_after = each(0..=60)
+  _ = furnish_job("1") catch _ { "" }
+  Disk.restart(each(0..4))
+  was_there = io.exists("root/job/a")
+  io.remove("root/job/a")
+  _ = furnish_as("1", [("a", "a"), ("b", "b")])
+  expect contents() == if was_there { "b=b" } else { "a=a b=b" }
 }

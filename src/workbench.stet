@@ -11,7 +11,6 @@ import codec
 import file_details
 import io
 import sha256
-import system
 import ./forms { Digest }
 import ./identity
 import ./ledger { Ledger }
@@ -127,6 +126,14 @@ fn Workbench.sync_above(self, path: Str) {
 // When this returns, the draft holds nothing of anyone else's.
 fn Workbench.was_taken(self, step: Step) -> Bool {
   path = step.item.path
+
+  // A power cut can leave half of a rename, so that one file has both names.
+  if @stat(draft) is some(drafted)
+      and @stat(path) is some(placed)
+      and drafted.is_same_file(placed) {
+    return step.kind is :add or (step.kind is :replace and @holds_untouched(path, step.item))
+  }
+
   match step.kind {
     :add => not @has(draft)
     :move => not @has(@item_before(step).path) and @has(path)
@@ -200,7 +207,7 @@ fn Workbench.holds_untouched(self, path: Str, item: Item) -> Bool {
 
 // Returns none for anything but a regular file.
 fn Workbench.digest(self, path: Str) -> Digest? {
-  if @folder.stat(path)?.kind != :file { return none }
+  if @stat(path)?.kind != :file { return none }
   var hash = sha256.Sha256.new()
   @folder.open(path).read_with(chunk => hash.add(chunk))
   codec.hex(hash.digest())
@@ -221,10 +228,10 @@ fn Workbench.is_busy(self, subfolder: Str) -> Bool {
 }
 
 // What's at `path`. Nothing behind a link is in the folder.
-fn Workbench.kind_at(self, path: Str) -> system.FileKind? {
-  @folder.stat(path)?.kind catch io.Error { reason: :link, .. } { none }
+fn Workbench.stat(self, path: Str) -> io.Stat? {
+  @folder.stat(path) catch io.Error { reason: :link, .. } { none }
 }
 
-pub fn Workbench.has(self, path: Str) -> Bool { @kind_at(path) is not none }
-pub fn Workbench.has_subfolder(self, path: Str) -> Bool { @kind_at(path) == :folder }
+pub fn Workbench.has(self, path: Str) -> Bool { @stat(path) is not none }
+pub fn Workbench.has_subfolder(self, path: Str) -> Bool { @stat(path)?.kind == :folder }
 pub fn Workbench.is_empty(self, subfolder: Str) -> Bool { @folder.list_names(subfolder).is_empty() }
