@@ -11,6 +11,12 @@ pub type Ledger { folder: io.Folder, pub readonly records: Map<FolderId, Record>
 
 pub data Damaged { path: Text }
 
+pub Damaged is Shown {
+  fn text(self) -> LogLine {
+    "{@path} is damaged. Restore it, or remove it to go on without it"
+  }
+}
+
 // Fails if any record is damaged, since without it a deleted form could be put back.
 pub fn open(root: io.Folder) -> Ledger {
   path = names.join(names.state, "records")

@@ -1,16 +1,78 @@
-// furnish ROOT
+// furnish ROOT [--settle DURATION] [--unnamed NAME]...
 //
 // Watches ROOT, and fills each new folder below it from a template in ROOT/Templates.
 import cli
+import file_watch { TreeWatch }
 import io
+import sockets
+import system
+import tasks
+import unix
+import zone
+import ./names
+import ./watcher { Watcher }
 
-// Fills new folders from templates, and keeps their untouched forms up to date.
-data Options { root: cli.File }
+// Fills new folders below ROOT from the templates in ROOT/Templates, and keeps their untouched
+// forms up to date.
+data Options {
+  root: cli.File,
+  settle: Settle = 3s,       // how long a folder has to be quiet before it's touched
+  unnamed: List<Text> = [],  // another name that means "not named yet", as New Folder does
+}
 
-Options is cli.Cli { root as "ROOT" }
+Options is cli.Cli {
+  root as "ROOT", settle as "--settle DURATION", unnamed as "--unnamed NAME"
+}
+
+type Settle = Duration where it > 0s, "has to be more than 0s"
+
+// Events that come this close together are handled as one batch.
+const batch_time = 20ms
+
+// Waits for changes, until the watcher's next work is due.
+fn next_changes(edit watch: TreeWatch, due: MonotonicTime?) -> List<unix.Change> {
+  wait = if due is some(at) { max(at - Clock.monotonic(), 1ms) } else { forever }
+  var changes = tasks.limit_waits(wait, () => watch.next()) else return []
+  tasks.limit_waits(batch_time, () => {
+    while watch.next() is some(more) { changes.append(more) }
+  })
+
+  changes
+}
+
+fn serve(top: Path, options: watcher.Options) -> u8 {
+  root = io.Folder.open_to_edit(top) catch e { return io.report(2, "furnish: {e}") }
+  if root.stat(names.templates)?.kind != :folder {
+    return io.report(2, "furnish: {top.display()} has no folder called Templates")
+  }
+
+  _lock = root.lock(0s) catch io.Error { reason: :busy, .. } {
+    return io.report(1, "furnish: another watcher is using {top.display()}")
+  }
+
+  // The watch begins before the first scan, so that nothing can change unseen between the two.
+  var watch = file_watch.watch_tree(top, ["/{names.state}", "/{names.report}", names.draft])
+  var state = watcher.start(root, options)
+  Log.line("watching {top.display()}")
+  while not tasks.is_canceled() {
+    state.notice(next_changes(edit watch, state.next_due()))
+    state.work()
+  }
+
+  0
+}
 
 fn main() -> u8 {
-  options = cli.read<Options>("furnish") catch e { return cli.report(e) }
-  _ = io.Folder.open_to_read(options.root.path()) catch e { return io.report(2, "furnish: {e}") }
-  0
+  Options { root, settle, unnamed } = cli.read<Options>("furnish") catch e { return cli.report(e) }
+  time_zone = zone.local(system.time_zone()) catch e { return io.report(2, "furnish: {e}") }
+  options = watcher.Options { settle, placeholders: unnamed, time_zone }
+  (exit_code, received) = sockets.until_signal([:int, :term, :hup], 5s, () => {
+    serve(root.path(), options) catch e {
+      // A signal makes the file calls fail, which isn't worth reporting.
+      if tasks.is_canceled() { 0 } else { io.report(1, "furnish: {e}") }
+    }
+  })
+
+  if received is some(signal) { Signals.exit_with_signal(signal) }
+  exit_code
 }

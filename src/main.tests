@@ -1,9 +1,128 @@
-// These tests run the real main on a simulated machine.
-import server/scenarios { run_command }
+// These tests run the real main on a simulated machine, and play the people who use its folders.
+import server/scenarios { HostProcess, main_host, read_file, run_command, start_command, wait }
 
-test "a missing root is refused" with scenarios {
-  scenarios.run(main, autostart: false, () => {
+const template_files: List<(Str, [u8])> = [
+  ("root/Templates/Inspection/applies-to.txt", `{{site}}/Inspections/{{number}} {{subject}}`),
+  (`root/Templates/Inspection/Checklist {{number}}.txt`, `{{subject}} at {{site}}`),
+  ("root/Templates/Inspection/Photos/Notes.txt", `{{name}}`),
+  ("root/Templates/Delivery/applies-to.txt", `*/Deliveries/*`),
+  ("root/Templates/Delivery/Docket.txt", `{{name}}`),
+  ("root/Quay/Inspections/1 Piles/Sketch.txt", "old"),
+  ("root/Quay/Deliveries/Sand/Weight.txt", "old"),
+]
+
+// Long enough for the watcher to do all that it's going to.
+const a_while = 20s
+
+fn with_machine(scene: fn()) {
+  scenarios.run(main, autostart: false, files: template_files, scene)
+}
+
+fn start_watcher(options: Str = "") -> HostProcess {
+  process = start_command("root {options}")
+  wait(a_while)
+  expect process.exit_code() is none
+  process
+}
+
+fn with_watcher(scene: fn()) {
+  with_machine(() => {
+    _ = start_watcher()
+    scene()
+  })
+}
+
+fn stop(process: HostProcess) {
+  process.signal(:term)
+  expect process.wait_for_exit(1s) == 143
+}
+
+// Does something in the root, as another program would.
+fn by_hand(deed: fn(io.Folder) fails io.Error) {
+  main_host().run_function(() => deed(io.Folder.open_to_edit("root")) catch e { panic("{e}") })
+}
+
+fn make(path: Str) { by_hand(root => root.make_folders(path)) }
+fn rename(from: Str, to: Str) { by_hand(root => root.rename_new(from, to)) }
+fn remove(path: Str) { by_hand(root => root.remove_tree(path)) }
+
+fn write(path: Str, text: Str) {
+  by_hand(root => {
+    root.make_folders(names.parent(path))
+    root.save(path, text)
+  })
+}
+
+// The files below a folder, as "name=contents".
+fn files_in(path: Str) -> List<Text> {
+  var files = List<Text>()
+  by_hand(root => {
+    for entry in root.walk(path, _ => true) {
+      if entry.stat.kind is :file {
+        files.push("{entry.name}={root.read_text("{path}/{entry.name}")}")
+      }
+    }
+  })
+
+  files
+}
+
+fn files_after_a_while(path: Str) -> List<Text> {
+  wait(a_while)
+  files_in(path)
+}
+
+const roof = "Quay/Inspections/2 Roof"
+const roof_forms: List<Text> = ["Checklist 2.txt=Roof at Quay", "Photos/Notes.txt=2 Roof"]
+
+test "a new folder gets the template for its place and name, and old ones get nothing"
+    with scenarios {
+  with_machine(() => {
+    make("Quay/Deliveries/Empty")
+    _ = start_watcher()
+    make(roof)
+    make("Quay/Deliveries/Rebar")
+    make("Quay/Drawings")
+    expect files_after_a_while(roof) == roof_forms
+    expect files_in("Quay/Deliveries") == ["Rebar/Docket.txt=Rebar", "Sand/Weight.txt=old"]
+    expect files_in("Quay/Drawings").is_empty()
+  })
+}
+
+test "a folder waits for its real name, even across a restart" with scenarios {
+  with_machine(() => {
+    unnamed = "Quay/Deliveries/{each("New folder (2)", "Kansio")}"
+    process = start_watcher("--unnamed kansio")
+    make(unnamed)
+    expect files_after_a_while(unnamed).is_empty()
+    write("{unnamed}/Photo", "mine")
+    expect files_after_a_while(unnamed) == ["Photo=mine"]
+    is_stopped = each(true, false)
+    if is_stopped { stop(process) }
+    rename(unnamed, "Quay/Deliveries/Rebar")
+    if is_stopped { _ = start_watcher() }
+    expect files_after_a_while("Quay/Deliveries/Rebar") == ["Docket.txt=Rebar", "Photo=mine"]
+  })
+}
+
+test "a folder that's renamed and edited ends up with the right forms" with scenarios {
+  with_watcher(() => {
+    make(roof)
+    wait(a_while)
+    write("{roof}/Photos/Notes.txt", "mine")
+    rename("Quay", "Dock")
+    rename("Dock/Inspections/2 Roof", "Dock/Inspections/3 Eaves")
+    expect files_after_a_while("Dock/Inspections/3 Eaves")
+      == ["Checklist 3.txt=Eaves at Dock", "Photos/Notes.txt=mine"]
+  })
+}
+
+test "a wrong root, a wrong option and a second watcher are refused" with scenarios {
+  with_watcher(() => {
     expect run_command("nowhere").exit_code == 2
+    expect run_command("root/Quay").exit_code == 2
+    expect run_command("root --settle 0s").exit_code == 2
+    expect run_command("root").stderr == "furnish: another watcher is using root\n"
     expect run_command("--help").stdout.contains("usage")
   })
 }

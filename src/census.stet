@@ -1,0 +1,48 @@
+// Every folder that the watcher has made up its mind about, so that a later run can tell which
+// ones are new.
+import bytes { Bytes }
+import io
+import ./identity { FolderId }
+import ./ledger
+import ./names
+
+pub type Standing =
+  | ordinary  // It was there before the first run, or was put to use with no template.
+  | fresh     // Someone made it, and it's waiting for a name that a template fits.
+  | furnished
+  | copied
+  | moved
+
+data Saved { root: FolderId, standings: Map<FolderId, Standing> = Map() }
+
+Saved is Bytes { is_saved = true }
+
+pub type Census { saved: Saved, pub readonly has_changed: Bool = false }
+
+fn path() -> Text { names.join(names.state, "census") }
+
+pub fn Census.new(root: FolderId) -> Census { Census { saved: Saved { root }, has_changed: true } }
+
+// Returns none before the first run.
+pub fn load(root: io.Folder) -> Census? {
+  contents = root.read(path()) catch io.Error { reason: :missing, .. } { return none }
+  saved = bytes.try_decode<Saved>(contents) else fail ledger.Damaged { path: root.name_of(path()) }
+  Census { saved }
+}
+
+pub fn Census.save(edit self, root: io.Folder) {
+  root.save(path(), bytes.encode(@saved))
+  @has_changed = false
+}
+
+pub fn Census.standing(self, id: FolderId) -> Standing? { try @saved.standings.get(id) }
+pub fn Census.folders(self) -> List<FolderId> { @saved.standings.keys() }
+
+pub fn Census.set(edit self, id: FolderId, standing: Standing) {
+  if @standing(id) != standing { @has_changed = true }
+  @saved.standings[id] = standing
+}
+
+pub fn Census.forget(edit self, id: FolderId) {
+  if @saved.standings.swap_remove(id) is not none { @has_changed = true }
+}

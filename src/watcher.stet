@@ -1,0 +1,232 @@
+// All that the watcher knows, and what it does about each folder. A change only marks the folders
+// around it as due, and they're attended to once they've been quiet for the settle time.
+import io
+import system
+import tasks
+import unix
+import zone
+import ./arrivals { Evidence }
+import ./census { Census }
+import ./furnisher
+import ./identity { FolderId }
+import ./ledger { Ledger }
+import ./names
+import ./records { Record }
+import ./templates { Catalog, Fit }
+import ./tree { Tree }
+
+pub data Options { settle: Duration, placeholders: List<Text>, time_zone: zone.Zone }
+
+// How soon to try again after a failure, or for a form that was open.
+const retry_delay = 30s
+
+// How long to work before reading the events again.
+const work_slice = 200ms
+
+pub type Watcher {
+  root: io.Folder,
+  options: Options,
+  book: Ledger,
+  census: Census,
+  tree: Tree = Tree(),
+  catalog: Catalog? = none,  // the last one that had no mistakes
+  templates_due: MonotonicTime? = none,
+  due: Map<FolderId, MonotonicTime> = Map(),
+}
+
+pub fn start(take root: io.Folder, take options: Options) -> Watcher {
+  book = ledger.open(root)
+  earlier = census.load(root)
+  is_first_run = earlier is none
+  known = earlier else Census(identity.of(root))
+  var watcher = Watcher { root, options, book, census: known }
+  watcher.templates_due = watcher.settled_time()
+  watcher.look_again(Set.of([copy ""]))
+  if is_first_run { watcher.take_first_census() }
+
+  // Some of these may have gone while the watcher wasn't running.
+  for id in watcher.census.folders() { watcher.stir(id) }
+  watcher.census.save(watcher.root)
+  watcher
+}
+
+fn Watcher.take_first_census(edit self) {
+  for (path, id) in @tree.folders_from("") {
+    is_waiting = @is_unnamed(path)
+      and identity.open(@root, path, id) is some(folder)
+      and arrivals.is_empty(folder)
+    @census.set(id, if is_waiting { :fresh } else { :ordinary })
+  }
+}
+
+pub fn Watcher.notice(edit self, changes: [unix.Change]) {
+  var changed = Set<Text>()
+  for change in changes {
+    path = system.decode_file_name(change.name)
+    if change.kind is :watch_ended { fail @root.error("", :missing) }
+    if change.kind is :events_lost {
+      changed.add("")
+      @templates_due = @settled_time()
+    } else if names.below(path, names.templates) is not none {
+      @templates_due = @settled_time()
+    } else {
+      if change.is_folder and change.kind is not :metadata_changed { changed.add(path) }
+      @stir_around(path)
+    }
+  }
+
+  @look_again(changed)
+}
+
+fn Watcher.look_again(edit self, changed: Set<Text>) {
+  for id in @tree.refresh(@root, changed) { @stir(id) }
+}
+
+fn Watcher.stir_around(edit self, path: Str) {
+  for above in names.ancestors(path) + [path] {
+    if @tree.id_at(above) is some(id) { @stir(id) }
+  }
+}
+
+fn Watcher.stir(edit self, id: FolderId) {
+  if @census.standing(id) == :ordinary
+      and not @book.records.has(id)
+      and @tree.path_of(id) is not none {
+    return
+  }
+
+  @due[id] = @settled_time()
+}
+
+fn Watcher.settled_time(self) -> MonotonicTime { Clock.monotonic() + @options.settle }
+
+// Returns none if there's nothing to do until something changes.
+pub fn Watcher.next_due(self) -> MonotonicTime? {
+  [@due.values().min(), @templates_due].filter_map(at => at).min()
+}
+
+pub fn Watcher.work(edit self) {
+  now = Clock.monotonic()
+  if @templates_due is some(at) and at <= now { @load_templates() }
+
+  // New folders go first, so that nobody waits behind a revision of thousands of old ones.
+  var ready = @due.filter_map((id, at) => if at <= now { id } else { none })
+  ready.sort_by(id => (@book.records.has(id), copy (@tree.path_of(id) else "")))
+  for id in ready {
+    _ = @due.swap_remove(id)
+    @attend_to(id) catch e {
+      if tasks.is_canceled() { fail e }
+      Log.line("{e}")
+      @due[id] = Clock.monotonic() + retry_delay
+    }
+
+    if Clock.monotonic() - now > work_slice { break }
+  }
+
+  if @census.has_changed {
+    @census.save(@root) catch e { Log.line("{e}") }
+  }
+}
+
+fn Watcher.load_templates(edit self) {
+  @templates_due = none
+  {
+    if arrivals.survey(@root.subfolder(names.templates)).is_being_written {
+      @templates_due = @settled_time()
+      return
+    }
+
+    @catalog = templates.load(@root)
+  } catch e {
+    Log.line("the templates can't be used: {e}")
+    @templates_due = Clock.monotonic() + retry_delay
+    return
+  }
+
+  now = Clock.monotonic()
+  for id in @census.folders() {
+    if @census.standing(id) != :ordinary or @book.records.has(id) {
+      @due[id] = min(@due.get(id) else now, @settled_time())
+    }
+  }
+}
+
+fn Watcher.attend_to(edit self, id: FolderId) {
+  path = copy @tree.path_of(id) else {
+    @census.forget(id)
+    return
+  }
+
+  if @book.records.get(id) is some(record) { return @keep_up(path, copy record) }
+  match @census.standing(id) {
+    none => @judge_arrival(path, id)
+    some(:fresh) => @furnish_if_ready(path, id)
+    some(:ordinary | :furnished | :copied | :moved) => {}
+  }
+}
+
+fn Watcher.is_newcomer(self, id: FolderId) -> Bool {
+  @census.standing(id) is none and not @book.records.has(id)
+}
+
+// Folders that arrive inside one another are judged together, when the outermost has settled.
+fn Watcher.judge_arrival(edit self, top: Str, top_id: FolderId) {
+  if @tree.id_at(names.parent(top)) is some(parent) and @is_newcomer(parent) { return }
+  contents = arrivals.survey(identity.open(@root, top, top_id) else return)
+  if contents.is_being_written { return @stir(top_id) }
+
+  for (path, id) in @tree.folders_from(top) {
+    if not @is_newcomer(id) { continue }
+    folder = identity.open(@root, path, id) else continue
+    evidence = Evidence { came_with_files: contents.has_files, is_empty: arrivals.is_empty(folder) }
+    @census.set(id, arrivals.judge(evidence))
+    @due[id] = Clock.monotonic()
+  }
+}
+
+fn Watcher.is_unnamed(self, path: Str) -> Bool {
+  names.is_placeholder(names.last(path), @options.placeholders)
+}
+
+fn Watcher.furnish_if_ready(edit self, path: Str, id: FolderId) {
+  catalog = @catalog else return
+  if @is_unnamed(path) { return }
+  folder = identity.open(@root, path, id) else return
+  fit = templates.best(catalog.fits(path)) else {
+    // It's in use as it is, so a later template mustn't move in on it.
+    if not arrivals.is_empty(folder) { @census.set(id, :ordinary) }
+    return
+  }
+
+  if arrivals.survey(folder).is_being_written { return @stir(id) }
+  date = @options.time_zone.to_local(Clock.now()).date
+  record = Record { folder: id, path, template: catalog.templates[fit.index].name, date }
+  @book.save(record)
+  @census.set(id, :furnished)
+  @furnish(path, record, fit)
+}
+
+// A folder keeps its template until it's renamed or moved, even if a new one would fit better.
+fn Watcher.keep_up(edit self, path: Str, record: Record) {
+  @census.set(record.folder, :furnished)
+  catalog = @catalog else return
+  var fits = if @is_unnamed(path) { List<Fit>() } else { catalog.fits(path) }
+  if path == record.path {
+    fits.retain(fit => catalog.templates[fit.index].name == record.template)
+  }
+
+  fit = templates.best(fits) else return
+  @furnish(path, Record { ..record, path, template: catalog.templates[fit.index].name }, fit)
+}
+
+fn Watcher.furnish(edit self, path: Str, record: Record, fit: Fit) {
+  catalog = @catalog else panic("a fit comes from the catalog")
+  template = catalog.templates[fit.index]
+  folder = identity.open(@root, path, record.folder) else return
+  outcome = furnisher.furnish(folder, record, template, fit.values(path, record.date), edit @book)
+  if outcome.changes > 0 {
+    Log.line("{path}: {outcome.changes.with_noun("change", "changes")} from {template.name}")
+  }
+
+  if outcome.is_unfinished() { @due[record.folder] = Clock.monotonic() + retry_delay }
+}
