@@ -33,12 +33,51 @@ pub fn is_being_written(folder: io.Folder, path: Str) -> Bool {
 
 pub fn is_empty(folder: io.Folder) -> Bool { folder.list_names().all(names.is_litter) }
 
+// How a new folder turned up.
+pub data Arrival { was_moved_in: Bool }
+
 // What's known of a new folder once all around it has gone quiet.
 pub data Evidence {
+  was_moved_in: Bool,
   came_with_files: Bool,  // in it, or anywhere in the tree of new folders that it's part of
   is_empty: Bool,
+  born: Moment?,
+  modified: Moment,
+  // Any folder that was in the tree at this time has been judged already.
+  last_census: Moment?,
 }
 
+// Disks keep coarser times than the clock does.
+const clock_slack = 2s
+
 pub fn judge(evidence: Evidence) -> Standing {
+  // A folder that was moved in, or came with anything, is never taken for a fresh one.
+  claim if result is :fresh {
+    not evidence.was_moved_in and not evidence.came_with_files and evidence.is_empty
+  }
+
+  // Nor is one whose times show that it existed before it turned up.
+  claim if result is :fresh and evidence.born is some(born) {
+    born - evidence.modified <= 2s
+      and (evidence.last_census is none
+        or (evidence.last_census is some(time) and time - born <= 2s))
+  }
+
+  // An empty folder that was just made where it stands is always fresh.
+  claim if not evidence.was_moved_in and not evidence.came_with_files and evidence.is_empty {
+    result is :fresh
+      or (evidence.born is some(born)
+        and (evidence.modified < born or (evidence.last_census is some(time) and born < time)))
+  }
+
+  if evidence.was_moved_in { return :moved }
+  if evidence.born is some(born) {
+    // It was made somewhere else, or the watcher would have seen it then.
+    if evidence.last_census is some(time) and time - born > clock_slack { return :moved }
+
+    // A copy that keeps the original's times seems to have been changed before it was made.
+    if born - evidence.modified > clock_slack { return :copied }
+  }
+
   if evidence.came_with_files or not evidence.is_empty { :copied } else { :fresh }
 }

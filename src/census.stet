@@ -13,7 +13,11 @@ pub type Standing =
   | copied
   | moved
 
-data Saved { root: FolderId, standings: Map<FolderId, Standing> = Map() }
+data Saved {
+  root: FolderId,
+  standings: Map<FolderId, Standing> = Map(),
+  complete_at: Moment? = none,  // the last time that it had every folder in the tree
+}
 
 Saved is Bytes { is_saved = true }
 
@@ -46,3 +50,12 @@ pub fn Census.set(edit self, id: FolderId, standing: Standing) {
 pub fn Census.forget(edit self, id: FolderId) {
   if @saved.standings.swap_remove(id) is not none { @has_changed = true }
 }
+
+// Returns none if the clock has since been put back past that time.
+pub fn Census.complete_at(self, now: Moment) -> Moment? {
+  time = try @saved.complete_at
+  if time <= now { time } else { none }
+}
+
+// This alone isn't worth a save, since an older time only catches fewer moves.
+pub fn Census.mark_complete(edit self, now: Moment) { @saved.complete_at = now }

@@ -1,12 +1,15 @@
 // Tells one folder from another, whatever it's called and wherever it's moved.
 import file_details
 import io
+import system
 import unix
 
 // Linux soon gives a removed folder's inode to a new one, so the time of birth is needed too. It's
 // in nanoseconds since 1970, or none on a disk that doesn't keep it. The device is left out, since
 // its number may change at a restart.
 pub data FolderId { inode: Int, born: Int? }
+
+pub fn FolderId.birth(self) -> Moment? { system.FileTime.from_nanos(try @born).moment() }
 
 pub fn of(folder: io.Folder) -> FolderId {
   born: Int? = match FileInfo.id_of(folder.handle) {

@@ -56,9 +56,10 @@ fn serve(top: Path, options: watcher.Options) -> u8 {
   Log.line("watching {top.display()}")
   while not tasks.is_canceled() {
     state.notice(next_changes(edit watch, state.next_due()))
-    state.work()
+    if not tasks.is_canceled() { state.work() }
   }
 
+  as_cleanup(() => state.stop())
   0
 }
 

@@ -126,3 +126,73 @@ test "a wrong root, a wrong option and a second watcher are refused" with scenar
     expect run_command("--help").stdout.contains("usage")
   })
 }
+
+test "a folder that's moved in isn't furnished, even if it's empty or renamed later"
+    with scenarios {
+  with_watcher(() => {
+    by_hand(_ => {
+      io.make_folders("outside/2 Roof")
+      io.rename("outside/2 Roof", "root/Quay/Inspections/2 Roof")
+    })
+
+    expect files_after_a_while(roof).is_empty()
+    rename(roof, "Quay/Inspections/3 Roof")
+    expect files_after_a_while("Quay/Inspections/3 Roof").is_empty()
+  })
+}
+
+test "nothing in a slow copy is furnished, not even a folder that stays empty" with scenarios {
+  with_watcher(() => {
+    make("Dock/Deliveries/Empty")
+    for n in 0..5 {
+      wait(2s)
+      write("Dock/Deliveries/Sand/{n}", "x")
+    }
+
+    make("Dock/Deliveries/Last")
+    expect files_after_a_while("Dock").all(file => file.ends_with("=x"))
+    make("Dock/Deliveries/Rebar")
+    expect files_after_a_while("Dock/Deliveries/Rebar") == ["Docket.txt=Rebar"]
+  })
+}
+
+test "a fresh folder isn't furnished while a file is still on its way into it" with scenarios {
+  with_watcher(() => {
+    make("Quay/Deliveries/New Folder")
+    wait(a_while)
+    by_hand(root => {
+      file = root.create_new("Quay/Deliveries/New Folder/Video", none)
+      root.rename("Quay/Deliveries/New Folder", "Quay/Deliveries/Rebar")
+      _ = tasks.sleep(5m)
+      expect root.list_names("Quay/Deliveries/Rebar") == ["Video"]
+      file.close()
+    })
+
+    expect files_after_a_while("Quay/Deliveries/Rebar") == ["Docket.txt=Rebar", "Video="]
+  })
+}
+
+test "a path of new folders, or a folder with a file manager's litter, is fresh" with scenarios {
+  with_watcher(() => {
+    make("Dock/Deliveries/Rebar")
+    write("Quay/Deliveries/Lime/.DS_Store", "")
+    expect files_after_a_while("Dock") == ["Deliveries/Rebar/Docket.txt=Rebar"]
+    expect files_in("Quay/Deliveries/Lime") == [".DS_Store=", "Docket.txt=Lime"]
+  })
+}
+
+test "a restart furnishes what was made meanwhile, but no copy and no emptied folder"
+    with scenarios {
+  with_machine(() => {
+    process = start_watcher()
+    make("Quay/Deliveries/Lime")
+    wait(a_while)
+    stop(process)
+    remove("Quay/Deliveries/Lime/Docket.txt")
+    remove("Quay/Deliveries/Sand/Weight.txt")
+    write("Quay/Deliveries/Copy/Photo", "x")
+    make("Quay/Deliveries/Rebar")
+    _ = start_watcher()
+    expect files_in("Quay/Deliveries") == ["Copy/Photo=x", "Rebar/Docket.txt=Rebar"]
+  })
+}

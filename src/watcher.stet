@@ -1,15 +1,17 @@
 // All that the watcher knows, and what it does about each folder. A change only marks the folders
 // around it as due, and they're attended to once they've been quiet for the settle time.
+import file_details
 import io
 import system
 import tasks
 import unix
 import zone
-import ./arrivals { Evidence }
-import ./census { Census }
+import ./arrivals { Arrival, Evidence }
+import ./census { Census, Standing }
 import ./furnisher
 import ./identity { FolderId }
 import ./ledger { Ledger }
+import ./moves { Moves }
 import ./names
 import ./records { Record }
 import ./templates { Catalog, Fit }
@@ -32,6 +34,8 @@ pub type Watcher {
   catalog: Catalog? = none,  // the last one that had no mistakes
   templates_due: MonotonicTime? = none,
   due: Map<FolderId, MonotonicTime> = Map(),
+  newcomers: Map<FolderId, Arrival> = Map(),  // the folders that haven't been judged yet
+  moves: Moves = Moves(),
 }
 
 pub fn start(take root: io.Folder, take options: Options) -> Watcher {
@@ -41,8 +45,9 @@ pub fn start(take root: io.Folder, take options: Options) -> Watcher {
   known = earlier else Census(identity.of(root))
   var watcher = Watcher { root, options, book, census: known }
   watcher.templates_due = watcher.settled_time()
+  began = Clock.now()
   watcher.look_again(Set.of([copy ""]))
-  if is_first_run { watcher.take_first_census() }
+  if is_first_run { watcher.take_first_census(began) }
 
   // Some of these may have gone while the watcher wasn't running.
   for id in watcher.census.folders() { watcher.stir(id) }
@@ -50,16 +55,31 @@ pub fn start(take root: io.Folder, take options: Options) -> Watcher {
   watcher
 }
 
-fn Watcher.take_first_census(edit self) {
+fn Watcher.take_first_census(edit self, began: Moment) {
   for (path, id) in @tree.folders_from("") {
     is_waiting = @is_unnamed(path)
       and identity.open(@root, path, id) is some(folder)
       and arrivals.is_empty(folder)
-    @census.set(id, if is_waiting { :fresh } else { :ordinary })
+    @set_standing(id, if is_waiting { :fresh } else { :ordinary })
   }
+
+  @census.mark_complete(began)
 }
 
+fn Watcher.set_standing(edit self, id: FolderId, standing: Standing) {
+  @census.set(id, standing)
+  _ = @newcomers.swap_remove(id)
+}
+
+pub fn Watcher.stop(edit self) { @census.save(@root) }
+
+// An empty list means that every change so far has been passed on.
 pub fn Watcher.notice(edit self, changes: [unix.Change]) {
+  if changes.is_empty() {
+    @moves = Moves()
+    if @newcomers.is_empty() { @census.mark_complete(Clock.now()) }
+  }
+
   var changed = Set<Text>()
   for change in changes {
     path = system.decode_file_name(change.name)
@@ -71,6 +91,7 @@ pub fn Watcher.notice(edit self, changes: [unix.Change]) {
       @templates_due = @settled_time()
     } else {
       if change.is_folder and change.kind is not :metadata_changed { changed.add(path) }
+      @moves.notice(path, change)
       @stir_around(path)
     }
   }
@@ -79,7 +100,18 @@ pub fn Watcher.notice(edit self, changes: [unix.Change]) {
 }
 
 fn Watcher.look_again(edit self, changed: Set<Text>) {
-  for id in @tree.refresh(@root, changed) { @stir(id) }
+  for id in @tree.refresh(@root, changed) {
+    if @census.standing(id) is none
+        and not @book.records.has(id)
+        and @tree.path_of(id) is some(path) {
+      edit arrival = @newcomers.get_or_insert(id, Arrival { was_moved_in: false })
+      if @moves.brought(path) { arrival.was_moved_in = true }
+    }
+
+    @stir(id)
+  }
+
+  @moves.forget_found(path => @tree.id_at(path) is not none)
 }
 
 fn Watcher.stir_around(edit self, path: Str) {
@@ -154,6 +186,7 @@ fn Watcher.load_templates(edit self) {
 fn Watcher.attend_to(edit self, id: FolderId) {
   path = copy @tree.path_of(id) else {
     @census.forget(id)
+    _ = @newcomers.swap_remove(id)
     return
   }
 
@@ -165,21 +198,25 @@ fn Watcher.attend_to(edit self, id: FolderId) {
   }
 }
 
-fn Watcher.is_newcomer(self, id: FolderId) -> Bool {
-  @census.standing(id) is none and not @book.records.has(id)
-}
-
 // Folders that arrive inside one another are judged together, when the outermost has settled.
 fn Watcher.judge_arrival(edit self, top: Str, top_id: FolderId) {
-  if @tree.id_at(names.parent(top)) is some(parent) and @is_newcomer(parent) { return }
+  if @tree.id_at(names.parent(top)) is some(parent) and @newcomers.has(parent) { return }
   contents = arrivals.survey(identity.open(@root, top, top_id) else return)
   if contents.is_being_written { return @stir(top_id) }
 
   for (path, id) in @tree.folders_from(top) {
-    if not @is_newcomer(id) { continue }
+    arrival = @newcomers.get(id) else continue
     folder = identity.open(@root, path, id) else continue
-    evidence = Evidence { came_with_files: contents.has_files, is_empty: arrivals.is_empty(folder) }
-    @census.set(id, arrivals.judge(evidence))
+    evidence = Evidence {
+      was_moved_in: arrival.was_moved_in,
+      came_with_files: contents.has_files,
+      is_empty: arrivals.is_empty(folder),
+      born: id.birth(),
+      modified: file_details.metadata_of(folder).modified.moment(),
+      last_census: @census.complete_at(Clock.now()),
+    }
+
+    @set_standing(id, arrivals.judge(evidence))
     @due[id] = Clock.monotonic()
   }
 }

@@ -1,0 +1,34 @@
+// Spots the folders that are moved in from outside the tree. Linux reports a move within the tree
+// as two events with the same number, and a move from outside as the second one alone.
+import unix
+import ./names
+
+pub type Moves {
+  // For each move whose second half hasn't come, whether its folder was from outside.
+  departures: Map<Int, Bool> = Map(),
+  // Where the folders from outside are, until the watcher has looked at them.
+  from_outside: Set<Text> = Set(),
+}
+
+pub fn Moves.new() -> Moves { Moves {} }
+
+pub fn Moves.notice(edit self, path: Str, change: unix.Change) {
+  if not change.is_folder or change.was_listed { return }
+  if change.kind is :moved_away {
+    @departures[change.move_id] = @from_outside.swap_remove(path)
+  } else if change.kind is :moved_here {
+    if @departures.swap_remove(change.move_id) != false { @from_outside.add(path) }
+  } else if change.kind is :removed {
+    @from_outside.swap_remove(path)
+  }
+}
+
+// Whether the folder at `path` came from outside, by itself or inside another.
+pub fn Moves.brought(self, path: Str) -> Bool {
+  @from_outside.has(path) or names.ancestors(path).any(above => @from_outside.has(above))
+}
+
+// A folder that hasn't been found has moved again, and those events are still to be read.
+pub fn Moves.forget_found(edit self, is_found: fn(Str) -> Bool) {
+  @from_outside.retain(path => not is_found(path))
+}

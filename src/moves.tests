@@ -1,0 +1,13 @@
+fn after(events: [(unix.ChangeKind, Int, Str)]) -> Moves {
+  var moves = Moves()
+  for (kind, move_id, path) in events {
+    moves.notice(path, unix.Change { id: 0, kind, is_folder: true, move_id })
+  }
+
+  moves
+}
+
+expect after([(:moved_here, 1, "a")]).brought("a/b")
+expect not after([(:moved_away, 1, "a"), (:moved_here, 1, "b")]).brought("b")
+expect after([(:moved_here, 1, "a"), (:moved_away, 2, "a"), (:moved_here, 2, "b")]).brought("b")
+expect not after([(:moved_here, 1, "a"), (:removed, 0, "a"), (:created, 0, "a")]).brought("a")
