@@ -34,7 +34,7 @@ pub fn is_being_written(folder: io.Folder, path: Str) -> Bool {
 pub fn is_empty(folder: io.Folder) -> Bool { folder.list_names().all(names.is_litter) }
 
 // How a new folder turned up.
-pub data Arrival { was_moved_in: Bool }
+pub data Arrival { appeared: MonotonicTime, was_moved_in: Bool = false }
 
 // What's known of a new folder once all around it has gone quiet.
 pub data Evidence {

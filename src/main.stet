@@ -31,7 +31,7 @@ const batch_time = 20ms
 
 // Waits for changes, until the watcher's next work is due.
 fn next_changes(edit watch: TreeWatch, due: MonotonicTime?) -> List<unix.Change> {
-  wait = if due is some(at) { max(at - Clock.monotonic(), 1ms) } else { forever }
+  wait = if due is some(at) { max(at - Clock.monotonic(), batch_time) } else { forever }
   var changes = tasks.limit_waits(wait, () => watch.next()) else return []
   tasks.limit_waits(batch_time, () => {
     while watch.next() is some(more) { changes.append(more) }

@@ -196,3 +196,48 @@ test "a restart furnishes what was made meanwhile, but no copy and no emptied fo
     expect files_in("Quay/Deliveries") == ["Copy/Photo=x", "Rebar/Docket.txt=Rebar"]
   })
 }
+
+test "a folder that a copy makes ahead of time isn't furnished while it waits its turn"
+    with scenarios {
+  with_watcher(() => {
+    make("Quay/Deliveries/Later")
+    by_hand(root => {
+      file =
+        root.create_new("{each("Quay/Deliveries/Sand", "Quay/Inspections/1 Piles")}/Video", none)
+      pause = each(2s, 1m)
+      for _ in 0..5 {
+        file.add("x")
+        _ = tasks.sleep(pause)
+      }
+
+      file.close()
+    })
+
+    write("Quay/Deliveries/Later/Photo", "x")
+    expect files_after_a_while("Quay/Deliveries/Later") == ["Photo=x"]
+  })
+}
+
+test "a long copy doesn't hold up a folder that someone makes meanwhile" with scenarios {
+  with_watcher(() => {
+    for n in 0..10 {
+      write("Quay/Deliveries/Copy/{n}", "x")
+      wait(1s)
+      if n == 3 { make("Quay/Deliveries/Rebar") }
+    }
+
+    expect files_in("Quay/Deliveries/Rebar") == ["Docket.txt=Rebar"]
+  })
+}
+
+test "a folder that's made just as a copy begins is furnished when it ends" with scenarios {
+  with_watcher(() => {
+    make("Quay/Deliveries/Rebar")
+    for n in 0..10 {
+      write("Quay/Deliveries/Copy/{n}", "x")
+      wait(1s)
+    }
+
+    expect files_after_a_while("Quay/Deliveries/Rebar") == ["Docket.txt=Rebar"]
+  })
+}

@@ -25,7 +25,7 @@ pub fn Moves.notice(edit self, path: Str, change: unix.Change) {
 
 // Whether the folder at `path` came from outside, by itself or inside another.
 pub fn Moves.brought(self, path: Str) -> Bool {
-  @from_outside.has(path) or names.ancestors(path).any(above => @from_outside.has(above))
+  @from_outside.has(path) or names.is_inside_any(path, @from_outside)
 }
 
 // A folder that hasn't been found has moved again, and those events are still to be read.

@@ -32,6 +32,10 @@ pub fn ancestors(path: Str) -> List<Str> {
   found
 }
 
+pub fn is_inside_any(path: Str, folders: Set<Text>) -> Bool {
+  ancestors(path).any(above => folders.has(above))
+}
+
 // Returns the rest of `path` if it's `folder` or is below it.
 pub fn below(path: Str, folder: Str) -> Str? {
   if folder.is_empty() { return path }

@@ -37,7 +37,7 @@ pub fn Tree.refresh(edit self, root: io.Folder, changed: Set<Text>) -> Set<Folde
   tops = Set.of(changed.map(path => @first_unknown(path)))
   var seen = Set<FolderId>()
   for top in tops {
-    if names.ancestors(top).any(above => tops.has(above)) { continue }
+    if names.is_inside_any(top, tops) { continue }
     @forget(top, edit seen)
     @scan(root, top, edit seen)
   }

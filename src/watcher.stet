@@ -7,6 +7,7 @@ import tasks
 import unix
 import zone
 import ./arrivals { Arrival, Evidence }
+import ./bursts { Bursts }
 import ./census { Census, Standing }
 import ./furnisher
 import ./identity { FolderId }
@@ -36,6 +37,7 @@ pub type Watcher {
   due: Map<FolderId, MonotonicTime> = Map(),
   newcomers: Map<FolderId, Arrival> = Map(),  // the folders that haven't been judged yet
   moves: Moves = Moves(),
+  bursts: Bursts,
 }
 
 pub fn start(take root: io.Folder, take options: Options) -> Watcher {
@@ -43,7 +45,7 @@ pub fn start(take root: io.Folder, take options: Options) -> Watcher {
   earlier = census.load(root)
   is_first_run = earlier is none
   known = earlier else Census(identity.of(root))
-  var watcher = Watcher { root, options, book, census: known }
+  var watcher = Watcher { root, bursts: Bursts(options.settle), options, book, census: known }
   watcher.templates_due = watcher.settled_time()
   began = Clock.now()
   watcher.look_again(Set.of([copy ""]))
@@ -80,7 +82,9 @@ pub fn Watcher.notice(edit self, changes: [unix.Change]) {
     if @newcomers.is_empty() { @census.mark_complete(Clock.now()) }
   }
 
-  var changed = Set<Text>()
+  if @newcomers.is_empty() { @bursts.forget_quiet(Clock.monotonic()) }
+
+  var changed = Set<Text>(), moved = Set<Text>()
   for change in changes {
     path = system.decode_file_name(change.name)
     if change.kind is :watch_ended { fail @root.error("", :missing) }
@@ -93,6 +97,12 @@ pub fn Watcher.notice(edit self, changes: [unix.Change]) {
       if change.is_folder and change.kind is not :metadata_changed { changed.add(path) }
       @moves.notice(path, change)
       @stir_around(path)
+
+      // A moved folder's files are listed as if they had been written.
+      if change.is_folder and change.kind is :moved_here { moved.add(path) }
+      if not (change.was_listed and names.is_inside_any(path, moved)) {
+        @bursts.notice(path, change, Clock.monotonic())
+      }
     }
   }
 
@@ -104,7 +114,7 @@ fn Watcher.look_again(edit self, changed: Set<Text>) {
     if @census.standing(id) is none
         and not @book.records.has(id)
         and @tree.path_of(id) is some(path) {
-      edit arrival = @newcomers.get_or_insert(id, Arrival { was_moved_in: false })
+      edit arrival = @newcomers.get_or_insert(id, Arrival { appeared: Clock.monotonic() })
       if @moves.brought(path) { arrival.was_moved_in = true }
     }
 
@@ -201,6 +211,7 @@ fn Watcher.attend_to(edit self, id: FolderId) {
 // Folders that arrive inside one another are judged together, when the outermost has settled.
 fn Watcher.judge_arrival(edit self, top: Str, top_id: FolderId) {
   if @tree.id_at(names.parent(top)) is some(parent) and @newcomers.has(parent) { return }
+  if @may_be_part_of_copy(top, top_id) { return @stir(top_id) }
   contents = arrivals.survey(identity.open(@root, top, top_id) else return)
   if contents.is_being_written { return @stir(top_id) }
 
@@ -219,6 +230,16 @@ fn Watcher.judge_arrival(edit self, top: Str, top_id: FolderId) {
     @set_standing(id, arrivals.judge(evidence))
     @due[id] = Clock.monotonic()
   }
+}
+
+fn Watcher.may_be_part_of_copy(self, path: Str, id: FolderId) -> Bool {
+  arrival = @newcomers.get(id) else panic("a folder with no standing is a newcomer")
+  @bursts.may_own(
+    path,
+    arrival.appeared,
+    Clock.monotonic(),
+    file => arrivals.is_being_written(@root, file),
+  )
 }
 
 fn Watcher.is_unnamed(self, path: Str) -> Bool {
