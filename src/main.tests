@@ -241,3 +241,103 @@ test "a folder that's made just as a copy begins is furnished when it ends" with
     expect files_after_a_while("Quay/Deliveries/Rebar") == ["Docket.txt=Rebar"]
   })
 }
+
+fn report_after_a_while() -> Text {
+  wait(a_while)
+  read_file("root/Furnishing report.txt") else panic("there's no report")
+}
+
+test "the report lists what a revision left alone, and is the same after a restart" with scenarios {
+  with_machine(() => {
+    process = start_watcher()
+    for name in ["A", "B", "C", "New Folder"] { make("Quay/Deliveries/{name}") }
+    wait(a_while)
+    write("Quay/Deliveries/A/Docket.txt", "mine")
+    remove("Quay/Deliveries/B/Docket.txt")
+    write("Quay/Deliveries/Copy/Photos/1", "x")
+    write("Templates/Delivery/Docket.txt", `Docket for {{name}}`)
+    expected = """
+      Furnishing report
+      This file is rewritten whenever something in it changes.
+
+      Forms and subfolders left alone (2)
+        Quay/Deliveries/A/Docket.txt
+            not updated: it has been edited
+        Quay/Deliveries/B/Docket.txt
+            not updated: it was deleted or moved
+
+      Folders waiting for a name (1)
+        Quay/Deliveries/New Folder
+            it will be looked at when it's renamed
+
+      Folders left alone (1)
+        Quay/Deliveries/Copy
+            not furnished: it was copied in, or came with contents
+
+      """
+    expect report_after_a_while() == expected
+    expect files_in("Quay/Deliveries").first_items(2)
+      == ["A/Docket.txt=mine", "C/Docket.txt=Docket for C"]
+
+    stop(process)
+    remove("Furnishing report.txt")
+    _ = start_watcher()
+    expect report_after_a_while() == expected
+
+    for name in ["A", "B", "Copy", "New Folder"] { remove("Quay/Deliveries/{name}") }
+    expect report_after_a_while().ends_with("Nothing has been left alone.\n")
+  })
+}
+
+test "a mistake in a template is reported, and the earlier templates stay in use" with scenarios {
+  with_watcher(() => {
+    write("Templates/Delivery/applies-to.txt", `{site}/Deliveries/*`)
+    write("Templates/Permit/Form.txt", "")
+    expect report_after_a_while()
+      .contains("Templates/Delivery/applies-to.txt\n      line 1: a blank")
+    make("Quay/Deliveries/Rebar")
+    expect files_after_a_while("Quay/Deliveries/Rebar") == ["Docket.txt=Rebar"]
+    write("Templates/Delivery/applies-to.txt", "*/Deliveries/*")
+    expect report_after_a_while().contains("Problems (1)\n  Templates/Permit\n      not used")
+  })
+}
+
+test "a move changes a folder's template, but the loss of a template changes nothing"
+    with scenarios {
+  with_watcher(() => {
+    write("Templates/Any/applies-to.txt", "*/*/*")
+    write("Templates/Any/Notes.txt", "any")
+    make(roof)
+    wait(a_while)
+    rename(roof, "Quay/Deliveries/Roof")
+    expect files_after_a_while("Quay/Deliveries/Roof") == ["Docket.txt=Roof"]
+    remove("Templates/Delivery")
+    expect report_after_a_while().contains("the template Delivery no longer applies")
+    expect files_in("Quay/Deliveries/Roof") == ["Docket.txt=Roof"]
+  })
+}
+
+test "a full disk is reported, and the work is finished once there's room" with scenarios {
+  with_machine(() => {
+    process = start_watcher()
+    make(roof)
+    main_host().edit_disk(disk => disk.free_bytes = 0)
+    expect files_after_a_while(roof).is_empty() and process.stderr().contains(roof)
+    main_host().edit_disk(disk => disk.free_bytes = 1_000_000)
+    wait(1m)
+    expect files_in(roof) == roof_forms and not report_after_a_while().contains("Problems")
+  })
+}
+
+test "the watcher stops if its records are removed, and then puts nothing back" with scenarios {
+  with_machine(() => {
+    process = start_watcher()
+    make("Quay/Deliveries/Rebar")
+    wait(a_while)
+    remove(".furnish")
+    remove("Quay/Deliveries/Rebar/Docket.txt")
+    expect process.wait_for_exit(a_while) == 1
+    _ = start_watcher()
+    expect files_in("Quay/Deliveries/Rebar").is_empty()
+  })
+}

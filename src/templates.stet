@@ -26,10 +26,6 @@ pub data Catalog { templates: List<Template> = [], unused: List<Text> = [] }
 
 pub data Mistake { path: Text, message: Text }
 
-pub Mistake is Shown {
-  fn text(self) -> Text { "{@path}: {@message}" }
-}
-
 // A template that fits a folder: its position in the catalog, and what its pattern found.
 pub data Fit { index: Size, precision: Int, found: Values }
 

@@ -15,6 +15,7 @@ import ./ledger { Ledger }
 import ./moves { Moves }
 import ./names
 import ./records { Record }
+import ./report { Line, Report, Section }
 import ./templates { Catalog, Fit }
 import ./tree { Tree }
 
@@ -33,11 +34,14 @@ pub type Watcher {
   census: Census,
   tree: Tree = Tree(),
   catalog: Catalog? = none,  // the last one that had no mistakes
+  has_read_templates: Bool = false,
   templates_due: MonotonicTime? = none,
   due: Map<FolderId, MonotonicTime> = Map(),
   newcomers: Map<FolderId, Arrival> = Map(),  // the folders that haven't been judged yet
   moves: Moves = Moves(),
   bursts: Bursts,
+  report: Report = Report(),
+  retry_due: MonotonicTime? = none,  // for a failed save, or a folder that couldn't be read
 }
 
 pub fn start(take root: io.Folder, take options: Options) -> Watcher {
@@ -94,7 +98,8 @@ pub fn Watcher.notice(edit self, changes: [unix.Change]) {
     } else if names.below(path, names.templates) is not none {
       @templates_due = @settled_time()
     } else {
-      if change.is_folder and change.kind is not :metadata_changed { changed.add(path) }
+      is_reshaped = change.is_folder and change.kind is not :metadata_changed
+      if is_reshaped or @tree.unreadable.has(path) { changed.add(path) }
       @moves.notice(path, change)
       @stir_around(path)
 
@@ -122,6 +127,14 @@ fn Watcher.look_again(edit self, changed: Set<Text>) {
   }
 
   @moves.forget_found(path => @tree.id_at(path) is not none)
+  unreadable = @tree.unreadable.map((path, why) => Line {
+    section: :problems,
+    path,
+    remark: "can't be read: {why}",
+  })
+
+  if not unreadable.is_empty() { @retry_later() }
+  @report.set(:unreadable_folders, unreadable)
 }
 
 fn Watcher.stir_around(edit self, path: Str) {
@@ -144,12 +157,16 @@ fn Watcher.settled_time(self) -> MonotonicTime { Clock.monotonic() + @options.se
 
 // Returns none if there's nothing to do until something changes.
 pub fn Watcher.next_due(self) -> MonotonicTime? {
-  [@due.values().min(), @templates_due].filter_map(at => at).min()
+  [@due.values().min(), @templates_due, @retry_due].filter_map(at => at).min()
 }
 
 pub fn Watcher.work(edit self) {
   now = Clock.monotonic()
   if @templates_due is some(at) and at <= now { @load_templates() }
+  if @retry_due is some(at) and at <= now {
+    @retry_due = none
+    @look_again(Set.of(@tree.unreadable.keys()))
+  }
 
   // New folders go first, so that nobody waits behind a revision of thousands of old ones.
   var ready = @due.filter_map((id, at) => if at <= now { id } else { none })
@@ -158,32 +175,67 @@ pub fn Watcher.work(edit self) {
     _ = @due.swap_remove(id)
     @attend_to(id) catch e {
       if tasks.is_canceled() { fail e }
-      Log.line("{e}")
+      @remark_on(id, :problems, "it will be tried again: {e}")
       @due[id] = Clock.monotonic() + retry_delay
     }
 
     if Clock.monotonic() - now > work_slice { break }
   }
 
-  if @census.has_changed {
-    @census.save(@root) catch e { Log.line("{e}") }
+  @save_progress()
+}
+
+fn Watcher.save_progress(edit self) {
+  // Going on without the records would only fail at every folder.
+  if not @root.exists(names.state) { fail @root.error(names.state, :missing) }
+
+  // The report waits for the work in hand, so that it never shows half of a revision.
+  is_caught_up = @has_read_templates and @due.all((_, at) => at > Clock.monotonic())
+  {
+    if @census.has_changed { @census.save(@root) }
+    if @report.has_changed and is_caught_up { @report.save(@root) }
+  } catch e {
+    if @retry_due is none and not tasks.is_canceled() { Log.line("{e}") }
+    @retry_later()
   }
 }
 
+fn Watcher.retry_later(edit self) { @retry_due = @retry_due else Clock.monotonic() + retry_delay }
+
+fn Watcher.remark_on(edit self, id: FolderId, section: Section, remark: Str) {
+  path = @tree.path_of(id) else panic("a folder that's gone has nothing to remark on")
+  @report.set(:folder(id), [Line { section, path, remark }])
+}
+
 fn Watcher.load_templates(edit self) {
-  @templates_due = none
-  {
+  catalog = {
     if arrivals.survey(@root.subfolder(names.templates)).is_being_written {
       @templates_due = @settled_time()
       return
     }
 
-    @catalog = templates.load(@root)
+    templates.load(@root)
   } catch e {
-    Log.line("the templates can't be used: {e}")
-    @templates_due = Clock.monotonic() + retry_delay
+    (path, problem) = match e {
+      templates.Mistake(mistake) => (mistake.path, mistake.message)
+      io.Error(failure) => (failure.path, "{failure.reason}")
+    }
+
+    meanwhile = if @catalog is none {
+      "nothing is furnished"
+    } else {
+      "the earlier templates are used"
+    }
+
+    remark = "{problem}. Until that's mended, {meanwhile}"
+    @report.set(:templates, [Line { section: :problems, path, remark }])
+    (@has_read_templates, @templates_due) = (true, Clock.monotonic() + retry_delay)
     return
   }
+
+  remark = "not used, since it has no pattern in {templates.patterns_file}"
+  @report.set(:templates, catalog.unused.map(path => Line { section: :problems, path, remark }))
+  (@catalog, @has_read_templates, @templates_due) = (catalog, true, none)
 
   now = Clock.monotonic()
   for id in @census.folders() {
@@ -197,20 +249,35 @@ fn Watcher.attend_to(edit self, id: FolderId) {
   path = copy @tree.path_of(id) else {
     @census.forget(id)
     _ = @newcomers.swap_remove(id)
-    return
+    return @report.set(:folder(id), [])
   }
 
   if @book.records.get(id) is some(record) { return @keep_up(path, copy record) }
   match @census.standing(id) {
     none => @judge_arrival(path, id)
     some(:fresh) => @furnish_if_ready(path, id)
-    some(:ordinary | :furnished | :copied | :moved) => {}
+    some(:ordinary) => @report.set(:folder(id), [])
+    some(:copied) => @pass_over(path, id, "not furnished: it was copied in, or came with contents")
+    some(:moved) => @pass_over(path, id, "not furnished: it was moved in")
+    some(:furnished) => @pass_over(path, id, "not kept up to date: its record is missing")
+  }
+}
+
+// Only a folder that would otherwise have got a template is worth a line.
+fn Watcher.pass_over(edit self, path: Str, id: FolderId, remark: Str) {
+  if @catalog is some(catalog) and not catalog.fits(path).is_empty() {
+    @remark_on(id, :folders, remark)
+  } else {
+    @report.set(:folder(id), [])
   }
 }
 
 // Folders that arrive inside one another are judged together, when the outermost has settled.
 fn Watcher.judge_arrival(edit self, top: Str, top_id: FolderId) {
-  if @tree.id_at(names.parent(top)) is some(parent) and @newcomers.has(parent) { return }
+  if @tree.id_at(names.parent(top)) is some(parent) and @newcomers.has(parent) {
+    return @stir(top_id)
+  }
+
   if @may_be_part_of_copy(top, top_id) { return @stir(top_id) }
   contents = arrivals.survey(identity.open(@root, top, top_id) else return)
   if contents.is_being_written { return @stir(top_id) }
@@ -248,12 +315,15 @@ fn Watcher.is_unnamed(self, path: Str) -> Bool {
 
 fn Watcher.furnish_if_ready(edit self, path: Str, id: FolderId) {
   catalog = @catalog else return
-  if @is_unnamed(path) { return }
+  if @is_unnamed(path) {
+    return @remark_on(id, :waiting, "it will be looked at when it's renamed")
+  }
+
   folder = identity.open(@root, path, id) else return
   fit = templates.best(catalog.fits(path)) else {
     // It's in use as it is, so a later template mustn't move in on it.
     if not arrivals.is_empty(folder) { @census.set(id, :ordinary) }
-    return
+    return @report.set(:folder(id), [])
   }
 
   if arrivals.survey(folder).is_being_written { return @stir(id) }
@@ -273,7 +343,12 @@ fn Watcher.keep_up(edit self, path: Str, record: Record) {
     fits.retain(fit => catalog.templates[fit.index].name == record.template)
   }
 
-  fit = templates.best(fits) else return
+  fit = templates.best(fits) else return @remark_on(
+    record.folder,
+    :folders,
+    "not kept up to date: the template {record.template} no longer applies",
+  )
+
   @furnish(path, Record { ..record, path, template: catalog.templates[fit.index].name }, fit)
 }
 
@@ -286,5 +361,6 @@ fn Watcher.furnish(edit self, path: Str, record: Record, fit: Fit) {
     Log.line("{path}: {outcome.changes.with_noun("change", "changes")} from {template.name}")
   }
 
+  @report.set(:folder(record.folder), outcome.left_alone.map(item => report.describe(path, item)))
   if outcome.is_unfinished() { @due[record.folder] = Clock.monotonic() + retry_delay }
 }

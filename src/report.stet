@@ -1,0 +1,80 @@
+// The report at the top of the tree, which lists what was left alone and why. Every run works it
+// out again from the folders themselves.
+import io
+import ./furnisher { LeftAlone }
+import ./identity { FolderId }
+import ./names
+
+pub table Section | title: Str {
+  problems        | "Problems"
+  forms           | "Forms and subfolders left alone"
+  waiting         | "Folders waiting for a name"
+  folders         | "Folders left alone"
+}
+
+pub data Line { section: Section, path: Text, remark: Text }
+
+// What a group of lines is about. They're replaced together.
+pub type Subject = folder(FolderId) | templates | unreadable_folders
+
+pub type Report { lines: Map<Subject, List<Line>> = Map(), pub readonly has_changed: Bool = true }
+
+pub fn Report.new() -> Report { Report {} }
+
+pub fn Report.set(edit self, subject: Subject, take lines: List<Line>) {
+  before = @lines.swap_remove(subject) else []
+  if lines != before { @has_changed = true }
+  for line in lines {
+    if line.section is :problems and not before.has(line) { Log.line("{line.path}: {line.remark}") }
+  }
+
+  if not lines.is_empty() { @lines[subject] = lines }
+}
+
+pub fn describe(folder: Str, item: LeftAlone) -> Line {
+  missed = match item.need {
+    :placing => "not added"
+    :new_contents => "not updated"
+    :new_name => "not renamed"
+    :withdrawal => "not removed, though its template no longer has it"
+  }
+
+  path = names.join(folder, item.path)
+  match item.why {
+    :because(reason) => Line { section: :forms, path, remark: "{missed}: {reason.message}" }
+    :failed(message) => Line { section: :problems, path, remark: "{missed}: {message}" }
+  }
+}
+
+fn Report.text(self) -> Text {
+  var text = "Furnishing report\nThis file is rewritten whenever something in it changes.\n"
+  if @lines.is_empty() { text.add("\nNothing has been left alone.\n") }
+  all = @lines.values().flat_map(lines => lines).sorted_by(line => line.path[..])
+  for section in Section.all {
+    lines = all.filter(line => line.section == section)
+    if not lines.is_empty() { text.add("\n{section.title} ({lines.size})\n") }
+    for line in lines {
+      text.add("  {on_one_line(line.path)}\n      {on_one_line(line.remark)}\n")
+    }
+  }
+
+  text
+}
+
+// A name may have a line break in it.
+fn on_one_line(text: Str) -> Text {
+  var shown = ""
+  for c in text.chars {
+    shown.push_char(if c.is_unsafe_to_print() { '\u{fffd}' } else { c })
+  }
+
+  shown
+}
+
+// It's written out of the watch's sight, so that it isn't taken for the start of a copy.
+pub fn Report.save(edit self, root: io.Folder) {
+  unseen = names.join(names.state, "report")
+  root.save(unseen, @text())
+  root.rename(unseen, names.report)
+  @has_changed = false
+}
