@@ -341,3 +341,40 @@ test "the watcher stops if its records are removed, and then puts nothing back" 
     expect files_in("Quay/Deliveries/Rebar").is_empty()
   })
 }
+
+test "a subfolder that a template made is furnished in turn" with scenarios {
+  with_watcher(() => {
+    write("Templates/Site/applies-to.txt", "Site *")
+    write("Templates/Site/Inspections/0 Survey/Plan.txt", `{{name}}`)
+    make("Site 9")
+    expect files_after_a_while("Site 9/Inspections/0 Survey")
+      == ["Checklist 0.txt=Survey at Site 9", "Photos/Notes.txt=0 Survey", "Plan.txt=Site 9"]
+  })
+}
+
+test "templates that trigger each other come to an end, whatever restarts there are"
+    with scenarios {
+  with_machine(() => {
+    for (name, other) in [("Hen", "Egg"), ("Egg", "Hen")] {
+      write("Templates/{name}/applies-to.txt", "**/{name}*")
+      write("Templates/{name}/{name}.txt", "")
+      make("Templates/{name}/{other}")
+    }
+
+    var process = start_watcher()
+    make("Hen")
+    for seconds in 3..8 {
+      wait(1s * seconds)
+      process.signal(:kill)
+      _ = process.wait_for_exit(1s)
+      process = start_command("root")
+    }
+
+    wait(10m)
+    expect files_in("Hen") == ["Egg/Egg.txt=", "Hen.txt="]
+
+    // A person can go deeper.
+    make("Hen/Egg/Hen 2")
+    expect files_after_a_while("Hen/Egg/Hen 2") == ["Hen.txt="]
+  })
+}

@@ -14,6 +14,7 @@ import ./identity { FolderId }
 import ./ledger { Ledger }
 import ./moves { Moves }
 import ./names
+import ./nesting
 import ./records { Record }
 import ./report { Line, Report, Section }
 import ./templates { Catalog, Fit }
@@ -119,8 +120,7 @@ fn Watcher.look_again(edit self, changed: Set<Text>) {
     if @census.standing(id) is none
         and not @book.records.has(id)
         and @tree.path_of(id) is some(path) {
-      edit arrival = @newcomers.get_or_insert(id, Arrival { appeared: Clock.monotonic() })
-      if @moves.brought(path) { arrival.was_moved_in = true }
+      @greet(copy path, id)
     }
 
     @stir(id)
@@ -135,6 +135,16 @@ fn Watcher.look_again(edit self, changed: Set<Text>) {
 
   if not unreadable.is_empty() { @retry_later() }
   @report.set(:unreadable_folders, unreadable)
+}
+
+fn Watcher.greet(edit self, path: Str, id: FolderId) {
+  if nesting.is_template_made(id, @records_above(path)) { return @set_standing(id, :fresh) }
+  edit arrival = @newcomers.get_or_insert(id, Arrival { appeared: Clock.monotonic() })
+  if @moves.brought(path) { arrival.was_moved_in = true }
+}
+
+fn Watcher.records_above(self, path: Str) -> List<Record> {
+  names.ancestors(path).filter_map(above => copy @book.records.get(try @tree.id_at(above)))
 }
 
 fn Watcher.stir_around(edit self, path: Str) {
@@ -313,6 +323,17 @@ fn Watcher.is_unnamed(self, path: Str) -> Bool {
   names.is_placeholder(names.last(path), @options.placeholders)
 }
 
+// Returns how the folder is to be furnished. With `only`, no other template will do.
+fn Watcher.choose(self, catalog: Catalog, path: Str, id: FolderId, only: Str?) -> Fit? {
+  if @is_unnamed(path) { return none }
+  fits = catalog.fits(path).filter(fit => only is none or only == catalog.templates[fit.index].name)
+  fit = try templates.best(fits)
+  above = @records_above(path)
+  is_allowed = not nesting.is_template_made(id, above)
+    or nesting.may_nest(catalog.templates[fit.index].name, above.map(record => record.template))
+  if is_allowed { fit } else { none }
+}
+
 fn Watcher.furnish_if_ready(edit self, path: Str, id: FolderId) {
   catalog = @catalog else return
   if @is_unnamed(path) {
@@ -320,7 +341,7 @@ fn Watcher.furnish_if_ready(edit self, path: Str, id: FolderId) {
   }
 
   folder = identity.open(@root, path, id) else return
-  fit = templates.best(catalog.fits(path)) else {
+  fit = @choose(catalog, path, id, none) else {
     // It's in use as it is, so a later template mustn't move in on it.
     if not arrivals.is_empty(folder) { @census.set(id, :ordinary) }
     return @report.set(:folder(id), [])
@@ -338,12 +359,8 @@ fn Watcher.furnish_if_ready(edit self, path: Str, id: FolderId) {
 fn Watcher.keep_up(edit self, path: Str, record: Record) {
   @census.set(record.folder, :furnished)
   catalog = @catalog else return
-  var fits = if @is_unnamed(path) { List<Fit>() } else { catalog.fits(path) }
-  if path == record.path {
-    fits.retain(fit => catalog.templates[fit.index].name == record.template)
-  }
-
-  fit = templates.best(fits) else return @remark_on(
+  kept: Str? = if path == record.path { record.template } else { none }
+  fit = @choose(catalog, path, record.folder, kept) else return @remark_on(
     record.folder,
     :folders,
     "not kept up to date: the template {record.template} no longer applies",
