@@ -375,7 +375,7 @@ fn Watcher.furnish(edit self, path: Str, record: Record, fit: Fit) {
   folder = identity.open(@root, path, record.folder) else return
   outcome = furnisher.furnish(folder, record, template, fit.values(path, record.date), edit @book)
   if outcome.changes > 0 {
-    Log.line("{path}: {outcome.changes.with_noun("change", "changes")} from {template.name}")
+    Log.line("furnished {path} from {template.name} (changes: {outcome.changes})")
   }
 
   @report.set(:folder(record.folder), outcome.left_alone.map(item => report.describe(path, item)))
