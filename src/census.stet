@@ -39,6 +39,7 @@ pub fn Census.save(edit self, root: io.Folder) {
   @has_changed = false
 }
 
+pub fn Census.root(self) -> FolderId { @saved.root }
 pub fn Census.standing(self, id: FolderId) -> Standing? { try @saved.standings.get(id) }
 pub fn Census.folders(self) -> List<FolderId> { @saved.standings.keys() }
 

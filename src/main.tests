@@ -378,3 +378,52 @@ test "templates that trigger each other come to an end, whatever restarts there 
     expect files_after_a_while("Hen/Egg/Hen 2") == ["Hen.txt="]
   })
 }
+
+test "a tree that's restored from a backup is still kept up to date, and gets nothing back"
+    with scenarios {
+  with_machine(() => {
+    process = start_watcher()
+    for name in ["A", "B"] { make("Quay/Deliveries/{name}") }
+    wait(a_while)
+    remove("Quay/Deliveries/B/Docket.txt")
+    stop(process)
+    by_hand(root => {
+      restored = io.Folder.open_or_create("restored")
+      for entry in root.walk("", _ => true) {
+        if entry.stat.kind is :folder {
+          restored.make_folders(entry.name)
+        } else {
+          restored.save(entry.name, root.read(entry.name))
+        }
+      }
+
+      io.rename("root", "lost")
+      io.rename("restored", "root")
+    })
+
+    write("Templates/Delivery/Docket.txt", "revised")
+    _ = start_watcher()
+    expect files_in("Quay/Deliveries") == ["A/Docket.txt=revised", "Sand/Weight.txt=old"]
+    expect report_after_a_while().contains("B/Docket.txt\n      not updated: it was deleted")
+  })
+}
+
+test "whatever fails while it works, the forms end up right and the edit is kept" with scenarios {
+  with_machine(() => {
+    process = start_watcher()
+    make("Quay/Inspections/1 Old")
+    wait(a_while)
+    write("Quay/Inspections/1 Old/Photos/Notes.txt", "mine")
+    rename("Quay/Inspections/1 Old", "Quay/Inspections/3 Eaves")
+    make(roof)
+    by_hand(root => root.sync_tree())
+    simulate(() => wait(a_while))
+
+    process.signal(:kill)
+    _ = process.wait_for_exit(1m)
+    _ = start_watcher()
+    expect files_in(roof) == roof_forms
+    expect files_in("Quay/Inspections/3 Eaves")
+      == ["Checklist 3.txt=Eaves at Quay", "Photos/Notes.txt=mine"]
+  })
+}

@@ -48,18 +48,42 @@ pub type Watcher {
 pub fn start(take root: io.Folder, take options: Options) -> Watcher {
   book = ledger.open(root)
   earlier = census.load(root)
-  is_first_run = earlier is none
-  known = earlier else Census(identity.of(root))
-  var watcher = Watcher { root, bursts: Bursts(options.settle), options, book, census: known }
+  root_id = identity.of(root)
+  var watcher = Watcher {
+    root,
+    bursts: Bursts(options.settle),
+    options,
+    book,
+    census: Census(root_id),
+  }
+
   watcher.templates_due = watcher.settled_time()
-  began = Clock.now()
-  watcher.look_again(Set.of([copy ""]))
-  if is_first_run { watcher.take_first_census(began) }
+
+  // In a tree that was restored or moved to another disk, every folder has a new identity.
+  if earlier is some(known) and known.root() == root_id {
+    watcher.census = known
+    watcher.look_again(Set.of([copy ""]))
+  } else {
+    began = Clock.now()
+    watcher.look_again(Set.of([copy ""]))
+    if earlier is some(old_census) { watcher.adopt_by_path(old_census) }
+    watcher.take_first_census(began)
+  }
 
   // Some of these may have gone while the watcher wasn't running.
   for id in watcher.census.folders() { watcher.stir(id) }
   watcher.census.save(watcher.root)
   watcher
+}
+
+// A path may have been reused, so this leaves out the folders that had been removed, and prefers
+// the latest of the rest.
+fn Watcher.adopt_by_path(edit self, old_census: Census) {
+  lost = old_census.folders().filter(id => @tree.path_of(id) is none)
+  for record in reverse lost.filter_map(id => copy @book.records.get(id)).sorted_by(it => it.date) {
+    id = @tree.id_at(record.path) else continue
+    if not @book.records.has(id) { @book.save(Record { ..record, folder: id }) }
+  }
 }
 
 fn Watcher.take_first_census(edit self, began: Moment) {
