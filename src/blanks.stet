@@ -22,6 +22,8 @@ pub fn find_all(text: Str) -> List<Blank> {
   found
 }
 
+pub fn names_in(text: Str) -> List<Text> { find_all(text).map(blank => blank.name) }
+
 fn blank_at(text: Str, start: Size) -> Blank? {
   rest = text[start + 2..]
   (inside, after) = unicode.split_prefix_where(rest, is_name_char)

@@ -2,6 +2,7 @@
 import codec
 import sha256
 import ./blanks { Values }
+import ./office
 
 // A SHA-256, in hexadecimal.
 pub type Digest = Text
@@ -14,20 +15,32 @@ pub type Form {
   body: Body,
 }
 
-type Body = plain(Text) | markup(Text) | csv(Text) | verbatim(List<u8>)
+type Body =
+  | plain(Text)
+  | markup(Text)
+  | csv(Text)
+  | document(office.Document)
+  | verbatim(List<u8>)
+  | unreadable_document(List<u8>)
 
 pub fn Form.new(name: Str, take contents: List<u8>) -> Form {
   original = digest(contents)
   body = read_body(name.cut_last('.').1?.lower_ascii() else "", contents)
   blank_names = match body {
-    :plain(text) | :markup(text) | :csv(text) => blanks.find_all(text).map(blank => blank.name)
-    :verbatim(_) => []
+    :plain(text) | :markup(text) | :csv(text) => blanks.names_in(text)
+    :document(document) => document.blank_names()
+    :verbatim(_) | :unreadable_document(_) => []
   }
 
   Form { original, blank_names, body }
 }
 
 fn read_body(extension: Str, take contents: List<u8>) -> Body {
+  if office.is_document(extension) {
+    document = office.read(contents) catch _ { return :unreadable_document(contents) }
+    return if document.blank_names().is_empty() { :verbatim(contents) } else { :document(document) }
+  }
+
   // A PDF may be all text, but it has a table of offsets that filling would spoil.
   if contents.has(0) or contents.starts_with("%PDF") { return :verbatim(contents) }
   text = contents.utf8() else return :verbatim(contents)
@@ -37,6 +50,8 @@ fn read_body(extension: Str, take contents: List<u8>) -> Body {
     else => :plain(text)
   }
 }
+
+pub fn Form.is_unreadable(self) -> Bool { @body is :unreadable_document(_) }
 
 // Stands for what `fill` would return, and is much quicker. It changes only with the template's
 // file, or with the value of a blank that this form has.
@@ -51,7 +66,8 @@ pub fn Form.fill(self, values: Values) -> List<u8> {
     :plain(text) => blanks.fill(text, values).into_bytes()
     :markup(text) => blanks.fill(text, escaped(values, escape_markup)).into_bytes()
     :csv(text) => fill_csv(text, values).into_bytes()
-    :verbatim(contents) => contents
+    :document(document) => document.fill(escaped(values, escape_markup))
+    :verbatim(contents) | :unreadable_document(contents) => contents
   }
 }
 

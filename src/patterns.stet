@@ -33,7 +33,7 @@ pub fn parse(line: Str) -> Pattern {
     }
   }
 
-  used = blanks.find_all(line).map(blank => blank.name)
+  used = blanks.names_in(line)
   if Set.of(used).size < used.size { fail Mistake.repeated_blank }
   pattern
 }

@@ -21,8 +21,8 @@ pub fn Entry.key(self) -> Text {
 // A subfolder comes before the entries that are in it.
 pub data Template { name: Text, patterns: List<Pattern>, entries: List<Entry> }
 
-// `unused` names the folders in Templates that have no patterns yet.
-pub data Catalog { templates: List<Template> = [], unused: List<Text> = [] }
+// `warnings` are the mistakes that don't keep the other templates from being used.
+pub data Catalog { templates: List<Template> = [], warnings: List<Mistake> = [] }
 
 pub data Mistake { path: Text, message: Text }
 
@@ -65,11 +65,19 @@ pub fn load(root: io.Folder) -> Catalog {
     path = names.join(names.templates, entry.name)
     template_patterns = load_patterns(root, names.join(path, patterns_file))
     if template_patterns.is_empty() {
-      catalog.unused.push(path)
-    } else {
-      entries = load_entries(root, path)
-      catalog.templates.push(Template { name: entry.name, patterns: template_patterns, entries })
+      message = "not used, since it has no pattern in {patterns_file}"
+      catalog.warnings.push(Mistake { path, message })
+      continue
     }
+
+    entries = load_entries(root, path)
+    for it in entries {
+      if it.form?.is_unreadable() != true { continue }
+      message = "copied with no blanks filled, since it's damaged, encrypted or in the ZIP64 format"
+      catalog.warnings.push(Mistake { path: names.join(path, it.source), message })
+    }
+
+    catalog.templates.push(Template { name: entry.name, patterns: template_patterns, entries })
   }
 
   catalog

@@ -21,7 +21,8 @@ test "a template is its folder's contents, without the patterns and the litter" 
     ("About.txt", ""),
   ])
   expect catalog.templates[0].entries.map(entry => entry.source) == ["Forms", "Forms/Checklist.txt"]
-  expect catalog.choice("Site/Inspections/1") == "A" and catalog.unused == ["Templates/Draft"]
+  expect catalog.choice("Site/Inspections/1") == "A"
+    and catalog.warnings.map(it => it.path) == ["Templates/Draft"]
 }
 
 test "the most precise pattern wins, and then the first template by name" {
@@ -60,4 +61,10 @@ test "a link can't bring another file into a template" {
   _ = load_with([("A/applies-to.txt", "*")])
   file_details.make_symlink("/etc/shadow", "root/Templates/A/Notes.txt")
   expect load_with([]) fails Mistake { path: "Templates/A/Notes.txt", .. }
+}
+
+test "a document that can't be read is copied as it is, with a warning" {
+  catalog = load_with([("A/applies-to.txt", "*"), ("A/Form.docx", `not a ZIP {{name}}`)])
+  expect catalog.warnings.map(it => it.path) == ["Templates/A/Form.docx"]
+  expect catalog.templates[0].entries[0].form?.fill(Map()) == `not a ZIP {{name}}`.bytes
 }

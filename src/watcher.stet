@@ -267,8 +267,12 @@ fn Watcher.load_templates(edit self) {
     return
   }
 
-  remark = "not used, since it has no pattern in {templates.patterns_file}"
-  @report.set(:templates, catalog.unused.map(path => Line { section: :problems, path, remark }))
+  @report.set(:templates, catalog.warnings.map(it => Line {
+    section: :problems,
+    path: it.path,
+    remark: it.message,
+  }))
+
   (@catalog, @has_read_templates, @templates_due) = (catalog, true, none)
 
   now = Clock.monotonic()
