@@ -33,6 +33,21 @@ pub fn furnish(
   take values: Values,
   edit book: Ledger,
 ) -> Outcome {
+  // In people's folders, no file is written over or renamed over, and only the draft is removed.
+  claim never uses files except [
+    Ledger.save,
+    Workbench.draft_form,
+    Workbench.draft_revision,
+    Workbench.draft_subfolder,
+    files.read,
+    io.Folder.rename_new,
+    io.Folder.swap,
+    io.Folder.remove,
+    io.Folder.remove_folder_if_empty,
+    io.Folder.sync,
+  ]
+  claim before io.Folder.remove(_, path, _) { path == names.draft }
+
   var furnisher = Furnisher { bench: workbench.open(folder, record, edit book), values }
   renames.follow(edit furnisher.bench.record, template, furnisher.values)
   keys = Set.of(template.entries.map(entry => entry.key()))
@@ -88,6 +103,18 @@ fn Furnisher.meet(
   wanted_path: Str?,
   edit book: Ledger,
 ) -> Reason? {
+  proved require (need is :placing) == not @bench.record.items.has(key)
+
+  // What has been placed once is never added again.
+  claim before Workbench.take_step(bench, step, _) {
+    step.key == key and (step.kind is not :add or not bench.record.items.has(key))
+  }
+
+  // Nothing is replaced, renamed or withdrawn unless it has just been found untouched.
+  claim before Workbench.take_step(_, step, _) {
+    step.kind is :add or last Workbench.condition returned :untouched
+  }
+
   item = copy @bench.record.items.get(key)
   target: Target = if entry is some(it) { @target(it, wanted_path) } else { :free }
   match plan.action(need, @condition(item, need), target) {

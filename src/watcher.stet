@@ -353,6 +353,8 @@ fn Watcher.is_unnamed(self, path: Str) -> Bool {
 
 // Returns how the folder is to be furnished. With `only`, no other template will do.
 fn Watcher.choose(self, catalog: Catalog, path: Str, id: FolderId, only: Str?) -> Fit? {
+  claim if result is not none { not @is_unnamed(path) }
+
   if @is_unnamed(path) { return none }
   fits = catalog.fits(path).filter(fit => only is none or only == catalog.templates[fit.index].name)
   fit = try templates.best(fits)
@@ -363,6 +365,10 @@ fn Watcher.choose(self, catalog: Catalog, path: Str, id: FolderId, only: Str?) -
 }
 
 fn Watcher.furnish_if_ready(edit self, path: Str, id: FolderId) {
+  claim before Watcher.furnish(_, _, _, _) {
+    last arrivals.survey returned contents and not contents.is_being_written
+  }
+
   catalog = @catalog else return
   if @is_unnamed(path) {
     return @remark_on(id, :waiting, "it will be looked at when it's renamed")

@@ -69,6 +69,11 @@ pub fn Workbench.take_step(edit self, step: Step, edit book: Ledger) {
   // The draft of an earlier step may hold someone's work.
   require @record.pending is none
 
+  // Nothing is changed until the step has been saved.
+  claim before Workbench.act(_, _) {
+    any Ledger.save(_, saved) returned _ { saved.pending == step }
+  }
+
   book.save(Record { ..@record, pending: step })
   @record.pending = step
   @act(step) catch e {
@@ -103,6 +108,10 @@ fn Workbench.item_before(self, step: Step) -> Item {
 // Records whether the pending step was taken, and returns that. The draft is the evidence, so it's
 // removed only when no saved step depends on it.
 fn Workbench.conclude(edit self, edit book: Ledger) -> Bool {
+  claim before io.Folder.remove(_, _, _) {
+    last Ledger.save(_, saved) returned _ and saved.pending is none
+  }
+
   var concluded = Record { ..@record, pending: none }, was_taken = false
   if @record.pending is some(step) {
     was_taken = @was_taken(step)
