@@ -32,7 +32,9 @@ const batch_time = 20ms
 // Waits for changes, until the watcher's next work is due.
 fn next_changes(edit watch: TreeWatch, due: MonotonicTime?) -> List<unix.Change> {
   wait = if due is some(at) { max(at - Clock.monotonic(), batch_time) } else { forever }
-  var changes = tasks.limit_waits(wait, () => watch.next()) else return []
+  var changes = tasks.limit_waits(wait, () => watch.next()) else []
+
+  // This also makes sure that an empty list is true, if the first wait ended in a stall or a sleep.
   tasks.limit_waits(batch_time, () => {
     while watch.next() is some(more) { changes.append(more) }
   })
@@ -70,7 +72,12 @@ fn main() -> u8 {
   (exit_code, received) = sockets.until_signal([:int, :term, :hup], 5s, () => {
     serve(root.path(), options) catch e {
       // A signal makes the file calls fail, which isn't worth reporting.
-      if tasks.is_canceled() { 0 } else { io.report(1, "furnish: {e}") }
+      if tasks.is_canceled() { return 0 }
+      if e is io.Error { reason: :too_many, .. } {
+        return io.report(1, "furnish: {e}. A large tree needs a higher fs.inotify.max_user_watches")
+      }
+
+      io.report(1, "furnish: {e}")
     }
   })
 

@@ -427,3 +427,26 @@ test "whatever fails while it works, the forms end up right and the edit is kept
       == ["Checklist 3.txt=Eaves at Quay", "Photos/Notes.txt=mine"]
   })
 }
+
+test "a template that's open in an editor doesn't hold up new folders" with scenarios {
+  with_machine(() => {
+    write("Templates/Delivery/.~lock.Docket.txt#", "")
+    _ = start_command("root")
+    by_hand(root => {
+      file = root.open_to_write("Templates/Delivery/Docket.txt")
+      _ = tasks.sleep(a_while)
+      root.make_folders("Quay/Deliveries/Rebar")
+      _ = tasks.sleep(a_while)
+      expect root.list_names("Quay/Deliveries/Rebar") == ["Docket.txt"]
+      file.close()
+    })
+  })
+}
+
+test "running out of watches stops the watcher with a hint" with scenarios {
+  with_machine(() => {
+    main_host().edit_disk(disk => disk.max_watches = 2)
+    result = run_command("root")
+    expect result.exit_code == 1 and result.stderr.contains("max_user_watches")
+  })
+}

@@ -19,6 +19,8 @@ import ./records { Record }
 import ./report { Line, Report, Section }
 import ./templates { Catalog, Fit }
 import ./tree { Tree }
+import ./workbench
+import ./writers
 
 pub data Options { settle: Duration, placeholders: List<Text>, time_zone: zone.Zone }
 
@@ -290,6 +292,12 @@ fn Watcher.attend_to(edit self, id: FolderId) {
     return @report.set(:folder(id), [])
   }
 
+  // A step that was cut short is finished even if no template applies now, since its draft may hold
+  // someone's work.
+  if @book.records.get(id) is some(record) and record.pending is not none {
+    _ = workbench.open(identity.open(@root, path, id) else return, copy record, edit @book)
+  }
+
   if @book.records.get(id) is some(record) { return @keep_up(path, copy record) }
   match @census.standing(id) {
     none => @judge_arrival(path, id)
@@ -343,7 +351,7 @@ fn Watcher.may_be_part_of_copy(self, path: Str, id: FolderId) -> Bool {
     path,
     arrival.appeared,
     Clock.monotonic(),
-    file => arrivals.is_being_written(@root, file),
+    file => writers.is_being_written(@root, file),
   )
 }
 

@@ -17,6 +17,7 @@ import ./ledger { Ledger }
 import ./names { draft }
 import ./plan { Condition }
 import ./records { Item, Record, Step }
+import ./writers
 
 pub type Workbench { folder: io.Folder, pub record: Record }
 
@@ -200,7 +201,7 @@ pub fn Workbench.condition(self, item: Item) -> Condition {
     }
     :form(written) => if @digest(item.path) != written.digest {
       :edited
-    } else if @is_open(item.path) {
+    } else if writers.may_be_open(@folder, item.path) {
       :in_use
     } else {
       :untouched
@@ -220,13 +221,6 @@ fn Workbench.digest(self, path: Str) -> Digest? {
   var hash = sha256.Sha256.new()
   @folder.open(path).read_with(chunk => hash.add(chunk))
   codec.hex(hash.digest())
-}
-
-// A form counts as open if the system can't tell.
-fn Workbench.is_open(self, path: Str) -> Bool {
-  @folder.is_open_for_writing(path) != false
-    or @folder.list_names(names.parent(path))
-      .any(name => names.is_editor_lock_for(name, names.last(path)))
 }
 
 fn Workbench.is_busy(self, subfolder: Str) -> Bool {
