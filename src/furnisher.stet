@@ -33,7 +33,8 @@ pub fn furnish(
   take values: Values,
   edit book: Ledger,
 ) -> Outcome {
-  // In people's folders, no file is written over or renamed over, and only the draft is removed.
+  // Apart from making the draft, no file in people's folders is written to or renamed over, and
+  // none but the draft is removed.
   claim never uses files except [
     Ledger.save,
     Workbench.draft_form,
@@ -111,8 +112,10 @@ fn Furnisher.meet(
   }
 
   // Nothing is replaced, renamed or withdrawn unless it has just been found untouched.
-  claim before Workbench.take_step(_, step, _) {
-    step.kind is :add or last Workbench.condition returned :untouched
+  claim before Workbench.take_step(bench, step, _) {
+    step.kind is :add
+      or (last Workbench.condition(_, seen) returned :untouched
+        and bench.record.items.get(key) == seen)
   }
 
   item = copy @bench.record.items.get(key)
