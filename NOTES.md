@@ -5,6 +5,8 @@
   as fresh once it has stayed empty for the settle time. So a copy that makes a folder and then
   writes nothing at all for that long is taken for a person, and a person who fills a new folder
   sooner than that is taken for a copy.
+- **Is a new tree of empty folders a copy?** `mkdir -p` and a copy of a skeleton look the same. We
+  take its innermost folders for fresh ones, and leave the others alone.
 - **Is a copy of a furnished folder kept up to date?** We say no, since it may be someone's record of
   how things stood.
 - **Does a template revision take forms away?** We say yes, if they're untouched.
@@ -16,3 +18,50 @@
 4. Folders that a template made never trigger templates without end.
 5. A folder isn't furnished until it has its real name.
 6. After a rename or a template revision, each form is either up to date or in the report.
+
+## Other rules
+**Which folders are furnished**
+- Folders that were there before the first run are never furnished, unless they're empty and unnamed.
+- A folder that's made while the watcher is stopped is furnished only if it's still empty.
+- A folder that was judged a copy or a move stays one. To get forms, make a new folder, wait for
+  them, and move the files in.
+- New folders that arrive inside a copy or a move are part of it, even if they're empty.
+- An empty folder that turns up just as files begin to be written anywhere in the tree isn't judged
+  until that writing stops, since some copiers make their folders first.
+- What a file manager leaves behind, such as .DS_Store or Thumbs.db, doesn't count as contents.
+- A fresh folder that no template fits keeps waiting for as long as it's empty or unnamed. Once it
+  has both a name and contents, it's never furnished.
+- Hidden folders, and those inside them, are never furnished. Links are never followed.
+- A subfolder that a template made may be furnished in turn, but not from a template that any folder
+  above it has.
+
+**Forms**
+- A form is untouched if it has exactly the bytes that the watcher wrote. So one that's restored
+  from the trash, or whose edit is undone, is updated again.
+- A form that someone renames or moves counts as deleted. A deleted subfolder isn't put back, even
+  for a new form.
+- A file that already has a form's name stands in for that form from then on.
+- A form that's open for writing, or has an editor's lock file beside it, waits until it's closed.
+  So does one of which Linux won't say, as on a network mount.
+- A subfolder whose name has a blank is renamed with everything in it. It's removed only if empty.
+- A form that's renamed or moved in its template is still the same form, if its contents, its file
+  name or its filled-in path stayed the same.
+- If an edit was caught in the middle of an update and its name has since been taken, it's saved at
+  the top of the folder as "Recovered 1 NAME".
+- New forms and subfolders get their folder's permissions, and its owner and group where the watcher
+  may set those.
+- A blank with no value is left as it's written. A pattern's blank takes as little as it can, and
+  takes the place of a built-in one of the same name.
+
+**Templates**
+- A folder's template is chosen again only when its path changes. If it's another one, the old
+  template's untouched forms make way for the new one's.
+- A folder that no template fits any more, or whose template was renamed or removed, is left as it is.
+- Hidden files and editors' leftovers in a template are ignored.
+- While any template has a bad pattern, a link or an unreadable file, the last good set stays in
+  use. After a restart there's none, so nothing is furnished until it's mended.
+
+**Records**
+- If the whole tree is restored or moved to another disk, its furnished folders are found again by
+  their paths. A single folder that's restored counts as a copy.
+- A damaged record stops the watcher from starting. A folder whose record is lost is left as it is.
