@@ -21,9 +21,5 @@ pub proof fn chains_end(chain: List<Text>, all_templates: List<Text>) {
   require every at in 1..chain.size { may_nest(chain[at], chain[..at]) }
   claim chain.size <= all_templates.size
 
-  prove every at in 0..chain.size {
-    every before in 0..at { chain[before] != chain[at] }
-  }
-
   pigeonhole(chain, template => template, all_templates)
 }
