@@ -1,15 +1,7 @@
 # Notes
 
 ## Open questions about the spec
-- **How long may a copy stay silent?** Linux doesn't say who made a folder, or why. A folder counts
-  as fresh once it has stayed empty for the settle time. So a copy that makes a folder and then
-  writes nothing at all for that long is taken for a person, and a person who fills a new folder
-  sooner than that is taken for a copy.
-- **Is a new tree of empty folders a copy?** `mkdir -p` and a copy of a skeleton look the same. We
-  take its innermost folders for fresh ones, and leave the others alone.
-- **Is a copy of a furnished folder kept up to date?** We say no, since it may be someone's record of
-  how things stood.
-- **Does a template revision take forms away?** We say yes, if they're untouched.
+None.
 
 ## Rules that must always hold
 1. A form that someone has edited is never overwritten or removed.
@@ -21,6 +13,11 @@
 
 ## Other rules
 **Which folders are furnished**
+- A folder is fresh once it has stayed empty for the settle time. So a copy that makes a folder and
+  then writes nothing for that long is taken for a person, and a person who fills a new folder
+  sooner is taken for a copy.
+- Of a new tree of empty folders, only the innermost are fresh.
+- A copy of a furnished folder isn't kept up to date.
 - Folders that were there before the first run are never furnished, unless they're empty and unnamed.
 - A folder that's made while the watcher is stopped is furnished only if it's still empty.
 - A folder that was judged a copy or a move stays one. To get forms, make a new folder, wait for
@@ -54,6 +51,7 @@
   takes the place of a built-in one of the same name.
 
 **Templates**
+- A revision that drops a form removes its untouched copies.
 - A folder's template is chosen again only when its path changes. If it's another one, the old
   template's untouched forms make way for the new one's.
 - A folder that no template fits any more, or whose template was renamed or removed, is left as it is.
