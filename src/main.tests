@@ -450,3 +450,71 @@ test "running out of watches stops the watcher with a hint" with scenarios {
     expect result.exit_code == 1 and result.stderr.contains("max_user_watches")
   })
 }
+
+// Starts with these folders in Quay/Inspections, furnished from a template of just these files. A
+// path that ends in a slash is a subfolder.
+fn with_inspections(files: [(Str, Str)], folders: [Str], scene: fn(HostProcess)) {
+  with_machine(() => {
+    for path in [`Checklist {{number}}.txt`, "Photos"] { remove("Templates/Inspection/{path}") }
+    remove("Quay/Inspections/1 Piles")
+    for (path, text) in files {
+      at = "Templates/Inspection/{path.trim_suffix("/")}"
+      if path.ends_with("/") { make(at) } else { write(at, text) }
+    }
+
+    process = start_watcher()
+    for name in folders { make("Quay/Inspections/{name}") }
+    wait(a_while)
+    scene(process)
+  })
+}
+
+// Tries a change both while the watcher is running and while it's stopped.
+fn rearrange(process: HostProcess, change: fn()) {
+  is_stopped = each(false, true)
+  if is_stopped { stop(process) }
+  change()
+  if is_stopped { _ = start_watcher() } else { wait(a_while) }
+}
+
+fn rename_in_template(from: Str, to: Str) {
+  rename("Templates/Inspection/{from}", "Templates/Inspection/{to}")
+}
+
+const numbered_forms: List<(Str, Str)> = [
+  ("Form 1.txt", `Permit {{name}}`),
+  ("Form 2.txt", `Checklist {{name}}`),
+]
+
+test "renumbered forms get their new names, and a deleted one stays deleted" with scenarios {
+  with_inspections(numbered_forms, ["1 A", "2 B"], process => {
+    remove("Quay/Inspections/1 A/Form 2.txt")
+    rearrange(process, () => {
+      rename_in_template("Form 2.txt", "Form 3.txt")
+      rename_in_template("Form 1.txt", "Form 2.txt")
+      write("Templates/Inspection/Form 1.txt", "Induction")
+    })
+
+    expect files_in("Quay/Inspections") == [
+      "1 A/Form 1.txt=Induction",
+      "1 A/Form 2.txt=Permit 1 A",
+      "2 B/Form 1.txt=Induction",
+      "2 B/Form 2.txt=Permit 2 B",
+      "2 B/Form 3.txt=Checklist 2 B",
+    ]
+  })
+}
+
+test "two forms can trade names, even where one was deleted" with scenarios {
+  with_inspections(numbered_forms, ["1 A", "2 B"], process => {
+    remove("Quay/Inspections/1 A/Form 2.txt")
+    rearrange(process, () => {
+      rename_in_template("Form 1.txt", "Spare")
+      rename_in_template("Form 2.txt", "Form 1.txt")
+      rename_in_template("Spare", "Form 2.txt")
+    })
+
+    expect files_in("Quay/Inspections")
+      == ["1 A/Form 2.txt=Permit 1 A", "2 B/Form 1.txt=Checklist 2 B", "2 B/Form 2.txt=Permit 2 B"]
+  })
+}
