@@ -1,0 +1,257 @@
+// A coordinator rearranges a template at random, while people work in a folder that it furnished.
+// The model knows which thing is which because it moves them itself. It follows them in the folder
+// by their inodes, and knows nothing of records or digests.
+import io
+import sim
+import system { FakeDisk }
+import time
+import ./furnisher { Outcome }
+import ./identity
+import ./ledger
+import ./templates
+
+with Fs, Disk, FileInfo, FileControl = FakeDisk.new()
+
+fn furnish_job() -> Outcome {
+  root = io.Folder.open_to_edit("root")
+  var book = ledger.open(root)
+  folder = root.subfolder("job")
+  id = identity.of(folder)
+  blank = Record { folder: id, path: "job", template: "A", date: time.date(Moment.epoch()) }
+  record = copy (book.records.get(id) else blank)
+  furnisher.furnish(folder, record, templates.load(root).templates[0], Map(), edit book)
+}
+
+// What has become of a thing in the furnished folder.
+type Fate = unplaced | untouched | signed | gone
+
+// A form, a subfolder or someone's own file.
+data Thing {
+  text: Text?,        // none for a subfolder
+  parent: Int?,       // in the template
+  names: List<Text>,  // all that it has had, the present one last
+  is_offered: Bool = true,
+  is_new: Bool = true,  // until the watcher has seen it in the template
+  fate: Fate = :unplaced,
+  inode: Int? = none,
+}
+
+fn Thing.name(self) -> Str { @names.last() else panic("everything has a name") }
+
+type World {
+  things: List<Thing> = [],
+  found: Map<Int, Text> = Map(),  // where each thing is in the furnished folder
+  revisions: Int = 0,
+}
+
+fn template() -> io.Folder { io.Folder.open_or_create("root/Templates/A") }
+fn job() -> io.Folder { io.Folder.open_or_create("root/job") }
+
+fn World.all(self) -> List<Int> { List.filled_by(@things.size, at => at) }
+
+fn World.source(self, at: Int?) -> Text {
+  thing = @things[at else return ""]
+  names.join(@source(thing.parent), thing.name())
+}
+
+// Where the thing belongs, given where its subfolder is.
+fn World.home(self, at: Int) -> Text? {
+  thing = @things[at]
+  above = thing.parent else return thing.name()
+  names.join(try @found.get(above), thing.name())
+}
+
+fn World.pick(self, is_fit: fn(Thing) -> Bool) -> Int? {
+  fit = @all().filter(at => is_fit(@things[at]))
+  if fit.is_empty() { none } else { fit[Sim.below(fit.size)] }
+}
+
+// Few names are used, so that things often take one another's.
+fn World.pick_place(self) -> (Int?, Text) {
+  parent = if Sim.below(2) == 0 { none } else { @pick(it => it.is_offered and it.text is none) }
+  (parent, "{Sim.below(4)}")
+}
+
+fn World.add(edit self, parent: Int?, name: Str, text: Str?) {
+  path = names.join(@source(parent), name)
+  if template().exists(path) { return }
+  if text is some(it) { template().save(path, it) } else { template().make_folders(path) }
+  @things.push(Thing { text, parent, names: [name] })
+}
+
+fn World.move(edit self, at: Int, parent: Int?, name: Str) {
+  (from, to) = (@source(at), names.join(@source(parent), name))
+  if template().exists(to) or names.below(to, from) is not none { return }
+  template().rename_new(from, to)
+  @things[at].parent = parent
+  @things[at].names.push(name)
+}
+
+type Deed = rename | move | trade | add | revise | drop | sign | delete | bring_photo | settle
+
+fn World.act(edit self, deed: Deed) {
+  (parent, name) = @pick_place()
+  at = @pick(it => it.is_offered and it.text is not none) else return
+  thing = copy @things[at]
+  match deed {
+    :rename => @move(at, thing.parent, name)
+    :move => @move(at, parent, if Sim.below(2) == 0 { thing.name() } else { name })
+    :trade => {
+      other_at = @pick(it => it.is_offered and it.text is not none) else return
+      other = copy @things[other_at]
+      @move(other_at, none, "spare {@things.sum(it => it.names.size)}")
+      @move(at, other.parent, other.name())
+      @move(other_at, thing.parent, thing.name())
+    }
+    :add => @add(parent, name, "form {@things.size}")
+    // A form can't be recognized if its name and contents change at once.
+    :revise => if thing.text is not none {
+      @settle()
+      @revisions += 1
+      template().save(@source(at), "revision {@revisions}")
+      @things[at].text = "revision {@revisions}"
+      if @things[at].fate is :untouched { @things[at].inode = none }
+      @settle()
+    }
+    :drop => {
+      path = @source(at)
+      template().remove_tree(path)
+      for inside in 0..@things.size {
+        if names.below(@source(inside), path) is not none { @things[inside].is_offered = false }
+      }
+    }
+    :sign => if thing.text is not none and @found.get(at) is some(path) {
+      job().save(path, "signed")
+      (@things[at].fate, @things[at].inode) = (:signed, job().stat(path)?.inode)
+    }
+    :delete => @delete(at)
+    :bring_photo => {
+      above = if parent is some(it) { @found.get(it) else return } else { "" }
+      photo = "photo {@things.size}"
+      path = names.join(above, photo)
+      job().save(path, "signed")
+      @found[@things.size] = path
+      inode = job().stat(path)?.inode
+      @things.push(Thing {
+        text: "",
+        parent,
+        names: [photo],
+        is_offered: false,
+        fate: :signed,
+        inode,
+      })
+    }
+    :settle => @settle()
+  }
+}
+
+fn World.delete(edit self, at: Int) {
+  top = copy @found.get(at) else return
+  job().remove_tree(top)
+  for inside, path in @found {
+    if names.below(path, top) is none { continue }
+    (@things[inside].fate, @things[inside].inode) = (:gone, none)
+  }
+
+  @found.retain((_, path) => names.below(path, top) is none)
+}
+
+fn World.settle(edit self) {
+  // Something new with the name of something dropped counts as that, so the model avoids it.
+  for at in 0..@things.size {
+    thing = copy @things[at]
+    if thing.is_new
+        and thing.is_offered
+        and @things.any(it => not it.is_offered and it.names.has(thing.name())) {
+      @move(at, thing.parent, "new {at}")
+    }
+
+    @things[at].is_new = false
+  }
+
+  before = copy @found
+  outcome = furnish_job()
+  @look()
+  @check_nothing_is_lost(before)
+  @check_names(outcome)
+  expect furnish_job() == Outcome { ..outcome, changes: 0 }
+}
+
+// Finds which thing each file is. Any other was put back, or is there twice.
+fn World.look(edit self) {
+  @found = Map()
+  for entry in job().walk("", _ => true) {
+    text: Text? = if entry.stat.kind is :file { job().read_text(entry.name) } else { none }
+    at = @things.find_where(it => it.inode == entry.stat.inode)
+      else @all().find_where(n => {
+        it = @things[n]
+        it.is_offered
+          and it.inode is none
+          and it.text == text
+          and (it.fate is :untouched or (it.fate is :unplaced and @home(n) == entry.name))
+      })
+      else panic("{entry.name} shouldn't be there")
+
+    edit thing = @things[at]
+    expect text == if thing.fate is :signed { "signed" } else { thing.text }
+    thing.inode = entry.stat.inode
+    if thing.fate is :unplaced { thing.fate = :untouched }
+    @found[at] = entry.name
+  }
+}
+
+fn World.check_nothing_is_lost(edit self, before: Map<Int, Text>) {
+  for at, path in before {
+    thing = copy @things[at]
+    if thing.fate is :signed {
+      // People's work keeps its name, and stays in its subfolder.
+      above =
+        before.filter_map((n, it) => if it == names.parent(path) { @found.get(n) } else { none })
+      expect @found.get(at) == names.join(above.first() else "", names.last(path))
+    } else if thing.is_offered {
+      expect @found.has(at)
+    } else if @found.get(at) is some(now) {
+      expect thing.text is none and not job().list_names(now).is_empty()
+    } else {
+      @things[at].fate = :gone
+    }
+  }
+}
+
+// Only people's work, or a subfolder that they deleted, can keep a thing from its place. Then it's
+// in the report.
+fn World.check_names(self, outcome: Outcome) {
+  is_hindered = @things.any(it => it.fate is :signed or (it.fate is :gone and it.text is none))
+  for at, thing in @things {
+    if not thing.is_offered or thing.fate is :gone { continue }
+    if @found.get(at) is some(path) {
+      if path == @home(at) { continue }
+      expect thing.names.has(names.last(path)) and outcome.left_alone.any(it => it.path == path)
+    } else if @home(at) is some(path) {
+      expect outcome.left_alone.any(it => it.path == path and it.need is :placing)
+    }
+
+    expect is_hindered
+  }
+}
+
+test "however a template is rearranged, nothing comes back, is lost or keeps its old name" (
+  deeds: List<Deed>,
+) {
+  set_time_limit(120s)
+  var world = World {}
+  template().save("applies-to.txt", "*")
+  _ = job()
+  world.add(none, "0", none)
+  world.add(none, "1", none)
+  world.add(none, "2", "permit")
+  for parent in 0..2 {
+    world.add(parent, "0", "log")
+    world.add(parent, "1", "checklist {parent}")
+  }
+
+  world.add(0, "2", "log")
+  world.settle()
+  for deed in deeds { world.act(deed) }
+  world.settle()
+}
