@@ -24,7 +24,15 @@ pub fn Outcome.is_unfinished(self) -> Bool {
   @left_alone.any(item => item.why is :failed(_) | :because(:in_use))
 }
 
-type Furnisher { bench: Workbench, values: Values, outcome: Outcome = Outcome {} }
+type Shortfall = (Need, Why)
+
+type Furnisher {
+  bench: Workbench,
+  entries: Map<Text, read Entry>,  // by their keys
+  values: Values,
+  changes: Int = 0,
+  finished: Map<Text, Shortfall?> = Map(),  // the items for which nothing more can be done
+}
 
 pub fn furnish(
   take folder: io.Folder,
@@ -49,50 +57,113 @@ pub fn furnish(
   ]
   claim before io.Folder.remove(_, path, _) { path == names.draft }
 
-  var furnisher = Furnisher { bench: workbench.open(folder, record, edit book), values }
+  var entries = Map<Text, read Entry>()
+  for entry in template.entries { entries[entry.key()] = entry }
+  var furnisher = Furnisher { bench: workbench.open(folder, record, edit book), entries, values }
   renames.follow(edit furnisher.bench.record, template, furnisher.values)
-  keys = Set.of(template.entries.map(entry => entry.key()))
-  dropped = furnisher.bench.record.items.keys().filter(key => not keys.has(key)).sorted()
+  dropped =
+    furnisher.bench.record.items.keys().filter(key => not furnisher.entries.has(key)).sorted()
 
   // Dropped forms go first, to free their names. Dropped subfolders go last, and from the inside
   // out, when whatever could be moved out of them has been.
   for key in dropped {
-    if not key.ends_with("/") { furnisher.attend_to(key, none, edit book) }
+    if not key.ends_with("/") { furnisher.finish(key, edit book) }
   }
 
-  for entry in template.entries { furnisher.attend_to(entry.key(), entry, edit book) }
+  for entry in template.entries { furnisher.finish(entry.key(), edit book) }
   for key in reverse dropped {
-    if key.ends_with("/") { furnisher.attend_to(key, none, edit book) }
+    if key.ends_with("/") { furnisher.finish(key, edit book) }
   }
 
   if book.records.get(furnisher.bench.record.folder) != furnisher.bench.record {
     book.save(furnisher.bench.record)
   }
 
-  take furnisher.outcome
+  furnisher.outcome()
+}
+
+// The paths are worked out last, since an item's subfolder may be renamed after its own turn.
+fn Furnisher.outcome(self) -> Outcome {
+  var left_alone = List<LeftAlone>()
+  for key, shortfall in @finished {
+    (need, why) = shortfall else continue
+    path = copy @bench.record.path_of(key) else @wanted(key)?.path else blanks.fill(key, @values)
+    left_alone.push(LeftAlone { path, need, why })
+  }
+
+  Outcome { changes: @changes, left_alone }
+}
+
+// Does all that can be done for an item, and first for any that are in its way.
+fn Furnisher.finish(edit self, first: Str, edit book: Ledger) {
+  var waiting: List<Text> = [first]  // each for the next
+  while copy waiting.last() is some(key) {
+    if @finished.has(key) {
+      _ = waiting.pop()
+      continue
+    }
+
+    shortfall = @attend_to(key, @wanted(key), edit book)
+    obstacles = @obstacles(key, shortfall)
+    if obstacles.is_empty() {
+      @finished[key] = shortfall
+    } else if obstacles.first_where(other => not waiting.has(other)) is some(other) {
+      waiting.push(other)
+    } else {
+      start = waiting.find(obstacles[0]) else panic("every obstacle is waiting")
+      @break_ring(waiting[start..], edit book)
+      waiting.truncate(1)
+    }
+  }
+}
+
+// Returns the unfinished items that have to make way, or none if that wouldn't be enough.
+fn Furnisher.obstacles(self, key: Str, shortfall: Shortfall?) -> List<Text> {
+  some((need, :because(reason))) = shortfall else return []
+  record = @bench.record
+  blockers: List<Text?> = match (reason, @wanted(key)?.path, record.path_of(key)) {
+    (:name_taken, some(goal), _) => [record.holder(goal)]
+    (:edited, _, some(path)) if need is :withdrawal and @bench.has_subfolder(path) =>
+      @bench.names_in(path).map(name => record.holder(names.join(path, name)))
+    else => []
+  }
+
+  unfinished = blockers.filter_map(it => it).filter(other => not @finished.has(other))
+  if unfinished.size == blockers.size { unfinished } else { [] }
+}
+
+// These items wait only for one another, as two do that trade names. One of them moves to a spare
+// name at the top of the folder, where it's in nobody's way.
+fn Furnisher.break_ring(edit self, ring: [Text], edit book: Ledger) {
+  key = ring.first_where(it => @entries.has(it) and @bench.record.items.has(it))
+    else panic("new and dropped items can't make a ring by themselves")
+
+  name = names.last(@bench.record.path_of(key) else panic("a deleted item waits for nothing"))
+  var spare = "", tries = 0
+  while tries == 0 or @bench.has(spare) or @bench.record.holder(spare) is not none {
+    tries += 1
+    spare = "Renaming {tries} {name.last_bytes(200)}"
+  }
+
+  shortfall = @attend_to(key, Wanted { path: spare, edition: none }, edit book)
+  if shortfall is not none { @finished[key] = shortfall }
 }
 
 // One item's failure doesn't hold up the others.
-fn Furnisher.attend_to(edit self, key: Str, entry: read Entry?, edit book: Ledger) {
-  wanted = entry.map(it => Wanted { path: @wanted_path(it), edition: it.form?.edition(@values) })
-
+fn Furnisher.attend_to(edit self, key: Str, wanted: Wanted?, edit book: Ledger) -> Shortfall? {
   // Each step meets one need, and an item has two at most.
   while plan.need(@bench.record.items.get(key), wanted) is some(need) {
-    path =
-      copy (@bench.record.items.get(key)?.path else wanted?.path else blanks.fill(key, @values))
-    reason = @meet(need, key, entry, wanted?.path, edit book) catch e {
+    reason = @meet(need, key, @entries.get(key), wanted?.path, edit book) catch e {
       if tasks.is_canceled() { fail e }
       @bench.tidy(edit book)
-      @outcome.left_alone.push(LeftAlone { path, need, why: :failed("{e.reason}") })
-      return
+      return (need, :failed("{e.reason}"))
     }
 
-    if reason is some(why) {
-      @outcome.left_alone.push(LeftAlone { path, need, why: :because(why) })
-    }
-
-    if reason is not none or need is :withdrawal { return }
+    if reason is some(why) { return (need, :because(why)) }
+    if need is :withdrawal { break }
   }
+
+  none
 }
 
 // Returns the reason if the item has to be left alone.
@@ -130,7 +201,7 @@ fn Furnisher.meet(
     :take_step(kind) => {
       after = @prepare(kind, item, entry, wanted_path)
       @bench.take_step(Step { kind, key, item: after }, edit book)
-      @outcome.changes += 1
+      @changes += 1
     }
   }
 
@@ -169,18 +240,27 @@ fn Furnisher.condition(self, item: Item?, need: Need) -> Condition {
   had = item else return :absent
 
   // A subfolder can be renamed with people's files in it, but not withdrawn.
-  if need is :withdrawal and @bench.has_subfolder(had.path) and not @bench.is_empty(had.path) {
+  if need is :withdrawal
+      and not had.is_displaced
+      and @bench.has_subfolder(had.path)
+      and not @bench.names_in(had.path).is_empty() {
     return :edited
   }
 
   @bench.condition(had)
 }
 
+// Returns none if the template no longer has the item.
+fn Furnisher.wanted(self, key: Str) -> Wanted? {
+  entry = try @entries.get(key)
+  Wanted { path: @wanted_path(entry), edition: entry.form?.edition(@values) }
+}
+
 // An entry belongs in its subfolder, even if that couldn't be given its own new name.
 fn Furnisher.wanted_path(self, entry: Entry) -> Text? {
   above = names.parent(entry.source)
   if above.is_empty() { return @name_of(entry) }
-  names.join((try @bench.record.items.get("{above}/")).path, @name_of(entry))
+  names.join(try @bench.record.path_of("{above}/"), @name_of(entry))
 }
 
 fn Furnisher.name_of(self, entry: Entry) -> Text { blanks.fill(names.last(entry.source), @values) }
@@ -189,6 +269,9 @@ fn Furnisher.target(self, entry: Entry, wanted_path: Str?) -> Target {
   path = wanted_path else return :no_subfolder
   if not names.is_usable(@name_of(entry)) { return :bad_name }
   if not @bench.has_subfolder(names.parent(path)) { return :no_subfolder }
-  if @bench.record.holds(path) { return :reserved }
-  if @bench.has(path) { :occupied } else { :free }
+  is_taken = @bench.has(path)
+  holder = @bench.record.holder(path) else return if is_taken { :occupied } else { :free }
+
+  // A deleted item keeps its name only while the template still gives it that one.
+  if is_taken or @wanted(holder)?.path == path { :reserved } else { :free }
 }

@@ -105,6 +105,36 @@ test "a form whose new name is taken is refilled under its old one" {
   expect furnish_as("2", files) == "1: name_taken" and contents() == "1=2 2=mine"
 }
 
+// A rename from 1 to 2 and back makes these two trade names.
+fn trading_forms(name: Str) -> List<(Str, Str)> {
+  [(`sub/{{name}}`, "a"), (if name == "1" { "sub/2" } else { "sub/1" }, "b")]
+}
+
+test "forms can trade names, unless one of them has been edited" {
+  _ = furnish_as("1", trading_forms("1"))
+  if each(true, false) {
+    expect furnish_as("2", trading_forms("2")) == "" and contents() == "sub/ sub/1=b sub/2=a"
+  } else {
+    io.save("root/job/sub/2", "mine")
+    expect furnish_as("2", trading_forms("2")) == "sub/2: edited, sub/1: name_taken"
+    expect contents() == "sub/ sub/1=a sub/2=mine"
+  }
+}
+
+test "a deleted form's name can go to another, which is then never taken for it" {
+  _ = furnish_as("1", [(`{{name}}`, "same"), ("2", "same")])
+  io.remove("root/job/2")
+  expect furnish_as("2", [(`{{name}}`, "same"), ("3", "same")]) == "3: deleted"
+  expect furnish_as("2", [(`{{name}}`, "same")]) == "" and contents() == "2=same"
+}
+
+test "a deleted form keeps its name from another that the template gives the same one" {
+  files = [("1", "a"), (`{{name}}`, "b")]
+  expect furnish_as("1", files) == "1: name_taken"
+  io.remove("root/job/1")
+  expect furnish_as("1", files) == "1: name_taken" and contents() == ""
+}
+
 test "a form that's open waits until it's closed" {
   _ = furnish_as("1", [("a", `{{name}}`)])
   if each(true, false) {
@@ -248,4 +278,22 @@ test "whenever the power fails, a form that's deleted before the next run stays 
   io.remove("root/job/a")
   _ = furnish_as("1", [("a", "a"), ("b", "b")])
   expect contents() == if was_there { "b=b" } else { "a=a b=b" }
+}
+
+test "whenever the power or the disk fails while forms trade names, the next run finishes the job" {
+  _ = furnish_as("1", trading_forms("1"))
+  is_deleted = each(true, false)
+  if is_deleted { io.remove("root/job/sub/2") }
+  write_template(trading_forms("2"))
+  is_power_cut = each(true, false)
+  changes = each(0..=70)
+  if is_power_cut { Disk.power_loss_after = changes } else { Fs.failing_changes = [changes] }
+  finished = furnish_job("2") catch _ { "failed" }
+  left_alone = if is_deleted { "sub/1: deleted" } else { "" }
+  if changes == 70 { expect finished == left_alone }  // So no moment was left out.
+
+  Fs.failing_changes = []
+  if is_power_cut { Disk.restart(each(0..4)) }
+  expect furnish_job("2") == left_alone
+  expect contents() == if is_deleted { "sub/ sub/2=a" } else { "sub/ sub/1=b sub/2=a" }
 }

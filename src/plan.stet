@@ -23,7 +23,7 @@ pub table Reason | message: Str {
 // `concede` records what's already at the target as the item.
 pub type Action = take_step(StepKind) | concede | leave(Reason) | nothing
 
-// What the template asks for. `path` is none if the item's subfolder was never made, and `edition`
+// What the template asks for. `path` is none if the item's subfolder has no place, and `edition`
 // is none for a subfolder.
 pub data Wanted { path: Text?, edition: Digest? }
 

@@ -23,6 +23,8 @@ pub data Item {
   path: Text,         // below the furnished folder
   original: Digest?,  // of the template's file as it was last seen, or none for a subfolder
   origin: Origin,
+  // It was deleted and its path went to another item, so whatever is there now isn't this one.
+  is_displaced: Bool = false,
 }
 
 // `theirs` is something that already had the name, and so stands in for the template's item.
@@ -52,11 +54,21 @@ pub fn Record.apply(edit self, step: Step) {
     return
   }
 
+  if step.kind is :add | :move { @displace(step.item.path) }
   if step.kind is :move and @items.get(step.key) is some(before) {
     @move_contents(before.path, step.item.path)
   }
 
   @items[step.key] = step.item
+}
+
+// A step goes only where there's nothing, so any item that was there or below has been deleted.
+fn Record.displace(edit self, path: Str) {
+  claim every key: Text { @items.has(key) == (old @items).has(key) }
+
+  for _, edit item in @items {
+    if names.below(item.path, path) is not none { item.is_displaced = true }
+  }
 }
 
 fn Record.move_contents(edit self, from: Str, to: Str) {
@@ -67,5 +79,17 @@ fn Record.move_contents(edit self, from: Str, to: Str) {
   }
 }
 
-// Whether an item has this path, or had it until someone deleted it.
-pub fn Record.holds(self, path: Str) -> Bool { @items.any((_, item) => item.path == path) }
+// Where an item is, or was until someone deleted it. That's none once the path is another's.
+pub fn Record.path_of(self, key: Str) -> Str? {
+  item = try @items.get(key)
+  if item.is_displaced { none } else { item.path }
+}
+
+// Returns the key of the item whose path this is.
+pub fn Record.holder(self, path: Str) -> Text? {
+  for key, item in @items {
+    if item.path == path and not item.is_displaced { return key }
+  }
+
+  none
+}

@@ -14,5 +14,5 @@ test "moving a subfolder takes along what's in it, and nothing else" {
 
   record.apply(Step { kind: :move, key: "a", item: item("c") })
   expect record.items.map((_, each_item) => each_item.path) == ["c", "c/x", "ab"]
-  expect record.holds("c/x") and not record.holds("a/x")
+  expect record.holder("c/x") == "a/x" and record.holder("a/x") is none
 }

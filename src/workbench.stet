@@ -138,10 +138,12 @@ fn Workbench.was_taken(self, step: Step) -> Bool {
   path = step.item.path
 
   // A power cut can leave half of a rename, so that one file has both names.
-  if @stat(draft) is some(drafted)
-      and @stat(path) is some(placed)
-      and drafted.is_same_file(placed) {
-    return step.kind is :add or (step.kind is :replace and @holds_untouched(path, step.item))
+  if step.kind is :move and not @has(draft) and @is_one_file(@item_before(step).path, path) {
+    @folder.rename_new(@item_before(step).path, draft)
+  }
+
+  if @is_one_file(draft, path) {
+    return step.kind is :add | :move or (step.kind is :replace and @holds_untouched(path, step.item))
   }
 
   match step.kind {
@@ -189,7 +191,7 @@ fn Workbench.give_back(self, path: Str) {
 }
 
 pub fn Workbench.condition(self, item: Item) -> Condition {
-  if not @has(item.path) { return :absent }
+  if item.is_displaced or not @has(item.path) { return :absent }
   match item.origin {
     :theirs => :edited
     :subfolder(_) => if not @has_subfolder(item.path) {
@@ -235,6 +237,10 @@ fn Workbench.stat(self, path: Str) -> io.Stat? {
   @folder.stat(path) catch io.Error { reason: :link, .. } { none }
 }
 
+fn Workbench.is_one_file(self, path: Str, other: Str) -> Bool {
+  @stat(path) is some(first) and @stat(other) is some(second) and first.is_same_file(second)
+}
+
 pub fn Workbench.has(self, path: Str) -> Bool { @stat(path) is not none }
 pub fn Workbench.has_subfolder(self, path: Str) -> Bool { @stat(path)?.kind == :folder }
-pub fn Workbench.is_empty(self, subfolder: Str) -> Bool { @folder.list_names(subfolder).is_empty() }
+pub fn Workbench.names_in(self, subfolder: Str) -> List<Text> { @folder.list_names(subfolder) }
