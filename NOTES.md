@@ -10,6 +10,10 @@ None.
 4. Folders that a template made never trigger templates without end.
 5. A folder isn't furnished until it has its real name.
 6. After a rename or a template revision, each form is either up to date or in the report.
+7. Renaming or moving things in a template never puts back a form or a subfolder that someone
+   deleted.
+8. An untouched form that its template still has is never lost from a folder.
+9. Nobody's own files are overwritten or removed.
 
 ## Other rules
 **Which folders are furnished**
@@ -41,8 +45,10 @@ None.
 - A form that's open for writing, or has an editor's lock file beside it, waits until it's closed.
   So does one of which Linux won't say, as on a network mount.
 - A subfolder whose name has a blank is renamed with everything in it. It's removed only if empty.
-- A form that's renamed or moved in its template is still the same form, if its contents, its file
-  name or its filled-in path stayed the same.
+- A name that's left by a deleted form may go to a different form. From then on the deleted one
+  isn't recognized if it's restored, and the report gives it its name in the template.
+- An edited form keeps its name, so a form that should have that name waits, and is in the report.
+- While forms trade names, one is briefly at the top of the folder as "Renaming 1 NAME".
 - If an edit was caught in the middle of an update and its name has since been taken, it's saved at
   the top of the folder as "Recovered 1 NAME".
 - New forms and subfolders get their folder's permissions, and its owner and group where the watcher

@@ -61,8 +61,7 @@ pub fn furnish(
   for entry in template.entries { entries[entry.key()] = entry }
   var furnisher = Furnisher { bench: workbench.open(folder, record, edit book), entries, values }
   renames.follow(edit furnisher.bench.record, template, furnisher.values)
-  dropped =
-    furnisher.bench.record.items.keys().filter(key => not furnisher.entries.has(key)).sorted()
+  dropped = furnisher.bench.record.items.keys().filter(key => records.is_dropped(key)).sorted()
 
   // Dropped forms go first, to free their names. Dropped subfolders go last, and from the inside
   // out, when whatever could be moved out of them has been.
@@ -196,7 +195,7 @@ fn Furnisher.meet(
     :leave(reason) => return reason
     :concede => {
       path = wanted_path else panic("an occupied target has a path")
-      @bench.record.items[key] = Item { path, original: entry?.form?.original, origin: :theirs }
+      @bench.record.place(key, new_item(path, entry, :theirs))
     }
     :take_step(kind) => {
       after = @prepare(kind, item, entry, wanted_path)
@@ -211,15 +210,11 @@ fn Furnisher.meet(
 // Makes the draft if the step needs one, and returns the item for the step.
 fn Furnisher.prepare(self, kind: StepKind, item: Item?, entry: read Entry?, path: Str?) -> Item {
   match (kind, item, entry?.form, path) {
-    (:add, _, none, some(at)) => Item {
-      path: at,
-      original: none,
-      origin: :subfolder(@bench.draft_subfolder()),
-    }
+    (:add, _, none, some(at)) => new_item(at, entry, :subfolder(@bench.draft_subfolder()))
     (:add, _, some(form), some(at)) => {
       contents = form.fill(@values)
       @bench.draft_form(contents)
-      Item { path: at, original: form.original, origin: @origin(form, contents) }
+      new_item(at, entry, @origin(form, contents))
     }
     (:replace, some(had), some(form), _) => {
       contents = form.fill(@values)
@@ -230,6 +225,10 @@ fn Furnisher.prepare(self, kind: StepKind, item: Item?, entry: read Entry?, path
     (:withdraw, some(had), _, _) => had
     else => panic("the plan chooses only steps that suit the item")
   }
+}
+
+fn new_item(path: Str, entry: read Entry?, origin: Origin) -> Item {
+  Item { path, original: entry?.form?.original, stamp: entry?.stamp, origin }
 }
 
 fn Furnisher.origin(self, form: forms.Form, contents: [u8]) -> Origin {

@@ -12,6 +12,7 @@ fn furnish_as(name: Str, files: [(Str, Str)]) -> Text {
 
 fn write_template(files: [(Str, Str)]) {
   io.remove_tree("root/Templates")
+  Fs.time += 1_000_000_000
   Fs.files["root/Templates/A/applies-to.txt"] = "*".bytes
   for (path, text) in files { Fs.files["root/Templates/A/{path}"] = text.bytes }
   io.make_folders("root/job")
@@ -179,6 +180,30 @@ test "a form that's renamed or moved in the template is still the same form" {
   _ = furnish_as("1", [(`a-{{name}}`, "v2")])
   _ = furnish_as("1", [(after, text)])
   expect contents().trim_prefix("sub/").trim() == if is_deleted { "" } else { "{path}={text}" }
+}
+
+test "a revised form isn't taken for one that was dropped, or that had nowhere to go" {
+  _ = furnish_as("1", [("a", "a"), ("dropped", "b"), ("sub/c", "c")])
+  io.remove("root/job/dropped")
+  io.remove_tree("root/job/sub")
+  _ = furnish_as("1", [("a", "a"), ("sub/c", "c"), ("sub/copy", "a")])
+  revised = each("b", "a2")
+  expect furnish_as("1", [("a", revised), ("sub/c", "c"), ("sub/copy", "a")])
+    == "sub/copy: no_subfolder"
+  expect contents() == "a={revised}"
+}
+
+test "a dropped form stays deleted when another takes its name, and then it's back" {
+  _ = furnish_as("1", [("1", "a"), ("2", "b")])
+  io.remove("root/job/2")
+  expect furnish_as("1", [("2", "a")]) == "" and contents() == "2=a"
+  expect furnish_as("1", [("2", "a"), ("3", "b")]) == "3: deleted" and contents() == "2=a"
+}
+
+test "a form whose name and contents both change is a new one" {
+  _ = furnish_as("1", [("a", "a"), ("b", "b")])
+  io.remove("root/job/a")
+  expect furnish_as("1", [("c", "a2"), ("d", "b2")]) == "" and contents() == "c=a2 d=b2"
 }
 
 // The model has one of these for each form, and knows nothing of records or digests.

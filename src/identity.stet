@@ -21,6 +21,12 @@ pub fn of(folder: io.Folder) -> FolderId {
   FolderId { inode: file_details.metadata_of(folder).inode, born }
 }
 
+// Tells a template's file or subfolder from one that was made later, and got its inode. A rename
+// changes neither part.
+pub data Stamp { inode: Int, time: system.FileTime }
+
+pub fn stamp(stat: io.Stat) -> Stamp { Stamp { inode: stat.inode, time: stat.modified } }
+
 // Opens the folder `id`, or returns none if it's no longer at `path`.
 pub fn open(root: io.Folder, path: Str, id: FolderId) -> io.Folder? {
   folder = root.subfolder(path) catch io.Error { reason: :missing | :not_folder | :link, .. } {

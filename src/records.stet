@@ -3,7 +3,7 @@
 import json { Json }
 import time
 import ./forms { Digest }
-import ./identity { FolderId }
+import ./identity { FolderId, Stamp }
 import ./names
 
 pub data Record {
@@ -11,17 +11,26 @@ pub data Record {
   path: Text,  // where the folder was when its template was chosen
   template: Text,
   date: time.Date,  // when it was first furnished
-  // By their paths in the template. A subfolder's ends in a slash.
+  // By their paths in the template. A subfolder's ends in a slash, and a dropped item's begins with
+  // one or more, so that no entry has it.
   items: Map<Text, Item> = Map(),
+  // The template's other entries as they were last seen, so that none is taken for a renamed item.
+  unplaced: Map<Text, Signature> = Map(),
   // A step that was about to be taken. Only the disk can say whether it was.
   pending: Step? = none,
 }
 
 pub Record is Json { is_saved = true }
 
+pub fn is_dropped(key: Str) -> Bool { key.starts_with("/") }
+
+// What a template's entry is recognized by, whatever it's called.
+pub data Signature { original: Digest?, stamp: Stamp? }
+
 pub data Item {
-  path: Text,         // below the furnished folder
-  original: Digest?,  // of the template's file as it was last seen, or none for a subfolder
+  path: Text,            // below the furnished folder
+  original: Digest?,     // of the template's file as it was last seen, or none for a subfolder
+  stamp: Stamp? = none,  // of the template's file or subfolder. Earlier versions kept none.
   origin: Origin,
   // It was deleted and its path went to another item, so whatever is there now isn't this one.
   is_displaced: Bool = false,
@@ -59,7 +68,12 @@ pub fn Record.apply(edit self, step: Step) {
     @move_contents(before.path, step.item.path)
   }
 
-  @items[step.key] = step.item
+  @place(step.key, step.item)
+}
+
+pub fn Record.place(edit self, key: Str, take item: Item) {
+  _ = @unplaced.swap_remove(key)
+  @items[key] = item
 }
 
 // A step goes only where there's nothing, so any item that was there or below has been deleted.
@@ -75,6 +89,7 @@ fn Record.move_contents(edit self, from: Str, to: Str) {
   claim every key: Text { @items.has(key) == (old @items).has(key) }
 
   for _, edit item in @items {
+    if item.is_displaced { continue }
     if names.below(item.path, from) is some(rest) { item.path = names.join(to, rest) }
   }
 }

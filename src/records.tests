@@ -1,13 +1,16 @@
 fn item(path: Str) -> Item { Item { path, original: none, origin: :theirs } }
 
-test "moving a subfolder takes along what's in it, and nothing else" {
-  var record = Record {
+fn empty_record() -> Record {
+  Record {
     folder: FolderId { inode: 1, born: none },
     path: "Job",
     template: "A",
     date: time.date(Moment.epoch()),
   }
+}
 
+test "moving a subfolder takes along what's in it, and nothing else" {
+  var record = empty_record()
   for path in ["a", "a/x", "ab"] {
     record.apply(Step { kind: :add, key: path, item: item(path) })
   }
@@ -15,4 +18,13 @@ test "moving a subfolder takes along what's in it, and nothing else" {
   record.apply(Step { kind: :move, key: "a", item: item("c") })
   expect record.items.map((_, each_item) => each_item.path) == ["c", "c/x", "ab"]
   expect record.holder("c/x") == "a/x" and record.holder("a/x") is none
+}
+
+test "an item whose path went to another doesn't move on with it" {
+  var record = empty_record()
+  record.apply(Step { kind: :add, key: "deleted", item: item("a") })
+  record.apply(Step { kind: :add, key: "other", item: item("a") })
+  expect record.holder("a") == "other" and record.path_of("deleted") is none
+  record.apply(Step { kind: :move, key: "other", item: item("b") })
+  expect record.items.map((_, each_item) => each_item.path) == ["a", "b"]
 }

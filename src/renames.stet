@@ -1,40 +1,145 @@
-// Recognizes a form that was renamed or moved in its template. Otherwise it would count as a new
-// one, and be put back for those who had deleted it.
+// Works out which of a template's entries is which after it has been rearranged. Otherwise one
+// could be put back for those who had deleted it, or be taken for another and be lost.
 import ./blanks { Values }
 import ./names
-import ./records { Item, Record }
+import ./records { Item, Record, Signature }
 import ./templates { Entry, Template }
 
-// What a new entry can share with an item that the template has dropped, the surest sign first.
-type Likeness = same_path | same_name | same_contents
-
-// Files each such item under its new key.
+// Files each item under the key that its entry has now.
 pub fn follow(edit record: Record, template: Template, values: Values) {
-  keys = Set.of(template.entries.map(entry => entry.key()))
-  var dropped = record.items.keys().filter(key => not keys.has(key))
-  for likeness in Likeness.all {
-    for entry in template.entries {
-      if record.items.has(entry.key()) { continue }
-      at = dropped.find_where(key => {
-        record.items.get(key) is some(item) and is_like(likeness, entry, key, item, values)
-      }) else continue
+  var matching = Matching { entries: template.entries, values, unmatched: traces(record) }
+  matching.pair_subfolders()
+  matching.pair_forms()
 
-      item = record.items.swap_remove(dropped.remove(at)) else panic("it was just found")
-      record.items[entry.key()] = item
+  before = replace(edit record.items, Map())
+  record.unplaced = Map()
+  for entry in template.entries {
+    // Even an item that's left alone keeps up with its entry, to be recognized later.
+    signature = entry.signature()
+    if matching.matched.get(entry.key()) is some(trace) and before.get(trace.key) is some(item) {
+      record.items[entry.key()] = Item {
+        ..item,
+        original: signature.original,
+        stamp: signature.stamp,
+      }
+    } else {
+      record.unplaced[entry.key()] = signature
     }
   }
 
-  // Even an item that's left alone keeps up with the template's file, to be recognized later.
-  for entry in template.entries {
-    if edit record.items.get(entry.key()) is some(item) { item.original = entry.form?.original }
+  for trace in matching.unmatched {
+    item = before.get(trace.key) else continue
+    var key = copy trace.key
+    while not records.is_dropped(key) or record.items.has(key) { key = "/{key}" }
+    record.items[key] = item
   }
 }
 
-fn is_like(likeness: Likeness, entry: Entry, key: Str, item: Item, values: Values) -> Bool {
-  if (entry.form is none) != (item.original is none) { return false }
+// An entry, in terms of the template as the record last saw it.
+data Trace {
+  key: Text,
+  signature: Signature,
+  place: Text?,  // its path in that template, if its subfolder was there
+  path: Text?,   // its path in the furnished folder
+}
+
+fn traces(record: Record) -> List<Trace> {
+  placed = record.items.map((key, item) => Trace {
+    key,
+    signature: Signature { original: item.original, stamp: item.stamp },
+    place: place_of(key),
+    path: record.path_of(key),
+  })
+
+  placed + record.unplaced.map((key, signature) => Trace {
+    key,
+    signature,
+    place: place_of(key),
+    path: none,
+  })
+}
+
+fn place_of(key: Str) -> Str { key.trim_chars("/") }
+
+type Likeness = same_file | same_contents | same_place | same_path | same_name
+
+fn is_like(likeness: Likeness, new: Trace, earlier: Trace) -> Bool {
   match likeness {
-    :same_path => blanks.fill(entry.source, values) == item.path
-    :same_name => entry.form is not none and names.last(entry.source) == names.last(key)
-    :same_contents => entry.form is some(form) and item.original == form.original
+    :same_file => new.signature.stamp == earlier.signature.stamp
+    :same_contents => new.signature.original == earlier.signature.original
+    :same_place => new.place == earlier.place
+    :same_path => new.path is not none and new.path == earlier.path
+    :same_name => names.last(place_of(new.key)) == names.last(place_of(earlier.key))
+  }
+}
+
+type Matching {
+  entries: [Entry],
+  values: read Values,
+  unmatched: List<Trace>,
+  matched: Map<Text, Trace> = Map(),  // by the entries' keys
+}
+
+// Each subfolder that's matched gives places to those in it.
+fn Matching.pair_subfolders(edit self) {
+  while @pair([:same_place], is_subfolder) or @pair([:same_path], is_subfolder) {}
+}
+
+fn is_subfolder(trace: Trace) -> Bool { trace.signature.original is none }
+
+// The surest signs come first. Contents outrank names, since a name can pass to another form.
+const form_signs: List<List<Likeness>> = [
+  [:same_contents, :same_place],
+  [:same_contents, :same_name],
+  [:same_contents],
+  [:same_place],
+  [:same_path],
+  [:same_name],
+]
+
+fn Matching.pair_forms(edit self) {
+  _ = @pair([:same_contents, :same_file], trace => not is_subfolder(trace))
+
+  // A form that was dropped earlier mustn't take the entry of one that was only just revised.
+  for is_dropped in [false, true] {
+    for signs in form_signs {
+      _ = @pair(
+        signs,
+        trace => not is_subfolder(trace) and records.is_dropped(trace.key) == is_dropped,
+      )
+    }
+  }
+}
+
+// Gives each unmatched entry the first candidate that shows all the signs. Returns whether any got
+// one.
+fn Matching.pair(edit self, signs: [Likeness], is_candidate: fn(Trace) -> Bool) -> Bool {
+  count = @matched.size
+  for entry in @entries {
+    if @unmatched.is_empty() { break }
+    if @matched.has(entry.key()) { continue }
+    new = @trace(entry)
+    at = @unmatched.find_where(earlier => {
+      is_subfolder(earlier) == is_subfolder(new)
+        and is_candidate(earlier)
+        and signs.all(sign => is_like(sign, new, earlier))
+    }) else continue
+
+    @matched[new.key] = @unmatched.remove(at)
+  }
+
+  @matched.size > count
+}
+
+fn Matching.trace(self, entry: Entry) -> Trace {
+  (above, name) = (names.parent(entry.source), names.last(entry.source))
+  parent = @matched.get("{above}/")
+  place: Str? = if above.is_empty() { "" } else { parent?.place }
+  path: Str? = if above.is_empty() { "" } else { parent?.path }
+  Trace {
+    key: entry.key(),
+    signature: entry.signature(),
+    place: place.map(it => names.join(it, name)),
+    path: path.map(it => names.join(it, blanks.fill(name, @values))),
   }
 }

@@ -1,6 +1,7 @@
 // A coordinator rearranges a template at random, while people work in a folder that it furnished.
-// The model knows which thing is which because it moves them itself. It follows them in the folder
-// by their inodes, and knows nothing of records or digests.
+// The model knows which thing is which because it moves them itself, and knows nothing of records
+// or digests. To follow them in the folder, it gives each a group of its own.
+import file_details
 import io
 import sim
 import system { FakeDisk }
@@ -33,7 +34,6 @@ data Thing {
   is_offered: Bool = true,
   is_new: Bool = true,  // until the watcher has seen it in the template
   fate: Fate = :unplaced,
-  inode: Int? = none,
 }
 
 fn Thing.name(self) -> Str { @names.last() else panic("everything has a name") }
@@ -46,6 +46,16 @@ type World {
 
 fn template() -> io.Folder { io.Folder.open_or_create("root/Templates/A") }
 fn job() -> io.Folder { io.Folder.open_or_create("root/job") }
+
+const first_label = 1000
+
+fn label(path: Str, at: Int) {
+  file_details.set_metadata(job(), path, group: first_label + at)
+}
+
+fn label_on(path: Str) -> Int? {
+  Size.of((try file_details.metadata_in(job(), path)).group - first_label)
+}
 
 fn World.all(self) -> List<Int> { List.filled_by(@things.size, at => at) }
 
@@ -110,7 +120,6 @@ fn World.act(edit self, deed: Deed) {
       @revisions += 1
       template().save(@source(at), "revision {@revisions}")
       @things[at].text = "revision {@revisions}"
-      if @things[at].fate is :untouched { @things[at].inode = none }
       @settle()
     }
     :drop => {
@@ -122,7 +131,8 @@ fn World.act(edit self, deed: Deed) {
     }
     :sign => if thing.text is not none and @found.get(at) is some(path) {
       job().save(path, "signed")
-      (@things[at].fate, @things[at].inode) = (:signed, job().stat(path)?.inode)
+      @things[at].fate = :signed
+      label(path, at)
     }
     :delete => @delete(at)
     :bring_photo => {
@@ -131,15 +141,8 @@ fn World.act(edit self, deed: Deed) {
       path = names.join(above, photo)
       job().save(path, "signed")
       @found[@things.size] = path
-      inode = job().stat(path)?.inode
-      @things.push(Thing {
-        text: "",
-        parent,
-        names: [photo],
-        is_offered: false,
-        fate: :signed,
-        inode,
-      })
+      label(path, @things.size)
+      @things.push(Thing { text: "", parent, names: [photo], is_offered: false, fate: :signed })
     }
     :settle => @settle()
   }
@@ -149,8 +152,7 @@ fn World.delete(edit self, at: Int) {
   top = copy @found.get(at) else return
   job().remove_tree(top)
   for inside, path in @found {
-    if names.below(path, top) is none { continue }
-    (@things[inside].fate, @things[inside].inode) = (:gone, none)
+    if names.below(path, top) is not none { @things[inside].fate = :gone }
   }
 
   @found.retain((_, path) => names.below(path, top) is none)
@@ -182,19 +184,15 @@ fn World.look(edit self) {
   @found = Map()
   for entry in job().walk("", _ => true) {
     text: Text? = if entry.stat.kind is :file { job().read_text(entry.name) } else { none }
-    at = @things.find_where(it => it.inode == entry.stat.inode)
-      else @all().find_where(n => {
-        it = @things[n]
-        it.is_offered
-          and it.inode is none
-          and it.text == text
-          and (it.fate is :untouched or (it.fate is :unplaced and @home(n) == entry.name))
-      })
+    at = label_on(entry.name)
+      else @all().find_where(
+        n => @things[n].is_offered and @things[n].fate is :unplaced and @home(n) == entry.name
+      )
       else panic("{entry.name} shouldn't be there")
 
     edit thing = @things[at]
     expect text == if thing.fate is :signed { "signed" } else { thing.text }
-    thing.inode = entry.stat.inode
+    label(entry.name, at)
     if thing.fate is :unplaced { thing.fate = :untouched }
     @found[at] = entry.name
   }

@@ -4,14 +4,18 @@ import time
 import unicode
 import ./blanks { Values }
 import ./forms { Form }
+import ./identity { Stamp }
 import ./names
 import ./patterns { Pattern }
+import ./records { Signature }
 
 // The file in each template that has its patterns, one on each line.
 pub const patterns_file = "applies-to.txt"
 
 // A form, or else a subfolder. `source` is its path in the template, which may have blanks.
-pub data Entry { source: Text, form: Form? }
+pub data Entry { source: Text, form: Form?, stamp: Stamp }
+
+pub fn Entry.signature(self) -> Signature { Signature { original: @form?.original, stamp: @stamp } }
 
 // What a folder's record files the entry under.
 pub fn Entry.key(self) -> Text {
@@ -110,7 +114,7 @@ fn load_entries(root: io.Folder, top: Str) -> List<Entry> {
       else => fail Mistake { path, message: "a template can hold only files and folders" }
     }
 
-    entries.push(Entry { source: entry.name, form })
+    entries.push(Entry { source: entry.name, form, stamp: identity.stamp(entry.stat) })
   }
 
   entries

@@ -143,7 +143,8 @@ fn Workbench.was_taken(self, step: Step) -> Bool {
   }
 
   if @is_one_file(draft, path) {
-    return step.kind is :add | :move or (step.kind is :replace and @holds_untouched(path, step.item))
+    return step.kind is :add | :move
+      or (step.kind is :replace and @holds_untouched(path, step.item))
   }
 
   match step.kind {
