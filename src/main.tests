@@ -518,3 +518,83 @@ test "two forms can trade names, even where one was deleted" with scenarios {
       == ["1 A/Form 2.txt=Permit 1 A", "2 B/Form 1.txt=Checklist 2 B", "2 B/Form 2.txt=Permit 2 B"]
   })
 }
+
+// The files below a folder as "name=contents", and its subfolders as "name/".
+fn all_in(path: Str) -> List<Text> {
+  var all = files_in(path)
+  by_hand(root => {
+    for entry in root.walk(path, _ => true) {
+      if entry.stat.kind is :folder { all.push("{entry.name}/") }
+    }
+  })
+
+  all.sorted()
+}
+
+test "numbered subfolders keep their own checklists, whether deleted, signed or untouched"
+    with scenarios {
+  files = [
+    ("Before/Checklist.txt", `Before the pour: {{subject}}`),
+    ("After/Checklist.txt", `After the pour: {{subject}}`),
+  ]
+  with_inspections(files, ["1 Slab", "2 Slab", "3 Slab"], process => {
+    remove("Quay/Inspections/1 Slab/Before/Checklist.txt")
+    write("Quay/Inspections/2 Slab/Before/Checklist.txt", "signed")
+    rearrange(process, () => {
+      rename_in_template("Before", "1 Before")
+      rename_in_template("After", "2 After")
+    })
+
+    after = "2 After/Checklist.txt=After the pour: Slab"
+    expect all_in("Quay/Inspections/1 Slab") == ["1 Before/", "2 After/", after]
+    for (name, text) in [("2 Slab", "signed"), ("3 Slab", "Before the pour: Slab")] {
+      expect all_in("Quay/Inspections/{name}")
+        == ["1 Before/", "1 Before/Checklist.txt={text}", "2 After/", after]
+    }
+  })
+}
+
+test "forms with the same name and contents stay in their own subfolders" with scenarios {
+  with_inspections([("In/Log.txt", `{{name}}`), ("Out/Log.txt", `{{name}}`)], ["1 A"], process => {
+    remove("Quay/Inspections/1 A/In/Log.txt")
+    rearrange(process, () => {
+      rename_in_template("In", "1 In")
+      rename_in_template("Out", "2 Out")
+    })
+
+    expect all_in("Quay/Inspections/1 A") == ["1 In/", "2 Out/", "2 Out/Log.txt=1 A"]
+  })
+}
+
+// The template has an empty Photos, which is deleted in one folder and used in the other.
+fn with_photos(scene: fn(HostProcess)) {
+  with_inspections([("Photos/", "")], ["1 Roof", "2 Roof"], process => {
+    remove("Quay/Inspections/1 Roof/Photos")
+    write("Quay/Inspections/2 Roof/Photos/a.jpg", "mine")
+    scene(process)
+  })
+}
+
+test "a renamed subfolder takes its pictures along, and stays deleted where it was" with scenarios {
+  with_photos(process => {
+    rearrange(process, () => rename_in_template("Photos", "Site photos"))
+    expect all_in("Quay/Inspections/1 Roof").is_empty()
+    expect all_in(roof) == ["Site photos/", "Site photos/a.jpg=mine"]
+    write("Templates/Inspection/Site photos/Index.txt", "index")
+    expect files_after_a_while(roof) == ["Site photos/Index.txt=index", "Site photos/a.jpg=mine"]
+    expect all_in("Quay/Inspections/1 Roof").is_empty()
+  })
+}
+
+test "removing one subfolder and making another isn't a rename" with scenarios {
+  with_photos(process => {
+    rearrange(process, () => {
+      remove("Templates/Inspection/Photos")
+      make("Templates/Inspection/Permits")
+    })
+
+    expect all_in("Quay/Inspections/1 Roof") == ["Permits/"]
+    expect all_in(roof) == ["Permits/", "Photos/", "Photos/a.jpg=mine"]
+    expect report_after_a_while().contains("{roof}/Photos\n      not removed")
+  })
+}
