@@ -9,18 +9,17 @@ import time
 import ./furnisher { Outcome }
 import ./identity
 import ./ledger
-import ./templates
 
 with Fs, Disk, FileInfo, FileControl = FakeDisk.new()
 
-fn furnish_job() -> Outcome {
+fn furnish_job(from: Template) -> Outcome {
   root = io.Folder.open_to_edit("root")
   var book = ledger.open(root)
   folder = root.subfolder("job")
   id = identity.of(folder)
   blank = Record { folder: id, path: "job", template: "A", date: time.date(Moment.epoch()) }
   record = copy (book.records.get(id) else blank)
-  furnisher.furnish(folder, record, templates.load(root).templates[0], Map(), edit book)
+  furnisher.furnish(folder, record, from, Map(), edit book)
 }
 
 // What has become of a thing in the furnished folder.
@@ -71,6 +70,19 @@ fn World.home(self, at: Int) -> Text? {
   names.join(try @found.get(above), thing.name())
 }
 
+// The fake disk keeps no times of birth, so this gives them to the subfolders.
+fn World.load(self) -> Template {
+  var loaded = templates.load(io.Folder.open_to_read("root")).templates[0]
+  for edit entry in loaded.entries {
+    if entry.form is not none { continue }
+    at = @all().find_where(n => @things[n].is_offered and @source(n) == entry.source)
+      else panic("the model made it")
+    entry.stamp.time = system.FileTime.from_seconds(at)
+  }
+
+  loaded
+}
+
 fn World.pick(self, is_fit: fn(Thing) -> Bool) -> Int? {
   fit = @all().filter(at => is_fit(@things[at]))
   if fit.is_empty() { none } else { fit[Sim.below(fit.size)] }
@@ -97,23 +109,60 @@ fn World.move(edit self, at: Int, parent: Int?, name: Str) {
   @things[at].names.push(name)
 }
 
-type Deed = rename | move | trade | add | revise | drop | sign | delete | bring_photo | settle
+fn World.move_aside(edit self, at: Int) {
+  @move(at, none, "spare {@things.sum(it => it.names.size)}")
+}
+
+fn World.drop(edit self, at: Int) {
+  path = @source(at)
+  template().remove_tree(path)
+  for inside in @all() {
+    if names.below(@source(inside), path) is not none { @things[inside].is_offered = false }
+  }
+}
+
+type Deed =
+  | rename
+  | move
+  | trade
+  | wrap
+  | unwrap
+  | add
+  | revise
+  | drop
+  | sign
+  | delete
+  | bring_photo
+  | settle
 
 fn World.act(edit self, deed: Deed) {
   (parent, name) = @pick_place()
-  at = @pick(it => it.is_offered and it.text is not none) else return
+  at = @pick(it => it.is_offered) else return
   thing = copy @things[at]
   match deed {
     :rename => @move(at, thing.parent, name)
     :move => @move(at, parent, if Sim.below(2) == 0 { thing.name() } else { name })
     :trade => {
-      other_at = @pick(it => it.is_offered and it.text is not none) else return
+      other_at = @pick(it => it.is_offered) else return
       other = copy @things[other_at]
-      @move(other_at, none, "spare {@things.sum(it => it.names.size)}")
+      @move_aside(other_at)
       @move(at, other.parent, other.name())
       @move(other_at, thing.parent, thing.name())
     }
-    :add => @add(parent, name, "form {@things.size}")
+    // A new subfolder takes the thing's name, and the thing goes in it.
+    :wrap => {
+      @move_aside(at)
+      @add(thing.parent, thing.name(), none)
+      @move(at, @things.size - 1, name)
+    }
+    // The thing takes the name of its subfolder, which is dropped.
+    :unwrap => if thing.parent is some(above) {
+      outer = copy @things[above]
+      @move_aside(at)
+      @drop(above)
+      @move(at, outer.parent, outer.name())
+    }
+    :add => @add(parent, name, if thing.text is none { none } else { "form {@things.size}" })
     // A form can't be recognized if its name and contents change at once.
     :revise => if thing.text is not none {
       @settle()
@@ -122,13 +171,7 @@ fn World.act(edit self, deed: Deed) {
       @things[at].text = "revision {@revisions}"
       @settle()
     }
-    :drop => {
-      path = @source(at)
-      template().remove_tree(path)
-      for inside in 0..@things.size {
-        if names.below(@source(inside), path) is not none { @things[inside].is_offered = false }
-      }
-    }
+    :drop => @drop(at)
     :sign => if thing.text is not none and @found.get(at) is some(path) {
       job().save(path, "signed")
       @things[at].fate = :signed
@@ -172,11 +215,11 @@ fn World.settle(edit self) {
   }
 
   before = copy @found
-  outcome = furnish_job()
+  outcome = furnish_job(@load())
   @look()
   @check_nothing_is_lost(before)
   @check_names(outcome)
-  expect furnish_job() == Outcome { ..outcome, changes: 0 }
+  expect furnish_job(@load()) == Outcome { ..outcome, changes: 0 }
 }
 
 // Finds which thing each file is. Any other was put back, or is there twice.
