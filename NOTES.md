@@ -44,11 +44,12 @@ None.
 - A file that already has a form's name stands in for that form from then on.
 - A form that's open for writing, or has an editor's lock file beside it, waits until it's closed.
   So does one of which Linux won't say, as on a network mount.
-- A subfolder whose name has a blank is renamed with everything in it. It's removed only if empty.
-- A name that's left by a deleted form may go to a different form. From then on the deleted one
-  isn't recognized if it's restored, and the report gives it its name in the template.
+- A subfolder is renamed with everything in it, once nothing in it is open. It's removed only if
+  empty. One that a person made before the template had it keeps its name, and is in the report.
+- A name that's left by a deleted form or subfolder may go to a different one. From then on the
+  deleted one isn't recognized if it's restored, and the report lists it under its new name.
 - An edited form keeps its name, so a form that should have that name waits, and is in the report.
-- While forms trade names, one is briefly at the top of the folder as "Renaming 1 NAME".
+- While forms or subfolders trade names, one is briefly at the top of the folder as "Renaming 1 NAME".
 - If an edit was caught in the middle of an update and its name has since been taken, it's saved at
   the top of the folder as "Recovered 1 NAME".
 - New forms and subfolders get their folder's permissions, and its owner and group where the watcher

@@ -61,17 +61,14 @@ pub fn furnish(
   for entry in template.entries { entries[entry.key()] = entry }
   var furnisher = Furnisher { bench: workbench.open(folder, record, edit book), entries, values }
   renames.follow(edit furnisher.bench.record, template, furnisher.values)
-  dropped = furnisher.bench.record.items.keys().filter(key => records.is_dropped(key)).sorted()
 
-  // Dropped forms go first, to free their names. Dropped subfolders go last, and from the inside
-  // out, when whatever could be moved out of them has been.
-  for key in dropped {
-    if not key.ends_with("/") { furnisher.finish(key, edit book) }
-  }
-
-  for entry in template.entries { furnisher.finish(entry.key(), edit book) }
-  for key in reverse dropped {
-    if key.ends_with("/") { furnisher.finish(key, edit book) }
+  // A subfolder that was left alone may have been freed, or displaced, by a later step.
+  loop {
+    changes_before = furnisher.changes
+    furnisher.finish_all(template, edit book)
+    is_held_up =
+      furnisher.finished.any((key, shortfall) => key.ends_with("/") and shortfall is not none)
+    if furnisher.changes == changes_before or not is_held_up { break }
   }
 
   if book.records.get(furnisher.bench.record.folder) != furnisher.bench.record {
@@ -93,35 +90,53 @@ fn Furnisher.outcome(self) -> Outcome {
   Outcome { changes: @changes, left_alone }
 }
 
-// Does all that can be done for an item, and first for any that are in its way.
-fn Furnisher.finish(edit self, first: Str, edit book: Ledger) {
-  var waiting: List<Text> = [first]  // each for the next
-  while copy waiting.last() is some(key) {
-    if @finished.has(key) {
-      _ = waiting.pop()
-      continue
+// Does all that can be done for each item. One that finds others in its way waits for them.
+fn Furnisher.finish_all(edit self, template: Template, edit book: Ledger) {
+  @finished = Map()
+  dropped = @bench.record.items.keys().filter(key => records.is_dropped(key)).sorted()
+
+  // Dropped forms go first, to free their names. Dropped subfolders go last, and from the inside
+  // out, when whatever could be moved out of them has been.
+  var ready = dropped.filter(key => not key.ends_with("/"))
+    + template.entries.map(entry => entry.key())
+    + dropped.filter(key => key.ends_with("/")).reversed()
+  var waiting = Map<Text, List<Text>>()
+  while not ready.is_empty() {
+    for key in ready {
+      shortfall = @attend_to(key, @wanted(key), edit book)
+      obstacles = @obstacles(key, shortfall)
+      if obstacles.is_empty() { @finished[key] = shortfall } else { waiting[key] = obstacles }
     }
 
-    shortfall = @attend_to(key, @wanted(key), edit book)
-    obstacles = @obstacles(key, shortfall)
-    if obstacles.is_empty() {
-      @finished[key] = shortfall
-    } else if obstacles.first_where(other => not waiting.has(other)) is some(other) {
-      waiting.push(other)
-    } else {
-      start = waiting.find(obstacles[0]) else panic("every obstacle is waiting")
-      @break_ring(waiting[start..], edit book)
-      waiting.truncate(1)
+    waiting.retain((key, _) => not @finished.has(key))
+    ready = waiters(waiting, other => @finished.has(other))
+    if ready.is_empty() and not waiting.is_empty() {
+      // They wait only for one another, as two do that trade names.
+      key = waiting.values()
+          .flat_map(keys => keys)
+          .first_where(it => @entries.has(it) and @bench.record.items.has(it))
+        else panic("new and dropped items can't make a ring by themselves")
+      @step_aside(key, edit book)
+      ready = waiters(waiting, other => other == key)
     }
   }
 }
 
-// Returns the unfinished items that have to make way, or none if that wouldn't be enough.
+fn waiters(waiting: Map<Text, List<Text>>, is_gone: fn(Text) -> Bool) -> List<Text> {
+  waiting.filter_map((key, obstacles) => if obstacles.any(is_gone) { key } else { none })
+}
+
+// Returns all the items that have to make way, or none if something will stay in the way for good.
 fn Furnisher.obstacles(self, key: Str, shortfall: Shortfall?) -> List<Text> {
   some((need, :because(reason))) = shortfall else return []
   record = @bench.record
+  parent = "{names.parent(key.trim_suffix("/"))}/"
   blockers: List<Text?> = match (reason, @wanted(key)?.path, record.path_of(key)) {
-    (:name_taken, some(goal), _) => [record.holder(goal)]
+    (:name_taken, some(goal), _) => [record.holder(goal)] + @enclosed_subfolders(key)
+    (:no_subfolder, none, _) if not record.items.has(parent) =>
+      [some(parent)] + @enclosed_subfolders(key)
+    (:no_subfolder, some(goal), _) if @bench.has_subfolder(names.parent(goal)) =>
+      @enclosed_subfolders(key)
     (:edited, _, some(path)) if need is :withdrawal and @bench.has_subfolder(path) =>
       @bench.names_in(path).map(name => record.holder(names.join(path, name)))
     else => []
@@ -131,13 +146,21 @@ fn Furnisher.obstacles(self, key: Str, shortfall: Shortfall?) -> List<Text> {
   if unfinished.size == blockers.size { unfinished } else { [] }
 }
 
-// These items wait only for one another, as two do that trade names. One of them moves to a spare
-// name at the top of the folder, where it's in nobody's way.
-fn Furnisher.break_ring(edit self, ring: [Text], edit book: Ledger) {
-  key = ring.first_where(it => @entries.has(it) and @bench.record.items.has(it))
-    else panic("new and dropped items can't make a ring by themselves")
+// Returns the subfolders that an item is to go into, but that have yet to be moved out of it.
+fn Furnisher.enclosed_subfolders(self, key: Str) -> List<Text?> {
+  names.ancestors(key.trim_suffix("/"))
+    .map(above => "{above}/")
+    .filter(other => {
+      @bench.record.path_of(other) is some(path)
+        and @bench.record.is_in(path, key)
+        and @wanted(other)?.path != path
+    })
+    .map(other => some(other))
+}
 
-  name = names.last(@bench.record.path_of(key) else panic("a deleted item waits for nothing"))
+// Moves an item to a spare name at the top of the folder, where it's in nobody's way.
+fn Furnisher.step_aside(edit self, key: Str, edit book: Ledger) {
+  name = @name_of(@entries.get(key) else panic("a dropped item is withdrawn instead"))
   var spare = "", tries = 0
   while tries == 0 or @bench.has(spare) or @bench.record.holder(spare) is not none {
     tries += 1
@@ -265,12 +288,16 @@ fn Furnisher.wanted_path(self, entry: Entry) -> Text? {
 fn Furnisher.name_of(self, entry: Entry) -> Text { blanks.fill(names.last(entry.source), @values) }
 
 fn Furnisher.target(self, entry: Entry, wanted_path: Str?) -> Target {
-  path = wanted_path else return :no_subfolder
   if not names.is_usable(@name_of(entry)) { return :bad_name }
+  path = wanted_path else return :no_subfolder
   if not @bench.has_subfolder(names.parent(path)) { return :no_subfolder }
   is_taken = @bench.has(path)
-  holder = @bench.record.holder(path) else return if is_taken { :occupied } else { :free }
 
   // A deleted item keeps its name only while the template still gives it that one.
-  if is_taken or @wanted(holder)?.path == path { :reserved } else { :free }
+  if @bench.record.holder(path) is some(holder) and (is_taken or @wanted(holder)?.path == path) {
+    return :reserved
+  }
+
+  if is_taken { return :occupied }
+  if @bench.record.is_in(path, entry.key()) { :no_subfolder } else { :free }
 }

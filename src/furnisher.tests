@@ -206,6 +206,49 @@ test "a form whose name and contents both change is a new one" {
   expect furnish_as("1", [("c", "a2"), ("d", "b2")]) == "" and contents() == "c=a2 d=b2"
 }
 
+fn rename_in_template(renames: [(Str, Str)]) {
+  template = io.Folder.open_to_edit("root/Templates/A")
+  for (from, to) in renames {
+    if to.has('/') { template.make_folders(names.parent(to)) }
+    template.rename_new(from, to)
+  }
+
+  // The fake disk keeps no times of birth, so these have to stand in for them.
+  for entry in template.walk("", _ => true) {
+    file_details.set_metadata(template, entry.name, modified: system.FileTime.from_nanos(Fs.time))
+  }
+}
+
+test "a subfolder can go into a new one that takes its name, or into one that it held" {
+  _ = furnish_as("1", [("a/b/form", "f")])
+  io.save("root/job/a/photo", "mine")
+  if each(true, false) {
+    rename_in_template([("a", "x"), ("x", "a/old")])
+    expect furnish_job("1") == ""
+    expect contents() == "a/ a/old/ a/old/b/ a/old/b/form=f a/old/photo=mine"
+  } else {
+    rename_in_template([("a/b", "x"), ("a", "x/b"), ("x", "a")])
+    expect furnish_job("1") == "" and contents() == "a/ a/b/ a/b/photo=mine a/form=f"
+  }
+}
+
+test "nothing steps aside for a trade that can't be finished" {
+  _ = furnish_as("1", [("a/b/form", "f"), ("deleted/other", "o")])
+  io.remove_tree("root/job/deleted")
+  rename_in_template([("a/b/form", "x"), ("a/b", "deleted/b"), ("a", "deleted/b/form"), ("x", "a")])
+  expect furnish_job("1") == "a/b: no_subfolder, a: name_taken, a/b/form: name_taken"
+  expect contents() == "a/ a/b/ a/b/form=f"
+}
+
+test "a subfolder isn't renamed while a file in it is open" {
+  _ = furnish_as("1", [("a/form", "f")])
+  rename_in_template([("a", "b")])
+  file = io.open_to_write("root/job/a/video")
+  expect furnish_job("1") == "a: in_use" and contents() == "a/ a/form=f a/video="
+  file.close()
+  expect furnish_job("1") == "" and contents() == "b/ b/form=f b/video="
+}
+
 // The model has one of these for each form, and knows nothing of records or digests.
 type Slot = a | b | c
 type Version = first | second
@@ -321,4 +364,21 @@ test "whenever the power or the disk fails while forms trade names, the next run
   if is_power_cut { Disk.restart(each(0..4)) }
   expect furnish_job("2") == left_alone
   expect contents() == if is_deleted { "sub/ sub/2=a" } else { "sub/ sub/1=b sub/2=a" }
+}
+
+test "whenever the power or the disk fails while subfolders trade names, the next run finishes" {
+  _ = furnish_as("1", [("sub/a/form", "a"), ("sub/b/form", "b")])
+  io.remove("root/job/sub/a/form")
+  io.save("root/job/sub/b/photo", "mine")
+  rename_in_template([("sub/a", "x"), ("sub/b", "sub/a"), ("x", "sub/b")])
+  is_power_cut = each(true, false)
+  changes = each(0..=70)
+  if is_power_cut { Disk.power_loss_after = changes } else { Fs.failing_changes = [changes] }
+  finished = furnish_job("1") catch _ { "failed" }
+  if changes == 70 { expect finished == "" }  // So no moment was left out.
+
+  Fs.failing_changes = []
+  if is_power_cut { Disk.restart(each(0..4)) }
+  expect furnish_job("1") == ""
+  expect contents() == "sub/ sub/a/ sub/a/form=b sub/a/photo=mine sub/b/"
 }

@@ -22,10 +22,17 @@ pub fn of(folder: io.Folder) -> FolderId {
 }
 
 // Tells a template's file or subfolder from one that was made later, and got its inode. A rename
-// changes neither part.
+// changes neither part. `time` is that of a subfolder's birth if the disk keeps it, and otherwise
+// of the last change.
 pub data Stamp { inode: Int, time: system.FileTime }
 
-pub fn stamp(stat: io.Stat) -> Stamp { Stamp { inode: stat.inode, time: stat.modified } }
+pub fn stamp(root: io.Folder, path: Str, stat: io.Stat) -> Stamp {
+  born = if stat.kind is :folder { of(root.subfolder(path)).born } else { none }
+  Stamp {
+    inode: stat.inode,
+    time: born.map(it => system.FileTime.from_nanos(it)) else stat.modified,
+  }
+}
 
 // Opens the folder `id`, or returns none if it's no longer at `path`.
 pub fn open(root: io.Folder, path: Str, id: FolderId) -> io.Folder? {

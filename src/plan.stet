@@ -44,7 +44,7 @@ pub fn need(item: Item?, wanted: Wanted?) -> Need? {
     if not (had.origin is :form(written) and written.edition == edition) { return :new_contents }
   }
 
-  if goal.path == had.path { none } else { :new_name }
+  if goal.path == had.path and not had.is_displaced { none } else { :new_name }
 }
 
 pub table action(lack: Need, condition: Condition, target: Target) -> Action {

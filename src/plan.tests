@@ -6,6 +6,10 @@ fn form(path: Str, edition: Str) -> Item {
 
 expect need(form("a", "1"), Wanted { path: "a", edition: "1" }) is none
 expect need(form("a", "1"), Wanted { path: "b", edition: "1" }) == :new_name
+
+expect need(Item { ..form("a", "1"), is_displaced: true }, Wanted { path: "a", edition: "1" })
+  == :new_name
+
 expect need(form("a", "1"), none) == :withdrawal
 
 // The contents come first, so that they're right even if the new name is taken.

@@ -100,6 +100,11 @@ pub fn Record.path_of(self, key: Str) -> Str? {
   if item.is_displaced { none } else { item.path }
 }
 
+// Whether `path` is that of the item `key`, or is below it.
+pub fn Record.is_in(self, path: Str, key: Str) -> Bool {
+  @path_of(key) is some(top) and names.below(path, top) is not none
+}
+
 // Returns the key of the item whose path this is.
 pub fn Record.holder(self, path: Str) -> Text? {
   for key, item in @items {

@@ -80,8 +80,10 @@ type Matching {
   matched: Map<Text, Trace> = Map(),  // by the entries' keys
 }
 
-// Each subfolder that's matched gives places to those in it.
 fn Matching.pair_subfolders(edit self) {
+  _ = @pair([:same_file], is_subfolder)
+
+  // Each subfolder that's matched gives places to those in it.
   while @pair([:same_place], is_subfolder) or @pair([:same_path], is_subfolder) {}
 }
 

@@ -114,7 +114,7 @@ fn load_entries(root: io.Folder, top: Str) -> List<Entry> {
       else => fail Mistake { path, message: "a template can hold only files and folders" }
     }
 
-    entries.push(Entry { source: entry.name, form, stamp: identity.stamp(entry.stat) })
+    entries.push(Entry { source: entry.name, form, stamp: identity.stamp(root, path, entry.stat) })
   }
 
   entries
