@@ -249,6 +249,28 @@ test "a subfolder isn't renamed while a file in it is open" {
   expect furnish_job("1") == "" and contents() == "b/ b/form=f b/video="
 }
 
+// Leaves the record as the first version would have written it.
+fn forget_stamps() {
+  var book = ledger.open(io.Folder.open_to_edit("root"))
+  var record = copy book.records.values()[0]
+  for _, edit item in record.items { item.stamp = none }
+  book.save(record)
+}
+
+test "an earlier version's record follows renamed subfolders, and empty ones after one run" {
+  io.make_folders("root/job")
+  write_template([("after/list", "a"), ("before/list", "b")])
+  io.make_folders("root/Templates/A/photos")
+  _ = furnish_job("1")
+  io.save("root/job/before/list", "signed")
+  for name in ["after", "photos"] { io.remove_tree("root/job/{name}") }
+  forget_stamps()
+  rename_in_template([("before", "1"), ("after", "2")])
+  expect furnish_job("1") == "after: deleted" and contents() == "1/ 1/list=signed"
+  rename_in_template([("photos", "3")])
+  expect furnish_job("1") == "after: deleted, photos: deleted" and contents() == "1/ 1/list=signed"
+}
+
 // The model has one of these for each form, and knows nothing of records or digests.
 type Slot = a | b | c
 type Version = first | second

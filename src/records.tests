@@ -28,3 +28,11 @@ test "an item whose path went to another doesn't move on with it" {
   record.apply(Step { kind: :move, key: "other", item: item("b") })
   expect record.items.map((_, each_item) => each_item.path) == ["a", "b"]
 }
+
+test "a record that the first version saved still opens" {
+  record = json.decode_saved<Record>(
+    `{"folder":{"inode":7,"born":1},"path":"job","template":"A","date":"2027-01-09","items":`
+      + `{"Photos/":{"path":"Photos","origin":{"subfolder":{"inode":8,"born":2}}}}}`
+  )
+  expect record.path_of("Photos/") == "Photos" and record.items.get("Photos/")?.stamp is none
+}

@@ -1,6 +1,7 @@
 // Works out which of a template's entries is which after it has been rearranged. Otherwise one
 // could be put back for those who had deleted it, or be taken for another and be lost.
 import ./blanks { Values }
+import ./forms { Digest }
 import ./names
 import ./records { Item, Record, Signature }
 import ./templates { Entry, Template }
@@ -84,7 +85,36 @@ fn Matching.pair_subfolders(edit self) {
   _ = @pair([:same_file], is_subfolder)
 
   // Each subfolder that's matched gives places to those in it.
-  while @pair([:same_place], is_subfolder) or @pair([:same_path], is_subfolder) {}
+  while @pair([:same_place], is_subfolder)
+    or @pair([:same_path], is_subfolder)
+    or @pair_unstamped() {}
+}
+
+// In an earlier version's record, a subfolder is known by its forms, if no other has the same ones.
+fn Matching.pair_unstamped(edit self) -> Bool {
+  for entry in @entries {
+    if entry.form is not none or @matched.has(entry.key()) { continue }
+    unstamped = @unmatched.filter(it => is_subfolder(it) and it.signature.stamp is none)
+    if unstamped.is_empty() { break }
+    forms = @entries.filter_map(it => if names.parent(it.source) == entry.source {
+      it.form?.original
+    } else {
+      none
+    })
+
+    [only] =
+      unstamped.filter(it => not forms.is_empty() and @forms_in(it) == Set.of(forms)) else continue
+    @unmatched.retain(it => it.key != only.key)
+    @matched[entry.key()] = only
+    return true
+  }
+
+  false
+}
+
+fn Matching.forms_in(self, subfolder: Trace) -> Set<Digest> {
+  inside = @unmatched.filter(it => names.parent(place_of(it.key)) == place_of(subfolder.key))
+  Set.of(inside.filter_map(it => it.signature.original))
 }
 
 fn is_subfolder(trace: Trace) -> Bool { trace.signature.original is none }
