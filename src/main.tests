@@ -598,3 +598,26 @@ test "removing one subfolder and making another isn't a rename" with scenarios {
     expect report_after_a_while().contains("{roof}/Photos\n      not removed")
   })
 }
+
+const in_use_remark = "not furnished: it was already in use before a template fitted it"
+
+test "a folder that's given a fitting name too late is listed for as long as it has one"
+    with scenarios {
+  with_machine(() => {
+    write("Quay/Inspections/5 Old/a.jpg", "old")
+    process = start_watcher()
+    make("Quay/Inspections/Roof")
+    wait(a_while)
+    write("Quay/Inspections/Roof/a.jpg", "mine")
+    wait(a_while)
+    rename("Quay/Inspections/Roof", "Quay/Inspections/12 Roof")
+    listed = "\n\nFolders left alone (1)\n  Quay/Inspections/12 Roof\n      {in_use_remark}\n"
+    expect report_after_a_while().ends_with(listed)
+    stop(process)
+    _ = start_watcher()
+    expect report_after_a_while().ends_with(listed)
+    expect all_in("Quay/Inspections/12 Roof") == ["a.jpg=mine"]
+    rename("Quay/Inspections/12 Roof", "Quay/Inspections/Roof")
+    expect report_after_a_while().ends_with("Nothing has been left alone.\n")
+  })
+}
