@@ -621,3 +621,52 @@ test "a folder that's given a fitting name too late is listed for as long as it 
     expect report_after_a_while().ends_with("Nothing has been left alone.\n")
   })
 }
+
+type Event = add_photo | remove_photo | name_well | name_badly | unname | change_pattern | restart
+type Events = List<Event> where it.size <= 8
+
+test "whatever happens to a new folder, once a template fits it, it's furnished or listed" (
+  events: Events,
+) with scenarios {
+  set_time_limit(120s)
+  with_machine(() => {
+    var process = start_watcher(), path = "Quay/Inspections/Roof", needs_number = true
+    make(path)
+    wait(a_while)
+    for event in events {
+      match event {
+        :add_photo => write("{path}/a.jpg", "mine")
+        :remove_photo => remove("{path}/a.jpg")
+        :name_well | :name_badly | :unname => {
+          name = if event is :unname {
+            "New Folder"
+          } else if event is :name_well {
+            "12 Roof"
+          } else {
+            "Roof"
+          }
+
+          if name != names.last(path) { rename(path, "Quay/Inspections/{name}") }
+          path = "Quay/Inspections/{name}"
+        }
+        :change_pattern => {
+          needs_number = not needs_number
+          write(
+            "Templates/Inspection/applies-to.txt",
+            if needs_number { "*/Inspections/* *" } else { "*/Inspections/*" },
+          )
+        }
+        :restart => {
+          stop(process)
+          process = start_command("root")
+        }
+      }
+
+      report = report_after_a_while()
+      does_fit = path.ends_with("12 Roof") or (path.ends_with("/Roof") and not needs_number)
+      is_furnished = files_in(path).any(file => file.starts_with("Checklist"))
+      expect report.contains("  {path}\n      not furnished") == (does_fit and not is_furnished)
+      expect not report.contains("1 Piles")
+    }
+  })
+}
