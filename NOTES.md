@@ -22,7 +22,8 @@ None.
   sooner is taken for a copy.
 - Of a new tree of empty folders, only the innermost are fresh.
 - A copy of a furnished folder isn't kept up to date.
-- Folders that were there before the first run are never furnished, unless they're empty and unnamed.
+- Folders that were there before the first run are never furnished or listed. But one that was empty
+  and unnamed then counts as a new one.
 - A folder that's made while the watcher is stopped is furnished only if it's still empty.
 - A folder that was judged a copy or a move stays one. To get forms, make a new folder, wait for
   them, and move the files in.

@@ -7,11 +7,12 @@ import ./ledger
 import ./names
 
 pub type Standing =
-  | ordinary  // It was there before the first run, or was put to use with no template.
+  | ordinary  // It was there before the first run, or the first version passed it over.
   | fresh     // Someone made it, and it's waiting for a name that a template fits.
   | furnished
   | copied
   | moved
+  | in_use  // Someone made it, and it was put to use with no template.
 
 data Saved {
   root: FolderId,

@@ -373,6 +373,10 @@ test "templates that trigger each other come to an end, whatever restarts there 
     wait(10m)
     expect files_in("Hen") == ["Egg/Egg.txt=", "Hen.txt="]
 
+    // The innermost was never going to be furnished, so using it isn't worth a line.
+    write("Hen/Egg/Hen/Photo", "mine")
+    expect report_after_a_while().ends_with("Nothing has been left alone.\n")
+
     // A person can go deeper.
     make("Hen/Egg/Hen 2")
     expect files_after_a_while("Hen/Egg/Hen 2") == ["Hen.txt="]

@@ -305,6 +305,11 @@ fn Watcher.attend_to(edit self, id: FolderId) {
     some(:ordinary) => @report.set(:folder(id), [])
     some(:copied) => @pass_over(path, id, "not furnished: it was copied in, or came with contents")
     some(:moved) => @pass_over(path, id, "not furnished: it was moved in")
+    some(:in_use) => if @catalog is some(catalog) and @choose(catalog, path, id, none) is not none {
+      @remark_on(id, :folders, "not furnished: it was already in use before a template fitted it")
+    } else {
+      @report.set(:folder(id), [])
+    }
     some(:furnished) => @pass_over(path, id, "not kept up to date: its record is missing")
   }
 }
@@ -385,7 +390,7 @@ fn Watcher.furnish_if_ready(edit self, path: Str, id: FolderId) {
   folder = identity.open(@root, path, id) else return
   fit = @choose(catalog, path, id, none) else {
     // It's in use as it is, so a later template mustn't move in on it.
-    if not arrivals.is_empty(folder) { @census.set(id, :ordinary) }
+    if not arrivals.is_empty(folder) { @census.set(id, :in_use) }
     return @report.set(:folder(id), [])
   }
 
