@@ -60,6 +60,11 @@ None.
 
 **Templates**
 - A revision that drops a form removes its untouched copies.
+- Forms with the same contents are told apart by their files, and failing that by their places and
+  names. A form whose contents changed is known by its place, its filled-in path or its file name.
+- A form that's copied in its template, and then revised before the watcher has caught up, is taken
+  to have been renamed to the copy.
+- A dropped form or subfolder that someone had deleted stays deleted if its template gets it again.
 - A folder's template is chosen again only when its path changes. If it's another one, the old
   template's untouched forms make way for the new one's.
 - A folder that no template fits any more, or whose template was renamed or removed, is left as it is.
