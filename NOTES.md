@@ -50,7 +50,8 @@ None.
 - A name that's left by a deleted form or subfolder may go to a different one. From then on the
   deleted one isn't recognized if it's restored, and the report lists it under its new name.
 - An edited form keeps its name, so a form that should have that name waits, and is in the report.
-- While forms or subfolders trade names, one is briefly at the top of the folder as "Renaming 1 NAME".
+- While forms or subfolders trade names, one is briefly at the top of the folder as
+  "Renaming 1 NAME".
 - If an edit was caught in the middle of an update and its name has since been taken, it's saved at
   the top of the folder as "Recovered 1 NAME".
 - New forms and subfolders get their folder's permissions, and its owner and group where the watcher
@@ -62,8 +63,6 @@ None.
 - A revision that drops a form removes its untouched copies.
 - Forms with the same contents are told apart by their files, and failing that by their places and
   names. A form whose contents changed is known by its place, its filled-in path or its file name.
-- A form that's copied in its template, and then revised before the watcher has caught up, is taken
-  to have been renamed to the copy.
 - A dropped form or subfolder that someone had deleted stays deleted if its template gets it again.
 - A folder's template is chosen again only when its path changes. If it's another one, the old
   template's untouched forms make way for the new one's.
