@@ -50,6 +50,8 @@ None.
 - A name that's left by a deleted form or subfolder may go to a different one. From then on the
   deleted one isn't recognized if it's restored, and the report lists it under its new name.
 - An edited form keeps its name, so a form that should have that name waits, and is in the report.
+- If a template gives two things the same name, one of them gets it and the other is in the report.
+  A trade of names that this would leave half done isn't begun.
 - While forms or subfolders trade names, one is briefly at the top of the folder as
   "Renaming 1 NAME".
 - If an edit was caught in the middle of an update and its name has since been taken, it's saved at

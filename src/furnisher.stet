@@ -32,6 +32,7 @@ type Furnisher {
   values: Values,
   changes: Int = 0,
   finished: Map<Text, Shortfall?> = Map(),  // the items for which nothing more can be done
+  awaited: Map<Text, Text> = Map(),         // the item that waits for each `Furnisher.goal`
 }
 
 pub fn furnish(
@@ -92,7 +93,7 @@ fn Furnisher.outcome(self) -> Outcome {
 
 // Does all that can be done for each item. One that finds others in its way waits for them.
 fn Furnisher.finish_all(edit self, template: Template, edit book: Ledger) {
-  @finished = Map()
+  (@finished, @awaited) = (Map(), Map())
   dropped = @bench.record.items.keys().filter(key => records.is_dropped(key)).sorted()
 
   // Dropped forms go first, to free their names. Dropped subfolders go last, and from the inside
@@ -105,7 +106,11 @@ fn Furnisher.finish_all(edit self, template: Template, edit book: Ledger) {
     for key in ready {
       shortfall = @attend_to(key, @wanted(key), edit book)
       obstacles = @obstacles(key, shortfall)
-      if obstacles.is_empty() { @finished[key] = shortfall } else { waiting[key] = obstacles }
+      if not obstacles.is_empty() and @may_wait(key) {
+        waiting[key] = obstacles
+      } else {
+        @finished[key] = shortfall
+      }
     }
 
     waiting.retain((key, _) => not @finished.has(key))
@@ -120,6 +125,19 @@ fn Furnisher.finish_all(edit self, template: Template, edit book: Ledger) {
       ready = waiters(waiting, other => other == key)
     }
   }
+}
+
+// If the template gives two items one name, the first to wait for it has it reserved. Otherwise the
+// second could take it in the middle of a trade, and leave an item with its spare name for good.
+fn Furnisher.may_wait(edit self, key: Str) -> Bool {
+  entry = @entries.get(key) else return true
+  goal = @goal(entry)
+  @awaited.get_or_insert(goal, key) == key
+}
+
+// Stands for the path that an entry should have, wherever its subfolder is for now.
+fn Furnisher.goal(self, entry: Entry) -> Text {
+  names.join(names.parent(entry.source), @name_of(entry))
 }
 
 fn waiters(waiting: Map<Text, List<Text>>, is_gone: fn(Text) -> Bool) -> List<Text> {
@@ -289,6 +307,7 @@ fn Furnisher.name_of(self, entry: Entry) -> Text { blanks.fill(names.last(entry.
 
 fn Furnisher.target(self, entry: Entry, wanted_path: Str?) -> Target {
   if not names.is_usable(@name_of(entry)) { return :bad_name }
+  if @awaited.get(@goal(entry)) is some(other) and other != entry.key() { return :reserved }
   path = wanted_path else return :no_subfolder
   if not @bench.has_subfolder(names.parent(path)) { return :no_subfolder }
   is_taken = @bench.has(path)

@@ -136,6 +136,13 @@ test "a deleted form keeps its name from another that the template gives the sam
   expect furnish_as("1", files) == "1: name_taken" and contents() == ""
 }
 
+test "a trade isn't left half done when a third form is given one of the names" {
+  _ = furnish_as("1", [("0", "a"), ("1", "b"), ("2", "c")])
+  expect furnish_as("2", [("1", "c"), ("2", "a"), (`{{name}}`, "b")])
+    == "1: name_taken, 2: name_taken, 0: name_taken"
+  expect contents() == "0=a 1=b 2=c"
+}
+
 test "a form that's open waits until it's closed" {
   _ = furnish_as("1", [("a", `{{name}}`)])
   if each(true, false) {
@@ -238,6 +245,13 @@ test "nothing steps aside for a trade that can't be finished" {
   rename_in_template([("a/b/form", "x"), ("a/b", "deleted/b"), ("a", "deleted/b/form"), ("x", "a")])
   expect furnish_job("1") == "a/b: no_subfolder, a: name_taken, a/b/form: name_taken"
   expect contents() == "a/ a/b/ a/b/form=f"
+}
+
+test "a form doesn't step aside for a new subfolder in which another would take its name" {
+  _ = furnish_as("1", [("a", "a"), ("b", "b")])
+  rename_in_template([("b", "x"), ("a", "b/1"), ("x", `b/{{name}}`)])
+  expect furnish_job("1") == "b: name_taken, b: name_taken, a: no_subfolder"
+  expect contents() == "a=a b=b"
 }
 
 test "a subfolder isn't renamed while a file in it is open" {

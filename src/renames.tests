@@ -1,4 +1,5 @@
-// A coordinator rearranges a template at random, while people work in a folder that it furnished.
+// A coordinator rearranges a template at random, while people work in a folder that it furnished,
+// and rename that folder.
 // The model knows which thing is which because it moves them itself, and knows nothing of records
 // or digests. To follow them in the folder, it gives each a group of its own.
 import file_details
@@ -12,14 +13,14 @@ import ./ledger
 
 with Fs, Disk, FileInfo, FileControl = FakeDisk.new()
 
-fn furnish_job(from: Template) -> Outcome {
+fn furnish_job(from: Template, name: Str) -> Outcome {
   root = io.Folder.open_to_edit("root")
   var book = ledger.open(root)
   folder = root.subfolder("job")
   id = identity.of(folder)
   blank = Record { folder: id, path: "job", template: "A", date: time.date(Moment.epoch()) }
   record = copy (book.records.get(id) else blank)
-  furnisher.furnish(folder, record, from, Map(), edit book)
+  furnisher.furnish(folder, record, from, Map.of_pairs([(copy "name", copy name)]), edit book)
 }
 
 // What has become of a thing in the furnished folder.
@@ -41,6 +42,20 @@ type World {
   things: List<Thing> = [],
   found: Map<Int, Text> = Map(),  // where each thing is in the furnished folder
   revisions: Int = 0,
+  job_name: Text = "3",
+}
+
+// The folder's name is one that its forms often have, so a rename makes them trade and clash too.
+const blank_name = `{{name}}`
+
+fn World.fill(self, text: Str) -> Text { text.replace(blank_name, @job_name) }
+
+fn Thing.may_have_had(self, name: Str) -> Bool {
+  @names.any(
+    it => it == name
+      or (it == blank_name and name.size == 1)
+      or (name == blank_name and it.size == 1)
+  )
 }
 
 fn template() -> io.Folder { io.Folder.open_or_create("root/Templates/A") }
@@ -66,8 +81,16 @@ fn World.source(self, at: Int?) -> Text {
 // Where the thing belongs, given where its subfolder is.
 fn World.home(self, at: Int) -> Text? {
   thing = @things[at]
-  above = thing.parent else return thing.name()
-  names.join(try @found.get(above), thing.name())
+  above = thing.parent else return @fill(thing.name())
+  names.join(try @found.get(above), @fill(thing.name()))
+}
+
+// Whether the template gives something else the same name.
+fn World.has_rival(self, at: Int) -> Bool {
+  thing = @things[at]
+  @things.count(
+    it => it.is_offered and it.parent == thing.parent and @fill(it.name()) == @fill(thing.name())
+  ) > 1
 }
 
 // The fake disk keeps no times of birth, so this gives them to the subfolders.
@@ -91,7 +114,7 @@ fn World.pick(self, is_fit: fn(Thing) -> Bool) -> Int? {
 // Few names are used, so that things often take one another's.
 fn World.pick_place(self) -> (Int?, Text) {
   parent = if Sim.below(2) == 0 { none } else { @pick(it => it.is_offered and it.text is none) }
-  (parent, "{Sim.below(4)}")
+  (parent, if Sim.below(5) == 0 { blank_name } else { "{Sim.below(4)}" })
 }
 
 fn World.add(edit self, parent: Int?, name: Str, text: Str?) {
@@ -133,6 +156,7 @@ type Deed =
   | sign
   | delete
   | bring_photo
+  | rename_job
   | settle
 
 fn World.act(edit self, deed: Deed) {
@@ -187,6 +211,7 @@ fn World.act(edit self, deed: Deed) {
       label(path, @things.size)
       @things.push(Thing { text: "", parent, names: [photo], is_offered: false, fate: :signed })
     }
+    :rename_job => @job_name = "{Sim.below(4)}"
     :settle => @settle()
   }
 }
@@ -207,7 +232,12 @@ fn World.settle(edit self) {
     thing = copy @things[at]
     if thing.is_new
         and thing.is_offered
-        and @things.any(it => not it.is_offered and it.names.has(thing.name())) {
+        and @things.any(it => not it.is_offered and it.may_have_had(thing.name())) {
+      @move(at, thing.parent, "new {at}")
+    }
+
+    // Nor could it tell which of two had been added.
+    if thing.is_offered and thing.fate is :unplaced and @has_rival(at) {
       @move(at, thing.parent, "new {at}")
     }
 
@@ -215,11 +245,11 @@ fn World.settle(edit self) {
   }
 
   before = copy @found
-  outcome = furnish_job(@load())
+  outcome = furnish_job(@load(), @job_name)
   @look()
   @check_nothing_is_lost(before)
   @check_names(outcome)
-  expect furnish_job(@load()) == Outcome { ..outcome, changes: 0 }
+  expect furnish_job(@load(), @job_name) == Outcome { ..outcome, changes: 0 }
 }
 
 // Finds which thing each file is. Any other was put back, or is there twice.
@@ -233,8 +263,9 @@ fn World.look(edit self) {
       )
       else panic("{entry.name} shouldn't be there")
 
+    filled = @things[at].text.map(it => @fill(it))
     edit thing = @things[at]
-    expect text == if thing.fate is :signed { "signed" } else { thing.text }
+    expect text == if thing.fate is :signed { "signed" } else { filled }
     label(entry.name, at)
     if thing.fate is :unplaced { thing.fate = :untouched }
     @found[at] = entry.name
@@ -259,15 +290,16 @@ fn World.check_nothing_is_lost(edit self, before: Map<Int, Text>) {
   }
 }
 
-// Only people's work, or a subfolder that they deleted, can keep a thing from its place. Then it's
-// in the report.
+// Only people's work, a subfolder that they deleted or a clash of names can keep a thing from its
+// place. Then it's in the report.
 fn World.check_names(self, outcome: Outcome) {
   is_hindered = @things.any(it => it.fate is :signed or (it.fate is :gone and it.text is none))
+    or @all().any(at => @things[at].is_offered and @has_rival(at))
   for at, thing in @things {
     if not thing.is_offered or thing.fate is :gone { continue }
     if @found.get(at) is some(path) {
       if path == @home(at) { continue }
-      expect thing.names.has(names.last(path)) and outcome.left_alone.any(it => it.path == path)
+      expect thing.may_have_had(names.last(path)) and outcome.left_alone.any(it => it.path == path)
     } else if @home(at) is some(path) {
       expect outcome.left_alone.any(it => it.path == path and it.need is :placing)
     }
@@ -288,10 +320,11 @@ test "however a template is rearranged, nothing comes back, is lost or keeps its
   world.add(none, "2", "permit")
   for parent in 0..2 {
     world.add(parent, "0", "log")
-    world.add(parent, "1", "checklist {parent}")
+    world.add(parent, "1", "checklist {parent} of {blank_name}")
   }
 
   world.add(0, "2", "log")
+  world.add(1, blank_name, none)
   world.settle()
   for deed in deeds { world.act(deed) }
   world.settle()
