@@ -10,6 +10,7 @@ import ./plan { Condition, Need, Reason, Target, Wanted }
 import ./records { Item, Origin, Record, Step, StepKind, Written }
 import ./renames
 import ./templates { Entry, Template }
+import ./waits { Waits }
 import ./workbench { Workbench }
 
 // An item that isn't as the template asks. `path` is below the furnished folder.
@@ -31,6 +32,7 @@ type Furnisher {
   entries: Map<Text, read Entry>,  // by their keys
   values: Values,
   changes: Int = 0,
+  waiting: Waits = Map(),
   finished: Map<Text, Shortfall?> = Map(),  // the items for which nothing more can be done
   awaited: Map<Text, Text> = Map(),         // the item that waits for each `Furnisher.goal`
 }
@@ -63,10 +65,12 @@ pub fn furnish(
   var furnisher = Furnisher { bench: workbench.open(folder, record, edit book), entries, values }
   renames.follow(edit furnisher.bench.record, template, furnisher.values)
 
-  // A subfolder that was left alone may have been freed, or displaced, by a later step.
-  loop {
+  // A subfolder that was left alone may have been freed, or displaced, by a later step. Only
+  // someone else's changes could call for more passes than there are items, and the watcher will
+  // hear of those.
+  for _ in 0..=furnisher.all_keys(template).size {
     changes_before = furnisher.changes
-    furnisher.finish_all(template, edit book)
+    furnisher.finish_all(furnisher.all_keys(template), edit book)
     is_held_up =
       furnisher.finished.any((key, shortfall) => key.ends_with("/") and shortfall is not none)
     if furnisher.changes == changes_before or not is_held_up { break }
@@ -91,40 +95,65 @@ fn Furnisher.outcome(self) -> Outcome {
   Outcome { changes: @changes, left_alone }
 }
 
-// Does all that can be done for each item. One that finds others in its way waits for them.
-fn Furnisher.finish_all(edit self, template: Template, edit book: Ledger) {
-  (@finished, @awaited) = (Map(), Map())
+// Dropped forms go first, to free their names. Dropped subfolders go last, and from the inside out,
+// when whatever could be moved out of them has been.
+fn Furnisher.all_keys(self, template: Template) -> List<Text> {
   dropped = @bench.record.items.keys().filter(key => records.is_dropped(key)).sorted()
-
-  // Dropped forms go first, to free their names. Dropped subfolders go last, and from the inside
-  // out, when whatever could be moved out of them has been.
-  var ready = dropped.filter(key => not key.ends_with("/"))
+  dropped.filter(key => not key.ends_with("/"))
     + template.entries.map(entry => entry.key())
     + dropped.filter(key => key.ends_with("/")).reversed()
-  var waiting = Map<Text, List<Text>>()
-  while not ready.is_empty() {
-    for key in ready {
-      shortfall = @attend_to(key, @wanted(key), edit book)
-      obstacles = @obstacles(key, shortfall)
-      if not obstacles.is_empty() and @may_wait(key) {
-        waiting[key] = obstacles
-      } else {
-        @finished[key] = shortfall
-      }
+}
+
+// Does all that can be done for each item. One that finds others in its way waits for them.
+fn Furnisher.finish_all(edit self, keys: [Text], edit book: Ledger) {
+  (@waiting, @finished, @awaited) = (Map(), Map(), Map())
+  for key in keys { @waiting[key] = [] }
+
+  // Each time round, an item is finished or steps aside, and none does either twice.
+  var ready = copy keys, may_step_aside = Set.of(keys)
+  while not @waiting.is_empty() {
+    count = @waiting.size
+    @take_turns(ready, edit book)
+
+    // If they wait only for one another, they first look again, since a subfolder may have moved.
+    ring = if @waiting.size == count { waits.find_ring(@waiting) } else { [] }
+    @take_turns(ring, edit book)
+    if @waiting.size < count {
+      ready = waits.waiters(@waiting, other => @finished.has(other))
+      continue
     }
 
-    waiting.retain((key, _) => not @finished.has(key))
-    ready = waiters(waiting, other => @finished.has(other))
-    if ready.is_empty() and not waiting.is_empty() {
-      // They wait only for one another, as two do that trade names.
-      key = waiting.values()
-          .flat_map(keys => keys)
-          .first_where(it => @entries.has(it) and @bench.record.items.has(it))
-        else panic("new and dropped items can't make a ring by themselves")
-      @step_aside(key, edit book)
-      ready = waiters(waiting, other => other == key)
+    key = ring.first_where(it => may_step_aside.has(it) and @is_movable(it)) else break
+    may_step_aside.swap_remove(key)
+    @step_aside(key, edit book)
+    ready = waits.waiters(@waiting, other => other == key)
+  }
+
+  // Any that are left are in a ring that couldn't be broken, and go in the report.
+  for key in @waiting.keys() { @finish(key, @attend_to(key, @wanted(key), edit book)) }
+}
+
+fn Furnisher.take_turns(edit self, keys: [Text], edit book: Ledger) {
+  for key in keys {
+    if not @waiting.has(key) { continue }
+    shortfall = @attend_to(key, @wanted(key), edit book)
+    obstacles = @obstacles(key, shortfall)
+    if not obstacles.is_empty() and @may_wait(key) {
+      @waiting[key] = obstacles
+    } else {
+      @finish(key, shortfall)
     }
   }
+}
+
+fn Furnisher.finish(edit self, key: Str, take shortfall: Shortfall?) {
+  _ = @waiting.swap_remove(key)
+  @finished[key] = shortfall
+}
+
+// A new item isn't anywhere yet, and a dropped one is withdrawn instead.
+fn Furnisher.is_movable(self, key: Str) -> Bool {
+  @entries.has(key) and @bench.record.items.has(key)
 }
 
 // If the template gives two items one name, the first to wait for it has it reserved. Otherwise the
@@ -138,10 +167,6 @@ fn Furnisher.may_wait(edit self, key: Str) -> Bool {
 // Stands for the path that an entry should have, wherever its subfolder is for now.
 fn Furnisher.goal(self, entry: Entry) -> Text {
   names.join(names.parent(entry.source), @name_of(entry))
-}
-
-fn waiters(waiting: Map<Text, List<Text>>, is_gone: fn(Text) -> Bool) -> List<Text> {
-  waiting.filter_map((key, obstacles) => if obstacles.any(is_gone) { key } else { none })
 }
 
 // Returns all the items that have to make way, or none if something will stay in the way for good.
@@ -186,7 +211,7 @@ fn Furnisher.step_aside(edit self, key: Str, edit book: Ledger) {
   }
 
   shortfall = @attend_to(key, Wanted { path: spare, edition: none }, edit book)
-  if shortfall is not none { @finished[key] = shortfall }
+  if shortfall is not none { @finish(key, shortfall) }
 }
 
 // One item's failure doesn't hold up the others.

@@ -247,6 +247,15 @@ test "nothing steps aside for a trade that can't be finished" {
   expect contents() == "a/ a/b/ a/b/form=f"
 }
 
+test "nothing steps aside for a trade that an earlier move has made impossible" {
+  _ = furnish_as("1", [("a/form", "f"), ("b/c/d", "d"), ("deleted/other", "o")])
+  io.remove_tree("root/job/deleted")
+  rename_in_template([("b/c/d", "x"), ("b/c", "deleted/c"), ("a", "deleted/c/d"), ("x", "a")])
+  rename_in_template([("b", "deleted/c/d/b")])
+  _ = furnish_job("1")
+  expect contents() == "a/ a/b/ a/b/c/ a/b/c/d=d a/form=f"
+}
+
 test "a form doesn't step aside for a new subfolder in which another would take its name" {
   _ = furnish_as("1", [("a", "a"), ("b", "b")])
   rename_in_template([("b", "x"), ("a", "b/1"), ("x", `b/{{name}}`)])
