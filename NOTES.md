@@ -67,7 +67,8 @@ None.
   names. A form whose contents changed is known by its place, its filled-in path or its file name.
 - A dropped form or subfolder that someone had deleted stays deleted if its template gets it again.
 - A folder's template is chosen again only when its path changes. If it's another one, the old
-  template's untouched forms make way for the new one's.
+  template's untouched forms make way for the new one's. A deleted form also stands for one of the
+  new template's that has its name or contents, and is still deleted if the folder goes back.
 - A folder that no template fits any more, or whose template was renamed or removed, is left as it is.
 - Hidden files and editors' leftovers in a template are ignored.
 - While any template has a bad pattern, a link or an unreadable file, the last good set stays in

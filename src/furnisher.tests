@@ -19,15 +19,19 @@ fn write_template(files: [(Str, Str)]) {
 }
 
 // Furnishes root/job as if it were called `name`, and returns what was left alone.
-fn furnish_job(name: Str) -> Text {
+fn furnish_job(name: Str) -> Text { furnish_from(0, name) }
+
+fn furnish_from(template_index: Int, name: Str) -> Text {
   root = io.Folder.open_to_edit("root")
   var book = ledger.open(root)
   folder = root.subfolder("job")
   id = identity.of(folder)
   blank = Record { folder: id, path: "job", template: "A", date: time.date(Moment.epoch()) }
-  record = copy (book.records.get(id) else blank)
+  template = templates.load(root).templates[template_index]
+  var record = copy (book.records.get(id) else Record { ..blank, template: template.name })
+  if record.template != template.name { record.change_template(template.name) }
   values = Map.of_pairs([(copy "name", copy name)])
-  outcome = furnish(folder, record, templates.load(root).templates[0], values, edit book)
+  outcome = furnish(folder, record, template, values, edit book)
   outcome.left_alone
     .map(item => match item.why {
       :because(reason) => "{item.path}: {reason.name}"
@@ -426,4 +430,68 @@ test "whenever the power or the disk fails while subfolders trade names, the nex
   if is_power_cut { Disk.restart(each(0..4)) }
   expect furnish_job("1") == ""
   expect contents() == "sub/ sub/a/ sub/a/form=b sub/a/photo=mine sub/b/"
+}
+
+// The templates for the next test have few names and few contents, so they have much in common.
+table Spot | path: Str {
+  top      | "1"
+  other    | "2"
+  blank    | `{{name}}`
+  in_a     | "a/1"
+  in_b     | "b/1"
+  also_b   | "b/2"
+}
+
+type Kind = permit | docket | log
+type Offer = List<(Spot, Kind)> where it.size <= 4
+type Which = first | second | third
+type Move = go_to(Which) | rename(Name) | delete(Spot) | sign(Spot)
+type Moves = List<Move> where it.size <= 12
+
+test "whatever its templates share, a folder that moves between them gets nothing back" (
+  offers: [Offer; 3],
+  moves: Moves,
+) {
+  set_time_limit(120s)
+  var current = Which.first, name = Name.x, signatures = 0
+  var deleted = Set<(Which, Spot)>()
+  io.make_folders("root/job")
+  for which in Which.all {
+    top = io.Folder.open_or_create("root/Templates/{which}")
+    top.save("applies-to.txt", "*")
+    for (spot, kind) in offers[Int(which)] {
+      if spot.path.has('/') { top.make_folders(names.parent(spot.path)) }
+      top.save(spot.path, "{kind} \{\{name}}")
+    }
+  }
+
+  job = io.Folder.open_to_edit("root/job")
+  _ = furnish_from(Int(current), name.name)
+  for move in moves {
+    match move {
+      :go_to(which) => current = which
+      :rename(to) => name = to
+      :delete(spot) | :sign(spot) => {
+        path = spot.path.replace(`{{name}}`, name.name)
+        kind = Map.of_pairs(offers[Int(current)]).get(spot) else continue
+        if not job.exists(path) or job.read_text(path) != "{kind} {name}" { continue }
+        if move is :delete(_) {
+          job.remove(path)
+          deleted.add((current, spot))
+        } else {
+          job.save(path, "signed")
+          signatures += 1
+        }
+      }
+    }
+
+    left_alone = furnish_from(Int(current), name.name)
+    expect contents().count("signed") == signatures
+    for spot, kind in Map.of_pairs(offers[Int(current)]) {
+      path = spot.path.replace(`{{name}}`, name.name)
+      is_there = job.exists(path) and job.read_text(path) == "{kind} {name}"
+      if deleted.has((current, spot)) { expect not is_there }
+      if deleted.is_empty() and signatures == 0 { expect is_there and left_alone == "" }
+    }
+  }
 }

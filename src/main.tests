@@ -317,6 +317,25 @@ test "a move changes a folder's template, but the loss of a template changes not
   })
 }
 
+test "a deleted form stays deleted when its folder goes to other templates and back"
+    with scenarios {
+  with_watcher(() => {
+    write("Templates/Inspection/Notes.txt", "general")
+    write("Templates/Permit/applies-to.txt", "*/Permit")
+    write("Templates/Permit/Notes.txt", "permit")
+    make(roof)
+    wait(a_while)
+    remove("{roof}/Photos/Notes.txt")
+    trip = [roof, "Quay/Deliveries/Roof", "Quay/Permit", roof]
+    for at in 1..4 {
+      rename(trip[at - 1], trip[at])
+      wait(a_while)
+    }
+
+    expect files_in(roof) == ["Checklist 2.txt=Roof at Quay", "Notes.txt=general"]
+  })
+}
+
 test "a full disk is reported, and the work is finished once there's room" with scenarios {
   with_machine(() => {
     process = start_watcher()

@@ -34,6 +34,16 @@ pub data Item {
   origin: Origin,
   // It was deleted and its path went to another item, so whatever is there now isn't this one.
   is_displaced: Bool = false,
+  // What it was in each template that its folder has left, by the template's name.
+  former: Map<Text, Filing> = Map(),
+}
+
+pub data Filing { key: Text, signature: Signature }
+
+pub fn Item.signature(self) -> Signature { Signature { original: @original, stamp: @stamp } }
+
+pub fn Item.with_signature(self, signature: Signature) -> Item {
+  Item { ..self, original: signature.original, stamp: signature.stamp }
 }
 
 // `theirs` is something that already had the name, and so stands in for the template's item.
@@ -74,6 +84,33 @@ pub fn Record.apply(edit self, step: Step) {
 pub fn Record.place(edit self, key: Str, take item: Item) {
   _ = @unplaced.swap_remove(key)
   @items[key] = item
+}
+
+// Files an item under `key`, or as a dropped one if that's taken.
+pub fn Record.file(edit self, take key: Text, take item: Item) {
+  while @items.has(key) { key = "/{key}" }
+  @items[key] = item
+}
+
+// Another template may take an item for one of its own forms. So each item is given back what it
+// was in the template `name`, or a deleted form could be new again when its folder returns.
+pub fn Record.change_template(edit self, name: Str) {
+  require @pending is none
+
+  if name == @template { return }
+  before = replace(edit @items, Map())
+  for is_returning in [true, false] {
+    for key, had in before {
+      if had.former.has(name) != is_returning { continue }
+      var item = copy had
+      present = Filing { key, signature: had.signature() }
+      item.former[@template] = present
+      filing = item.former.swap_remove(name) else present
+      @file(filing.key, item.with_signature(filing.signature))
+    }
+  }
+
+  (@template, @unplaced) = (name, Map())
 }
 
 // A step goes only where there's nothing, so any item that was there or below has been deleted.

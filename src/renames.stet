@@ -18,11 +18,7 @@ pub fn follow(edit record: Record, template: Template, values: Values) {
     // Even an item that's left alone keeps up with its entry, to be recognized later.
     signature = entry.signature()
     if matching.matched.get(entry.key()) is some(trace) and before.get(trace.key) is some(item) {
-      record.items[entry.key()] = Item {
-        ..item,
-        original: signature.original,
-        stamp: signature.stamp,
-      }
+      record.file(entry.key(), item.with_signature(signature))
     } else {
       record.unplaced[entry.key()] = signature
     }
@@ -30,9 +26,7 @@ pub fn follow(edit record: Record, template: Template, values: Values) {
 
   for trace in matching.unmatched {
     item = before.get(trace.key) else continue
-    var key = copy trace.key
-    while not records.is_dropped(key) or record.items.has(key) { key = "/{key}" }
-    record.items[key] = item
+    record.file(if records.is_dropped(trace.key) { trace.key } else { "/{trace.key}" }, item)
   }
 }
 
@@ -47,7 +41,7 @@ data Trace {
 fn traces(record: Record) -> List<Trace> {
   placed = record.items.map((key, item) => Trace {
     key,
-    signature: Signature { original: item.original, stamp: item.stamp },
+    signature: item.signature(),
     place: place_of(key),
     path: record.path_of(key),
   })

@@ -413,7 +413,9 @@ fn Watcher.keep_up(edit self, path: Str, record: Record) {
     "not kept up to date: the template {record.template} no longer applies",
   )
 
-  @furnish(path, Record { ..record, path, template: catalog.templates[fit.index].name }, fit)
+  var updated = Record { ..record, path }
+  updated.change_template(catalog.templates[fit.index].name)
+  @furnish(path, updated, fit)
 }
 
 fn Watcher.furnish(edit self, path: Str, record: Record, fit: Fit) {
