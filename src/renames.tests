@@ -1,5 +1,5 @@
 // A coordinator rearranges a template at random, while people work in a folder that it furnished,
-// and rename that folder.
+// rename that folder, and move it to another template and back.
 // The model knows which thing is which because it moves them itself, and knows nothing of records
 // or digests. To follow them in the folder, it gives each a group of its own.
 import file_details
@@ -19,7 +19,8 @@ fn furnish_job(from: Template, name: Str) -> Outcome {
   folder = root.subfolder("job")
   id = identity.of(folder)
   blank = Record { folder: id, path: "job", template: "A", date: time.date(Moment.epoch()) }
-  record = copy (book.records.get(id) else blank)
+  var record = copy (book.records.get(id) else blank)
+  record.change_template(from.name)
   furnisher.furnish(folder, record, from, Map.of_pairs([(copy "name", copy name)]), edit book)
 }
 
@@ -32,6 +33,7 @@ data Thing {
   parent: Int?,       // in the template
   names: List<Text>,  // all that it has had, the present one last
   is_offered: Bool = true,
+  is_in_other_template: Bool = false,
   is_new: Bool = true,  // until the watcher has seen it in the template
   fate: Fate = :unplaced,
 }
@@ -43,6 +45,7 @@ type World {
   found: Map<Int, Text> = Map(),  // where each thing is in the furnished folder
   revisions: Int = 0,
   job_name: Text = "3",
+  template_name: Text = "A",
 }
 
 // The folder's name is one that its forms often have, so a rename makes them trade and clash too.
@@ -58,7 +61,8 @@ fn Thing.may_have_had(self, name: Str) -> Bool {
   )
 }
 
-fn template() -> io.Folder { io.Folder.open_or_create("root/Templates/A") }
+fn World.template(self) -> io.Folder { io.Folder.open_or_create("root/Templates/{@template_name}") }
+
 fn job() -> io.Folder { io.Folder.open_or_create("root/job") }
 
 const first_label = 1000
@@ -95,7 +99,9 @@ fn World.has_rival(self, at: Int) -> Bool {
 
 // The fake disk keeps no times of birth, so this gives them to the subfolders.
 fn World.load(self) -> Template {
-  var loaded = templates.load(io.Folder.open_to_read("root")).templates[0]
+  catalog = templates.load(io.Folder.open_to_read("root"))
+  var loaded =
+    catalog.templates.first_where(it => it.name == @template_name) else panic("it's there")
   for edit entry in loaded.entries {
     if entry.form is not none { continue }
     at = @all().find_where(n => @things[n].is_offered and @source(n) == entry.source)
@@ -119,15 +125,15 @@ fn World.pick_place(self) -> (Int?, Text) {
 
 fn World.add(edit self, parent: Int?, name: Str, text: Str?) {
   path = names.join(@source(parent), name)
-  if template().exists(path) { return }
-  if text is some(it) { template().save(path, it) } else { template().make_folders(path) }
+  if @template().exists(path) { return }
+  if text is some(it) { @template().save(path, it) } else { @template().make_folders(path) }
   @things.push(Thing { text, parent, names: [name] })
 }
 
 fn World.move(edit self, at: Int, parent: Int?, name: Str) {
   (from, to) = (@source(at), names.join(@source(parent), name))
-  if template().exists(to) or names.below(to, from) is not none { return }
-  template().rename_new(from, to)
+  if @template().exists(to) or names.below(to, from) is not none { return }
+  @template().rename_new(from, to)
   @things[at].parent = parent
   @things[at].names.push(name)
 }
@@ -138,9 +144,17 @@ fn World.move_aside(edit self, at: Int) {
 
 fn World.drop(edit self, at: Int) {
   path = @source(at)
-  template().remove_tree(path)
+  @template().remove_tree(path)
   for inside in @all() {
     if names.below(@source(inside), path) is not none { @things[inside].is_offered = false }
+  }
+}
+
+fn World.change_template(edit self) {
+  @template_name = if @template_name == "A" { "B" } else { "A" }
+  for edit thing in @things {
+    if thing.fate is :unplaced { thing.is_new = true }
+    (thing.is_offered, thing.is_in_other_template) = (thing.is_in_other_template, thing.is_offered)
   }
 }
 
@@ -157,6 +171,7 @@ type Deed =
   | delete
   | bring_photo
   | rename_job
+  | change_template
   | settle
 
 fn World.act(edit self, deed: Deed) {
@@ -190,9 +205,7 @@ fn World.act(edit self, deed: Deed) {
     // A form can't be recognized if its name and contents change at once.
     :revise => if thing.text is not none {
       @settle()
-      @revisions += 1
-      template().save(@source(at), "revision {@revisions}")
-      @things[at].text = "revision {@revisions}"
+      @revise(at)
       @settle()
     }
     :drop => @drop(at)
@@ -212,6 +225,7 @@ fn World.act(edit self, deed: Deed) {
       @things.push(Thing { text: "", parent, names: [photo], is_offered: false, fate: :signed })
     }
     :rename_job => @job_name = "{Sim.below(4)}"
+    :change_template => @change_template()
     :settle => @settle()
   }
 }
@@ -226,22 +240,29 @@ fn World.delete(edit self, at: Int) {
   @found.retain((_, path) => names.below(path, top) is none)
 }
 
+// Something new with the name or the contents of something dropped counts as that, so the model
+// avoids it. Nor could the model tell which of two with one name had been added.
+fn World.make_recognizable(edit self, at: Int) {
+  thing = copy @things[at]
+  dropped = if thing.is_new { @things.filter(it => not it.is_offered) } else { [] }
+  if dropped.any(it => it.may_have_had(thing.name()))
+      or (thing.fate is :unplaced and @has_rival(at)) {
+    @move(at, thing.parent, "new {at}")
+  }
+
+  if thing.text is not none and dropped.any(it => it.text == thing.text) { @revise(at) }
+  @things[at].is_new = false
+}
+
+fn World.revise(edit self, at: Int) {
+  @revisions += 1
+  @template().save(@source(at), "revision {@revisions}")
+  @things[at].text = "revision {@revisions}"
+}
+
 fn World.settle(edit self) {
-  // Something new with the name of something dropped counts as that, so the model avoids it.
   for at in 0..@things.size {
-    thing = copy @things[at]
-    if thing.is_new
-        and thing.is_offered
-        and @things.any(it => not it.is_offered and it.may_have_had(thing.name())) {
-      @move(at, thing.parent, "new {at}")
-    }
-
-    // Nor could it tell which of two had been added.
-    if thing.is_offered and thing.fate is :unplaced and @has_rival(at) {
-      @move(at, thing.parent, "new {at}")
-    }
-
-    @things[at].is_new = false
+    if @things[at].is_offered { @make_recognizable(at) }
   }
 
   before = copy @found
@@ -285,7 +306,8 @@ fn World.check_nothing_is_lost(edit self, before: Map<Int, Text>) {
     } else if @found.get(at) is some(now) {
       expect thing.text is none and not job().list_names(now).is_empty()
     } else {
-      @things[at].fate = :gone
+      // It was withdrawn untouched, so it's new again if the folder goes back to its template.
+      (@things[at].fate, @things[at].is_new) = (:unplaced, true)
     }
   }
 }
@@ -313,8 +335,8 @@ test "however a template is rearranged, nothing comes back, is lost or keeps its
 ) {
   set_time_limit(120s)
   var world = World {}
-  template().save("applies-to.txt", "*")
   _ = job()
+  world.template().save("applies-to.txt", "*")
   world.add(none, "0", none)
   world.add(none, "1", none)
   world.add(none, "2", "permit")
@@ -325,6 +347,12 @@ test "however a template is rearranged, nothing comes back, is lost or keeps its
 
   world.add(0, "2", "log")
   world.add(1, blank_name, none)
+  world.change_template()
+  world.template().save("applies-to.txt", "*")
+  world.add(none, "other", none)
+  world.add(world.things.size - 1, "docket", "docket for {blank_name}")
+  world.add(none, "ticket", "ticket")
+  world.change_template()
   world.settle()
   for deed in deeds { world.act(deed) }
   world.settle()
