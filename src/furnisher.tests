@@ -211,6 +211,13 @@ test "a dropped form stays deleted when another takes its name, and then it's ba
   expect furnish_as("1", [("2", "a"), ("3", "b")]) == "3: deleted" and contents() == "2=a"
 }
 
+test "a dropped form stays deleted when it's back just as another with its name is dropped" {
+  _ = furnish_as("1", [("log", "a"), ("sub/log", "b")])
+  io.remove("root/job/log")
+  _ = furnish_as("1", [("sub/log", "b")])
+  expect furnish_as("1", [("log", "a")]) == "" and contents() == ""
+}
+
 test "a form whose name and contents both change is a new one" {
   _ = furnish_as("1", [("a", "a"), ("b", "b")])
   io.remove("root/job/a")

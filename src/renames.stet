@@ -113,28 +113,32 @@ fn Matching.forms_in(self, subfolder: Trace) -> Set<Digest> {
 
 fn is_subfolder(trace: Trace) -> Bool { trace.signature.original is none }
 
-// The surest signs come first. Contents outrank names, since a name can pass to another form.
-const form_signs: List<List<Likeness>> = [
-  [:same_contents, :same_place],
-  [:same_contents, :same_name],
-  [:same_contents],
-  [:same_place],
-  [:same_path],
-  [:same_name],
-]
-
 fn Matching.pair_forms(edit self) {
   _ = @pair([:same_contents, :same_file], trace => not is_subfolder(trace))
 
-  // A form that was dropped earlier mustn't take the entry of one that was only just revised.
-  for is_dropped in [false, true] {
-    for signs in form_signs {
-      _ = @pair(
-        signs,
-        trace => not is_subfolder(trace) and records.is_dropped(trace.key) == is_dropped,
-      )
-    }
-  }
+  // The surest signs come first. Contents outrank names, since a name can pass to another form. But
+  // a form that was dropped earlier mustn't take the entry of one that was only just revised.
+  @pair_by_contents(is_dropped: false)
+  @pair_forms_by([:same_place], is_dropped: false)
+  @pair_by_contents(is_dropped: true)
+  @pair_by_name(is_dropped: false)
+  @pair_forms_by([:same_place], is_dropped: true)
+  @pair_by_name(is_dropped: true)
+}
+
+fn Matching.pair_by_contents(edit self, is_dropped: Bool) {
+  @pair_forms_by([:same_contents, :same_place], is_dropped)
+  @pair_forms_by([:same_contents, :same_name], is_dropped)
+  @pair_forms_by([:same_contents], is_dropped)
+}
+
+fn Matching.pair_by_name(edit self, is_dropped: Bool) {
+  @pair_forms_by([:same_path], is_dropped)
+  @pair_forms_by([:same_name], is_dropped)
+}
+
+fn Matching.pair_forms_by(edit self, signs: [Likeness], is_dropped: Bool) {
+  _ = @pair(signs, trace => not is_subfolder(trace) and records.is_dropped(trace.key) == is_dropped)
 }
 
 // Gives each unmatched entry the first candidate that shows all the signs. Returns whether any got
