@@ -29,7 +29,9 @@ None.
   them, and move the files in.
 - New folders that arrive inside a copy or a move are part of it, even if they're empty.
 - An empty folder that turns up just as files begin to be written anywhere in the tree isn't judged
-  until that writing stops, since some copiers make their folders first.
+  until that writing stops, since some copiers make their folders first. Writing has stopped once
+  its files are closed and its folder is quiet, along with any folders that turned up with it. But
+  writing in an old folder that was already being written to can't be told from what went before.
 - What a file manager leaves behind, such as .DS_Store or Thumbs.db, doesn't count as contents.
 - A fresh folder that no template fits keeps waiting for as long as it's empty or unnamed. Once it
   has both a name and contents, it's never furnished.

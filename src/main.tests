@@ -693,3 +693,175 @@ test "whatever happens to a new folder, once a template fits it, it's furnished 
     }
   })
 }
+
+// Several people and programs are at work at once. Each does one of these.
+type Errand =
+  | make_folder
+  | save_file
+  | move_in(is_empty: Bool)
+  | move_old_folder
+  | copy_in_order(Pace)
+  | copy_folders_first(Pace, begins_in_old_folder: Bool)
+
+// How a copier fills a folder: with one file, with one every 2 seconds, or with one that stalls.
+type Pace = quick | steady | stalling
+type Site = quay | dock
+type Second = Int where 0 <= it <= 8
+type Errands = List<(Errand, Site, Second)> where it.size <= 5
+
+type Act = make(Text) | save(Text) | open(Text) | close(Text) | move(Text, Text)
+
+// What they do in each second, and which of the folders that they bring are fresh.
+type Timetable { acts: List<(Int, Act)> = [], is_fresh: Map<Text, Bool> = Map() }
+
+// Returns the second in which the copier can go on.
+fn Timetable.fill(edit self, folder: Str, pace: Pace, at: Int) -> Int {
+  if pace is :stalling {
+    @acts.extend([(at, Act.open("{folder}/video")), (at + 9, Act.close("{folder}/video"))])
+    return at + 10
+  }
+
+  count = if pace is :quick { 1 } else { 5 }
+  for n in 0..count { @acts.push((at + 2 * n, :save("{folder}/{n}"))) }
+  at + 2 * count - 1
+}
+
+// Each errand has folders of its own, whose paths begin with `own`.
+fn Timetable.add(edit self, errand: Errand, own: Str, start: Int) {
+  match errand {
+    :make_folder => @acts.push((start, :make(own)))
+    :save_file => return @acts.push((start, :save("{own} old/note")))
+    :move_in(is_empty) => {
+      outside = "outside/{names.last(own)}"
+      @acts.push((start, :make(outside)))
+      if not is_empty { @acts.push((start, :save("{outside}/photo"))) }
+      @acts.push((start, :move(outside, own)))
+    }
+    :move_old_folder => return @acts.push((start, :move("{own} old", "{own} moved")))
+    :copy_in_order(pace) => {
+      @acts.push((start, :make(own)))
+      _ = @fill(own, pace, start)
+    }
+    :copy_folders_first(pace, begins_in_old_folder) => {
+      // The last may be at another site.
+      folders = [copy own, "{own} b", "root/Dock/Deliveries/{names.last(own)} c"]
+      for folder in folders {
+        @acts.push((start, :make(folder)))
+        @is_fresh[folder] = false
+      }
+
+      var at = start + 1
+      if begins_in_old_folder { at = @fill("{own} old", pace, at) }
+      for folder in folders { at = @fill(folder, pace, at) }
+    }
+  }
+
+  @is_fresh[own] = errand is :make_folder
+}
+
+fn Timetable.play(self) fails io.Error {
+  top = io.Folder.open_to_edit(".")
+  var open_files = Map<Text, io.File>(), now = 0
+  for (at, act) in @acts.sorted_by(it => it.0) {
+    if at > now { _ = tasks.sleep(1s * (at - now)) }
+    now = at
+    match act {
+      :make(path) => top.make_folders(path)
+      :save(path) => top.save(path, "x")
+      :open(path) => open_files[path] = top.create_new(path, none)
+      :close(path) => (open_files.swap_remove(path) else panic("it was opened")).close()
+      :move(from, to) => top.rename_new(from, to)
+    }
+  }
+}
+
+fn check_errands(errands: [(Errand, Site, Second)]) {
+  with_machine(() => {
+    var timetable = Timetable {}
+    make("Dock/Deliveries")
+    for n, (errand, site, start) in errands {
+      own = "{if site is :quay { "Quay" } else { "Dock" }}/Deliveries/Job {n}"
+      make("{own} old")
+      timetable.add(errand, "root/{own}", start)
+    }
+
+    _ = start_watcher()
+    by_hand(_ => timetable.play())
+    report = report_after_a_while()
+    for path, is_fresh in timetable.is_fresh {
+      expect (read_file("{path}/Docket.txt") is not none) == is_fresh
+      expect report.contains("  {path.trim_prefix("root/")}\n      not furnished") == not is_fresh
+    }
+
+    dockets = (files_in("Quay") + files_in("Dock")).count(file => file.contains("Docket"))
+    expect dockets == timetable.is_fresh.count((_, is_fresh) => is_fresh)
+  })
+}
+
+test "in any mix of copies, moves and fresh folders, just the fresh ones are furnished" (
+  errands: Errands,
+) with scenarios {
+  set_time_limit(120s)
+  check_errands(errands)
+}
+
+test "other writing doesn't hide a copy that makes its folders first" with scenarios {
+  other: Errand = each(:save_file, :copy_in_order(:steady), :copy_in_order(:stalling))
+  (other_start, copy_start) = each((0, 2), (6, 0))
+  copier = Errand.copy_folders_first(each(:steady, :stalling), each(true, false))
+  check_errands([(other, :quay, other_start), (copier, :quay, copy_start)])
+}
+
+test "a copy isn't over if its stalled file is closed just as the watcher looks" with scenarios {
+  check_errands([
+    (:copy_in_order(:stalling), :dock, 3),
+    (:copy_folders_first(:steady, false), :dock, 3),
+    (:copy_folders_first(:stalling, false), :dock, 7),
+    (:copy_folders_first(:steady, false), :dock, 4),
+  ])
+}
+
+test "a folder that's made ahead of time waits, even inside one that's older" with scenarios {
+  with_watcher(() => {
+    for path in ["Dock", "Dock/Deliveries", "Dock/Deliveries/Later"] {
+      wait(2s)
+      make(path)
+    }
+
+    for n in 0..6 {
+      write("Quay/Deliveries/Sand/{n}", "x")
+      wait(2s)
+    }
+
+    write("Dock/Deliveries/Later/Photo", "x")
+    expect files_after_a_while("Dock") == ["Deliveries/Later/Photo=x"]
+  })
+}
+
+test "a folder that's made ahead of time waits while a copy goes from one old folder to the next"
+    with scenarios {
+  with_watcher(() => {
+    make("Quay/Deliveries/Later")
+    for folder in ["Deliveries/Sand", "Inspections/1 Piles", "Deliveries/Later"] {
+      for n in 0..4 {
+        wait(2s)
+        write("Quay/{folder}/{n}", "x")
+      }
+    }
+
+    expect files_after_a_while("Quay/Deliveries/Later") == ["0=x", "1=x", "2=x", "3=x"]
+  })
+}
+
+test "a long copy of many folders holds up a fresh one only briefly" with scenarios {
+  with_watcher(() => {
+    top = each("Quay/Deliveries", "Quay/Deliveries/Copy")
+    for n in 0..20 {
+      write("{top}/{n}/Photo", "x")
+      wait(1s)
+      if n == 5 { make("Quay/Deliveries/Rebar") }
+    }
+
+    expect files_in("Quay/Deliveries/Rebar") == ["Docket.txt=Rebar"]
+  })
+}

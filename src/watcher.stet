@@ -113,7 +113,7 @@ pub fn Watcher.notice(edit self, changes: [unix.Change]) {
     if @newcomers.is_empty() { @census.mark_complete(Clock.now()) }
   }
 
-  if @newcomers.is_empty() { @bursts.forget_quiet(Clock.monotonic()) }
+  @forget_ended_bursts()
 
   var changed = Set<Text>(), moved = Set<Text>()
   for change in changes {
@@ -133,12 +133,32 @@ pub fn Watcher.notice(edit self, changes: [unix.Change]) {
       // A moved folder's files are listed as if they had been written.
       if change.is_folder and change.kind is :moved_here { moved.add(path) }
       if not (change.was_listed and names.is_inside_any(path, moved)) {
-        @bursts.notice(path, change, Clock.monotonic())
+        @bursts.notice(
+          path,
+          change,
+          Clock.monotonic(),
+          folder => @newcomers.get(try @tree.id_at(folder))?.appeared,
+        )
       }
     }
   }
 
   @look_again(changed)
+}
+
+// While a folder may have to be held back, a burst that has stalled goes on until its files are
+// closed. One that's found closed counts as written just now, since its events may still be to
+// come.
+fn Watcher.forget_ended_bursts(edit self) {
+  now = Clock.monotonic()
+  if not @newcomers.is_empty() {
+    for file in @bursts.stalled_files(now) {
+      is_open = writers.is_being_written(@root, file) catch _ { true }
+      @bursts.note_file(file, not is_open, now)
+    }
+  }
+
+  @bursts.forget_quiet(now)
 }
 
 fn Watcher.look_again(edit self, changed: Set<Text>) {
@@ -329,11 +349,12 @@ fn Watcher.judge_arrival(edit self, top: Str, top_id: FolderId) {
     return @stir(top_id)
   }
 
-  if @may_be_part_of_copy(top, top_id) { return @stir(top_id) }
+  folders = @tree.folders_from(top)
+  if folders.any(((_, id)) => @may_be_part_of_copy(id)) { return @stir(top_id) }
   contents = arrivals.survey(identity.open(@root, top, top_id) else return)
   if contents.is_being_written { return @stir(top_id) }
 
-  for (path, id) in @tree.folders_from(top) {
+  for (path, id) in folders {
     arrival = @newcomers.get(id) else continue
     folder = identity.open(@root, path, id) else continue
     evidence = Evidence {
@@ -350,14 +371,8 @@ fn Watcher.judge_arrival(edit self, top: Str, top_id: FolderId) {
   }
 }
 
-fn Watcher.may_be_part_of_copy(self, path: Str, id: FolderId) -> Bool {
-  arrival = @newcomers.get(id) else panic("a folder with no standing is a newcomer")
-  @bursts.may_own(
-    path,
-    arrival.appeared,
-    Clock.monotonic(),
-    file => writers.is_being_written(@root, file),
-  )
+fn Watcher.may_be_part_of_copy(self, id: FolderId) -> Bool {
+  @newcomers.get(id) is some(arrival) and @bursts.may_own(arrival.appeared)
 }
 
 fn Watcher.is_unnamed(self, path: Str) -> Bool {

@@ -56,10 +56,12 @@ mv "$d/New Folder" $d/Rebar
 wait_for says $d/Rebar/Docket.txt 'Rebar for Quay'
 test "$(ls -A $d/Rebar | tr '\n' ' ')" = 'Docket.txt Photos '
 
-# A copy makes two folders, and stalls in the first while the second is still empty.
+# A copy makes two folders, and stalls in the first while the second is still empty. Someone else
+# saves a file meanwhile.
 mkdir $d/First $d/Second
 exec 3> $d/First/video
 echo half >&3
+echo note > $d/Full/note
 sleep 3
 has_no_docket First
 has_no_docket Second
