@@ -466,6 +466,23 @@ test "a template that's open in an editor doesn't hold up new folders" with scen
   })
 }
 
+test "a lock file that an editor keeps open holds up neither templates nor new folders"
+    with scenarios {
+  with_machine(() => {
+    folder = each("Templates/Delivery", "Quay/Deliveries/Sand")
+    lock = each(".Docket.txt.swp", "~$Docket.txt")
+    _ = start_watcher()
+    by_hand(root => {
+      root.make_folders("Quay/Deliveries/Rebar")
+      file = root.create_new("{folder}/{lock}", none)
+      root.save("Templates/Delivery/Ticket.txt", "")
+      _ = tasks.sleep(a_while)
+      expect root.list_names("Quay/Deliveries/Rebar") == ["Docket.txt", "Ticket.txt"]
+      file.close()
+    })
+  })
+}
+
 test "running out of watches stops the watcher with a hint" with scenarios {
   with_machine(() => {
     main_host().edit_disk(disk => disk.max_watches = 2)
