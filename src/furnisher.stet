@@ -254,6 +254,11 @@ fn Furnisher.meet(
         and bench.record.items.get(key) == seen)
   }
 
+  // No item leaves the record unless it's withdrawn.
+  claim every other, _ in old @bench.record.items {
+    @bench.record.items.has(other) or (need is :withdrawal and other == key)
+  }
+
   item = copy @bench.record.items.get(key)
   target: Target = if entry is some(it) { @target(it, wanted_path) } else { :free }
   match plan.action(need, @condition(item, need), target) {

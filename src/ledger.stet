@@ -8,6 +8,7 @@ import ./records { Record }
 
 // `records` has only what's known to be on the disk.
 pub type Ledger { folder: io.Folder, pub readonly records: Map<FolderId, Record> }
+  claim every id, record in @records { record.folder == id }
 
 pub data Damaged { path: Text }
 

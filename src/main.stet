@@ -11,6 +11,10 @@ import unix
 import zone
 import ./names
 import ./watcher { Watcher }
+import ./furnisher
+
+// So the claims on how the watcher furnishes a folder cover the whole program.
+claim never uses furnisher.furnish except [Watcher.attend_to]
 
 // Fills new folders below ROOT from the templates in ROOT/Templates, and keeps their untouched
 // forms up to date.

@@ -38,6 +38,22 @@ pub data Item {
   former: Map<Text, Filing> = Map(),
 }
 
+// What was put in the folder and where, which is what shows that it has been edited or deleted.
+pub spec data Placement { path: Text, origin: Origin, is_displaced: Bool }
+
+pub spec fn Item.placement(self) -> Placement {
+  Placement { path: @path, origin: @origin, is_displaced: @is_displaced }
+}
+
+pub spec fn tally(items: Map<Text, Item>, placement: Placement) -> Int {
+  items.entry_list().count(entry => entry.value.placement() == placement)
+}
+
+// No item has been lost, repeated or changed, whatever keys they have.
+pub spec fn same_placements(items: Map<Text, Item>, others: Map<Text, Item>) -> Bool {
+  every placement: Placement { tally(items, placement) == tally(others, placement) }
+}
+
 pub data Filing { key: Text, signature: Signature }
 
 pub fn Item.signature(self) -> Signature { Signature { original: @original, stamp: @stamp } }
@@ -57,6 +73,13 @@ pub data Step { kind: StepKind, key: Text, item: Item }
 
 pub type StepKind = add | replace | move | withdraw
 
+// Whether every item of `earlier` is still in `later`, unless `step` withdraws it.
+pub spec fn keeps_items(earlier: Record, step: Step?, later: Record) -> Bool {
+  every key, _ in earlier.items {
+    later.items.has(key) or (step is some(it) and it.kind is :withdraw and it.key == key)
+  }
+}
+
 // Notes that `step` was taken.
 pub fn Record.apply(edit self, step: Step) {
   // An item is forgotten only when it's withdrawn.
@@ -66,7 +89,8 @@ pub fn Record.apply(edit self, step: Step) {
     }
   }
 
-  claim if step.kind is not :withdraw { @items.has(step.key) }
+  claim if step.kind is not :withdraw { @items.get(step.key) == step.item }
+  claim @pending == old @pending
 
   if step.kind is :withdraw {
     _ = @items.swap_remove(step.key)
@@ -87,9 +111,17 @@ pub fn Record.place(edit self, key: Str, take item: Item) {
 }
 
 // Files an item under `key`, or as a dropped one if that's taken.
-pub fn Record.file(edit self, take key: Text, take item: Item) {
-  while @items.has(key) { key = "/{key}" }
-  @items[key] = item
+pub fn Record.file(edit self, key: Str, take item: Item) {
+  claim every placement: Placement {
+    tally(@items, placement)
+      == tally(old @items, placement) + if (old item).placement() == placement { 1 } else { 0 }
+  }
+
+  claim identical(self, Record { ..old self, items: @items })
+
+  var free = copy key
+  while @items.has(free) { free = "/{free}" }
+  @items[free] = item
 }
 
 // Another template may take an item for one of its own forms. So each item is given back what it
@@ -97,17 +129,24 @@ pub fn Record.file(edit self, take key: Text, take item: Item) {
 pub fn Record.change_template(edit self, name: Str) {
   require @pending is none
 
+  claim same_placements(@items, old @items)
+  claim @template == name and @folder == old @folder
+
   if name == @template { return }
-  before = replace(edit @items, Map())
-  for is_returning in [true, false] {
-    for key, had in before {
-      if had.former.has(name) != is_returning { continue }
-      var item = copy had
-      present = Filing { key, signature: had.signature() }
-      item.former[@template] = present
-      filing = item.former.swap_remove(name) else present
-      @file(filing.key, item.with_signature(filing.signature))
+
+  // Those that return have the first call on their keys.
+  before = replace(edit @items, Map()).entry_list().sorted_by(it => not it.value.former.has(name))
+  for at, entry in before {
+    invariant @folder == old @folder
+    invariant every placement: Placement {
+      tally(@items, placement) == before[..at].count(it => it.value.placement() == placement)
     }
+
+    var item = copy entry.value
+    present = Filing { key: entry.key, signature: item.signature() }
+    item.former[@template] = present
+    filing = item.former.swap_remove(name) else present
+    @file(filing.key, item.with_signature(filing.signature))
   }
 
   (@template, @unplaced) = (name, Map())

@@ -3,30 +3,44 @@
 import ./blanks { Values }
 import ./forms { Digest }
 import ./names
-import ./records { Item, Record, Signature }
+import ./records { Placement, Record, Signature, tally }
 import ./templates { Entry, Template }
 
 // Files each item under the key that its entry has now.
 pub fn follow(edit record: Record, template: Template, values: Values) {
+  // However the matching goes, no item is lost, repeated or changed.
+  claim records.same_placements(record.items, old record.items)
+
   var matching = Matching { entries: template.entries, values, unmatched: traces(record) }
   matching.pair_subfolders()
   matching.pair_forms()
 
-  before = replace(edit record.items, Map())
+  var left = replace(edit record.items, Map())
   record.unplaced = Map()
   for entry in template.entries {
+    invariant every placement: Placement {
+      tally(record.items, placement) + tally(left, placement) == tally(old record.items, placement)
+    }
+
     // Even an item that's left alone keeps up with its entry, to be recognized later.
     signature = entry.signature()
-    if matching.matched.get(entry.key()) is some(trace) and before.get(trace.key) is some(item) {
+    if matching.matched.get(entry.key()) is some(trace)
+        and left.swap_remove(trace.key) is some(item) {
       record.file(entry.key(), item.with_signature(signature))
     } else {
       record.unplaced[entry.key()] = signature
     }
   }
 
-  for trace in matching.unmatched {
-    item = before.get(trace.key) else continue
-    record.file(if records.is_dropped(trace.key) { trace.key } else { "/{trace.key}" }, item)
+  dropped = left.entry_list().sorted_by(it => it.key[..])
+  for at, it in dropped {
+    invariant every placement: Placement {
+      tally(record.items, placement)
+          + dropped[at..].count(other => other.value.placement() == placement)
+        == tally(old record.items, placement)
+    }
+
+    record.file(if records.is_dropped(it.key) { it.key } else { "/{it.key}" }, it.value)
   }
 }
 

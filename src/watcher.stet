@@ -306,6 +306,11 @@ fn Watcher.load_templates(edit self) {
 }
 
 fn Watcher.attend_to(edit self, id: FolderId) {
+  // Only a folder that has a record, or was judged fresh, is furnished.
+  claim before furnisher.furnish(_, record, _, _, _) {
+    record.folder == id and ((old @book.records).has(id) or (old @census).standing(id) == :fresh)
+  }
+
   path = copy @tree.path_of(id) else {
     @census.forget(id)
     _ = @newcomers.swap_remove(id)
@@ -393,6 +398,9 @@ fn Watcher.choose(self, catalog: Catalog, path: Str, id: FolderId, only: Str?) -
 }
 
 fn Watcher.furnish_if_ready(edit self, path: Str, id: FolderId) {
+  // An empty record never takes the place of a folder's own.
+  proved require not @book.records.has(id)
+
   claim before Watcher.furnish(_, _, _, _) {
     last arrivals.survey returned contents and not contents.is_being_written
   }
@@ -419,6 +427,8 @@ fn Watcher.furnish_if_ready(edit self, path: Str, id: FolderId) {
 
 // A folder keeps its template until it's renamed or moved, even if a new one would fit better.
 fn Watcher.keep_up(edit self, path: Str, record: Record) {
+  proved require @book.records.get(record.folder) is some(saved) and identical(saved, record)
+
   @census.set(record.folder, :furnished)
   catalog = @catalog else return
   kept: Str? = if path == record.path { record.template } else { none }
@@ -434,6 +444,11 @@ fn Watcher.keep_up(edit self, path: Str, record: Record) {
 }
 
 fn Watcher.furnish(edit self, path: Str, record: Record, fit: Fit) {
+  // Each furnishing starts with all the items of the saved record.
+  proved require @book.records.get(record.folder) is some(saved)
+    and records.same_placements(record.items, saved.items)
+  claim before furnisher.furnish(_, given, _, _, _) { identical(given, record) }
+
   catalog = @catalog else panic("a fit comes from the catalog")
   template = catalog.templates[fit.index]
   folder = identity.open(@root, path, record.folder) else return

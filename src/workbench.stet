@@ -75,6 +75,10 @@ pub fn Workbench.take_step(edit self, step: Step, edit book: Ledger) {
     any Ledger.save(_, saved) returned _ { saved.pending == step }
   }
 
+  // No other item is dropped from the record, nor from any copy of it that's saved.
+  claim records.keeps_items(old @record, step, @record)
+  claim before Ledger.save(_, saved) { records.keeps_items(old @record, step, saved) }
+
   book.save(Record { ..@record, pending: step })
   @record.pending = step
   @act(step) catch e {
@@ -111,6 +115,11 @@ fn Workbench.item_before(self, step: Step) -> Item {
 fn Workbench.conclude(edit self, edit book: Ledger) -> Bool {
   claim before io.Folder.remove(_, _, _) {
     last Ledger.save(_, saved) returned _ and saved.pending is none
+  }
+
+  claim records.keeps_items(old @record, old @record.pending, @record)
+  claim before Ledger.save(_, saved) {
+    records.keeps_items(old @record, old @record.pending, saved)
   }
 
   var concluded = Record { ..@record, pending: none }, was_taken = false
