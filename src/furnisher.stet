@@ -254,6 +254,16 @@ fn Furnisher.meet(
         and bench.record.items.get(key) == seen)
   }
 
+  // The nesting rule knows a template's subfolders by their records, so each new one is recorded as
+  // it's made, and is still the same one after a move.
+  claim before Workbench.take_step(bench, step, _) {
+    if step.kind is :add and entry?.form is none {
+      last Workbench.draft_subfolder returned made and step.item.origin == :subfolder(made)
+    } else {
+      step.kind is not :move or bench.record.items.get(key)?.origin == step.item.origin
+    }
+  }
+
   // No item leaves the record unless it's withdrawn.
   claim every other, _ in old @bench.record.items {
     @bench.record.items.has(other) or (need is :withdrawal and other == key)

@@ -14,7 +14,9 @@ import ./watcher { Watcher }
 import ./furnisher
 
 // So the claims on how the watcher furnishes a folder cover the whole program.
-claim never uses furnisher.furnish except [Watcher.attend_to]
+claim never uses furnisher.furnish except [Watcher.furnish_if_ready, Watcher.keep_up]
+claim never uses Watcher.furnish_if_ready except [Watcher.attend_to]
+claim never uses Watcher.keep_up except [Watcher.attend_to]
 
 // Fills new folders below ROOT from the templates in ROOT/Templates, and keeps their untouched
 // forms up to date.

@@ -1,25 +1,46 @@
 // A subfolder that a template made may be furnished in turn. This keeps that from going on forever.
+// Throughout, `above` has the records of the furnished folders that `folder` is inside.
 import ./identity { FolderId }
 import ./records { Record }
 
-// `above` has the records of the furnished folders that `folder` is inside.
+spec fn has_made(record: Record, folder: FolderId) -> Bool {
+  (any _, item in record.items { item.origin == :subfolder(folder) })
+    or (record.pending is some(step) and step.item.origin == :subfolder(folder))
+}
+
+// The rule is that a folder that a template made doesn't get a template that one above it has.
+pub spec fn obeys_rule(folder: FolderId, template: Text, above: [Record]) -> Bool {
+  (every record in above { not has_made(record, folder) })
+    or every record in above { record.template != template }
+}
+
 pub fn is_template_made(folder: FolderId, above: [Record]) -> Bool {
+  claim result == any record in above { has_made(record, folder) }
+
   above.any(record => {
     record.items.any((_, item) => item.origin == :subfolder(folder))
       or record.pending?.item.origin == :subfolder(folder)
   })
 }
 
-// Whether a folder that a template made may be given `template`.
-pub fn may_nest(template: Text, templates_above: [Text]) -> Bool {
-  not templates_above.has(template)
+pub fn may_furnish(folder: FolderId, template: Text, above: [Record]) -> Bool {
+  claim result == obeys_rule(folder, template, above)
+
+  not is_template_made(folder, above) or above.all(record => record.template != template)
 }
 
-// In a chain of folders that each made the next, there can't be more folders than templates.
-pub proof fn chains_end(chain: List<Text>, all_templates: List<Text>) {
-  require every template in chain { all_templates.has(template) }
-  require every at in 1..chain.size { may_nest(chain[at], chain[..at]) }
-  claim chain.size <= all_templates.size
+// Take the furnished folders on a path, from the top down. Those up to `start` may be as any
+// renames have left them. If each later one was made by a template above it, and was furnished
+// under the rule, then there can't be more from `start` on than there are templates.
+pub proof fn chains_end(path: List<Record>, start: Size, all_templates: List<Text>) {
+  require start <= path.size
+  require every at in start..path.size { all_templates.has(path[at].template) }
+  require every at in start + 1..path.size {
+    (any record in path[..at] { has_made(record, path[at].folder) })
+      and obeys_rule(path[at].folder, path[at].template, path[..at])
+  }
 
-  pigeonhole(chain, template => template, all_templates)
+  claim path.size - start <= all_templates.size
+
+  pigeonhole(path[start..], record => record.template, all_templates)
 }

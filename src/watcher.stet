@@ -190,6 +190,13 @@ fn Watcher.greet(edit self, path: Str, id: FolderId) {
 }
 
 fn Watcher.records_above(self, path: Str) -> List<Record> {
+  // None is left out.
+  claim every above in names.ancestors(path) {
+    if @tree.id_at(above) is some(id) and @book.records.get(id) is some(record) {
+      any found in result { identical(found, record) }
+    }
+  }
+
   names.ancestors(path).filter_map(above => copy @book.records.get(try @tree.id_at(above)))
 }
 
@@ -384,22 +391,33 @@ fn Watcher.is_unnamed(self, path: Str) -> Bool {
   names.is_placeholder(names.last(path), @options.placeholders)
 }
 
+spec fn Watcher.may_have(self, path: Str, id: FolderId, template: Text) -> Bool {
+  not @is_unnamed(path) and nesting.obeys_rule(id, template, @records_above(path))
+}
+
 // Returns how the folder is to be furnished. With `only`, no other template will do.
 fn Watcher.choose(self, catalog: Catalog, path: Str, id: FolderId, only: Str?) -> Fit? {
   claim if result is not none { not @is_unnamed(path) }
+  claim if result is some(fit) {
+    catalog.templates.get(fit.index) is some(template)
+      and nesting.obeys_rule(id, template.name, @records_above(path))
+  }
 
   if @is_unnamed(path) { return none }
   fits = catalog.fits(path).filter(fit => only is none or only == catalog.templates[fit.index].name)
   fit = try templates.best(fits)
-  above = @records_above(path)
-  is_allowed = not nesting.is_template_made(id, above)
-    or nesting.may_nest(catalog.templates[fit.index].name, above.map(record => record.template))
+  is_allowed = nesting.may_furnish(id, catalog.templates[fit.index].name, @records_above(path))
   if is_allowed { fit } else { none }
 }
 
 fn Watcher.furnish_if_ready(edit self, path: Str, id: FolderId) {
   // An empty record never takes the place of a folder's own.
   proved require not @book.records.has(id)
+
+  // The folder has its real name, and its template obeys the nesting rule and goes in its record.
+  claim before furnisher.furnish(_, given, template, _, _) {
+    (old self).may_have(path, given.folder, template.name) and given.template == template.name
+  }
 
   claim before Watcher.furnish(_, _, _, _) {
     last arrivals.survey returned contents and not contents.is_being_written
@@ -428,6 +446,11 @@ fn Watcher.furnish_if_ready(edit self, path: Str, id: FolderId) {
 // A folder keeps its template until it's renamed or moved, even if a new one would fit better.
 fn Watcher.keep_up(edit self, path: Str, record: Record) {
   proved require @book.records.get(record.folder) is some(saved) and identical(saved, record)
+
+  // The folder has its real name, and its template obeys the nesting rule and goes in its record.
+  claim before furnisher.furnish(_, given, template, _, _) {
+    (old self).may_have(path, given.folder, template.name) and given.template == template.name
+  }
 
   @census.set(record.folder, :furnished)
   catalog = @catalog else return
