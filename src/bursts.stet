@@ -18,6 +18,15 @@ const lead_time = 1s
 
 pub fn Bursts.new(gap: Duration) -> Bursts { Bursts { gap } }
 
+// Whether writing that's still going on began, or is in a folder that turned up, between a second
+// before `appeared` and the settle time after it.
+pub spec fn Bursts.holds(self, appeared: MonotonicTime) -> Bool {
+  any _, burst in @by_folder {
+    appeared - 1s <= burst.began <= appeared + @gap
+      or appeared - 1s <= burst.folder_appeared <= appeared + @gap
+  }
+}
+
 fn is_write(change: unix.Change) -> Bool {
   not change.is_folder and change.kind is :created | :written | :closed_after_write
 }
@@ -30,11 +39,40 @@ pub fn Bursts.notice(
   now: MonotonicTime,
   appeared: fn(Str) -> MonotonicTime?,
 ) {
+  // Nothing that's written releases a folder.
+  claim every time: MonotonicTime {
+    if (old self).holds(time) { @holds(time) }
+  }
+
+  // When writing begins in a folder, it holds those that turned up around then, or with that one.
+  claim if not change.is_folder and change.kind is :created | :written | :closed_after_write {
+    every above in names.ancestors(path) {
+      @by_folder.get(above) is some(burst)
+        and burst.latest == now
+        and ((old @by_folder).has(above)
+          or (burst.began == now and burst.folder_appeared == (appeared(above) else now)))
+    }
+  }
+
   if not is_write(change) { return }
 
   // The watch makes up a close for each file that it finds by listing a folder.
   @note_file(path, change.kind is :closed_after_write and not change.was_listed, now)
-  for above in names.ancestors(path) {
+  folders = names.ancestors(path)
+  for at, above in folders {
+    invariant every folder in folders[..at] { @by_folder.has(folder) }
+    invariant every folder: Text {
+      if (old @by_folder).has(folder) { @by_folder.has(folder) }
+    }
+
+    invariant every folder in folders {
+      if @by_folder.get(folder) is some(burst) {
+        burst.latest == now
+          and ((old @by_folder).has(folder)
+            or (burst.began == now and burst.folder_appeared == (appeared(folder) else now)))
+      }
+    }
+
     if not @by_folder.has(above) {
       folder_appeared = appeared(above) else now
       @by_folder[above] = Burst { began: now, latest: now, folder_appeared }
@@ -44,6 +82,16 @@ pub fn Bursts.notice(
 
 // Keeps the bursts above a file going.
 pub fn Bursts.note_file(edit self, path: Str, is_closed: Bool, now: MonotonicTime) {
+  claim @gap == old @gap
+  claim @unclosed.has(path) == not is_closed
+  claim every folder: Text {
+    match (old @by_folder).get(folder) {
+      none => not @by_folder.has(folder)
+      some(burst) => @by_folder.get(folder)
+        == if names.ancestors(path).has(folder) { Burst { ..burst, latest: now } } else { burst }
+    }
+  }
+
   if is_closed { _ = @unclosed.swap_remove(path) } else { @unclosed[path] = now }
   for above in names.ancestors(path) {
     if edit @by_folder.get(above) is some(burst) { burst.latest = now }
@@ -56,6 +104,11 @@ pub fn Bursts.stalled_files(self, now: MonotonicTime) -> List<Text> {
 }
 
 pub fn Bursts.forget_quiet(edit self, now: MonotonicTime) {
+  // A burst ends when it has been quiet for the gap, and not before.
+  claim every folder, burst in old @by_folder {
+    @by_folder.get(folder) == if now - burst.latest < @gap { some(burst) } else { none }
+  }
+
   @unclosed.retain((_, noted) => now - noted < @gap)
   @by_folder.retain((_, burst) => now - burst.latest < @gap)
 }
@@ -64,6 +117,8 @@ pub fn Bursts.forget_quiet(edit self, now: MonotonicTime) {
 // since other writing may hide the copy's start in the folders above it. So does one that began
 // later in a folder that turned up with this one, which was waiting its turn too.
 pub fn Bursts.may_own(self, appeared: MonotonicTime) -> Bool {
+  claim result == @holds(appeared)
+
   (from, to) = (appeared - lead_time, appeared + @gap)
   @by_folder.any((_, burst) => from <= burst.began <= to or from <= burst.folder_appeared <= to)
 }

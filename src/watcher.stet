@@ -108,6 +108,8 @@ pub fn Watcher.stop(edit self) { @census.save(@root) }
 
 // An empty list means that every change so far has been passed on.
 pub fn Watcher.notice(edit self, changes: [unix.Change]) {
+  claim before Census.set(_, id, _) { last nesting.is_template_made(id) returned true }
+
   if changes.is_empty() {
     @moves = Moves()
     if @newcomers.is_empty() { @census.mark_complete(Clock.now()) }
@@ -224,6 +226,13 @@ pub fn Watcher.next_due(self) -> MonotonicTime? {
 }
 
 pub fn Watcher.work(edit self) {
+  // A folder becomes fresh only if it's judged so, or a template made it.
+  claim before Census.set(_, id, standing) {
+    standing is not :fresh
+      or last arrivals.judge returned :fresh
+      or last nesting.is_template_made(id) returned true
+  }
+
   now = Clock.monotonic()
   if @templates_due is some(at) and at <= now { @load_templates() }
   if @retry_due is some(at) and at <= now {
@@ -357,6 +366,16 @@ fn Watcher.pass_over(edit self, path: Str, id: FolderId, remark: Str) {
 
 // Folders that arrive inside one another are judged together, when the outermost has settled.
 fn Watcher.judge_arrival(edit self, top: Str, top_id: FolderId) {
+  // No folder is judged while a copy that may have made it is going on, or while a file is being
+  // written in its tree. It's judged on how it arrived, and on what that whole tree has in it.
+  claim before Watcher.set_standing(_, id, standing) {
+    (old @newcomers).get(id) is some(arrival)
+      and not (old @bursts).holds(arrival.appeared)
+      and last arrivals.survey returned contents
+      and not contents.is_being_written
+      and (standing is not :fresh or not (arrival.was_moved_in or contents.has_files))
+  }
+
   if @tree.id_at(names.parent(top)) is some(parent) and @newcomers.has(parent) {
     return @stir(top_id)
   }
@@ -367,6 +386,10 @@ fn Watcher.judge_arrival(edit self, top: Str, top_id: FolderId) {
   if contents.is_being_written { return @stir(top_id) }
 
   for (path, id) in folders {
+    invariant every other: FolderId {
+      if @newcomers.get(other) is some(it) { (old @newcomers).get(other) == it }
+    }
+
     arrival = @newcomers.get(id) else continue
     folder = identity.open(@root, path, id) else continue
     evidence = Evidence {
