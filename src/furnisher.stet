@@ -85,6 +85,8 @@ pub fn furnish(
 
 // The paths are worked out last, since an item's subfolder may be renamed after its own turn.
 fn Furnisher.outcome(self) -> Outcome {
+  claim result.left_alone.size == @finished.count((_, shortfall) => shortfall is not none)
+
   var left_alone = List<LeftAlone>()
   for key, shortfall in @finished {
     (need, why) = shortfall else continue
@@ -106,12 +108,27 @@ fn Furnisher.all_keys(self, template: Template) -> List<Text> {
 
 // Does all that can be done for each item. One that finds others in its way waits for them.
 fn Furnisher.finish_all(edit self, keys: [Text], edit book: Ledger) {
+  // However the items wait for one another, it comes to an end, and none is left without an answer.
+  claim Furnisher.take_turns.calls.size <= 4 * keys.size
+  claim if succeeds {
+    every key in keys { @finished.has(key) }
+  }
+
   (@waiting, @finished, @awaited) = (Map(), Map(), Map())
-  for key in keys { @waiting[key] = [] }
+  for at, key in keys {
+    invariant @waiting.size <= at
+    invariant every other in keys[..at] { @waiting.has(other) }
+
+    @waiting[key] = []
+  }
 
   // Each time round, an item is finished or steps aside, and none does either twice.
   var ready = copy keys, may_step_aside = Set.of(keys)
   while not @waiting.is_empty() {
+    invariant Furnisher.take_turns.calls.size + 2 * (@waiting.size + may_step_aside.size)
+      <= 4 * keys.size
+    invariant every key in keys { @waiting.has(key) or @finished.has(key) }
+
     count = @waiting.size
     @take_turns(ready, edit book)
 
@@ -130,10 +147,24 @@ fn Furnisher.finish_all(edit self, keys: [Text], edit book: Ledger) {
   }
 
   // Any that are left are in a ring that couldn't be broken, and go in the report.
-  for key in @waiting.keys() { @finish(key, @attend_to(key, @wanted(key), edit book)) }
+  stuck = @waiting.keys()
+  for at, key in stuck {
+    invariant every other in keys { @finished.has(other) or stuck[at..].has(other) }
+
+    @finish(key, @attend_to(key, @wanted(key), edit book))
+  }
+}
+
+// Whether items have only gone from waiting to being finished.
+spec fn Furnisher.has_advanced_from(self, earlier: Furnisher) -> Bool {
+  @waiting.size <= earlier.waiting.size
+    and (every key, _ in earlier.waiting { @waiting.has(key) or @finished.has(key) })
+    and every key, _ in earlier.finished { @finished.has(key) }
 }
 
 fn Furnisher.take_turns(edit self, keys: [Text], edit book: Ledger) {
+  claim @has_advanced_from(old self)
+
   for key in keys {
     if not @waiting.has(key) { continue }
     shortfall = @attend_to(key, @wanted(key), edit book)
@@ -203,7 +234,10 @@ fn Furnisher.enclosed_subfolders(self, key: Str) -> List<Text?> {
 
 // Moves an item to a spare name at the top of the folder, where it's in nobody's way.
 fn Furnisher.step_aside(edit self, key: Str, edit book: Ledger) {
-  name = @name_of(@entries.get(key) else panic("a dropped item is withdrawn instead"))
+  proved require @is_movable(key)
+  claim @has_advanced_from(old self)
+
+  name = @name_of(@entries.get(key) else impossible("a dropped item is withdrawn instead"))
   var spare = "", tries = 0
   while tries == 0 or @bench.has(spare) or @bench.record.holder(spare) is not none {
     tries += 1
@@ -214,11 +248,52 @@ fn Furnisher.step_aside(edit self, key: Str, edit book: Ledger) {
   if shortfall is not none { @finish(key, shortfall) }
 }
 
+// The most needs that an item can still show. Someone's own file goes no further than its first.
+spec fn needs_left(item: Item?, wanted: Wanted?) -> Int {
+  match plan.need(item, wanted) {
+    none => 0
+    some(:new_name | :withdrawal) => 1
+    some(:placing) => 2
+    some(:new_contents) => if item?.origin == :theirs { 1 } else { 2 }
+  }
+}
+
+// Whether `wanted` is for this entry. An item that's only stepping aside needs no edition.
+spec fn suits(wanted: Wanted?, entry: read Entry?, is_placed: Bool) -> Bool {
+  goal = wanted else return true
+  it = entry else return false
+  if it.form is none { goal.edition is none } else { goal.edition is not none or is_placed }
+}
+
+// Whether `item` is as it should be once `need` has been met.
+spec fn is_met(need: Need, had: Item?, item: Item, wanted: Wanted) -> Bool {
+  is_in_place = wanted.path == item.path and not item.is_displaced
+  is_current =
+    wanted.edition is none or (item.origin is :form(written) and wanted.edition == written.edition)
+  match need {
+    :placing => is_in_place and (is_current or item.origin is :theirs)
+    :new_contents => is_current and had?.origin != :theirs
+    :new_name => is_in_place and had?.origin == item.origin
+    :withdrawal => true
+  }
+}
+
 // One item's failure doesn't hold up the others.
 fn Furnisher.attend_to(edit self, key: Str, wanted: Wanted?, edit book: Ledger) -> Shortfall? {
+  proved require suits(wanted, @entries.get(key), @bench.record.items.has(key))
+
   // Each step meets one need, and an item has two at most.
+  claim Furnisher.meet.calls.size <= 2
+
+  // An item that the template has is either brought up to date, or has a shortfall to report.
+  claim if succeeds and result is none and wanted is not none {
+    plan.need(@bench.record.items.get(key), wanted) is none
+  }
+
   while plan.need(@bench.record.items.get(key), wanted) is some(need) {
-    reason = @meet(need, key, @entries.get(key), wanted?.path, edit book) catch e {
+    invariant Furnisher.meet.calls.size + needs_left(@bench.record.items.get(key), wanted) <= 2
+
+    reason = @meet(need, key, @entries.get(key), wanted, edit book) catch e {
       if tasks.is_canceled() { fail e }
       @bench.tidy(edit book)
       return (need, :failed("{e.reason}"))
@@ -237,10 +312,11 @@ fn Furnisher.meet(
   need: Need,
   key: Str,
   entry: read Entry?,
-  wanted_path: Str?,
+  wanted: Wanted?,
   edit book: Ledger,
 ) -> Reason? {
-  proved require (need is :placing) == not @bench.record.items.has(key)
+  proved require plan.need(@bench.record.items.get(key), wanted) == need
+  proved require suits(wanted, entry, @bench.record.items.has(key))
 
   // What has been placed once is never added again.
   claim before Workbench.take_step(bench, step, _) {
@@ -264,22 +340,28 @@ fn Furnisher.meet(
     }
   }
 
+  // With no reason to leave it alone, the item gets what it needed.
+  claim if succeeds and result is none and wanted is some(goal) {
+    @bench.record.items.get(key) is some(now)
+      and is_met(need, (old @bench.record.items).get(key), now, goal)
+  }
+
   // No item leaves the record unless it's withdrawn.
   claim every other, _ in old @bench.record.items {
     @bench.record.items.has(other) or (need is :withdrawal and other == key)
   }
 
   item = copy @bench.record.items.get(key)
-  target: Target = if entry is some(it) { @target(it, wanted_path) } else { :free }
+  target: Target = if entry is some(it) { @target(it, wanted?.path) } else { :free }
   match plan.action(need, @condition(item, need), target) {
     :nothing => {}
     :leave(reason) => return reason
     :concede => {
-      path = wanted_path else panic("an occupied target has a path")
+      path = wanted?.path else impossible("an occupied target has a path")
       @bench.record.place(key, new_item(path, entry, :theirs))
     }
     :take_step(kind) => {
-      after = @prepare(kind, item, entry, wanted_path)
+      after = @prepare(kind, item, entry, wanted)
       @bench.take_step(Step { kind, key, item: after }, edit book)
       @changes += 1
     }
@@ -289,31 +371,51 @@ fn Furnisher.meet(
 }
 
 // Makes the draft if the step needs one, and returns the item for the step.
-fn Furnisher.prepare(self, kind: StepKind, item: Item?, entry: read Entry?, path: Str?) -> Item {
-  match (kind, item, entry?.form, path) {
-    (:add, _, none, some(at)) => new_item(at, entry, :subfolder(@bench.draft_subfolder()))
-    (:add, _, some(form), some(at)) => {
+fn Furnisher.prepare(
+  self,
+  kind: StepKind,
+  item: Item?,
+  entry: read Entry?,
+  wanted: Wanted?,
+) -> Item {
+  proved require match kind {
+    :add => wanted?.path is not none and (entry?.form is none or wanted?.edition is not none)
+    :replace => item is not none and entry?.form is not none and wanted?.edition is not none
+    :move => item is not none and wanted?.path is not none
+    :withdraw => item is not none
+  }
+
+  match (kind, item, entry?.form, wanted?.path, wanted?.edition) {
+    (:add, _, none, some(at), _) => new_item(at, entry, :subfolder(@bench.draft_subfolder()))
+    (:add, _, some(form), some(at), some(edition)) => {
       contents = form.fill(@values)
       @bench.draft_form(contents)
-      new_item(at, entry, @origin(form, contents))
+      new_item(at, entry, form_origin(edition, contents))
     }
-    (:replace, some(had), some(form), _) => {
+    (:replace, some(had), some(form), _, some(edition)) => {
       contents = form.fill(@values)
       @bench.draft_revision(had.path, contents)
-      Item { ..had, origin: @origin(form, contents) }
+      Item { ..had, origin: form_origin(edition, contents) }
     }
-    (:move, some(had), _, some(at)) => Item { ..had, path: at }
-    (:withdraw, some(had), _, _) => had
-    else => panic("the plan chooses only steps that suit the item")
+    (:move, some(had), _, some(at), _) => Item { ..had, path: at }
+    (:withdraw, some(had), _, _, _) => had
+    else => impossible("the plan chooses only steps that suit the item")
   }
+}
+
+// A panic would stop the watcher at the same folder after every restart, so no call may get here.
+fn impossible(why: Str) -> never {
+  proved require false
+
+  panic("{why}")
 }
 
 fn new_item(path: Str, entry: read Entry?, origin: Origin) -> Item {
   Item { path, original: entry?.form?.original, stamp: entry?.stamp, origin }
 }
 
-fn Furnisher.origin(self, form: forms.Form, contents: [u8]) -> Origin {
-  :form(Written { edition: form.edition(@values), digest: forms.digest(contents) })
+fn form_origin(edition: Str, contents: [u8]) -> Origin {
+  :form(Written { edition, digest: forms.digest(contents) })
 }
 
 fn Furnisher.condition(self, item: Item?, need: Need) -> Condition {

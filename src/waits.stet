@@ -10,6 +10,8 @@ pub fn waiters(waits: Waits, is_gone: fn(Text) -> Bool) -> List<Text> {
 // Follows each item to its first obstacle, and returns the ring that this leads to. It's empty if
 // it leads to an item that isn't waiting.
 pub fn find_ring(waits: Waits) -> List<Text> {
+  claim terminates
+
   var trail = List<Text>(), at = copy waits.keys().first() else return []
   for _ in 0..waits.size {
     trail.push(at)

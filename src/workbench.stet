@@ -79,6 +79,8 @@ pub fn Workbench.take_step(edit self, step: Step, edit book: Ledger) {
   claim records.keeps_items(old @record, step, @record)
   claim before Ledger.save(_, saved) { records.keeps_items(old @record, step, saved) }
 
+  claim if succeeds and step.kind is not :withdraw { @record.items.get(step.key) == step.item }
+
   book.save(Record { ..@record, pending: step })
   @record.pending = step
   @act(step) catch e {
