@@ -203,6 +203,17 @@ fn Workbench.give_back(self, path: Str) {
 }
 
 pub fn Workbench.condition(self, item: Item) -> Condition {
+  // Someone's own file never counts as untouched, and nor does what's at a deleted item's path.
+  claim if succeeds and result is :untouched {
+    item.origin is not :theirs and not item.is_displaced
+  }
+
+  // A form does only if it has the digest of what was written, and nobody may have it open.
+  claim if succeeds and result is :untouched and item.origin is :form(written) {
+    (any Workbench.digest(_, path) returned found { path == item.path and found == written.digest })
+      and any writers.may_be_open(_, path) returned is_open { path == item.path and not is_open }
+  }
+
   if item.is_displaced or not @has(item.path) { return :absent }
   match item.origin {
     :theirs => :edited
