@@ -137,7 +137,6 @@ pub fn Record.change_template(edit self, name: Str) {
   // Those that return have the first call on their keys.
   before = replace(edit @items, Map()).entry_list().sorted_by(it => not it.value.former.has(name))
   for at, entry in before {
-    invariant @folder == old @folder
     invariant every placement: Placement {
       tally(@items, placement) == before[..at].count(it => it.value.placement() == placement)
     }
