@@ -32,12 +32,13 @@ None.
   until that writing stops, since some copiers make their folders first. Writing has stopped once
   its files are closed and its folder is quiet, along with any folders that turned up with it. But
   writing in an old folder that was already being written to can't be told from what went before.
+- A document that's open in an editor doesn't count as being written, and nor does its lock file.
 - What a file manager leaves behind, such as .DS_Store or Thumbs.db, doesn't count as contents.
 - A fresh folder that no template fits keeps waiting for as long as it's empty or unnamed. Once it
   has both a name and contents, it's never furnished.
 - Hidden folders, and those inside them, are never furnished. Links are never followed.
 - A subfolder that a template made may be furnished in turn, but not from a template that any folder
-  above it has.
+  above it has. If a rename gives those other templates, it may then be furnished after all.
 
 **Forms**
 - A form is untouched if it has exactly the bytes that the watcher wrote. So one that's restored
