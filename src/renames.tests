@@ -247,7 +247,7 @@ fn World.make_recognizable(edit self, at: Int) {
   dropped = if thing.is_new { @things.filter(it => not it.is_offered) } else { [] }
   if dropped.any(it => it.may_have_had(thing.name()))
       or (thing.fate is :unplaced and @has_rival(at)) {
-    @move(at, thing.parent, "new {at}")
+    @move(at, thing.parent, "new {at}.{thing.names.size}")
   }
 
   if thing.text is not none and dropped.any(it => it.text == thing.text) { @revise(at) }
