@@ -639,6 +639,20 @@ test "removing one subfolder and making another isn't a rename" with scenarios {
   })
 }
 
+test "a deleted form stays deleted when Word saves its template, and leaves the old version behind"
+    with scenarios {
+  with_inspections([("Permit.txt", "first")], ["1 A", "2 B"], process => {
+    remove("Quay/Inspections/1 A/Permit.txt")
+    rearrange(process, () => {
+      write("Templates/Inspection/~WRD0000.tmp", "second")
+      rename_in_template("Permit.txt", "~WRL0001.tmp")
+      rename_in_template("~WRD0000.tmp", "Permit.txt")
+    })
+
+    expect files_in("Quay/Inspections") == ["2 B/Permit.txt=second"]
+  })
+}
+
 const in_use_remark = "not furnished: it was already in use before a template fitted it"
 
 test "a folder that's given a fitting name too late is listed for as long as it has one"
