@@ -653,6 +653,41 @@ test "a deleted form stays deleted when Word saves its template, and leaves the 
   })
 }
 
+// What each editor calls the new version until it's in place, and the old one afterwards.
+table Editor   | new_version: Str | old_version: Str {
+  word         | "~WRD0000.tmp"   | "~WRL0001.tmp"
+  word_backup  | "~WRD0002.tmp"   | "Backup of Permit.wbk"
+  excel        | "5E7A10C4.tmp"   | "91B3F2D0.TMP"
+  excel_backup | "5E7A10C4.tmp"   | "Backup of Permit.xlk"
+  libreoffice  | "lu4711x2k.tmp"  | "Permit.txt.bak"
+  autocad      | "sav5E7A.tmp"    | "Permit.bak"
+  emacs        | "#Permit.txt#"   | "Permit.txt~"
+}
+
+// The watcher catches up after each of a save's three steps that has a pause.
+type Save { editor: Editor, pauses: [Bool; 3], tidies_up: Bool }
+type Saves = List<Save> where it.size <= 3
+
+test "however editors save a template's form, it's only revised" (saves: Saves) with scenarios {
+  set_time_limit(120s)
+  with_inspections([("Permit.txt", "first")], ["1 Deleted", "2 Signed", "3 Untouched"], _ => {
+    remove("Quay/Inspections/1 Deleted/Permit.txt")
+    write("Quay/Inspections/2 Signed/Permit.txt", "signed")
+    for n, Save { editor, pauses, tidies_up } in saves {
+      write("Templates/Inspection/{editor.new_version}", "version {n}")
+      if pauses[0] { wait(a_while) }
+      remove("Templates/Inspection/{editor.old_version}")
+      rename_in_template("Permit.txt", editor.old_version)
+      if pauses[1] { wait(a_while) }
+      rename_in_template(editor.new_version, "Permit.txt")
+      if pauses[2] { wait(a_while) }
+      if tidies_up { remove("Templates/Inspection/{editor.old_version}") }
+      expect files_after_a_while("Quay/Inspections")
+        == ["2 Signed/Permit.txt=signed", "3 Untouched/Permit.txt=version {n}"]
+    }
+  })
+}
+
 const in_use_remark = "not furnished: it was already in use before a template fitted it"
 
 test "a folder that's given a fitting name too late is listed for as long as it has one"
