@@ -73,7 +73,8 @@ None.
   template's untouched forms make way for the new one's. A deleted form also stands for one of the
   new template's that has its name or contents, and is still deleted if the folder goes back.
 - A folder that no template fits any more, or whose template was renamed or removed, is left as it is.
-- Hidden files and editors' leftovers in a template are ignored.
+- Hidden files and editors' leftovers in a template are ignored. Those include files named `*~`,
+  `#*#`, `*.tmp`, `*.bak`, `*.wbk` and `*.xlk`.
 - While any template has a bad pattern, a link or an unreadable file, the last good set stays in
   use. After a restart there's none, so nothing is furnished until it's mended.
 

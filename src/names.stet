@@ -98,6 +98,12 @@ pub fn is_editor_lock(name: Str) -> Bool {
     or (name.starts_with(".") and name.ends_with(".swp"))
 }
 
+// Whether an editor gives this name to a version that it's saving, or to the one that it replaced.
+pub fn is_editor_copy(name: Str) -> Bool {
+  name.cut_last('.').1?.lower_ascii() is some("tmp" | "bak" | "wbk" | "xlk")
+    or (name.starts_with("#") and name.ends_with("#"))
+}
+
 // Whether `lock` shows that LibreOffice, Microsoft Office or Vim has `document` open.
 pub fn is_editor_lock_for(lock: Str, document: Str) -> Bool {
   if lock == ".~lock.{document}#" or lock == ".{document}.swp" { return true }

@@ -17,3 +17,5 @@ test "each editor's lock is tied to its own document" {
   expect is_editor_lock(lock) and is_editor_lock_for(lock, "Checklist.docx")
   expect not is_editor_lock_for(lock, "Old Checklist.docx")
 }
+
+expect not ["tmp", "#1 Permit.txt", "Permit.bak.txt"].any(is_editor_copy)

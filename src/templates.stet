@@ -107,6 +107,9 @@ fn load_entries(root: io.Folder, top: Str) -> List<Entry> {
   for entry in root.walk(top, path => not is_ignored(names.last(path))) {
     name = names.last(entry.name)
     if entry.name == patterns_file or is_ignored(name) { continue }
+
+    // An editor's copy of a form would be taken for the form itself, under a new name.
+    if entry.stat.kind is :file and names.is_editor_copy(name) { continue }
     path = names.join(top, entry.name)
     form: Form? = match entry.stat.kind {
       :folder => none
