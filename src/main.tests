@@ -470,7 +470,7 @@ test "a lock file that an editor keeps open holds up neither templates nor new f
     with scenarios {
   with_machine(() => {
     folder = each("Templates/Delivery", "Quay/Deliveries/Sand")
-    lock = each(".Docket.txt.swp", "~$Docket.txt")
+    lock = each(".Docket.txt.swp", ".Docket.txt.swo", "~$Docket.txt", "~WRL0001.tmp")
     _ = start_watcher()
     by_hand(root => {
       root.make_folders("Quay/Deliveries/Rebar")
@@ -479,6 +479,41 @@ test "a lock file that an editor keeps open holds up neither templates nor new f
       _ = tasks.sleep(a_while)
       expect root.list_names("Quay/Deliveries/Rebar") == ["Docket.txt", "Ticket.txt"]
       file.close()
+    })
+  })
+}
+
+test "a template's file that's left open is in the report for as long as it holds things up"
+    with scenarios {
+  with_machine(() => {
+    _ = start_command("root")
+    by_hand(root => {
+      file = root.open_to_write("Templates/Delivery/Docket.txt")
+      _ = tasks.sleep(a_while)
+      root.make_folders("Quay/Deliveries/Rebar")
+      _ = tasks.sleep(a_while)
+      expect root.exists(names.report)
+      expect root.read_text(names.report).contains("Templates/Delivery/Docket.txt\n      it's open")
+      file.close()
+    })
+
+    expect report_after_a_while().ends_with("Nothing has been left alone.\n")
+    expect files_in("Quay/Deliveries/Rebar") == ["Docket.txt=Rebar"]
+  })
+}
+
+test "a log that's kept open in the tree doesn't hold up a new folder" with scenarios {
+  with_watcher(() => {
+    by_hand(root => {
+      log = root.create_new("Quay/Crane.log", none)
+      for n in 0..10 {
+        log.add("lift\n")
+        if n == 3 { root.make_folders("Quay/Deliveries/Rebar") }
+        _ = tasks.sleep(10s)
+      }
+
+      expect root.list_names("Quay/Deliveries/Rebar") == ["Docket.txt"]
+      log.close()
     })
   })
 }
