@@ -518,6 +518,62 @@ test "a log that's kept open in the tree doesn't hold up a new folder" with scen
   })
 }
 
+table OpenFile  | path: Str {
+  template_form | "Templates/Delivery/Docket.txt"
+  hidden        | "Templates/Delivery/.index"
+  top_log       | "nohup.out"
+  nearby_log    | "Quay/Deliveries/Sand/Weights.csv"
+  in_new_folder | "Quay/Deliveries/New Folder/Video"
+}
+
+type Lead = Int where 0 <= it <= 15
+type Interval = Int where 1 <= it <= 12
+
+// The file is opened `lead` seconds before the folder is made, and written every `interval`.
+test "whatever file stays open, a new folder is furnished or the report says what it waits for" (
+  open_file: OpenFile,
+  lead: Lead,
+  interval: Interval,
+) with scenarios {
+  set_time_limit(120s)
+  with_watcher(() => {
+    make("Quay/Deliveries/New Folder")
+    wait(a_while)
+    by_hand(root => {
+      file = root.open_to_write(open_file.path)
+      for second in 0..60 {
+        if second % interval == 0 { file.add("x") }
+        if second == lead {
+          root.make_folders("Quay/Deliveries/Rebar")
+          root.rename_new("Quay/Deliveries/New Folder", "Quay/Deliveries/Lime")
+        }
+
+        _ = tasks.sleep(1s)
+      }
+
+      report = root.read_text(names.report)
+      for folder in ["Quay/Deliveries/Rebar", "Quay/Deliveries/Lime"] {
+        is_furnished = root.exists("{folder}/Docket.txt")
+        expect report.contains("  {folder}\n      not furnished yet") == not is_furnished
+      }
+
+      // A file that was open well before the folder was made is no sign of a copy that made it.
+      if lead >= 5 and open_file is not :in_new_folder {
+        expect root.exists("Quay/Deliveries/Rebar/Docket.txt")
+      }
+
+      if open_file is :template_form | :hidden and interval > 3 {
+        expect report.contains("  {open_file.path}\n      it's open")
+      }
+
+      file.close()
+    })
+
+    expect report_after_a_while().ends_with("Nothing has been left alone.\n")
+    expect files_in("Quay/Deliveries").count(file => file.contains("/Docket.txt=")) == 2
+  })
+}
+
 test "running out of watches stops the watcher with a hint" with scenarios {
   with_machine(() => {
     main_host().edit_disk(disk => disk.max_watches = 2)
