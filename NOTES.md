@@ -33,6 +33,7 @@ None.
   its files are closed and its folder is quiet, along with any folders that turned up with it. But
   writing in an old folder that was already being written to can't be told from what went before.
 - A document that's open in an editor doesn't count as being written, and nor does its lock file.
+  Nor do more writes to a file, such as a log, that had gone quiet but stayed open.
 - What a file manager leaves behind, such as .DS_Store or Thumbs.db, doesn't count as contents.
 - A fresh folder that no template fits keeps waiting for as long as it's empty or unnamed. Once it
   has both a name and contents, it's never furnished.
@@ -75,8 +76,9 @@ None.
 - A folder that no template fits any more, or whose template was renamed or removed, is left as it is.
 - Hidden files and editors' leftovers in a template are ignored. Those include files named `*~`,
   `#*#`, `*.tmp`, `*.bak`, `*.wbk` and `*.xlk`.
-- While any template has a bad pattern, a link or an unreadable file, the last good set stays in
-  use. After a restart there's none, so nothing is furnished until it's mended.
+- While any template has a bad pattern, a link, an unreadable file or one that's being written, the
+  last good set stays in use. After a restart there's none, so nothing is furnished until it's
+  mended.
 
 **Records**
 - If the whole tree is restored or moved to another disk, its furnished folders are found again by

@@ -4,8 +4,8 @@ import ./census { Standing }
 import ./names
 import ./writers
 
-// What's in a folder, at any depth.
-pub data Survey { has_files: Bool = false, is_being_written: Bool = false }
+// What's in a folder, at any depth. `open_file` is the path of one that's being written.
+pub data Survey { has_files: Bool = false, open_file: Text? = none }
 
 pub fn survey(folder: io.Folder) -> Survey {
   var found = Survey {}
@@ -15,7 +15,7 @@ pub fn survey(folder: io.Folder) -> Survey {
     if entry.stat.kind is :folder or names.is_litter(names.last(entry.name)) { continue }
     found.has_files = true
     if writers.is_being_written(folder, entry.name) {
-      return Survey { ..found, is_being_written: true }
+      return Survey { ..found, open_file: entry.name }
     }
   }
 

@@ -11,6 +11,8 @@ pub type Bursts {
   gap: Duration,  // the silence that ends a burst
   by_folder: Map<Text, Burst> = Map(),
   unclosed: Map<Text, MonotonicTime> = Map(),  // when each such file was last noted
+  // Files such as logs, which have stayed open since before the folders that are yet to be judged.
+  long_open: Set<Text> = Set(),
 }
 
 // A folder that turns up later than this in a burst is taken to be someone else's.
@@ -101,6 +103,16 @@ pub fn Bursts.note_file(edit self, path: Str, is_closed: Bool, now: MonotonicTim
 // Returns the files that have gone quiet, but weren't seen to be closed.
 pub fn Bursts.stalled_files(self, now: MonotonicTime) -> List<Text> {
   @unclosed.filter_map((file, noted) => if now - noted < @gap { none } else { file })
+}
+
+// Sets aside a stalled file, so that more writes to it aren't taken for the start of a copy.
+pub fn Bursts.set_aside(edit self, path: Str) { @long_open.add(path) }
+
+// Whether `change` is just another write to a file that was set aside. Anything else but a change
+// of its metadata means that it has been closed or replaced.
+pub fn Bursts.is_routine(edit self, path: Str, change: unix.Change) -> Bool {
+  if change.kind is not :written | :metadata_changed { @long_open.swap_remove(path) }
+  @long_open.has(path)
 }
 
 pub fn Bursts.forget_quiet(edit self, now: MonotonicTime) {

@@ -95,7 +95,7 @@ pub fn is_litter(name: Str) -> Bool {
 pub fn is_editor_lock(name: Str) -> Bool {
   name.starts_with(".~lock.")
     or name.starts_with("~$")
-    or (name.starts_with(".") and name.ends_with(".swp"))
+    or (name.starts_with(".") and name.cut_last('.').1 is some("swp" | "swo" | "swn" | "kate-swp"))
 }
 
 // Whether an editor gives this name to a version that it's saving, or to the one that it replaced.

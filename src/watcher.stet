@@ -102,6 +102,7 @@ fn Watcher.take_first_census(edit self, began: Moment) {
 fn Watcher.set_standing(edit self, id: FolderId, standing: Standing) {
   @census.set(id, standing)
   _ = @newcomers.swap_remove(id)
+  @report.set(:folder(id), [])
 }
 
 pub fn Watcher.stop(edit self) { @census.save(@root) }
@@ -134,7 +135,8 @@ pub fn Watcher.notice(edit self, changes: [unix.Change]) {
 
       // A moved folder's files are listed as if they had been written.
       if change.is_folder and change.kind is :moved_here { moved.add(path) }
-      if not (change.was_listed and names.is_inside_any(path, moved)) {
+      was_only_moved = change.was_listed and names.is_inside_any(path, moved)
+      if not (was_only_moved or @bursts.is_routine(path, change)) {
         @bursts.notice(
           path,
           change,
@@ -153,10 +155,12 @@ pub fn Watcher.notice(edit self, changes: [unix.Change]) {
 // come.
 fn Watcher.forget_ended_bursts(edit self) {
   now = Clock.monotonic()
-  if not @newcomers.is_empty() {
-    for file in @bursts.stalled_files(now) {
-      is_open = writers.is_being_written(@root, file) catch _ { true }
+  for file in @bursts.stalled_files(now) {
+    is_open = writers.is_being_written(@root, file) catch _ { true }
+    if not @newcomers.is_empty() {
       @bursts.note_file(file, not is_open, now)
+    } else if is_open {
+      @bursts.set_aside(file)
     }
   }
 
@@ -281,9 +285,9 @@ fn Watcher.remark_on(edit self, id: FolderId, section: Section, remark: Str) {
 
 fn Watcher.load_templates(edit self) {
   catalog = {
-    if arrivals.survey(@root.subfolder(names.templates)).is_being_written {
-      @templates_due = @settled_time()
-      return
+    if arrivals.survey(@root.subfolder(names.templates)).open_file is some(file) {
+      problem = "it's open for writing. Until it's closed"
+      return @put_off_templates(names.join(names.templates, file), problem, @options.settle)
     }
 
     templates.load(@root)
@@ -293,16 +297,7 @@ fn Watcher.load_templates(edit self) {
       io.Error(failure) => (failure.path, "{failure.reason}")
     }
 
-    meanwhile = if @catalog is none {
-      "nothing is furnished"
-    } else {
-      "the earlier templates are used"
-    }
-
-    remark = "{problem}. Until that's mended, {meanwhile}"
-    @report.set(:templates, [Line { section: :problems, path, remark }])
-    (@has_read_templates, @templates_due) = (true, Clock.monotonic() + retry_delay)
-    return
+    return @put_off_templates(path, "{problem}. Until that's mended", retry_delay)
   }
 
   @report.set(:templates, catalog.warnings.map(it => Line {
@@ -319,6 +314,17 @@ fn Watcher.load_templates(edit self) {
       @due[id] = min(@due.get(id) else now, @settled_time())
     }
   }
+}
+
+fn Watcher.put_off_templates(edit self, path: Str, problem: Str, delay: Duration) {
+  meanwhile = if @catalog is none {
+    "nothing is furnished"
+  } else {
+    "the earlier templates are used"
+  }
+
+  @report.set(:templates, [Line { section: :problems, path, remark: "{problem}, {meanwhile}" }])
+  (@has_read_templates, @templates_due) = (true, Clock.monotonic() + delay)
 }
 
 fn Watcher.attend_to(edit self, id: FolderId) {
@@ -372,7 +378,7 @@ fn Watcher.judge_arrival(edit self, top: Str, top_id: FolderId) {
     (old @newcomers).get(id) is some(arrival)
       and not (old @bursts).holds(arrival.appeared)
       and last arrivals.survey returned contents
-      and not contents.is_being_written
+      and contents.open_file is none
       and (standing is not :fresh or not (arrival.was_moved_in or contents.has_files))
   }
 
@@ -381,9 +387,9 @@ fn Watcher.judge_arrival(edit self, top: Str, top_id: FolderId) {
   }
 
   folders = @tree.folders_from(top)
-  if folders.any(((_, id)) => @may_be_part_of_copy(id)) { return @stir(top_id) }
+  if folders.any(((_, id)) => @may_be_part_of_copy(id)) { return @hold_back(top, top_id) }
   contents = arrivals.survey(identity.open(@root, top, top_id) else return)
-  if contents.is_being_written { return @stir(top_id) }
+  if contents.open_file is not none { return @hold_back(top, top_id) }
 
   for (path, id) in folders {
     invariant every other: FolderId {
@@ -403,6 +409,15 @@ fn Watcher.judge_arrival(edit self, top: Str, top_id: FolderId) {
 
     @set_standing(id, arrivals.judge(evidence))
     @due[id] = Clock.monotonic()
+  }
+}
+
+// The wait has no limit, so it's in the report if it keeps anything from a template.
+fn Watcher.hold_back(edit self, top: Str, id: FolderId) {
+  @stir(id)
+  if @catalog is some(catalog)
+      and @tree.folders_from(top).any(((path, _)) => not catalog.fits(path).is_empty()) {
+    @remark_on(id, :folders, "not furnished yet: it may be part of a copy that's still going on")
   }
 }
 
@@ -443,7 +458,7 @@ fn Watcher.furnish_if_ready(edit self, path: Str, id: FolderId) {
   }
 
   claim before Watcher.furnish(_, _, _, _) {
-    last arrivals.survey returned contents and not contents.is_being_written
+    last arrivals.survey returned contents and contents.open_file is none
   }
 
   catalog = @catalog else return
@@ -458,7 +473,7 @@ fn Watcher.furnish_if_ready(edit self, path: Str, id: FolderId) {
     return @report.set(:folder(id), [])
   }
 
-  if arrivals.survey(folder).is_being_written { return @stir(id) }
+  if arrivals.survey(folder).open_file is not none { return @hold_back(path, id) }
   date = @options.time_zone.to_local(Clock.now()).date
   record = Record { folder: id, path, template: catalog.templates[fit.index].name, date }
   @book.save(record)
