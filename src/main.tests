@@ -1016,6 +1016,55 @@ test "a folder that's made ahead of time waits while a copy goes from one old fo
   })
 }
 
+test "a folder that's made ahead of time waits, even if the watcher is held up meanwhile"
+    with scenarios {
+  with_machine(() => {
+    process = start_watcher()
+    make("Quay/Deliveries/Later")
+    for n in 0..20 {
+      write("Quay/Deliveries/Sand/{n}", "x")
+      wait(1s)
+      if n == 1 { process.signal(:stop) }
+      if n == 9 { process.signal(:cont) }
+    }
+
+    expect files_in("Quay/Deliveries/Later").is_empty()
+  })
+}
+
+test "a folder that's made ahead of time waits for a copier that moves finished files in"
+    with scenarios {
+  with_watcher(() => {
+    for name in ["First", "Later"] { make("Quay/Deliveries/{name}") }
+    for n in 0..10 {
+      by_hand(_ => {
+        io.save("staged", "x")
+        io.rename("staged", "root/Quay/Deliveries/First/{n}")
+      })
+
+      wait(1s)
+    }
+
+    expect files_in("Quay/Deliveries/Later").is_empty()
+  })
+}
+
+test "a folder that's made ahead of time waits for a stalled copy, even across a restart"
+    with scenarios {
+  with_machine(() => {
+    process = start_watcher()
+    by_hand(root => {
+      for name in ["First", "Later"] { root.make_folders("Quay/Deliveries/{name}") }
+      file = root.create_new("Quay/Deliveries/First/Video", none)
+      _ = tasks.sleep(a_while)
+      stop(process)
+      _ = start_watcher()
+      expect root.list_names("Quay/Deliveries/Later").is_empty()
+      file.close()
+    })
+  })
+}
+
 test "a long copy of many folders holds up a fresh one only briefly" with scenarios {
   with_watcher(() => {
     top = each("Quay/Deliveries", "Quay/Deliveries/Copy")
