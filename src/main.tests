@@ -866,13 +866,24 @@ type Errand =
   | copy_in_order(Pace)
   | copy_folders_first(Pace, begins_in_old_folder: Bool)
 
-// How a copier fills a folder: with one file, with one every 2 seconds, or with one that stalls.
-type Pace = quick | steady | stalling
+// How a copier fills a folder: with one file, with one every 2 seconds, or with one that stalls. A
+// staged copy is a steady one whose files are written outside the tree, and then moved in.
+type Pace = quick | steady | stalling | staged
 type Site = quay | dock
 type Second = Int where 0 <= it <= 8
 type Errands = List<(Errand, Site, Second)> where it.size <= 5
 
-type Act = make(Text) | save(Text) | open(Text) | close(Text) | move(Text, Text)
+// What happens to the watcher meanwhile.
+type Mishap = pause(length: Second) | restart
+
+type Act =
+  | make(Text)
+  | save(Text)
+  | open(Text)
+  | close(Text)
+  | move(Text, Text)
+  | signal(unix.SignalKind)
+  | restart
 
 // What they do in each second, and which of the folders that they bring are fresh.
 type Timetable { acts: List<(Int, Act)> = [], is_fresh: Map<Text, Bool> = Map() }
@@ -885,7 +896,15 @@ fn Timetable.fill(edit self, folder: Str, pace: Pace, at: Int) -> Int {
   }
 
   count = if pace is :quick { 1 } else { 5 }
-  for n in 0..count { @acts.push((at + 2 * n, :save("{folder}/{n}"))) }
+  for n in 0..count {
+    (second, file) = (at + 2 * n, "{folder}/{n}")
+    if pace is :staged {
+      @acts.extend([(second, Act.save("staged")), (second, Act.move("staged", file))])
+    } else {
+      @acts.push((second, :save(file)))
+    }
+  }
+
   at + 2 * count - 1
 }
 
@@ -922,7 +941,7 @@ fn Timetable.add(edit self, errand: Errand, own: Str, start: Int) {
   @is_fresh[own] = errand is :make_folder
 }
 
-fn Timetable.play(self) fails io.Error {
+fn Timetable.play(self, process: HostProcess) fails io.Error {
   top = io.Folder.open_to_edit(".")
   var open_files = Map<Text, io.File>(), now = 0
   for (at, act) in @acts.sorted_by(it => it.0) {
@@ -934,11 +953,16 @@ fn Timetable.play(self) fails io.Error {
       :open(path) => open_files[path] = top.create_new(path, none)
       :close(path) => (open_files.swap_remove(path) else panic("it was opened")).close()
       :move(from, to) => top.rename_new(from, to)
+      :signal(kind) => process.signal(kind)
+      :restart => {
+        stop(process)
+        _ = start_command("root")
+      }
     }
   }
 }
 
-fn check_errands(errands: [(Errand, Site, Second)]) {
+fn check_errands(errands: [(Errand, Site, Second)], mishap: (Mishap, Second)? = none) {
   with_machine(() => {
     var timetable = Timetable {}
     make("Dock/Deliveries")
@@ -948,8 +972,15 @@ fn check_errands(errands: [(Errand, Site, Second)]) {
       timetable.add(errand, "root/{own}", start)
     }
 
-    _ = start_watcher()
-    by_hand(_ => timetable.play())
+    match mishap {
+      none => {}
+      some((:restart, at)) => timetable.acts.push((at, :restart))
+      some((:pause(length), at)) =>
+        timetable.acts.extend([(at, Act.signal(:stop)), (at + length, Act.signal(:cont))])
+    }
+
+    process = start_watcher()
+    by_hand(_ => timetable.play(process))
     report = report_after_a_while()
     for path, is_fresh in timetable.is_fresh {
       expect (read_file("{path}/Docket.txt") is not none) == is_fresh
@@ -966,6 +997,20 @@ test "in any mix of copies, moves and fresh folders, just the fresh ones are fur
 ) with scenarios {
   set_time_limit(120s)
   check_errands(errands)
+}
+
+// Whether a watcher that starts in the middle of it can still tell what's going on.
+fn leaves_signs(errand: Errand) -> Bool {
+  errand is not :move_in(true) | :copy_folders_first(:stalling, true)
+}
+
+test "just the fresh folders are furnished, even if the watcher is held up or restarted" (
+  errands: Errands,
+  mishap: Mishap,
+  at: Second,
+) with scenarios {
+  set_time_limit(120s)
+  check_errands(errands.filter(it => mishap is :pause(_) or leaves_signs(it.0)), (mishap, at))
 }
 
 test "other writing doesn't hide a copy that makes its folders first" with scenarios {
