@@ -115,6 +115,12 @@ pub fn Bursts.is_routine(edit self, path: Str, change: unix.Change) -> Bool {
   @long_open.has(path)
 }
 
+// When a burst will have been quiet for the gap. It has to be forgotten then, or it would hide the
+// start of the next.
+pub fn Bursts.next_end(self) -> MonotonicTime? {
+  (try @by_folder.map((_, burst) => burst.latest).min()) + @gap
+}
+
 pub fn Bursts.forget_quiet(edit self, now: MonotonicTime) {
   // A burst ends when it has been quiet for the gap, and not before.
   claim every folder, burst in old @by_folder {

@@ -35,17 +35,19 @@ type Settle = Duration where it > 0s, "has to be more than 0s"
 // Events that come this close together are handled as one batch.
 const batch_time = 20ms
 
-// Waits for changes, until the watcher's next work is due.
-fn next_changes(edit watch: TreeWatch, due: MonotonicTime?) -> List<unix.Change> {
+// Waits for changes, until the watcher's next work is due. Also returns the time up to which they
+// have been read.
+fn next_changes(edit watch: TreeWatch, due: MonotonicTime?) -> (List<unix.Change>, MonotonicTime) {
   wait = if due is some(at) { max(at - Clock.monotonic(), batch_time) } else { forever }
   var changes = tasks.limit_waits(wait, () => watch.next()) else []
+  heard_at = Clock.monotonic()
 
   // This also makes sure that an empty list is true, if the first wait ended in a stall or a sleep.
   tasks.limit_waits(batch_time, () => {
     while watch.next() is some(more) { changes.append(more) }
   })
 
-  changes
+  (changes, heard_at)
 }
 
 fn serve(top: Path, options: watcher.Options) -> u8 {
@@ -63,8 +65,9 @@ fn serve(top: Path, options: watcher.Options) -> u8 {
   var state = watcher.start(root, options)
   Log.line("watching {top.display()}")
   while not tasks.is_canceled() {
-    state.notice(next_changes(edit watch, state.next_due()))
-    if not tasks.is_canceled() { state.work() }
+    (changes, heard_at) = next_changes(edit watch, state.next_due())
+    state.notice(changes, heard_at)
+    if not tasks.is_canceled() { state.work(heard_at) }
   }
 
   as_cleanup(() => state.stop())

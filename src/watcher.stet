@@ -107,16 +107,16 @@ fn Watcher.set_standing(edit self, id: FolderId, standing: Standing) {
 
 pub fn Watcher.stop(edit self) { @census.save(@root) }
 
-// An empty list means that every change so far has been passed on.
-pub fn Watcher.notice(edit self, changes: [unix.Change]) {
+// An empty list means that every change so far has been passed on. `heard_at` is the time up to
+// which they have been read, and silence counts only until then: the watcher may be held up at any
+// point, as by a slow disk.
+pub fn Watcher.notice(edit self, changes: [unix.Change], heard_at: MonotonicTime) {
   claim before Census.set(_, id, _) { last nesting.is_template_made(id) returned true }
 
   if changes.is_empty() {
     @moves = Moves()
-    if @newcomers.is_empty() { @census.mark_complete(Clock.now()) }
+    if @newcomers.is_empty() { @census.mark_complete(Clock.now() - (Clock.monotonic() - heard_at)) }
   }
-
-  @forget_ended_bursts()
 
   var changed = Set<Text>(), moved = Set<Text>()
   for change in changes {
@@ -147,24 +147,24 @@ pub fn Watcher.notice(edit self, changes: [unix.Change]) {
     }
   }
 
+  @forget_ended_bursts(heard_at)
   @look_again(changed)
 }
 
 // While a folder may have to be held back, a burst that has stalled goes on until its files are
 // closed. One that's found closed counts as written just now, since its events may still be to
 // come.
-fn Watcher.forget_ended_bursts(edit self) {
-  now = Clock.monotonic()
-  for file in @bursts.stalled_files(now) {
+fn Watcher.forget_ended_bursts(edit self, heard_at: MonotonicTime) {
+  for file in @bursts.stalled_files(heard_at) {
     is_open = writers.is_being_written(@root, file) catch _ { true }
     if not @newcomers.is_empty() {
-      @bursts.note_file(file, not is_open, now)
+      @bursts.note_file(file, not is_open, Clock.monotonic())
     } else if is_open {
       @bursts.set_aside(file)
     }
   }
 
-  @bursts.forget_quiet(now)
+  @bursts.forget_quiet(heard_at)
 }
 
 fn Watcher.look_again(edit self, changed: Set<Text>) {
@@ -226,10 +226,10 @@ fn Watcher.settled_time(self) -> MonotonicTime { Clock.monotonic() + @options.se
 
 // Returns none if there's nothing to do until something changes.
 pub fn Watcher.next_due(self) -> MonotonicTime? {
-  [@due.values().min(), @templates_due, @retry_due].filter_map(at => at).min()
+  [@due.values().min(), @templates_due, @retry_due, @bursts.next_end()].filter_map(at => at).min()
 }
 
-pub fn Watcher.work(edit self) {
+pub fn Watcher.work(edit self, heard_at: MonotonicTime) {
   // A folder becomes fresh only if it's judged so, or a template made it.
   claim before Census.set(_, id, standing) {
     standing is not :fresh
@@ -237,15 +237,15 @@ pub fn Watcher.work(edit self) {
       or last nesting.is_template_made(id) returned true
   }
 
-  now = Clock.monotonic()
-  if @templates_due is some(at) and at <= now { @load_templates() }
-  if @retry_due is some(at) and at <= now {
+  began = Clock.monotonic()
+  if @templates_due is some(at) and at <= heard_at { @load_templates() }
+  if @retry_due is some(at) and at <= heard_at {
     @retry_due = none
     @look_again(Set.of(@tree.unreadable.keys()))
   }
 
   // New folders go first, so that nobody waits behind a revision of thousands of old ones.
-  var ready = @due.filter_map((id, at) => if at <= now { id } else { none })
+  var ready = @due.filter_map((id, at) => if at <= heard_at { id } else { none })
   ready.sort_by(id => (@book.records.has(id), copy (@tree.path_of(id) else "")))
   for id in ready {
     _ = @due.swap_remove(id)
@@ -255,7 +255,7 @@ pub fn Watcher.work(edit self) {
       @due[id] = Clock.monotonic() + retry_delay
     }
 
-    if Clock.monotonic() - now > work_slice { break }
+    if Clock.monotonic() - began > work_slice { break }
   }
 
   @save_progress()
