@@ -32,6 +32,7 @@ None.
   until that writing stops, since some copiers make their folders first. Writing has stopped once
   its files are closed and its folder is quiet, along with any folders that turned up with it. But
   writing in an old folder that was already being written to can't be told from what went before.
+- A file that's moved in from outside the tree counts as being written.
 - A document that's open in an editor doesn't count as being written, and nor does its lock file.
   Nor do more writes to a file, such as a log, that had gone quiet but stayed open.
 - What a file manager leaves behind, such as .DS_Store or Thumbs.db, doesn't count as contents.

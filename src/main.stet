@@ -61,7 +61,7 @@ fn serve(top: Path, options: watcher.Options) -> u8 {
   }
 
   // The watch begins before the first scan, so that nothing can change unseen between the two.
-  var watch = file_watch.watch_tree(top, ["/{names.state}", "/{names.report}", names.draft])
+  var watch = file_watch.watch_tree(top, ["/{names.state}", "/{names.report}"])
   var state = watcher.start(root, options)
   Log.line("watching {top.display()}")
   while not tasks.is_canceled() {

@@ -1123,6 +1123,19 @@ test "a long copy of many folders holds up a fresh one only briefly" with scenar
   })
 }
 
+test "the watcher's own work doesn't hold up a fresh folder" with scenarios {
+  with_watcher(() => {
+    make(roof)
+    wait(a_while)
+    make("Quay/Deliveries/Lime")
+    write("Templates/Inspection/Photos/Notes.txt", "revised")
+    wait(2s)
+    make("Quay/Deliveries/Rebar")
+    wait(3.5s)
+    expect files_in("Quay/Deliveries/Rebar") == ["Docket.txt=Rebar"]
+  })
+}
+
 // Each template is for the folders with its name, and may make subfolders that call for any.
 type Breed = hen | egg | fox
 type Brood = hen | egg | fox | parent_name | own_name | two_deep

@@ -1,10 +1,10 @@
-// Spots the folders that are moved in from outside the tree. Linux reports a move within the tree
-// as two events with the same number, and a move from outside as the second one alone.
+// Spots what's moved in from outside the tree. Linux reports a move within the tree as two events
+// with the same number, and a move from outside as the second one alone.
 import unix
 import ./names
 
 pub type Moves {
-  // For each move whose second half hasn't come, whether its folder was from outside.
+  // For each move whose second half hasn't come, whether it's of a folder that was from outside.
   departures: Map<Int, Bool> = Map(),
   // Where the folders from outside are, until the watcher has looked at them.
   from_outside: Set<Text> = Set(),
@@ -12,12 +12,18 @@ pub type Moves {
 
 pub fn Moves.new() -> Moves { Moves {} }
 
+// Whether a change that has yet to be noticed is a file's arrival from outside.
+pub fn Moves.brings_file(self, change: unix.Change) -> Bool {
+  not change.is_folder and change.kind is :moved_here and not @departures.has(change.move_id)
+}
+
 pub fn Moves.notice(edit self, path: Str, change: unix.Change) {
-  if not change.is_folder or change.was_listed { return }
+  if change.was_listed { return }
   if change.kind is :moved_away {
     @departures[change.move_id] = @from_outside.swap_remove(path)
   } else if change.kind is :moved_here {
-    if @departures.swap_remove(change.move_id) != false { @from_outside.add(path) }
+    is_from_outside = @departures.swap_remove(change.move_id) != false
+    if is_from_outside and change.is_folder { @from_outside.add(path) }
   } else if change.kind is :removed {
     @from_outside.swap_remove(path)
   }

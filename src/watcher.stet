@@ -127,28 +127,38 @@ pub fn Watcher.notice(edit self, changes: [unix.Change], heard_at: MonotonicTime
       @templates_due = @settled_time()
     } else if names.below(path, names.templates) is not none {
       @templates_due = @settled_time()
+    } else if names.last(path) == names.draft {
+      @moves.notice(path, change)  // So a form that's put in place doesn't come from outside.
     } else {
       is_reshaped = change.is_folder and change.kind is not :metadata_changed
       if is_reshaped or @tree.unreadable.has(path) { changed.add(path) }
-      @moves.notice(path, change)
       @stir_around(path)
 
       // A moved folder's files are listed as if they had been written.
       if change.is_folder and change.kind is :moved_here { moved.add(path) }
       was_only_moved = change.was_listed and names.is_inside_any(path, moved)
-      if not (was_only_moved or @bursts.is_routine(path, change)) {
-        @bursts.notice(
-          path,
-          change,
-          Clock.monotonic(),
-          folder => @newcomers.get(try @tree.id_at(folder))?.appeared,
-        )
+      if not (was_only_moved or @bursts.is_routine(path, change)) { @notice_writing(path, change) }
+
+      // Some copiers write each file elsewhere, and then move it in.
+      if @moves.brings_file(change) {
+        @notice_writing(path, unix.Change { id: change.id, kind: :closed_after_write })
       }
+
+      @moves.notice(path, change)
     }
   }
 
   @forget_ended_bursts(heard_at)
   @look_again(changed)
+}
+
+fn Watcher.notice_writing(edit self, path: Str, change: unix.Change) {
+  @bursts.notice(
+    path,
+    change,
+    Clock.monotonic(),
+    folder => @newcomers.get(try @tree.id_at(folder))?.appeared,
+  )
 }
 
 // While a folder may have to be held back, a burst that has stalled goes on until its files are
