@@ -65,6 +65,7 @@ pub fn start(take root: io.Folder, take options: Options) -> Watcher {
   if earlier is some(known) and known.root() == root_id {
     watcher.census = known
     watcher.look_again(Set.of([copy ""]))
+    watcher.find_stalled_copies()
   } else {
     began = Clock.now()
     watcher.look_again(Set.of([copy ""]))
@@ -76,6 +77,22 @@ pub fn start(take root: io.Folder, take options: Options) -> Watcher {
   for id in watcher.census.folders() { watcher.stir(id) }
   watcher.census.save(watcher.root)
   watcher
+}
+
+// A copy that stalled before the watch began has no events to show for it, but its file is open.
+fn Watcher.find_stalled_copies(edit self) {
+  for (top, id) in @tree.folders_from("") {
+    if not @newcomers.has(id) or @is_in_newcomer(top) { continue }
+
+    // A folder that can't be surveyed is reported when it's judged.
+    contents = arrivals.survey(@root.subfolder(top)) catch _ { continue }
+    file = contents.open_file else continue
+    @notice_writing(names.join(top, file), unix.Change { id: 0, kind: :written })
+  }
+}
+
+fn Watcher.is_in_newcomer(self, path: Str) -> Bool {
+  @tree.id_at(names.parent(path)) is some(parent) and @newcomers.has(parent)
 }
 
 // A path may have been reused, so this leaves out the folders that had been removed, and prefers
@@ -115,7 +132,9 @@ pub fn Watcher.notice(edit self, changes: [unix.Change], heard_at: MonotonicTime
 
   if changes.is_empty() {
     @moves = Moves()
-    if @newcomers.is_empty() { @census.mark_complete(Clock.now() - (Clock.monotonic() - heard_at)) }
+    if @newcomers.is_empty() {
+      @census.mark_complete(Clock.now() - (Clock.monotonic() - heard_at))
+    }
   }
 
   var changed = Set<Text>(), moved = Set<Text>()
@@ -392,10 +411,7 @@ fn Watcher.judge_arrival(edit self, top: Str, top_id: FolderId) {
       and (standing is not :fresh or not (arrival.was_moved_in or contents.has_files))
   }
 
-  if @tree.id_at(names.parent(top)) is some(parent) and @newcomers.has(parent) {
-    return @stir(top_id)
-  }
-
+  if @is_in_newcomer(top) { return @stir(top_id) }
   folders = @tree.folders_from(top)
   if folders.any(((_, id)) => @may_be_part_of_copy(id)) { return @hold_back(top, top_id) }
   contents = arrivals.survey(identity.open(@root, top, top_id) else return)
