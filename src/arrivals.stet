@@ -1,5 +1,6 @@
 // Tells a fresh folder from one that was copied or moved in.
 import io
+import ./bursts { Span }
 import ./census { Standing }
 import ./names
 import ./writers
@@ -25,7 +26,7 @@ pub fn survey(folder: io.Folder) -> Survey {
 pub fn is_empty(folder: io.Folder) -> Bool { folder.list_names().all(names.is_litter) }
 
 // How a new folder turned up.
-pub data Arrival { appeared: MonotonicTime, was_moved_in: Bool = false }
+pub data Arrival { appeared: Span, was_moved_in: Bool = false }
 
 // What's known of a new folder once all around it has gone quiet.
 pub data Evidence {

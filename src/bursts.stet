@@ -4,8 +4,14 @@
 import unix
 import ./names
 
+// When something happened. Events carry no times, so it's only known to have been `after` they were
+// last read, and `by` the time that it was noticed. Those are far apart if the watcher was held up.
+pub data Span { after: MonotonicTime, by: MonotonicTime }
+
+fn Span.meets(self, other: Span) -> Bool { other.after <= @by and @after <= other.by }
+
 // `folder_appeared` is when its folder turned up if that's new, and otherwise when it began.
-type Burst { began: MonotonicTime, latest: MonotonicTime, folder_appeared: MonotonicTime }
+type Burst { began: Span, latest: MonotonicTime, folder_appeared: Span }
 
 pub type Bursts {
   gap: Duration,  // the silence that ends a burst
@@ -20,12 +26,13 @@ const lead_time = 1s
 
 pub fn Bursts.new(gap: Duration) -> Bursts { Bursts { gap } }
 
-// Whether writing that's still going on began, or is in a folder that turned up, between a second
-// before `appeared` and the settle time after it.
-pub spec fn Bursts.holds(self, appeared: MonotonicTime) -> Bool {
+// Whether writing that's still going on may have begun, or is in a folder that may have turned up,
+// between a second before `appeared` and the settle time after it.
+pub spec fn Bursts.holds(self, appeared: Span) -> Bool {
   any _, burst in @by_folder {
-    appeared - 1s <= burst.began <= appeared + @gap
-      or appeared - 1s <= burst.folder_appeared <= appeared + @gap
+    (appeared.after - 1s <= burst.began.by and burst.began.after <= appeared.by + @gap)
+      or (appeared.after - 1s <= burst.folder_appeared.by
+        and burst.folder_appeared.after <= appeared.by + @gap)
   }
 }
 
@@ -38,11 +45,11 @@ pub fn Bursts.notice(
   edit self,
   path: Str,
   change: unix.Change,
-  now: MonotonicTime,
-  appeared: fn(Str) -> MonotonicTime?,
+  now: Span,
+  appeared: fn(Str) -> Span?,
 ) {
   // Nothing that's written releases a folder.
-  claim every time: MonotonicTime {
+  claim every time: Span {
     if (old self).holds(time) { @holds(time) }
   }
 
@@ -50,7 +57,7 @@ pub fn Bursts.notice(
   claim if not change.is_folder and change.kind is :created | :written | :closed_after_write {
     every above in names.ancestors(path) {
       @by_folder.get(above) is some(burst)
-        and burst.latest == now
+        and burst.latest == now.by
         and ((old @by_folder).has(above)
           or (burst.began == now and burst.folder_appeared == (appeared(above) else now)))
     }
@@ -59,7 +66,7 @@ pub fn Bursts.notice(
   if not is_write(change) { return }
 
   // The watch makes up a close for each file that it finds by listing a folder.
-  @note_file(path, change.kind is :closed_after_write and not change.was_listed, now)
+  @note_file(path, change.kind is :closed_after_write and not change.was_listed, now.by)
   folders = names.ancestors(path)
   for at, above in folders {
     invariant every folder in folders[..at] { @by_folder.has(folder) }
@@ -69,7 +76,7 @@ pub fn Bursts.notice(
 
     invariant every folder in folders {
       if @by_folder.get(folder) is some(burst) {
-        burst.latest == now
+        burst.latest == now.by
           and ((old @by_folder).has(folder)
             or (burst.began == now and burst.folder_appeared == (appeared(folder) else now)))
       }
@@ -77,7 +84,7 @@ pub fn Bursts.notice(
 
     if not @by_folder.has(above) {
       folder_appeared = appeared(above) else now
-      @by_folder[above] = Burst { began: now, latest: now, folder_appeared }
+      @by_folder[above] = Burst { began: now, latest: now.by, folder_appeared }
     }
   }
 }
@@ -134,9 +141,9 @@ pub fn Bursts.forget_quiet(edit self, now: MonotonicTime) {
 // Whether a copy that's still going on may have made a folder that `appeared`. Every burst counts,
 // since other writing may hide the copy's start in the folders above it. So does one that began
 // later in a folder that turned up with this one, which was waiting its turn too.
-pub fn Bursts.may_own(self, appeared: MonotonicTime) -> Bool {
+pub fn Bursts.may_own(self, appeared: Span) -> Bool {
   claim result == @holds(appeared)
 
-  (from, to) = (appeared - lead_time, appeared + @gap)
-  @by_folder.any((_, burst) => from <= burst.began <= to or from <= burst.folder_appeared <= to)
+  window = Span { after: appeared.after - lead_time, by: appeared.by + @gap }
+  @by_folder.any((_, burst) => burst.began.meets(window) or burst.folder_appeared.meets(window))
 }

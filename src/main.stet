@@ -67,7 +67,7 @@ fn serve(top: Path, options: watcher.Options) -> u8 {
   while not tasks.is_canceled() {
     (changes, heard_at) = next_changes(edit watch, state.next_due())
     state.notice(changes, heard_at)
-    if not tasks.is_canceled() { state.work(heard_at) }
+    if not tasks.is_canceled() { state.work() }
   }
 
   as_cleanup(() => state.stop())

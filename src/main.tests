@@ -1029,6 +1029,12 @@ test "a copy isn't over if its stalled file is closed just as the watcher looks"
   ])
 }
 
+test "a copier's folders turned up together, even if the watcher was held up between them"
+    with scenarios {
+  errands: Errands = [(:save_file, :dock, 0), (:copy_folders_first(:steady, true), :dock, 0)]
+  check_errands(errands, (:pause(each(1, 3)), 0))
+}
+
 test "a folder that's made ahead of time waits, even inside one that's older" with scenarios {
   with_watcher(() => {
     for path in ["Dock", "Dock/Deliveries", "Dock/Deliveries/Later"] {
@@ -1066,11 +1072,12 @@ test "a folder that's made ahead of time waits, even if the watcher is held up m
   with_machine(() => {
     process = start_watcher()
     make("Quay/Deliveries/Later")
+    held_up_at = each(0, 2)
     for n in 0..20 {
-      write("Quay/Deliveries/Sand/{n}", "x")
       wait(1s)
-      if n == 1 { process.signal(:stop) }
-      if n == 9 { process.signal(:cont) }
+      if n == held_up_at { process.signal(:stop) }
+      if n == 10 { process.signal(:cont) }
+      write("Quay/Deliveries/Sand/{n}", "x")
     }
 
     expect files_in("Quay/Deliveries/Later").is_empty()

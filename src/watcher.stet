@@ -7,7 +7,7 @@ import tasks
 import unix
 import zone
 import ./arrivals { Arrival, Evidence }
-import ./bursts { Bursts }
+import ./bursts { Bursts, Span }
 import ./census { Census, Standing }
 import ./furnisher
 import ./identity { FolderId }
@@ -43,6 +43,7 @@ pub type Watcher {
   newcomers: Map<FolderId, Arrival> = Map(),  // the folders that haven't been judged yet
   moves: Moves = Moves(),
   bursts: Bursts,
+  heard_at: MonotonicTime,  // the time up to which the events have been noticed
   report: Report = Report(),
   retry_due: MonotonicTime? = none,  // for a failed save, or a folder that couldn't be read
 }
@@ -54,6 +55,7 @@ pub fn start(take root: io.Folder, take options: Options) -> Watcher {
   var watcher = Watcher {
     root,
     bursts: Bursts(options.settle),
+    heard_at: Clock.monotonic(),
     options,
     book,
     census: Census(root_id),
@@ -169,13 +171,16 @@ pub fn Watcher.notice(edit self, changes: [unix.Change], heard_at: MonotonicTime
 
   @forget_ended_bursts(heard_at)
   @look_again(changed)
+  @heard_at = heard_at
 }
+
+fn Watcher.since_last_heard(self) -> Span { Span { after: @heard_at, by: Clock.monotonic() } }
 
 fn Watcher.notice_writing(edit self, path: Str, change: unix.Change) {
   @bursts.notice(
     path,
     change,
-    Clock.monotonic(),
+    @since_last_heard(),
     folder => @newcomers.get(try @tree.id_at(folder))?.appeared,
   )
 }
@@ -220,7 +225,7 @@ fn Watcher.look_again(edit self, changed: Set<Text>) {
 
 fn Watcher.greet(edit self, path: Str, id: FolderId) {
   if nesting.is_template_made(id, @records_above(path)) { return @set_standing(id, :fresh) }
-  edit arrival = @newcomers.get_or_insert(id, Arrival { appeared: Clock.monotonic() })
+  edit arrival = @newcomers.get_or_insert(id, Arrival { appeared: @since_last_heard() })
   if @moves.brought(path) { arrival.was_moved_in = true }
 }
 
@@ -258,7 +263,7 @@ pub fn Watcher.next_due(self) -> MonotonicTime? {
   [@due.values().min(), @templates_due, @retry_due, @bursts.next_end()].filter_map(at => at).min()
 }
 
-pub fn Watcher.work(edit self, heard_at: MonotonicTime) {
+pub fn Watcher.work(edit self) {
   // A folder becomes fresh only if it's judged so, or a template made it.
   claim before Census.set(_, id, standing) {
     standing is not :fresh
@@ -267,14 +272,14 @@ pub fn Watcher.work(edit self, heard_at: MonotonicTime) {
   }
 
   began = Clock.monotonic()
-  if @templates_due is some(at) and at <= heard_at { @load_templates() }
-  if @retry_due is some(at) and at <= heard_at {
+  if @templates_due is some(at) and at <= @heard_at { @load_templates() }
+  if @retry_due is some(at) and at <= @heard_at {
     @retry_due = none
     @look_again(Set.of(@tree.unreadable.keys()))
   }
 
   // New folders go first, so that nobody waits behind a revision of thousands of old ones.
-  var ready = @due.filter_map((id, at) => if at <= heard_at { id } else { none })
+  var ready = @due.filter_map((id, at) => if at <= @heard_at { id } else { none })
   ready.sort_by(id => (@book.records.has(id), copy (@tree.path_of(id) else "")))
   for id in ready {
     _ = @due.swap_remove(id)
