@@ -750,6 +750,22 @@ test "a deleted form stays deleted when Word saves its template, and leaves the 
   })
 }
 
+test "a deleted form stays deleted if it's renamed and later revised while its folder is away"
+    with scenarios {
+  with_inspections([("Permit.txt", "first")], ["2 Roof"], _ => {
+    remove("{roof}/Permit.txt")
+    away = each("Quay/Archived", "Quay/Deliveries/Roof")
+    rename(roof, away)
+    wait(a_while)
+    rename_in_template("Permit.txt", "1 Permit.txt")
+    wait(a_while)
+    write("Templates/Inspection/1 Permit.txt", "second")
+    wait(a_while)
+    rename(away, roof)
+    expect files_after_a_while(roof).is_empty()
+  })
+}
+
 // What each editor calls the new version until it's in place, and the old one afterwards.
 table Editor   | new_version: Str | old_version: Str {
   word         | "~WRD0000.tmp"   | "~WRL0001.tmp"
