@@ -766,6 +766,49 @@ test "a deleted form stays deleted if it's renamed and later revised while its f
   })
 }
 
+table Whereabouts | path: Str {
+  home            | "Quay/Inspections/2 Roof"
+  archive         | "Quay/Archived"
+  unnamed         | "Quay/Inspections/New Folder"
+  other_template  | "Quay/Deliveries/Roof"
+}
+
+type Development = rename_forms | revise_forms
+type Developments = List<(Whereabouts, Development)> where it.size <= 6
+
+test "wherever a folder has been, its forms follow a template that changes one step at a time" (
+  developments: Developments,
+  restarts: Bool,
+) with scenarios {
+  set_time_limit(120s)
+  forms = ["deleted", "signed", "untouched"]
+  with_inspections(forms.map(form => (form, form)), ["2 Roof"], process => {
+    remove("{roof}/deleted")
+    write("{roof}/signed", "mine")
+    var place = Whereabouts.home, name_ending = "", text_ending = ""
+    for n, (next_place, development) in developments {
+      if next_place != place { rename(place.path, next_place.path) }
+      place = next_place
+      wait(a_while)
+      for form in forms {
+        match development {
+          :rename_forms => rename_in_template("{form}{name_ending}", "{form} {n}")
+          :revise_forms => write("Templates/Inspection/{form}{name_ending}", "{form} {n}")
+        }
+      }
+
+      if development is :rename_forms { name_ending = " {n}" } else { text_ending = " {n}" }
+      wait(a_while)
+    }
+
+    if restarts { stop(process) }
+    if place != :home { rename(place.path, roof) }
+    if restarts { _ = start_command("root") }
+    expect files_after_a_while(roof)
+      == ["signed=mine", "untouched{name_ending}=untouched{text_ending}"]
+  })
+}
+
 // What each editor calls the new version until it's in place, and the old one afterwards.
 table Editor   | new_version: Str | old_version: Str {
   word         | "~WRD0000.tmp"   | "~WRL0001.tmp"
