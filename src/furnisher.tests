@@ -27,9 +27,11 @@ fn furnish_from(template_index: Int, name: Str) -> Text {
   folder = root.subfolder("job")
   id = identity.of(folder)
   blank = Record { folder: id, path: "job", template: "A", date: time.date(Moment.epoch()) }
-  template = templates.load(root).templates[template_index]
+  catalog = templates.load(root)
+  template = catalog.templates[template_index]
   var record = copy (book.records.get(id) else Record { ..blank, template: template.name })
   if record.template != template.name { record.change_template(template.name) }
+  if record.pending is none { renames.follow_former(edit record, catalog.templates) }
   values = Map.of_pairs([(copy "name", copy name)])
   outcome = furnish(folder, record, template, values, edit book)
   outcome.left_alone

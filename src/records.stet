@@ -130,7 +130,7 @@ pub fn Record.change_template(edit self, name: Str) {
   require @pending is none
 
   claim same_placements(@items, old @items)
-  claim @template == name and @folder == old @folder
+  claim @template == name and @folder == old @folder and @pending is none
 
   if name == @template { return }
 

@@ -10,6 +10,7 @@ import ./templates { Entry, Template }
 pub fn follow(edit record: Record, template: Template, values: Values) {
   // However the matching goes, no item is lost, repeated or changed.
   claim records.same_placements(record.items, old record.items)
+  claim record.folder == old record.folder and record.pending == old record.pending
 
   var matching = Matching { entries: template.entries, values, unmatched: traces(record) }
   matching.pair_subfolders()
@@ -42,6 +43,28 @@ pub fn follow(edit record: Record, template: Template, values: Values) {
 
     record.file(if records.is_dropped(it.key) { it.key } else { "/{it.key}" }, it.value)
   }
+}
+
+// Follows the templates that a folder has left, in case it goes back. Otherwise all the changes to
+// one would seem to have been made at once, and a form with a new name and contents would be new.
+pub fn follow_former(edit record: Record, templates: [Template]) {
+  require record.pending is none
+
+  claim records.same_placements(record.items, old record.items)
+  claim record.template == old record.template and record.folder == old record.folder
+
+  (home, unplaced) = (copy record.template, copy record.unplaced)
+  for template in templates {
+    invariant records.same_placements(record.items, old record.items)
+
+    if template.name != home and record.items.any((_, item) => item.former.has(template.name)) {
+      record.change_template(template.name)
+      follow(edit record, template, Values())
+    }
+  }
+
+  record.change_template(home)
+  record.unplaced = unplaced
 }
 
 // An entry, in terms of the template as the record last saw it.

@@ -16,6 +16,7 @@ import ./moves { Moves }
 import ./names
 import ./nesting
 import ./records { Record }
+import ./renames
 import ./report { Line, Report, Section }
 import ./templates { Catalog, Fit }
 import ./tree { Tree }
@@ -524,15 +525,32 @@ fn Watcher.keep_up(edit self, path: Str, record: Record) {
   @census.set(record.folder, :furnished)
   catalog = @catalog else return
   kept: Str? = if path == record.path { record.template } else { none }
-  fit = @choose(catalog, path, record.folder, kept) else return @remark_on(
-    record.folder,
-    :folders,
-    "not kept up to date: the template {record.template} no longer applies",
-  )
+  fit = @choose(catalog, path, record.folder, kept) else {
+    @keep_track(record)
+    remark = "not kept up to date: the template {record.template} no longer applies"
+    return @remark_on(record.folder, :folders, remark)
+  }
 
   var updated = Record { ..record, path }
   updated.change_template(catalog.templates[fit.index].name)
+  renames.follow_former(edit updated, catalog.templates)
   @furnish(path, updated, fit)
+}
+
+// A folder that's left as it is may fit its template again, so its record still follows that.
+fn Watcher.keep_track(edit self, record: Record) {
+  claim before Ledger.save(_, saved) {
+    saved.folder == record.folder and records.same_placements(saved.items, record.items)
+  }
+
+  catalog = @catalog else return
+  var updated = copy record
+  if catalog.templates.first_where(it => it.name == record.template) is some(template) {
+    renames.follow(edit updated, template, Map())
+  }
+
+  renames.follow_former(edit updated, catalog.templates)
+  if updated != record { @book.save(updated) }
 }
 
 fn Watcher.furnish(edit self, path: Str, record: Record, fit: Fit) {
