@@ -402,6 +402,49 @@ test "templates that trigger each other come to an end, whatever restarts there 
   })
 }
 
+type Destination = new_root | same_root
+
+// Puts a copy in place of everything in the tree.
+fn restore(destination: Destination) {
+  by_hand(root => {
+    restored = io.Folder.open_or_create("restored")
+    for entry in root.walk("", _ => true) {
+      if entry.stat.kind is :folder {
+        restored.make_folders(entry.name)
+      } else {
+        restored.save(entry.name, root.read(entry.name))
+      }
+    }
+
+    if destination is :new_root {
+      io.rename("root", "lost")
+      return io.rename("restored", "root")
+    }
+
+    io.make_folders("lost")
+    for name in root.list_names() {
+      io.rename("root/{name}", "lost/{name}")
+      io.rename("restored/{name}", "root/{name}")
+    }
+  })
+}
+
+test "in a restored tree, a copy isn't taken for the folder that once had its path" with scenarios {
+  with_machine(() => {
+    process = start_watcher()
+    make("Quay/Deliveries/Rebar")
+    wait(a_while)
+    rename("Quay/Deliveries/Rebar", "Quay/Archived")
+    write("Quay/Deliveries/Rebar/Photo", "x")
+    wait(a_while)
+    stop(process)
+    restore(:new_root)
+    write("Templates/Delivery/Ticket.txt", "new")
+    _ = start_watcher()
+    expect files_in("Quay/Deliveries/Rebar") == ["Photo=x"]
+  })
+}
+
 test "a tree that's restored from a backup is still kept up to date, and gets nothing back"
     with scenarios {
   with_machine(() => {
@@ -410,20 +453,7 @@ test "a tree that's restored from a backup is still kept up to date, and gets no
     wait(a_while)
     remove("Quay/Deliveries/B/Docket.txt")
     stop(process)
-    by_hand(root => {
-      restored = io.Folder.open_or_create("restored")
-      for entry in root.walk("", _ => true) {
-        if entry.stat.kind is :folder {
-          restored.make_folders(entry.name)
-        } else {
-          restored.save(entry.name, root.read(entry.name))
-        }
-      }
-
-      io.rename("root", "lost")
-      io.rename("restored", "root")
-    })
-
+    restore(each(:new_root, :same_root))
     write("Templates/Delivery/Docket.txt", "revised")
     _ = start_watcher()
     expect files_in("Quay/Deliveries") == ["A/Docket.txt=revised", "Sand/Weight.txt=old"]
