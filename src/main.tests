@@ -461,6 +461,69 @@ test "a tree that's restored from a backup is still kept up to date, and gets no
   })
 }
 
+table Berth | path: Str {
+  delivery  | "Quay/Deliveries/Rebar"
+  unnamed   | "Quay/Deliveries/New Folder"
+  archive   | "Quay/Archived"
+}
+
+type Chore =
+  | make(Berth)
+  | copy_in(Berth)
+  | move(Berth, Berth)
+  | add_photo(Berth)
+  | delete_docket(Berth)
+
+type Chores = List<Chore> where it.size <= 6
+
+fn do_chores(chores: [Chore]) {
+  for chore in chores {
+    by_hand(root => match chore {
+      :make(berth) => root.make_folders(berth.path)
+      :copy_in(berth) | :add_photo(berth) => if root.exists(berth.path)
+          == (chore is :add_photo(_)) {
+        root.make_folders(berth.path)
+        root.save("{berth.path}/Photo", "x")
+      }
+      :move(from, to) => if root.exists(from.path) and not root.exists(to.path) {
+        root.rename_new(from.path, to.path)
+      }
+      :delete_docket(berth) => root.remove("{berth.path}/Docket.txt")
+    })
+
+    wait(a_while)
+  }
+}
+
+// Returns the report, and all that's in the tree.
+fn end_of_history(before: [Chore], restored_to: Destination?, after: [Chore]) -> List<Text> {
+  var found = List<Text>()
+  with_machine(() => {
+    // Each delivery has a subfolder that only the nesting rule keeps from being furnished.
+    write("Templates/Delivery/applies-to.txt", "**/Deliveries/*")
+    make("Templates/Delivery/Deliveries/Part")
+    process = start_watcher()
+    do_chores([:make(:delivery)] + before)
+    stop(process)
+    if restored_to is some(destination) { restore(destination) }
+    write("Templates/Delivery/Docket.txt", "revised")
+    _ = start_watcher()
+    do_chores(after)
+    found = [report_after_a_while()] + all_in("Quay")
+  })
+
+  found
+}
+
+test "whatever its folders have been through, a restored tree goes on as the original would" (
+  before: Chores,
+  destination: Destination,
+  after: Chores,
+) with scenarios {
+  set_time_limit(120s)
+  expect end_of_history(before, destination, after) == end_of_history(before, none, after)
+}
+
 test "whatever fails while it works, the forms end up right and the edit is kept" with scenarios {
   with_machine(() => {
     process = start_watcher()
