@@ -82,6 +82,7 @@ None.
   mended.
 
 **Records**
-- If the whole tree is restored or moved to another disk, its furnished folders are found again by
-  their paths. A single folder that's restored counts as a copy.
+- If the whole tree is restored or moved to another disk while the watcher is stopped, its folders
+  are found again by the paths that they last had. That goes for a restore into the emptied root
+  too. A single folder that's restored counts as a copy.
 - A damaged record stops the watcher from starting. A folder whose record is lost is left as it is.

@@ -18,6 +18,9 @@ data Saved {
   root: FolderId,
   standings: Map<FolderId, Standing> = Map(),
   complete_at: Moment? = none,  // the last time that it had every folder in the tree
+  // These two are for a restored tree. Earlier versions kept neither.
+  templates: FolderId? = none,
+  paths: Map<FolderId, Text> = Map(),  // where each folder that isn't ordinary was last seen
 }
 
 Saved is Bytes { is_saved = true }
@@ -41,6 +44,8 @@ pub fn Census.save(edit self, root: io.Folder) {
 }
 
 pub fn Census.root(self) -> FolderId { @saved.root }
+pub fn Census.templates(self) -> FolderId? { @saved.templates }
+pub fn Census.path_of(self, id: FolderId) -> Str? { try @saved.paths.get(id) }
 pub fn Census.standing(self, id: FolderId) -> Standing? { try @saved.standings.get(id) }
 pub fn Census.folders(self) -> List<FolderId> { @saved.standings.keys() }
 
@@ -49,7 +54,21 @@ pub fn Census.set(edit self, id: FolderId, standing: Standing) {
   @saved.standings[id] = standing
 }
 
+pub fn Census.note_templates(edit self, id: FolderId) {
+  @saved.templates = id
+  @has_changed = true
+}
+
+pub fn Census.note_path(edit self, id: FolderId, path: Str) {
+  claim @standing(id) == (old self).standing(id)
+
+  if @standing(id) is none | some(:ordinary) or @path_of(id) == path { return }
+  @saved.paths[id] = path
+  @has_changed = true
+}
+
 pub fn Census.forget(edit self, id: FolderId) {
+  _ = @saved.paths.swap_remove(id)
   if @saved.standings.swap_remove(id) is not none { @has_changed = true }
 }
 

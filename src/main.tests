@@ -461,6 +461,18 @@ test "a tree that's restored from a backup is still kept up to date, and gets no
   })
 }
 
+test "new Templates alone don't make a restored tree" with scenarios {
+  with_machine(() => {
+    stop(start_watcher())
+    rename("Templates", "Old templates")
+    write("Templates/Delivery/applies-to.txt", "*/Deliveries/*")
+    write("Templates/Delivery/Docket.txt", "new")
+    make("Quay/Deliveries/Rebar")
+    _ = start_watcher()
+    expect files_in("Quay/Deliveries/Rebar") == ["Docket.txt=new"]
+  })
+}
+
 table Berth | path: Str {
   delivery  | "Quay/Deliveries/Rebar"
   unnamed   | "Quay/Deliveries/New Folder"

@@ -18,6 +18,7 @@ import ./nesting
 import ./records { Record }
 import ./renames
 import ./report { Line, Report, Section }
+import ./restores
 import ./templates { Catalog, Fit }
 import ./tree { Tree }
 import ./workbench
@@ -52,29 +53,31 @@ pub type Watcher {
 pub fn start(take root: io.Folder, take options: Options) -> Watcher {
   book = ledger.open(root)
   earlier = census.load(root)
-  root_id = identity.of(root)
+  (root_id, templates_id) = (identity.of(root), identity.of(root.subfolder(names.templates)))
   var watcher = Watcher {
     root,
     bursts: Bursts(options.settle),
     heard_at: Clock.monotonic(),
     options,
     book,
-    census: Census(root_id),
+    census: earlier else Census(root_id),
   }
 
   watcher.templates_due = watcher.settled_time()
 
-  // In a tree that was restored or moved to another disk, every folder has a new identity.
-  if earlier is some(known) and known.root() == root_id {
-    watcher.census = known
-    watcher.look_again(Set.of([copy ""]))
+  began = Clock.now()
+  watcher.look_again(Set.of([copy ""]))
+  if earlier is some(known) and not restores.was_restored(known, watcher.tree, templates_id) {
     watcher.find_stalled_copies()
   } else {
-    began = Clock.now()
-    watcher.look_again(Set.of([copy ""]))
-    if earlier is some(old_census) { watcher.adopt_by_path(old_census) }
+    watcher.census = Census(root_id)
     watcher.take_first_census(began)
+    if earlier is some(known) {
+      restores.carry_over(known, watcher.tree, edit watcher.census, edit watcher.book)
+    }
   }
+
+  watcher.census.note_templates(templates_id)
 
   // Some of these may have gone while the watcher wasn't running.
   for id in watcher.census.folders() { watcher.stir(id) }
@@ -96,16 +99,6 @@ fn Watcher.find_stalled_copies(edit self) {
 
 fn Watcher.is_in_newcomer(self, path: Str) -> Bool {
   @tree.id_at(names.parent(path)) is some(parent) and @newcomers.has(parent)
-}
-
-// A path may have been reused, so this leaves out the folders that had been removed, and prefers
-// the latest of the rest.
-fn Watcher.adopt_by_path(edit self, old_census: Census) {
-  lost = old_census.folders().filter(id => @tree.path_of(id) is none)
-  for record in reverse lost.filter_map(id => copy @book.records.get(id)).sorted_by(it => it.date) {
-    id = @tree.id_at(record.path) else continue
-    if not @book.records.has(id) { @book.save(Record { ..record, folder: id }) }
-  }
 }
 
 fn Watcher.take_first_census(edit self, began: Moment) {
@@ -373,6 +366,8 @@ fn Watcher.attend_to(edit self, id: FolderId) {
     _ = @newcomers.swap_remove(id)
     return @report.set(:folder(id), [])
   }
+
+  @census.note_path(id, path)
 
   // A step that was cut short is finished even if no template applies now, since its draft may hold
   // someone's work.
