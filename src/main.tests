@@ -336,6 +336,19 @@ test "a deleted form stays deleted when its folder goes to other templates and b
   })
 }
 
+// The simulated disk keeps no times of birth, and gives a removed folder's inode to the next.
+test "a new folder isn't taken for a removed one whose inode it has" with scenarios {
+  with_watcher(() => {
+    make("Quay/Deliveries/Lime")
+    wait(a_while)
+    remove("Quay/Deliveries/Lime")
+    wait(1s)
+    for name in ["A", "B", "C"] { make("Quay/Deliveries/{name}") }
+    expect files_after_a_while("Quay/Deliveries")
+      == ["A/Docket.txt=A", "B/Docket.txt=B", "C/Docket.txt=C", "Sand/Weight.txt=old"]
+  })
+}
+
 test "a full disk is reported, and the work is finished once there's room" with scenarios {
   with_machine(() => {
     process = start_watcher()
