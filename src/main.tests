@@ -349,6 +349,34 @@ test "a new folder isn't taken for a removed one whose inode it has" with scenar
   })
 }
 
+type Past = furnished | copied | old
+
+test "whatever was removed just before it, a folder is judged on its own arrival" (
+  past: Past,
+  is_copy: Bool,
+  has_same_name: Bool,
+  delay: Second,
+) with scenarios {
+  set_time_limit(120s)
+  with_watcher(() => {
+    removed = if past is :old { "Sand" } else { "Lime" }
+    if past is :furnished { make("Quay/Deliveries/Lime") }
+    if past is :copied { write("Quay/Deliveries/Lime/Photo", "x") }
+    wait(a_while)
+    name = if has_same_name { removed } else { "Rebar" }
+    by_hand(root => {
+      root.remove_tree("Quay/Deliveries/{removed}")
+      if delay > 0 { _ = tasks.sleep(1s * delay) }
+      root.make_folders("Quay/Deliveries/{name}")
+      if is_copy { root.save("Quay/Deliveries/{name}/Photo", "x") }
+    })
+
+    write("Templates/Delivery/Ticket.txt", "")
+    expect files_after_a_while("Quay/Deliveries/{name}").join(" ")
+      == if is_copy { "Photo=x" } else { "Docket.txt={name} Ticket.txt=" }
+  })
+}
+
 test "a full disk is reported, and the work is finished once there's room" with scenarios {
   with_machine(() => {
     process = start_watcher()
