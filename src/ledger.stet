@@ -40,6 +40,11 @@ pub fn Ledger.save(edit self, record: Record) {
   @records[record.folder] = record
 }
 
+// Only for a folder that no longer exists.
+pub fn Ledger.forget(edit self, id: FolderId) {
+  if @records.swap_remove(id) is not none { @folder.remove(file_name(id)) }
+}
+
 fn file_name(id: FolderId) -> Text {
   if id.born is some(born) { "{id.inode}-{born}.json" } else { "{id.inode}.json" }
 }

@@ -9,6 +9,7 @@ import system
 import tasks
 import unix
 import zone
+import ./ledger
 import ./names
 import ./watcher { Watcher }
 import ./furnisher
@@ -17,6 +18,9 @@ import ./furnisher
 claim never uses furnisher.furnish except [Watcher.furnish_if_ready, Watcher.keep_up]
 claim never uses Watcher.furnish_if_ready except [Watcher.attend_to]
 claim never uses Watcher.keep_up except [Watcher.attend_to]
+
+// A record is given up only when Linux says that its folder was removed.
+claim never uses ledger.Ledger.forget except [Watcher.forget_removed]
 
 // Fills new folders below ROOT from the templates in ROOT/Templates, and keeps their untouched
 // forms up to date.

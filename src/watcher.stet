@@ -133,6 +133,8 @@ pub fn Watcher.notice(edit self, changes: [unix.Change], heard_at: MonotonicTime
     }
   }
 
+  @forget_removed(changes)
+
   var changed = Set<Text>(), moved = Set<Text>()
   for change in changes {
     path = system.decode_file_name(change.name)
@@ -166,6 +168,21 @@ pub fn Watcher.notice(edit self, changes: [unix.Change], heard_at: MonotonicTime
   @forget_ended_bursts(heard_at)
   @look_again(changed)
   @heard_at = heard_at
+}
+
+// With no time of birth, the next new folder may have a removed one's identity. If any folder has
+// moved too, the map may not show which was removed, and it's safer to keep every record.
+fn Watcher.forget_removed(edit self, changes: [unix.Change]) {
+  if changes.any(it => it.is_folder and it.kind is :moved_away | :moved_here) { return }
+  for change in changes {
+    if not change.is_folder or change.kind is not :removed { continue }
+    for (_, id) in @tree.folders_from(system.decode_file_name(change.name)) {
+      if id.born is not none { continue }
+      @census.forget(id)
+      _ = @newcomers.swap_remove(id)
+      @book.forget(id) catch e { Log.line("{e}") }
+    }
+  }
 }
 
 fn Watcher.since_last_heard(self) -> Span { Span { after: @heard_at, by: Clock.monotonic() } }
