@@ -18,6 +18,15 @@ test "a name stays in its own cell of a CSV file" {
   expect filled("a.csv", "\u{feff}\{\{name}},y\r\n", "a,b") == "\u{feff}\"a,b\",y\r\n"
 }
 
+test "an inch mark, tabs or decimal commas don't spoil a CSV file" {
+  (form, expected) = each(
+    ("6\" pipe,\{\{name}}\nBolts,9\n", "6\" pipe,\"a,b\"\nBolts,9\n"),
+    ("Job\t\{\{name}}\nBolts\t9\n", "Job\ta,b\nBolts\t9\n"),
+    ("Job;\{\{name}}\nSizes;1,5 or 2,5\n", "Job;a,b\nSizes;1,5 or 2,5\n"),
+  )
+  expect filled("a.csv", form, "a,b") == expected
+}
+
 test "a file is copied exactly when there's nothing to fill in" (contents: List<u8>, text: Text) {
   file = each("a.txt", "a.csv", "a.xml", "a.jpg")
   expect Form(file, contents).fill(Map()) == contents
