@@ -27,6 +27,54 @@ test "an inch mark, tabs or decimal commas don't spoil a CSV file" {
   expect filled("a.csv", form, "a,b") == expected
 }
 
+table Cell     | written: Str      | means: Str {
+  word         | "Bolts"           | "Bolts"
+  empty        | ""                | ""
+  inch_mark    | `6" pipe`         | `6" pipe`
+  blank        | `Re {{name}}`     | `Re {{name}}`
+  marked_blank | `6" {{name}}`     | `6" {{name}}`
+  quoted       | "\"a,;\t\"\"\n\"" | "a,;\t\"\n"
+  quoted_blank | `"a"",{{name}}"`  | `a",{{name}}`
+  punctuated   | "1?5?6?7"         | "1?5?6?7"
+}
+
+table Separator | mark: Str | other: Str {
+  comma         | ","       | ";"
+  semicolon     | ";"       | ","
+  tab           | "\t"      | ","
+}
+
+// Reads cells as a spreadsheet does, for which a quote is special only at the start of one.
+fn read_cells(text: Str, separator: Separator) -> List<Text> {
+  var cells: List<Text> = [""], is_quoted = false, may_open = true
+  for c in text.chars {
+    if c == '"' and (is_quoted or may_open) {
+      if not is_quoted and not cells[cells.size - 1].is_empty() { cells[cells.size - 1].push('"') }
+      (is_quoted, may_open) = (not is_quoted, true)
+    } else if not is_quoted and ("{c}" == separator.mark or c == '\n') {
+      cells.push("")
+      may_open = true
+    } else {
+      cells[cells.size - 1].push_char(c)
+      may_open = false
+    }
+  }
+
+  cells
+}
+
+test "whatever is in a CSV form, filling it changes only the cells that have blanks" (
+  rows: List<[Cell; 2]>,
+  separator: Separator,
+) {
+  name = each("Roof", `6" pipe`, "a,b;c\td", "a\nb")
+  table_rows = [[Cell.word, Cell.blank]] + rows
+  form = table_rows.map(row => row.map(cell => copy cell.written).join(separator.mark)).join("\n")
+  cells = table_rows.flat_map(row => row.map(cell => cell.means.replace("?", separator.other)))
+  expect read_cells(filled("a.csv", form.replace("?", separator.other), name), separator)
+    == cells.map(cell => cell.replace(`{{name}}`, name))
+}
+
 test "a file is copied exactly when there's nothing to fill in" (contents: List<u8>, text: Text) {
   file = each("a.txt", "a.csv", "a.xml", "a.jpg")
   expect Form(file, contents).fill(Map()) == contents
