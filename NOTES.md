@@ -63,6 +63,7 @@ None.
   the top of the folder as "Recovered 1 NAME".
 - New forms and subfolders get their folder's permissions, and its owner and group where the watcher
   may set those.
+- A CSV form's separator is whichever of comma, semicolon and tab splits the most of its rows.
 - A blank with no value is left as it's written. A pattern's blank takes as little as it can, and
   takes the place of a built-in one of the same name.
 

@@ -90,19 +90,46 @@ fn escape_markup(value: Str) -> Text {
 
 // Fills each cell by itself, so that a comma in a name can't shift the columns.
 fn fill_csv(text: Str, values: Values) -> Text {
-  separator: u8 = if text.count(";") > text.count(",") { ';' } else { ',' }
-  var start = text.size - text.trim_prefix("\u{feff}").size, is_quoted = false
-  var filled = copy text[..start]
-  for at, byte in text.bytes {
-    if byte == '"' { is_quoted = not is_quoted }
+  body = text.trim_prefix("\u{feff}")
+  separator = separator_of(body)
+  var filled = copy text[..text.size - body.size]
+  for (cell, ending) in split_cells(body, separator) {
+    filled.add(fill_cell(cell, separator, values))
+    filled.add(ending)
+  }
+
+  filled
+}
+
+// The separator is the one that leaves the fewest rows in one piece, and then makes the most cells.
+fn separator_of(csv: Str) -> u8 {
+  ",;\t".bytes.min_by(separator => {
+    cells = split_cells(csv, separator)
+    var whole_rows = 0, is_row_start = true
+    for (cell, ending) in cells {
+      is_row_end = ending.get(0) != separator
+      if is_row_start and is_row_end and not cell.is_empty() { whole_rows += 1 }
+      is_row_start = is_row_end
+    }
+
+    (whole_rows, -cells.size)
+  }) else panic("there are three")
+}
+
+// Returns each cell as it's written, and the separator or line break after it. A quote is an
+// ordinary character, such as an inch mark, in a cell that doesn't begin with one.
+fn split_cells(csv: Str, separator: u8) -> List<(Str, Str)> {
+  var cells = List<(Str, Str)>(), start = 0, is_quoted = false
+  for at, byte in csv.bytes {
+    if byte == '"' and csv[start] == '"' { is_quoted = not is_quoted }
     if not is_quoted and (byte == separator or byte is '\r' | '\n') {
-      filled.add(fill_cell(text[start..at], separator, values))
-      filled.push_char(Char(byte))
+      cells.push((csv[start..at], csv[at..at + 1]))
       start = at + 1
     }
   }
 
-  filled + fill_cell(text[start..], separator, values)
+  cells.push((csv[start..], ""))
+  cells
 }
 
 fn fill_cell(cell: Str, separator: u8, values: Values) -> Text {
