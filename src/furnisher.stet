@@ -327,7 +327,8 @@ fn Furnisher.meet(
   claim before Workbench.take_step(bench, step, _) {
     step.kind is :add
       or (last Workbench.condition(_, seen) returned :untouched
-        and bench.record.items.get(key) == seen)
+        and bench.record.items.get(key) == seen
+        and (step.kind is :move or step.item.path == seen.path))
   }
 
   // The nesting rule knows a template's subfolders by their records, so each new one is recorded as

@@ -36,6 +36,11 @@ pub fn open(root: io.Folder) -> Ledger {
 }
 
 pub fn Ledger.save(edit self, record: Record) {
+  // The claims that a step is saved first rest on this.
+  claim if succeeds {
+    any io.Folder.save(_, name, _) returned _ { name == file_name(record.folder) }
+  }
+
   @folder.save(file_name(record.folder), json.encode(record))
   @records[record.folder] = record
 }

@@ -9,7 +9,10 @@ import system
 import tasks
 import unix
 import zone
+import ./census
 import ./ledger
+import ./report
+import ./workbench
 import ./names
 import ./watcher { Watcher }
 import ./furnisher
@@ -18,6 +21,20 @@ import ./furnisher
 claim never uses furnisher.furnish except [Watcher.furnish_if_ready, Watcher.keep_up]
 claim never uses Watcher.furnish_if_ready except [Watcher.attend_to]
 claim never uses Watcher.keep_up except [Watcher.attend_to]
+
+// And the claims on a furnishing cover every change that isn't to the watcher's own files.
+claim never uses files except [
+  ledger.open,
+  ledger.Ledger.save,
+  ledger.Ledger.forget,
+  census.Census.save,
+  report.Report.save,
+  files.read,
+  io.Folder.open_to_edit,
+  io.Folder.lock,
+  furnisher.furnish,
+  workbench.open,
+]
 
 // A record is given up only when Linux says that its folder was removed.
 claim never uses ledger.Ledger.forget except [Watcher.forget_removed]

@@ -34,6 +34,17 @@ pub fn Workbench.tidy(edit self, edit book: Ledger) {
 
 // Prepares a form that has no earlier version.
 pub fn Workbench.draft_form(self, contents: [u8]) {
+  claim never uses files except [
+    files.read,
+    io.Folder.create_new,
+    io.File.add,
+    io.File.sync,
+    io.File.close,
+    io.Folder.sync,
+    file_details.set_metadata,
+  ]
+  claim before io.Folder.create_new(_, path, _) { path == draft }
+
   file = @folder.create_new(draft, none)
   file.add(contents)
   @share_like_folder(file, 0o666)
@@ -44,10 +55,16 @@ pub fn Workbench.draft_form(self, contents: [u8]) {
 
 // Prepares a new version of the form at `path`, with the same owner and permissions.
 pub fn Workbench.draft_revision(self, path: Str, contents: [u8]) {
+  claim never uses files except [io.Folder.stage]
+  claim before io.Folder.stage(at: staged) { staged == draft }
+
   @folder.stage(path, contents, at: draft)
 }
 
 pub fn Workbench.draft_subfolder(self) -> identity.FolderId {
+  claim never uses files except [files.read, io.Folder.make_folders, file_details.set_metadata]
+  claim before io.Folder.make_folders(path: made_at) { made_at == draft }
+
   @folder.make_folders(draft)
   made = @folder.subfolder(draft)
   @share_like_folder(made, 0o3777)
@@ -93,6 +110,18 @@ pub fn Workbench.take_step(edit self, step: Step, edit book: Ledger) {
 
 // These aren't durable until `conclude` syncs them.
 fn Workbench.act(self, step: Step) {
+  // A step takes nothing away but its own item.
+  claim before io.Folder.swap(_, one, other, _) { one == draft and other == step.item.path }
+  claim before io.Folder.remove_folder_if_empty(_, removed, _) { removed == step.item.path }
+  claim before io.Folder.rename_new(_, from, _, _) {
+    from == draft
+      or if step.kind is :move {
+        @record.items.get(step.key)?.path == from
+      } else {
+        step.kind is :withdraw and from == step.item.path
+      }
+  }
+
   path = step.item.path
   match step.kind {
     :add => @folder.rename_new(draft, path, durable: false)
