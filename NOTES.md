@@ -1,7 +1,29 @@
 # Notes
 
 ## Open questions about the spec
-None.
+Where one of these names a rule below, that rule can still be broken in that way.
+
+1. **May a new folder wait for all the writing near it?** An empty folder that a copier makes ahead
+   of time is furnished mid-copy (rule 3) if the copy was already writing in an old folder, or had
+   stalled in one when the watcher started. That looks the same as a person at work beside a copy.
+   The alternative is to furnish nothing while anything is being written, which could take hours.
+2. **When it's unclear which form is which, should a folder get the doubtful one?** It does, so the
+   pairs of changes in README.md can bring back a deleted form or subfolder (rules 2 and 7). The
+   likeliest is keeping "Permit old.docx" as a copy while revising the permit. The alternative is to
+   withhold new forms from folders that deleted one which changed at the same time, and list them.
+3. **Should it refuse to run where it's half blind?** It runs, with no warning. Unless it's root, it
+   takes another user's stalled copy for a finished one (rule 3). With no times of birth, as before
+   Linux 5.8, a new folder can be taken for a removed one whose inode it has: if that was removed
+   while the watcher was stopped or just as another was moved, or was a template's subfolder.
+4. **Whose is a form that two nested templates both have?** It's the outer one's. The inner one
+   lists it as edited, and doesn't supply its own if the outer one drops it (rule 8). The
+   alternative is to report such a pair as a mistake.
+5. **Should waiting have a limit?** It has none. A folder that's made just as a file is opened waits
+   until that's closed, and is listed. If someone fills it meanwhile, it's taken for a copy. A
+   folder that's never quiet, as with a camera writing to it, is neither updated nor listed
+   (rule 6). A limit would risk furnishing a slow copy.
+6. **Should a folder wait for the names of those above it?** It doesn't, so below a site that's
+   still called New Folder, forms have that name until it's changed. One that's edited keeps it.
 
 ## Rules that must always hold
 1. A form that someone has edited is never overwritten or removed.
@@ -19,7 +41,7 @@ None.
 **Which folders are furnished**
 - A folder is fresh once it has stayed empty for the settle time. So a copy that makes a folder and
   then writes nothing for that long is taken for a person, and a person who fills a new folder
-  sooner is taken for a copy.
+  sooner is taken for a copy. Renaming it in that time starts the wait again.
 - Of a new tree of empty folders, only the innermost are fresh.
 - A copy of a furnished folder isn't kept up to date.
 - Folders that were there before the first run are never furnished or listed. But one that was empty
@@ -52,6 +74,7 @@ None.
   So does one of which Linux won't say, as on a network mount.
 - A subfolder is renamed with everything in it, once nothing in it is open. It's removed only if
   empty. One that a person made before the template had it keeps its name, and is in the report.
+- A subfolder that someone makes in place of one of the template's is taken for that one.
 - A name that's left by a deleted form or subfolder may go to a different one. From then on the
   deleted one isn't recognized if it's restored, and the report lists it under its new name.
 - An edited form keeps its name, so a form that should have that name waits, and is in the report.
@@ -86,4 +109,5 @@ None.
 - If the whole tree is restored or moved to another disk while the watcher is stopped, its folders
   are found again by the paths that they last had. That goes for a restore into the emptied root
   too. A single folder that's restored counts as a copy.
+- A report that's deleted is written again when it next changes, or at the next start.
 - A damaged record stops the watcher from starting. A folder whose record is lost is left as it is.

@@ -10,12 +10,12 @@ import tasks
 import unix
 import zone
 import ./census
-import ./ledger
-import ./report
-import ./workbench
-import ./names
-import ./watcher { Watcher }
 import ./furnisher
+import ./ledger
+import ./names
+import ./report
+import ./watcher { Watcher }
+import ./workbench
 
 // So the claims on how the watcher furnishes a folder cover the whole program.
 claim never uses furnisher.furnish except [Watcher.furnish_if_ready, Watcher.keep_up]

@@ -198,7 +198,7 @@ fn Watcher.notice_writing(edit self, path: Str, change: unix.Change) {
 
 // While a folder may have to be held back, a burst that has stalled goes on until its files are
 // closed. One that's found closed counts as written just now, since its events may still be to
-// come.
+// come. With no folder to hold back, one that's still open is set aside.
 fn Watcher.forget_ended_bursts(edit self, heard_at: MonotonicTime) {
   for file in @bursts.stalled_files(heard_at) {
     is_open = writers.is_being_written(@root, file) catch _ { true }
