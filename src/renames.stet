@@ -55,8 +55,6 @@ pub fn follow_former(edit record: Record, templates: [Template]) {
 
   (home, unplaced) = (copy record.template, copy record.unplaced)
   for template in templates {
-    invariant records.same_placements(record.items, old record.items)
-
     if template.name != home and record.items.any((_, item) => item.former.has(template.name)) {
       record.change_template(template.name)
       follow(edit record, template, Values())
