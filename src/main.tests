@@ -1439,3 +1439,112 @@ test "however templates trigger one another and their tree is renamed, it comes 
     }
   })
 }
+
+// The tests from here on have a settle time of one second, and small templates for inspections and
+// for their sites.
+const quick_settle = "--settle 1s"
+
+fn write_in_template(template: Str, files: [(Str, Str)]) {
+  for (path, text) in files {
+    at = "Templates/{template}/{path.trim_suffix("/")}"
+    if path.ends_with("/") { make(at) } else { write(at, text) }
+  }
+}
+
+// With no `site_files`, there's no template for sites.
+fn with_sites(site_files: [(Str, Str)], scene: fn(HostProcess)) {
+  files: List<(Str, [u8])> = [
+    ("root/Templates/Inspection/applies-to.txt", `{{site}}/Inspections/{{number}} {{subject}}`),
+    ("root/Templates/Inspection/Sign-off.txt", `Inspection {{name}}`),
+  ]
+  scenarios.run(main, autostart: false, files: files, () => {
+    for path in ["Templates/Inspection/Photos", "Quay/Inspections", "Mill/Videos"] { make(path) }
+    if not site_files.is_empty() {
+      write_in_template("Site", site_files)
+      write("Templates/Site/applies-to.txt", `{{site}}`)
+    }
+
+    scene(start_watcher(quick_settle))
+  })
+}
+
+fn text_of(path: Str) -> Text? { read_file("root/{path}") }
+
+// What the report says about a path, which is "" if it isn't listed.
+fn remark_on(path: Str) -> Text {
+  report = text_of(names.report) else panic("there's no report")
+  report.split_text("\n  {path}\n").list()[1..].map(rest => rest.cut('\n').0.trim()).join("; ")
+}
+
+fn is_report_empty() -> Bool { text_of(names.report)?.ends_with("left alone.\n") == true }
+
+// Does something four times a second.
+fn keep_doing(seconds: Int, deed: fn(io.Folder) fails io.Error) {
+  for _ in 0..4 * seconds {
+    by_hand(deed)
+    wait(250ms)
+  }
+}
+
+fn add_to_log(root: io.Folder, path: Str) {
+  log = root.open_to_write(path)
+  log.write_at(log.size(), "x")
+  log.close()
+}
+
+fn keep_logging(path: Str, seconds: Int) { keep_doing(seconds, root => add_to_log(root, path)) }
+
+const slab = "Yard/Inspections/12 Slab"
+
+fn with_slab(scene: fn()) {
+  with_sites([("Inspections/", ""), ("Contacts.txt", `{{site}}`)], _ => {
+    for path in ["Yard", slab] {
+      make(path)
+      wait(a_while)
+    }
+
+    scene()
+  })
+}
+
+test "a job that's never quiet is still kept up to date, and so is its site" with scenarios {
+  with_slab(() => {
+    keep_logging("{slab}/Photos/cure.csv", 2)
+    write("Templates/Site/Contacts.txt", `v2 {{site}}`)
+    write("Templates/Inspection/Sign-off.txt", `v2 {{name}}`)
+    keep_logging("{slab}/Photos/cure.csv", 15)
+    expect text_of("Yard/Contacts.txt") == "v2 Yard"
+    expect text_of("{slab}/Sign-off.txt") == "v2 12 Slab"
+    rename(slab, "Yard/Inspections/13 Slab")
+    keep_logging("Yard/Inspections/13 Slab/Photos/cure.csv", 15)
+    expect text_of("Yard/Inspections/13 Slab/Sign-off.txt") == "v2 13 Slab"
+  })
+}
+
+test "a subfolder isn't renamed under a logger, and what has to wait is listed" with scenarios {
+  with_slab(() => {
+    write("{slab}/Sign-off.txt", "signed")
+    keep_logging("{slab}/Photos/cure.csv", 2)
+    write("Templates/Inspection/Sign-off.txt", `v2 {{name}}`)
+    rename_in_template("Photos", "Site photos")
+    keep_logging("{slab}/Photos/cure.csv", 15)
+    log = "cure.csv={"x".repeat(4 * 17)}"
+    expect all_in(slab) == ["Photos/", "Photos/{log}", "Sign-off.txt=signed"]
+    expect remark_on("{slab}/Photos").starts_with("not renamed")
+    expect remark_on("{slab}/Sign-off.txt") == "not updated: it has been edited"
+    wait(2s)
+    expect all_in(slab) == ["Sign-off.txt=signed", "Site photos/", "Site photos/{log}"]
+    expect remark_on("{slab}/Photos") == ""
+  })
+}
+
+test "templates that are never quiet are in the report" with scenarios {
+  with_slab(() => {
+    write("Templates/Inspection/Sign-off.txt", `v2 {{name}}`)
+    keep_logging("Templates/Inspection/.index", 15)
+    expect remark_on("Templates").starts_with("it keeps changing")
+    expect text_of("{slab}/Sign-off.txt") == "Inspection 12 Slab"
+    wait(3s)
+    expect text_of("{slab}/Sign-off.txt") == "v2 12 Slab" and is_report_empty()
+  })
+}
