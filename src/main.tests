@@ -1,4 +1,5 @@
 // These tests run the real main on a simulated machine, and play the people who use its folders.
+import file_details
 import server/scenarios { HostProcess, main_host, read_file, run_command, start_command, wait }
 
 const template_files: List<(Str, [u8])> = [
@@ -700,13 +701,8 @@ test "whatever file stays open, a new folder is furnished or the report says wha
       report = root.read_text(names.report)
       for folder in ["Quay/Deliveries/Rebar", "Quay/Deliveries/Lime"] {
         is_furnished = root.exists("{folder}/Docket.txt")
-
-        // A folder isn't looked at until it's been quiet for the settle time.
-        if open_file is :in_new_folder and interval <= 3 and folder.ends_with("Lime") {
-          expect not is_furnished
-        } else {
-          expect report.contains("  {folder}\n      not furnished yet") == not is_furnished
-        }
+        expect report.contains("  {folder}\n      not furnished yet") == not is_furnished
+        if open_file is :in_new_folder and folder.ends_with("Lime") { expect not is_furnished }
       }
 
       // A file that was open well before the folder was made is no sign of a copy that made it.
@@ -1546,5 +1542,110 @@ test "templates that are never quiet are in the report" with scenarios {
     expect text_of("{slab}/Sign-off.txt") == "Inspection 12 Slab"
     wait(3s)
     expect text_of("{slab}/Sign-off.txt") == "v2 12 Slab" and is_report_empty()
+  })
+}
+
+// The ways in which a program can keep a folder from being quiet.
+type Bustle = log | scratch_file | scratch_folder | touch
+
+fn bustle_in(root: io.Folder, folder: Str, bustle: Bustle) {
+  scratch = "{folder}/.scratch"
+  match bustle {
+    :log => add_to_log(root, "{folder}/cure.csv")
+    :scratch_file | :scratch_folder => {
+      if bustle is :scratch_file { root.save(scratch, "x") } else { root.make_folders(scratch) }
+      root.remove(scratch)
+    }
+    :touch => file_details.set_metadata(root, folder, mode: 0o775)
+  }
+}
+
+table Corner | path: Str {
+  top        | ""
+  photos     | "Photos"
+  deep       | "Photos/Monday"
+  own_folder | "Mine"
+}
+
+type Update = revise | drop | rename_form | rename_job | rename_site | rename_photos
+
+test "however busy a job is, a change reaches it in ten settle times, or is in the report" (
+  bustle: Bustle,
+  corner: Corner,
+  update: Update,
+  lead: Lead,
+) with scenarios {
+  set_time_limit(120s)
+  with_slab(() => {
+    make(names.join(slab, corner.path))
+    wait(a_while)
+    keep_doing(lead, root => bustle_in(root, names.join(slab, corner.path), bustle))
+    var site = "Yard", name = "12 Slab"
+    match update {
+      :revise => write("Templates/Inspection/Sign-off.txt", `v2 {{name}}`)
+      :drop => remove("Templates/Inspection/Sign-off.txt")
+      :rename_form => rename_in_template("Sign-off.txt", "Approval.txt")
+      :rename_photos => rename_in_template("Photos", "Site photos")
+      :rename_job => name = "13 Slab"
+      :rename_site => site = "Bank"
+    }
+
+    job = "{site}/Inspections/{name}"
+    if update is :rename_job { rename(slab, job) }
+    if update is :rename_site { rename("Yard", site) }
+
+    // The templates take one settle time to be read.
+    keep_doing(12, root => bustle_in(root, names.join(job, corner.path), bustle))
+    expect text_of("{site}/Contacts.txt") == site
+    expect files_in(job).filter(file => file.contains(".txt=")).join(" ") == match update {
+      :revise => "Sign-off.txt=v2 {name}"
+      :drop => ""
+      :rename_form => "Approval.txt=Inspection {name}"
+      else => "Sign-off.txt=Inspection {name}"
+    }
+
+    has_to_wait = update is :rename_photos and corner is :photos | :deep
+    expect all_in(job).has("Photos/") == (has_to_wait or update is not :rename_photos)
+    expect remark_on("{job}/Photos").starts_with("not renamed") == has_to_wait
+    expect is_report_empty() == not has_to_wait
+    wait(2s)
+    expect all_in(job).has("Site photos/") == (update is :rename_photos) and is_report_empty()
+  })
+}
+
+test "however a new folder is kept busy, it's listed until it's quiet, and isn't furnished" (
+  bustle: Bustle,
+  was_judged_fresh: Bool,
+  is_in_new_site: Bool,
+) with scenarios {
+  set_time_limit(120s)
+  with_sites([], _ => {
+    above = if is_in_new_site { "Dock/Inspections" } else { "Quay/Inspections" }
+    job = "{above}/2 Roof"
+    make("{above}/{if was_judged_fresh { "New folder" } else { "2 Roof" }}")
+    if was_judged_fresh {
+      wait(a_while)
+      rename("{above}/New folder", job)
+    }
+
+    keep_doing(11, root => bustle_in(root, job, bustle))
+    expect text_of("{job}/Sign-off.txt") is none and remark_on(job).starts_with("not furnished yet")
+    wait(3s)
+    is_copy = bustle is :log and not was_judged_fresh
+    expect (text_of("{job}/Sign-off.txt") is none) == is_copy
+    expect if is_copy { remark_on(job).contains("copied in") } else { is_report_empty() }
+  })
+}
+
+test "an update that can't wait any longer puts nothing in a folder that's being copied in"
+    with scenarios {
+  with_slab(() => {
+    write("Templates/Site/Drawings/Index.txt", "index")
+    make("Yard/Drawings")
+    keep_logging("Yard/Drawings/Plan.dwg", 15)
+    expect text_of("Yard/Drawings/Index.txt") is none
+    expect remark_on("Yard/Drawings/Index.txt").starts_with("not added")
+    wait(3s)
+    expect text_of("Yard/Drawings/Index.txt") == "index" and is_report_empty()
   })
 }
