@@ -20,8 +20,7 @@ Where one of these names a rule below, that rule can still be broken in that way
    alternative is to report such a pair as a mistake.
 5. **Should waiting have a limit?** It has none. A folder that's made just as a file is opened waits
    until that's closed, and is listed. If someone fills it meanwhile, it's taken for a copy. A
-   folder that's never quiet, as with a camera writing to it, is neither updated nor listed
-   (rule 6). A limit would risk furnishing a slow copy.
+   limit would risk furnishing a slow copy.
 6. **Should a folder wait for the names of those above it?** It doesn't, so below a site that's
    still called New Folder, forms have that name until it's changed. One that's edited keeps it.
 
@@ -31,7 +30,8 @@ Where one of these names a rule below, that rule can still be broken in that way
 3. A folder that's being copied or moved in isn't furnished.
 4. Folders that a template made never trigger templates without end.
 5. A folder isn't furnished until it has its real name.
-6. After a rename or a template revision, each form is either up to date or in the report.
+6. After a rename or a template revision, each form is soon either up to date or in the report,
+   however busy its folder is.
 7. Renaming or moving things in a template never puts back a form or a subfolder that someone
    deleted.
 8. An untouched form that its template still has is never lost from a folder.
@@ -63,6 +63,14 @@ Where one of these names a rule below, that rule can still be broken in that way
 - Hidden folders, and those inside them, are never furnished. Links are never followed.
 - A subfolder that a template made may be furnished in turn, but not from a template that any folder
   above it has. If a rename gives those other templates, it may then be furnished after all.
+
+**Busy folders**
+- Any change in a folder, at any depth, keeps it from being quiet for the settle time.
+- That puts off a furnished folder's update for ten settle times at most. Until it's quiet, a
+  subfolder isn't renamed or removed, and nothing is put in one that may be a copy. Those are listed.
+- A new folder that a template fits, and that's still not quiet after ten settle times, is listed as
+  "not furnished yet". It isn't judged or furnished until it's quiet.
+- Templates aren't read until they're quiet. After ten settle times, that's in the report.
 
 **Forms**
 - A form is untouched if it has exactly the bytes that the watcher wrote. So one that's restored

@@ -25,12 +25,16 @@ pub fn Outcome.is_unfinished(self) -> Bool {
   @left_alone.any(item => item.why is :failed(_) | :because(:in_use))
 }
 
+// The subfolders that aren't quiet. Those that are `arriving` are new, and may be copies.
+pub data Activity { busy: Set<Text> = Set(), arriving: Set<Text> = Set() }
+
 type Shortfall = (Need, Why)
 
 type Furnisher {
   bench: Workbench,
   entries: Map<Text, read Entry>,  // by their keys
   values: Values,
+  activity: Activity,
   changes: Int = 0,
   waiting: Waits = Map(),
   finished: Map<Text, Shortfall?> = Map(),  // the items for which nothing more can be done
@@ -42,6 +46,7 @@ pub fn furnish(
   take record: Record,
   template: Template,
   take values: Values,
+  take activity: Activity,
   edit book: Ledger,
 ) -> Outcome {
   // Apart from making the draft, no file in people's folders is written to or renamed over, and
@@ -62,7 +67,8 @@ pub fn furnish(
 
   var entries = Map<Text, read Entry>()
   for entry in template.entries { entries[entry.key()] = entry }
-  var furnisher = Furnisher { bench: workbench.open(folder, record, edit book), entries, values }
+  bench = workbench.open(folder, record, edit book)
+  var furnisher = Furnisher { bench, entries, values, activity }
   renames.follow(edit furnisher.bench.record, template, furnisher.values)
 
   // A subfolder that was left alone may have been freed, or displaced, by a later step. Only
@@ -331,6 +337,12 @@ fn Furnisher.meet(
         and (step.kind is :move or step.item.path == seen.path))
   }
 
+  // A subfolder that isn't quiet stays where it is.
+  claim before Workbench.take_step(bench, step, _) {
+    step.kind is :add
+      or (bench.record.items.get(key) is some(had) and not (old @activity).busy.has(had.path))
+  }
+
   // The nesting rule knows a template's subfolders by their records, so each new one is recorded as
   // it's made, and is still the same one after a move.
   claim before Workbench.take_step(bench, step, _) {
@@ -430,7 +442,8 @@ fn Furnisher.condition(self, item: Item?, need: Need) -> Condition {
     return :edited
   }
 
-  @bench.condition(had)
+  condition = @bench.condition(had)
+  if condition is :untouched and @activity.busy.has(had.path) { :busy } else { condition }
 }
 
 // Returns none if the template no longer has the item.
@@ -461,5 +474,6 @@ fn Furnisher.target(self, entry: Entry, wanted_path: Str?) -> Target {
   }
 
   if is_taken { return :occupied }
+  if names.is_inside_any(path, @activity.arriving) { return :arriving }
   if @bench.record.is_in(path, entry.key()) { :no_subfolder } else { :free }
 }

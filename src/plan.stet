@@ -5,16 +5,18 @@ import ./records { Item, StepKind }
 // How an item falls short of what its template asks for.
 pub type Need = placing | new_contents | new_name | withdrawal
 
-// What's at an item's recorded path.
-pub type Condition = absent | untouched | edited | in_use
+// What's at an item's recorded path. `busy` is a subfolder that isn't quiet.
+pub type Condition = absent | untouched | edited | in_use | busy
 
-// What's at the path that the template asks for. `reserved` is another item's.
-pub type Target = free | occupied | reserved | bad_name | no_subfolder
+// What's at the path that the template asks for. `reserved` is another item's, and `arriving`
+// is in a folder that may still be being copied in.
+pub type Target = free | occupied | reserved | bad_name | no_subfolder | arriving
 
 pub table Reason | message: Str {
   edited         | "it has been edited"
   deleted        | "it was deleted or moved"
   in_use         | "it's open, so it will be tried again"
+  busy           | "something keeps writing there, so it will be tried again"
   name_taken     | "its name is taken"
   bad_name       | "its name would be too long, or isn't allowed"
   no_subfolder   | "its subfolder was deleted or moved"
@@ -57,9 +59,12 @@ pub table action(lack: Need, condition: Condition, target: Target) -> Action {
   :placing      | _          | :reserved              => :leave(:name_taken)
   :placing      | _          | :bad_name              => :leave(:bad_name)
   :placing      | _          | :no_subfolder          => :leave(:no_subfolder)
+  :placing      | _          | :arriving              => :leave(:busy)
   _             | :absent    | _                      => :leave(:deleted)
   _             | :edited    | _                      => :leave(:edited)
   _             | :in_use    | _                      => :leave(:in_use)
+  _             | :busy      | _                      => :leave(:busy)
+  _             | :untouched | :arriving              => :leave(:busy)
   _             | :untouched | :occupied or :reserved => :leave(:name_taken)
   _             | :untouched | :bad_name              => :leave(:bad_name)
   _             | :untouched | :no_subfolder          => :leave(:no_subfolder)

@@ -21,7 +21,8 @@ fn furnish_job(from: Template, name: Str) -> Outcome {
   blank = Record { folder: id, path: "job", template: "A", date: time.date(Moment.epoch()) }
   var record = copy (book.records.get(id) else blank)
   record.change_template(from.name)
-  furnisher.furnish(folder, record, from, Map.of_pairs([(copy "name", copy name)]), edit book)
+  values = Map.of_pairs([(copy "name", copy name)])
+  furnisher.furnish(folder, record, from, values, furnisher.Activity {}, edit book)
 }
 
 // What has become of a thing in the furnished folder.

@@ -1,15 +1,16 @@
 // All that the watcher knows, and what it does about each folder. A change only marks the folders
-// around it as due, and they're attended to once they've been quiet for the settle time.
+// around it as due, and they're attended to when the agenda says so.
 import file_details
 import io
 import system
 import tasks
 import unix
 import zone
+import ./agenda { Agenda }
 import ./arrivals { Arrival, Evidence }
 import ./bursts { Bursts, Span }
 import ./census { Census, Standing }
-import ./furnisher
+import ./furnisher { Activity }
 import ./identity { FolderId }
 import ./ledger { Ledger }
 import ./moves { Moves }
@@ -41,7 +42,8 @@ pub type Watcher {
   catalog: Catalog? = none,  // the last one that had no mistakes
   has_read_templates: Bool = false,
   templates_due: MonotonicTime? = none,
-  due: Map<FolderId, MonotonicTime> = Map(),
+  templates_changed_at: MonotonicTime? = none,  // the first time since they were last looked at
+  agenda: Agenda,
   newcomers: Map<FolderId, Arrival> = Map(),  // the folders that haven't been judged yet
   moves: Moves = Moves(),
   bursts: Bursts,
@@ -56,6 +58,7 @@ pub fn start(take root: io.Folder, take options: Options) -> Watcher {
   (root_id, templates_id) = (identity.of(root), identity.of(root.subfolder(names.templates)))
   var watcher = Watcher {
     root,
+    agenda: Agenda(options.settle),
     bursts: Bursts(options.settle),
     heard_at: Clock.monotonic(),
     options,
@@ -143,7 +146,7 @@ pub fn Watcher.notice(edit self, changes: [unix.Change], heard_at: MonotonicTime
       changed.add("")
       @templates_due = @settled_time()
     } else if names.below(path, names.templates) is not none {
-      @templates_due = @settled_time()
+      @stir_templates()
     } else if names.last(path) == names.draft {
       @moves.notice(path, change)  // So a form that's put in place doesn't come from outside.
     } else {
@@ -168,6 +171,15 @@ pub fn Watcher.notice(edit self, changes: [unix.Change], heard_at: MonotonicTime
   @forget_ended_bursts(heard_at)
   @look_again(changed)
   @heard_at = heard_at
+}
+
+// Templates that are being changed can't be read, however long that takes. So it's reported.
+fn Watcher.stir_templates(edit self) {
+  since = @templates_changed_at else Clock.monotonic()
+  (@templates_changed_at, @templates_due) = (since, @settled_time())
+  if Clock.monotonic() - since >= @options.settle * agenda.patience {
+    @put_off_templates(names.templates, "it keeps changing. Until that stops", @options.settle)
+  }
 }
 
 // With no time of birth, the next new folder may have a removed one's identity. If any folder has
@@ -251,9 +263,13 @@ fn Watcher.records_above(self, path: Str) -> List<Record> {
   names.ancestors(path).filter_map(above => copy @book.records.get(try @tree.id_at(above)))
 }
 
+// Even an ordinary folder's changes count in a furnished one, where it may stand for a subfolder.
 fn Watcher.stir_around(edit self, path: Str) {
-  for above in names.ancestors(path) + [path] {
-    if @tree.id_at(above) is some(id) { @stir(id) }
+  var is_in_furnished = false
+  for above in names.ancestors(path).reversed() + [path] {
+    id = @tree.id_at(above) else continue
+    if is_in_furnished { @agenda.stir(id, Clock.monotonic()) } else { @stir(id) }
+    if @book.records.has(id) { is_in_furnished = true }
   }
 }
 
@@ -264,14 +280,17 @@ fn Watcher.stir(edit self, id: FolderId) {
     return
   }
 
-  @due[id] = @settled_time()
+  @agenda.stir(id, Clock.monotonic())
 }
+
+// Whether something in the folder has changed within the settle time.
+fn Watcher.is_busy(self, id: FolderId) -> Bool { @agenda.is_busy(id, @heard_at) }
 
 fn Watcher.settled_time(self) -> MonotonicTime { Clock.monotonic() + @options.settle }
 
 // Returns none if there's nothing to do until something changes.
 pub fn Watcher.next_due(self) -> MonotonicTime? {
-  [@due.values().min(), @templates_due, @retry_due, @bursts.next_end()].filter_map(at => at).min()
+  [@agenda.next_turn(), @templates_due, @retry_due, @bursts.next_end()].filter_map(at => at).min()
 }
 
 pub fn Watcher.work(edit self) {
@@ -290,14 +309,14 @@ pub fn Watcher.work(edit self) {
   }
 
   // New folders go first, so that nobody waits behind a revision of thousands of old ones.
-  var ready = @due.filter_map((id, at) => if at <= @heard_at { id } else { none })
+  var ready = @agenda.ready(@heard_at)
   ready.sort_by(id => (@book.records.has(id), copy (@tree.path_of(id) else "")))
   for id in ready {
-    _ = @due.swap_remove(id)
+    @agenda.begin_turn(id, @heard_at)
     @attend_to(id) catch e {
       if tasks.is_canceled() { fail e }
       @remark_on(id, :problems, "it will be tried again: {e}")
-      @due[id] = Clock.monotonic() + retry_delay
+      @agenda.call(id, Clock.monotonic() + retry_delay)
     }
 
     if Clock.monotonic() - began > work_slice { break }
@@ -311,7 +330,7 @@ fn Watcher.save_progress(edit self) {
   if not @root.exists(names.state) { fail @root.error(names.state, :missing) }
 
   // The report waits for the work in hand, so that it never shows half of a revision.
-  is_caught_up = @has_read_templates and @due.all((_, at) => at > Clock.monotonic())
+  is_caught_up = @has_read_templates and @agenda.ready(Clock.monotonic()).is_empty()
   {
     if @census.has_changed { @census.save(@root) }
     if @report.has_changed and is_caught_up { @report.save(@root) }
@@ -329,6 +348,7 @@ fn Watcher.remark_on(edit self, id: FolderId, section: Section, remark: Str) {
 }
 
 fn Watcher.load_templates(edit self) {
+  @templates_changed_at = none
   catalog = {
     if arrivals.survey(@root.subfolder(names.templates)).open_file is some(file) {
       problem = "it's open for writing. Until it's closed"
@@ -355,9 +375,7 @@ fn Watcher.load_templates(edit self) {
 
   now = Clock.monotonic()
   for id in @census.folders() {
-    if @census.standing(id) != :ordinary or @book.records.has(id) {
-      @due[id] = min(@due.get(id) else now, @settled_time())
-    }
+    if @census.standing(id) != :ordinary or @book.records.has(id) { @agenda.call(id, now) }
   }
 }
 
@@ -374,11 +392,12 @@ fn Watcher.put_off_templates(edit self, path: Str, problem: Str, delay: Duration
 
 fn Watcher.attend_to(edit self, id: FolderId) {
   // Only a folder that has a record, or was judged fresh, is furnished.
-  claim before furnisher.furnish(_, record, _, _, _) {
+  claim before furnisher.furnish(_, record, _, _, _, _) {
     record.folder == id and ((old @book.records).has(id) or (old @census).standing(id) == :fresh)
   }
 
   path = copy @tree.path_of(id) else {
+    if @is_busy(id) { return }  // It may be in the middle of a move.
     @census.forget(id)
     _ = @newcomers.swap_remove(id)
     return @report.set(:folder(id), [])
@@ -423,13 +442,19 @@ fn Watcher.judge_arrival(edit self, top: Str, top_id: FolderId) {
   // written in its tree. It's judged on how it arrived, and on what that whole tree has in it.
   claim before Watcher.set_standing(_, id, standing) {
     (old @newcomers).get(id) is some(arrival)
+      and not (old self).is_busy(top_id)
       and not (old @bursts).holds(arrival.appeared)
       and last arrivals.survey returned contents
       and contents.open_file is none
       and (standing is not :fresh or not (arrival.was_moved_in or contents.has_files))
   }
 
-  if @is_in_newcomer(top) { return @stir(top_id) }
+  if @is_busy(top_id) { return @hold_back(top, top_id) }
+  if @is_in_newcomer(top) {
+    @report.set(:folder(top_id), [])
+    return @agenda.call(top_id, @settled_time())
+  }
+
   folders = @tree.folders_from(top)
   if folders.any(((_, id)) => @may_be_part_of_copy(id)) { return @hold_back(top, top_id) }
   contents = arrivals.survey(identity.open(@root, top, top_id) else return)
@@ -452,16 +477,18 @@ fn Watcher.judge_arrival(edit self, top: Str, top_id: FolderId) {
     }
 
     @set_standing(id, arrivals.judge(evidence))
-    @due[id] = Clock.monotonic()
+    @agenda.call(id, Clock.monotonic())
   }
 }
 
 // The wait has no limit, so it's in the report if it keeps anything from a template.
 fn Watcher.hold_back(edit self, top: Str, id: FolderId) {
-  @stir(id)
+  @agenda.call(id, @settled_time())
   if @catalog is some(catalog)
       and @tree.folders_from(top).any(((path, _)) => not catalog.fits(path).is_empty()) {
     @remark_on(id, :folders, "not furnished yet: it may be part of a copy that's still going on")
+  } else {
+    @report.set(:folder(id), [])
   }
 }
 
@@ -497,12 +524,14 @@ fn Watcher.furnish_if_ready(edit self, path: Str, id: FolderId) {
   proved require not @book.records.has(id)
 
   // The folder has its real name, and its template obeys the nesting rule and goes in its record.
-  claim before furnisher.furnish(_, given, template, _, _) {
+  claim before furnisher.furnish(_, given, template, _, _, _) {
     (old self).may_have(path, given.folder, template.name) and given.template == template.name
   }
 
   claim before Watcher.furnish(_, _, _, _) {
-    last arrivals.survey returned contents and contents.open_file is none
+    not (old self).is_busy(id)
+      and last arrivals.survey returned contents
+      and contents.open_file is none
   }
 
   catalog = @catalog else return
@@ -513,11 +542,11 @@ fn Watcher.furnish_if_ready(edit self, path: Str, id: FolderId) {
   folder = identity.open(@root, path, id) else return
   fit = @choose(catalog, path, id, none) else {
     // It's in use as it is, so a later template mustn't move in on it.
-    if not arrivals.is_empty(folder) { @census.set(id, :in_use) }
+    if not @is_busy(id) and not arrivals.is_empty(folder) { @census.set(id, :in_use) }
     return @report.set(:folder(id), [])
   }
 
-  if arrivals.survey(folder).open_file is not none { return @hold_back(path, id) }
+  if @is_busy(id) or arrivals.survey(folder).open_file is not none { return @hold_back(path, id) }
   date = @options.time_zone.to_local(Clock.now()).date
   record = Record { folder: id, path, template: catalog.templates[fit.index].name, date }
   @book.save(record)
@@ -530,7 +559,7 @@ fn Watcher.keep_up(edit self, path: Str, record: Record) {
   proved require @book.records.get(record.folder) is some(saved) and identical(saved, record)
 
   // The folder has its real name, and its template obeys the nesting rule and goes in its record.
-  claim before furnisher.furnish(_, given, template, _, _) {
+  claim before furnisher.furnish(_, given, template, _, _, _) {
     (old self).may_have(path, given.folder, template.name) and given.template == template.name
   }
 
@@ -569,16 +598,31 @@ fn Watcher.furnish(edit self, path: Str, record: Record, fit: Fit) {
   // Each furnishing starts with all the items of the saved record.
   proved require @book.records.get(record.folder) is some(saved)
     and records.same_placements(record.items, saved.items)
-  claim before furnisher.furnish(_, given, _, _, _) { identical(given, record) }
+  claim before furnisher.furnish(_, given, _, _, _, _) { identical(given, record) }
 
   catalog = @catalog else panic("a fit comes from the catalog")
   template = catalog.templates[fit.index]
   folder = identity.open(@root, path, record.folder) else return
-  outcome = furnisher.furnish(folder, record, template, fit.values(path, record.date), edit @book)
+  values = fit.values(path, record.date)
+  activity = @activity_in(path, record.folder)
+  outcome = furnisher.furnish(folder, record, template, values, activity, edit @book)
   if outcome.changes > 0 {
     Log.line("furnished {path} from {template.name} (changes: {outcome.changes})")
   }
 
   @report.set(:folder(record.folder), outcome.left_alone.map(item => report.describe(path, item)))
-  if outcome.is_unfinished() { @due[record.folder] = Clock.monotonic() + retry_delay }
+  if outcome.is_unfinished() { @agenda.call(record.folder, Clock.monotonic() + retry_delay) }
+}
+
+fn Watcher.activity_in(self, top: Str, top_id: FolderId) -> Activity {
+  var activity = Activity {}
+  if not @is_busy(top_id) { return activity }
+  for (path, id) in @tree.folders_from(top) {
+    if not @is_busy(id) { continue }
+    subfolder = names.below(path, top) else panic("the walk began there")
+    activity.busy.add(subfolder)
+    if @newcomers.has(id) { activity.arriving.add(subfolder) }
+  }
+
+  activity
 }
