@@ -1649,3 +1649,87 @@ test "an update that can't wait any longer puts nothing in a folder that's being
     expect text_of("Yard/Drawings/Index.txt") == "index" and is_report_empty()
   })
 }
+
+// Keeps a file open, and writes it four times a second.
+fn keep_writing(file: io.File, time: Duration) {
+  for _ in 0..time.ms() / 250 {
+    file.add("x")
+    _ = tasks.sleep(250ms)
+  }
+}
+
+const new_folder = "Quay/Inspections/New folder"
+
+test "a folder that someone names doesn't wait for an upload elsewhere" with scenarios {
+  with_sites([], _ => by_hand(root => {
+    video = root.create_new("Mill/Videos/walk.mp4", none)
+    keep_writing(video, 500ms)
+    root.make_folders(new_folder)
+    keep_writing(video, 500ms)
+    root.rename_new(new_folder, "Quay/Inspections/12 Roof")
+    keep_writing(video, 4s)
+    expect text_of("Quay/Inspections/12 Roof/Sign-off.txt") == "Inspection 12 Roof"
+    expect is_report_empty()
+  }))
+}
+
+test "a folder is fresh if it's named before it's filled, and not if it's named after"
+    with scenarios {
+  with_sites([], _ => {
+    for name in ["1 Roof", "3 Roof"] {
+      make(new_folder)
+      wait(300ms)
+      if name == "3 Roof" {
+        write("{new_folder}/a.jpg", "mine")
+        wait(300ms)
+      }
+
+      rename(new_folder, "Quay/Inspections/{name}")
+      wait(300ms)
+      if name == "1 Roof" { write("Quay/Inspections/1 Roof/a.jpg", "mine") }
+      wait(5s)
+    }
+
+    expect files_after_a_while("Quay/Inspections")
+      == ["1 Roof/Sign-off.txt=Inspection 1 Roof", "1 Roof/a.jpg=mine", "3 Roof/a.jpg=mine"]
+    expect remark_on("Quay/Inspections/3 Roof").contains("copied in")
+  })
+}
+
+test "a folder that someone names waits for a file that's being written in it" with scenarios {
+  with_sites([], _ => {
+    make(new_folder)
+    wait(300ms)
+    rename(new_folder, roof)
+    wait(300ms)
+    by_hand(root => {
+      video = root.create_new("{roof}/v.mp4", none)
+      keep_writing(video, 15s)
+      expect root.list_names(roof) == ["v.mp4"] and remark_on(roof).starts_with("not furnished yet")
+    })
+
+    wait(2s)
+    expect text_of("{roof}/Sign-off.txt") == "Inspection 2 Roof" and is_report_empty()
+  })
+}
+
+test "a folder that came with a copy is part of it, however it's renamed" with scenarios {
+  with_sites([], _ => {
+    named = each("Dock/Inspections/12 Roof", "Quay/Inspections/12 Roof")
+    by_hand(root => {
+      for path in ["Dock/Inspections/New folder", "Quay/Inspections/1 Old"] {
+        root.make_folders(path)
+      }
+
+      video = root.create_new("Dock/big.mp4", none)
+      keep_writing(video, 2s)
+      root.rename_new("Dock/Inspections/New folder", named)
+      keep_writing(video, 3s)
+    })
+
+    write("Quay/Inspections/1 Old/a.jpg", "x")
+    expect files_after_a_while(named).is_empty() and remark_on(named).contains("copied in")
+    expect files_in("Quay/Inspections/1 Old") == ["a.jpg=x"]
+    expect remark_on("Quay/Inspections/1 Old").contains("copied in")
+  })
+}
