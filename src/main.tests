@@ -1733,3 +1733,70 @@ test "a folder that came with a copy is part of it, however it's renamed" with s
     expect remark_on("Quay/Inspections/1 Old").contains("copied in")
   })
 }
+
+// How a folder gets into the tree. All but the first are called "New folder" until they're renamed.
+type Source = made_with_name | made | made_in_new_site | moved_in | moved_in_site | copied_in_site
+type Filling = none_at_all | before_naming | after_naming
+
+// When the watcher is stopped in its tracks. It goes on after the last step.
+type Freeze = not_at_all | from_the_start | after_arrival
+
+fn bring_in(root: io.Folder, path: Str, source: Source) {
+  if source is :moved_in | :moved_in_site {
+    moved = if source is :moved_in { path } else { "Dock" }
+    outside = io.Folder.open_or_create("outside")
+    outside.make_folders(path)
+    return outside.rename_new(moved, moved, into: root)
+  }
+
+  root.make_folders(path)
+  if source is :copied_in_site { root.save("Dock/Plan.dwg", "x") }
+}
+
+test "however a folder arrives and is filled, naming it makes it fresh only if it was made empty"
+    with scenarios {
+  set_time_limit(120s)
+  (source, filling, freeze) = (each(Source.all), each(Filling.all), each(Freeze.all))
+  has_upload = each(false, true)
+  is_in_dock = source is :made_in_new_site | :moved_in_site | :copied_in_site
+  above = if is_in_dock { "Dock/Inspections" } else { "Quay/Inspections" }
+  first = "{above}/{if source is :made_with_name { "1 Draft" } else { "New folder" }}"
+  job = "{above}/12 Roof"
+
+  // A watcher that never saw the folder empty can't tell whether the name or the photo came first.
+  is_named_empty =
+    filling is :none_at_all or (filling is :after_naming and freeze is not :from_the_start)
+  is_fresh = match source {
+    :made | :made_in_new_site => is_named_empty
+    :made_with_name => filling is :none_at_all
+    :moved_in | :moved_in_site | :copied_in_site => false
+  }
+
+  with_sites([], process => {
+    by_hand(root => {
+      video = if has_upload {
+        root.create_new("Mill/Videos/walk.mp4", none)
+      } else {
+        io.create_new("elsewhere.mp4", none)
+      }
+
+      if freeze is :from_the_start { process.signal(:stop) }
+      bring_in(root, first, source)
+      keep_writing(video, 250ms)
+      if freeze is :after_arrival { process.signal(:stop) }
+      root.save("{first}/.DS_Store", "")
+      if filling is :before_naming { root.save("{first}/a.jpg", "mine") }
+      keep_writing(video, 250ms)
+      root.rename_new(first, job)
+      keep_writing(video, 250ms)
+      if filling is :after_naming { root.save("{job}/a.jpg", "mine") }
+      process.signal(:cont)
+      keep_writing(video, 4s)
+      expect root.exists("{job}/Sign-off.txt") == (is_fresh and (source is :made or not has_upload))
+    })
+
+    wait(a_while)
+    expect text_of("{job}/Sign-off.txt") == if is_fresh { some("Inspection 12 Roof") } else { none }
+    expect remark_on(job).starts_with("not furnished: ") == not is_fresh
+  })
+}
