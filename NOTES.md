@@ -18,10 +18,7 @@ Where one of these names a rule below, that rule can still be broken in that way
 4. **Whose is a form that two nested templates both have?** It's the outer one's. The inner one
    lists it as edited, and doesn't supply its own if the outer one drops it (rule 8). The
    alternative is to report such a pair as a mistake.
-5. **Should waiting have a limit?** It has none. A folder that's made just as a file is opened waits
-   until that's closed, and is listed. If someone fills it meanwhile, it's taken for a copy. A
-   limit would risk furnishing a slow copy.
-6. **Should a folder wait for the names of those above it?** It doesn't, so below a site that's
+5. **Should a folder wait for the names of those above it?** It doesn't, so below a site that's
    still called New Folder, forms have that name until it's changed. One that's edited keeps it.
 
 ## Rules that must always hold
@@ -42,6 +39,11 @@ Where one of these names a rule below, that rule can still be broken in that way
 - A folder is fresh once it has stayed empty for the settle time. So a copy that makes a folder and
   then writes nothing for that long is taken for a person, and a person who fills a new folder
   sooner is taken for a copy. Renaming it in that time starts the wait again.
+- A folder that's made under a placeholder name, and given a real one while it's empty, is fresh
+  from that rename. It waits only until it's quiet itself, and nothing in it is being written. So
+  does one that's found with a placeholder name at a start, and is then named while it's empty.
+- But one that turned up inside new folders waits with them. It's part of a copy if they have files
+  outside the folders that were named in that way, even if its new name took it out of them.
 - Of a new tree of empty folders, only the innermost are fresh.
 - A copy of a furnished folder isn't kept up to date.
 - Folders that were there before the first run are never furnished or listed. But one that was empty
@@ -54,6 +56,7 @@ Where one of these names a rule below, that rule can still be broken in that way
   until that writing stops, since some copiers make their folders first. Writing has stopped once
   its files are closed and its folder is quiet, along with any folders that turned up with it. But
   writing in an old folder that was already being written to can't be told from what went before.
+- A wait for a copy has no limit, and is in the report.
 - A file that's moved in from outside the tree counts as being written.
 - A document that's open in an editor doesn't count as being written, and nor does its lock file.
   Nor do more writes to a file, such as a log, that had gone quiet but stayed open.

@@ -2,6 +2,7 @@
 import io
 import ./bursts { Span }
 import ./census { Standing }
+import ./identity { FolderId }
 import ./names
 import ./writers
 
@@ -13,7 +14,7 @@ pub fn survey(folder: io.Folder) -> Survey {
 
   // A subfolder that can't be read may have anything in it.
   for entry in folder.walk("", _ => true, (_, _) => found.has_files = true) {
-    if entry.stat.kind is :folder or names.is_litter(names.last(entry.name)) { continue }
+    if not is_contents(entry) { continue }
     found.has_files = true
     if writers.is_being_written(folder, entry.name) {
       return Survey { ..found, open_file: entry.name }
@@ -23,12 +24,29 @@ pub fn survey(folder: io.Folder) -> Survey {
   found
 }
 
+// Whether there's a file at any depth, other than in the subfolders for which `is_left_out` is
+// true.
+pub fn has_files_beside(folder: io.Folder, is_left_out: fn(Str) -> Bool) -> Bool {
+  var is_unreadable = false
+  entries = folder.walk("", path => not is_left_out(path), (_, _) => is_unreadable = true)
+  is_unreadable or entries.any(is_contents)
+}
+
+fn is_contents(entry: io.Entry) -> Bool {
+  entry.stat.kind is not :folder and not names.is_litter(names.last(entry.name))
+}
+
 pub fn is_empty(folder: io.Folder) -> Bool { folder.list_names().all(names.is_litter) }
 
 // How a new folder turned up.
-pub data Arrival { appeared: Span, was_moved_in: Bool = false }
+pub data Arrival {
+  appeared: Span,
+  came_with: FolderId?,  // the outermost of the new folders that it turned up in
+  was_moved_in: Bool = false,
+  was_named: Bool = false,  // by a person, while it was empty
+}
 
-// What's known of a new folder once all around it has gone quiet.
+// What's known of a new folder as a person names it, or else once all around it has gone quiet.
 pub data Evidence {
   was_moved_in: Bool,
   came_with_files: Bool,  // in it, or anywhere in the tree of new folders that it's part of

@@ -15,6 +15,7 @@ import ./identity { FolderId }
 import ./ledger { Ledger }
 import ./moves { Moves }
 import ./names
+import ./namings { Namings }
 import ./nesting
 import ./records { Record }
 import ./renames
@@ -46,6 +47,7 @@ pub type Watcher {
   agenda: Agenda,
   newcomers: Map<FolderId, Arrival> = Map(),  // the folders that haven't been judged yet
   moves: Moves = Moves(),
+  namings: Namings = Namings(),
   bursts: Bursts,
   heard_at: MonotonicTime,  // the time up to which the events have been noticed
   report: Report = Report(),
@@ -127,7 +129,10 @@ pub fn Watcher.stop(edit self) { @census.save(@root) }
 // which they have been read, and silence counts only until then: the watcher may be held up at any
 // point, as by a slow disk.
 pub fn Watcher.notice(edit self, changes: [unix.Change], heard_at: MonotonicTime) {
-  claim before Census.set(_, id, _) { last nesting.is_template_made(id) returned true }
+  claim before Census.set(_, id, _) {
+    last nesting.is_template_made(id) returned true
+      or (last Namings.look(_, _, id, _) returned true and last arrivals.judge returned :fresh)
+  }
 
   if changes.is_empty() {
     @moves = Moves()
@@ -144,6 +149,7 @@ pub fn Watcher.notice(edit self, changes: [unix.Change], heard_at: MonotonicTime
     if change.kind is :watch_ended { fail @root.error("", :missing) }
     if change.kind is :events_lost {
       changed.add("")
+      @namings = Namings()
       @templates_due = @settled_time()
     } else if names.below(path, names.templates) is not none {
       @stir_templates()
@@ -165,6 +171,11 @@ pub fn Watcher.notice(edit self, changes: [unix.Change], heard_at: MonotonicTime
       }
 
       @moves.notice(path, change)
+      @namings.notice(
+        path,
+        change,
+        it => names.is_placeholder(names.last(it), @options.placeholders),
+      )
     }
   }
 
@@ -236,6 +247,7 @@ fn Watcher.look_again(edit self, changed: Set<Text>) {
   }
 
   @moves.forget_found(path => @tree.id_at(path) is not none)
+  @namings.forget_judged(path => @tree.id_at(path) is some(id) and not @newcomers.has(id))
   unreadable = @tree.unreadable.map((path, why) => Line {
     section: :problems,
     path,
@@ -248,8 +260,52 @@ fn Watcher.look_again(edit self, changed: Set<Text>) {
 
 fn Watcher.greet(edit self, path: Str, id: FolderId) {
   if nesting.is_template_made(id, @records_above(path)) { return @set_standing(id, :fresh) }
-  edit arrival = @newcomers.get_or_insert(id, Arrival { appeared: @since_last_heard() })
+  var arrival = copy @newcomers.get(id) else {
+    if @is_unnamed(path) { @namings.follow(path) }
+    Arrival { appeared: @since_last_heard(), came_with: @new_tree_around(path) }
+  }
+
   if @moves.brought(path) { arrival.was_moved_in = true }
+
+  // A folder that can't be read is reported when it's judged.
+  if @namings.has(path) and (@is_fresh_from_naming(path, id, arrival) catch _ { false }) {
+    // One that's in a new tree has to wait, to see whether that's a copy.
+    if arrival.came_with is none { return @set_standing(id, :fresh) }
+    arrival.was_named = true
+  }
+
+  @newcomers[id] = arrival
+}
+
+fn Watcher.new_tree_around(self, path: Str) -> FolderId? {
+  parent = try @tree.id_at(names.parent(path))
+  (try @newcomers.get(parent)).came_with else parent
+}
+
+fn Watcher.is_fresh_from_naming(edit self, path: Str, id: FolderId, arrival: Arrival) -> Bool {
+  claim if succeeds and result { not arrival.was_moved_in }
+
+  folder = identity.open(@root, path, id) else return false
+  if not @namings.look(path, id, arrivals.is_empty(folder)) { return false }
+  named = Arrival { ..arrival, was_named: true }
+  arrivals.judge(@evidence(folder, id, named, came_with_files: false)) is :fresh
+}
+
+fn Watcher.evidence(
+  self,
+  folder: io.Folder,
+  id: FolderId,
+  arrival: Arrival,
+  came_with_files: Bool,
+) -> Evidence {
+  Evidence {
+    was_moved_in: arrival.was_moved_in,
+    came_with_files,
+    is_empty: arrival.was_named or arrivals.is_empty(folder),
+    born: id.birth(),
+    modified: file_details.metadata_of(folder).modified.moment(),
+    last_census: @census.complete_at(Clock.now()),
+  }
 }
 
 fn Watcher.records_above(self, path: Str) -> List<Record> {
@@ -439,18 +495,26 @@ fn Watcher.pass_over(edit self, path: Str, id: FolderId, remark: Str) {
 // Folders that arrive inside one another are judged together, when the outermost has settled.
 fn Watcher.judge_arrival(edit self, top: Str, top_id: FolderId) {
   // No folder is judged while a copy that may have made it is going on, or while a file is being
-  // written in its tree. It's judged on how it arrived, and on what that whole tree has in it.
+  // written in its tree. It's judged on how it arrived, and on what that whole tree has in it,
+  // except that the files in a folder that a person named don't count against that one.
   claim before Watcher.set_standing(_, id, standing) {
     (old @newcomers).get(id) is some(arrival)
       and not (old self).is_busy(top_id)
       and not (old @bursts).holds(arrival.appeared)
       and last arrivals.survey returned contents
       and contents.open_file is none
-      and (standing is not :fresh or not (arrival.was_moved_in or contents.has_files))
+      and (standing is not :fresh
+        or (not arrival.was_moved_in
+          and if arrival.was_named {
+            last Watcher.came_with_copy(_, arrival, _) returned false
+          } else {
+            not contents.has_files
+          }))
   }
 
   if @is_busy(top_id) { return @hold_back(top, top_id) }
   if @is_in_newcomer(top) {
+    if @was_named(top_id) { return @hold_back(top, top_id) }
     @report.set(:folder(top_id), [])
     return @agenda.call(top_id, @settled_time())
   }
@@ -460,6 +524,7 @@ fn Watcher.judge_arrival(edit self, top: Str, top_id: FolderId) {
   contents = arrivals.survey(identity.open(@root, top, top_id) else return)
   if contents.open_file is not none { return @hold_back(top, top_id) }
 
+  named = Set.of(folders.map(((_, id)) => id).filter(id => @was_named(id)))
   for (path, id) in folders {
     invariant every other: FolderId {
       if @newcomers.get(other) is some(it) { (old @newcomers).get(other) == it }
@@ -467,18 +532,22 @@ fn Watcher.judge_arrival(edit self, top: Str, top_id: FolderId) {
 
     arrival = @newcomers.get(id) else continue
     folder = identity.open(@root, path, id) else continue
-    evidence = Evidence {
-      was_moved_in: arrival.was_moved_in,
-      came_with_files: contents.has_files,
-      is_empty: arrivals.is_empty(folder),
-      born: id.birth(),
-      modified: file_details.metadata_of(folder).modified.moment(),
-      last_census: @census.complete_at(Clock.now()),
-    }
-
-    @set_standing(id, arrivals.judge(evidence))
+    has_files = if arrival.was_named { @came_with_copy(arrival, named) } else { contents.has_files }
+    @set_standing(id, arrivals.judge(@evidence(folder, id, arrival, has_files)))
     @agenda.call(id, Clock.monotonic())
   }
+}
+
+fn Watcher.was_named(self, id: FolderId) -> Bool { @newcomers.get(id)?.was_named == true }
+
+// Whether the tree that a named folder turned up in has files that aren't in any such folder. Its
+// new name may have taken it out of that tree.
+fn Watcher.came_with_copy(self, arrival: Arrival, named: Set<FolderId>) -> Bool {
+  top = @tree.path_of(arrival.came_with else return false) else return false
+  arrivals.has_files_beside(
+    @root.subfolder(top),
+    path => @tree.id_at(names.join(top, path)) is some(id) and named.has(id),
+  )
 }
 
 // The wait has no limit, so it's in the report if it keeps anything from a template.
