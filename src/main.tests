@@ -1800,3 +1800,65 @@ test "however a folder arrives and is filled, naming it makes it fresh only if i
     expect remark_on(job).starts_with("not furnished: ") == not is_fresh
   })
 }
+
+const pre_start = "Inspections/00 Pre-start"
+const site_form = "Templates/Site/Inspections/00 Pre-start/Sign-off.txt"
+const inspection_form = "Templates/Inspection/Sign-off.txt"
+
+fn sign_off(site: Str) -> Text { "{site}/{pre_start}/Sign-off.txt" }
+
+// Makes changes to the templates, either all while the watcher runs or each while it's stopped.
+type Coordinator { process: HostProcess, stops_watcher: Bool }
+
+fn Coordinator.change(edit self, change: fn()) {
+  if @stops_watcher { stop(@process) }
+  change()
+  if @stops_watcher { @process = start_watcher(quick_settle) } else { wait(a_while) }
+}
+
+fn with_pre_starts(files: [(Str, Str)], sites: [Str], scene: fn(edit Coordinator)) {
+  with_sites([("{pre_start}/", "")] + files, process => {
+    for site in sites { make(site) }
+    wait(a_while)
+    var coordinator = Coordinator { process, stops_watcher: each(false, true) }
+    scene(edit coordinator)
+  })
+}
+
+const site_sign_off: List<(Str, Str)> = [("Inspections/00 Pre-start/Sign-off.txt", `Site {{site}}`)]
+
+test "a form that the outer template drops passes to the inner one" with scenarios {
+  sites = ["Bank", "Dock", "Yard"]
+  with_pre_starts(site_sign_off, sites, (edit coordinator) => {
+    expect sites.all(site => text_of(sign_off(site)) == "Site {site}") and is_report_empty()
+    remove(sign_off("Dock"))
+    write(sign_off("Yard"), "signed")
+    coordinator.change(() => remove(site_form))
+    for version in ["Inspection", "v2"] {
+      if version == "v2" {
+        coordinator.change(() => write(inspection_form, `v2 {{name}}`))
+      }
+
+      expect text_of(sign_off("Bank")) == "{version} 00 Pre-start"
+      expect text_of(sign_off("Dock")) is none and text_of(sign_off("Yard")) == "signed"
+      expect sites.map(site => remark_on(sign_off(site)))
+        == ["", "not updated: it was deleted or moved", "not updated: it has been edited"]
+    }
+  })
+}
+
+test "a form that the outer template gains stays the inner one's, and isn't put back"
+    with scenarios {
+  with_pre_starts([], ["Bank", "Dock"], (edit coordinator) => {
+    expect text_of(sign_off("Dock")) == "Inspection 00 Pre-start"
+    remove(sign_off("Dock"))
+    coordinator.change(() => write(site_form, `Site {{site}}`))
+    expect text_of(sign_off("Dock")) is none
+    expect text_of(sign_off("Bank")) == "Inspection 00 Pre-start" and is_report_empty()
+    coordinator.change(() => remove(inspection_form))
+    expect text_of(sign_off("Bank")) == "Site Bank" and text_of(sign_off("Dock")) is none
+    coordinator.change(() => remove(site_form))
+    expect text_of(sign_off("Bank")) is none and text_of(sign_off("Dock")) is none
+    expect is_report_empty()
+  })
+}
