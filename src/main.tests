@@ -1862,3 +1862,129 @@ test "a form that the outer template gains stays the inner one's, and isn't put 
     expect is_report_empty()
   })
 }
+
+// Three templates are nested, and each may give one form to the innermost folder.
+table Layer  | folder: Str {
+  site       | "Templates/Site/Inspections/00 Pre-start/Photos"
+  inspection | "Templates/Inspection/Photos"
+  album      | "Templates/Album"
+}
+
+const album = "Bank/Inspections/00 Pre-start/Photos"
+
+type Title = log | index
+type Amendment = add_or_drop | rename | revise
+type Happening = amend(Layer, Amendment) | sign(Title) | delete(Title) | catch_up
+type Happenings = List<Happening> where it.size <= 14
+
+data Offering { title: Title = :log, version: Int = 0, is_offered: Bool = false }
+
+// The model knows only what the templates have and what people did.
+type Nest {
+  offerings: [Offering; 3] = [Offering {}, Offering {}, Offering {}],
+  // These two are as of the last time that the watcher caught up.
+  givers: List<(Layer, Title)> = [],
+  owners: Map<Title, Layer> = Map(),
+  signed: Set<Title> = Set(),
+  deleted: Set<Title> = Set(),
+  bereft: Set<Layer> = Set(),  // those whose form is known to have been deleted
+}
+
+fn Nest.text(self, layer: Layer) -> Text { "{layer} {@offerings[Int(layer)].version}" }
+fn Nest.is_untouched(self) -> Bool { @signed.is_empty() and @deleted.is_empty() }
+
+fn Nest.amend(edit self, layer: Layer, amendment: Amendment) {
+  edit offering = @offerings[Int(layer)]
+  if offering.is_offered { remove("{layer.folder}/{offering.title}") }
+  match amendment {
+    :add_or_drop => offering.is_offered = not offering.is_offered
+    :rename => offering.title = if offering.title is :log { :index } else { :log }
+    :revise => if offering.is_offered { offering.version += 1 }
+  }
+
+  if offering.is_offered {
+    write("{layer.folder}/{offering.title}", "{layer} {offering.version}")
+  }
+}
+
+fn Nest.touch(edit self, title: Title, is_deleted: Bool) {
+  if text_of("{album}/{title}") is none { return }
+  if not is_deleted {
+    @signed.add(title)
+    return write("{album}/{title}", "signed")
+  }
+
+  for (layer, given) in @givers {
+    if given == title and @is_untouched() { @bereft.add(layer) }
+  }
+
+  @signed.swap_remove(title)
+  @deleted.add(title)
+  remove("{album}/{title}")
+}
+
+fn Nest.check(edit self) {
+  @givers = Layer.all.filter_map(layer => {
+    offering = @offerings[Int(layer)]
+    if offering.is_offered { (layer, offering.title) } else { none }
+  })
+
+  for title in Title.all {
+    (text, remark) = (text_of("{album}/{title}"), remark_on("{album}/{title}"))
+    givers = @givers.filter_map(((layer, given)) => if given == title { layer } else { none })
+    owner = Layer.all.first_where(layer => text == @text(layer))
+    expect (text == "signed") == @signed.has(title)
+    if @deleted.has(title) { expect text is none }
+    if remark.contains("edited") { expect @signed.has(title) }
+    if remark.contains("deleted") { expect text is none and not @deleted.is_empty() }
+    if @is_untouched() {
+      expect (text is none) == givers.is_empty() and is_report_empty()
+    }
+
+    // An untouched form is up to date, and stays with its template for as long as that has it.
+    earlier = @owners.swap_remove(title)
+    if text is none or @signed.has(title) { continue }
+    layer = owner else panic("{title} is out of date")
+    expect not @bereft.has(layer) and (givers.has(layer) or remark.starts_with("not renamed"))
+    if earlier is some(it) and givers.has(it) { expect layer == it }
+    if givers.has(layer) { @owners[title] = layer }
+  }
+}
+
+fn check_nest(at_first: [Layer], happenings: [Happening], stops_watcher: Bool) {
+  with_sites([("{pre_start}/", "")], process => {
+    var nest = Nest {}, coordinator = Coordinator { process, stops_watcher }
+    write("Templates/Album/applies-to.txt", "*/Inspections/*/Photos")
+    for layer in at_first { nest.amend(layer, :add_or_drop) }
+    wait(a_while)
+    make("Bank")
+    wait(a_while)
+    nest.check()
+
+    // A form can't be recognized if its name and contents change at once.
+    runs = happenings.chunks_by(it => (it is :catch_up, it is :amend(_, :revise)))
+    for run in runs {
+      coordinator.change(
+        () => for happening in run {
+          match happening {
+            :amend(layer, amendment) => nest.amend(layer, amendment)
+            :sign(title) => nest.touch(title, is_deleted: false)
+            :delete(title) => nest.touch(title, is_deleted: true)
+            :catch_up => {}
+          }
+        }
+      )
+
+      nest.check()
+    }
+  })
+}
+
+test "however nested templates change, each path is one form, and nothing is lost or put back" (
+  has_form: [Bool; 3],
+  happenings: Happenings,
+  stops_watcher: Bool,
+) with scenarios {
+  set_time_limit(120s)
+  check_nest(Layer.all.filter(layer => has_form[Int(layer)]), happenings, stops_watcher)
+}
