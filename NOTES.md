@@ -15,15 +15,12 @@ Where one of these names a rule below, that rule can still be broken in that way
    takes another user's stalled copy for a finished one (rule 3). With no times of birth, as before
    Linux 5.8, a new folder can be taken for a removed one whose inode it has: if that was removed
    while the watcher was stopped or just as another was moved, or was a template's subfolder.
-4. **Whose is a form that two nested templates both have?** It's the outer one's. The inner one
-   lists it as edited, and doesn't supply its own if the outer one drops it (rule 8). The
-   alternative is to report such a pair as a mistake.
-5. **Should a folder wait for the names of those above it?** It doesn't, so below a site that's
+4. **Should a folder wait for the names of those above it?** It doesn't, so below a site that's
    still called New Folder, forms have that name until it's changed. One that's edited keeps it.
 
 ## Rules that must always hold
-1. A form that someone has edited is never overwritten or removed.
-2. A form that someone has deleted is never put back.
+1. A form that someone has edited is never overwritten or removed, whichever template it came from.
+2. A form that someone has deleted is never put back, by any template.
 3. A folder that's being copied or moved in isn't furnished.
 4. Folders that a template made never trigger templates without end.
 5. A folder isn't furnished until it has its real name.
@@ -33,6 +30,7 @@ Where one of these names a rule below, that rule can still be broken in that way
    deleted.
 8. An untouched form that its template still has is never lost from a folder.
 9. Nobody's own files are overwritten or removed.
+10. The report never calls a form that nested templates share edited or deleted unless it is.
 
 ## Other rules
 **Which folders are furnished**
@@ -115,6 +113,18 @@ Where one of these names a rule below, that rule can still be broken in that way
 - While any template has a bad pattern, a link, an unreadable file or one that's being written, the
   last good set stays in use. After a restart there's none, so nothing is furnished until it's
   mended.
+
+**Nested templates**
+- Where they give the same path, that's one form or subfolder. It belongs to the template that put
+  it there for as long as that one gives the path, and then passes to another as in a revision.
+- A template that renames a shared form leaves the file to the others, and gets a new one under the
+  new name. But if the form was edited or deleted, it gets none, and that's in the report.
+- A shared subfolder stays where it is with people's files, and the template that renames it gets a
+  new one.
+- A form or subfolder that's renamed to a path which another template has becomes one with that, if
+  both are untouched. A subfolder has to be empty too. Otherwise it keeps its name, and is listed.
+- A shared form passes to the inner template if someone renames or moves the inner folder. It
+  doesn't pass just because its owner's template was renamed or removed, or no longer fits.
 
 **Records**
 - If the whole tree is restored or moved to another disk while the watcher is stopped, its folders

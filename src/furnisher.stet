@@ -1,12 +1,16 @@
 // Brings one folder into line with its template. The first furnishing, a rename and a template's
 // revision are all the same job.
+part sharing
+
 import io
 import tasks
 import ./blanks { Values }
 import ./forms
+import ./identity { FolderId }
+import ./kin { Holder, Kin }
 import ./ledger { Ledger }
 import ./names
-import ./plan { Condition, Need, Reason, Target, Wanted }
+import ./plan { Condition, Course, Need, Reason, Target, Wanted }
 import ./records { Item, Origin, Record, Step, StepKind, Written }
 import ./renames
 import ./templates { Entry, Template }
@@ -18,7 +22,11 @@ pub data LeftAlone { path: Text, need: Need, why: Why }
 
 pub type Why = because(Reason) | failed(Text)
 
-pub data Outcome { changes: Int = 0, left_alone: List<LeftAlone> = [] }
+pub data Outcome {
+  changes: Int = 0,
+  left_alone: List<LeftAlone> = [],
+  affected: Set<FolderId> = Set(),  // the other folders that now share more or less with this one
+}
 
 // Whether it's worth trying again even if nothing is seen to change.
 pub fn Outcome.is_unfinished(self) -> Bool {
@@ -35,7 +43,10 @@ type Furnisher {
   entries: Map<Text, read Entry>,  // by their keys
   values: Values,
   activity: Activity,
+  kin: read Kin,
   changes: Int = 0,
+  affected: Set<FolderId> = Set(),
+  held_by_kin: Set<Text> = Set(),  // paths that no item may move to
   waiting: Waits = Map(),
   finished: Map<Text, Shortfall?> = Map(),  // the items for which nothing more can be done
   awaited: Map<Text, Text> = Map(),         // the item that waits for each `Furnisher.goal`
@@ -47,6 +58,7 @@ pub fn furnish(
   template: Template,
   take values: Values,
   take activity: Activity,
+  kin: Kin,
   edit book: Ledger,
 ) -> Outcome {
   // Apart from making the draft, no file in people's folders is written to or renamed over, and
@@ -68,7 +80,7 @@ pub fn furnish(
   var entries = Map<Text, read Entry>()
   for entry in template.entries { entries[entry.key()] = entry }
   bench = workbench.open(folder, record, edit book)
-  var furnisher = Furnisher { bench, entries, values, activity }
+  var furnisher = Furnisher { bench, entries, values, activity, kin }
   renames.follow(edit furnisher.bench.record, template, furnisher.values)
 
   // A subfolder that was left alone may have been freed, or displaced, by a later step. Only
@@ -100,7 +112,7 @@ fn Furnisher.outcome(self) -> Outcome {
     left_alone.push(LeftAlone { path, need, why })
   }
 
-  Outcome { changes: @changes, left_alone }
+  Outcome { changes: @changes, left_alone, affected: @affected }
 }
 
 // Dropped forms go first, to free their names. Dropped subfolders go last, and from the inside out,
@@ -157,7 +169,7 @@ fn Furnisher.finish_all(edit self, keys: [Text], edit book: Ledger) {
   for at, key in stuck {
     invariant every other in keys { @finished.has(other) or stuck[at..].has(other) }
 
-    @finish(key, @attend_to(key, @wanted(key), edit book))
+    @finish(key, @take_turn(key, edit book))
   }
 }
 
@@ -173,7 +185,7 @@ fn Furnisher.take_turns(edit self, keys: [Text], edit book: Ledger) {
 
   for key in keys {
     if not @waiting.has(key) { continue }
-    shortfall = @attend_to(key, @wanted(key), edit book)
+    shortfall = @take_turn(key, edit book)
     obstacles = @obstacles(key, shortfall)
     if not obstacles.is_empty() and @may_wait(key) {
       @waiting[key] = obstacles
@@ -449,14 +461,10 @@ fn Furnisher.condition(self, item: Item?, need: Need) -> Condition {
 // Returns none if the template no longer has the item.
 fn Furnisher.wanted(self, key: Str) -> Wanted? {
   entry = try @entries.get(key)
-  Wanted { path: @wanted_path(entry), edition: entry.form?.edition(@values) }
-}
-
-// An entry belongs in its subfolder, even if that couldn't be given its own new name.
-fn Furnisher.wanted_path(self, entry: Entry) -> Text? {
-  above = names.parent(entry.source)
-  if above.is_empty() { return @name_of(entry) }
-  names.join(try @bench.record.path_of("{above}/"), @name_of(entry))
+  Wanted {
+    path: @bench.record.home_of(entry.source, @values),
+    edition: entry.form?.edition(@values),
+  }
 }
 
 fn Furnisher.name_of(self, entry: Entry) -> Text { blanks.fill(names.last(entry.source), @values) }
@@ -466,6 +474,7 @@ fn Furnisher.target(self, entry: Entry, wanted_path: Str?) -> Target {
   if @awaited.get(@goal(entry)) is some(other) and other != entry.key() { return :reserved }
   path = wanted_path else return :no_subfolder
   if not @bench.has_subfolder(names.parent(path)) { return :no_subfolder }
+  if @held_by_kin.has(path) { return :reserved }
   is_taken = @bench.has(path)
 
   // A deleted item keeps its name only while the template still gives it that one.

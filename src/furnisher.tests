@@ -33,7 +33,8 @@ fn furnish_from(template_index: Int, name: Str) -> Text {
   if record.template != template.name { record.change_template(template.name) }
   if record.pending is none { renames.follow_former(edit record, catalog.templates) }
   values = Map.of_pairs([(copy "name", copy name)])
-  outcome = furnish(folder, record, template, values, Activity {}, edit book)
+  family = Kin { root, catalog, path: "job" }
+  outcome = furnish(folder, record, template, values, Activity {}, family, edit book)
   outcome.left_alone
     .map(item => match item.why {
       :because(reason) => "{item.path}: {reason.name}"

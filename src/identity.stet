@@ -36,9 +36,13 @@ pub fn stamp(root: io.Folder, path: Str, stat: io.Stat) -> Stamp {
 
 // Opens the folder `id`, or returns none if it's no longer at `path`.
 pub fn open(root: io.Folder, path: Str, id: FolderId) -> io.Folder? {
-  folder = root.subfolder(path) catch io.Error { reason: :missing | :not_folder | :link, .. } {
-    return none
-  }
-
+  folder = try open_any(root, path)
   if of(folder) == id { folder } else { none }
+}
+
+// Returns none if there's no folder at `path`.
+pub fn at(top: io.Folder, path: Str) -> FolderId? { of(try open_any(top, path)) }
+
+fn open_any(top: io.Folder, path: Str) -> io.Folder? {
+  top.subfolder(path) catch io.Error { reason: :missing | :not_folder | :link, .. } { none }
 }

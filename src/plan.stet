@@ -90,3 +90,28 @@ claim every lack: Need { action(lack, :untouched, :free) is :take_step(_) }
 claim every lack: Need, condition: Condition, target: Target {
   (action(lack, condition, target) is :nothing) == (lack is :withdrawal and condition is :absent)
 }
+
+// What a template does with a path that nested templates share. One that nobody else has
+// `keeps_it`.
+pub type Course = keeps_it | drops_it | renames_it
+
+// `let_go` leaves the file to the others, and forgets the item.
+pub type Handover = own | let_go | leave(Reason) | nothing
+
+// What to do about such an item, unless its owner is another template that wants the same of it.
+pub table handover(course: Course, condition: Condition) -> Handover {
+  _           | :absent    => :nothing
+  :keeps_it   | _          => :own
+  :drops_it   | _          => :let_go
+  :renames_it | :untouched => :let_go
+  :renames_it | :edited    => :leave(:edited)
+  :renames_it | :in_use    => :leave(:in_use)
+  :renames_it | :busy      => :leave(:busy)
+}
+
+// A deleted item is never forgotten, and only an untouched one is placed again under a new name.
+claim every course: Course, condition: Condition {
+  if handover(course, condition) is :let_go {
+    condition is not :absent and (course is :drops_it or condition is :untouched)
+  }
+}

@@ -2,6 +2,7 @@
 // which is what keeps it from being put back.
 import json { Json }
 import time
+import ./blanks { Values }
 import ./forms { Digest }
 import ./identity { FolderId, Stamp }
 import ./names
@@ -56,6 +57,8 @@ pub spec fn same_placements(items: Map<Text, Item>, others: Map<Text, Item>) -> 
 
 pub data Filing { key: Text, signature: Signature }
 
+pub fn Item.is_form(self) -> Bool { @original is not none }
+
 pub fn Item.signature(self) -> Signature { Signature { original: @original, stamp: @stamp } }
 
 pub fn Item.with_signature(self, signature: Signature) -> Item {
@@ -63,7 +66,18 @@ pub fn Item.with_signature(self, signature: Signature) -> Item {
 }
 
 // `theirs` is something that already had the name, and so stands in for the template's item.
-pub type Origin = form(Written) | subfolder(FolderId) | theirs
+// `shared` is the same, but is known to be a form that a nested template put there.
+pub type Origin = form(Written) | subfolder(FolderId) | theirs | shared(Written)
+
+pub fn Origin.is_own(self) -> Bool { self is :form(_) | :subfolder(_) }
+
+pub fn Origin.for_owner(self) -> Origin {
+  if self is :shared(written) { :form(written) } else { self }
+}
+
+pub fn Origin.for_onlooker(self) -> Origin {
+  if self is :form(written) | :shared(written) { :shared(written) } else { :theirs }
+}
 
 pub data Written { edition: Digest, digest: Digest }
 
@@ -108,6 +122,16 @@ pub fn Record.apply(edit self, step: Step) {
 pub fn Record.place(edit self, key: Str, take item: Item) {
   _ = @unplaced.swap_remove(key)
   @items[key] = item
+}
+
+pub fn Record.set_origin(edit self, key: Str, take origin: Origin) {
+  if edit @items.get(key) is some(item) { item.origin = origin }
+}
+
+// Leaves an item's file to the other records that have it.
+pub fn Record.let_go(edit self, key: Str) {
+  item = @items.swap_remove(key) else return
+  if not is_dropped(key) { @unplaced[key] = item.signature() }
 }
 
 // Files an item under `key`, or as a dropped one if that's taken.
@@ -173,6 +197,13 @@ fn Record.move_contents(edit self, from: Str, to: Str) {
 pub fn Record.path_of(self, key: Str) -> Str? {
   item = try @items.get(key)
   if item.is_displaced { none } else { item.path }
+}
+
+// Where the template's entry at `source` belongs. That's in its subfolder, even if that couldn't be
+// given its own new name.
+pub fn Record.home_of(self, source: Str, values: Values) -> Text? {
+  (above, name) = (names.parent(source), blanks.fill(names.last(source), values))
+  if above.is_empty() { name } else { names.join(try @path_of("{above}/"), name) }
 }
 
 // Whether `path` is that of the item `key`, or is below it.

@@ -9,6 +9,7 @@ import system { FakeDisk }
 import time
 import ./furnisher { Outcome }
 import ./identity
+import ./kin
 import ./ledger
 
 with Fs, Disk, FileInfo, FileControl = FakeDisk.new()
@@ -22,7 +23,9 @@ fn furnish_job(from: Template, name: Str) -> Outcome {
   var record = copy (book.records.get(id) else blank)
   record.change_template(from.name)
   values = Map.of_pairs([(copy "name", copy name)])
-  furnisher.furnish(folder, record, from, values, furnisher.Activity {}, edit book)
+  catalog = templates.Catalog {}
+  family = kin.Kin { root, catalog, path: "job" }
+  furnisher.furnish(folder, record, from, values, furnisher.Activity {}, family, edit book)
 }
 
 // What has become of a thing in the furnished folder.

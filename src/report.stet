@@ -49,7 +49,8 @@ pub fn describe(folder: Str, item: LeftAlone) -> Line {
 fn Report.text(self) -> Text {
   var text = "Furnishing report\nThis file is rewritten whenever something in it changes.\n"
   if @lines.is_empty() { text.add("\nNothing has been left alone.\n") }
-  all = @lines.values().flat_map(lines => lines).sorted_by(line => line.path[..])
+  var all = @lines.values().flat_map(lines => lines).sorted_by(line => line.path[..])
+  all.dedup()  // Nested templates may say the same of a form that they share.
   for section in Section.all {
     lines = all.filter(line => line.section == section)
     if not lines.is_empty() { text.add("\n{section.title} ({lines.size})\n") }

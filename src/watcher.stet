@@ -12,6 +12,7 @@ import ./bursts { Bursts, Span }
 import ./census { Census, Standing }
 import ./furnisher { Activity }
 import ./identity { FolderId }
+import ./kin { Kin, Relative }
 import ./ledger { Ledger }
 import ./moves { Moves }
 import ./names
@@ -448,7 +449,7 @@ fn Watcher.put_off_templates(edit self, path: Str, problem: Str, delay: Duration
 
 fn Watcher.attend_to(edit self, id: FolderId) {
   // Only a folder that has a record, or was judged fresh, is furnished.
-  claim before furnisher.furnish(_, record, _, _, _, _) {
+  claim before furnisher.furnish(_, record, _, _, _, _, _) {
     record.folder == id and ((old @book.records).has(id) or (old @census).standing(id) == :fresh)
   }
 
@@ -593,7 +594,7 @@ fn Watcher.furnish_if_ready(edit self, path: Str, id: FolderId) {
   proved require not @book.records.has(id)
 
   // The folder has its real name, and its template obeys the nesting rule and goes in its record.
-  claim before furnisher.furnish(_, given, template, _, _, _) {
+  claim before furnisher.furnish(_, given, template, _, _, _, _) {
     (old self).may_have(path, given.folder, template.name) and given.template == template.name
   }
 
@@ -628,7 +629,7 @@ fn Watcher.keep_up(edit self, path: Str, record: Record) {
   proved require @book.records.get(record.folder) is some(saved) and identical(saved, record)
 
   // The folder has its real name, and its template obeys the nesting rule and goes in its record.
-  claim before furnisher.furnish(_, given, template, _, _, _) {
+  claim before furnisher.furnish(_, given, template, _, _, _, _) {
     (old self).may_have(path, given.folder, template.name) and given.template == template.name
   }
 
@@ -667,20 +668,30 @@ fn Watcher.furnish(edit self, path: Str, record: Record, fit: Fit) {
   // Each furnishing starts with all the items of the saved record.
   proved require @book.records.get(record.folder) is some(saved)
     and records.same_placements(record.items, saved.items)
-  claim before furnisher.furnish(_, given, _, _, _, _) { identical(given, record) }
+  claim before furnisher.furnish(_, given, _, _, _, _, _) { identical(given, record) }
 
   catalog = @catalog else panic("a fit comes from the catalog")
   template = catalog.templates[fit.index]
   folder = identity.open(@root, path, record.folder) else return
   values = fit.values(path, record.date)
   activity = @activity_in(path, record.folder)
-  outcome = furnisher.furnish(folder, record, template, values, activity, edit @book)
+  family = Kin { root: @root, catalog, path, above: @relatives_above(path) }
+  outcome = furnisher.furnish(folder, record, template, values, activity, family, edit @book)
+  for id in outcome.affected { @agenda.call(id, Clock.monotonic()) }
   if outcome.changes > 0 {
     Log.line("furnished {path} from {template.name} (changes: {outcome.changes})")
   }
 
   @report.set(:folder(record.folder), outcome.left_alone.map(item => report.describe(path, item)))
   if outcome.is_unfinished() { @agenda.call(record.folder, Clock.monotonic() + retry_delay) }
+}
+
+fn Watcher.relatives_above(self, path: Str) -> List<Relative> {
+  names.ancestors(path).filter_map(above => {
+    folder = try @tree.id_at(above)
+    is_related = kin.reaches(try @book.records.get(folder), try names.below(path, above))
+    if is_related { Relative { folder, path: above } } else { none }
+  })
 }
 
 fn Watcher.activity_in(self, top: Str, top_id: FolderId) -> Activity {

@@ -19,7 +19,7 @@ import ./plan { Condition }
 import ./records { Item, Record, Step }
 import ./writers
 
-pub type Workbench { folder: io.Folder, pub record: Record }
+pub type Workbench { pub readonly folder: io.Folder, pub record: Record }
 
 pub fn open(take folder: io.Folder, take record: Record, edit book: Ledger) -> Workbench {
   var bench = Workbench { folder, record }
@@ -232,10 +232,9 @@ fn Workbench.give_back(self, path: Str) {
 }
 
 pub fn Workbench.condition(self, item: Item) -> Condition {
-  // Someone's own file never counts as untouched, and nor does what's at a deleted item's path.
-  claim if succeeds and result is :untouched {
-    item.origin is not :theirs and not item.is_displaced
-  }
+  // Someone's own file never counts as untouched. Nor does another template's form, or what's at a
+  // deleted item's path.
+  claim if succeeds and result is :untouched { item.origin.is_own() and not item.is_displaced }
 
   // A form does only if it has the digest of what was written, and nobody may have it open.
   claim if succeeds and result is :untouched and item.origin is :form(written) {
@@ -245,7 +244,7 @@ pub fn Workbench.condition(self, item: Item) -> Condition {
 
   if item.is_displaced or not @has(item.path) { return :absent }
   match item.origin {
-    :theirs => :edited
+    :theirs | :shared(_) => :edited
     :subfolder(_) => if not @has_subfolder(item.path) {
       :edited
     } else if @is_busy(item.path) {
@@ -270,7 +269,7 @@ fn Workbench.holds_untouched(self, path: Str, item: Item) -> Bool {
 }
 
 // Returns none for anything but a regular file.
-fn Workbench.digest(self, path: Str) -> Digest? {
+pub fn Workbench.digest(self, path: Str) -> Digest? {
   if @stat(path)?.kind != :file { return none }
   var hash = sha256.Sha256.new()
   @folder.open(path).read_with(chunk => hash.add(chunk))

@@ -1,0 +1,114 @@
+// A template's subfolder may be furnished in turn, so several records can have an item at one path.
+// This finds the others that do. Paths are below the folder that's being furnished.
+import io
+import ./blanks { Values }
+import ./identity { FolderId }
+import ./ledger { Ledger }
+import ./names
+import ./records { Item, Origin, Record }
+import ./renames
+import ./templates { Catalog }
+import ./workbench
+
+// A furnished folder. Its `path` is below the root.
+pub data Relative { folder: FolderId, path: Text }
+
+pub data Kin {
+  root: read io.Folder,
+  catalog: read Catalog,
+  path: Str,  // of the folder that's being furnished, below the root
+  above: List<Relative> = [],
+}
+
+// Another record's item.
+pub data Holder {
+  relative: Relative,
+  item: Item,
+  goal: Text?,  // where its template wants it, if that's anywhere in this folder
+}
+
+// Whether the template of `record` can give anything to the folder at `path` below its own.
+pub fn reaches(record: Record, path: Str) -> Bool {
+  record.holder(path) is not none
+    or (record.pending is some(step) and names.below(path, step.item.path) is not none)
+}
+
+// Returns the others' items that are at `path`, or were until someone deleted them.
+pub fn Kin.holders(self, folder: io.Folder, path: Str, edit book: Ledger) -> List<Holder> {
+  @items_around(folder, path, edit book).filter(it => {
+    not it.item.is_displaced and it.place() == names.join(@path, path)
+  })
+}
+
+// Whether another's item would be at `path`, but was deleted while it had an earlier name.
+pub fn Kin.was_deleted(self, folder: io.Folder, path: Str, edit book: Ledger) -> Bool {
+  @items_around(folder, path, edit book).any(it => {
+    it.goal == path and (it.item.is_displaced or not @root.exists(it.place()))
+  })
+}
+
+fn Holder.place(self) -> Text { names.join(@relative.path, @item.path) }
+
+// Returns all the items of the other furnished folders that `path` is in.
+fn Kin.items_around(self, folder: io.Folder, path: Str, edit book: Ledger) -> List<Holder> {
+  var found = List<Holder>()
+  for relative in @above + @inside(folder, path, book) {
+    // A record says where its items are only once its last step has been concluded.
+    if record_of(relative, book).pending is not none {
+      opened = identity.open(@root, relative.path, relative.folder)
+        else fail @root.error(relative.path, :changed)
+      _ = workbench.open(opened, record_of(relative, book), edit book)
+    }
+
+    found.append(@items_of(relative, record_of(relative, book)))
+  }
+
+  found
+}
+
+// These are looked for on the disk, since the furnishing may have just moved them.
+fn Kin.inside(self, folder: io.Folder, path: Str, book: Ledger) -> List<Relative> {
+  var found = List<Relative>()
+  for above in names.ancestors(path) {
+    if above.is_empty() { continue }
+    id = identity.at(folder, above) else continue
+    if book.records.has(id) {
+      found.push(Relative { folder: id, path: names.join(@path, above) })
+    }
+  }
+
+  found
+}
+
+fn record_of(relative: Relative, book: Ledger) -> Record {
+  book.records.get(relative.folder) else panic("a relative is furnished")
+}
+
+// The goals come from the templates as they are now, so it doesn't matter whose turn comes first. A
+// folder that its template no longer fits wants its items where they are.
+fn Kin.items_of(self, relative: Relative, take record: Record) -> List<Holder> {
+  fits = @catalog.fits(relative.path)
+    .filter(fit => @catalog.templates[fit.index].name == record.template)
+  values = templates.best(fits)?.values(relative.path, record.date)
+  if @catalog.templates.first_where(it => it.name == record.template) is some(template) {
+    renames.follow(edit record, template, values else Values())
+  }
+
+  var holders = List<Holder>()
+  for key, item in record.items {
+    home = if values is some(known) { record.home_of(key.trim_suffix("/"), known) } else { none }
+    wanted = names.join(relative.path, home else item.path)
+    goal: Text? = if records.is_dropped(key) { none } else { copy names.below(wanted, @path) }
+    holders.push(Holder { relative, item, goal })
+  }
+
+  holders
+}
+
+// Changes where another record says that its item came from.
+pub fn Holder.set_origin(self, origin: Origin, edit book: Ledger) {
+  if @item.origin == origin { return }
+  var record = record_of(@relative, book)
+  record.set_origin(record.holder(@item.path) else panic("it's the holder"), origin)
+  book.save(record)
+}
