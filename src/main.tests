@@ -1988,3 +1988,115 @@ test "however nested templates change, each path is one form, and nothing is los
   set_time_limit(120s)
   check_nest(Layer.all.filter(layer => has_form[Int(layer)]), happenings, stops_watcher)
 }
+
+test "a shared form stays with its owner when a rename gives it a new name in both templates"
+    with scenarios {
+  with_pre_starts([], [], (edit coordinator) => {
+    owner = each("Site", "Inspection")
+    sources = [site_form, inspection_form].map(it => it.replace(".txt", ` {{site}}.txt`))
+    rename(inspection_form, sources[1])
+    if owner == "Site" { write(sources[0], "Site") }
+    write(sources[1], "Inspection")
+    wait(a_while)
+    make("Bank")
+    wait(a_while)
+    coordinator.change(() => write(sources[0], "Site"))
+    coordinator.change(() => rename("Bank", "Dock"))
+    expect files_in("Dock/{pre_start}") == ["Sign-off Dock.txt={owner}"] and is_report_empty()
+  })
+}
+
+test "a deleted form isn't put back by another template under the name that it has since been given"
+    with scenarios {
+  with_pre_starts([], ["Dock"], (edit coordinator) => {
+    remove(sign_off("Dock"))
+    coordinator.change(() => {
+      rename_in_template("Sign-off.txt", "Approval.txt")
+      write("Templates/Site/{pre_start}/Approval.txt", "Site")
+    })
+
+    expect files_in("Dock").is_empty()
+  })
+}
+
+test "a shared form follows its folder, whether a template or a person renames that"
+    with scenarios {
+  with_pre_starts(site_sign_off, ["Bank", "Dock", "Yard"], (edit coordinator) => {
+    remove(sign_off("Dock"))
+    coordinator.change(() => write(site_form, `v2 {{site}}`))
+    coordinator.change(() => {
+      rename("Yard/{pre_start}", "Yard/Inspections/2 Roof")
+      rename("Templates/Site/{pre_start}", "Templates/Site/Inspections/01 Start")
+    })
+
+    expect files_in("Bank") == ["Inspections/01 Start/Sign-off.txt=v2 Bank"]
+    expect files_in("Dock").is_empty()
+    expect files_in("Yard") == ["Inspections/2 Roof/Sign-off.txt=Inspection 2 Roof"]
+    expect text_of(names.report)?.contains("edited") == false
+  })
+}
+
+test "a subfolder that nested templates share is neither lost nor put back" with scenarios {
+  with_pre_starts([], ["Bank", "Dock"], (edit coordinator) => {
+    remove("Dock/{pre_start}/Photos")
+    coordinator.change(() => make("Templates/Site/{pre_start}/Photos"))
+    coordinator.change(() => remove("Templates/Inspection/Photos"))
+    expect all_in("Bank/{pre_start}").has("Photos/") and is_report_empty()
+    coordinator.change(
+      () => rename("Templates/Site/{pre_start}/Photos", "Templates/Site/{pre_start}/Film")
+    )
+    form = "Sign-off.txt=Inspection 00 Pre-start"
+    expect all_in("Bank/{pre_start}") == ["Film/", form] and all_in("Dock/{pre_start}") == [form]
+  })
+}
+
+test "a form passes to the other template in ten settle times, however busy its folder is"
+    with scenarios {
+  with_pre_starts(site_sign_off, ["Bank"], (edit _coordinator) => {
+    log = "Bank/{each("", "{pre_start}/")}cure.csv"
+    keep_logging(log, 3)
+    remove(site_form)
+    keep_logging(log, 12)
+    expect text_of(sign_off("Bank")) == "Inspection 00 Pre-start" and is_report_empty()
+  })
+}
+
+test "a form that an earlier version took for someone's own is shared" with scenarios {
+  with_pre_starts(site_sign_off, ["Bank"], (edit coordinator) => {
+    stop(coordinator.process)
+    by_hand(root => {
+      var book = ledger.open(root) catch ledger.Damaged(_) { panic("it's sound") }
+      for record in take book.records.values() {
+        var earlier = copy record
+        if record.template == "Inspection" { earlier.set_origin("Sign-off.txt", :theirs) }
+        book.save(earlier)
+      }
+    })
+
+    is_dropped = each(true, false)
+    if is_dropped { remove(site_form) }
+    _ = start_watcher(quick_settle)
+    expect text_of(sign_off("Bank"))
+      == if is_dropped { "Inspection 00 Pre-start" } else { "Site Bank" }
+    expect is_report_empty()
+  })
+}
+
+test "whatever fails while a form passes to another template, it's neither lost nor put back"
+    with scenarios {
+  with_sites(site_sign_off, process => {
+    for site in ["Bank", "Dock"] { make(site) }
+    wait(a_while)
+    remove(sign_off("Dock"))
+    rename(site_form, "Templates/Site/{pre_start}/Approval.txt")
+    by_hand(root => root.sync_tree())
+    simulate(() => wait(5s))
+
+    process.signal(:kill)
+    _ = process.wait_for_exit(1m)
+    _ = start_watcher(quick_settle)
+    expect files_in("Bank/{pre_start}")
+      == ["Approval.txt=Site Bank", "Sign-off.txt=Inspection 00 Pre-start"]
+    expect files_in("Dock").is_empty() and text_of(names.report)?.contains("Bank") == false
+  })
+}
