@@ -76,6 +76,7 @@ pub fn furnish(
     io.Folder.sync,
   ]
   claim before io.Folder.remove(_, path, _) { path == names.draft }
+  claim never uses Record.let_go except [Furnisher.share]
 
   var entries = Map<Text, read Entry>()
   for entry in template.entries { entries[entry.key()] = entry }

@@ -107,6 +107,12 @@ fn Kin.items_of(self, relative: Relative, take record: Record) -> List<Holder> {
 
 // Changes where another record says that its item came from.
 pub fn Holder.set_origin(self, origin: Origin, edit book: Ledger) {
+  // That record loses no item.
+  claim before Ledger.save(_, saved) {
+    (old book).records.get(saved.folder) is some(earlier)
+      and records.keeps_items(earlier, none, saved)
+  }
+
   if @item.origin == origin { return }
   var record = record_of(@relative, book)
   record.set_origin(record.holder(@item.path) else panic("it's the holder"), origin)

@@ -38,6 +38,8 @@ fn Furnisher.share(edit self, key: Str, wanted: Wanted?, edit book: Ledger) -> P
       and Holder.set_origin returned _
   }
 
+  claim every other, _ in old @bench.record.items { @bench.record.items.has(other) or other == key }
+
   item = copy @bench.record.items.get(key) else return :unsettled
   if item.is_displaced or (item.origin.is_own() and plan.need(item, wanted) is none) {
     return :unsettled

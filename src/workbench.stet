@@ -144,8 +144,8 @@ fn Workbench.item_before(self, step: Step) -> Item {
 // Records whether the pending step was taken, and returns that. The draft is the evidence, so it's
 // removed only when no saved step depends on it.
 fn Workbench.conclude(edit self, edit book: Ledger) -> Bool {
-  claim before io.Folder.remove(_, _, _) {
-    last Ledger.save(_, saved) returned _ and saved.pending is none
+  claim before io.Folder.remove(_, path, _) {
+    path == draft and last Ledger.save(_, saved) returned _ and saved.pending is none
   }
 
   claim records.keeps_items(old @record, old @record.pending, @record)
