@@ -1,24 +1,17 @@
 # Notes
 
 ## Open questions about the spec
-Where one of these names a rule below, that rule can still be broken in that way.
-
-1. **May a new folder wait for all the writing near it?** An empty folder that a copier makes ahead
-   of time is furnished mid-copy (rule 3) if the copy was already writing in an old folder, or had
-   stalled in one when the watcher started. That looks the same as a person at work beside a copy.
-   The alternative is to furnish nothing while anything is being written, which could take hours.
-2. **When it's unclear which form is which, should a folder get the doubtful one?** It does, so the
-   pairs of changes in README.md can bring back a deleted form or subfolder (rules 2 and 7). The
-   likeliest is keeping "Permit old.docx" as a copy while revising the permit. The alternative is to
-   withhold new forms from folders that deleted one which changed at the same time, and list them.
-3. **Should it refuse to run where it's half blind?** It runs, with no warning. Unless it's root, it
-   takes another user's stalled copy for a finished one (rule 3). With no times of birth, as before
-   Linux 5.8, a new folder can be taken for a removed one whose inode it has: if that was removed
-   while the watcher was stopped or just as another was moved, or was a template's subfolder.
-4. **Should a folder wait for the names of those above it?** It doesn't, so below a site that's
-   still called New Folder, forms have that name until it's changed. One that's edited keeps it.
+1. **Should a remade folder get a form that it shared before?** If someone removes "00 Pre-start"
+   and makes it again, it doesn't get the forms that its site's template gives too, since those
+   count as deleted (rule 2). It gets its template's others. The alternative is to furnish it in
+   full, which would bring back a form that went with the old folder.
+2. **Should a folder that's named inside other new ones wait for them?** It does, even for writing
+   elsewhere, since until then they look like a copy that makes its folders first (rule 3). It's
+   listed meanwhile, and what goes into it doesn't make it a copy.
 
 ## Rules that must always hold
+README.md gives the limits of what the watcher can tell.
+
 1. A form that someone has edited is never overwritten or removed, whichever template it came from.
 2. A form that someone has deleted is never put back, by any template.
 3. A folder that's being copied or moved in isn't furnished.
@@ -54,7 +47,10 @@ Where one of these names a rule below, that rule can still be broken in that way
   until that writing stops, since some copiers make their folders first. Writing has stopped once
   its files are closed and its folder is quiet, along with any folders that turned up with it. But
   writing in an old folder that was already being written to can't be told from what went before.
-- A wait for a copy has no limit, and is in the report.
+- A new folder doesn't wait for any other writing near it. A wait for a copy has no limit, and is in
+  the report.
+- A folder doesn't wait for the names of those above it.
+- The watcher runs, with no warning, where it can't see others' open files or times of birth.
 - A file that's moved in from outside the tree counts as being written.
 - A document that's open in an editor doesn't count as being written, and nor does its lock file.
   Nor do more writes to a file, such as a log, that had gone quiet but stayed open.
@@ -67,8 +63,9 @@ Where one of these names a rule below, that rule can still be broken in that way
 
 **Busy folders**
 - Any change in a folder, at any depth, keeps it from being quiet for the settle time.
-- That puts off a furnished folder's update for ten settle times at most. Until it's quiet, a
-  subfolder isn't renamed or removed, and nothing is put in one that may be a copy. Those are listed.
+- That puts off a furnished folder's update for ten settle times at most. A subfolder isn't
+  renamed or removed until it's quiet, and till then nothing is put in one that may be a copy. What
+  has to wait is listed.
 - A new folder that a template fits, and that's still not quiet after ten settle times, is listed as
   "not furnished yet". It isn't judged or furnished until it's quiet.
 - Templates aren't read until they're quiet. After ten settle times, that's in the report.
@@ -103,6 +100,7 @@ Where one of these names a rule below, that rule can still be broken in that way
 - A revision that drops a form removes its untouched copies.
 - Forms with the same contents are told apart by their files, and failing that by their places and
   names. A form whose contents changed is known by its place, its filled-in path or its file name.
+- When it's unclear which form is which, a folder gets the doubtful one.
 - A dropped form or subfolder that someone had deleted stays deleted if its template gets it again.
 - A folder's template is chosen again only when its path changes. If it's another one, the old
   template's untouched forms make way for the new one's. A deleted form also stands for one of the
