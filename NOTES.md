@@ -63,8 +63,8 @@ README.md gives the limits of what the watcher can tell.
 
 **Busy folders**
 - Any change in a folder, at any depth, keeps it from being quiet for the settle time.
-- That puts off a furnished folder's update for ten settle times at most. A subfolder isn't
-  renamed or removed until it's quiet, and till then nothing is put in one that may be a copy. What
+- That puts off a furnished folder's update for ten settle times at most. Such an update doesn't
+  rename or remove a subfolder that isn't quiet, and puts nothing in one that may be a copy. What
   has to wait is listed.
 - A new folder that a template fits, and that's still not quiet after ten settle times, is listed as
   "not furnished yet". It isn't judged or furnished until it's quiet.

@@ -33,7 +33,7 @@ pub fn Outcome.is_unfinished(self) -> Bool {
   @left_alone.any(item => item.why is :failed(_) | :because(:in_use))
 }
 
-// The subfolders that aren't quiet. Those that are `arriving` are new, and may be copies.
+// In a folder that isn't quiet, the subfolders that aren't either, and those that may be copies.
 pub data Activity { busy: Set<Text> = Set(), arriving: Set<Text> = Set() }
 
 type Shortfall = (Need, Why)

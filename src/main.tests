@@ -1642,7 +1642,7 @@ test "an update that can't wait any longer puts nothing in a folder that's being
   with_slab(() => {
     write("Templates/Site/Drawings/Index.txt", "index")
     make("Yard/Drawings")
-    keep_logging("Yard/Drawings/Plan.dwg", 15)
+    keep_logging("Yard/{each("Drawings/Plan.dwg", "Plan.dwg")}", 15)
     expect text_of("Yard/Drawings/Index.txt") is none
     expect remark_on("Yard/Drawings/Index.txt").starts_with("not added")
     wait(3s)

@@ -698,9 +698,8 @@ fn Watcher.activity_in(self, top: Str, top_id: FolderId) -> Activity {
   var activity = Activity {}
   if not @is_busy(top_id) { return activity }
   for (path, id) in @tree.folders_from(top) {
-    if not @is_busy(id) { continue }
     subfolder = names.below(path, top) else panic("the walk began there")
-    activity.busy.add(subfolder)
+    if @is_busy(id) { activity.busy.add(subfolder) }
     if @newcomers.has(id) { activity.arriving.add(subfolder) }
   }
 
