@@ -108,3 +108,10 @@ test "a damaged record stops the program" {
   io.save("root/.furnish/records/1.json", `{"fol`)
   expect reopen() fails ledger.Damaged { .. }
 }
+
+test "a record whose pending step is for an item that it lacks is damaged" {
+  var (bench, book) = reopen()
+  step = Step { kind: each(:replace, :move, :withdraw), key: "form", item: form("one") }
+  book.save(Record { ..bench.record, pending: step })
+  expect reopen() fails ledger.Damaged { .. }
+}
