@@ -29,6 +29,7 @@ pub fn open(root: io.Folder) -> Ledger {
       fail Damaged { path: ledger.folder.name_of(name) }
     }
 
+    if not record.is_sound() { fail Damaged { path: ledger.folder.name_of(name) } }
     ledger.records[record.folder] = record
   }
 

@@ -23,6 +23,12 @@ pub data Record {
 
 pub Record is Json { is_saved = true }
 
+// Only an add is for an item that isn't in the record.
+pub fn Record.is_sound(self) -> Bool {
+  step = @pending else return true
+  step.kind is :add or @items.has(step.key)
+}
+
 pub fn is_dropped(key: Str) -> Bool { key.starts_with("/") }
 
 // What a template's entry is recognized by, whatever it's called.
