@@ -1,13 +1,7 @@
 # Notes
 
 ## Open questions about the spec
-1. **Should a remade folder get a form that it shared before?** If someone removes "00 Pre-start"
-   and makes it again, it doesn't get the forms that its site's template gives too, since those
-   count as deleted (rule 2). It gets its template's others. The alternative is to furnish it in
-   full, which would bring back a form that went with the old folder.
-2. **Should a folder that's named inside other new ones wait for them?** It does, even for writing
-   elsewhere, since until then they look like a copy that makes its folders first (rule 3). It's
-   listed meanwhile, and what goes into it doesn't make it a copy.
+None.
 
 ## Rules that must always hold
 README.md gives the limits of what the watcher can tell.
@@ -24,6 +18,11 @@ README.md gives the limits of what the watcher can tell.
 8. An untouched form that its template still has is never lost from a folder.
 9. Nobody's own files are overwritten or removed.
 10. The report never calls a form that nested templates share edited or deleted unless it is.
+11. A form gets details only from its furnished folder's sheet and those above, never from another
+    site's or job's.
+12. A change of details never overwrites an edited form, puts back a deleted one, or puts anything
+    outside its folder.
+13. Sheets and templates never set each other off without end.
 
 ## Other rules
 **Which folders are furnished**
@@ -33,8 +32,9 @@ README.md gives the limits of what the watcher can tell.
 - A folder that's made under a placeholder name, and given a real one while it's empty, is fresh
   from that rename. It waits only until it's quiet itself, and nothing in it is being written. So
   does one that's found with a placeholder name at a start, and is then named while it's empty.
-- But one that turned up inside new folders waits with them. It's part of a copy if they have files
-  outside the folders that were named in that way, even if its new name took it out of them.
+- But one that turned up inside new folders waits with them, even for writing elsewhere, and is
+  listed meanwhile. It's part of a copy if they have files outside the folders that were named in
+  that way, even if its new name took it out of them.
 - Of a new tree of empty folders, only the innermost are fresh.
 - A copy of a furnished folder isn't kept up to date.
 - Folders that were there before the first run are never furnished or listed. But one that was empty
@@ -123,6 +123,26 @@ README.md gives the limits of what the watcher can tell.
   both are untouched. A subfolder has to be empty too. Otherwise it keeps its name, and is listed.
 - A shared form passes to the inner template if someone renames or moves the inner folder. It
   doesn't pass just because its owner's template was renamed or removed, or no longer fits.
+- If someone removes an inner folder and makes it again, it doesn't get the forms and subfolders
+  that an outer template gives too, since those count as deleted. It gets its template's others.
+- An inner folder that a person made lists each shared form or subfolder that it lacks as deleted,
+  even if there has been no revision.
+
+**Sheets**
+- A sheet is a file called exactly "Form details.txt", of 65,536 bytes at most. A folder or a pipe
+  with that name is a sheet that can't be read.
+- Spaces may come before a comment's #, and a comment needn't be UTF-8. A line with no value is
+  still a mistake if its name can't be a blank's, or already has a value.
+- A sheet is being written until it's closed and has been quiet for the settle time. Being open in
+  an editor doesn't count. One that keeps changing is under Problems after five settle times.
+- A folder that waits for a sheet under Problems is listed too, in place of its missing values.
+- A template's sheet has to be quiet like any other, so the forms that come with it get its details
+  one settle time later.
+- A form is a sheet if it has that name with no details filled in, or still has it from before. A
+  detail may not give a form or a subfolder that name (rule 13), so it's listed as not allowed.
+- A form that an outer template puts in an inner folder gets the outer folder's details, and its
+  missing values are listed under the outer folder. A shared form goes by its owner.
+- For missing values, a subfolder is untouched whatever is in it, and a form even while it's open.
 
 **Records**
 - If the whole tree is restored or moved to another disk while the watcher is stopped, its folders
