@@ -5,6 +5,7 @@ import ./blanks { Values }
 import ./identity { FolderId }
 import ./ledger { Ledger }
 import ./names
+import ./nesting
 import ./records { Item, Origin, Record }
 import ./renames
 import ./templates { Catalog }
@@ -45,6 +46,12 @@ pub fn Kin.was_deleted(self, folder: io.Folder, path: Str, edit book: Ledger) ->
   @items_around(folder, path, edit book).any(it => {
     it.goal == path and (it.item.is_displaced or not @root.exists(it.place()))
   })
+}
+
+// Whether a person made `folder`, the one being furnished, where an outer template gives one.
+pub fn Kin.is_remade(self, folder: FolderId, book: Ledger) -> Bool {
+  not @above.is_empty()
+    and not nesting.is_template_made(folder, @above.map(it => record_of(it, book)))
 }
 
 fn Holder.place(self) -> Text { names.join(@relative.path, @item.path) }

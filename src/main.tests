@@ -2100,3 +2100,34 @@ test "whatever fails while a form passes to another template, it's neither lost 
     expect files_in("Dock").is_empty() and text_of(names.report)?.contains("Bank") == false
   })
 }
+
+test "a remade folder lists the shared form that it goes without, for as long as it does"
+    with scenarios {
+  with_pre_starts(site_sign_off, ["Bank", "Dock"], (edit coordinator) => {
+    remove(sign_off("Bank"))
+    remove("Dock/{pre_start}")
+    make("Mill/Videos/1")  // The simulated disk would give the remade folder the old one's inode.
+    make("Mill/Videos/2")
+    wait(a_while)
+    coordinator.change(() => make("Dock/{pre_start}"))
+    expect all_in("Dock/{pre_start}") == ["Photos/"]
+    expect remark_on(sign_off("Dock")) == "not updated: it was deleted or moved"
+    expect remark_on(sign_off("Bank")) == ""
+
+    coordinator.change(() => write(sign_off("Dock"), "Site Dock"))
+    expect is_report_empty()
+
+    remove(sign_off("Dock"))
+    coordinator.change(() => write(site_form, `v2 {{site}}`))
+    expect remark_on(sign_off("Dock")) == "not updated: it was deleted or moved"
+  })
+}
+
+test "a remade folder lists a shared subfolder that it goes without" with scenarios {
+  with_pre_starts([("{pre_start}/Photos/", "")], ["Dock"], (edit coordinator) => {
+    rename("Dock/{pre_start}", "Dock/Inspections/1 Roof")
+    coordinator.change(() => make("Dock/{pre_start}"))
+    expect all_in("Dock/{pre_start}") == ["Sign-off.txt=Inspection 00 Pre-start"]
+    expect remark_on("Dock/{pre_start}/Photos") == "not added: it was deleted or moved"
+  })
+}

@@ -51,7 +51,10 @@ fn Furnisher.share(edit self, key: Str, wanted: Wanted?, edit book: Ledger) -> P
   if origin != item.origin {
     @bench.record.set_origin(key, origin.for_onlooker())
     if goal is not none and others.any(it => it.item.origin.is_own() and it.goal == goal) {
-      return :settled(none)
+      // The owner may have nothing to update, and then only this says why a remade folder lacks it.
+      is_missed = @kin.is_remade(@bench.record.folder, book) and not @bench.has(item.path)
+      if not is_missed { return :settled(none) }
+      return :settled((plan.need(item, wanted) else :placing, :because(:deleted)))
     }
   }
 
