@@ -27,8 +27,17 @@ pub fn names_in(text: Str) -> List<Text> { find_all(text).map(blank => blank.nam
 fn blank_at(text: Str, start: Size) -> Blank? {
   rest = text[start + 2..]
   (inside, after) = unicode.split_prefix_where(rest, is_name_char)
-  if inside.is_blank() or not after.starts_with(`}}`) { return none }
-  Blank { start, end: start + inside.size + 4, name: unicode.lower(inside.trim()) }
+  if not after.starts_with(`}}`) { return none }
+  Blank { start, end: start + inside.size + 4, name: try parse_name(inside) }
+}
+
+// Returns the name as a key of `Values`, or none if no blank can have it.
+pub fn parse_name(text: Str) -> Text? {
+  if text.is_blank() or not unicode.split_prefix_where(text, is_name_char).1.is_empty() {
+    return none
+  }
+
+  unicode.lower(text.trim())
 }
 
 fn is_name_char(c: Char) -> Bool { unicode.is_letter(c) or c.is_digit() or c is '_' | '-' | ' ' }

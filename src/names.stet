@@ -11,6 +11,9 @@ pub const report = "Furnishing report.txt"
 // Where a form or a subfolder is prepared, at the top of the folder that's being furnished.
 pub const draft = ".furnish-draft"
 
+// The file in any folder that gives details for the forms in it and below it.
+pub const sheet = "Form details.txt"
+
 pub fn join(folder: Str, name: Str) -> Text {
   if folder.is_empty() { name } else if name.is_empty() { folder } else { "{folder}/{name}" }
 }
