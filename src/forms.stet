@@ -56,10 +56,13 @@ pub fn Form.is_unreadable(self) -> Bool { @body is :unreadable_document(_) }
 // Stands for what `fill` would return, and is much quicker. It changes only with the template's
 // file, or with the value of a blank that this form has.
 pub fn Form.edition(self, values: Values) -> Digest {
-  // No value has a slash or a NUL, since each comes from a folder's name.
-  used = @blank_names.map(name => values.get(name) else "\0")
+  used = @blank_names.map(name => values.get(name).map(it => without_slashes(it)) else "\0")
   digest("{@original}/{used.join("/")}")
 }
+
+// No two values come out the same, or as a lone NUL. One that's from a folder's name has to come
+// out unchanged, since records have editions that were made that way.
+fn without_slashes(value: Str) -> Text { value.replace("\0", "\0n").replace("/", "\0s") }
 
 pub fn Form.fill(self, values: Values) -> List<u8> {
   match @body {

@@ -87,3 +87,18 @@ test "the edition changes only when the filled form would" {
   expect form.edition(named("A")) == form.edition(named("A", "2030-01-01"))
   expect form.edition(named("A")) != Form("a", `{{name}}!`.bytes).edition(named("A"))
 }
+
+test "no two sets of values have one edition, whatever slashes and NULs are in them" {
+  form = Form("a", `{{name}} {{date}}`.bytes)
+  values = ["", "/", "\0", "\0s", "\0n", "s", "a/", "/a", "a"]
+  var editions = Set.of([form.edition(Map())])
+  for name in values {
+    expect editions.add(form.edition(Map.of_pairs([(copy "name", copy name)])))
+    for date in values { expect editions.add(form.edition(named(name, date))) }
+  }
+}
+
+test "an edition with no details is the one that earlier versions recorded" {
+  text = `{{name}} {{client}} {{date}}`
+  expect Form("a", text.bytes).edition(named("A\\B")) == digest("{digest(text)}/A\\B/\0/2027-01-09")
+}
