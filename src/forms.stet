@@ -11,7 +11,7 @@ pub fn digest(contents: [u8]) -> Digest { codec.hex(sha256.sha256(contents)) }
 
 pub type Form {
   pub readonly original: Digest,  // of the template's file
-  blank_names: List<Text>,
+  pub readonly blank_names: List<Text>,
   body: Body,
 }
 

@@ -4,7 +4,8 @@ part sharing
 
 import io
 import tasks
-import ./blanks { Values }
+import ./blanks
+import ./details { Filling }
 import ./forms
 import ./identity { FolderId }
 import ./kin { Holder, Kin }
@@ -41,7 +42,7 @@ type Shortfall = (Need, Why)
 type Furnisher {
   bench: Workbench,
   entries: Map<Text, read Entry>,  // by their keys
-  values: Values,
+  filling: Filling,
   activity: Activity,
   kin: read Kin,
   changes: Int = 0,
@@ -56,7 +57,7 @@ pub fn furnish(
   take folder: io.Folder,
   take record: Record,
   template: Template,
-  take values: Values,
+  take filling: Filling,
   take activity: Activity,
   kin: Kin,
   edit book: Ledger,
@@ -81,8 +82,8 @@ pub fn furnish(
   var entries = Map<Text, read Entry>()
   for entry in template.entries { entries[entry.key()] = entry }
   bench = workbench.open(folder, record, edit book)
-  var furnisher = Furnisher { bench, entries, values, activity, kin }
-  renames.follow(edit furnisher.bench.record, template, furnisher.values)
+  var furnisher = Furnisher { bench, entries, filling, activity, kin }
+  renames.follow(edit furnisher.bench.record, template, furnisher.filling.in_names)
 
   // A subfolder that was left alone may have been freed, or displaced, by a later step. Only
   // someone else's changes could call for more passes than there are items, and the watcher will
@@ -109,7 +110,9 @@ fn Furnisher.outcome(self) -> Outcome {
   var left_alone = List<LeftAlone>()
   for key, shortfall in @finished {
     (need, why) = shortfall else continue
-    path = copy @bench.record.path_of(key) else @wanted(key)?.path else blanks.fill(key, @values)
+    path = copy @bench.record.path_of(key)
+      else @wanted(key)?.path
+      else blanks.fill(key, @filling.in_names)
     left_alone.push(LeftAlone { path, need, why })
   }
 
@@ -411,15 +414,16 @@ fn Furnisher.prepare(
     :withdraw => item is not none
   }
 
+  values = @filling.inside(wanted?.is_sheet == true)
   match (kind, item, entry?.form, wanted?.path, wanted?.edition) {
     (:add, _, none, some(at), _) => new_item(at, entry, :subfolder(@bench.draft_subfolder()))
     (:add, _, some(form), some(at), some(edition)) => {
-      contents = form.fill(@values)
+      contents = form.fill(values)
       @bench.draft_form(contents)
       new_item(at, entry, form_origin(edition, contents))
     }
     (:replace, some(had), some(form), _, some(edition)) => {
-      contents = form.fill(@values)
+      contents = form.fill(values)
       @bench.draft_revision(had.path, contents)
       Item { ..had, origin: form_origin(edition, contents) }
     }
@@ -462,16 +466,36 @@ fn Furnisher.condition(self, item: Item?, need: Need) -> Condition {
 // Returns none if the template no longer has the item.
 fn Furnisher.wanted(self, key: Str) -> Wanted? {
   entry = try @entries.get(key)
+  is_sheet = @is_sheet(entry)
   Wanted {
-    path: @bench.record.home_of(entry.source, @values),
-    edition: entry.form?.edition(@values),
+    path: @bench.record.home_of(entry.source, @filling.in_names),
+    edition: entry.form?.edition(@filling.inside(is_sheet)),
+    is_sheet,
   }
 }
 
-fn Furnisher.name_of(self, entry: Entry) -> Text { blanks.fill(names.last(entry.source), @values) }
+// A form that its template has renamed is read as a sheet until it loses that name.
+fn Furnisher.is_sheet(self, entry: Entry) -> Bool {
+  @is_given_as_sheet(entry)
+    or (@bench.record.path_of(entry.key()) is some(path) and names.last(path) == names.sheet)
+}
+
+fn Furnisher.is_given_as_sheet(self, entry: Entry) -> Bool {
+  blanks.fill(names.last(entry.source), @filling.own) == names.sheet
+}
+
+// If a detail could make a sheet of a form, that could take the detail away again, without end.
+fn Furnisher.may_have_name(self, entry: Entry) -> Bool {
+  name = @name_of(entry)
+  names.is_usable(name) and (name != names.sheet or @is_given_as_sheet(entry))
+}
+
+fn Furnisher.name_of(self, entry: Entry) -> Text {
+  blanks.fill(names.last(entry.source), @filling.in_names)
+}
 
 fn Furnisher.target(self, entry: Entry, wanted_path: Str?) -> Target {
-  if not names.is_usable(@name_of(entry)) { return :bad_name }
+  if not @may_have_name(entry) { return :bad_name }
   if @awaited.get(@goal(entry)) is some(other) and other != entry.key() { return :reserved }
   path = wanted_path else return :no_subfolder
   if not @bench.has_subfolder(names.parent(path)) { return :no_subfolder }

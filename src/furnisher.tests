@@ -2,6 +2,7 @@ import file_details
 import system { FakeDisk }
 import time
 import ./identity
+import ./sheets
 
 with Fs, Disk, FileInfo, FileControl = FakeDisk.new()
 
@@ -32,15 +33,23 @@ fn furnish_from(template_index: Int, name: Str) -> Text {
   var record = copy (book.records.get(id) else Record { ..blank, template: template.name })
   if record.template != template.name { record.change_template(template.name) }
   if record.pending is none { renames.follow_former(edit record, catalog.templates) }
-  values = Map.of_pairs([(copy "name", copy name)])
+  own = Map.of_pairs([(copy "name", copy name)])
+  filling = Filling(own, "job", sheets_over_job(root), template.blank_names)
   family = Kin { root, catalog, path: "job" }
-  outcome = furnish(folder, record, template, values, Activity {}, family, edit book)
+  outcome = furnish(folder, record, template, filling, Activity {}, family, edit book)
   outcome.left_alone
     .map(item => match item.why {
       :because(reason) => "{item.path}: {reason.name}"
       :failed(message) => "{item.path}: {message}"
     })
     .join(", ")
+}
+
+fn sheets_over_job(root: io.Folder) -> List<details.Sheet> {
+  ["job", ""].filter_map(folder => {
+    :found(found) = sheets.look_in(root, folder) else return none
+    details.Sheet { folder, details: found.details }
+  })
 }
 
 fn contents() -> Text {
@@ -504,4 +513,48 @@ test "whatever its templates share, a folder that moves between them gets nothin
       if deleted.is_empty() and signatures == 0 { expect is_there and left_alone == "" }
     }
   }
+}
+
+fn give_details(lines: Str) { io.save("root/{names.sheet}", lines) }
+
+test "details follow into untouched forms and names, and other forms aren't listed" {
+  write_template([(`{{ref}}/a {{ref}}`, `{{ref}}`), ("b", `{{ref}}`), ("c", `{{client}}`)])
+  expect furnish_job("1") == ""
+  io.save("root/job/b", "mine")
+  io.remove("root/job/c")
+  give_details("ref: x/../y")
+  expect furnish_job("1") == "b: edited"
+  expect contents() == "b=mine x-..-y/ x-..-y/a x-..-y=x/../y"
+  give_details("")
+  expect furnish_job("1") == ""
+  expect contents() == `b=mine {{ref}}/ {{ref}}/a {{ref}}={{ref}}`
+}
+
+test "a detail can't lead a form out of its folder, or make a sheet of it" {
+  write_template([(each(`{{ref}}`, `{{ref}}/a`), "ref: other")])
+  is_placed = each(true, false)
+  if is_placed { _ = furnish_job("1") }
+  before = contents()
+  give_details("ref: {each("..", ".", names.draft, "a\0b", "x".repeat(256), names.sheet)}")
+  expect furnish_job("1").contains(": bad_name") and contents() == before
+  expect io.list_names("root") == [".furnish", names.sheet, "Templates", "job"]
+}
+
+test "a template's sheet gets the folder's own values, and no details" {
+  write_template([(each(names.sheet, `Form {{name}}.txt`), `ref: {{name}} {{ref}}`)])
+  give_details("ref: 7")
+  for _ in 0..2 {
+    expect furnish_job("details") == "" and contents() == `Form details.txt=ref: details {{ref}}`
+  }
+}
+
+test "a sheet that its template has renamed gets no details until it loses the name" {
+  _ = furnish_as("1", [(names.sheet, `ref: {{ref}}+`)])
+  give_details("ref: 7")
+  io.save("root/job/Info", "mine")
+  expect furnish_as("1", [("Info", `ref: {{ref}}+`)]) == "Form details.txt: name_taken"
+  expect contents() == `Form details.txt=ref: {{ref}}+ Info=mine`
+  io.remove("root/job/Info")
+  for _ in 0..2 { expect furnish_job("1") == "" }
+  expect contents() == "Info=ref: 7+"
 }

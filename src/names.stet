@@ -48,7 +48,10 @@ pub fn below(path: Str, folder: Str) -> Str? {
 
 // Whether a form or a subfolder can be given this name.
 pub fn is_usable(name: Str) -> Bool {
-  name is not "" | "." | ".." and name != draft and system.raw_name_bytes(name).size <= 255
+  name is not "" | "." | ".."
+    and name != draft
+    and not name.has('\0')
+    and system.raw_name_bytes(name).size <= 255
 }
 
 // What file managers call a folder until someone names it.

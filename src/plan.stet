@@ -26,8 +26,8 @@ pub table Reason | message: Str {
 pub type Action = take_step(StepKind) | concede | leave(Reason) | nothing
 
 // What the template asks for. `path` is none if the item's subfolder has no place, and `edition`
-// is none for a subfolder.
-pub data Wanted { path: Text?, edition: Digest? }
+// is none for a subfolder. A sheet's edition has no details in it.
+pub data Wanted { path: Text?, edition: Digest?, is_sheet: Bool = false }
 
 // Returns none if the item is up to date. `item` is none if it has never been placed, and `wanted`
 // is none if the template no longer has it.

@@ -7,6 +7,7 @@ import io
 import sim
 import system { FakeDisk }
 import time
+import ./details { Filling }
 import ./furnisher { Outcome }
 import ./identity
 import ./kin
@@ -22,10 +23,10 @@ fn furnish_job(from: Template, name: Str) -> Outcome {
   blank = Record { folder: id, path: "job", template: "A", date: time.date(Moment.epoch()) }
   var record = copy (book.records.get(id) else blank)
   record.change_template(from.name)
-  values = Map.of_pairs([(copy "name", copy name)])
+  filling = Filling(Map.of_pairs([(copy "name", copy name)]), "job", [], [])
   catalog = templates.Catalog {}
   family = kin.Kin { root, catalog, path: "job" }
-  furnisher.furnish(folder, record, from, values, furnisher.Activity {}, family, edit book)
+  furnisher.furnish(folder, record, from, filling, furnisher.Activity {}, family, edit book)
 }
 
 // What has become of a thing in the furnished folder.

@@ -89,7 +89,7 @@ fn Furnisher.share(edit self, key: Str, wanted: Wanted?, edit book: Ledger) -> P
 fn Furnisher.join(edit self, key: Str, wanted: Wanted?, edit book: Ledger) -> Bool {
   (some(entry), some(goal)) = (@entries.get(key), wanted?.path) else return false
   is_new = not @bench.record.items.has(key)
-  if @bench.record.path_of(key) == goal or not names.is_usable(@name_of(entry)) { return false }
+  if @bench.record.path_of(key) == goal or not @may_have_name(entry) { return false }
   others = @holders(goal, entry.form is not none, edit book)
   is_held = not others.is_empty() or (is_new and @kin.was_deleted(@bench.folder, goal, edit book))
   if not is_held or @target(entry, goal) is not :free | :occupied { return false }

@@ -23,7 +23,17 @@ pub fn Entry.key(self) -> Text {
 }
 
 // A subfolder comes before the entries that are in it.
-pub data Template { name: Text, patterns: List<Pattern>, entries: List<Entry> }
+pub data Template {
+  name: Text,
+  patterns: List<Pattern>,
+  entries: List<Entry>,
+  blank_names: List<Text>,  // each blank that's in an entry or its name, once
+}
+
+fn blanks_of(entries: [Entry]) -> List<Text> {
+  in_names = entries.flat_map(it => blanks.names_in(it.source))
+  Set.of(in_names + entries.flat_map(it => it.form?.blank_names else [])).keys()
+}
 
 // `warnings` are the mistakes that don't keep the other templates from being used.
 pub data Catalog { templates: List<Template> = [], warnings: List<Mistake> = [] }
@@ -81,7 +91,12 @@ pub fn load(root: io.Folder) -> Catalog {
       catalog.warnings.push(Mistake { path: names.join(path, it.source), message })
     }
 
-    catalog.templates.push(Template { name: entry.name, patterns: template_patterns, entries })
+    catalog.templates.push(Template {
+      name: entry.name,
+      patterns: template_patterns,
+      blank_names: blanks_of(entries),
+      entries,
+    })
   }
 
   catalog

@@ -10,6 +10,7 @@ import ./agenda { Agenda }
 import ./arrivals { Arrival, Evidence }
 import ./bursts { Bursts, Span }
 import ./census { Census, Standing }
+import ./details { Filling }
 import ./furnisher { Activity }
 import ./identity { FolderId }
 import ./kin { Kin, Relative }
@@ -673,10 +674,10 @@ fn Watcher.furnish(edit self, path: Str, record: Record, fit: Fit) {
   catalog = @catalog else panic("a fit comes from the catalog")
   template = catalog.templates[fit.index]
   folder = identity.open(@root, path, record.folder) else return
-  values = fit.values(path, record.date)
+  filling = Filling(fit.values(path, record.date), path, [], template.blank_names)
   activity = @activity_in(path, record.folder)
   family = Kin { root: @root, catalog, path, above: @relatives_above(path) }
-  outcome = furnisher.furnish(folder, record, template, values, activity, family, edit @book)
+  outcome = furnisher.furnish(folder, record, template, filling, activity, family, edit @book)
   for id in outcome.affected { @agenda.call(id, Clock.monotonic()) }
   if outcome.changes > 0 {
     Log.line("furnished {path} from {template.name} (changes: {outcome.changes})")
