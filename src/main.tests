@@ -49,7 +49,7 @@ fn remove(path: Str) { by_hand(root => root.remove_tree(path)) }
 
 fn write(path: Str, text: Str) {
   by_hand(root => {
-    root.make_folders(names.parent(path))
+    if path.has('/') { root.make_folders(names.parent(path)) }
     root.save(path, text)
   })
 }
@@ -2129,5 +2129,219 @@ test "a remade folder lists a shared subfolder that it goes without" with scenar
     coordinator.change(() => make("Dock/{pre_start}"))
     expect all_in("Dock/{pre_start}") == ["Sign-off.txt=Inspection 00 Pre-start"]
     expect remark_on("Dock/{pre_start}/Photos") == "not added: it was deleted or moved"
+  })
+}
+
+// The tests from here on are about sheets. Quay's gives a client and an address.
+const harbour = "client: Harbour Board\naddress: 1 Quay Rd\n"
+const port_trust = "client: Port Trust\naddress: 1 Quay Rd\n"
+
+fn sheet_in(folder: Str) -> Text { names.join(folder, "Form details.txt") }
+fn job(name: Str, site: Str = "Quay") -> Text { "{site}/Inspections/{name}" }
+fn form_in(folder: Str) -> Text? { text_of("{folder}/Sign-off.txt") }
+
+// `files` are written before the first run.
+fn with_sheets(files: [(Str, Str)], scene: fn(HostProcess)) {
+  inspection: List<(Str, [u8])> = [
+    ("root/Templates/Inspection/applies-to.txt", `{{site}}/Inspections/{{number}} {{subject}}`),
+    ("root/Templates/Inspection/Sign-off.txt", `{{client}} at {{address}}`),
+    ("root/Templates/Inspection/Notes.txt", `{{name}}`),
+    ("root/Quay/Form details.txt", harbour),
+  ]
+  scenarios.run(main, autostart: false, files: inspection, () => {
+    for path in ["Quay/Inspections", "Mill/Inspections"] { make(path) }
+    for (path, text) in files {
+      if path.ends_with("/") { make(path.trim_suffix("/")) } else { write(path, text) }
+    }
+
+    scene(start_watcher(quick_settle))
+  })
+}
+
+fn make_all(paths: [Text]) {
+  for path in paths { make(path) }
+  wait(a_while)
+}
+
+// The report's titles and paths, without its remarks.
+fn listed() -> List<Text> {
+  report = text_of(names.report) else panic("there's no report")
+  report.lines()[2..]
+    .filter(it => not it.is_empty() and not it.starts_with("   "))
+    .map(it => copy it.trim())
+}
+
+fn inode_of(path: Str) -> Int? {
+  var inode: Int? = none
+  by_hand(root => inode = root.stat(path)?.inode)
+  inode
+}
+
+test "each blank gets its detail from the nearest sheet" with scenarios {
+  with_sheets(
+    [
+      ("Form details.txt", "client: TBC\nAddress : Head office: Leith"),
+      (
+        "Mill/Form details.txt",
+        "\u{feff}CLIENT: Mill & Co \{\{address}}\r\n# note\r\naddress:\r\nname: X\r\n",
+      ),
+    ],
+    _ => {
+      (quay, mill) = (job("12 Roof"), job("12 Roof", "Mill"))
+      make_all([quay, mill])
+      mill_files = files_in(mill)
+      expect files_in(quay) == ["Notes.txt=12 Roof", "Sign-off.txt=Harbour Board at 1 Quay Rd"]
+      expect mill_files
+        == ["Notes.txt=12 Roof", `Sign-off.txt=Mill & Co {{address}} at Head office: Leith`]
+      expect is_report_empty()
+      write(sheet_in(quay), "client: Tenant")
+      expect files_after_a_while(mill) == mill_files and form_in(quay) == "Tenant at 1 Quay Rd"
+    },
+  )
+}
+
+// What else is going on while a sheet changes.
+type Backdrop = calm | watcher_stopped | logger_in_site | logger_in_job
+
+test "a change of details reaches the untouched forms, and the others are listed" with scenarios {
+  with_sheets([], process => {
+    (a, b, c) = (job("1 A"), job("2 B"), job("3 C"))
+    make_all([a, b, c])
+    remove("{a}/Sign-off.txt")
+    for form in ["Sign-off.txt", "Notes.txt"] { write("{b}/{form}", "signed") }
+    notes = [a, b, c].map(it => inode_of("{it}/Notes.txt"))
+    backdrop = each(Backdrop.all)
+    log = "{if backdrop is :logger_in_job { c } else { "Quay" }}/log.csv"
+    has_logger = backdrop is :logger_in_site | :logger_in_job
+    var coordinator = Coordinator { process, stops_watcher: backdrop is :watcher_stopped }
+    if has_logger { keep_logging(log, 3) }
+    for is_removed in [false, true] {
+      if has_logger {
+        change_quay_sheet(is_removed)
+        keep_logging(log, 12)
+      } else {
+        coordinator.change(() => change_quay_sheet(is_removed))
+      }
+
+      expect form_in(a) is none and form_in(b) == "signed"
+      expect form_in(c)
+        == if is_removed { `{{client}} at {{address}}` } else { "Port Trust at 1 Quay Rd" }
+      expect listed()
+        == ["Forms and subfolders left alone (2)", "{a}/Sign-off.txt", "{b}/Sign-off.txt"]
+      expect [a, b, c].map(it => inode_of("{it}/Notes.txt")) == notes
+    }
+  })
+}
+
+fn change_quay_sheet(is_removed: Bool) {
+  if is_removed { remove(sheet_in("Quay")) } else { write(sheet_in("Quay"), port_trust) }
+}
+
+test "a job that's moved to another site has that site's details, and none of the first's"
+    with scenarios {
+  with_sheets([("Mill/Form details.txt", "client: Mill & Co")], process => {
+    var coordinator = Coordinator { process, stops_watcher: each(false, true) }
+    moved = job("12 Roof", "Mill")
+    make_all([job("12 Roof")])
+    coordinator.change(() => rename(job("12 Roof"), moved))
+    expect form_in(moved) == `Mill & Co at {{address}}`
+    write("{moved}/Sign-off.txt", "signed")
+    wait(a_while)
+    expect is_report_empty()
+  })
+}
+
+test "names follow their details, and a deleted form stays deleted" with scenarios {
+  with_sheets(
+    [
+      (`Templates/Inspection/{{contract}} Certs/`, ""),
+      (`Templates/Inspection/{{contract}} Permit.txt`, `{{contract}}`),
+    ],
+    process => {
+      var coordinator = Coordinator { process, stops_watcher: each(false, true) }
+      (a, b) = (job("1 A"), job("2 B"))
+      make_all([a, b])
+      expect all_in(a)[2..] == [`{{contract}} Certs/`, `{{contract}} Permit.txt={{contract}}`]
+      remove("{a}/\{\{contract}} Permit.txt")
+      write("{b}/\{\{contract}} Certs/a.pdf", "mine")
+      for (contract, name) in [("HB/27:4", "HB-27-4"), ("x/../../y", "x-..-..-y")] {
+        coordinator.change(() => write(sheet_in("Quay"), "{harbour}contract: {contract}"))
+        expect all_in(a).filter(it => not it.starts_with("Notes") and not it.starts_with("Sign"))
+          == ["{name} Certs/"]
+        expect files_in(b).filter(it => not it.starts_with("Notes") and not it.starts_with("Sign"))
+          == ["{name} Certs/a.pdf=mine", "{name} Permit.txt={contract}"]
+      }
+    },
+  )
+}
+
+test "a template's sheet counts where it's put, edited or not" with scenarios {
+  sheet = "client:\nmanager: \{\{site}} office\naddress: \{\{client}} yard\n"
+  with_sheets(
+    [
+      ("Templates/Site/applies-to.txt", `{{site}}`),
+      ("Templates/Site/Inspections/00 Pre-start/", ""),
+      ("Templates/Site/Contacts.txt", `{{client}}, {{manager}}`),
+      ("Templates/Site/Form details.txt", sheet),
+    ],
+    _ => {
+      start = "Dock/{pre_start}"
+      make_all(["Dock"])
+      expect text_of("Dock/Contacts.txt") == `{{client}}, Dock office`
+      expect form_in(start) == `{{client}} at {{client}} yard`
+      given = text_of(sheet_in("Dock")) else panic("the template gives one")
+      write(sheet_in("Dock"), given.replace("client:", "client: Ferry Ltd"))
+      wait(a_while)
+      expect text_of("Dock/Contacts.txt") == "Ferry Ltd, Dock office"
+      expect form_in(start) == `Ferry Ltd at {{client}} yard` and is_report_empty()
+    },
+  )
+}
+
+test "a sheet's mistakes are listed by their lines, and its other lines count" with scenarios {
+  with_sheets([], _ => {
+    make_all([job("12 Roof")])
+    write(sheet_in("Quay"), "{harbour}Leith\nClient: Other\nref#: 4\n")
+    wait(a_while)
+    expect listed()[0] == "Problems (3)"
+    expect remark_on(sheet_in("Quay")).split(';').map(it => it.trim().cut(':').0)
+      == ["line 3", "line 4", "line 5"]
+    make_all([job("13 Eaves")])
+    for name in ["12 Roof", "13 Eaves"] {
+      expect form_in(job(name)) == "Harbour Board at 1 Quay Rd"
+    }
+
+    write(sheet_in("Quay"), harbour)
+    wait(a_while)
+    expect is_report_empty()
+  })
+}
+
+test "a sheet that's being written holds up its own folders, and no others" with scenarios {
+  with_sheets([("Mill/Form details.txt", "client: Mill & Co\naddress: Mill Lane")], _ => {
+    make_all([job("1 A")])
+    by_hand(root => {
+      sheet = root.open_to_write(sheet_in("Quay"))
+      sheet.resize(0)
+      sheet.add("client: Po")
+      _ = tasks.sleep(3s)
+      for site in ["Quay", "Mill"] {
+        root.make_folders(job("New folder", site))
+        root.rename_new(job("New folder", site), job("2 B", site))
+      }
+
+      _ = tasks.sleep(15s)
+      expect form_in(job("1 A")) == "Harbour Board at 1 Quay Rd"
+      expect root.list_names(job("2 B")).is_empty()
+      expect form_in(job("2 B", "Mill")) == "Mill & Co at Mill Lane"
+      expect listed()
+        == ["Problems (1)", sheet_in("Quay"), "Folders left alone (2)", job("1 A"), job("2 B")]
+      sheet.add("rt Trust\naddress: 1 Quay Rd\n")
+      sheet.close()
+    })
+
+    wait(a_while)
+    for name in ["1 A", "2 B"] { expect form_in(job(name)) == "Port Trust at 1 Quay Rd" }
+    expect is_report_empty()
   })
 }

@@ -4,6 +4,7 @@ import io
 import ./furnisher { LeftAlone }
 import ./identity { FolderId }
 import ./names
+import ./sheets { Reading }
 
 pub table Section | title: Str {
   problems        | "Problems"
@@ -15,7 +16,7 @@ pub table Section | title: Str {
 pub data Line { section: Section, path: Text, remark: Text }
 
 // What a group of lines is about. They're replaced together.
-pub type Subject = folder(FolderId) | templates | unreadable_folders
+pub type Subject = folder(FolderId) | sheet(FolderId) | templates | unreadable_folders
 
 pub type Report { lines: Map<Subject, List<Line>> = Map(), pub readonly has_changed: Bool = true }
 
@@ -23,12 +24,25 @@ pub fn Report.new() -> Report { Report {} }
 
 pub fn Report.set(edit self, subject: Subject, take lines: List<Line>) {
   before = @lines.swap_remove(subject) else []
-  if lines != before { @has_changed = true }
-  for line in lines {
-    if line.section is :problems and not before.has(line) { Log.line("{line.path}: {line.remark}") }
+  if lines != before {
+    @has_changed = true
+    known = Set.of(before)
+    for line in lines {
+      if line.section is :problems and not known.has(line) {
+        Log.line("{line.path}: {line.remark}")
+      }
+    }
   }
 
   if not lines.is_empty() { @lines[subject] = lines }
+}
+
+// Says why the folder at `path` has to wait. Its forms stay listed, unless it has moved.
+pub fn Report.put_off(edit self, id: FolderId, path: Str, remark: Str) {
+  forms = (@lines.get(:folder(id)) else []).filter(
+    line => line.section is :forms and names.below(line.path, path) is not none
+  )
+  @set(:folder(id), forms + [Line { section: :folders, path, remark }])
 }
 
 pub fn describe(folder: Str, item: LeftAlone) -> Line {
@@ -44,6 +58,16 @@ pub fn describe(folder: Str, item: LeftAlone) -> Line {
     :because(reason) => Line { section: :forms, path, remark: "{missed}: {reason.message}" }
     :failed(message) => Line { section: :problems, path, remark: "{missed}: {message}" }
   }
+}
+
+pub fn describe_sheet(folder: Str, reading: Reading) -> List<Line> {
+  remarks: List<Text> = match reading {
+    :absent => []
+    :found(contents) => contents.skipped.map(((number, why)) => "line {number}: {why.message}")
+    :unreadable(why) => ["can't be read: {why}. The folders that need it are waiting"]
+  }
+
+  remarks.map(remark => Line { section: :problems, path: names.join(folder, names.sheet), remark })
 }
 
 fn Report.text(self) -> Text {

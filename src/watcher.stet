@@ -1,5 +1,7 @@
 // All that the watcher knows, and what it does about each folder. A change only marks the folders
 // around it as due, and they're attended to when the agenda says so.
+part briefing
+
 import file_details
 import io
 import system
@@ -8,9 +10,10 @@ import unix
 import zone
 import ./agenda { Agenda }
 import ./arrivals { Arrival, Evidence }
+import ./blanks { Values }
 import ./bursts { Bursts, Span }
 import ./census { Census, Standing }
-import ./details { Filling }
+import ./details { Filling, Sheet }
 import ./furnisher { Activity }
 import ./identity { FolderId }
 import ./kin { Kin, Relative }
@@ -23,6 +26,7 @@ import ./records { Record }
 import ./renames
 import ./report { Line, Report, Section }
 import ./restores
+import ./sheets { Reading }
 import ./templates { Catalog, Fit }
 import ./tree { Tree }
 import ./workbench
@@ -46,6 +50,8 @@ pub type Watcher {
   has_read_templates: Bool = false,
   templates_due: MonotonicTime? = none,
   templates_changed_at: MonotonicTime? = none,  // the first time since they were last looked at
+  readings: Map<FolderId, Reading> = Map(),     // of the sheets that have been needed
+  rewrites: Map<FolderId, Rewrite> = Map(),     // the sheets that aren't quiet
   agenda: Agenda,
   newcomers: Map<FolderId, Arrival> = Map(),  // the folders that haven't been judged yet
   moves: Moves = Moves(),
@@ -53,7 +59,7 @@ pub type Watcher {
   bursts: Bursts,
   heard_at: MonotonicTime,  // the time up to which the events have been noticed
   report: Report = Report(),
-  retry_due: MonotonicTime? = none,  // for a failed save, or a folder that couldn't be read
+  retry_due: MonotonicTime? = none,  // for a failed save, or what couldn't be read
 }
 
 pub fn start(take root: io.Folder, take options: Options) -> Watcher {
@@ -145,7 +151,9 @@ pub fn Watcher.notice(edit self, changes: [unix.Change], heard_at: MonotonicTime
 
   @forget_removed(changes)
 
-  var changed = Set<Text>(), moved = Set<Text>()
+  // A sheet counts as changed no later than its folders, so that it's quiet by their turns.
+  began = Clock.monotonic()
+  var changed = Set<Text>(), moved = Set<Text>(), with_changed_sheets = Set<Text>()
   for change in changes {
     path = system.decode_file_name(change.name)
     if change.kind is :watch_ended { fail @root.error("", :missing) }
@@ -160,6 +168,7 @@ pub fn Watcher.notice(edit self, changes: [unix.Change], heard_at: MonotonicTime
     } else {
       is_reshaped = change.is_folder and change.kind is not :metadata_changed
       if is_reshaped or @tree.unreadable.has(path) { changed.add(path) }
+      if names.last(path) == names.sheet { with_changed_sheets.add(names.parent(path)) }
       @stir_around(path)
 
       // A moved folder's files are listed as if they had been written.
@@ -183,6 +192,7 @@ pub fn Watcher.notice(edit self, changes: [unix.Change], heard_at: MonotonicTime
 
   @forget_ended_bursts(heard_at)
   @look_again(changed)
+  for folder in with_changed_sheets { @stir_sheet(folder, began) }
   @heard_at = heard_at
 }
 
@@ -239,6 +249,7 @@ fn Watcher.forget_ended_bursts(edit self, heard_at: MonotonicTime) {
 
 fn Watcher.look_again(edit self, changed: Set<Text>) {
   for id in @tree.refresh(@root, changed) {
+    @forget_sheet(id)
     if @census.standing(id) is none
         and not @book.records.has(id)
         and @tree.path_of(id) is some(path) {
@@ -348,7 +359,9 @@ fn Watcher.settled_time(self) -> MonotonicTime { Clock.monotonic() + @options.se
 
 // Returns none if there's nothing to do until something changes.
 pub fn Watcher.next_due(self) -> MonotonicTime? {
-  [@agenda.next_turn(), @templates_due, @retry_due, @bursts.next_end()].filter_map(at => at).min()
+  [@agenda.next_turn(), @templates_due, @next_quiet_sheet(), @retry_due, @bursts.next_end()]
+    .filter_map(at => at)
+    .min()
 }
 
 pub fn Watcher.work(edit self) {
@@ -361,9 +374,11 @@ pub fn Watcher.work(edit self) {
 
   began = Clock.monotonic()
   if @templates_due is some(at) and at <= @heard_at { @load_templates() }
+  @review_quiet_sheets()
   if @retry_due is some(at) and at <= @heard_at {
     @retry_due = none
     @look_again(Set.of(@tree.unreadable.keys()))
+    @review_unreadable_sheets()
   }
 
   // New folders go first, so that nobody waits behind a revision of thousands of old ones.
@@ -599,7 +614,7 @@ fn Watcher.furnish_if_ready(edit self, path: Str, id: FolderId) {
     (old self).may_have(path, given.folder, template.name) and given.template == template.name
   }
 
-  claim before Watcher.furnish(_, _, _, _) {
+  claim before Watcher.furnish(_, _, _, _, _) {
     not (old self).is_busy(id)
       and last arrivals.survey returned contents
       and contents.open_file is none
@@ -617,12 +632,19 @@ fn Watcher.furnish_if_ready(edit self, path: Str, id: FolderId) {
     return @report.set(:folder(id), [])
   }
 
+  chosen = copy catalog.templates[fit.index].name
+  briefing = @brief(path)
   if @is_busy(id) or arrivals.survey(folder).open_file is not none { return @hold_back(path, id) }
+  found = match briefing {
+    :ready(found) => found
+    :awaiting(sheet) => return @report.put_off(id, path, "not furnished yet: it needs {sheet}")
+  }
+
   date = @options.time_zone.to_local(Clock.now()).date
-  record = Record { folder: id, path, template: catalog.templates[fit.index].name, date }
+  record = Record { folder: id, path, template: chosen, date }
   @book.save(record)
   @census.set(id, :furnished)
-  @furnish(path, record, fit)
+  @furnish(path, record, fit, found)
 }
 
 // A folder keeps its template until it's renamed or moved, even if a new one would fit better.
@@ -638,7 +660,7 @@ fn Watcher.keep_up(edit self, path: Str, record: Record) {
   catalog = @catalog else return
   kept: Str? = if path == record.path { record.template } else { none }
   fit = @choose(catalog, path, record.folder, kept) else {
-    @keep_track(record)
+    @keep_track(record, Values())
     remark = "not kept up to date: the template {record.template} no longer applies"
     return @remark_on(record.folder, :folders, remark)
   }
@@ -646,11 +668,17 @@ fn Watcher.keep_up(edit self, path: Str, record: Record) {
   var updated = Record { ..record, path }
   updated.change_template(catalog.templates[fit.index].name)
   renames.follow_former(edit updated, catalog.templates)
-  @furnish(path, updated, fit)
+  match @brief(path) {
+    :ready(found) => @furnish(path, updated, fit, found)
+    :awaiting(sheet) => {
+      @keep_track(record, fit.values(path, record.date))
+      @report.put_off(record.folder, path, "not updated for now: it needs {sheet}")
+    }
+  }
 }
 
 // A folder that's left as it is may fit its template again, so its record still follows that.
-fn Watcher.keep_track(edit self, record: Record) {
+fn Watcher.keep_track(edit self, record: Record, values: Values) {
   claim before Ledger.save(_, saved) {
     saved.folder == record.folder and records.same_placements(saved.items, record.items)
   }
@@ -658,14 +686,14 @@ fn Watcher.keep_track(edit self, record: Record) {
   catalog = @catalog else return
   var updated = copy record
   if catalog.templates.first_where(it => it.name == record.template) is some(template) {
-    renames.follow(edit updated, template, Map())
+    renames.follow(edit updated, template, values)
   }
 
   renames.follow_former(edit updated, catalog.templates)
   if updated != record { @book.save(updated) }
 }
 
-fn Watcher.furnish(edit self, path: Str, record: Record, fit: Fit) {
+fn Watcher.furnish(edit self, path: Str, record: Record, fit: Fit, found: [Sheet]) {
   // Each furnishing starts with all the items of the saved record.
   proved require @book.records.get(record.folder) is some(saved)
     and records.same_placements(record.items, saved.items)
@@ -674,7 +702,7 @@ fn Watcher.furnish(edit self, path: Str, record: Record, fit: Fit) {
   catalog = @catalog else panic("a fit comes from the catalog")
   template = catalog.templates[fit.index]
   folder = identity.open(@root, path, record.folder) else return
-  filling = Filling(fit.values(path, record.date), path, [], template.blank_names)
+  filling = Filling(fit.values(path, record.date), path, found, template.blank_names)
   activity = @activity_in(path, record.folder)
   family = Kin { root: @root, catalog, path, above: @relatives_above(path) }
   outcome = furnisher.furnish(folder, record, template, filling, activity, family, edit @book)
