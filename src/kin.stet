@@ -2,12 +2,14 @@
 // This finds the others that do. Paths are below the folder that's being furnished.
 import io
 import ./blanks { Values }
+import ./details { Filling, Sheet }
 import ./identity { FolderId }
 import ./ledger { Ledger }
 import ./names
 import ./nesting
 import ./records { Item, Origin, Record }
 import ./renames
+import ./sheets
 import ./templates { Catalog }
 import ./workbench
 
@@ -19,6 +21,7 @@ pub data Kin {
   catalog: read Catalog,
   path: Str,  // of the folder that's being furnished, below the root
   above: List<Relative> = [],
+  sheets: [Sheet] = [],  // those that it reads
 }
 
 // Another record's item.
@@ -96,7 +99,12 @@ fn record_of(relative: Relative, book: Ledger) -> Record {
 fn Kin.items_of(self, relative: Relative, take record: Record) -> List<Holder> {
   fits = @catalog.fits(relative.path)
     .filter(fit => @catalog.templates[fit.index].name == record.template)
-  values = templates.best(fits)?.values(relative.path, record.date)
+  values = templates.best(fits).map(fit => {
+    used = @catalog.templates[fit.index].blank_names
+    own = fit.values(relative.path, record.date)
+    Filling(own, relative.path, @sheets + @sheets_down_to(relative.path), used).in_names
+  })
+
   if @catalog.templates.first_where(it => it.name == record.template) is some(template) {
     renames.follow(edit record, template, values else Values())
   }
@@ -110,6 +118,16 @@ fn Kin.items_of(self, relative: Relative, take record: Record) -> List<Holder> {
   }
 
   holders
+}
+
+// Returns the sheets below this folder that the one at `path` reads. An inner folder's sheet
+// mustn't hold up this one, so any that can't be read for now is left out.
+fn Kin.sheets_down_to(self, path: Str) -> List<Sheet> {
+  ([path] + names.ancestors(path)).filter_map(folder => {
+    if folder.size <= @path.size { return none }
+    :found(contents) = sheets.look_in(@root, folder) else return none
+    Sheet { folder, details: contents.details }
+  })
 }
 
 // Changes where another record says that its item came from.

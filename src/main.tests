@@ -2345,3 +2345,62 @@ test "a sheet that's being written holds up its own folders, and no others" with
     expect is_report_empty()
   })
 }
+
+const permit = `{{contract}} Permit.txt`
+const site_permit = "Templates/Site/Inspections/00 Pre-start/{permit}"
+
+// Dock's pre-start has a permit from `owner`, and Dock's sheet gives the contract A.
+fn with_permit(owner: Layer, scene: fn(edit Coordinator)) {
+  with_pre_starts([], [], (edit coordinator) => {
+    remove(inspection_form)
+    remove("Templates/Inspection/Photos")
+    write(if owner is :site { site_permit } else { "Templates/Inspection/{permit}" }, "{owner}")
+    make_all(["Dock"])
+    write(sheet_in("Dock"), "contract: A")
+    wait(a_while)
+    scene(edit coordinator)
+  })
+}
+
+fn give_permit_in_both() {
+  for (path, text) in [(site_permit, "site"), ("Templates/Inspection/{permit}", "inspection")] {
+    write(path, text)
+  }
+}
+
+fn permits() -> List<Text> {
+  files_in("Dock/{pre_start}").filter(it => it.contains("Permit"))
+}
+
+test "a shared form stays one form, and its owner's, when a detail renames it" with scenarios {
+  owner = each(Layer.site, Layer.inspection)
+  with_permit(owner, (edit coordinator) => {
+    coordinator.change(() => give_permit_in_both())
+    coordinator.change(() => write(sheet_in("Dock"), "contract: B"))
+    expect permits() == ["B Permit.txt={owner}"] and is_report_empty()
+
+    // Now the two templates want different names.
+    coordinator.change(() => {
+      write(sheet_in("Dock"), "contract: C")
+      write(sheet_in("Dock/{pre_start}"), "contract: B")
+    })
+
+    expect permits() == ["B Permit.txt=inspection", "C Permit.txt=site"] and is_report_empty()
+    coordinator.change(() => remove(sheet_in("Dock/{pre_start}")))
+    expect permits() == ["C Permit.txt=site"] and is_report_empty()
+  })
+}
+
+test "another template doesn't put a deleted form back under the name that a detail gives it"
+    with scenarios {
+  with_permit(each(Layer.site, Layer.inspection), (edit coordinator) => {
+    is_shared_first = each(true, false)
+    if is_shared_first { coordinator.change(() => give_permit_in_both()) }
+    remove("Dock/{pre_start}/A Permit.txt")
+    coordinator.change(() => write(sheet_in("Dock"), "contract: B"))
+    coordinator.change(() => give_permit_in_both())
+    expect permits().is_empty()
+    coordinator.change(() => write(sheet_in("Dock/{pre_start}"), "contract: C"))
+    expect permits().is_empty()
+  })
+}

@@ -704,7 +704,7 @@ fn Watcher.furnish(edit self, path: Str, record: Record, fit: Fit, found: [Sheet
   folder = identity.open(@root, path, record.folder) else return
   filling = Filling(fit.values(path, record.date), path, found, template.blank_names)
   activity = @activity_in(path, record.folder)
-  family = Kin { root: @root, catalog, path, above: @relatives_above(path) }
+  family = Kin { root: @root, catalog, path, above: @relatives_above(path), sheets: found }
   outcome = furnisher.furnish(folder, record, template, filling, activity, family, edit @book)
   for id in outcome.affected { @agenda.call(id, Clock.monotonic()) }
   if outcome.changes > 0 {
