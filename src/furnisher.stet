@@ -1,6 +1,6 @@
 // Brings one folder into line with its template. The first furnishing, a rename and a template's
 // revision are all the same job.
-part sharing
+part sharing, unfilled
 
 import io
 import tasks
@@ -26,6 +26,7 @@ pub type Why = because(Reason) | failed(Text)
 pub data Outcome {
   changes: Int = 0,
   left_alone: List<LeftAlone> = [],
+  unfilled: List<Text> = [],        // the blanks with no value
   affected: Set<FolderId> = Set(),  // the other folders that now share more or less with this one
 }
 
@@ -100,7 +101,7 @@ pub fn furnish(
     book.save(furnisher.bench.record)
   }
 
-  furnisher.outcome()
+  Outcome { ..furnisher.outcome(), unfilled: furnisher.unfilled_blanks() }
 }
 
 // The paths are worked out last, since an item's subfolder may be renamed after its own turn.

@@ -2226,8 +2226,11 @@ test "a change of details reaches the untouched forms, and the others are listed
       expect form_in(a) is none and form_in(b) == "signed"
       expect form_in(c)
         == if is_removed { `{{client}} at {{address}}` } else { "Port Trust at 1 Quay Rd" }
+      unfilled: List<Text> = if is_removed { ["Blanks with no value (1)", c] } else { [] }
       expect listed()
         == ["Forms and subfolders left alone (2)", "{a}/Sign-off.txt", "{b}/Sign-off.txt"]
+          + unfilled
+      expect remark_on(c) == if is_removed { `no value for {{address}}, {{client}}` } else { "" }
       expect [a, b, c].map(it => inode_of("{it}/Notes.txt")) == notes
     }
   })
@@ -2245,6 +2248,7 @@ test "a job that's moved to another site has that site's details, and none of th
     make_all([job("12 Roof")])
     coordinator.change(() => rename(job("12 Roof"), moved))
     expect form_in(moved) == `Mill & Co at {{address}}`
+    expect remark_on(moved) == `no value for {{address}}`
     write("{moved}/Sign-off.txt", "signed")
     wait(a_while)
     expect is_report_empty()
@@ -2289,6 +2293,7 @@ test "a template's sheet counts where it's put, edited or not" with scenarios {
       make_all(["Dock"])
       expect text_of("Dock/Contacts.txt") == `{{client}}, Dock office`
       expect form_in(start) == `{{client}} at {{client}} yard`
+      expect ["Dock", start].all(folder => remark_on(folder) == `no value for {{client}}`)
       given = text_of(sheet_in("Dock")) else panic("the template gives one")
       write(sheet_in("Dock"), given.replace("client:", "client: Ferry Ltd"))
       wait(a_while)
@@ -2402,5 +2407,43 @@ test "another template doesn't put a deleted form back under the name that a det
     expect permits().is_empty()
     coordinator.change(() => write(sheet_in("Dock/{pre_start}"), "contract: C"))
     expect permits().is_empty()
+  })
+}
+
+test "a blank with no value is listed for as long as an untouched form or subfolder has it"
+    with scenarios {
+  with_sheets(
+    [
+      (`Templates/Inspection/{{Zone}} Certs/List.txt`, `{{ Clint }} {{client}} {{clint}}`),
+      (`Templates/Inspection/{{b 2}}.pdf`, `%PDF {{hidden}}`),
+      ("Templates/Inspection/Form details.txt", `spare: {{unused}}`),
+      ("Templates/Inspection/Plan.html", `{{b}}`),
+    ],
+    _ => {
+      a = job("1 A")
+      make_all([a])
+      expect remark_on(a) == `no value for {{b}}, {{b 2}}, {{clint}}, {{zone}}`
+      write("{a}/.~lock.Plan.html#", "")
+      write("{a}/\{\{Zone}} Certs/List.txt", "signed")
+      remove("{a}/\{\{b 2}}.pdf")
+      wait(a_while)
+      expect remark_on(a) == `no value for {{b}}, {{zone}}`
+      remove("{a}/\{\{Zone}} Certs")
+      wait(a_while)
+      expect listed() == ["Blanks with no value (1)", a] and remark_on(a) == `no value for {{b}}`
+      rename(a, "Quay/Archived")
+      wait(a_while)
+      expect listed() == ["Folders left alone (1)", "Quay/Archived"]
+    },
+  )
+}
+
+test "a shared form's missing values are listed by its owner alone" with scenarios {
+  with_pre_starts([("{pre_start}/Sign-off.txt", `{{outer}}`)], ["Dock"], (edit coordinator) => {
+    coordinator.change(() => write(inspection_form, `{{inner}}`))
+    expect listed() == ["Blanks with no value (1)", "Dock"]
+    coordinator.change(() => remove(site_form))
+    expect listed() == ["Blanks with no value (1)", "Dock/{pre_start}"]
+    expect remark_on("Dock/{pre_start}") == `no value for {{inner}}`
   })
 }

@@ -1,7 +1,7 @@
 // The report at the top of the tree, which lists what was left alone and why. Every run works it
 // out again from the folders themselves.
 import io
-import ./furnisher { LeftAlone }
+import ./furnisher { LeftAlone, Outcome }
 import ./identity { FolderId }
 import ./names
 import ./sheets { Reading }
@@ -11,6 +11,7 @@ pub table Section | title: Str {
   forms           | "Forms and subfolders left alone"
   waiting         | "Folders waiting for a name"
   folders         | "Folders left alone"
+  unfilled        | "Blanks with no value"
 }
 
 pub data Line { section: Section, path: Text, remark: Text }
@@ -45,7 +46,17 @@ pub fn Report.put_off(edit self, id: FolderId, path: Str, remark: Str) {
   @set(:folder(id), forms + [Line { section: :folders, path, remark }])
 }
 
-pub fn describe(folder: Str, item: LeftAlone) -> Line {
+pub fn describe(folder: Str, outcome: Outcome) -> List<Line> {
+  var lines = outcome.left_alone.map(item => describe_item(folder, item))
+  if not outcome.unfilled.is_empty() {
+    written = outcome.unfilled.map(name => "\{\{{name}}}").join(", ")
+    lines.push(Line { section: :unfilled, path: folder, remark: "no value for {written}" })
+  }
+
+  lines
+}
+
+fn describe_item(folder: Str, item: LeftAlone) -> Line {
   missed = match item.need {
     :placing => "not added"
     :new_contents => "not updated"

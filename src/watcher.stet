@@ -711,7 +711,7 @@ fn Watcher.furnish(edit self, path: Str, record: Record, fit: Fit, found: [Sheet
     Log.line("furnished {path} from {template.name} (changes: {outcome.changes})")
   }
 
-  @report.set(:folder(record.folder), outcome.left_alone.map(item => report.describe(path, item)))
+  @report.set(:folder(record.folder), report.describe(path, outcome))
   if outcome.is_unfinished() { @agenda.call(record.folder, Clock.monotonic() + retry_delay) }
 }
 
