@@ -2447,3 +2447,125 @@ test "a shared form's missing values are listed by its owner alone" with scenari
     expect remark_on("Dock/{pre_start}") == `no value for {{inner}}`
   })
 }
+
+// The ways in which a sheet can hold up its folders.
+type Flaw = link | too_large | left_open | rewritten | coming_and_going
+
+// Keeps the sheet at `path` flawed for some seconds, and then checks while it still is.
+fn keep_flawed(path: Str, flaw: Flaw, seconds: Int, check: fn()) {
+  match flaw {
+    :link => by_hand(root => {
+      root.remove(path)
+      file_details.make_symlink("../Mill/Form details.txt", "root/{names.sheet}.new")
+      root.rename("{names.sheet}.new", path)
+    })
+    :too_large => write(path, "client: Po\n".pad_end(65_537))
+    :left_open => return by_hand(root => {
+      file = root.open_to_write(path)
+      keep_writing(file, 1s * seconds)
+      check()
+    })
+    :rewritten => keep_doing(seconds, root => root.save(path, "client: Po"))
+    :coming_and_going => keep_doing(seconds, root => {
+      root.save(path, "client: Po")
+      root.remove(path)
+    })
+  }
+
+  if flaw is :link | :too_large { wait(1s * seconds) }
+  check()
+}
+
+test "whatever keeps a sheet from being read, it's listed in ten settle times, and its folders wait"
+    with scenarios {
+  set_time_limit(120s)
+  with_sheets([("Mill/Form details.txt", "client: Mill & Co\naddress: Mill Lane")], _ => {
+    (a, b, mill) = (job("1 A"), job("2 B"), job("1 A", "Mill"))
+    make_all([a, job("New folder"), mill])
+    holder = each("", "Quay", "Quay/Inspections")
+    rename(job("New folder"), b)
+    write("Templates/Inspection/Notes.txt", "v2")
+    keep_flawed(sheet_in(holder), each(Flaw.all), 9, () => {
+      expect remark_on(sheet_in(holder)).starts_with("can't be read")
+      expect text_of("{a}/Notes.txt") == "1 A" and form_in(a) == "Harbour Board at 1 Quay Rd"
+      expect form_in(b) is none
+      expect [a, b].all(folder => remark_on(folder).ends_with("it needs {sheet_in(holder)}"))
+      expect text_of("{mill}/Notes.txt") == if holder == "" { "1 A" } else { "v2" }
+    })
+
+    remove(sheet_in(holder))
+    write(sheet_in("Quay"), port_trust)
+    wait(2s)
+    for folder in [a, b] {
+      expect files_in(folder) == ["Notes.txt=v2", "Sign-off.txt=Port Trust at 1 Quay Rd"]
+    }
+
+    expect is_report_empty()
+  })
+}
+
+test "no form is rewritten while an editor saves a sheet with the same details" with scenarios {
+  with_sheets([], _ => {
+    make_all([job("1 A")])
+    inode = inode_of("{job("1 A")}/Sign-off.txt")
+    write("{job("1 A")}/a.jpg", "mine")  // So the job's turn comes in the middle of the save.
+    wait(600ms)
+    rename(sheet_in("Quay"), "Quay/Form details.txt~")
+    for text in ["client: Ha", harbour] {
+      wait(700ms)
+      expect form_in(job("1 A")) == "Harbour Board at 1 Quay Rd"
+      write(sheet_in("Quay"), text)
+    }
+
+    wait(a_while)
+    expect inode_of("{job("1 A")}/Sign-off.txt") == inode and is_report_empty()
+  })
+}
+
+test "a folder that waits for a sheet still follows its template, and keeps its forms listed"
+    with scenarios {
+  with_sheets([], _ => {
+    a = job("1 A")
+    make_all([a])
+    remove("{a}/Sign-off.txt")
+    write(sheet_in("Quay"), port_trust)
+    wait(a_while)
+    keep_flawed(sheet_in("Quay"), :too_large, 5, () => {})
+    rename_in_template("Sign-off.txt", "Approval.txt")
+    wait(a_while)
+    write("Templates/Inspection/Approval.txt", "v2")
+    expect report_after_a_while().contains("Sign-off.txt\n      not updated: it was deleted")
+    write(sheet_in("Quay"), harbour)
+    expect files_after_a_while(a) == ["Notes.txt=1 A"]
+  })
+}
+
+test "a sheet's problems follow its folder, and one doesn't hide another's" with scenarios {
+  with_sheets([], process => {
+    var coordinator = Coordinator { process, stops_watcher: each(false, true) }
+    make_all([job("1 A")])
+    coordinator.change(() => {
+      for folder in ["Quay", job("1 A")] { write(sheet_in(folder), " ".repeat(65_537)) }
+    })
+
+    coordinator.change(() => rename("Quay", "Dock"))
+    moved = job("1 A", "Dock")
+    expect listed()
+      == ["Problems (2)", sheet_in("Dock"), sheet_in(moved), "Folders left alone (1)", moved]
+    coordinator.change(() => remove("Dock"))
+    expect is_report_empty()
+  })
+}
+
+test "a folder that comes with a sheet is a copy, unless it was named first" with scenarios {
+  with_sheets([], _ => {
+    write(sheet_in(job("1 A")), "client: Tenant")
+    make(job("New folder"))
+    wait(300ms)
+    rename(job("New folder"), job("2 B"))
+    write(sheet_in(job("2 B")), "client: Tenant")
+    wait(a_while)
+    expect form_in(job("1 A")) is none and remark_on(job("1 A")).contains("copied in")
+    expect form_in(job("2 B")) == "Tenant at 1 Quay Rd"
+  })
+}
