@@ -2569,3 +2569,232 @@ test "a folder that comes with a sheet is a copy, unless it was named first" wit
     expect form_in(job("2 B")) == "Tenant at 1 Quay Rd"
   })
 }
+
+// Two jobs move between two sites, while people change the five sheets and use the forms.
+type Place = root | site(Wharf) | job(Task)
+type Wharf = quay | mill
+type Task = first | second
+type Slot = client | contract
+
+table Detail | text: Str      | in_name: Str {
+  plain      | "A"            | "A"
+  slashed    | "A/.."         | "A-.."
+  dotted     | "../A"         | "..-A"
+  blank      | `{{contract}}` | `{{contract}}`
+}
+
+// The sign-off says "{{client}}/{{contract}}". The permit is called "{{contract}} Permit".
+type Paper = sign_off | permit
+
+type Doing =
+  | give(Place, Slot, Detail)
+  | remove_sheet(Place)
+  | spoil_sheet(Place)
+  | move(Task)
+  | sign(Task, Paper)
+  | delete(Task, Paper)
+  | catch_up
+
+type Doings = List<Doing> where it.size <= 14
+
+// `made_with` has the details that it was last filled with.
+data Leaf { name: Text, text: Text?, made_with: List<Detail?>, is_touched: Bool = false }
+
+// The model knows only what the sheets say and what people did.
+type Office {
+  details: Map<(Place, Slot), Detail> = Map(),
+  spoiled: Set<Place> = Set(),
+  wharves: [Wharf; 2] = [:quay, :quay],
+  leaves: Map<(Task, Paper), Leaf> = Map(),
+}
+
+fn Office.path(self, place: Place) -> Text {
+  match place {
+    :root => ""
+    :site(wharf) => if wharf is :quay { "Quay" } else { "Mill" }
+    :job(task) => job("1 {task}", @path(:site(@wharves[Int(task)])))
+  }
+}
+
+fn Office.places(self, task: Task) -> List<Place> {
+  [:job(task), :site(@wharves[Int(task)]), :root]
+}
+
+fn Office.detail(self, task: Task, slot: Slot) -> Detail? {
+  @places(task).filter_map(place => copy @details.get((place, slot))).first()
+}
+
+fn Office.new_leaf(self, task: Task, paper: Paper) -> Leaf {
+  (client, contract) = (@detail(task, :client), @detail(task, :contract))
+  match paper {
+    :sign_off => Leaf {
+      name: "Sign-off.txt",
+      text: "{client?.text else `{{client}}`}/{contract?.text else `{{contract}}`}",
+      made_with: [client, contract],
+    }
+    :permit => Leaf {
+      name: "{contract?.in_name else `{{contract}}`} Permit",
+      text: "permit",
+      made_with: [],
+    }
+  }
+}
+
+fn Office.act(edit self, doing: Doing) {
+  match doing {
+    :give(place, slot, detail) => {
+      @details[(place, slot)] = detail
+      @spoiled.swap_remove(place)
+      lines = Slot.all.filter_map(it => "{it}: {(try @details.get((place, it))).text}\n")
+      write(sheet_in(@path(place)), lines.join(""))
+    }
+    :remove_sheet(place) => {
+      @details.retain((key, _) => key.0 != place)
+      @spoiled.swap_remove(place)
+      remove(sheet_in(@path(place)))
+    }
+    :spoil_sheet(place) => {
+      @spoiled.add(place)
+      write(sheet_in(@path(place)), "client: B".pad_end(65_537))
+    }
+    :move(task) => {
+      from = @path(:job(task))
+      @wharves[Int(task)] = if @wharves[Int(task)] is :quay { :mill } else { :quay }
+      rename(from, @path(:job(task)))
+    }
+    :sign(task, paper) | :delete(task, paper) => {
+      folder = @path(:job(task))
+      edit leaf = @leaves.get((task, paper)) else panic("it was furnished")
+      if leaf.text is none { return }
+      (leaf.text, leaf.is_touched) = (if doing is :sign(_, _) { "signed" } else { none }, true)
+      path = "{folder}/{leaf.name}"
+      if leaf.text is some(text) { write(path, text) } else { remove(path) }
+    }
+    :catch_up => {}
+  }
+}
+
+fn Office.check(edit self, task: Task) {
+  folder = @path(:job(task))
+  spoiled = @places(task).filter(place => @spoiled.has(place))
+  var files = List<Text>(), lacking = Set<Slot>()
+  for paper in Paper.all {
+    new = @new_leaf(task, paper)
+    edit leaf = @leaves.get_or_insert((task, paper), new)
+    if spoiled.is_empty() and not leaf.is_touched {
+      leaf = new
+      lacking.add(:contract)
+      if paper is :sign_off { lacking.add(:client) }
+    }
+
+    if leaf.text is some(text) { files.push("{leaf.name}={text}") }
+    if not spoiled.is_empty() { continue }
+    is_behind = leaf.name != new.name or leaf.made_with != new.made_with
+    why = if leaf.text is none { " it was deleted or moved" } else { " it has been edited" }
+    expect remark_on("{folder}/{leaf.name}").cut(':').1 == if is_behind { some(why) } else { none }
+  }
+
+  expect files_in(folder).filter(it => not it.starts_with(names.sheet)) == files.sorted()
+  for place in spoiled {
+    expect remark_on(sheet_in(@path(place))).contains("over 64 KB")
+  }
+
+  if not spoiled.is_empty() { return }
+  unfilled = Slot.all.filter(slot => lacking.has(slot) and @detail(task, slot) is none)
+  expect remark_on(folder).trim_prefix("no value for ")
+    == unfilled.map(it => "\{\{{it}}}").join(", ")
+}
+
+test "however sheets change and jobs move, each form has its own details or is listed" (
+  doings: Doings,
+  stops_watcher: Bool,
+) with scenarios {
+  set_time_limit(120s)
+  with_sheets(
+    [
+      ("Templates/Inspection/Sign-off.txt", `{{client}}/{{contract}}`),
+      (`Templates/Inspection/{{contract}} Permit`, "permit"),
+    ],
+    process => {
+      var office = Office {}, coordinator = Coordinator { process, stops_watcher }
+      for path in [sheet_in("Quay"), copy "Templates/Inspection/Notes.txt"] { remove(path) }
+      wait(a_while)
+      make_all(Task.all.map(task => office.path(:job(task))))
+      for task in Task.all { office.check(task) }
+      for run in doings.split_where(it => it is :catch_up) {
+        coordinator.change(() => for doing in run { office.act(doing) })
+        for task in Task.all { office.check(task) }
+      }
+    },
+  )
+}
+
+// Names and contents with which a template's files could feed the sheets that they're filled from.
+table Lure     | name: Str {
+  sheet        | "Form details.txt"
+  whole_name   | `{{kind}}.txt`
+  part_of_name | `Form {{part}}.txt`
+  inner_sheet  | `{{kind}}/Form details.txt`
+  inner_form   | `{{kind}}/{{kind}}.txt`
+  subfolder    | `{{kind}}.txt/Note`
+}
+
+table Bait | text: Str {
+  growing  | "kind: \{\{kind}}x\npart: \{\{part}}x"
+  naming   | "kind: Form details\npart: details"
+  by_name  | "kind: \{\{name}} 2\npart: \{\{parent}}"
+}
+
+type Lures = List<(Bool, Lure, Bait)> where it.size <= 5
+
+test "whatever templates put in their sheets and names, the watcher comes to rest" (
+  lures: Lures,
+  later_lures: Lures,
+  top: Bait,
+) with scenarios {
+  set_time_limit(120s)
+  files = [
+    ("Templates/Outer/applies-to.txt", "Dock"),
+    ("Templates/Inner/applies-to.txt", "Dock/**/*"),
+  ]
+  with_sheets(files, process => {
+    write(sheet_in(""), top.text)
+    var given = List<Text>()
+    for batch in [lures, later_lures] {
+      for path in take replace(edit given, []) { remove(path) }
+      for (is_inner, lure, bait) in batch {
+        template = if is_inner { "Templates/Inner" } else { "Templates/Outer" }
+        first = "{template}/{lure.name.cut('/').0}"
+        remove(first)
+        write("{template}/{lure.name}", bait.text)
+        given.push(first)
+      }
+
+      make_all(["Dock"])
+      wait(a_while)
+      (log, tree) = (process.stderr(), all_in("Dock"))
+      wait(2m)
+      expect process.stderr() == log and all_in("Dock") == tree
+    }
+  })
+}
+
+test "whatever fails while details change, the forms end up right and nothing is put back"
+    with scenarios {
+  with_sheets([("Templates/Inspection/\{\{client}} Permit", "permit")], process => {
+    (a, b) = (job("1 A"), job("2 B"))
+    make_all([a, b])
+    remove("{b}/Harbour Board Permit")
+    write("{b}/Sign-off.txt", "signed")
+    write(sheet_in("Quay"), port_trust)
+    by_hand(root => root.sync_tree())
+    simulate(() => wait(5s))
+
+    process.signal(:kill)
+    _ = process.wait_for_exit(1m)
+    _ = start_watcher(quick_settle)
+    expect files_in(a)
+      == ["Notes.txt=1 A", "Port Trust Permit=permit", "Sign-off.txt=Port Trust at 1 Quay Rd"]
+    expect files_in(b) == ["Notes.txt=2 B", "Sign-off.txt=signed"]
+  })
+}
