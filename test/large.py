@@ -1,5 +1,5 @@
 #!/usr/bin/env python3
-"""Furnishes and then revises JOBS folders, in a tree that already has ten times as many."""
+"""Furnishes, revises and gives details to JOBS folders, in a tree that has ten times as many."""
 import os
 import subprocess
 import time
@@ -36,11 +36,18 @@ try:
     forms = [job / "form" for job in JOBS]
     wait_for("furnish", forms, lambda form: form.read_text() == form.parent.name)
 
-    (TEMPLATE / "form").write_text("New {{name}}")
+    (TEMPLATE / "form").write_text("New {{name}}{{client}}")
     time.sleep(1)
     Path("root/Site 0/Job late").mkdir()
     wait_for("a new folder meanwhile", [Path("root/Site 0/Job late/form")], lambda _: True)
-    wait_for("revise", forms, lambda form: form.read_text() == f"New {form.parent.name}")
+    wait_for("revise", forms, lambda form: form.read_text() == "New %s{{client}}" % form.parent.name)
+
+    # Each sheet is as large as can be. One has the most details, and one the most mistakes.
+    details = "client: !\n" + "".join(f"{n}:x\n" for n in range(10_000))
+    Path("root/Form details.txt").write_text(details[:65_535] + "\n")
+    Path("root/Site 0/Form details.txt").write_text("x\n" * 32_768)
+    wait_for("details", forms, lambda form: form.read_text() == f"New {form.parent.name}!")
+    wait_for("mistakes", [Path("root/Furnishing report.txt")], lambda it: "line 32768:" in it.read_text())
     status = Path(f"/proc/{watcher.pid}/status").read_text().splitlines()
     print(next(line for line in status if line.startswith("VmHWM")))
 finally:
