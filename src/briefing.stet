@@ -13,19 +13,46 @@ type Briefing = ready(List<Sheet>) | awaiting(Text)
 
 // Every sheet is looked at, so that one's problem doesn't hide another's.
 fn Watcher.brief(edit self, path: Str) -> Briefing {
-  var found = List<Sheet>(), awaited: Text? = none
-  for folder in [path] + names.ancestors(path) {
-    id = @tree.id_at(folder) else panic("the tree has all that's above a folder")
+  // A folder waits unless its own sheet and each one above it is quiet, and absent or read. Then it
+  // gets all of those that were read.
+  claim if succeeds and result is :ready(found) {
+    every folder in [path] + names.ancestors(path) { @accounts_for(folder, found) }
+  }
+
+  folders = [path] + names.ancestors(path)
+  for folder in folders {
+    id = @known_id(folder)
+    if not @rewrites.has(id) and not @readings.has(id) { @read_sheet(folder, id) }
+  }
+
+  var found = List<Sheet>()
+  for at, folder in folders {
+    invariant every earlier in folders[..at] { @accounts_for(earlier, found) }
+
+    id = @known_id(folder)
     is_quiet = not @rewrites.has(id)
-    if is_quiet and not @readings.has(id) { @read_sheet(folder, id) }
     match @readings.get(id) {
       some(:absent) if is_quiet => {}
       some(:found(contents)) if is_quiet => found.push(Sheet { folder, details: contents.details })
-      else => awaited = names.join(folder, names.sheet)
+      else => return :awaiting(names.join(folder, names.sheet))
     }
   }
 
-  if awaited is some(sheet) { :awaiting(sheet) } else { :ready(found) }
+  :ready(found)
+}
+
+spec fn Watcher.accounts_for(self, folder: Str, found: [Sheet]) -> Bool {
+  @tree.id_at(folder) is some(id) and not @rewrites.has(id) and match @readings.get(id) {
+    some(:absent) => true
+    some(:found(contents)) => any sheet in found {
+      sheet.folder == folder and identical(sheet.details, contents.details)
+    }
+    else => false
+  }
+}
+
+fn Watcher.known_id(self, path: Str) -> FolderId {
+  @tree.id_at(path) else panic("the tree has all that's above a folder")
 }
 
 // If the folder has moved there's no reading, and its events are still to come.

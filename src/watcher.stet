@@ -620,6 +620,13 @@ fn Watcher.furnish_if_ready(edit self, path: Str, id: FolderId) {
       and contents.open_file is none
   }
 
+  // It has just been given its own sheets, so none of them is being written or can't be read.
+  claim before Watcher.furnish(_, _, _, _, given) {
+    last Watcher.brief(_, path) returned briefing
+      and briefing is :ready(found)
+      and identical(found[..], given)
+  }
+
   catalog = @catalog else return
   if @is_unnamed(path) {
     return @remark_on(id, :waiting, "it will be looked at when it's renamed")
@@ -654,6 +661,13 @@ fn Watcher.keep_up(edit self, path: Str, record: Record) {
   // The folder has its real name, and its template obeys the nesting rule and goes in its record.
   claim before furnisher.furnish(_, given, template, _, _, _, _) {
     (old self).may_have(path, given.folder, template.name) and given.template == template.name
+  }
+
+  // It has just been given its own sheets, so none of them is being written or can't be read.
+  claim before Watcher.furnish(_, _, _, _, given) {
+    last Watcher.brief(_, path) returned briefing
+      and briefing is :ready(found)
+      and identical(found[..], given)
   }
 
   @census.set(record.folder, :furnished)
