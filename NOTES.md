@@ -125,8 +125,8 @@ README.md gives the limits of what the watcher can tell.
   doesn't pass just because its owner's template was renamed or removed, or no longer fits.
 - If someone removes an inner folder and makes it again, it doesn't get the forms and subfolders
   that an outer template gives too, since those count as deleted. It gets its template's others.
-- An inner folder that a person made lists each shared form or subfolder that it lacks as deleted,
-  even if there has been no revision.
+- If a person made the inner folder, each shared form or subfolder that it lacks and that another
+  template owns is listed as deleted, even if there has been no revision.
 
 **Sheets**
 - A sheet is a file called exactly "Form details.txt", of 65,536 bytes at most. A folder or a pipe
@@ -135,7 +135,8 @@ README.md gives the limits of what the watcher can tell.
   still a mistake if its name can't be a blank's, or already has a value.
 - A sheet is being written until it's closed and has been quiet for the settle time. Being open in
   an editor doesn't count. One that keeps changing is under Problems after five settle times.
-- A folder that waits for a sheet under Problems is listed too, in place of its missing values.
+- A folder whose turn comes while it has to wait for a sheet is listed, in place of its missing
+  values. If it's busy, its next turn may be another ten settle times away.
 - A template's sheet has to be quiet like any other, so the forms that come with it get its details
   one settle time later.
 - A form is a sheet if it has that name with no details filled in, or still has it from before. A
