@@ -19,6 +19,13 @@ fn Watcher.brief(edit self, path: Str) -> Briefing {
     every folder in [path] + names.ancestors(path) { @accounts_for(folder, found) }
   }
 
+  // And no others, nor one folder's details as another's.
+  claim if succeeds and result is :ready(found) {
+    every sheet in found {
+      ([path] + names.ancestors(path)).has(sheet.folder) and @has_read(sheet)
+    }
+  }
+
   folders = [path] + names.ancestors(path)
   for folder in folders {
     id = @known_id(folder)
@@ -28,6 +35,7 @@ fn Watcher.brief(edit self, path: Str) -> Briefing {
   var found = List<Sheet>()
   for at, folder in folders {
     invariant every earlier in folders[..at] { @accounts_for(earlier, found) }
+    invariant every sheet in found { folders.has(sheet.folder) and @has_read(sheet) }
 
     id = @known_id(folder)
     is_quiet = not @rewrites.has(id)
@@ -49,6 +57,12 @@ spec fn Watcher.accounts_for(self, folder: Str, found: [Sheet]) -> Bool {
     }
     else => false
   }
+}
+
+spec fn Watcher.has_read(self, sheet: Sheet) -> Bool {
+  @tree.id_at(sheet.folder) is some(id)
+    and @readings.get(id) is some(:found(contents))
+    and identical(sheet.details, contents.details)
 }
 
 fn Watcher.known_id(self, path: Str) -> FolderId {
