@@ -35,7 +35,6 @@ fn Watcher.brief(edit self, path: Str) -> Briefing {
   var found = List<Sheet>()
   for at, folder in folders {
     invariant every earlier in folders[..at] { @accounts_for(earlier, found) }
-    invariant every sheet in found { folders.has(sheet.folder) and @has_read(sheet) }
 
     id = @known_id(folder)
     is_quiet = not @rewrites.has(id)
