@@ -1,7 +1,10 @@
 # Notes
 
 ## Open questions about the spec
-None.
+- Should a request count if it comes with a copy? The watcher leaves a met request where it is, so a
+  copy of that folder has one too. That can't be told from one that a person dropped in with their
+  photos, so it's met once the copy has ended. The copy then gets each form that it lacks, even one
+  that was deleted from the original. So does a single folder that's restored from a backup.
 
 ## Rules that must always hold
 README.md gives the limits of what the watcher can tell.
@@ -23,6 +26,8 @@ README.md gives the limits of what the watcher can tell.
 12. A change of details never overwrites an edited form, puts back a deleted one, or puts anything
     outside its folder.
 13. Sheets and templates never set each other off without end.
+14. Meeting a request never overwrites, renames or removes anything that was in the folder.
+15. Each request is soon either met or in the report.
 
 ## Other rules
 **Which folders are furnished**
@@ -36,12 +41,12 @@ README.md gives the limits of what the watcher can tell.
   listed meanwhile. It's part of a copy if they have files outside the folders that were named in
   that way, even if its new name took it out of them.
 - Of a new tree of empty folders, only the innermost are fresh.
-- A copy of a furnished folder isn't kept up to date.
-- Folders that were there before the first run are never furnished or listed. But one that was empty
-  and unnamed then counts as a new one.
-- A folder that's made while the watcher is stopped is furnished only if it's still empty.
-- A folder that was judged a copy or a move stays one. To get forms, make a new folder, wait for
-  them, and move the files in.
+- A copy of a furnished folder isn't kept up to date, unless it has a request.
+- Folders that were there before the first run aren't furnished or listed without a request. But one
+  that was empty and unnamed then counts as a new one.
+- A folder that's made while the watcher is stopped is furnished only if it's still empty, or has a
+  request.
+- A folder that was judged a copy or a move stays one, until a request in it is met.
 - New folders that arrive inside a copy or a move are part of it, even if they're empty.
 - An empty folder that turns up just as files begin to be written anywhere in the tree isn't judged
   until that writing stops, since some copiers make their folders first. Writing has stopped once
@@ -56,10 +61,31 @@ README.md gives the limits of what the watcher can tell.
   Nor do more writes to a file, such as a log, that had gone quiet but stayed open.
 - What a file manager leaves behind, such as .DS_Store or Thumbs.db, doesn't count as contents.
 - A fresh folder that no template fits keeps waiting for as long as it's empty or unnamed. Once it
-  has both a name and contents, it's never furnished.
+  has both a name and contents, it's furnished only on request.
 - Hidden folders, and those inside them, are never furnished. Links are never followed.
 - A subfolder that a template made may be furnished in turn, but not from a template that any folder
   above it has. If a rename gives those other templates, it may then be furnished after all.
+
+**Requests**
+- A request is a plain file, so a link isn't one. In a template it's a form like any other, and is a
+  request only where it's put. Anywhere else in Templates it means nothing.
+- A request waits for all that a fresh folder does: a real name, the end of a copy, quiet, closed
+  files, the templates and its sheets. A folder that's never quiet is listed after five settle times.
+- It doesn't give a folder that a template made the template of a folder above it (rule 4).
+- It isn't met in a furnished folder whose record is lost, since any form that's missing may have
+  been deleted (rule 2). If all of .furnish is lost but the report is still there, each folder that
+  has a request at the next start is taken for such a one.
+- It isn't met while the folder has a .furnish-draft, as a copy may, since that would be removed
+  (rule 14). That's under Problems.
+- It counts as contents when a new folder is judged, but it doesn't put a fresh folder in use.
+- In a folder that's being kept up to date it's already met, and brings nothing back.
+- In a folder whose template no longer applies, a new request gets the template that fits now. What
+  was deleted stays deleted. An untouched form or subfolder that the new template would change or
+  drop is left as it is, and is listed, until it's what that template gives.
+- A request that was met doesn't ask again, unless it's saved again or restored, or is put back
+  after the watcher has seen it gone.
+- A sheet that comes with a requested template counts like any other, so untouched forms in the
+  furnished folders below it then get its details.
 
 **Busy folders**
 - Any change in a folder, at any depth, keeps it from being quiet for the settle time.
@@ -102,10 +128,11 @@ README.md gives the limits of what the watcher can tell.
   names. A form whose contents changed is known by its place, its filled-in path or its file name.
 - When it's unclear which form is which, a folder gets the doubtful one.
 - A dropped form or subfolder that someone had deleted stays deleted if its template gets it again.
-- A folder's template is chosen again only when its path changes. If it's another one, the old
-  template's untouched forms make way for the new one's. A deleted form also stands for one of the
-  new template's that has its name or contents, and is still deleted if the folder goes back.
-- A folder that no template fits any more, or whose template was renamed or removed, is left as it is.
+- A folder's template is chosen again when its path changes. If it's another one, the old template's
+  untouched forms make way for the new one's. A deleted form also stands for one of the new
+  template's that has its name or contents, and is still deleted if the folder goes back.
+- A folder that no template fits any more, or whose template was renamed or removed, is left as it
+  is, unless it's given a request.
 - Hidden files and editors' leftovers in a template are ignored. Those include files named `*~`,
   `#*#`, `*.tmp`, `*.bak`, `*.wbk` and `*.xlk`.
 - While any template has a bad pattern, a link, an unreadable file or one that's being written, the
