@@ -4,6 +4,7 @@ import ./bursts { Span }
 import ./census { Standing }
 import ./identity { FolderId }
 import ./names
+import ./requests
 import ./writers
 
 // What's in a folder, at any depth. `open_file` is the path of one that's being written.
@@ -37,6 +38,11 @@ fn is_contents(entry: io.Entry) -> Bool {
 }
 
 pub fn is_empty(folder: io.Folder) -> Bool { folder.list_names().all(names.is_litter) }
+
+// A request doesn't count here, or it couldn't be taken back.
+pub fn is_in_use(folder: io.Folder) -> Bool {
+  not folder.list_names().all(name => names.is_litter(name) or requests.is_request(folder, name))
+}
 
 // How a new folder turned up.
 pub data Arrival {

@@ -2798,3 +2798,157 @@ test "whatever fails while details change, the forms end up right and nothing is
     expect files_in(b) == ["Notes.txt=2 B", "Sign-off.txt=signed"]
   })
 }
+
+// The tests from here on are about requests. These two jobs were there before the first run.
+const old_5 = "Quay/Inspections/5 Old"
+const old_6 = "Quay/Inspections/6 Old"
+const old_6_contents: List<Text> = ["Photos/", "Photos/b.jpg=b", "Sign-off.txt=mine"]
+
+fn request_in(folder: Str) -> Text { names.join(folder, "Furnish me") }
+
+// `files` are written before the first run too.
+fn with_old_jobs(files: [(Str, Str)], scene: fn(HostProcess)) {
+  given: List<(Str, [u8])> = [
+    ("root/Templates/Inspection/applies-to.txt", `{{site}}/Inspections/{{number}} {{subject}}`),
+    (`root/Templates/Inspection/Checklist {{number}}.txt`, `{{subject}} for {{client}}`),
+    ("root/Templates/Inspection/Sign-off.txt", `{{name}}`),
+    ("root/Quay/Form details.txt", "client: Harbour Board"),
+    ("root/Quay/Inspections/5 Old/a.jpg", "a"),
+    ("root/Quay/Inspections/6 Old/Photos/b.jpg", "b"),
+    ("root/Quay/Inspections/6 Old/Sign-off.txt", "mine"),
+  ]
+  scenarios.run(main, autostart: false, files: given, () => {
+    make("Templates/Inspection/Photos")
+    for (path, text) in files {
+      if path.ends_with("/") { make(path.trim_suffix("/")) } else { write(path, text) }
+    }
+
+    scene(start_watcher(quick_settle))
+  })
+}
+
+// Plays the scene with the watcher running, and with it stopped for each of the coordinator's
+// changes. One more restart at the end has to change nothing.
+fn with_requests(files: [(Str, Str)], scene: fn(edit Coordinator)) {
+  with_old_jobs(files, process => {
+    var coordinator = Coordinator { process, stops_watcher: each(false, true) }
+    scene(edit coordinator)
+    before = (all_in("Quay"), text_of(names.report))
+    stop(coordinator.process)
+    _ = start_watcher(quick_settle)
+    expect (all_in("Quay"), text_of(names.report)) == before
+  })
+}
+
+fn Coordinator.ask(edit self, folder: Str) { @change(() => write(request_in(folder), "")) }
+fn Coordinator.take_back(edit self, folder: Str) { @change(() => remove(request_in(folder))) }
+
+test "an old folder is furnished on request, and is then kept up to date without it"
+    with scenarios {
+  with_requests([], (edit coordinator) => {
+    coordinator.ask(old_5)
+    expect all_in(old_5) == [
+      "Checklist 5.txt=Old for Harbour Board",
+      "Furnish me=",
+      "Photos/",
+      "Sign-off.txt=5 Old",
+      "a.jpg=a",
+    ]
+    expect all_in(old_6) == old_6_contents and is_report_empty()
+    coordinator.take_back(old_5)
+    rename(old_5, job("7 Roof"))
+    expect files_after_a_while(job("7 Roof"))
+      == ["Checklist 7.txt=Roof for Harbour Board", "Sign-off.txt=7 Roof", "a.jpg=a"]
+  })
+}
+
+test "a file that was there before the request stands in for its form" with scenarios {
+  with_requests([], (edit coordinator) => {
+    coordinator.change(() => write("{old_6}/FURNISH ME.TXT", "please"))
+    added: List<Text> = ["Checklist 6.txt=Old for Harbour Board", "FURNISH ME.TXT=please"]
+    expect all_in(old_6) == added + old_6_contents
+    write(inspection_form, `v2 {{name}}`)
+    wait(a_while)
+    expect all_in(old_6) == added + old_6_contents
+    expect listed() == ["Forms and subfolders left alone (1)", "{old_6}/Sign-off.txt"]
+  })
+}
+
+test "only a file with just the right name asks for a folder that was named too late"
+    with scenarios {
+  with_requests([], (edit coordinator) => {
+    late = job("12 Roof")
+    make_all([job("Roof")])
+    write("{job("Roof")}/a.jpg", "a")
+    wait(a_while)
+    rename(job("Roof"), late)
+    wait(a_while)
+    expect listed() == ["Folders left alone (1)", late]
+    coordinator.change(() => write("{late}/Furnish me later.txt", ""))
+    coordinator.change(() => make(request_in(late)))
+    expect listed() == ["Folders left alone (1)", late]
+    expect all_in(late) == ["Furnish me later.txt=", "Furnish me/", "a.jpg=a"]
+    coordinator.change(() => rename("{late}/Furnish me later.txt", "{late}/Furnish me.txt"))
+    expect form_in(late) == "12 Roof" and is_report_empty()
+    expect text_of("{late}/Checklist 12.txt") == "Roof for Harbour Board"
+  })
+}
+
+const site_template: List<(Str, Str)> = [
+  ("Templates/Site/applies-to.txt", `{{site}}`),
+  ("Templates/Site/Contacts.txt", `{{client}}`),
+  ("Templates/Site/Inspections/00 Pre-start/", ""),
+]
+
+test "a site's request isn't for the jobs that are already in it" with scenarios {
+  with_requests(site_template, (edit coordinator) => {
+    coordinator.ask("Quay")
+    expect text_of("Quay/Contacts.txt") == "Harbour Board"
+    expect text_of(sign_off("Quay")) == "00 Pre-start"
+    expect all_in(old_5) == ["a.jpg=a"] and all_in(old_6) == old_6_contents
+  })
+}
+
+test "a copy or a move is furnished on request" with scenarios {
+  with_requests([], (edit coordinator) => {
+    write("{job("1 Copy")}/a.jpg", "a")
+    by_hand(_ => {
+      io.make_folders("outside/2 Move")
+      io.rename("outside/2 Move", "root/Quay/Inspections/2 Move")
+    })
+
+    wait(a_while)
+    expect listed() == ["Folders left alone (2)", job("1 Copy"), job("2 Move")]
+    for name in ["1 Copy", "2 Move"] {
+      coordinator.ask(job(name))
+      expect form_in(job(name)) == name
+    }
+
+    expect is_report_empty()
+  })
+}
+
+test "a request from before the first run is met, but none in the root or a hidden folder is"
+    with scenarios {
+  hidden: List<Text> = [".Quay/Inspections/1 Roof", "Quay/Inspections/.1 Roof"]
+  asked: List<Text> = [old_5, ""] + hidden
+  paths = asked.map(it => request_in(it))
+  with_old_jobs(paths.map(it => (it[..], "")), _ => {
+    expect form_in(old_5) == "5 Old" and is_report_empty()
+    expect hidden.all(it => all_in(it) == ["Furnish me="])
+    rename(hidden[1], job("1 Roof"))
+    wait(a_while)
+    expect form_in(job("1 Roof")) == "1 Roof"
+  })
+}
+
+test "a request in a furnished folder puts nothing back" with scenarios {
+  with_requests([], (edit coordinator) => {
+    coordinator.ask(old_5)
+    for name in ["Sign-off.txt", "Photos"] { remove("{old_5}/{name}") }
+    coordinator.take_back(old_5)
+    coordinator.ask(old_5)
+    expect all_in(old_5) == ["Checklist 5.txt=Old for Harbour Board", "Furnish me=", "a.jpg=a"]
+    expect is_report_empty()
+  })
+}

@@ -39,6 +39,9 @@ pub fn is_inside_any(path: Str, folders: Set<Text>) -> Bool {
   ancestors(path).any(above => folders.has(above))
 }
 
+// Whether `path` is hidden, or is in a hidden folder.
+pub fn is_hidden(path: Str) -> Bool { path.split('/').any(name => name.starts_with(".")) }
+
 // Returns the rest of `path` if it's `folder` or is below it.
 pub fn below(path: Str, folder: Str) -> Str? {
   if folder.is_empty() { return path }

@@ -46,7 +46,7 @@ pub data Fit { index: Size, precision: Int, found: Values }
 // Returns every way in which a template fits the folder at `path`.
 pub fn Catalog.fits(self, path: Str) -> List<Fit> {
   var fits = List<Fit>()
-  if path.split('/').any(name => name.starts_with(".")) { return fits }
+  if names.is_hidden(path) { return fits }
   for index, template in @templates {
     for pattern in template.patterns {
       found = pattern.fit(path) else continue

@@ -1,6 +1,6 @@
 // All that the watcher knows, and what it does about each folder. A change only marks the folders
 // around it as due, and they're attended to when the agenda says so.
-part briefing
+part asking, briefing
 
 import file_details
 import io
@@ -25,6 +25,7 @@ import ./nesting
 import ./records { Record }
 import ./renames
 import ./report { Line, Report, Section }
+import ./requests
 import ./restores
 import ./sheets { Reading }
 import ./templates { Catalog, Fit }
@@ -169,6 +170,7 @@ pub fn Watcher.notice(edit self, changes: [unix.Change], heard_at: MonotonicTime
       is_reshaped = change.is_folder and change.kind is not :metadata_changed
       if is_reshaped or @tree.unreadable.has(path) { changed.add(path) }
       if names.last(path) == names.sheet { with_changed_sheets.add(names.parent(path)) }
+      if not change.is_folder { @tree.note_file(path) }
       @stir_around(path)
 
       // A moved folder's files are listed as if they had been written.
@@ -343,12 +345,7 @@ fn Watcher.stir_around(edit self, path: Str) {
 }
 
 fn Watcher.stir(edit self, id: FolderId) {
-  if @census.standing(id) == :ordinary
-      and not @book.records.has(id)
-      and @tree.path_of(id) is not none {
-    return
-  }
-
+  if @is_dormant(id) and @tree.path_of(id) is not none { return }
   @agenda.stir(id, Clock.monotonic())
 }
 
@@ -448,7 +445,7 @@ fn Watcher.load_templates(edit self) {
 
   now = Clock.monotonic()
   for id in @census.folders() {
-    if @census.standing(id) != :ordinary or @book.records.has(id) { @agenda.call(id, now) }
+    if not @is_dormant(id) { @agenda.call(id, now) }
   }
 }
 
@@ -464,15 +461,21 @@ fn Watcher.put_off_templates(edit self, path: Str, problem: Str, delay: Duration
 }
 
 fn Watcher.attend_to(edit self, id: FolderId) {
-  // Only a folder that has a record, or was judged fresh, is furnished.
+  // Only a folder that has a record, was judged fresh or has just been found to have a request is
+  // furnished. A request does nothing for one that's yet to be judged, or whose record is lost.
   claim before furnisher.furnish(_, record, _, _, _, _, _) {
-    record.folder == id and ((old @book.records).has(id) or (old @census).standing(id) == :fresh)
+    record.folder == id
+      and ((old @book.records).has(id)
+        or (old @census).standing(id) == :fresh
+        or ((old @census).standing(id) is some(:ordinary | :copied | :moved | :in_use)
+          and last requests.is_any_in returned true))
   }
 
   path = copy @tree.path_of(id) else {
     if @is_busy(id) { return }  // It may be in the middle of a move.
     @census.forget(id)
     _ = @newcomers.swap_remove(id)
+    @tree.forget_request(id)
     return @report.set(:folder(id), [])
   }
 
@@ -484,10 +487,12 @@ fn Watcher.attend_to(edit self, id: FolderId) {
     _ = workbench.open(identity.open(@root, path, id) else return, copy record, edit @book)
   }
 
+  is_asked = @look_for_request(path, id) else return
   if @book.records.get(id) is some(record) { return @keep_up(path, copy record) }
   match @census.standing(id) {
     none => @judge_arrival(path, id)
     some(:fresh) => @furnish_if_ready(path, id)
+    some(:ordinary | :copied | :moved | :in_use) if is_asked => @furnish_if_ready(path, id)
     some(:ordinary) => @report.set(:folder(id), [])
     some(:copied) => @pass_over(path, id, "not furnished: it was copied in, or came with contents")
     some(:moved) => @pass_over(path, id, "not furnished: it was moved in")
@@ -635,7 +640,10 @@ fn Watcher.furnish_if_ready(edit self, path: Str, id: FolderId) {
   folder = identity.open(@root, path, id) else return
   fit = @choose(catalog, path, id, none) else {
     // It's in use as it is, so a later template mustn't move in on it.
-    if not @is_busy(id) and not arrivals.is_empty(folder) { @census.set(id, :in_use) }
+    if @census.standing(id) == :fresh and not @is_busy(id) and arrivals.is_in_use(folder) {
+      @census.set(id, :in_use)
+    }
+
     return @report.set(:folder(id), [])
   }
 

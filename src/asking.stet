@@ -1,0 +1,17 @@
+// Follows the requests. One doesn't change its folder's standing until it's met, so removing it is
+// all that it takes to take it back.
+part of watcher
+
+// The tree knows only where a request may be, so each turn looks. Returns none if the folder has
+// moved.
+fn Watcher.look_for_request(edit self, path: Str, id: FolderId) -> Bool? {
+  if not @tree.asking.has(id) { return false }
+  is_found = requests.count_in(path) and requests.is_any_in(try identity.open(@root, path, id))
+  if not is_found { @tree.forget_request(id) }
+  is_found
+}
+
+// Whether the folder needs no turns, since it was passed over and nobody has asked for its forms.
+fn Watcher.is_dormant(self, id: FolderId) -> Bool {
+  @census.standing(id) == :ordinary and not @book.records.has(id) and not @tree.asking.has(id)
+}

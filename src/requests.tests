@@ -1,0 +1,22 @@
+import file_details
+import system { FakeDisk }
+
+with Fs, Disk, FileInfo, FileControl = FakeDisk.new()
+
+expect ["Furnish me", "furnish me.txt", "FURNISH ME.TXT", "Furnish Me"].all(is_request_name)
+
+expect not ["Furnish me later.txt", "Furnish me.doc", "Furnish me.", "Furnishme"].any(
+  is_request_name
+)
+
+expect count_in("Quay/v1.2") and not ["", ".old", "Quay/.old/1 Roof"].any(count_in)
+
+test "only a plain file in the folder itself is a request" {
+  folder = io.Folder.open_or_create("job")
+  folder.make_folders("Furnish me")
+  folder.save("Furnish me/Furnish me", "")
+  file_details.make_symlink("Furnish me/Furnish me", "job/furnish me.txt")
+  expect not is_any_in(folder)
+  folder.save("Furnish me.txt", "")
+  expect is_any_in(folder)
+}
