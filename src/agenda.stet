@@ -43,6 +43,13 @@ pub fn Agenda.stir(edit self, id: FolderId, now: MonotonicTime) {
   @turns[id] = :once_quiet(Spell { quiet_at: now + @settle, overdue_at })
 }
 
+// Keeps changes from putting a busy folder's next turn off beyond `limit`.
+pub fn Agenda.hurry(edit self, id: FolderId, limit: MonotonicTime) {
+  if @turns.get(id) is some(:once_quiet(spell)) and limit < spell.overdue_at {
+    @turns[id] = :once_quiet(Spell { ..spell, overdue_at: limit })
+  }
+}
+
 // Gives a folder a turn at `time`, unless it's waiting to be quiet.
 pub fn Agenda.call(edit self, id: FolderId, time: MonotonicTime) {
   claim every other: FolderId, limit: MonotonicTime {

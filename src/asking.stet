@@ -2,6 +2,9 @@
 // all that it takes to take it back.
 part of watcher
 
+// How many settle times activity may put off a request's turn. It has to be in the report in ten.
+const request_patience = 5
+
 // The tree knows only where a request may be, so each turn looks. Returns none if the folder has
 // moved.
 fn Watcher.look_for_request(edit self, path: Str, id: FolderId) -> Bool? {
@@ -14,4 +17,18 @@ fn Watcher.look_for_request(edit self, path: Str, id: FolderId) -> Bool? {
 // Whether the folder needs no turns, since it was passed over and nobody has asked for its forms.
 fn Watcher.is_dormant(self, id: FolderId) -> Bool {
   @census.standing(id) == :ordinary and not @book.records.has(id) and not @tree.asking.has(id)
+}
+
+// Says why a folder's request isn't met. One with no request isn't listed.
+fn Watcher.turn_down(edit self, id: FolderId, remark: Str) {
+  if @tree.asking.has(id) { @remark_on(id, :folders, remark) } else { @report.set(:folder(id), []) }
+}
+
+// Why a folder that has its real name gets no template.
+fn why_no_template(catalog: Catalog, path: Str) -> Str {
+  if catalog.fits(path).is_empty() {
+    "no template fits"
+  } else {
+    "a template made it, and a folder above it has the template that fits"
+  }
 }

@@ -2952,3 +2952,149 @@ test "a request in a furnished folder puts nothing back" with scenarios {
     expect is_report_empty()
   })
 }
+
+const no_fit_remark = "not furnished: no template fits"
+
+test "a request that no template fits is listed until one does, or it's taken back" with scenarios {
+  with_requests([], (edit coordinator) => {
+    (gutters, drains) = (job("Gutters"), job("Drains"))
+    make_all([gutters, drains])
+    for folder in [gutters, drains] { write("{folder}/a.jpg", "a") }
+    wait(a_while)
+    for folder in [gutters, drains] { coordinator.ask(folder) }
+    expect listed() == ["Folders left alone (2)", drains, gutters]
+    for folder in [gutters, drains] {
+      expect all_in(folder) == ["Furnish me=", "a.jpg=a"] and remark_on(folder) == no_fit_remark
+    }
+
+    coordinator.take_back(drains)
+    expect listed() == ["Folders left alone (1)", gutters]
+    rename(gutters, job("8 Gutters"))
+    rename(drains, job("9 Drains"))
+    expect files_after_a_while(job("9 Drains")) == ["a.jpg=a"]
+    expect form_in(job("8 Gutters")) == "8 Gutters"
+    expect listed() == ["Folders left alone (1)", job("9 Drains")]
+  })
+}
+
+test "a request is met by a template that's made later, unless it was taken back" with scenarios {
+  with_requests([("Mill/", "")], (edit coordinator) => {
+    for site in ["Mill", "Quay"] { coordinator.ask(site) }
+    expect remark_on("Mill") == no_fit_remark and remark_on("Quay") == no_fit_remark
+    coordinator.take_back("Mill")
+    for (path, text) in site_template[..2] { write(path, text) }
+    expect files_after_a_while("Mill").is_empty() and is_report_empty()
+    expect text_of("Quay/Contacts.txt") == "Harbour Board"
+  })
+}
+
+test "a fresh folder is still fresh once its request is taken back" with scenarios {
+  with_requests([], (edit coordinator) => {
+    make_all([job("Gutters")])
+    coordinator.ask(job("Gutters"))
+    expect remark_on(job("Gutters")) == no_fit_remark
+    coordinator.take_back(job("Gutters"))
+    expect is_report_empty()
+    rename(job("Gutters"), job("8 Gutters"))
+    wait(a_while)
+    expect form_in(job("8 Gutters")) == "8 Gutters"
+  })
+}
+
+test "a request waits for its folder's real name" with scenarios {
+  with_requests([("{new_folder}/a.jpg", "a")], (edit coordinator) => {
+    coordinator.ask(new_folder)
+    expect listed() == ["Folders waiting for a name (1)", new_folder]
+    expect all_in(new_folder) == ["Furnish me=", "a.jpg=a"]
+    rename(new_folder, roof)
+    wait(a_while)
+    expect form_in(roof) == "2 Roof" and is_report_empty()
+  })
+}
+
+// What can hold up a request in a folder that a template fits.
+type Snag = bustle(Bustle) | open_file | bad_sheet | bad_templates
+
+// Asks for the forms of `old_5`, and calls `meanwhile` nine seconds later while that's held up.
+fn ask_despite(snag: Snag, process: HostProcess, meanwhile: fn()) {
+  match snag {
+    :bustle(bustle) => {
+      keep_doing(2, root => bustle_in(root, old_5, bustle))
+      write(request_in(old_5), "")
+      keep_doing(9, root => bustle_in(root, old_5, bustle))
+      meanwhile()
+    }
+    :open_file => by_hand(root => {
+      video = root.create_new("{old_5}/video", none)
+      root.save(request_in(old_5), "")
+      _ = tasks.sleep(9s)
+      meanwhile()
+      video.close()
+    })
+    :bad_sheet => {
+      write(request_in(old_5), "")
+      keep_flawed(sheet_in(""), :too_large, 9, meanwhile)
+      remove(sheet_in(""))
+    }
+    :bad_templates => {
+      stop(process)
+      write("Templates/Site/applies-to.txt", `{site}`)
+      write(request_in(old_5), "")
+      _ = start_command("root {quick_settle}")
+      wait(9s)
+      meanwhile()
+      remove("Templates/Site")
+    }
+  }
+}
+
+test "whatever holds a request up, it's listed in ten settle times, and can still be taken back" (
+  snag: Snag,
+  is_taken_back: Bool,
+) with scenarios {
+  set_time_limit(120s)
+  with_old_jobs([], process => {
+    ask_despite(snag, process, () => {
+      expect form_in(old_5) is none
+      expect remark_on(old_5)
+        == "not furnished yet: " + match snag {
+          :bustle(_) | :open_file => "it may be part of a copy that's still going on"
+          :bad_sheet => "it needs Form details.txt"
+          :bad_templates => "the templates can't be read"
+        }
+
+      if is_taken_back { remove(request_in(old_5)) }
+    })
+
+    wait(3s)
+    expect (form_in(old_5) == "5 Old") == not is_taken_back and is_report_empty()
+  })
+}
+
+test "a request that comes with a copy is listed until the whole copy has ended" with scenarios {
+  with_old_jobs([("Form details.txt", "client: TBC")], _ => {
+    (asked, unfit, other) = (job("1 A", "Dock"), job("Gutters", "Dock"), job("2 B", "Dock"))
+    for folder in [asked, unfit] { write(request_in(folder), "") }
+    make(other)
+    keep_logging("{other}/video", 9)
+    expect all_in(asked) == ["Furnish me="]
+    expect remark_on(asked) == "not furnished yet: it may be part of a copy that's still going on"
+    expect remark_on(unfit).ends_with("no template fits")
+    wait(3s)
+    expect form_in(asked) == "1 A" and form_in(other) is none
+    expect listed() == ["Folders left alone (2)", other, unfit]
+  })
+}
+
+test "requests that templates give don't make them trigger each other without end" with scenarios {
+  hen: List<(Str, Str)> = [
+    ("Templates/Hen/applies-to.txt", "**/Hen"),
+    ("Templates/Hen/Hen/Furnish me", ""),
+    ("Quay/Hen/Furnish me", ""),
+  ]
+  with_requests(hen, (edit _) => {
+    expect all_in("Quay/Hen") == ["Furnish me=", "Hen/", "Hen/Furnish me="]
+    expect listed() == ["Folders left alone (1)", "Quay/Hen/Hen"]
+    expect remark_on("Quay/Hen/Hen").starts_with("not furnished: a template made it")
+  })
+}

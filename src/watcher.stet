@@ -339,14 +339,21 @@ fn Watcher.stir_around(edit self, path: Str) {
   var is_in_furnished = false
   for above in names.ancestors(path).reversed() + [path] {
     id = @tree.id_at(above) else continue
-    if is_in_furnished { @agenda.stir(id, Clock.monotonic()) } else { @stir(id) }
+    if is_in_furnished { @note_activity(id) } else { @stir(id) }
     if @book.records.has(id) { is_in_furnished = true }
   }
 }
 
 fn Watcher.stir(edit self, id: FolderId) {
-  if @is_dormant(id) and @tree.path_of(id) is not none { return }
-  @agenda.stir(id, Clock.monotonic())
+  if not @is_dormant(id) or @tree.path_of(id) is none { @note_activity(id) }
+}
+
+fn Watcher.note_activity(edit self, id: FolderId) {
+  now = Clock.monotonic()
+  @agenda.stir(id, now)
+  if @tree.asking.has(id) and not @book.records.has(id) {
+    @agenda.hurry(id, now + @options.settle * request_patience)
+  }
 }
 
 // Whether something in the folder has changed within the settle time.
@@ -536,7 +543,7 @@ fn Watcher.judge_arrival(edit self, top: Str, top_id: FolderId) {
 
   if @is_busy(top_id) { return @hold_back(top, top_id) }
   if @is_in_newcomer(top) {
-    if @was_named(top_id) { return @hold_back(top, top_id) }
+    if @was_named(top_id) or @tree.asking.has(top_id) { return @hold_back(top, top_id) }
     @report.set(:folder(top_id), [])
     return @agenda.call(top_id, @settled_time())
   }
@@ -572,12 +579,16 @@ fn Watcher.came_with_copy(self, arrival: Arrival, named: Set<FolderId>) -> Bool 
   )
 }
 
-// The wait has no limit, so it's in the report if it keeps anything from a template.
+// The wait has no limit, so it's in the report if it keeps anything from a template, or holds up a
+// request.
 fn Watcher.hold_back(edit self, top: Str, id: FolderId) {
   @agenda.call(id, @settled_time())
-  if @catalog is some(catalog)
-      and @tree.folders_from(top).any(((path, _)) => not catalog.fits(path).is_empty()) {
-    @remark_on(id, :folders, "not furnished yet: it may be part of a copy that's still going on")
+  remark = "not furnished yet: it may be part of a copy that's still going on"
+  catalog = @catalog else return @turn_down(id, remark)
+  if @tree.asking.has(id) and catalog.fits(top).is_empty() {
+    @remark_on(id, :folders, "{remark}, and no template fits")
+  } else if @tree.folders_from(top).any(((path, _)) => not catalog.fits(path).is_empty()) {
+    @remark_on(id, :folders, remark)
   } else {
     @report.set(:folder(id), [])
   }
@@ -632,7 +643,7 @@ fn Watcher.furnish_if_ready(edit self, path: Str, id: FolderId) {
       and identical(found[..], given)
   }
 
-  catalog = @catalog else return
+  catalog = @catalog else return @turn_down(id, "not furnished yet: the templates can't be read")
   if @is_unnamed(path) {
     return @remark_on(id, :waiting, "it will be looked at when it's renamed")
   }
@@ -644,7 +655,7 @@ fn Watcher.furnish_if_ready(edit self, path: Str, id: FolderId) {
       @census.set(id, :in_use)
     }
 
-    return @report.set(:folder(id), [])
+    return @turn_down(id, "not furnished: {why_no_template(catalog, path)}")
   }
 
   chosen = copy catalog.templates[fit.index].name
