@@ -32,3 +32,11 @@ fn why_no_template(catalog: Catalog, path: Str) -> Str {
     "a template made it, and a folder above it has the template that fits"
   }
 }
+
+// An earlier run's records are all lost, so any request may be one that it met. Meeting that again
+// would put deleted forms back.
+fn Watcher.distrust_requests(edit self) {
+  for (path, id) in @tree.folders_from("") {
+    if @look_for_request(path, id) != false { @set_standing(id, :furnished) }
+  }
+}

@@ -3098,3 +3098,30 @@ test "requests that templates give don't make them trigger each other without en
     expect remark_on("Quay/Hen/Hen").starts_with("not furnished: a template made it")
   })
 }
+
+test "a request puts nothing back in a folder whose record is lost" with scenarios {
+  with_requests([], (edit coordinator) => {
+    coordinator.ask(old_5)
+    remove("{old_5}/Sign-off.txt")
+    stop(coordinator.process)
+    remove(each(".furnish", ".furnish/records"))
+    coordinator.process = start_watcher(quick_settle)
+    expect form_in(old_5) is none and remark_on(old_5).contains("its record is missing")
+    coordinator.take_back(old_5)
+    for folder in [old_5, old_6] { coordinator.ask(folder) }
+    expect form_in(old_5) is none and remark_on(old_5).contains("its record is missing")
+    expect text_of("{old_6}/Checklist 6.txt") == "Old for Harbour Board"
+  })
+}
+
+test "a request doesn't clear away a draft that was already in its folder" with scenarios {
+  draft = "{old_5}/.furnish-draft"
+  with_requests([(draft, "mine")], (edit coordinator) => {
+    coordinator.ask(old_5)
+    expect all_in(old_5) == [".furnish-draft=mine", "Furnish me=", "a.jpg=a"]
+    expect listed() == ["Problems (1)", old_5] and remark_on(old_5).contains(".furnish-draft")
+    rename(draft, "{old_5}/Mine")
+    wait(a_while)
+    expect form_in(old_5) == "5 Old" and is_report_empty()
+  })
+}

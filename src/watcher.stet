@@ -88,6 +88,8 @@ pub fn start(take root: io.Folder, take options: Options) -> Watcher {
     watcher.take_first_census(began)
     if earlier is some(known) {
       restores.carry_over(known, watcher.tree, edit watcher.census, edit watcher.book)
+    } else if watcher.book.records.is_empty() and watcher.root.exists(names.report) {
+      watcher.distrust_requests()
     }
   }
 
@@ -508,6 +510,8 @@ fn Watcher.attend_to(edit self, id: FolderId) {
     } else {
       @report.set(:folder(id), [])
     }
+    some(:furnished) if is_asked =>
+      @turn_down(id, "not furnished: its record is missing, so a deleted form could be put back")
     some(:furnished) => @pass_over(path, id, "not kept up to date: its record is missing")
   }
 }
@@ -664,6 +668,11 @@ fn Watcher.furnish_if_ready(edit self, path: Str, id: FolderId) {
   found = match briefing {
     :ready(found) => found
     :awaiting(sheet) => return @report.put_off(id, path, "not furnished yet: it needs {sheet}")
+  }
+
+  // A furnishing would clear away a draft that came with a copy, though it may hold someone's work.
+  if @tree.asking.has(id) and folder.stat(names.draft) is not none {
+    fail folder.error(names.draft, :exists)
   }
 
   date = @options.time_zone.to_local(Clock.now()).date
