@@ -41,7 +41,7 @@ pub fn is_empty(folder: io.Folder) -> Bool { folder.list_names().all(names.is_li
 
 // A request doesn't count here, or it couldn't be taken back.
 pub fn is_in_use(folder: io.Folder) -> Bool {
-  not folder.list_names().all(name => names.is_litter(name) or requests.is_request(folder, name))
+  folder.list_names().any(it => not names.is_litter(it) and requests.stamp_of(folder, it) is none)
 }
 
 // How a new folder turned up.

@@ -7,11 +7,12 @@ const request_patience = 5
 
 // The tree knows only where a request may be, so each turn looks. Returns none if the folder has
 // moved.
-fn Watcher.look_for_request(edit self, path: Str, id: FolderId) -> Bool? {
-  if not @tree.asking.has(id) { return false }
-  is_found = requests.count_in(path) and requests.is_any_in(try identity.open(@root, path, id))
-  if not is_found { @tree.forget_request(id) }
-  is_found
+fn Watcher.find_requests(edit self, path: Str, id: FolderId) -> List<Stamp>? {
+  var found = List<Stamp>()
+  if not @tree.asking.has(id) { return found }
+  if requests.count_in(path) { found = requests.all_in(try identity.open(@root, path, id)) }
+  if found.is_empty() { @tree.forget_request(id) }
+  found
 }
 
 // Whether the folder needs no turns, since it was passed over and nobody has asked for its forms.
@@ -24,10 +25,11 @@ fn Watcher.turn_down(edit self, id: FolderId, remark: Str) {
   if @tree.asking.has(id) { @remark_on(id, :folders, remark) } else { @report.set(:folder(id), []) }
 }
 
-// Why a folder that has its real name gets no template.
-fn why_no_template(catalog: Catalog, path: Str) -> Str {
+fn Watcher.why_no_template(self, catalog: Catalog, path: Str) -> Str {
   if catalog.fits(path).is_empty() {
     "no template fits"
+  } else if @is_unnamed(path) {
+    "it's waiting for a name"
   } else {
     "a template made it, and a folder above it has the template that fits"
   }
@@ -37,6 +39,6 @@ fn why_no_template(catalog: Catalog, path: Str) -> Str {
 // would put deleted forms back.
 fn Watcher.distrust_requests(edit self) {
   for (path, id) in @tree.folders_from("") {
-    if @look_for_request(path, id) != false { @set_standing(id, :furnished) }
+    if @find_requests(path, id)?.is_empty() != true { @set_standing(id, :furnished) }
   }
 }

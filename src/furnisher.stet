@@ -97,6 +97,11 @@ pub fn furnish(
     if furnisher.changes == changes_before or not is_held_up { break }
   }
 
+  // An item that's as its template wants it is kept up to date from now on.
+  for key, shortfall in furnisher.finished {
+    if shortfall is none { furnisher.bench.record.stop_sparing(key) }
+  }
+
   if book.records.get(furnisher.bench.record.folder) != furnisher.bench.record {
     book.save(furnisher.bench.record)
   }
@@ -461,7 +466,8 @@ fn Furnisher.condition(self, item: Item?, need: Need) -> Condition {
   }
 
   condition = @bench.condition(had)
-  if condition is :untouched and @activity.busy.has(had.path) { :busy } else { condition }
+  if condition is not :untouched { return condition }
+  if had.is_spared { :spared } else if @activity.busy.has(had.path) { :busy } else { :untouched }
 }
 
 // Returns none if the template no longer has the item.

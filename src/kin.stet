@@ -95,7 +95,8 @@ fn record_of(relative: Relative, book: Ledger) -> Record {
 }
 
 // The goals come from the templates as they are now, so it doesn't matter whose turn comes first. A
-// folder that its template no longer fits wants its items where they are.
+// folder that its template no longer fits wants its items where they are, as any does those that
+// it spares.
 fn Kin.items_of(self, relative: Relative, take record: Record) -> List<Holder> {
   fits = @catalog.fits(relative.path)
     .filter(fit => @catalog.templates[fit.index].name == record.template)
@@ -111,6 +112,12 @@ fn Kin.items_of(self, relative: Relative, take record: Record) -> List<Holder> {
 
   var holders = List<Holder>()
   for key, item in record.items {
+    place = names.join(relative.path, item.path)
+    if item.is_spared and not item.is_displaced and @root.exists(place) {
+      holders.push(Holder { relative, item, goal: copy names.below(place, @path) })
+      continue
+    }
+
     home = if values is some(known) { record.home_of(key.trim_suffix("/"), known) } else { none }
     wanted = names.join(relative.path, home else item.path)
     goal: Text? = if records.is_dropped(key) { none } else { copy names.below(wanted, @path) }

@@ -3125,3 +3125,83 @@ test "a request doesn't clear away a draft that was already in its folder" with 
     expect form_in(old_5) == "5 Old" and is_report_empty()
   })
 }
+
+const lapsed_remark = "not kept up to date: the template Inspection no longer applies"
+
+test "a folder whose template was renamed takes it up on a new request, but not on a met one"
+    with scenarios {
+  with_requests([], (edit coordinator) => {
+    coordinator.ask(old_5)
+    remove("{old_5}/Photos")
+    coordinator.change(() => rename("Templates/Inspection", "Templates/Visit"))
+    write("Templates/Visit/Permit.txt", "permit")
+    wait(a_while)
+    expect remark_on(old_5) == lapsed_remark and text_of("{old_5}/Permit.txt") is none
+
+    coordinator.change(() => rename(request_in(old_5), request_in("")))
+    coordinator.change(() => rename(request_in(""), request_in(old_5)))
+    expect is_report_empty()
+    write("Templates/Visit/Sign-off.txt", `v2 {{name}}`)
+    wait(a_while)
+    expect all_in(old_5) == [
+      "Checklist 5.txt=Old for Harbour Board",
+      "Furnish me=",
+      "Permit.txt=permit",
+      "Sign-off.txt=v2 5 Old",
+      "a.jpg=a",
+    ]
+  })
+}
+
+test "a request that changes a folder's template leaves the old one's forms as they are"
+    with scenarios {
+  with_requests([("Templates/Inspection/Notes.txt", "notes")], (edit coordinator) => {
+    make_all([roof])
+    remove("{roof}/Notes.txt")
+    before = all_in(roof)
+    remove("Templates/Inspection")
+    coordinator.ask(roof)
+    expect remark_on(roof) == "{lapsed_remark}, and no template fits"
+
+    write_in_template("Visit", [
+      ("applies-to.txt", "*/*/*"),
+      ("Notes.txt", "v"),
+      ("Permit.txt", "v"),
+      ("Sign-off.txt", "v"),
+    ])
+    wait(a_while)
+    expect all_in(roof) == (before + ["Furnish me=", "Permit.txt=v"]).sorted()
+    expect listed()
+      == ["Forms and subfolders left alone (4)"]
+        + ["Checklist 2.txt", "Notes.txt", "Photos", "Sign-off.txt"].map(it => "{roof}/{it}")
+    expect remark_on("{roof}/Sign-off.txt")
+      == "not updated: it was there before the folder's request"
+  })
+}
+
+test "a request that changes a folder's template leaves a shared form as it is" with scenarios {
+  with_pre_starts(site_sign_off, ["Bank"], (edit coordinator) => {
+    coordinator.change(() => rename("Templates/Site", "Templates/Yard"))
+    form = "Templates/Yard/{pre_start}/Sign-off.txt"
+    is_dropped = each(false, true)
+    if is_dropped { remove(form) } else { write(form, "v2") }
+    write("Templates/Yard/Contacts.txt", "new")
+    coordinator.ask("Bank")
+    expect text_of("Bank/Contacts.txt") == "new" and text_of(sign_off("Bank")) == "Site Bank"
+    expect listed() == ["Forms and subfolders left alone (1)", sign_off("Bank")]
+    expect not remark_on(sign_off("Bank")).contains("edited")
+  })
+}
+
+test "a deleted form isn't put back under the name that a requested template gives it"
+    with scenarios {
+  with_pre_starts(site_sign_off, ["Bank"], (edit coordinator) => {
+    remove(sign_off("Bank"))
+    remove(inspection_form)
+    rename("Templates/Site", "Templates/Yard")
+    rename("Templates/Yard/{pre_start}/Sign-off.txt", "Templates/Yard/{pre_start}/Approval.txt")
+    coordinator.ask("Bank")
+    coordinator.change(() => write("Templates/Inspection/Approval.txt", "inner"))
+    expect files_in("Bank") == ["Furnish me="]
+  })
+}

@@ -5,8 +5,9 @@ import ./records { Item, StepKind }
 // How an item falls short of what its template asks for.
 pub type Need = placing | new_contents | new_name | withdrawal
 
-// What's at an item's recorded path. `busy` is a subfolder that isn't quiet.
-pub type Condition = absent | untouched | edited | in_use | busy
+// What's at an item's recorded path. `busy` is a subfolder that isn't quiet. `spared` is
+// untouched, but was there before a request.
+pub type Condition = absent | untouched | edited | in_use | busy | spared
 
 // What's at the path that the template asks for. `reserved` is another item's, and `arriving`
 // is in a folder that may still be being copied in.
@@ -17,6 +18,7 @@ pub table Reason | message: Str {
   deleted        | "it was deleted or moved"
   in_use         | "it's open, so it will be tried again"
   busy           | "something keeps writing there, so it will be tried again"
+  spared         | "it was there before the folder's request"
   name_taken     | "its name is taken"
   bad_name       | "its name would be too long, or isn't allowed"
   no_subfolder   | "its subfolder was deleted or moved"
@@ -64,6 +66,7 @@ pub table action(lack: Need, condition: Condition, target: Target) -> Action {
   _             | :edited    | _                      => :leave(:edited)
   _             | :in_use    | _                      => :leave(:in_use)
   _             | :busy      | _                      => :leave(:busy)
+  _             | :spared    | _                      => :leave(:spared)
   _             | :untouched | :arriving              => :leave(:busy)
   _             | :untouched | :occupied or :reserved => :leave(:name_taken)
   _             | :untouched | :bad_name              => :leave(:bad_name)
@@ -107,6 +110,7 @@ pub table handover(course: Course, condition: Condition) -> Handover {
   :renames_it | :edited    => :leave(:edited)
   :renames_it | :in_use    => :leave(:in_use)
   :renames_it | :busy      => :leave(:busy)
+  :renames_it | :spared    => :leave(:spared)
 }
 
 // A deleted item is never forgotten, and only an untouched one is placed again under a new name.

@@ -19,6 +19,7 @@ pub data Record {
   unplaced: Map<Text, Signature> = Map(),
   // A step that was about to be taken. Only the disk can say whether it was.
   pending: Step? = none,
+  met_requests: List<Stamp> = [],  // those that are still there, so that they don't ask again
 }
 
 pub Record is Json { is_saved = true }
@@ -43,6 +44,8 @@ pub data Item {
   is_displaced: Bool = false,
   // What it was in each template that its folder has left, by the template's name.
   former: Map<Text, Filing> = Map(),
+  // It was there when a request changed its folder's template, and isn't as the new one wants.
+  is_spared: Bool = false,
 }
 
 // What was put in the folder and where, which is what shows that it has been edited or deleted.
@@ -132,6 +135,15 @@ pub fn Record.place(edit self, key: Str, take item: Item) {
 
 pub fn Record.set_origin(edit self, key: Str, take origin: Origin) {
   if edit @items.get(key) is some(item) { item.origin = origin }
+}
+
+// Keeps a furnishing from changing any item that's already in the record.
+pub fn Record.spare_all(edit self) {
+  for _, edit item in @items { item.is_spared = true }
+}
+
+pub fn Record.stop_sparing(edit self, key: Str) {
+  if edit @items.get(key) is some(item) { item.is_spared = false }
 }
 
 // Leaves an item's file to the other records that have it.

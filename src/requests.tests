@@ -16,7 +16,7 @@ test "only a plain file in the folder itself is a request" {
   folder.make_folders("Furnish me")
   folder.save("Furnish me/Furnish me", "")
   file_details.make_symlink("Furnish me/Furnish me", "job/furnish me.txt")
-  expect not is_any_in(folder)
+  expect all_in(folder).is_empty()
   folder.save("Furnish me.txt", "")
-  expect is_any_in(folder)
+  expect all_in(folder).size == 1
 }

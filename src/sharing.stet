@@ -41,7 +41,8 @@ fn Furnisher.share(edit self, key: Str, wanted: Wanted?, edit book: Ledger) -> P
   claim every other, _ in old @bench.record.items { @bench.record.items.has(other) or other == key }
 
   item = copy @bench.record.items.get(key) else return :unsettled
-  if item.is_displaced or (item.origin.is_own() and plan.need(item, wanted) is none) {
+  if item.is_displaced
+      or (item.origin.is_own() and (item.is_spared or plan.need(item, wanted) is none)) {
     return :unsettled
   }
 

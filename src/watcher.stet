@@ -15,7 +15,7 @@ import ./bursts { Bursts, Span }
 import ./census { Census, Standing }
 import ./details { Filling, Sheet }
 import ./furnisher { Activity }
-import ./identity { FolderId }
+import ./identity { FolderId, Stamp }
 import ./kin { Kin, Relative }
 import ./ledger { Ledger }
 import ./moves { Moves }
@@ -477,7 +477,8 @@ fn Watcher.attend_to(edit self, id: FolderId) {
       and ((old @book.records).has(id)
         or (old @census).standing(id) == :fresh
         or ((old @census).standing(id) is some(:ordinary | :copied | :moved | :in_use)
-          and last requests.is_any_in returned true))
+          and last requests.all_in returned found
+          and not found.is_empty()))
   }
 
   path = copy @tree.path_of(id) else {
@@ -496,12 +497,13 @@ fn Watcher.attend_to(edit self, id: FolderId) {
     _ = workbench.open(identity.open(@root, path, id) else return, copy record, edit @book)
   }
 
-  is_asked = @look_for_request(path, id) else return
-  if @book.records.get(id) is some(record) { return @keep_up(path, copy record) }
+  asks = @find_requests(path, id) else return
+  if @book.records.get(id) is some(record) { return @keep_up(path, copy record, asks) }
+  is_asked = not asks.is_empty()
   match @census.standing(id) {
     none => @judge_arrival(path, id)
-    some(:fresh) => @furnish_if_ready(path, id)
-    some(:ordinary | :copied | :moved | :in_use) if is_asked => @furnish_if_ready(path, id)
+    some(:fresh) => @furnish_if_ready(path, id, asks)
+    some(:ordinary | :copied | :moved | :in_use) if is_asked => @furnish_if_ready(path, id, asks)
     some(:ordinary) => @report.set(:folder(id), [])
     some(:copied) => @pass_over(path, id, "not furnished: it was copied in, or came with contents")
     some(:moved) => @pass_over(path, id, "not furnished: it was moved in")
@@ -625,7 +627,7 @@ fn Watcher.choose(self, catalog: Catalog, path: Str, id: FolderId, only: Str?) -
   if is_allowed { fit } else { none }
 }
 
-fn Watcher.furnish_if_ready(edit self, path: Str, id: FolderId) {
+fn Watcher.furnish_if_ready(edit self, path: Str, id: FolderId, asks: [Stamp]) {
   // An empty record never takes the place of a folder's own.
   proved require not @book.records.has(id)
 
@@ -659,7 +661,7 @@ fn Watcher.furnish_if_ready(edit self, path: Str, id: FolderId) {
       @census.set(id, :in_use)
     }
 
-    return @turn_down(id, "not furnished: {why_no_template(catalog, path)}")
+    return @turn_down(id, "not furnished: {@why_no_template(catalog, path)}")
   }
 
   chosen = copy catalog.templates[fit.index].name
@@ -671,19 +673,20 @@ fn Watcher.furnish_if_ready(edit self, path: Str, id: FolderId) {
   }
 
   // A furnishing would clear away a draft that came with a copy, though it may hold someone's work.
-  if @tree.asking.has(id) and folder.stat(names.draft) is not none {
+  if not asks.is_empty() and folder.stat(names.draft) is not none {
     fail folder.error(names.draft, :exists)
   }
 
   date = @options.time_zone.to_local(Clock.now()).date
-  record = Record { folder: id, path, template: chosen, date }
+  record = Record { folder: id, path, template: chosen, date, met_requests: asks }
   @book.save(record)
   @census.set(id, :furnished)
   @furnish(path, record, fit, found)
 }
 
-// A folder keeps its template until it's renamed or moved, even if a new one would fit better.
-fn Watcher.keep_up(edit self, path: Str, record: Record) {
+// A folder keeps its template until it's renamed or moved, even if a new one would fit better. Once
+// its own no longer applies, a new request gets it another.
+fn Watcher.keep_up(edit self, path: Str, record: Record, asks: [Stamp]) {
   proved require @book.records.get(record.folder) is some(saved) and identical(saved, record)
 
   // The folder has its real name, and its template obeys the nesting rule and goes in its record.
@@ -699,34 +702,44 @@ fn Watcher.keep_up(edit self, path: Str, record: Record) {
   }
 
   @census.set(record.folder, :furnished)
-  catalog = @catalog else return
+  is_asked = asks.any(it => not record.met_requests.has(it))
+  catalog = @catalog else {
+    if not is_asked { return @report.set(:folder(record.folder), []) }
+    return @turn_down(record.folder, "not updated for now: the templates can't be read")
+  }
+
   kept: Str? = if path == record.path { record.template } else { none }
-  fit = @choose(catalog, path, record.folder, kept) else {
-    @keep_track(record, Values())
-    remark = "not kept up to date: the template {record.template} no longer applies"
+  var chosen = @choose(catalog, path, record.folder, kept)
+  is_by_request = is_asked and chosen is none
+  if is_by_request { chosen = @choose(catalog, path, record.folder, none) }
+  fit = chosen else {
+    @keep_track(record, Values(), asks)
+    var remark = "not kept up to date: the template {record.template} no longer applies"
+    if is_asked { remark.add(", and {@why_no_template(catalog, path)}") }
     return @remark_on(record.folder, :folders, remark)
   }
 
-  var updated = Record { ..record, path }
+  var updated = Record { ..record, path, met_requests: asks }
   updated.change_template(catalog.templates[fit.index].name)
   renames.follow_former(edit updated, catalog.templates)
+  if is_by_request { updated.spare_all() }
   match @brief(path) {
     :ready(found) => @furnish(path, updated, fit, found)
     :awaiting(sheet) => {
-      @keep_track(record, fit.values(path, record.date))
+      @keep_track(record, fit.values(path, record.date), asks)
       @report.put_off(record.folder, path, "not updated for now: it needs {sheet}")
     }
   }
 }
 
 // A folder that's left as it is may fit its template again, so its record still follows that.
-fn Watcher.keep_track(edit self, record: Record, values: Values) {
+fn Watcher.keep_track(edit self, record: Record, values: Values, asks: [Stamp]) {
   claim before Ledger.save(_, saved) {
     saved.folder == record.folder and records.same_placements(saved.items, record.items)
   }
 
   catalog = @catalog else return
-  var updated = copy record
+  var updated = Record { ..record, met_requests: record.met_requests.filter(it => asks.has(it)) }
   if catalog.templates.first_where(it => it.name == record.template) is some(template) {
     renames.follow(edit updated, template, values)
   }
