@@ -3205,3 +3205,154 @@ test "a deleted form isn't put back under the name that a requested template giv
     expect files_in("Bank") == ["Furnish me="]
   })
 }
+
+// People ask for three jobs' forms, take that back, rename the jobs and use their sign-offs.
+type Beginning = old | copied | in_use
+type Label = fitting | unfitting | placeholder
+type Move = ask | take_back | relabel(Label) | sign | delete
+type Turn = on(Beginning, Move) | revise | catch_up | stop_watcher
+type Turns = List<Turn> where it.size <= 16
+
+// The model knows only what people did. `form` is what the sign-off says.
+data Job {
+  beginning: Beginning,
+  label: Label = :unfitting,
+  is_asked: Bool = false,
+  is_furnished: Bool = false,
+  is_touched: Bool = false,
+  form: Text? = none,
+}
+
+fn Job.name(self) -> Text {
+  match @label {
+    :fitting => "{Int(@beginning)} Roof"
+    :unfitting => "Roof{Int(@beginning)}"
+    :placeholder => "New folder ({Int(@beginning)})"
+  }
+}
+
+fn Job.act(edit self, move: Move) {
+  folder = job(@name())
+  match move {
+    :ask | :take_back => {
+      @is_asked = move is :ask
+      if @is_asked { write(request_in(folder), "") } else { remove(request_in(folder)) }
+    }
+    :relabel(label) => {
+      @label = label
+      if job(@name()) != folder { rename(folder, job(@name())) }
+    }
+    :sign => {
+      write("{folder}/Sign-off.txt", "mine")
+      (@form, @is_touched) = ("mine", true)
+    }
+    :delete => {
+      remove("{folder}/Sign-off.txt")
+      (@form, @is_touched) = (none, @is_furnished)
+    }
+  }
+}
+
+fn Job.check(edit self, version: Int) {
+  (folder, does_fit) = (job(@name()), @label is :fitting)
+  if @is_asked and does_fit { @is_furnished = true }
+  if @is_furnished and does_fit and not @is_touched { @form = "v{version} {@name()}" }
+  expect form_in(folder) == @form and text_of("{folder}/a.jpg") == "a"
+  expect (text_of(request_in(folder)) is not none) == @is_asked
+  expect all_in(folder).has("Photos/") == @is_furnished
+
+  remark = remark_on(folder)
+  if @is_furnished {
+    expect remark.starts_with(lapsed_remark) == not does_fit and (remark == "") == does_fit
+  } else if @is_asked {
+    expect remark
+      == if @label is :placeholder {
+        "it will be looked at when it's renamed"
+      } else {
+        no_fit_remark
+      }
+  } else {
+    // The pattern fits a placeholder too, since that has a space.
+    expect (remark != "") == (match @beginning {
+      :old => false
+      :copied => @label is not :unfitting
+      :in_use => does_fit
+    })
+  }
+}
+
+test "however requests come and go, each is met or listed, and nothing is lost or put back" (
+  turns: Turns,
+) with scenarios {
+  set_time_limit(120s)
+  with_old_jobs([("{job("Roof0")}/a.jpg", "a"), (inspection_form, `v0 {{name}}`)], first => {
+    make_all([job("Roof2")])
+    for name in ["Roof1", "Roof2"] { write("{job(name)}/a.jpg", "a") }
+    wait(a_while)
+    var jobs = Beginning.all.map(beginning => Job { beginning })
+    var process = first, is_running = true, version = 0
+    for turn in turns + [:catch_up] {
+      match turn {
+        :on(beginning, move) => jobs[Int(beginning)].act(move)
+        :revise => {
+          version += 1
+          write(inspection_form, "v{version} \{\{name}}")
+        }
+        :stop_watcher => if replace(edit is_running, false) { stop(process) }
+        :catch_up => {
+          if not replace(edit is_running, true) { process = start_command("root {quick_settle}") }
+          wait(9s)
+          for edit it in jobs { it.check(version) }
+          expect all_in(old_5) == ["a.jpg=a"] and all_in(old_6) == old_6_contents
+        }
+      }
+    }
+  })
+}
+
+test "whatever fails while requests are met, the forms end up there and nothing else changes"
+    with scenarios {
+  with_old_jobs(site_template, process => {
+    for folder in ["Quay", old_6] { write(request_in(folder), "") }
+    by_hand(root => root.sync_tree())
+    simulate(() => wait(5s))
+
+    process.signal(:kill)
+    _ = process.wait_for_exit(1m)
+    _ = start_watcher(quick_settle)
+    added: List<Text> = ["Checklist 6.txt=Old for Harbour Board", "Furnish me="]
+    expect all_in(old_6) == added + old_6_contents and all_in(old_5) == ["a.jpg=a"]
+    expect text_of("Quay/Contacts.txt") == "Harbour Board"
+    expect text_of(sign_off("Quay")) == "00 Pre-start"
+  })
+}
+
+test "whatever fails while a request changes a folder's template, its old forms stay"
+    with scenarios {
+  with_old_jobs([], process => {
+    make_all([roof])
+    before = all_in(roof)
+    remove("Templates/Inspection")
+    write_in_template("Visit", [("applies-to.txt", "*/*/*"), ("A.txt", "v"), ("Sign-off.txt", "v")])
+    write(request_in(roof), "")
+    by_hand(root => root.sync_tree())
+    simulate(() => wait(5s))
+
+    process.signal(:kill)
+    _ = process.wait_for_exit(1m)
+    _ = start_watcher(quick_settle)
+    expect all_in(roof) == (before + ["A.txt=v", "Furnish me="]).sorted()
+  })
+}
+
+test "a request isn't taken as met by a template that has since been renamed" with scenarios {
+  with_old_jobs([], _ => {
+    make_all([roof])
+    rename("Templates/Inspection", "Templates/Visit")
+    write("Templates/Visit/Permit.txt", "permit")
+    write(request_in(roof), "")
+    keep_logging("Templates/Visit/.index", 3)
+    wait(a_while)
+    expect text_of("{roof}/Permit.txt") == "permit" and is_report_empty()
+  })
+}

@@ -719,7 +719,10 @@ fn Watcher.keep_up(edit self, path: Str, record: Record, asks: [Stamp]) {
     return @remark_on(record.folder, :folders, remark)
   }
 
-  var updated = Record { ..record, path, met_requests: asks }
+  // Until a change to the templates has been read, there's no telling whether its own still
+  // applies.
+  var updated = Record { ..record, path }
+  if is_by_request or @templates_due is none { updated.met_requests = asks }
   updated.change_template(catalog.templates[fit.index].name)
   renames.follow_former(edit updated, catalog.templates)
   if is_by_request { updated.spare_all() }
