@@ -45,6 +45,14 @@ pub fn Agenda.stir(edit self, id: FolderId, now: MonotonicTime) {
 
 // Keeps changes from putting a busy folder's next turn off beyond `limit`.
 pub fn Agenda.hurry(edit self, id: FolderId, limit: MonotonicTime) {
+  claim if (old @turns).get(id) is some(:once_quiet(_)) { @is_bound_by(id, limit) }
+
+  // No turn is put off, and no busy folder is taken for a quiet one.
+  claim every other: FolderId, time: MonotonicTime {
+    (@is_bound_by(other, time) or not (old self).is_bound_by(other, time))
+      and @is_busy(other, time) == (old self).is_busy(other, time)
+  }
+
   if @turns.get(id) is some(:once_quiet(spell)) and limit < spell.overdue_at {
     @turns[id] = :once_quiet(Spell { ..spell, overdue_at: limit })
   }

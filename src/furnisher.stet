@@ -359,6 +359,11 @@ fn Furnisher.meet(
         and (step.kind is :move or step.item.path == seen.path))
   }
 
+  // Nor if it was there when a request changed its folder's template.
+  claim before Workbench.take_step(bench, step, _) {
+    step.kind is :add or (bench.record.items.get(key) is some(had) and not had.is_spared)
+  }
+
   // A subfolder that isn't quiet stays where it is.
   claim before Workbench.take_step(bench, step, _) {
     step.kind is :add

@@ -139,6 +139,10 @@ pub fn Record.set_origin(edit self, key: Str, take origin: Origin) {
 
 // Keeps a furnishing from changing any item that's already in the record.
 pub fn Record.spare_all(edit self) {
+  claim every _, item in @items { item.is_spared }
+  claim same_placements(@items, old @items)
+  claim identical(self, Record { ..old self, items: @items })
+
   for _, edit item in @items { item.is_spared = true }
 }
 

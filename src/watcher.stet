@@ -636,6 +636,11 @@ fn Watcher.furnish_if_ready(edit self, path: Str, id: FolderId, asks: [Stamp]) {
     (old self).may_have(path, given.folder, template.name) and given.template == template.name
   }
 
+  // Nothing that's in the folder is taken for the watcher's own, to be changed or cleared away.
+  claim before Watcher.furnish(_, _, given, _, _) {
+    given.items.is_empty() and given.pending is none
+  }
+
   claim before Watcher.furnish(_, _, _, _, _) {
     not (old self).is_busy(id)
       and last arrivals.survey returned contents
@@ -699,6 +704,15 @@ fn Watcher.keep_up(edit self, path: Str, record: Record, asks: [Stamp]) {
     last Watcher.brief(_, path) returned briefing
       and briefing is :ready(found)
       and identical(found[..], given)
+  }
+
+  // A folder that hasn't moved gets another template only on a new request, which spares all it
+  // has.
+  claim before Watcher.furnish(_, _, given, _, _) {
+    path != record.path
+      or given.template == record.template
+      or (asks.any(it => not record.met_requests.has(it))
+        and every _, item in given.items { item.is_spared })
   }
 
   @census.set(record.folder, :furnished)
