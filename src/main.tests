@@ -3356,3 +3356,100 @@ test "a request isn't taken as met by a template that has since been renamed" wi
     expect text_of("{roof}/Permit.txt") == "permit" and is_report_empty()
   })
 }
+
+// The tests from here on are about requests that come with their folders.
+const came_with_remark = "not furnished: its request came with the folder. "
+  + "To ask again, save the request, or remove it and put it back"
+
+const five_as_left: List<Text> = [
+  "Checklist 5.txt=Old for Harbour Board",
+  "Furnish me=",
+  "Photos/",
+  "a.jpg=a",
+]
+
+// These paths are below the folder that the root is in.
+fn copy_tree(from: Str, to: Str) {
+  by_hand(_ => {
+    top = io.Folder.open_to_edit(".")
+    top.make_folders(to)
+    for entry in top.walk(from, _ => true) {
+      if entry.stat.kind is :folder {
+        top.make_folders("{to}/{entry.name}")
+      } else {
+        top.save("{to}/{entry.name}", top.read("{from}/{entry.name}"))
+      }
+    }
+  })
+}
+
+fn move_tree(from: Str, to: Str) {
+  by_hand(_ => io.Folder.open_to_edit(".").rename_new(from, to))
+}
+
+test "a met request brings no deleted form back in its folder's copies" with scenarios {
+  with_requests([], (edit coordinator) => {
+    (eight, nine) = (job("8 New"), job("9 New"))
+    coordinator.ask(old_5)
+    remove("{old_5}/Sign-off.txt")
+    coordinator.change(() => {
+      // The original is kept, or the simulated disk would give its inode to the copy.
+      move_tree("root/{old_5}", "outside")
+      copy_tree("outside", "root/{old_5}")
+    })
+
+    coordinator.change(() => copy_tree("root/{old_5}", "root/{eight}"))
+    for folder in [old_5, eight] {
+      expect all_in(folder) == five_as_left and remark_on(folder) == came_with_remark
+    }
+
+    coordinator.change(() => rename(eight, nine))
+    stop(coordinator.process)
+    coordinator.process = start_watcher(quick_settle)
+    expect all_in(nine) == five_as_left and remark_on(nine) == came_with_remark
+
+    coordinator.ask(nine)
+    expect form_in(nine) == "9 New" and text_of("{nine}/Checklist 9.txt") == "New for Harbour Board"
+    expect listed() == ["Folders left alone (1)", old_5]
+  })
+}
+
+test "a request in a copy that pauses doesn't keep a signed form out" with scenarios {
+  with_old_jobs([], _ => {
+    folder = job("7 Slab")
+    write(request_in(folder), "")
+    write("{folder}/a.jpg", "a")
+    wait(5s)
+    if form_in(folder) is none { write("{folder}/Sign-off.txt", "signed") }
+    wait(a_while)
+    expect all_in(folder) == ["Furnish me=", "Sign-off.txt=signed", "a.jpg=a"]
+    expect remark_on(folder) == came_with_remark
+
+    remove(request_in(folder))
+    write(request_in(folder), "")
+    wait(a_while)
+    expect all_in(folder) == [
+      "Checklist 7.txt=Slab for Harbour Board",
+      "Furnish me=",
+      "Photos/",
+      "Sign-off.txt=signed",
+      "a.jpg=a",
+    ]
+  })
+}
+
+test "a request that's made while the watcher is stopped counts only in a folder that it knew"
+    with scenarios {
+  with_old_jobs([], process => {
+    stop(process)
+    wall = job("6 Wall")
+    for folder in [old_5, wall] {
+      write(request_in(folder), "")
+      write("{folder}/b.jpg", "b")
+    }
+
+    _ = start_watcher(quick_settle)
+    expect form_in(old_5) == "5 Old"
+    expect all_in(wall) == ["Furnish me=", "b.jpg=b"] and remark_on(wall) == came_with_remark
+  })
+}
