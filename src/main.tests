@@ -3453,3 +3453,200 @@ test "a request that's made while the watcher is stopped counts only in a folder
     expect all_in(wall) == ["Furnish me=", "b.jpg=b"] and remark_on(wall) == came_with_remark
   })
 }
+
+// How a job turns up with its request. A `late` copy writes that last, and a `hidden` one is made
+// under a hidden name.
+type Carriage = quick | pausing | late | hidden | moved
+
+// What's become of the watcher meanwhile.
+type Vigil = running | stopped | restored(Destination) | census_lost
+
+// Nothing here is a person asking.
+type Sequel =
+  | relabel(Label)
+  | restart
+  | restore(Destination)
+  | change_mode
+  | rename_request
+  | trash_and_back
+  | out_and_back
+  | duplicate
+
+type Sequels = List<Sequel> where it.size <= 5
+type Asking = save | save_while_stopped | make_again | move_away_and_back | add_another
+
+type Traveller {
+  process: HostProcess,
+  site: Text,
+  number: Int = 7,
+  label: Label = :fitting,
+  request: Text = "Furnish me",
+}
+
+fn Traveller.folder(self) -> Text {
+  name = match @label {
+    :fitting => "{@number} Slab"
+    :unfitting => "Slab{@number}"
+    :placeholder => "New folder ({@number})"
+  }
+
+  job(name, @site)
+}
+
+fn Traveller.other_request(self) -> Text {
+  if @request == "Furnish me" { "furnish me.txt" } else { "Furnish me" }
+}
+
+fn Traveller.meanwhile(edit self, vigil: Vigil, deed: fn()) {
+  if vigil is :running { return deed() }
+  stop(@process)
+  deed()
+  if vigil is :census_lost { remove(".furnish/census") }
+  if vigil is :restored(destination) {
+    restore(destination)
+    by_hand(_ => io.rename("lost", "lost at {Clock.now().ms()}"))
+  }
+
+  @process = start_watcher(quick_settle)
+}
+
+fn bring_job(folder: Str, carriage: Carriage) {
+  first: Text = match carriage {
+    :hidden => "root/.part"
+    :moved => "outside"
+    else => "root/{folder}"
+  }
+
+  if carriage is :late {
+    make(folder)
+    keep_logging("{folder}/a.jpg", 3)
+  }
+
+  for name in ["Furnish me", "a.jpg"] {
+    by_hand(_ => {
+      top = io.Folder.open_to_edit(".")
+      top.make_folders(first)
+      top.save("{first}/{name}", "")
+    })
+
+    if carriage is :pausing | :hidden { wait(5s) }
+  }
+
+  if carriage is :hidden | :moved {
+    make(names.parent(folder))
+    move_tree(first, "root/{folder}")
+  }
+}
+
+fn Traveller.undergo(edit self, sequel: Sequel) {
+  folder = @folder()
+  match sequel {
+    :relabel(label) => {
+      @label = label
+      if @folder() != folder { rename(folder, @folder()) }
+    }
+    :restart => @meanwhile(:stopped, () => {})
+    :restore(destination) => @meanwhile(:restored(destination), () => {})
+    :change_mode =>
+      by_hand(root => file_details.set_metadata(root, "{folder}/{@request}", mode: 0o640))
+    :rename_request => {
+      rename("{folder}/{@request}", "{folder}/{@other_request()}")
+      @request = @other_request()
+    }
+    :trash_and_back | :out_and_back => {
+      away = if sequel is :trash_and_back { "root/.trashed" } else { "away" }
+      move_tree("root/{folder}", away)
+      wait(5s)
+      move_tree(away, "root/{folder}")
+    }
+    :duplicate => {
+      @number += 1
+      copy_tree("root/{folder}", "root/{@folder()}")
+    }
+  }
+}
+
+fn Traveller.ask(edit self, asking: Asking) {
+  (folder, request) = (@folder(), "{@folder()}/{@request}")
+  match asking {
+    :save => by_hand(root => add_to_log(root, request))
+    :save_while_stopped => @meanwhile(:stopped, () => write(request, ""))
+    :make_again => {
+      remove(request)
+      write(request, "")
+    }
+    :move_away_and_back => {
+      move_tree("root/{request}", "desktop")
+      move_tree("desktop", "root/{request}")
+    }
+    :add_another => write("{folder}/{@other_request()}", "")
+  }
+}
+
+test "however a job comes with a request, it's listed and gets nothing until a person asks" (
+  carriage: Carriage,
+  site: Site,
+  vigil: Vigil,
+  sequels: Sequels,
+  asking: Asking,
+) with scenarios {
+  set_time_limit(120s)
+  with_old_jobs([], process => {
+    make_all([roof])
+    var it = Traveller { process, site: if site is :quay { "Quay" } else { "Dock" } }
+    first = it.folder()
+    it.meanwhile(vigil, () => bring_job(first, carriage))
+    for sequel in [Sequel.relabel(:fitting)] + sequels + [:relabel(:fitting)] {
+      it.undergo(sequel)
+      wait(5s)
+      expect all_in(it.folder()) == ["{it.request}=", "a.jpg="].sorted()
+      expect remark_on(it.folder()) == came_with_remark
+    }
+
+    it.ask(asking)
+    wait(5s)
+    expect form_in(it.folder()) == "{it.number} Slab"
+  })
+}
+
+test "a request counts as soon as a move has ended, even while a copy holds the folder up"
+    with scenarios {
+  with_old_jobs([], _ => {
+    copy_tree("root/{old_5}", "outside")
+    move_tree("outside", "root/{roof}")
+    wait(200ms)
+    write(request_in(roof), "")
+    keep_logging("{old_6}/video", each(0, 9))
+    wait(5s)
+    expect form_in(roof) == "2 Roof"
+  })
+}
+
+test "a request in a folder that was already there still counts once the tree is restored"
+    with scenarios {
+  with_old_jobs([], process => {
+    rename(old_5, roof)
+    wait(5s)
+    stop(process)
+    for folder in [roof, old_6] { write(request_in(folder), "") }
+    restore(each(:new_root, :same_root))
+    _ = start_watcher(quick_settle)
+    expect form_in(roof) == "2 Roof" and text_of("{old_6}/Checklist 6.txt") is not none
+  })
+}
+
+test "a request that comes back with a furnished folder doesn't get it another template"
+    with scenarios {
+  with_requests([], (edit coordinator) => {
+    make_all([roof])
+    move_tree("root/{roof}", "outside")
+    rename("Templates/Inspection", "Templates/Visit")
+    write("Templates/Visit/Permit.txt", "permit")
+    by_hand(_ => io.save("outside/Furnish me", ""))
+    wait(a_while)
+    coordinator.change(() => move_tree("outside", "root/{roof}"))
+    expect text_of("{roof}/Permit.txt") is none and remark_on(roof).contains("came with the folder")
+    coordinator.ask(roof)
+    expect text_of("{roof}/Permit.txt") == "permit" and is_report_empty()
+  })
+}
