@@ -1,16 +1,14 @@
 # Notes
 
 ## Open questions about the spec
-- Should a request count if it comes with a copy? The watcher leaves a met request where it is, so a
-  copy of that folder has one too. That can't be told from one that a person dropped in with their
-  photos, so it's met once the copy has ended. The copy then gets each form that it lacks, even one
-  that was deleted from the original. So does a single folder that's restored from a backup.
+None.
 
 ## Rules that must always hold
 README.md gives the limits of what the watcher can tell.
 
 1. A form that someone has edited is never overwritten or removed, whichever template it came from.
-2. A form that someone has deleted is never put back, by any template.
+2. A form that someone has deleted is never put back, by any template. Nor does it come back because
+   its folder was copied, moved or restored.
 3. A folder that's being copied or moved in isn't furnished.
 4. Folders that a template made never trigger templates without end.
 5. A folder isn't furnished until it has its real name.
@@ -41,11 +39,10 @@ README.md gives the limits of what the watcher can tell.
   listed meanwhile. It's part of a copy if they have files outside the folders that were named in
   that way, even if its new name took it out of them.
 - Of a new tree of empty folders, only the innermost are fresh.
-- A copy of a furnished folder isn't kept up to date, unless it has a request.
+- A copy of a furnished folder isn't kept up to date, unless someone asks for it afterwards.
 - Folders that were there before the first run aren't furnished or listed without a request. But one
   that was empty and unnamed then counts as a new one.
-- A folder that's made while the watcher is stopped is furnished only if it's still empty, or has a
-  request.
+- A folder that's made while the watcher is stopped is furnished only if it's still empty.
 - A folder that was judged a copy or a move stays one, until a request in it is met.
 - New folders that arrive inside a copy or a move are part of it, even if they're empty.
 - An empty folder that turns up just as files begin to be written anywhere in the tree isn't judged
@@ -71,6 +68,13 @@ README.md gives the limits of what the watcher can tell.
   request only where it's put. Anywhere else in Templates it means nothing.
 - A request waits for all that a fresh folder does: a real name, the end of a copy, quiet, closed
   files, the templates and its sheets. A folder that's never quiet is listed after five settle times.
+- A move from the same disk ends at once. A copy ends when its folder is judged, so a request that's
+  put in sooner came with the folder. That includes one in a new folder that isn't fresh yet.
+- One that came with its folder still doesn't count once it's given the other request name, or other
+  permissions, or the folder has been in the trash. A second request beside it counts.
+- In a restored tree, a request counts only if its folder is found again, and had none that came
+  with it. If .furnish/census alone is lost, none that's there at the next start counts.
+- A copy that an earlier version judged isn't known to have come with its request, so that counts.
 - It doesn't give a folder that a template made the template of a folder above it (rule 4).
 - It isn't met in a furnished folder whose record is lost, since any form that's missing may have
   been deleted (rule 2). If all of .furnish is lost but the report is still there, each folder that
@@ -78,7 +82,8 @@ README.md gives the limits of what the watcher can tell.
 - It isn't met while the folder has a .furnish-draft, as a copy may, since that would be removed
   (rule 14). That's under Problems.
 - It counts as contents when a new folder is judged, but it doesn't put a fresh folder in use.
-- In a folder that's being kept up to date it's already met, and brings nothing back.
+- In a folder that's being kept up to date it's already met, and brings nothing back. So it isn't
+  listed, even if it came back with that folder from outside ROOT.
 - In a folder whose template no longer applies, a new request gets the template that fits now. What
   was deleted stays deleted. An untouched form or subfolder that the new template would change or
   drop is left as it is, and is listed, until it's what that template gives.

@@ -1,5 +1,6 @@
 // Follows the requests. One doesn't change its folder's standing until it's met, so removing it is
-// all that it takes to take it back.
+// all that it takes to take it back. One that came with its folder doesn't count, since it may have
+// been met before, and the forms that are missing may have been deleted.
 part of watcher
 
 // How many settle times activity may put off a request's turn. It has to be in the report in ten.
@@ -9,10 +10,57 @@ const request_patience = 5
 // moved.
 fn Watcher.find_requests(edit self, path: Str, id: FolderId) -> List<Stamp>? {
   var found = List<Stamp>()
-  if not @tree.asking.has(id) { return found }
-  if requests.count_in(path) { found = requests.all_in(try identity.open(@root, path, id)) }
+  if requests.count_in(path) {
+    found = try @requests_in(path, id)
+    @census.note_brought(id, @census.brought(id).filter(it => found.has(it)))
+  }
+
   if found.is_empty() { @tree.forget_request(id) }
   found
+}
+
+// Right after a scan, this finds a hidden folder's requests too. Returns none if the folder has
+// moved.
+fn Watcher.requests_in(self, path: Str, id: FolderId) -> List<Stamp>? {
+  if not @tree.asking.has(id) { return List<Stamp>() }
+  requests.all_in(try identity.open(@root, path, id))
+}
+
+// Takes the requests in a folder that has just been scanned, and that it hasn't had met, to have
+// come with it.
+fn Watcher.discount_requests(edit self, path: Str, id: FolderId) {
+  found = @requests_in(path, id) else return
+  met = @book.records.get(id)?.met_requests else []
+  @census.note_brought(id, found.filter(it => not met.has(it)))
+}
+
+// A request that's moved away and back keeps its stamp, so only the events show that it asks again.
+fn Watcher.notice_put_back(edit self, changes: [unix.Change]) {
+  var departures = Map<Int, Text>()  // the folder that each request was in, by its move's number
+  for change in changes {
+    if change.was_listed or change.kind is not :created | :moved_here | :moved_away { continue }
+    path = system.decode_file_name(change.name)
+    if not requests.is_request_name(names.last(path)) { continue }
+    folder = names.parent(path)
+    if change.kind is :moved_away {
+      departures[change.move_id] = folder
+    } else if departures.get(change.move_id) != folder and @tree.id_at(folder) is some(id) {
+      if @census.brought(id).is_empty() { continue }
+
+      // One that can't be read stays in the report.
+      stamp = requests.stamp_of(@root.subfolder(folder), names.last(path)) catch _ { continue }
+      @census.note_brought(id, @census.brought(id).filter(it => it != stamp))
+    }
+  }
+}
+
+const came_with_folder = "its request came with the folder. "
+  + "To ask again, save the request, or remove it and put it back"
+
+// Whether a folder that's yet to be judged has a request that won't count.
+fn Watcher.is_bringing_request(self, id: FolderId) -> Bool {
+  arrival = @newcomers.get(id) else return false
+  @tree.asking.has(id) and not arrival.was_named and arrival.requests?.is_empty() != true
 }
 
 // Whether the folder needs no turns, since it was passed over and nobody has asked for its forms.

@@ -2,7 +2,7 @@
 // ones are new.
 import bytes { Bytes }
 import io
-import ./identity { FolderId }
+import ./identity { FolderId, Stamp }
 import ./ledger
 import ./names
 
@@ -20,7 +20,8 @@ data Saved {
   complete_at: Moment? = none,  // the last time that it had every folder in the tree
   // These two are for a restored tree. Earlier versions kept neither.
   templates: FolderId? = none,
-  paths: Map<FolderId, Text> = Map(),  // where each folder that isn't ordinary was last seen
+  paths: Map<FolderId, Text> = Map(),           // where each folder was last seen
+  brought: Map<FolderId, List<Stamp>> = Map(),  // the requests that came with their folders
 }
 
 Saved is Bytes { is_saved = true }
@@ -62,13 +63,23 @@ pub fn Census.note_templates(edit self, id: FolderId) {
 pub fn Census.note_path(edit self, id: FolderId, path: Str) {
   claim @standing(id) == (old self).standing(id)
 
-  if @standing(id) is none | some(:ordinary) or @path_of(id) == path { return }
+  if @standing(id) is none or @path_of(id) == path { return }
   @saved.paths[id] = path
+  @has_changed = true
+}
+
+// Returns the requests that don't count, since they came with the folder.
+pub fn Census.brought(self, id: FolderId) -> List<Stamp> { @saved.brought.get(id) else [] }
+
+pub fn Census.note_brought(edit self, id: FolderId, take stamps: List<Stamp>) {
+  if stamps == @brought(id) { return }
+  if stamps.is_empty() { _ = @saved.brought.swap_remove(id) } else { @saved.brought[id] = stamps }
   @has_changed = true
 }
 
 pub fn Census.forget(edit self, id: FolderId) {
   _ = @saved.paths.swap_remove(id)
+  _ = @saved.brought.swap_remove(id)
   if @saved.standings.swap_remove(id) is not none { @has_changed = true }
 }
 

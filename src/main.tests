@@ -3071,18 +3071,22 @@ test "whatever holds a request up, it's listed in ten settle times, and can stil
   })
 }
 
-test "a request that comes with a copy is listed until the whole copy has ended" with scenarios {
+test "a request that comes with a copy is listed while that goes on, and afterwards"
+    with scenarios {
   with_old_jobs([("Form details.txt", "client: TBC")], _ => {
     (asked, unfit, other) = (job("1 A", "Dock"), job("Gutters", "Dock"), job("2 B", "Dock"))
     for folder in [asked, unfit] { write(request_in(folder), "") }
     make(other)
     keep_logging("{other}/video", 9)
     expect all_in(asked) == ["Furnish me="]
-    expect remark_on(asked) == "not furnished yet: it may be part of a copy that's still going on"
-    expect remark_on(unfit).ends_with("no template fits")
+    waiting = "not furnished yet: it may be part of a copy that's still going on"
+    advice = "Its request came with the folder, so save that again once the copy has ended"
+    expect remark_on(asked) == "{waiting}. {advice}"
+    expect remark_on(unfit) == "{waiting}, and no template fits. {advice}"
     wait(3s)
-    expect form_in(asked) == "1 A" and form_in(other) is none
-    expect listed() == ["Folders left alone (2)", other, unfit]
+    expect form_in(asked) is none and form_in(other) is none
+    expect listed() == ["Folders left alone (3)", asked, other, unfit]
+    expect remark_on(asked) == came_with_remark and remark_on(unfit) == came_with_remark
   })
 }
 

@@ -14,11 +14,18 @@ pub fn was_restored(earlier: Census, tree: Tree, templates: FolderId) -> Bool {
     and earlier.folders().all(id => id == earlier.root() or tree.path_of(id) is none)
 }
 
-// Gives each folder the standing and the record that it had under its old identity.
+// Gives each folder the standing and the record that it had under its old identity. In `census`,
+// every request is taken to have come with its folder, until that's found again.
 pub fn carry_over(earlier: Census, tree: Tree, edit census: Census, edit book: Ledger) {
   new_ids = find_again(earlier, tree, book)
   for old_id, id in new_ids {
     census.set(id, earlier.standing(old_id) else panic("it came from the census"))
+
+    // A restored request has a new stamp, so a folder's all count or none does.
+    if id == old_id or earlier.brought(old_id).is_empty() {
+      census.note_brought(id, earlier.brought(old_id))
+    }
+
     if book.records.has(id) { continue }
     var record = Record { ..(book.records.get(old_id) else continue), folder: id }
 

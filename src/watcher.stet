@@ -86,6 +86,12 @@ pub fn start(take root: io.Folder, take options: Options) -> Watcher {
   } else {
     watcher.census = Census(root_id)
     watcher.take_first_census(began)
+
+    // After an earlier run, any folder may have turned up since.
+    if earlier is not none or not watcher.book.records.is_empty() {
+      for (path, id) in watcher.tree.folders_from("") { watcher.discount_requests(path, id) }
+    }
+
     if earlier is some(known) {
       restores.carry_over(known, watcher.tree, edit watcher.census, edit watcher.book)
     } else if watcher.book.records.is_empty() and watcher.root.exists(names.report) {
@@ -123,6 +129,7 @@ fn Watcher.take_first_census(edit self, began: Moment) {
       and identity.open(@root, path, id) is some(folder)
       and arrivals.is_empty(folder)
     @set_standing(id, if is_waiting { :fresh } else { :ordinary })
+    @census.note_path(id, path)
   }
 
   @census.mark_complete(began)
@@ -196,6 +203,7 @@ pub fn Watcher.notice(edit self, changes: [unix.Change], heard_at: MonotonicTime
 
   @forget_ended_bursts(heard_at)
   @look_again(changed)
+  @notice_put_back(changes)
   for folder in with_changed_sheets { @stir_sheet(folder, began) }
   @heard_at = heard_at
 }
@@ -254,10 +262,15 @@ fn Watcher.forget_ended_bursts(edit self, heard_at: MonotonicTime) {
 fn Watcher.look_again(edit self, changed: Set<Text>) {
   for id in @tree.refresh(@root, changed) {
     @forget_sheet(id)
-    if @census.standing(id) is none
-        and not @book.records.has(id)
-        and @tree.path_of(id) is some(path) {
-      @greet(copy path, id)
+    if @tree.path_of(id) is some(path) {
+      if @census.standing(id) is not none {
+        @census.note_path(id, path)
+      } else if not @book.records.has(id) {
+        @greet(copy path, id)
+      } else {
+        // It's back from outside the tree. If it can't be read, that's reported at its turn.
+        @discount_requests(copy path, id) catch _ {}
+      }
     }
 
     @stir(id)
@@ -282,9 +295,12 @@ fn Watcher.greet(edit self, path: Str, id: FolderId) {
     Arrival { appeared: @since_last_heard(), came_with: @new_tree_around(path) }
   }
 
-  if @moves.brought(path) { arrival.was_moved_in = true }
-
   // A folder that can't be read is reported when it's judged.
+  if @moves.brought(path) {
+    arrival.was_moved_in = true
+    arrival.requests = @requests_in(path, id) catch _ { none }
+  }
+
   if @namings.has(path) and (@is_fresh_from_naming(path, id, arrival) catch _ { false }) {
     // One that's in a new tree has to wait, to see whether that's a copy.
     if arrival.came_with is none { return @set_standing(id, :fresh) }
@@ -497,13 +513,18 @@ fn Watcher.attend_to(edit self, id: FolderId) {
     _ = workbench.open(identity.open(@root, path, id) else return, copy record, edit @book)
   }
 
-  asks = @find_requests(path, id) else return
+  present = @find_requests(path, id) else return
+  asks = present.filter(it => not @census.brought(id).has(it))
   if @book.records.get(id) is some(record) { return @keep_up(path, copy record, asks) }
-  is_asked = not asks.is_empty()
+  has_request = not present.is_empty()
   match @census.standing(id) {
     none => @judge_arrival(path, id)
     some(:fresh) => @furnish_if_ready(path, id, asks)
-    some(:ordinary | :copied | :moved | :in_use) if is_asked => @furnish_if_ready(path, id, asks)
+    some(:ordinary | :copied | :moved | :in_use) if has_request => if asks.is_empty() {
+      @remark_on(id, :folders, "not furnished: {came_with_folder}")
+    } else {
+      @furnish_if_ready(path, id, asks)
+    }
     some(:ordinary) => @report.set(:folder(id), [])
     some(:copied) => @pass_over(path, id, "not furnished: it was copied in, or came with contents")
     some(:moved) => @pass_over(path, id, "not furnished: it was moved in")
@@ -512,7 +533,7 @@ fn Watcher.attend_to(edit self, id: FolderId) {
     } else {
       @report.set(:folder(id), [])
     }
-    some(:furnished) if is_asked =>
+    some(:furnished) if has_request =>
       @turn_down(id, "not furnished: its record is missing, so a deleted form could be put back")
     some(:furnished) => @pass_over(path, id, "not kept up to date: its record is missing")
   }
@@ -568,7 +589,12 @@ fn Watcher.judge_arrival(edit self, top: Str, top_id: FolderId) {
     arrival = @newcomers.get(id) else continue
     folder = identity.open(@root, path, id) else continue
     has_files = if arrival.was_named { @came_with_copy(arrival, named) } else { contents.has_files }
-    @set_standing(id, arrivals.judge(@evidence(folder, id, arrival, has_files)))
+    standing = arrivals.judge(@evidence(folder, id, arrival, has_files))
+    if standing is not :fresh {
+      @census.note_brought(id, arrival.requests else requests.all_in(folder))
+    }
+
+    @set_standing(id, standing)
     @agenda.call(id, Clock.monotonic())
   }
 }
@@ -589,11 +615,16 @@ fn Watcher.came_with_copy(self, arrival: Arrival, named: Set<FolderId>) -> Bool 
 // request.
 fn Watcher.hold_back(edit self, top: Str, id: FolderId) {
   @agenda.call(id, @settled_time())
-  remark = "not furnished yet: it may be part of a copy that's still going on"
-  catalog = @catalog else return @turn_down(id, remark)
-  if @tree.asking.has(id) and catalog.fits(top).is_empty() {
-    @remark_on(id, :folders, "{remark}, and no template fits")
-  } else if @tree.folders_from(top).any(((path, _)) => not catalog.fits(path).is_empty()) {
+  var remark = "not furnished yet: it may be part of a copy that's still going on"
+  if @tree.asking.has(id) {
+    if @catalog?.fits(top).is_empty() == true { remark.add(", and no template fits") }
+    if @is_bringing_request(id) {
+      remark.add(". Its request came with the folder, so save that again once the copy has ended")
+    }
+
+    @remark_on(id, :folders, remark)
+  } else if @catalog is some(catalog)
+      and @tree.folders_from(top).any(((path, _)) => not catalog.fits(path).is_empty()) {
     @remark_on(id, :folders, remark)
   } else {
     @report.set(:folder(id), [])
@@ -729,7 +760,12 @@ fn Watcher.keep_up(edit self, path: Str, record: Record, asks: [Stamp]) {
   fit = chosen else {
     @keep_track(record, Values(), asks)
     var remark = "not kept up to date: the template {record.template} no longer applies"
-    if is_asked { remark.add(", and {@why_no_template(catalog, path)}") }
+    if is_asked {
+      remark.add(", and {@why_no_template(catalog, path)}")
+    } else if @tree.asking.has(record.folder) and not @census.brought(record.folder).is_empty() {
+      remark.add(", and {came_with_folder}")
+    }
+
     return @remark_on(record.folder, :folders, remark)
   }
 

@@ -53,6 +53,9 @@ try:
         print(f"requests: {time.monotonic() - began:.1f} s")
         wait_for(lambda: is_listed(COPY, "not furnished yet"))
         assert not (COPY / "form").exists()
+    wait_for(lambda: is_listed(COPY, "not furnished: its request came with the folder"))
+    assert not (COPY / "form").exists()
+    (COPY / "furnish me.txt").touch()
     wait_for((COPY / "form").exists)
 
     # A pipe isn't a request. One that's made while the watcher is stopped counts.
