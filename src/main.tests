@@ -3654,3 +3654,51 @@ test "a request that comes back with a furnished folder doesn't get it another t
     expect text_of("{roof}/Permit.txt") == "permit" and is_report_empty()
   })
 }
+
+// The tests from here on are about what a restore leaves in the root.
+const trash = ".Trash-1000"
+
+// Puts the backup in place of all but `strays`. What it replaces goes to `grave`, which like the
+// backup is below the folder that the root is in.
+fn unpack(backup: Str, strays: [Str], grave: Str) {
+  by_hand(root => {
+    top = io.Folder.open_to_edit(".")
+    top.make_folders(grave)
+    for name in root.list_names() {
+      if not strays.has(name) { top.rename_new("root/{name}", "{grave}/{name}") }
+    }
+
+    for name in top.list_names(backup) {
+      if not strays.has(name) { top.rename_new("{backup}/{name}", "root/{name}") }
+    }
+  })
+}
+
+test "a restore is recognized with lost+found or the trash left in the root" with scenarios {
+  (has_lost_and_found, has_trash) = (each(true, false), each(true, false))
+  var strays = List<Str>()
+  if has_lost_and_found { strays.push("lost+found") }
+  if has_trash { strays.push(trash) }
+  folders = strays.map(it => "{it}/")
+  with_old_jobs(folders.map(it => (it[..], "")), process => {
+    make_all([job("12 Roof")])
+    if has_trash and each(true, false) {
+      make_all([job("13 Eaves")])
+      rename(job("13 Eaves"), "{trash}/13 Eaves")
+    }
+
+    write(request_in(old_5), "")
+    wait(a_while)
+    remove("{old_5}/Sign-off.txt")
+    stop(process)
+    copy_tree("root", "backup")
+    unpack("backup", strays, "lost")
+    _ = start_watcher(quick_settle)
+    write(inspection_form, `v2 {{name}}`)
+    wait(a_while)
+    expect form_in(job("12 Roof")) == "v2 12 Roof" and all_in(old_5) == five_as_left
+    expect listed().filter(it => not it.starts_with(trash) and not it.ends_with(")"))
+      == ["{old_5}/Sign-off.txt"]
+    expect remark_on("{old_5}/Sign-off.txt") == "not updated: it was deleted or moved"
+  })
+}
