@@ -3702,3 +3702,69 @@ test "a restore is recognized with lost+found or the trash left in the root" wit
     expect remark_on("{old_5}/Sign-off.txt") == "not updated: it was deleted or moved"
   })
 }
+
+table Stray      | path: Str {
+  lost_and_found | "lost+found"
+  trash          | ".Trash-1000"
+  cache          | ".cache"
+}
+
+table Castoff | path: Str {
+  new_job     | "Quay/Inspections/2 Roof"
+  asked_job   | "Quay/Inspections/5 Old"
+  copied_job  | "Quay/Inspections/8 New"
+  site        | "Quay"
+  templates   | "Templates"
+}
+
+// Each is put in a stray folder, either before the backup or once the watcher has been stopped.
+type Castoffs = List<(Castoff, Stray, Bool)> where it.size <= 3
+
+// Returns what's in the site after a restore, and what the report says of it. `place` is the folder
+// that the stray ones are in.
+fn end_of_restore(castoffs: [(Castoff, Stray, Bool)], place: Str) -> List<Text> {
+  var found = List<Text>()
+  with_old_jobs([], process => {
+    by_hand(_ => {
+      top = io.Folder.open_to_edit(".")
+      for (_, stray, _) in castoffs { top.make_folders("{place}/{stray.path}/files") }
+    })
+
+    wait(5s)
+    make(roof)
+    write(request_in(old_5), "")
+    wait(5s)
+    remove("{old_5}/Sign-off.txt")
+    copy_tree("root/{old_5}", "root/{job("8 New")}")
+    for is_now_stopped in [false, true] {
+      wait(5s)
+      if is_now_stopped {
+        stop(process)
+        copy_tree("root", "backup")
+      }
+
+      for n, (castoff, stray, is_stopped) in castoffs {
+        // The backup has to have a site and templates.
+        if is_now_stopped == (is_stopped or castoff is :site | :templates)
+            and inode_of(castoff.path) is not none {
+          move_tree("root/{castoff.path}", "{place}/{stray.path}/files/{n}")
+        }
+      }
+    }
+
+    unpack("backup", Stray.all.map(it => it.path), "lost")
+    write(inspection_form, `v2 {{name}}`)
+    _ = start_watcher(quick_settle)
+    found = all_in("Quay")
+      + listed().filter(it => it.starts_with("Quay")).map(it => "{it}: {remark_on(it)}")
+  })
+
+  found
+}
+
+test "whatever hidden folders and lost+found hold, a restore ends as it would without them" (
+  castoffs: Castoffs,
+) with scenarios {
+  set_time_limit(120s)
+  expect end_of_restore(castoffs, "root") == end_of_restore(castoffs, "elsewhere")
+}
