@@ -180,6 +180,7 @@ README.md gives the limits of what the watcher can tell.
 **Records**
 - If the whole tree is restored or moved to another disk while the watcher is stopped, its folders
   are found again by the paths that they last had. That goes for a restore into the emptied root
-  too. A single folder that's restored counts as a copy.
+  too, whatever is left in hidden folders and lost+found. A job that was put there gives way to the
+  restored one at its old path. A single folder that's restored counts as a copy.
 - A report that's deleted is written again when it next changes, or at the next start.
 - A damaged record stops the watcher from starting. A folder whose record is lost is left as it is.

@@ -3,15 +3,20 @@
 import ./census { Census }
 import ./identity { FolderId }
 import ./ledger { Ledger }
+import ./names
 import ./records { Record }
 import ./tree { Tree }
 
-// A backup may be unpacked into the same root. Then all that's in it is new, even Templates.
+// Whether `path` is where emptying the root leaves things, or may put them.
+fn is_stray(path: Str) -> Bool { names.is_hidden(path) or path.split('/').has("lost+found") }
+
+// A backup may be unpacked into the same root. Then all but its strays are new, even Templates.
 pub fn was_restored(earlier: Census, tree: Tree, templates: FolderId) -> Bool {
   if tree.id_at("") != earlier.root() { return true }
-  earlier.templates() is some(known)
-    and known != templates
-    and earlier.folders().all(id => id == earlier.root() or tree.path_of(id) is none)
+  earlier.templates() is some(known) and known != templates and earlier.folders().all(id => {
+    path = tree.path_of(id) else return true
+    path.is_empty() or is_stray(path) or (earlier.path_of(id) is some(was) and is_stray(was))
+  })
 }
 
 // Gives each folder the standing and the record that it had under its old identity. In `census`,
@@ -45,9 +50,14 @@ fn find_again(earlier: Census, tree: Tree, book: Ledger) -> Map<FolderId, Folder
   var new_ids = Map<FolderId, FolderId>(), last_seen = List<(FolderId, Text)>()
   var unseen = List<Record>()
   for id in earlier.folders() {
-    if tree.path_of(id) is not none {
+    if tree.path_of(id) is some(path) {
       new_ids[id] = id
-    } else if earlier.path_of(id) is some(path) {
+
+      // One that's in the trash gives way to a restored one at the path that it had.
+      if not is_stray(path) { continue }
+    }
+
+    if earlier.path_of(id) is some(path) {
       last_seen.push((id, path))
     } else if book.records.get(id) is some(record) {
       unseen.push(record)
@@ -60,6 +70,8 @@ fn find_again(earlier: Census, tree: Tree, book: Ledger) -> Map<FolderId, Folder
     last_seen.push((record.folder, record.path))
   }
 
+  // A folder that went just before the watcher stopped may have left its path to another.
+  last_seen.sort_by(((id, _)) => earlier.standing(id) == :ordinary)
   var taken = Set.of(new_ids.keys())
   for (old_id, path) in last_seen {
     if tree.id_at(path) is some(id) and taken.add(id) { new_ids[old_id] = id }
