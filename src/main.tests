@@ -3768,3 +3768,58 @@ test "whatever hidden folders and lost+found hold, a restore ends as it would wi
   set_time_limit(120s)
   expect end_of_restore(castoffs, "root") == end_of_restore(castoffs, "elsewhere")
 }
+
+// The tests from here on are about furnished subfolders that the watcher removes and makes again.
+const closing_sites: List<(Str, Str)> = [
+  (`Templates/Inspection/Checklist {{number}}.txt`, `{{subject}}`),
+  ("Templates/Site/applies-to.txt", `{{site}}`),
+  ("Templates/Site/Inspections/00 Pre-start/", ""),
+  ("Templates/Closed/applies-to.txt", "Closed/*"),
+  ("Templates/Closed/Closed.txt", ""),
+  ("Closed/", ""),
+]
+
+fn empty_out(folder: Str) {
+  by_hand(root => {
+    for name in root.list_names(folder) { root.remove_tree("{folder}/{name}") }
+  })
+}
+
+// Keeps the simulated disk from giving the next folders the inodes of those that were removed.
+fn use_up_inodes() {
+  by_hand(_ => {
+    spares = io.Folder.open_or_create("spares")
+    for _ in 0..12 { spares.make_folders("{spares.list_names().size}") }
+  })
+}
+
+test "what was deleted from a template's subfolder stays deleted when that's made again"
+    with scenarios {
+  with_requests(closing_sites, (edit coordinator) => {
+    (dock, mill) = ("Dock/{pre_start}", "Mill/{pre_start}")
+    make_all(["Dock", "Mill"])
+    empty_out(dock)
+    (home, away) = each(("Templates/Site/{pre_start}", "Templates/.spare"), ("Dock", "Closed/Dock"))
+    coordinator.change(() => rename(home, away))
+    expect inode_of(dock) is none and inode_of("Closed/{dock}") is none
+    use_up_inodes()
+    coordinator.change(() => rename(away, home))
+    expect all_in("Dock") == ["Inspections/", "{pre_start}/"]
+    expect all_in(mill) == ["Checklist 00.txt=Pre-start", "Photos/", "Sign-off.txt=00 Pre-start"]
+    expect is_report_empty()
+
+    coordinator.change(() => write("Templates/Inspection/New.txt", "new"))
+    expect all_in(dock) == ["New.txt=new"] and text_of("{mill}/New.txt") == "new"
+  })
+}
+
+test "a person who makes a subfolder that the watcher removed gets all its forms" with scenarios {
+  with_requests(closing_sites, (edit coordinator) => {
+    make_all(["Dock"])
+    empty_out("Dock/{pre_start}")
+    coordinator.change(() => remove("Templates/Site/{pre_start}"))
+    use_up_inodes()
+    coordinator.change(() => make("Dock/{pre_start}"))
+    expect text_of(sign_off("Dock")) == "00 Pre-start"
+  })
+}
