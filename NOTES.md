@@ -8,7 +8,7 @@ README.md gives the limits of what the watcher can tell.
 
 1. A form that someone has edited is never overwritten or removed, whichever template it came from.
 2. A form that someone has deleted is never put back, by any template. Nor does it come back because
-   its folder was copied, moved or restored.
+   its folder was copied, moved, restored or remade by the watcher.
 3. A folder that's being copied or moved in isn't furnished.
 4. Folders that a template made never trigger templates without end.
 5. A folder isn't furnished until it has its real name.
@@ -155,6 +155,9 @@ README.md gives the limits of what the watcher can tell.
   both are untouched. A subfolder has to be empty too. Otherwise it keeps its name, and is listed.
 - A shared form passes to the inner template if someone renames or moves the inner folder. It
   doesn't pass just because its owner's template was renamed or removed, or no longer fits.
+- An inner folder that the watcher removes and makes again goes on as if it had stayed, with its
+  template and its date. It's known by the template's subfolder, or else by its place or its path.
+  One that a person makes in its place is a new folder.
 - If someone removes an inner folder and makes it again, it doesn't get the forms and subfolders
   that an outer template gives too, since those count as deleted. It gets its template's others.
 - If a person made the inner folder, each shared form or subfolder that it lacks and that another

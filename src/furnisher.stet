@@ -1,6 +1,6 @@
 // Brings one folder into line with its template. The first furnishing, a rename and a template's
 // revision are all the same job.
-part sharing, unfilled
+part remaking, sharing, unfilled
 
 import io
 import tasks
@@ -402,7 +402,15 @@ fn Furnisher.meet(
     }
     :take_step(kind) => {
       after = @prepare(kind, item, entry, wanted)
-      @bench.take_step(Step { kind, key, item: after }, edit book)
+      inner = if after.is_form() { none } else { @inner_record(kind, entry, after.path, edit book) }
+      @bench.take_step(
+        Step { kind, key, item: after, inner: inner.map(it => Box.of(it)) },
+        edit book,
+      )
+      if kind is :add and inner is some(record) {
+        @kin.forget_removed(@bench.folder, after.path, record, edit book)
+      }
+
       @changes += 1
     }
   }

@@ -57,6 +57,31 @@ pub fn Kin.is_remade(self, folder: FolderId, book: Ledger) -> Bool {
     and not nesting.is_template_made(folder, @above.map(it => record_of(it, book)))
 }
 
+// Returns the record of a furnished subfolder that another template removed from `path`.
+pub fn Kin.removed_from(self, folder: io.Folder, path: Str, book: Ledger) -> Record? {
+  for relative in @above + @inside(folder, path, book) {
+    for it in reverse record_of(relative, book).removed {
+      if names.join(relative.path, it.path) == names.join(@path, path) { return it.record }
+    }
+  }
+
+  none
+}
+
+// The subfolder at `path` has been made again, so `inner` would go stale in any other record.
+pub fn Kin.forget_removed(self, folder: io.Folder, path: Str, inner: Record, edit book: Ledger) {
+  // Those records lose no item.
+  claim before Ledger.save(ledger, saved) {
+    ledger.records.get(saved.folder) is some(earlier) and records.keeps_items(earlier, none, saved)
+  }
+
+  for relative in @above + @inside(folder, path, book) {
+    var record = record_of(relative, book)
+    record.forget_removed(inner)
+    if record != record_of(relative, book) { book.save(record) }
+  }
+}
+
 fn Holder.place(self) -> Text { names.join(@relative.path, @item.path) }
 
 // Returns all the items of the other furnished folders that `path` is in.

@@ -42,7 +42,11 @@ pub fn Ledger.save(edit self, record: Record) {
     any io.Folder.save(_, name, _) returned _ { name == file_name(record.folder) }
   }
 
-  @folder.save(file_name(record.folder), json.encode(record))
+  text = json.encode_deep(record) catch _ {
+    fail @folder.error(file_name(record.folder), :too_large)
+  }
+
+  @folder.save(file_name(record.folder), text)
   @records[record.folder] = record
 }
 

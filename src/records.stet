@@ -20,7 +20,12 @@ pub data Record {
   // A step that was about to be taken. Only the disk can say whether it was.
   pending: Step? = none,
   met_requests: List<Stamp> = [],  // those that are still there, so that they don't ask again
+  removed: List<Removed> = [],     // the latest last
 }
+
+// A furnished subfolder that the watcher removed, and may make again. The first three say which
+// template's entry it was last seen to be.
+pub data Removed { template: Text, key: Text, stamp: Stamp?, path: Text, record: Record }
 
 pub Record is Json { is_saved = true }
 
@@ -91,8 +96,8 @@ pub fn Origin.for_onlooker(self) -> Origin {
 pub data Written { edition: Digest, digest: Digest }
 
 // One change to a furnished folder. `item` is the item as it will be, or for a withdrawal as it
-// was.
-pub data Step { kind: StepKind, key: Text, item: Item }
+// was. `inner` is the record of the furnished subfolder that it removes or makes again.
+pub data Step { kind: StepKind, key: Text, item: Item, inner: Box<Record>? = none }
 
 pub type StepKind = add | replace | move | withdraw
 
@@ -101,6 +106,16 @@ pub spec fn keeps_items(earlier: Record, step: Step?, later: Record) -> Bool {
   every key, _ in earlier.items {
     later.items.has(key) or (step is some(it) and it.kind is :withdraw and it.key == key)
   }
+}
+
+// Whether `record` is for the subfolder that `step` makes again, and has all the removed one's
+// items.
+pub spec fn is_handed_on(step: Step?, record: Record) -> Bool {
+  step is some(it)
+    and it.kind is :add
+    and it.item.origin == :subfolder(record.folder)
+    and it.inner is some(inner)
+    and identical(record.items, inner.value.items)
 }
 
 // Notes that `step` was taken.
@@ -115,6 +130,12 @@ pub fn Record.apply(edit self, step: Step) {
   claim if step.kind is not :withdraw { @items.get(step.key) == step.item }
   claim @pending == old @pending
 
+  // A furnished subfolder's record is kept when the subfolder is removed.
+  claim if step.kind is :withdraw and step.inner is some(inner) {
+    @removed.last() is some(kept) and identical(kept.record, inner.value)
+  }
+
+  if step.inner is some(inner) { @keep_or_hand_on(step, inner.value) }
   if step.kind is :withdraw {
     _ = @items.swap_remove(step.key)
     return
@@ -127,6 +148,19 @@ pub fn Record.apply(edit self, step: Step) {
 
   @place(step.key, step.item)
 }
+
+fn Record.keep_or_hand_on(edit self, step: Step, inner: Record) {
+  if step.kind is not :withdraw { return @forget_removed(inner) }
+  @removed.push(Removed {
+    template: @template,
+    key: step.key.trim_start_chars("/"),
+    stamp: step.item.stamp,
+    path: step.item.path,
+    record: inner,
+  })
+}
+
+pub fn Record.forget_removed(edit self, inner: Record) { @removed.retain(it => it.record != inner) }
 
 pub fn Record.place(edit self, key: Str, take item: Item) {
   _ = @unplaced.swap_remove(key)
@@ -212,6 +246,10 @@ fn Record.move_contents(edit self, from: Str, to: Str) {
   for _, edit item in @items {
     if item.is_displaced { continue }
     if names.below(item.path, from) is some(rest) { item.path = names.join(to, rest) }
+  }
+
+  for edit it in @removed {
+    if names.below(it.path, from) is some(rest) { it.path = names.join(to, rest) }
   }
 }
 

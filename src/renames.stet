@@ -3,7 +3,7 @@
 import ./blanks { Values }
 import ./forms { Digest }
 import ./names
-import ./records { Placement, Record, Signature, tally }
+import ./records { Placement, Record, Removed, Signature, tally }
 import ./templates { Entry, Template }
 
 // Files each item under the key that its entry has now.
@@ -63,6 +63,29 @@ pub fn follow_former(edit record: Record, templates: [Template]) {
 
   record.change_template(home)
   record.unplaced = unplaced
+}
+
+// Follows the subfolders that were removed, and their own templates, in case they're made again.
+pub fn follow_removed(edit removed: List<Removed>, templates: [Template]) {
+  for edit it in removed {
+    for template in templates {
+      if template.entries.first_where(entry => entry.stamp == it.stamp) is some(entry) {
+        (it.template, it.key) = (template.name, entry.key())
+      }
+    }
+
+    for template in templates {
+      if template.name == it.template
+          and template.entries.first_where(entry => entry.key() == it.key) is some(entry) {
+        it.stamp = entry.stamp
+      }
+
+      if template.name == it.record.template { follow(edit it.record, template, Values()) }
+    }
+
+    follow_former(edit it.record, templates)
+    follow_removed(edit it.record.removed, templates)
+  }
 }
 
 // An entry, in terms of the template as the record last saw it.

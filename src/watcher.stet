@@ -267,7 +267,7 @@ fn Watcher.look_again(edit self, changed: Set<Text>) {
         @census.note_path(id, path)
       } else if not @book.records.has(id) {
         @greet(copy path, id)
-      } else {
+      } else if not nesting.is_template_made(id, @records_above(path)) {
         // It's back from outside the tree. If it can't be read, that's reported at its turn.
         @discount_requests(copy path, id) catch _ {}
       }
@@ -506,6 +506,7 @@ fn Watcher.attend_to(edit self, id: FolderId) {
   }
 
   @census.note_path(id, path)
+  if @is_being_remade(path, id) { return @agenda.call(id, @settled_time()) }
 
   // A step that was cut short is finished even if no template applies now, since its draft may hold
   // someone's work.
@@ -537,6 +538,14 @@ fn Watcher.attend_to(edit self, id: FolderId) {
       @turn_down(id, "not furnished: its record is missing, so a deleted form could be put back")
     some(:furnished) => @pass_over(path, id, "not kept up to date: its record is missing")
   }
+}
+
+// A subfolder that's made again gets its record only once that step has been concluded.
+fn Watcher.is_being_remade(self, path: Str, id: FolderId) -> Bool {
+  names.ancestors(path).any(above => {
+    step = @book.records.get(@known_id(above))?.pending else return false
+    step.kind is :add and step.inner is not none and step.item.origin == :subfolder(id)
+  })
 }
 
 // Only a folder that would otherwise have got a template is worth a line.
@@ -775,6 +784,7 @@ fn Watcher.keep_up(edit self, path: Str, record: Record, asks: [Stamp]) {
   if is_by_request or @templates_due is none { updated.met_requests = asks }
   updated.change_template(catalog.templates[fit.index].name)
   renames.follow_former(edit updated, catalog.templates)
+  renames.follow_removed(edit updated.removed, catalog.templates)
   if is_by_request { updated.spare_all() }
   match @brief(path) {
     :ready(found) => @furnish(path, updated, fit, found)
@@ -798,6 +808,7 @@ fn Watcher.keep_track(edit self, record: Record, values: Values, asks: [Stamp]) 
   }
 
   renames.follow_former(edit updated, catalog.templates)
+  renames.follow_removed(edit updated.removed, catalog.templates)
   if updated != record { @book.save(updated) }
 }
 

@@ -94,7 +94,9 @@ pub fn Workbench.take_step(edit self, step: Step, edit book: Ledger) {
 
   // No other item is dropped from the record, nor from any copy of it that's saved.
   claim records.keeps_items(old @record, step, @record)
-  claim before Ledger.save(_, saved) { records.keeps_items(old @record, step, saved) }
+  claim before Ledger.save(_, saved) {
+    records.keeps_items(old @record, step, saved) or records.is_handed_on(step, saved)
+  }
 
   claim if succeeds and step.kind is not :withdraw { @record.items.get(step.key) == step.item }
 
@@ -151,6 +153,15 @@ fn Workbench.conclude(edit self, edit book: Ledger) -> Bool {
   claim records.keeps_items(old @record, old @record.pending, @record)
   claim before Ledger.save(_, saved) {
     records.keeps_items(old @record, old @record.pending, saved)
+      or records.is_handed_on(old @record.pending, saved)
+  }
+
+  // A subfolder that's made again gets the record that the step has for it.
+  claim if succeeds and result and (old @record.pending) is some(step) {
+    step.kind is not :add
+      or step.inner is none
+      or step.item.origin is not :subfolder(_)
+      or any Ledger.save(_, saved) returned _ { records.is_handed_on(step, saved) }
   }
 
   var concluded = Record { ..@record, pending: none }, was_taken = false
@@ -160,6 +171,11 @@ fn Workbench.conclude(edit self, edit book: Ledger) -> Bool {
     if step.kind is :move { @sync_above(@item_before(step).path) }
     @folder.sync()
     if was_taken { concluded.apply(step) }
+    if was_taken
+        and step.kind is :add
+        and (step.inner, step.item.origin) is (some(inner), :subfolder(made)) {
+      book.save(Record { ..inner.value, folder: made })
+    }
   }
 
   book.save(concluded)
