@@ -1,6 +1,8 @@
 // These tests run the real main on a simulated machine, and play the people who use its folders.
 import file_details
-import server/scenarios { HostProcess, main_host, read_file, run_command, start_command, wait }
+import server/scenarios {
+  HostProcess, main_host, read_file, read_file_bytes, run_command, start_command, wait,
+}
 
 const template_files: List<(Str, [u8])> = [
   ("root/Templates/Inspection/applies-to.txt", `{{site}}/Inspections/{{number}} {{subject}}`),
@@ -3979,5 +3981,50 @@ test "whatever fails while a subfolder is removed or made again, nothing is put 
     write("Templates/Inspection/New.txt", "new")
     wait(a_while)
     expect all_in("Dock/{pre_start}") == ["New.txt=new"]
+  })
+}
+
+// The tests from here on are about several watchers.
+fn give_templates(folder: Str) {
+  copy_tree("root/Templates", "{folder}/Templates")
+  by_hand(_ => {
+    top = io.Folder.open_to_edit(".")
+    top.save("{folder}/Templates/Inspection/applies-to.txt", `Inspections/{{number}} {{subject}}`)
+  })
+}
+
+fn link(name: Str, folder: Str) {
+  by_hand(_ => file_details.make_symlink_below(io.Folder.open_to_edit("."), name, folder))
+}
+
+// Starts a watcher, and returns none if it's refused because of another.
+fn try_watcher(folder: Str) -> HostProcess? {
+  process = start_command("{folder} {quick_settle}")
+  wait(5s)
+  code = process.exit_code() else return process
+  expect code == 1 and process.stderr().contains("another watcher")
+  none
+}
+
+test "a watcher is refused inside another's tree, or around it" with scenarios {
+  with_old_jobs([], outer => {
+    for folder in ["root/Quay", "beside"] { give_templates(folder) }
+    link("shortcut", "root/Quay")
+    before = all_in("Quay")
+    expect try_watcher("root/Quay") is none and try_watcher("shortcut") is none
+    expect all_in("Quay") == before
+
+    make_all(List.filled_by(20, n => job("{n} Roof")))
+    for n in 0..20 {
+      expect all_in(job("{n} Roof"))
+        == ["Checklist {n}.txt=Roof for Harbour Board", "Photos/", "Sign-off.txt={n} Roof"]
+    }
+
+    outer.signal(:kill)
+    _ = outer.wait_for_exit(1s)
+    expect try_watcher("root/Quay") is not none
+    state = read_file_bytes("root/.furnish/census")
+    expect try_watcher("root") is none and try_watcher("beside") is not none
+    expect read_file_bytes("root/.furnish/census") == state
   })
 }
