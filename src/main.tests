@@ -4028,3 +4028,77 @@ test "a watcher is refused inside another's tree, or around it" with scenarios {
     expect read_file_bytes("root/.furnish/census") == state
   })
 }
+
+// Each has Templates. The last two are beside the others, though their names begin alike.
+table Territory | path: Str {
+  top           | "top"
+  middle        | "top/a"
+  bottom        | "top/a/b/c"
+  branch        | "top/a/d"
+  neighbor      | "top/ab"
+  other_top     | "top2"
+}
+
+type Spelling = plain | by_link | roundabout
+type Shift = start(Territory, Spelling) | start_together(Territory, Territory) | kill(Territory)
+type Shifts = List<Shift> where it.size <= 8
+
+fn overlap(one: Territory, other: Territory) -> Bool {
+  "{one.path}/".starts_with("{other.path}/") or "{other.path}/".starts_with("{one.path}/")
+}
+
+test "however watchers start and stop, just those run that have their trees to themselves" (
+  shifts: Shifts,
+) with scenarios {
+  set_time_limit(120s)
+  with_machine(() => {
+    for it in Territory.all {
+      copy_tree("root/Templates", "{it.path}/Templates")
+      link("{it.name}-link", it.path)
+    }
+
+    var running = Map<Territory, HostProcess>()
+    for shift in shifts {
+      match shift {
+        :start(it, spelling) => {
+          started = try_watcher(match spelling {
+            :plain => it.path
+            :by_link => "{it.name}-link"
+            :roundabout => "{it.path}/Templates/.."
+          })
+
+          expect (started is none) == running.any((other, _) => overlap(it, other))
+          if started is some(process) { running[it] = process }
+        }
+        :start_together(one, other) => {
+          both = [one, other].map(it => (it, start_command(it.path)))
+          wait(5s)
+          for (it, process) in both {
+            if process.exit_code() is not none { continue }
+            expect not running.any((earlier, _) => overlap(it, earlier))
+            running[it] = process
+          }
+
+          expect [one, other].all(it => running.any((earlier, _) => overlap(it, earlier)))
+        }
+        :kill(it) => if running.swap_remove(it) is some(process) {
+          process.signal(:kill)
+          _ = process.wait_for_exit(1s)
+        }
+      }
+    }
+  })
+}
+
+test "a folder above the root that's locked by another program, or unreadable, is no obstacle"
+    with scenarios {
+  with_machine(() => {
+    copy_tree("root/Templates", "top/a/Templates")
+    is_locked = each(true, false)
+    by_hand(_ => {
+      _lock = if is_locked { some(io.lock("top/")) } else { none }
+      if not is_locked { file_details.chmod("top", 0o111) }
+      expect try_watcher("top/a") is not none
+    })
+  })
+}
