@@ -26,6 +26,7 @@ README.md gives the limits of what the watcher can tell.
 13. Sheets and templates never set each other off without end.
 14. Meeting a request never overwrites, renames or removes anything that was in the folder.
 15. Each request is soon either met or in the report.
+16. No two watchers run on trees that overlap.
 
 ## Other rules
 **Which folders are furnished**
@@ -180,10 +181,12 @@ README.md gives the limits of what the watcher can tell.
   missing values are listed under the outer folder. A shared form goes by its owner.
 - For missing values, a subfolder is untouched whatever is in it, and a form even while it's open.
 
-**Records**
+**Records and watchers**
 - If the whole tree is restored or moved to another disk while the watcher is stopped, its folders
   are found again by the paths that they last had. That goes for a restore into the emptied root
   too, whatever is left in hidden folders and lost+found. A job that was put there gives way to the
   restored one at its old path. A single folder that's restored counts as a copy.
+- Which tree a watcher is on goes by where its ROOT leads. One that a link in ROOT points to is a
+  separate tree, since that link isn't followed.
 - A report that's deleted is written again when it next changes, or at the next start.
 - A damaged record stops the watcher from starting. A folder whose record is lost is left as it is.

@@ -12,6 +12,7 @@ import zone
 import ./census
 import ./furnisher
 import ./ledger
+import ./locks
 import ./names
 import ./report
 import ./watcher { Watcher }
@@ -77,9 +78,8 @@ fn serve(top: Path, options: watcher.Options) -> u8 {
     return io.report(2, "furnish: {top.display()} has no folder called Templates")
   }
 
-  _lock = root.lock(0s) catch io.Error { reason: :busy, .. } {
-    return io.report(1, "furnish: another watcher is using {top.display()}")
-  }
+  _locks = locks.take_tree(top, root)
+    else return io.report(1, "furnish: another watcher is using {top.display()}")
 
   // The watch begins before the first scan, so that nothing can change unseen between the two.
   var watch = file_watch.watch_tree(top, ["/{names.state}", "/{names.report}"])

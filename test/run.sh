@@ -99,4 +99,15 @@ wait_for says $d/Renamed/Docket.txt 'Renamed for Quay'
 
 if "$PROGRAM" root 2> second; then echo "a second watcher started"; exit 1; fi
 says second 'another watcher'
+
+# Nor may one start inside the tree, even by a link, or around it.
+for folder in root/Quay .; do cp -r root/Templates $folder; done
+ln -s root/Quay shortcut
+for folder in root/Quay shortcut "$PWD"; do
+  status=0
+  timeout 20 "$PROGRAM" "$folder" 2> second || status=$?
+  test $status = 1
+  says second 'another watcher'
+  test ! -e "$folder/.furnish"
+done
 stop
