@@ -4102,3 +4102,52 @@ test "a folder above the root that's locked by another program, or unreadable, i
     })
   })
 }
+
+// The tests from here on are about the report while an archive is being copied in.
+type Copier { pause: Duration, file: Text = "a.jpg", count: Int = 0 }
+
+// Copies for that long, or until `is_done`, and returns whether it is.
+fn Copier.go_on(edit self, time: Duration, is_done: fn() -> Bool) -> Bool {
+  began = Clock.monotonic()
+  while Clock.monotonic() - began < time and not is_done() {
+    write("Archive/Job {@count}/{@file}", "")
+    @count += 1
+    wait(@pause)
+  }
+
+  is_done()
+}
+
+const old_gutters = "Quay/Gutters"
+
+// Starts with a job whose sign-off has been signed.
+fn with_signed_roof(settle: Duration, folders: [(Str, Str)], scene: fn()) {
+  with_old_jobs([("{old_gutters}/a.jpg"[..], "a"[..])] + folders, process => {
+    stop(process)
+    _ = start_watcher("--settle {settle}")
+    make_all([roof])
+    write("{roof}/Sign-off.txt", "signed")
+    wait(a_while)
+    scene()
+  })
+}
+
+fn ask_and_revise() {
+  write(request_in(old_gutters), "")
+  write(inspection_form, `v2 {{name}}`)
+}
+
+fn are_both_listed() -> Bool {
+  remark_on(old_gutters) == no_fit_remark
+    and remark_on("{roof}/Sign-off.txt") == "not updated: it has been edited"
+}
+
+test "the report goes on while an archive is being copied in" with scenarios {
+  set_time_limit(120s)
+  with_signed_roof(3s, [], () => {
+    var copier = Copier { pause: 200ms }
+    _ = copier.go_on(45s, () => false)
+    ask_and_revise()
+    expect copier.go_on(30s, are_both_listed)
+  })
+}
