@@ -4151,3 +4151,34 @@ test "the report goes on while an archive is being copied in" with scenarios {
     expect copier.go_on(30s, are_both_listed)
   })
 }
+
+// These two are in milliseconds.
+type Pause = Int where 50 <= it <= 500
+type SettleTime = Int where 1000 <= it <= 3000
+
+test "at any pace of copying, the report is as prompt as it is with none" (
+  pause: Pause,
+  settle: SettleTime,
+  has_requests: Bool,
+  is_archive_old: Bool,
+) with scenarios {
+  set_time_limit(120s)
+  with_signed_roof(1ms * settle, if is_archive_old { [("Archive/", "")] } else { [] }, () => {
+    var copier = Copier {
+      pause: 1ms * pause,
+      file: if has_requests { "Furnish me" } else { "a.jpg" },
+    }
+
+    _ = copier.go_on(copier.pause * 100, () => false)
+
+    // With no copy, a change takes the settle time and a moment.
+    limit = 1ms * settle + 250ms
+    for _ in 0..3 {
+      ask_and_revise()
+      expect copier.go_on(limit, are_both_listed)
+      remove(request_in(old_gutters))
+      write(inspection_form, `{{name}}`)
+      expect copier.go_on(limit, () => not listed().any(it => it.starts_with("Quay")))
+    }
+  })
+}
