@@ -25,7 +25,7 @@ README.md gives the limits of what the watcher can tell.
     outside its folder.
 13. Sheets and templates never set each other off without end.
 14. Meeting a request never overwrites, renames or removes anything that was in the folder.
-15. Each request is soon either met or in the report.
+15. Each request is soon either met or in the report, also while a copy goes on elsewhere.
 16. No two watchers run on trees that overlap.
 
 ## Other rules

@@ -60,6 +60,7 @@ pub type Watcher {
   bursts: Bursts,
   heard_at: MonotonicTime,  // the time up to which the events have been noticed
   report: Report = Report(),
+  is_report_late: Bool = false,      // It has changed, and has already waited for a round of turns.
   retry_due: MonotonicTime? = none,  // for a failed save, or what couldn't be read
 }
 
@@ -424,8 +425,12 @@ fn Watcher.save_progress(edit self) {
   // Going on without the records would only fail at every folder.
   if not @root.exists(names.state) { fail @root.error(names.state, :missing) }
 
-  // The report waits for the work in hand, so that it never shows half of a revision.
-  is_caught_up = @has_read_templates and @agenda.ready(Clock.monotonic()).is_empty()
+  // The report waits for the work in hand, so that it never shows half of a revision. It waits only
+  // once for the turns that have fallen due meanwhile, since during a copy there may always be
+  // some.
+  due_by = if @is_report_late { @heard_at } else { Clock.monotonic() }
+  is_caught_up = @has_read_templates and @agenda.ready(due_by).is_empty()
+  @is_report_late = @has_read_templates and @report.has_changed and not is_caught_up
   {
     if @census.has_changed { @census.save(@root) }
     if @report.has_changed and is_caught_up { @report.save(@root) }
@@ -471,6 +476,11 @@ fn Watcher.load_templates(edit self) {
   now = Clock.monotonic()
   for id in @census.folders() {
     if not @is_dormant(id) { @agenda.call(id, now) }
+  }
+
+  // What the report says of these depends on the templates, but it needn't hold up a revision.
+  for id, arrival in @newcomers {
+    if arrival.was_named or @tree.asking.has(id) { @agenda.call(id, @settled_time()) }
   }
 }
 
@@ -578,16 +588,22 @@ fn Watcher.judge_arrival(edit self, top: Str, top_id: FolderId) {
   }
 
   if @is_busy(top_id) { return @hold_back(top, top_id) }
+
+  // An inner folder needs no more turns until then, so the work doesn't grow as a copy does.
   if @is_in_newcomer(top) {
-    if @was_named(top_id) or @tree.asking.has(top_id) { return @hold_back(top, top_id) }
-    @report.set(:folder(top_id), [])
-    return @agenda.call(top_id, @settled_time())
+    if @was_named(top_id) or @tree.asking.has(top_id) { return @list_as_held(top, top_id) }
+    return @report.set(:folder(top_id), [])
   }
 
   folders = @tree.folders_from(top)
   if folders.any(((_, id)) => @may_be_part_of_copy(id)) { return @hold_back(top, top_id) }
   contents = arrivals.survey(identity.open(@root, top, top_id) else return)
   if contents.open_file is not none { return @hold_back(top, top_id) }
+
+  // Each gets its turn, even if a failure leaves it to be judged then.
+  for (_, id) in folders {
+    if @newcomers.has(id) { @agenda.call(id, Clock.monotonic()) }
+  }
 
   named = Set.of(folders.map(((_, id)) => id).filter(id => @was_named(id)))
   for (path, id) in folders {
@@ -604,7 +620,6 @@ fn Watcher.judge_arrival(edit self, top: Str, top_id: FolderId) {
     }
 
     @set_standing(id, standing)
-    @agenda.call(id, Clock.monotonic())
   }
 }
 
@@ -620,10 +635,14 @@ fn Watcher.came_with_copy(self, arrival: Arrival, named: Set<FolderId>) -> Bool 
   )
 }
 
-// The wait has no limit, so it's in the report if it keeps anything from a template, or holds up a
-// request.
 fn Watcher.hold_back(edit self, top: Str, id: FolderId) {
   @agenda.call(id, @settled_time())
+  @list_as_held(top, id)
+}
+
+// The wait has no limit, so it's in the report if it keeps anything from a template, or holds up a
+// request.
+fn Watcher.list_as_held(edit self, top: Str, id: FolderId) {
   var remark = "not furnished yet: it may be part of a copy that's still going on"
   if @tree.asking.has(id) {
     if @catalog?.fits(top).is_empty() == true { remark.add(", and no template fits") }
@@ -825,7 +844,7 @@ fn Watcher.furnish(edit self, path: Str, record: Record, fit: Fit, found: [Sheet
   activity = @activity_in(path, record.folder)
   family = Kin { root: @root, catalog, path, above: @relatives_above(path), sheets: found }
   outcome = furnisher.furnish(folder, record, template, filling, activity, family, edit @book)
-  for id in outcome.affected { @agenda.call(id, Clock.monotonic()) }
+  for id in outcome.affected { @agenda.call(id, @heard_at) }  // They're part of the work in hand.
   if outcome.changes > 0 {
     Log.line("furnished {path} from {template.name} (changes: {outcome.changes})")
   }
