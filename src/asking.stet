@@ -9,6 +9,13 @@ const request_patience = 5
 // The tree knows only where a request may be, so each turn looks. Returns none if the folder has
 // moved.
 fn Watcher.find_requests(edit self, path: Str, id: FolderId) -> List<Stamp>? {
+  // A request that came with its folder is known as such for as long as it's found.
+  claim if succeeds and result is some(present) {
+    every it in present {
+      @census.brought(id).has(it) == (old @census).brought(id).has(it)
+    }
+  }
+
   var found = List<Stamp>()
   if requests.count_in(path) {
     found = try @requests_in(path, id)

@@ -497,14 +497,15 @@ fn Watcher.put_off_templates(edit self, path: Str, problem: Str, delay: Duration
 
 fn Watcher.attend_to(edit self, id: FolderId) {
   // Only a folder that has a record, was judged fresh or has just been found to have a request is
-  // furnished. A request does nothing for one that's yet to be judged, or whose record is lost.
+  // furnished. A request does nothing for one that's yet to be judged, or whose record is lost. Nor
+  // does one that's noted to have come with its folder.
   claim before furnisher.furnish(_, record, _, _, _, _, _) {
     record.folder == id
       and ((old @book.records).has(id)
         or (old @census).standing(id) == :fresh
         or ((old @census).standing(id) is some(:ordinary | :copied | :moved | :in_use)
           and last requests.all_in returned found
-          and not found.is_empty()))
+          and any it in found { not (old @census).brought(id).has(it) }))
   }
 
   path = copy @tree.path_of(id) else {
@@ -585,6 +586,15 @@ fn Watcher.judge_arrival(edit self, top: Str, top_id: FolderId) {
           } else {
             not contents.has_files
           }))
+  }
+
+  // A copy or a move has its requests noted as it's judged: those that it was moved in with, or
+  // else all that it has.
+  claim before Watcher.set_standing(watcher, id, standing) {
+    standing is :fresh or match (old @newcomers).get(id)?.requests {
+      some(stamps) => watcher.census.brought(id) == stamps
+      none => last requests.all_in returned found and watcher.census.brought(id) == found
+    }
   }
 
   if @is_busy(top_id) { return @hold_back(top, top_id) }
