@@ -70,7 +70,8 @@ README.md gives the limits of what the watcher can tell.
 - A request waits for all that a fresh folder does: a real name, the end of a copy, quiet, closed
   files, the templates and its sheets. A folder that's never quiet is listed after five settle times.
 - A move from the same disk ends at once. A copy ends when its folder is judged, so a request that's
-  put in sooner came with the folder. That includes one in a new folder that isn't fresh yet.
+  put in sooner came with the folder. That includes one in a new folder that isn't fresh yet. Until
+  then it's "not furnished yet", and after five settle times the remark says "came with the folder".
 - One that came with its folder still doesn't count once it's given the other request name, or other
   permissions, or the folder has been in the trash. A second request beside it counts.
 - In a restored tree, a request counts only if its folder is found again, and had none that came

@@ -64,10 +64,12 @@ fn Watcher.notice_put_back(edit self, changes: [unix.Change]) {
 const came_with_folder = "its request came with the folder. "
   + "To ask again, save the request, or remove it and put it back"
 
-// Whether a folder that's yet to be judged has a request that won't count.
-fn Watcher.is_bringing_request(self, id: FolderId) -> Bool {
-  arrival = @newcomers.get(id) else return false
-  @tree.asking.has(id) and not arrival.was_named and arrival.requests?.is_empty() != true
+// Returns when to say that a request won't count, in a folder that's yet to be judged. That's only
+// worth it if the wait is long, since asking again does nothing until it's over.
+fn Watcher.warning_time(self, id: FolderId) -> MonotonicTime? {
+  arrival = try @newcomers.get(id)
+  if arrival.was_named or arrival.requests?.is_empty() == true { return none }
+  arrival.appeared.by + @options.settle * request_patience
 }
 
 // Whether the folder needs no turns, since it was passed over and nobody has asked for its forms.

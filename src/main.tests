@@ -3460,6 +3460,21 @@ test "a request that's made while the watcher is stopped counts only in a folder
   })
 }
 
+test "after a quick copy, asking again works as soon as the report says to" with scenarios {
+  with_old_jobs([], _ => {
+    folder = job("7 Slab", each("Quay", "Dock"))
+    write(request_in(folder), "")
+    keep_logging("{old_6}/video", 2)  // This may be more of the same copy.
+    for _ in 0..100 {
+      if not remark_on(folder).contains("came with the folder") { wait(100ms) }
+    }
+
+    write(request_in(folder), "")
+    wait(a_while)
+    expect form_in(folder) == "7 Slab"
+  })
+}
+
 // How a job turns up with its request. A `late` copy writes that last, and a `hidden` one is made
 // under a hidden name.
 type Carriage = quick | pausing | late | hidden | moved

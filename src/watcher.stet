@@ -646,8 +646,8 @@ fn Watcher.came_with_copy(self, arrival: Arrival, named: Set<FolderId>) -> Bool 
 }
 
 fn Watcher.hold_back(edit self, top: Str, id: FolderId) {
-  @agenda.call(id, @settled_time())
   @list_as_held(top, id)
+  @agenda.call(id, @settled_time())
 }
 
 // The wait has no limit, so it's in the report if it keeps anything from a template, or holds up a
@@ -656,8 +656,11 @@ fn Watcher.list_as_held(edit self, top: Str, id: FolderId) {
   var remark = "not furnished yet: it may be part of a copy that's still going on"
   if @tree.asking.has(id) {
     if @catalog?.fits(top).is_empty() == true { remark.add(", and no template fits") }
-    if @is_bringing_request(id) {
-      remark.add(". Its request came with the folder, so save that again once the copy has ended")
+    match @warning_time(id) {
+      some(time) if time > @heard_at => @agenda.call(id, time)
+      some(_) =>
+        remark.add(". Its request came with the folder, so save that again once the copy has ended")
+      none => {}
     }
 
     @remark_on(id, :folders, remark)
