@@ -24,7 +24,10 @@ README.md gives the limits of what the watcher can tell.
 12. A change of details never overwrites an edited form, puts back a deleted one, or puts anything
     outside its folder.
 13. Sheets and templates never set each other off without end.
-14. Meeting a request never overwrites, renames or removes anything that was in the folder.
+14. Meeting a request never overwrites, renames or removes anything that was in the folder. There
+    are two exceptions. A furnished folder that's moved or renamed to fit another template changes
+    over as it would with no request. And a sheet that a requested template brings counts like any
+    other, so untouched forms in the furnished folders below it get its details.
 15. Each request is soon either met or in the report, also while a copy goes on elsewhere.
 16. No two watchers run on trees that overlap.
 
@@ -91,8 +94,6 @@ README.md gives the limits of what the watcher can tell.
   drop is left as it is, and is listed, until it's what that template gives.
 - A request that was met doesn't ask again, unless it's saved again or restored, or is put back
   after the watcher has seen it gone.
-- A sheet that comes with a requested template counts like any other, so untouched forms in the
-  furnished folders below it then get its details.
 
 **Busy folders**
 - Any change in a folder, at any depth, keeps it from being quiet for the settle time.

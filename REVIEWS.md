@@ -1,4 +1,6 @@
 # Reviews
+Bugs 1, 5, 6 and 9 have since been fixed. The owner has settled gaps 1 and 2, since a request that
+comes with its folder no longer counts, and has let bug 2 and gap 3 stand. The rest are open.
 
 ## 2027-01-09, at a350f32
 I read all the code, and ran the built program on a real disk, as root. I tried requests with copies,
