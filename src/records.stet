@@ -135,12 +135,13 @@ pub fn Record.apply(edit self, step: Step) {
     @removed.last() is some(kept) and identical(kept.record, inner.value)
   }
 
-  if step.inner is some(inner) { @keep_or_hand_on(step, inner.value) }
   if step.kind is :withdraw {
     _ = @items.swap_remove(step.key)
+    if step.inner is some(inner) { @keep_removed(step.key, step.item, inner.value) }
     return
   }
 
+  if step.inner is some(inner) { @forget_removed(inner.value) }
   if step.kind is :add | :move { @displace(step.item.path) }
   if step.kind is :move and @items.get(step.key) is some(before) {
     @move_contents(before.path, step.item.path)
@@ -149,13 +150,12 @@ pub fn Record.apply(edit self, step: Step) {
   @place(step.key, step.item)
 }
 
-fn Record.keep_or_hand_on(edit self, step: Step, inner: Record) {
-  if step.kind is not :withdraw { return @forget_removed(inner) }
+fn Record.keep_removed(edit self, key: Str, subfolder: Item, inner: Record) {
   @removed.push(Removed {
     template: @template,
-    key: step.key.trim_start_chars("/"),
-    stamp: step.item.stamp,
-    path: step.item.path,
+    key: key.trim_start_chars("/"),
+    stamp: subfolder.stamp,
+    path: subfolder.path,
     record: inner,
   })
 }
