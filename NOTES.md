@@ -160,7 +160,7 @@ README.md gives the limits of what the watcher can tell.
   doesn't pass just because its owner's template was renamed or removed, or no longer fits.
 - An inner folder that the watcher removes and makes again goes on as if it had stayed, with its
   template and its date. It's known by the template's subfolder, or else by its place or its path.
-  One that a person makes in its place is a new folder.
+  It's a new folder if a person makes it, or if it was an earlier version that removed it.
 - If someone removes an inner folder and makes it again, it doesn't get the forms and subfolders
   that an outer template gives too, since those count as deleted. It gets its template's others.
 - If a person made the inner folder, each shared form or subfolder that it lacks and that another
