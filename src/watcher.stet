@@ -224,8 +224,9 @@ fn Watcher.forget_removed(edit self, changes: [unix.Change]) {
   if changes.any(it => it.is_folder and it.kind is :moved_away | :moved_here) { return }
   for change in changes {
     if not change.is_folder or change.kind is not :removed { continue }
-    for (_, id) in @tree.folders_from(system.decode_file_name(change.name)) {
-      if id.born is not none { continue }
+    for (path, id) in @tree.folders_from(system.decode_file_name(change.name)) {
+      // Until a step has been concluded, a power cut could still undo it.
+      if id.born is not none or @is_in_pending_step(path, id) { continue }
       @census.forget(id)
       _ = @newcomers.swap_remove(id)
       @book.forget(id) catch e { Log.line("{e}") }
@@ -517,7 +518,9 @@ fn Watcher.attend_to(edit self, id: FolderId) {
   }
 
   @census.note_path(id, path)
-  if @is_being_remade(path, id) { return @agenda.call(id, @settled_time()) }
+
+  // A subfolder that's made again gets its record only as that step is concluded.
+  if @is_in_pending_step(path, id) { return @agenda.call(id, @settled_time()) }
 
   // A step that was cut short is finished even if no template applies now, since its draft may hold
   // someone's work.
@@ -551,11 +554,12 @@ fn Watcher.attend_to(edit self, id: FolderId) {
   }
 }
 
-// A subfolder that's made again gets its record only once that step has been concluded.
-fn Watcher.is_being_remade(self, path: Str, id: FolderId) -> Bool {
+// Whether this is a furnished subfolder that a step is removing or making again.
+fn Watcher.is_in_pending_step(self, path: Str, id: FolderId) -> Bool {
   names.ancestors(path).any(above => {
     step = @book.records.get(@known_id(above))?.pending else return false
-    step.kind is :add and step.inner is not none and step.item.origin == :subfolder(id)
+    inner = step.inner else return false
+    if step.kind is :add { step.item.origin == :subfolder(id) } else { inner.value.folder == id }
   })
 }
 
