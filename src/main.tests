@@ -1,5 +1,6 @@
 // These tests run the real main on a simulated machine, and play the people who use its folders.
 import file_details
+import sim
 import server/scenarios {
   HostProcess, main_host, read_file, read_file_bytes, run_command, start_command, wait,
 }
@@ -4176,8 +4177,10 @@ test "at any pace of copying, the report is as prompt as it is with none" (
   settle: SettleTime,
   has_requests: Bool,
   is_archive_old: Bool,
+  is_disk_slow: Bool,
 ) with scenarios {
   set_time_limit(120s)
+  if not is_disk_slow { sim.set_max_delay(0ms) }
   with_signed_roof(1ms * settle, if is_archive_old { [("Archive/", "")] } else { [] }, () => {
     var copier = Copier {
       pause: 1ms * pause,
@@ -4186,8 +4189,9 @@ test "at any pace of copying, the report is as prompt as it is with none" (
 
     _ = copier.go_on(copier.pause * 100, () => false)
 
-    // With no copy, a change takes the settle time and a moment.
-    limit = 1ms * settle + 250ms
+    // With no copy, a change takes the settle time and a moment. On a disk whose calls take 2 ms,
+    // it also waits for the copy's turns in the same round.
+    limit = 1ms * settle + if is_disk_slow { 1s } else { 250ms }
     for _ in 0..3 {
       ask_and_revise()
       expect copier.go_on(limit, are_both_listed)
