@@ -4,32 +4,28 @@
 None.
 
 ## Rules that must always hold
-README.md gives the limits of what the watcher can tell.
+"Limits" in README.md lists the cases in which the watcher is known to fall short of these.
 
-1. A form that someone has edited is never overwritten or removed, whichever template it came from.
-2. A form that someone has deleted is never put back, by any template. Nor does it come back because
-   its folder was copied, moved, restored or remade by the watcher.
+1. Nobody's work is overwritten or removed, by any template or change of details. That goes for a
+   form that someone has edited, and for their own files.
+2. A form or a subfolder that someone has deleted is never put back, by any template. It doesn't come
+   back because a template was rearranged or details changed, or because its folder was copied,
+   moved, restored or remade by the watcher.
 3. A folder that's being copied or moved in isn't furnished.
-4. Folders that a template made never trigger templates without end.
-5. A folder isn't furnished until it has its real name.
-6. After a rename or a template revision, each form is soon either up to date or in the report,
-   however busy its folder is.
-7. Renaming or moving things in a template never puts back a form or a subfolder that someone
-   deleted.
-8. An untouched form that its template still has is never lost from a folder.
-9. Nobody's own files are overwritten or removed.
-10. The report never calls a form that nested templates share edited or deleted unless it is.
-11. A form gets details only from its furnished folder's sheet and those above, never from another
-    site's or job's.
-12. A change of details never overwrites an edited form, puts back a deleted one, or puts anything
-    outside its folder.
-13. Sheets and templates never set each other off without end.
-14. Meeting a request never overwrites, renames or removes anything that was in the folder. There
+4. A folder isn't furnished until it has its real name.
+5. Templates never set off one another without end, whether by the folders or the sheets they make.
+6. Nothing is put off in silence. After a rename or a revision each form is soon either up to date or
+   in the report, however busy its folder is. Each request is soon either met or in the report, also
+   while a copy goes on elsewhere.
+7. An untouched form that its template still has is never lost from a folder.
+8. The report never calls a form that nested templates share edited or deleted unless it is.
+9. A form gets details only from its furnished folder's sheet and those above, never from another
+   site's or job's. No detail puts anything outside that folder.
+10. Meeting a request never overwrites, renames or removes anything that was in the folder. There
     are two exceptions. A furnished folder that's moved or renamed to fit another template changes
     over as it would with no request. And a sheet that a requested template brings counts like any
     other, so untouched forms in the furnished folders below it get its details.
-15. Each request is soon either met or in the report, also while a copy goes on elsewhere.
-16. No two watchers run on trees that overlap.
+11. No two watchers run on trees that overlap.
 
 ## Other rules
 **Which folders are furnished**
@@ -43,23 +39,18 @@ README.md gives the limits of what the watcher can tell.
   listed meanwhile. It's part of a copy if they have files outside the folders that were named in
   that way, even if its new name took it out of them.
 - Of a new tree of empty folders, only the innermost are fresh.
-- A copy of a furnished folder isn't kept up to date, unless someone asks for it afterwards.
-- Folders that were there before the first run aren't furnished or listed without a request. But one
-  that was empty and unnamed then counts as a new one.
+- A folder that was empty and unnamed before the first run counts as a new one.
 - A folder that's made while the watcher is stopped is furnished only if it's still empty.
-- A folder that was judged a copy or a move stays one, until a request in it is met.
-- New folders that arrive inside a copy or a move are part of it, even if they're empty.
+- A folder that was judged a copy or a move stays one until a request in it is met, even if it's a
+  copy of a furnished folder. New folders that arrive inside it are part of it, even empty ones.
 - An empty folder that turns up just as files begin to be written anywhere in the tree isn't judged
   until that writing stops, since some copiers make their folders first. Writing has stopped once
-  its files are closed and its folder is quiet, along with any folders that turned up with it. But
-  writing in an old folder that was already being written to can't be told from what went before.
-- A new folder doesn't wait for any other writing near it. A wait for a copy has no limit, and is in
-  the report.
-- A folder doesn't wait for the names of those above it.
-- The watcher runs, with no warning, where it can't see others' open files or times of birth.
+  its files are closed and its folder is quiet, along with any folders that turned up with it. That
+  wait has no limit.
 - A file that's moved in from outside the tree counts as being written.
-- A document that's open in an editor doesn't count as being written, and nor does its lock file.
-  Nor do more writes to a file, such as a log, that had gone quiet but stayed open.
+- A document that has a lock file beside it (see "Forms") doesn't count as being written, and nor
+  does the lock file. Nor do more writes to a file, such as a log, that had gone quiet but
+  stayed open.
 - What a file manager leaves behind, such as .DS_Store or Thumbs.db, doesn't count as contents.
 - A fresh folder that no template fits keeps waiting for as long as it's empty or unnamed. Once it
   has both a name and contents, it's furnished only on request.
@@ -70,8 +61,9 @@ README.md gives the limits of what the watcher can tell.
 **Requests**
 - A request is a plain file, so a link isn't one. In a template it's a form like any other, and is a
   request only where it's put. Anywhere else in Templates it means nothing.
-- A request waits for all that a fresh folder does: a real name, the end of a copy, quiet, closed
-  files, the templates and its sheets. A folder that's never quiet is listed after five settle times.
+- A request waits for a real name, the templates and its sheets. In a folder that has never been
+  furnished it also waits for the end of a copy, for quiet and for closed files, and is listed after
+  five settle times if the folder is never quiet. In a furnished one it waits only as an update does.
 - A move from the same disk ends at once. A copy ends when its folder is judged, so a request that's
   put in sooner came with the folder. That includes one in a new folder that isn't fresh yet. Until
   then it's "not furnished yet", and after five settle times the remark says "came with the folder".
@@ -79,13 +71,11 @@ README.md gives the limits of what the watcher can tell.
   permissions, or the folder has been in the trash. A second request beside it counts.
 - In a restored tree, a request counts only if its folder is found again, and had none that came
   with it. If .furnish/census alone is lost, none that's there at the next start counts.
-- A copy that an earlier version judged isn't known to have come with its request, so that counts.
-- It doesn't give a folder that a template made the template of a folder above it (rule 4).
-- It isn't met in a furnished folder whose record is lost, since any form that's missing may have
-  been deleted (rule 2). If all of .furnish is lost but the report is still there, each folder that
-  has a request at the next start is taken for such a one.
-- It isn't met while the folder has a .furnish-draft, as a copy may, since that would be removed
-  (rule 14). That's under Problems.
+- A request doesn't give a folder that a template made the template of a folder above it (rule 5).
+- If all of .furnish is lost but the report is still there, each folder that has a request at the
+  next start is taken for a furnished one whose record is lost, so its requests are refused (rule 2).
+- A request isn't met while the folder has a .furnish-draft, as a copy may, since that would be
+  removed (rule 10). That's under Problems.
 - It counts as contents when a new folder is judged, but it doesn't put a fresh folder in use.
 - In a folder that's being kept up to date it's already met, and brings nothing back. So it isn't
   listed, even if it came back with that folder from outside ROOT.
@@ -107,11 +97,12 @@ README.md gives the limits of what the watcher can tell.
 **Forms**
 - A form is untouched if it has exactly the bytes that the watcher wrote. So one that's restored
   from the trash, or whose edit is undone, is updated again.
+- A file that already has a form's name stands in for that form from then on, even in a fresh folder.
 - A form that someone renames or moves counts as deleted. A deleted subfolder isn't put back, even
   for a new form.
-- A file that already has a form's name stands in for that form from then on.
-- A form that's open for writing, or has an editor's lock file beside it, waits until it's closed.
-  So does one of which Linux won't say, as on a network mount.
+- A form that's open for writing waits until it's closed. So does one of which Linux won't say, as on
+  a network mount, and one that has any of three lock files beside it: LibreOffice's `.~lock.NAME#`,
+  Microsoft Office's `~$NAME` and Vim's `.NAME.swp`.
 - A subfolder is renamed with everything in it, once nothing in it is open. It's removed only if
   empty. One that a person made before the template had it keeps its name, and is in the report.
 - A subfolder that someone makes in place of one of the template's is taken for that one.
@@ -134,7 +125,6 @@ README.md gives the limits of what the watcher can tell.
 - A revision that drops a form removes its untouched copies.
 - Forms with the same contents are told apart by their files, and failing that by their places and
   names. A form whose contents changed is known by its place, its filled-in path or its file name.
-- When it's unclear which form is which, a folder gets the doubtful one.
 - A dropped form or subfolder that someone had deleted stays deleted if its template gets it again.
 - A folder's template is chosen again when its path changes. If it's another one, the old template's
   untouched forms make way for the new one's. A deleted form also stands for one of the new
@@ -148,8 +138,7 @@ README.md gives the limits of what the watcher can tell.
   mended.
 
 **Nested templates**
-- Where they give the same path, that's one form or subfolder. It belongs to the template that put
-  it there for as long as that one gives the path, and then passes to another as in a revision.
+- A subfolder that they both give is one subfolder, and passes from one to another as a form does.
 - A template that renames a shared form leaves the file to the others, and gets a new one under the
   new name. But if the form was edited or deleted, it gets none, and that's in the report.
 - A shared subfolder stays where it is with people's files, and the template that renames it gets a
@@ -160,7 +149,7 @@ README.md gives the limits of what the watcher can tell.
   doesn't pass just because its owner's template was renamed or removed, or no longer fits.
 - An inner folder that the watcher removes and makes again goes on as if it had stayed, with its
   template and its date. It's known by the template's subfolder, or else by its place or its path.
-  It's a new folder if a person makes it, or if it was an earlier version that removed it.
+  It's a new folder if a person makes it.
 - If someone removes an inner folder and makes it again, it doesn't get the forms and subfolders
   that an outer template gives too, since those count as deleted. It gets its template's others.
 - If a person made the inner folder, each shared form or subfolder that it lacks and that another
@@ -178,7 +167,7 @@ README.md gives the limits of what the watcher can tell.
 - A template's sheet has to be quiet like any other, so the forms that come with it get its details
   one settle time later.
 - A form is a sheet if it has that name with no details filled in, or still has it from before. A
-  detail may not give a form or a subfolder that name (rule 13), so it's listed as not allowed.
+  detail may not give a form or a subfolder that name (rule 5), so it's listed as not allowed.
 - A form that an outer template puts in an inner folder gets the outer folder's details, and its
   missing values are listed under the outer folder. A shared form goes by its owner.
 - For missing values, a subfolder is untouched whatever is in it, and a form even while it's open.
@@ -190,5 +179,4 @@ README.md gives the limits of what the watcher can tell.
   restored one at its old path. A single folder that's restored counts as a copy.
 - Which tree a watcher is on goes by where its ROOT leads. One that a link in ROOT points to is a
   separate tree, since that link isn't followed.
-- A report that's deleted is written again when it next changes, or at the next start.
 - A damaged record stops the watcher from starting. A folder whose record is lost is left as it is.
