@@ -5,22 +5,38 @@ import server/scenarios {
   HostProcess, main_host, read_file, read_file_bytes, run_command, start_command, wait,
 }
 
-const template_files: List<(Str, [u8])> = [
-  ("root/Templates/Inspection/applies-to.txt", `{{site}}/Inspections/{{number}} {{subject}}`),
-  (`root/Templates/Inspection/Checklist {{number}}.txt`, `{{subject}} at {{site}}`),
-  ("root/Templates/Inspection/Photos/Notes.txt", `{{name}}`),
-  ("root/Templates/Delivery/applies-to.txt", `*/Deliveries/*`),
-  ("root/Templates/Delivery/Docket.txt", `{{name}}`),
-  ("root/Quay/Inspections/1 Piles/Sketch.txt", "old"),
-  ("root/Quay/Deliveries/Sand/Weight.txt", "old"),
+const inspection_pattern = `{{site}}/Inspections/{{number}} {{subject}}`
+
+const two_templates: List<(Str, Str)> = [
+  ("Templates/Inspection/applies-to.txt", inspection_pattern),
+  (`Templates/Inspection/Checklist {{number}}.txt`, `{{subject}} at {{site}}`),
+  ("Templates/Inspection/Photos/Notes.txt", `{{name}}`),
+  ("Templates/Delivery/applies-to.txt", `*/Deliveries/*`),
+  ("Templates/Delivery/Docket.txt", `{{name}}`),
+  ("Quay/Inspections/1 Piles/Sketch.txt", "old"),
+  ("Quay/Deliveries/Sand/Weight.txt", "old"),
 ]
 
 // Long enough for the watcher to do all that it's going to.
 const a_while = 20s
 
-fn with_machine(scene: fn()) {
-  scenarios.run(main, autostart: false, files: template_files, scene)
+// Plays the scene on a machine whose root has these entries, and no watcher yet. One whose path
+// ends in a slash is a folder, and a later file takes the place of an earlier one with its path.
+fn with_tree(entries: [(Str, Str)], scene: fn()) {
+  files = entries.filter(it => not it.0.ends_with("/")).map(it => ("root/{it.0}", it.1))
+  scenarios.run(main, autostart: false, files: files.map(it => (it.0[..], it.1.bytes)), () => {
+    put_in("", entries.filter(it => it.0.ends_with("/")))
+    scene()
+  })
 }
+
+// The same, but with a watcher whose settle time is one second.
+fn with_watched_tree(entries: [(Str, Str)], scene: fn(HostProcess)) {
+  with_tree(entries, () => scene(start_watcher(quick_settle)))
+}
+
+// Starts with templates for inspections and deliveries, and one old folder of each kind.
+fn with_machine(scene: fn()) { with_tree(two_templates, scene) }
 
 fn start_watcher(options: Str = "") -> HostProcess {
   process = start_command("root {options}")
@@ -55,6 +71,14 @@ fn write(path: Str, text: Str) {
     if path.has('/') { root.make_folders(names.parent(path)) }
     root.save(path, text)
   })
+}
+
+// Makes each entry below `folder`. One whose path ends in a slash is a subfolder.
+fn put_in(folder: Str, entries: [(Str, Str)]) {
+  for (path, text) in entries {
+    at = names.join(folder, path.trim_suffix("/"))
+    if path.ends_with("/") { make(at) } else { write(at, text) }
+  }
 }
 
 // The files below a folder, as "name=contents".
@@ -739,11 +763,7 @@ fn with_inspections(files: [(Str, Str)], folders: [Str], scene: fn(HostProcess))
   with_machine(() => {
     for path in [`Checklist {{number}}.txt`, "Photos"] { remove("Templates/Inspection/{path}") }
     remove("Quay/Inspections/1 Piles")
-    for (path, text) in files {
-      at = "Templates/Inspection/{path.trim_suffix("/")}"
-      if path.ends_with("/") { make(at) } else { write(at, text) }
-    }
-
+    put_in("Templates/Inspection", files)
     process = start_watcher()
     for name in folders { make("Quay/Inspections/{name}") }
     wait(a_while)
@@ -1443,24 +1463,19 @@ test "however templates trigger one another and their tree is renamed, it comes 
 // for their sites.
 const quick_settle = "--settle 1s"
 
-fn write_in_template(template: Str, files: [(Str, Str)]) {
-  for (path, text) in files {
-    at = "Templates/{template}/{path.trim_suffix("/")}"
-    if path.ends_with("/") { make(at) } else { write(at, text) }
-  }
-}
+const empty_sites: List<(Str, Str)> = [
+  ("Templates/Inspection/applies-to.txt", inspection_pattern),
+  ("Templates/Inspection/Sign-off.txt", `Inspection {{name}}`),
+  ("Templates/Inspection/Photos/", ""),
+  ("Quay/Inspections/", ""),
+  ("Mill/Videos/", ""),
+]
 
-// With no `site_files`, there's no template for sites.
+// Starts with two sites that have no jobs. With no `site_files`, there's no template for sites.
 fn with_sites(site_files: [(Str, Str)], scene: fn(HostProcess)) {
-  files: List<(Str, [u8])> = [
-    ("root/Templates/Inspection/applies-to.txt", `{{site}}/Inspections/{{number}} {{subject}}`),
-    ("root/Templates/Inspection/Sign-off.txt", `Inspection {{name}}`),
-  ]
-  scenarios.run(main, autostart: false, files: files, () => {
-    for path in ["Templates/Inspection/Photos", "Quay/Inspections", "Mill/Videos"] { make(path) }
+  with_tree(empty_sites, () => {
     if not site_files.is_empty() {
-      write_in_template("Site", site_files)
-      write("Templates/Site/applies-to.txt", `{{site}}`)
+      put_in("Templates/Site", site_files + [("applies-to.txt", `{{site}}`)])
     }
 
     scene(start_watcher(quick_settle))
@@ -2143,22 +2158,18 @@ fn sheet_in(folder: Str) -> Text { names.join(folder, "Form details.txt") }
 fn job(name: Str, site: Str = "Quay") -> Text { "{site}/Inspections/{name}" }
 fn form_in(folder: Str) -> Text? { text_of("{folder}/Sign-off.txt") }
 
-// `files` are written before the first run.
-fn with_sheets(files: [(Str, Str)], scene: fn(HostProcess)) {
-  inspection: List<(Str, [u8])> = [
-    ("root/Templates/Inspection/applies-to.txt", `{{site}}/Inspections/{{number}} {{subject}}`),
-    ("root/Templates/Inspection/Sign-off.txt", `{{client}} at {{address}}`),
-    ("root/Templates/Inspection/Notes.txt", `{{name}}`),
-    ("root/Quay/Form details.txt", harbour),
-  ]
-  scenarios.run(main, autostart: false, files: inspection, () => {
-    for path in ["Quay/Inspections", "Mill/Inspections"] { make(path) }
-    for (path, text) in files {
-      if path.ends_with("/") { make(path.trim_suffix("/")) } else { write(path, text) }
-    }
+const site_with_sheet: List<(Str, Str)> = [
+  ("Templates/Inspection/applies-to.txt", inspection_pattern),
+  ("Templates/Inspection/Sign-off.txt", `{{client}} at {{address}}`),
+  ("Templates/Inspection/Notes.txt", `{{name}}`),
+  ("Quay/Form details.txt", harbour),
+  ("Quay/Inspections/", ""),
+  ("Mill/Inspections/", ""),
+]
 
-    scene(start_watcher(quick_settle))
-  })
+// Quay's sheet gives a client and an address. `files` are there before the first run too.
+fn with_sheets(files: [(Str, Str)], scene: fn(HostProcess)) {
+  with_watched_tree(site_with_sheet + files, scene)
 }
 
 fn make_all(paths: [Text]) {
@@ -2809,25 +2820,20 @@ const old_6_contents: List<Text> = ["Photos/", "Photos/b.jpg=b", "Sign-off.txt=m
 
 fn request_in(folder: Str) -> Text { names.join(folder, "Furnish me") }
 
-// `files` are written before the first run too.
-fn with_old_jobs(files: [(Str, Str)], scene: fn(HostProcess)) {
-  given: List<(Str, [u8])> = [
-    ("root/Templates/Inspection/applies-to.txt", `{{site}}/Inspections/{{number}} {{subject}}`),
-    (`root/Templates/Inspection/Checklist {{number}}.txt`, `{{subject}} for {{client}}`),
-    ("root/Templates/Inspection/Sign-off.txt", `{{name}}`),
-    ("root/Quay/Form details.txt", "client: Harbour Board"),
-    ("root/Quay/Inspections/5 Old/a.jpg", "a"),
-    ("root/Quay/Inspections/6 Old/Photos/b.jpg", "b"),
-    ("root/Quay/Inspections/6 Old/Sign-off.txt", "mine"),
-  ]
-  scenarios.run(main, autostart: false, files: given, () => {
-    make("Templates/Inspection/Photos")
-    for (path, text) in files {
-      if path.ends_with("/") { make(path.trim_suffix("/")) } else { write(path, text) }
-    }
+const old_jobs: List<(Str, Str)> = [
+  ("Templates/Inspection/applies-to.txt", inspection_pattern),
+  (`Templates/Inspection/Checklist {{number}}.txt`, `{{subject}} for {{client}}`),
+  ("Templates/Inspection/Sign-off.txt", `{{name}}`),
+  ("Templates/Inspection/Photos/", ""),
+  ("Quay/Form details.txt", "client: Harbour Board"),
+  ("Quay/Inspections/5 Old/a.jpg", "a"),
+  ("Quay/Inspections/6 Old/Photos/b.jpg", "b"),
+  ("Quay/Inspections/6 Old/Sign-off.txt", "mine"),
+]
 
-    scene(start_watcher(quick_settle))
-  })
+// Quay has two jobs from before the first run. `files` are there by then too.
+fn with_old_jobs(files: [(Str, Str)], scene: fn(HostProcess)) {
+  with_watched_tree(old_jobs + files, scene)
 }
 
 // Plays the scene with the watcher running, and with it stopped for each of the coordinator's
@@ -2985,7 +2991,7 @@ test "a request is met by a template that's made later, unless it was taken back
     for site in ["Mill", "Quay"] { coordinator.ask(site) }
     expect remark_on("Mill") == no_fit_remark and remark_on("Quay") == no_fit_remark
     coordinator.take_back("Mill")
-    for (path, text) in site_template[..2] { write(path, text) }
+    put_in("", site_template[..2])
     expect files_after_a_while("Mill").is_empty() and is_report_empty()
     expect text_of("Quay/Contacts.txt") == "Harbour Board"
   })
@@ -3170,7 +3176,7 @@ test "a request that changes a folder's template leaves the old one's forms as t
     coordinator.ask(roof)
     expect remark_on(roof) == "{lapsed_remark}, and no template fits"
 
-    write_in_template("Visit", [
+    put_in("Templates/Visit", [
       ("applies-to.txt", "*/*/*"),
       ("Notes.txt", "v"),
       ("Permit.txt", "v"),
@@ -3340,7 +3346,7 @@ test "whatever fails while a request changes a folder's template, its old forms 
     make_all([roof])
     before = all_in(roof)
     remove("Templates/Inspection")
-    write_in_template("Visit", [("applies-to.txt", "*/*/*"), ("A.txt", "v"), ("Sign-off.txt", "v")])
+    put_in("Templates/Visit", [("applies-to.txt", "*/*/*"), ("A.txt", "v"), ("Sign-off.txt", "v")])
     write(request_in(roof), "")
     by_hand(root => root.sync_tree())
     simulate(() => wait(5s))
