@@ -20,6 +20,10 @@ const two_templates: List<(Str, Str)> = [
 // Long enough for the watcher to do all that it's going to.
 const a_while = 20s
 
+// The watcher's options, for a settle time of three seconds or of one.
+const usual_settle = ""
+const quick_settle = "--settle 1s"
+
 // Plays the scene on a machine whose root has these entries, and no watcher yet. One whose path
 // ends in a slash is a folder, and a later file takes the place of an earlier one with its path.
 fn with_tree(entries: [(Str, Str)], scene: fn()) {
@@ -38,7 +42,7 @@ fn with_watched_tree(entries: [(Str, Str)], scene: fn(HostProcess)) {
 // Starts with templates for inspections and deliveries, and one old folder of each kind.
 fn with_machine(scene: fn()) { with_tree(two_templates, scene) }
 
-fn start_watcher(options: Str = "") -> HostProcess {
+fn start_watcher(options: Str = usual_settle) -> HostProcess {
   process = start_command("root {options}")
   wait(a_while)
   expect process.exit_code() is none
@@ -55,6 +59,17 @@ fn with_watcher(scene: fn()) {
 fn stop(process: HostProcess) {
   process.signal(:term)
   expect process.wait_for_exit(1s) == 143
+}
+
+fn kill(process: HostProcess) {
+  process.signal(:kill)
+  _ = process.wait_for_exit(1m)
+}
+
+// Lets the watcher work for that long, while its disk fails, it crashes or the power is cut.
+fn wait_with_faults(time: Duration) {
+  by_hand(root => root.sync_tree())
+  simulate(() => wait(time))
 }
 
 // Does something in the root, as another program would.
@@ -453,8 +468,7 @@ test "templates that trigger each other come to an end, whatever restarts there 
     make("Hen")
     for seconds in 3..8 {
       wait(1s * seconds)
-      process.signal(:kill)
-      _ = process.wait_for_exit(1s)
+      kill(process)
       process = start_command("root")
     }
 
@@ -613,11 +627,8 @@ test "whatever fails while it works, the forms end up right and the edit is kept
     write("Quay/Inspections/1 Old/Photos/Notes.txt", "mine")
     rename("Quay/Inspections/1 Old", "Quay/Inspections/3 Eaves")
     make(roof)
-    by_hand(root => root.sync_tree())
-    simulate(() => wait(a_while))
-
-    process.signal(:kill)
-    _ = process.wait_for_exit(1m)
+    wait_with_faults(a_while)
+    kill(process)
     _ = start_watcher()
     expect files_in(roof) == roof_forms
     expect files_in("Quay/Inspections/3 Eaves")
@@ -771,14 +782,6 @@ fn with_inspections(files: [(Str, Str)], folders: [Str], scene: fn(HostProcess))
   })
 }
 
-// Tries a change both while the watcher is running and while it's stopped.
-fn rearrange(process: HostProcess, change: fn()) {
-  is_stopped = each(false, true)
-  if is_stopped { stop(process) }
-  change()
-  if is_stopped { _ = start_watcher() } else { wait(a_while) }
-}
-
 fn rename_in_template(from: Str, to: Str) {
   rename("Templates/Inspection/{from}", "Templates/Inspection/{to}")
 }
@@ -790,8 +793,9 @@ const numbered_forms: List<(Str, Str)> = [
 
 test "renumbered forms get their new names, and a deleted one stays deleted" with scenarios {
   with_inspections(numbered_forms, ["1 A", "2 B"], process => {
+    var coordinator = coordinator_of(process, usual_settle)
     remove("Quay/Inspections/1 A/Form 2.txt")
-    rearrange(process, () => {
+    coordinator.change(() => {
       rename_in_template("Form 2.txt", "Form 3.txt")
       rename_in_template("Form 1.txt", "Form 2.txt")
       write("Templates/Inspection/Form 1.txt", "Induction")
@@ -809,8 +813,9 @@ test "renumbered forms get their new names, and a deleted one stays deleted" wit
 
 test "two forms can trade names, even where one was deleted" with scenarios {
   with_inspections(numbered_forms, ["1 A", "2 B"], process => {
+    var coordinator = coordinator_of(process, usual_settle)
     remove("Quay/Inspections/1 A/Form 2.txt")
-    rearrange(process, () => {
+    coordinator.change(() => {
       rename_in_template("Form 1.txt", "Spare")
       rename_in_template("Form 2.txt", "Form 1.txt")
       rename_in_template("Spare", "Form 2.txt")
@@ -840,9 +845,10 @@ test "numbered subfolders keep their own checklists, whether deleted, signed or 
     ("After/Checklist.txt", `After the pour: {{subject}}`),
   ]
   with_inspections(files, ["1 Slab", "2 Slab", "3 Slab"], process => {
+    var coordinator = coordinator_of(process, usual_settle)
     remove("Quay/Inspections/1 Slab/Before/Checklist.txt")
     write("Quay/Inspections/2 Slab/Before/Checklist.txt", "signed")
-    rearrange(process, () => {
+    coordinator.change(() => {
       rename_in_template("Before", "1 Before")
       rename_in_template("After", "2 After")
     })
@@ -858,8 +864,9 @@ test "numbered subfolders keep their own checklists, whether deleted, signed or 
 
 test "forms with the same name and contents stay in their own subfolders" with scenarios {
   with_inspections([("In/Log.txt", `{{name}}`), ("Out/Log.txt", `{{name}}`)], ["1 A"], process => {
+    var coordinator = coordinator_of(process, usual_settle)
     remove("Quay/Inspections/1 A/In/Log.txt")
-    rearrange(process, () => {
+    coordinator.change(() => {
       rename_in_template("In", "1 In")
       rename_in_template("Out", "2 Out")
     })
@@ -879,7 +886,8 @@ fn with_photos(scene: fn(HostProcess)) {
 
 test "a renamed subfolder takes its pictures along, and stays deleted where it was" with scenarios {
   with_photos(process => {
-    rearrange(process, () => rename_in_template("Photos", "Site photos"))
+    var coordinator = coordinator_of(process, usual_settle)
+    coordinator.change(() => rename_in_template("Photos", "Site photos"))
     expect all_in("Quay/Inspections/1 Roof").is_empty()
     expect all_in(roof) == ["Site photos/", "Site photos/a.jpg=mine"]
     write("Templates/Inspection/Site photos/Index.txt", "index")
@@ -890,7 +898,8 @@ test "a renamed subfolder takes its pictures along, and stays deleted where it w
 
 test "removing one subfolder and making another isn't a rename" with scenarios {
   with_photos(process => {
-    rearrange(process, () => {
+    var coordinator = coordinator_of(process, usual_settle)
+    coordinator.change(() => {
       remove("Templates/Inspection/Photos")
       make("Templates/Inspection/Permits")
     })
@@ -904,8 +913,9 @@ test "removing one subfolder and making another isn't a rename" with scenarios {
 test "a deleted form stays deleted when Word saves its template, and leaves the old version behind"
     with scenarios {
   with_inspections([("Permit.txt", "first")], ["1 A", "2 B"], process => {
+    var coordinator = coordinator_of(process, usual_settle)
     remove("Quay/Inspections/1 A/Permit.txt")
-    rearrange(process, () => {
+    coordinator.change(() => {
       write("Templates/Inspection/~WRD0000.tmp", "second")
       rename_in_template("Permit.txt", "~WRL0001.tmp")
       rename_in_template("~WRD0000.tmp", "Permit.txt")
@@ -1412,8 +1422,7 @@ test "however templates trigger one another and their tree is renamed, it comes 
       match upheaval {
         :kill_after(seconds) => {
           wait(1s * seconds + 100ms)
-          process.signal(:kill)
-          _ = process.wait_for_exit(1s)
+          kill(process)
           process = start_command("root")
         }
         :touch_templates => {
@@ -1458,10 +1467,6 @@ test "however templates trigger one another and their tree is renamed, it comes 
     }
   })
 }
-
-// The tests from here on have a settle time of one second, and small templates for inspections and
-// for their sites.
-const quick_settle = "--settle 1s"
 
 const empty_sites: List<(Str, Str)> = [
   ("Templates/Inspection/applies-to.txt", inspection_pattern),
@@ -1825,20 +1830,36 @@ const inspection_form = "Templates/Inspection/Sign-off.txt"
 
 fn sign_off(site: Str) -> Text { "{site}/{pre_start}/Sign-off.txt" }
 
-// Makes changes to the templates, either all while the watcher runs or each while it's stopped.
-type Coordinator { process: HostProcess, stops_watcher: Bool }
+// Makes changes, either all while the watcher runs or each while it's stopped.
+type Coordinator { process: HostProcess, stops_watcher: Bool, options: Text = quick_settle }
 
+// The test is run once for each of the two ways.
+fn coordinator_of(process: HostProcess, options: Str = quick_settle) -> Coordinator {
+  Coordinator { process, stops_watcher: each(false, true), options }
+}
+
+// Returns once the watcher has caught up.
 fn Coordinator.change(edit self, change: fn()) {
-  if @stops_watcher { stop(@process) }
+  if @stops_watcher { return @while_stopped(change) }
   change()
-  if @stops_watcher { @process = start_watcher(quick_settle) } else { wait(a_while) }
+  wait(a_while)
+}
+
+fn Coordinator.while_stopped(edit self, change: fn()) {
+  stop(@process)
+  change()
+  @process = start_watcher(@options)
+}
+
+fn Coordinator.restart(edit self) {
+  @while_stopped(() => {})
 }
 
 fn with_pre_starts(files: [(Str, Str)], sites: [Str], scene: fn(edit Coordinator)) {
   with_sites([("{pre_start}/", "")] + files, process => {
     for site in sites { make(site) }
     wait(a_while)
-    var coordinator = Coordinator { process, stops_watcher: each(false, true) }
+    var coordinator = coordinator_of(process)
     scene(edit coordinator)
   })
 }
@@ -2107,11 +2128,8 @@ test "whatever fails while a form passes to another template, it's neither lost 
     wait(a_while)
     remove(sign_off("Dock"))
     rename(site_form, "Templates/Site/{pre_start}/Approval.txt")
-    by_hand(root => root.sync_tree())
-    simulate(() => wait(5s))
-
-    process.signal(:kill)
-    _ = process.wait_for_exit(1m)
+    wait_with_faults(5s)
+    kill(process)
     _ = start_watcher(quick_settle)
     expect files_in("Bank/{pre_start}")
       == ["Approval.txt=Site Bank", "Sign-off.txt=Inspection 00 Pre-start"]
@@ -2257,7 +2275,7 @@ fn change_quay_sheet(is_removed: Bool) {
 test "a job that's moved to another site has that site's details, and none of the first's"
     with scenarios {
   with_sheets([("Mill/Form details.txt", "client: Mill & Co")], process => {
-    var coordinator = Coordinator { process, stops_watcher: each(false, true) }
+    var coordinator = coordinator_of(process)
     moved = job("12 Roof", "Mill")
     make_all([job("12 Roof")])
     coordinator.change(() => rename(job("12 Roof"), moved))
@@ -2276,7 +2294,7 @@ test "names follow their details, and a deleted form stays deleted" with scenari
       (`Templates/Inspection/{{contract}} Permit.txt`, `{{contract}}`),
     ],
     process => {
-      var coordinator = Coordinator { process, stops_watcher: each(false, true) }
+      var coordinator = coordinator_of(process)
       (a, b) = (job("1 A"), job("2 B"))
       make_all([a, b])
       expect all_in(a)[2..] == [`{{contract}} Certs/`, `{{contract}} Permit.txt={{contract}}`]
@@ -2556,7 +2574,7 @@ test "a folder that waits for a sheet still follows its template, and keeps its 
 
 test "a sheet's problems follow its folder, and one doesn't hide another's" with scenarios {
   with_sheets([], process => {
-    var coordinator = Coordinator { process, stops_watcher: each(false, true) }
+    var coordinator = coordinator_of(process)
     make_all([job("1 A")])
     coordinator.change(() => {
       for folder in ["Quay", job("1 A")] { write(sheet_in(folder), " ".repeat(65_537)) }
@@ -2801,11 +2819,8 @@ test "whatever fails while details change, the forms end up right and nothing is
     remove("{b}/Harbour Board Permit")
     write("{b}/Sign-off.txt", "signed")
     write(sheet_in("Quay"), port_trust)
-    by_hand(root => root.sync_tree())
-    simulate(() => wait(5s))
-
-    process.signal(:kill)
-    _ = process.wait_for_exit(1m)
+    wait_with_faults(5s)
+    kill(process)
     _ = start_watcher(quick_settle)
     expect files_in(a)
       == ["Notes.txt=1 A", "Port Trust Permit=permit", "Sign-off.txt=Port Trust at 1 Quay Rd"]
@@ -2840,11 +2855,10 @@ fn with_old_jobs(files: [(Str, Str)], scene: fn(HostProcess)) {
 // changes. One more restart at the end has to change nothing.
 fn with_requests(files: [(Str, Str)], scene: fn(edit Coordinator)) {
   with_old_jobs(files, process => {
-    var coordinator = Coordinator { process, stops_watcher: each(false, true) }
+    var coordinator = coordinator_of(process)
     scene(edit coordinator)
     before = (all_in("Quay"), text_of(names.report))
-    stop(coordinator.process)
-    _ = start_watcher(quick_settle)
+    coordinator.restart()
     expect (all_in("Quay"), text_of(names.report)) == before
   })
 }
@@ -3116,9 +3130,7 @@ test "a request puts nothing back in a folder whose record is lost" with scenari
   with_requests([], (edit coordinator) => {
     coordinator.ask(old_5)
     remove("{old_5}/Sign-off.txt")
-    stop(coordinator.process)
-    remove(each(".furnish", ".furnish/records"))
-    coordinator.process = start_watcher(quick_settle)
+    coordinator.while_stopped(() => remove(each(".furnish", ".furnish/records")))
     expect form_in(old_5) is none and remark_on(old_5).contains("its record is missing")
     coordinator.take_back(old_5)
     for folder in [old_5, old_6] { coordinator.ask(folder) }
@@ -3327,11 +3339,8 @@ test "whatever fails while requests are met, the forms end up there and nothing 
     with scenarios {
   with_old_jobs(site_template, process => {
     for folder in ["Quay", old_6] { write(request_in(folder), "") }
-    by_hand(root => root.sync_tree())
-    simulate(() => wait(5s))
-
-    process.signal(:kill)
-    _ = process.wait_for_exit(1m)
+    wait_with_faults(5s)
+    kill(process)
     _ = start_watcher(quick_settle)
     added: List<Text> = ["Checklist 6.txt=Old for Harbour Board", "Furnish me="]
     expect all_in(old_6) == added + old_6_contents and all_in(old_5) == ["a.jpg=a"]
@@ -3348,11 +3357,8 @@ test "whatever fails while a request changes a folder's template, its old forms 
     remove("Templates/Inspection")
     put_in("Templates/Visit", [("applies-to.txt", "*/*/*"), ("A.txt", "v"), ("Sign-off.txt", "v")])
     write(request_in(roof), "")
-    by_hand(root => root.sync_tree())
-    simulate(() => wait(5s))
-
-    process.signal(:kill)
-    _ = process.wait_for_exit(1m)
+    wait_with_faults(5s)
+    kill(process)
     _ = start_watcher(quick_settle)
     expect all_in(roof) == (before + ["A.txt=v", "Furnish me="]).sorted()
   })
@@ -3417,8 +3423,7 @@ test "a met request brings no deleted form back in its folder's copies" with sce
     }
 
     coordinator.change(() => rename(eight, nine))
-    stop(coordinator.process)
-    coordinator.process = start_watcher(quick_settle)
+    coordinator.restart()
     expect all_in(nine) == five_as_left and remark_on(nine) == came_with_remark
 
     coordinator.ask(nine)
@@ -3992,10 +3997,8 @@ test "whatever fails while a subfolder is removed or made again, nothing is put 
     faulty_step = each(0, 1)
     for step, (from, to) in [(source, spare), (spare, source)] {
       rename(from, to)
-      by_hand(root => root.sync_tree())
-      if step == faulty_step { simulate(() => wait(5s)) }
-      process.signal(:kill)
-      _ = process.wait_for_exit(1m)
+      if step == faulty_step { wait_with_faults(5s) }
+      kill(process)
       process = start_watcher(quick_settle)
       use_up_inodes()
     }
@@ -4042,8 +4045,7 @@ test "a watcher is refused inside another's tree, or around it" with scenarios {
         == ["Checklist {n}.txt=Roof for Harbour Board", "Photos/", "Sign-off.txt={n} Roof"]
     }
 
-    outer.signal(:kill)
-    _ = outer.wait_for_exit(1s)
+    kill(outer)
     expect try_watcher("root/Quay") is not none
     state = read_file_bytes("root/.furnish/census")
     expect try_watcher("root") is none and try_watcher("beside") is not none
@@ -4103,10 +4105,7 @@ test "however watchers start and stop, just those run that have their trees to t
 
           expect [one, other].all(it => running.any((earlier, _) => overlap(it, earlier)))
         }
-        :kill(it) => if running.swap_remove(it) is some(process) {
-          process.signal(:kill)
-          _ = process.wait_for_exit(1s)
-        }
+        :kill(it) => if running.swap_remove(it) is some(process) { kill(process) }
       }
     }
   })
