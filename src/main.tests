@@ -72,9 +72,14 @@ fn wait_with_faults(time: Duration) {
   simulate(() => wait(time))
 }
 
-// Does something in the root, as another program would.
+// Does something in the folder that the root is in, as another program would.
+fn beside_root(deed: fn(io.Folder) fails io.Error) {
+  main_host().run_function(() => deed(io.Folder.open_to_edit(".")) catch e { panic("{e}") })
+}
+
+// The same, in the root.
 fn by_hand(deed: fn(io.Folder) fails io.Error) {
-  main_host().run_function(() => deed(io.Folder.open_to_edit("root")) catch e { panic("{e}") })
+  beside_root(_ => deed(io.Folder.open_to_edit("root")))
 }
 
 fn make(path: Str) { by_hand(root => root.make_folders(path)) }
@@ -173,11 +178,7 @@ test "a wrong root, a wrong option and a second watcher are refused" with scenar
 test "a folder that's moved in isn't furnished, even if it's empty or renamed later"
     with scenarios {
   with_watcher(() => {
-    by_hand(_ => {
-      io.make_folders("outside/2 Roof")
-      io.rename("outside/2 Roof", "root/Quay/Inspections/2 Roof")
-    })
-
+    move_in_empty(roof)
     expect files_after_a_while(roof).is_empty()
     rename(roof, "Quay/Inspections/3 Roof")
     expect files_after_a_while("Quay/Inspections/3 Roof").is_empty()
@@ -487,29 +488,14 @@ test "templates that trigger each other come to an end, whatever restarts there 
 
 type Destination = new_root | same_root
 
-// Puts a copy in place of everything in the tree.
+// Puts a copy in place of everything in the tree. The original is kept out of the way, or the
+// simulated disk would give its inodes to other folders.
 fn restore(destination: Destination) {
-  by_hand(root => {
-    restored = io.Folder.open_or_create("restored")
-    for entry in root.walk("", _ => true) {
-      if entry.stat.kind is :folder {
-        restored.make_folders(entry.name)
-      } else {
-        restored.save(entry.name, root.read(entry.name))
-      }
-    }
-
-    if destination is :new_root {
-      io.rename("root", "lost")
-      return io.rename("restored", "root")
-    }
-
-    io.make_folders("lost")
-    for name in root.list_names() {
-      io.rename("root/{name}", "lost/{name}")
-      io.rename("restored/{name}", "root/{name}")
-    }
-  })
+  copy_tree("root", "backup")
+  lost = "lost at {Clock.now().ms()}"
+  if destination is :same_root { return unpack("backup", [], lost) }
+  move_tree("root", lost)
+  move_tree("backup", "root")
 }
 
 test "in a restored tree, a copy isn't taken for the folder that once had its path" with scenarios {
@@ -1175,8 +1161,7 @@ fn Timetable.add(edit self, errand: Errand, own: Str, start: Int) {
   @is_fresh[own] = errand is :make_folder
 }
 
-fn Timetable.play(self, process: HostProcess) fails io.Error {
-  top = io.Folder.open_to_edit(".")
+fn Timetable.play(self, top: io.Folder, process: HostProcess) fails io.Error {
   var open_files = Map<Text, io.File>(), now = 0
   for (at, act) in @acts.sorted_by(it => it.0) {
     if at > now { _ = tasks.sleep(1s * (at - now)) }
@@ -1214,7 +1199,7 @@ fn check_errands(errands: [(Errand, Site, Second)], mishap: (Mishap, Second)? = 
     }
 
     process = start_watcher()
-    by_hand(_ => timetable.play(process))
+    beside_root(top => timetable.play(top, process))
     report = report_after_a_while()
     for path, is_fresh in timetable.is_fresh {
       expect (read_file("{path}/Docket.txt") is not none) == is_fresh
@@ -2935,11 +2920,7 @@ test "a site's request isn't for the jobs that are already in it" with scenarios
 test "a copy or a move is furnished on request" with scenarios {
   with_requests([], (edit coordinator) => {
     write("{job("1 Copy")}/a.jpg", "a")
-    by_hand(_ => {
-      io.make_folders("outside/2 Move")
-      io.rename("outside/2 Move", "root/Quay/Inspections/2 Move")
-    })
-
+    move_in_empty(job("2 Move"))
     wait(a_while)
     expect listed() == ["Folders left alone (2)", job("1 Copy"), job("2 Move")]
     for name in ["1 Copy", "2 Move"] {
@@ -3389,8 +3370,7 @@ const five_as_left: List<Text> = [
 
 // These paths are below the folder that the root is in.
 fn copy_tree(from: Str, to: Str) {
-  by_hand(_ => {
-    top = io.Folder.open_to_edit(".")
+  beside_root(top => {
     top.make_folders(to)
     for entry in top.walk(from, _ => true) {
       if entry.stat.kind is :folder {
@@ -3402,8 +3382,12 @@ fn copy_tree(from: Str, to: Str) {
   })
 }
 
-fn move_tree(from: Str, to: Str) {
-  by_hand(_ => io.Folder.open_to_edit(".").rename_new(from, to))
+fn move_tree(from: Str, to: Str) { beside_root(top => top.rename_new(from, to)) }
+
+// Makes a folder outside the root, and moves it to `path`.
+fn move_in_empty(path: Str) {
+  beside_root(top => top.make_folders("outside/{names.last(path)}"))
+  move_tree("outside/{names.last(path)}", "root/{path}")
 }
 
 test "a met request brings no deleted form back in its folder's copies" with scenarios {
@@ -3535,11 +3519,7 @@ fn Traveller.meanwhile(edit self, vigil: Vigil, deed: fn()) {
   stop(@process)
   deed()
   if vigil is :census_lost { remove(".furnish/census") }
-  if vigil is :restored(destination) {
-    restore(destination)
-    by_hand(_ => io.rename("lost", "lost at {Clock.now().ms()}"))
-  }
-
+  if vigil is :restored(destination) { restore(destination) }
   @process = start_watcher(quick_settle)
 }
 
@@ -3556,8 +3536,7 @@ fn bring_job(folder: Str, carriage: Carriage) {
   }
 
   for name in ["Furnish me", "a.jpg"] {
-    by_hand(_ => {
-      top = io.Folder.open_to_edit(".")
+    beside_root(top => {
       top.make_folders(first)
       top.save("{first}/{name}", "")
     })
@@ -3690,10 +3669,9 @@ const trash = ".Trash-1000"
 // Puts the backup in place of all but `strays`. What it replaces goes to `grave`, which like the
 // backup is below the folder that the root is in.
 fn unpack(backup: Str, strays: [Str], grave: Str) {
-  by_hand(root => {
-    top = io.Folder.open_to_edit(".")
+  beside_root(top => {
     top.make_folders(grave)
-    for name in root.list_names() {
+    for name in top.list_names("root") {
       if not strays.has(name) { top.rename_new("root/{name}", "{grave}/{name}") }
     }
 
@@ -3754,8 +3732,7 @@ type Castoffs = List<(Castoff, Stray, Bool)> where it.size <= 3
 fn end_of_restore(castoffs: [(Castoff, Stray, Bool)], place: Str) -> List<Text> {
   var found = List<Text>()
   with_old_jobs([], process => {
-    by_hand(_ => {
-      top = io.Folder.open_to_edit(".")
+    beside_root(top => {
       for (_, stray, _) in castoffs { top.make_folders("{place}/{stray.path}/files") }
     })
 
@@ -3910,11 +3887,7 @@ fn Yard.shuffle(edit self, shuffle: Shuffle, step: Int) {
     :revise_form => write("Templates/Inspection/{@form}", "v{step}")
     :restart | :restore => {
       stop(@process)
-      if shuffle is :restore {
-        restore(:new_root)
-        move_tree("lost", "lost {step}")
-      }
-
+      if shuffle is :restore { restore(:new_root) }
       @process = start_watcher(quick_settle)
     }
   }
@@ -4012,14 +3985,13 @@ test "whatever fails while a subfolder is removed or made again, nothing is put 
 // The tests from here on are about several watchers.
 fn give_templates(folder: Str) {
   copy_tree("root/Templates", "{folder}/Templates")
-  by_hand(_ => {
-    top = io.Folder.open_to_edit(".")
+  beside_root(top => {
     top.save("{folder}/Templates/Inspection/applies-to.txt", `Inspections/{{number}} {{subject}}`)
   })
 }
 
 fn link(name: Str, folder: Str) {
-  by_hand(_ => file_details.make_symlink_below(io.Folder.open_to_edit("."), name, folder))
+  beside_root(top => file_details.make_symlink_below(top, name, folder))
 }
 
 // Starts a watcher, and returns none if it's refused because of another.
