@@ -1,127 +1,25 @@
-// These tests run the real main on a simulated machine, and play the people who use its folders.
+// The scenes that haven't been sorted into scenes/ by their subjects.
 import file_details
 import sim
 import server/scenarios {
   HostProcess, main_host, read_file, read_file_bytes, run_command, start_command, wait,
 }
-
-const inspection_pattern = `{{site}}/Inspections/{{number}} {{subject}}`
-
-const two_templates: List<(Str, Str)> = [
-  ("Templates/Inspection/applies-to.txt", inspection_pattern),
-  (`Templates/Inspection/Checklist {{number}}.txt`, `{{subject}} at {{site}}`),
-  ("Templates/Inspection/Photos/Notes.txt", `{{name}}`),
-  ("Templates/Delivery/applies-to.txt", `*/Deliveries/*`),
-  ("Templates/Delivery/Docket.txt", `{{name}}`),
-  ("Quay/Inspections/1 Piles/Sketch.txt", "old"),
-  ("Quay/Deliveries/Sand/Weight.txt", "old"),
-]
-
-// Long enough for the watcher to do all that it's going to.
-const a_while = 20s
-
-// The watcher's options, for a settle time of three seconds or of one.
-const usual_settle = ""
-const quick_settle = "--settle 1s"
-
-// Plays the scene on a machine whose root has these entries, and no watcher yet. One whose path
-// ends in a slash is a folder, and a later file takes the place of an earlier one with its path.
-fn with_tree(entries: [(Str, Str)], scene: fn()) {
-  files = entries.filter(it => not it.0.ends_with("/")).map(it => ("root/{it.0}", it.1))
-  scenarios.run(main, autostart: false, files: files.map(it => (it.0[..], it.1.bytes)), () => {
-    put_in("", entries.filter(it => it.0.ends_with("/")))
-    scene()
-  })
+import ./scenes/helpers/activity {
+  Bustle, Flaw, add_to_log, bustle_in, keep_doing, keep_flawed, keep_logging, keep_writing,
 }
-
-// The same, but with a watcher whose settle time is one second.
-fn with_watched_tree(entries: [(Str, Str)], scene: fn(HostProcess)) {
-  with_tree(entries, () => scene(start_watcher(quick_settle)))
+import ./scenes/helpers/machine {
+  Coordinator, Destination, Second, a_while, all_in, beside_root, by_hand, coordinator_of,
+  copy_tree, files_after_a_while, files_in, inode_of, is_report_empty, kill, listed, make, make_all,
+  move_in_empty, move_tree, put_in, quick_settle, remark_on, remove, rename, report_after_a_while,
+  request_in, restore, sheet_in, start_watcher, stop, text_of, unpack, usual_settle,
+  wait_with_faults, with_watched_tree, write,
 }
-
-// Starts with templates for inspections and deliveries, and one old folder of each kind.
-fn with_machine(scene: fn()) { with_tree(two_templates, scene) }
-
-fn start_watcher(options: Str = usual_settle) -> HostProcess {
-  process = start_command("root {options}")
-  wait(a_while)
-  expect process.exit_code() is none
-  process
+import ./scenes/helpers/trees {
+  Label, Site, five_as_left, form_in, inspection_form, inspection_pattern, job, new_folder,
+  no_fit_remark, old_5, old_6, pre_start, rename_in_template, roof, roof_forms, sign_off, site_form,
+  site_sign_off, with_machine, with_old_jobs, with_pre_starts, with_requests, with_sites,
+  with_watcher,
 }
-
-fn with_watcher(scene: fn()) {
-  with_machine(() => {
-    _ = start_watcher()
-    scene()
-  })
-}
-
-fn stop(process: HostProcess) {
-  process.signal(:term)
-  expect process.wait_for_exit(1s) == 143
-}
-
-fn kill(process: HostProcess) {
-  process.signal(:kill)
-  _ = process.wait_for_exit(1m)
-}
-
-// Lets the watcher work for that long, while its disk fails, it crashes or the power is cut.
-fn wait_with_faults(time: Duration) {
-  by_hand(root => root.sync_tree())
-  simulate(() => wait(time))
-}
-
-// Does something in the folder that the root is in, as another program would.
-fn beside_root(deed: fn(io.Folder) fails io.Error) {
-  main_host().run_function(() => deed(io.Folder.open_to_edit(".")) catch e { panic("{e}") })
-}
-
-// The same, in the root.
-fn by_hand(deed: fn(io.Folder) fails io.Error) {
-  beside_root(_ => deed(io.Folder.open_to_edit("root")))
-}
-
-fn make(path: Str) { by_hand(root => root.make_folders(path)) }
-fn rename(from: Str, to: Str) { by_hand(root => root.rename_new(from, to)) }
-fn remove(path: Str) { by_hand(root => root.remove_tree(path)) }
-
-fn write(path: Str, text: Str) {
-  by_hand(root => {
-    if path.has('/') { root.make_folders(names.parent(path)) }
-    root.save(path, text)
-  })
-}
-
-// Makes each entry below `folder`. One whose path ends in a slash is a subfolder.
-fn put_in(folder: Str, entries: [(Str, Str)]) {
-  for (path, text) in entries {
-    at = names.join(folder, path.trim_suffix("/"))
-    if path.ends_with("/") { make(at) } else { write(at, text) }
-  }
-}
-
-// The files below a folder, as "name=contents".
-fn files_in(path: Str) -> List<Text> {
-  var files = List<Text>()
-  by_hand(root => {
-    for entry in root.walk(path, _ => true) {
-      if entry.stat.kind is :file {
-        files.push("{entry.name}={root.read_text("{path}/{entry.name}")}")
-      }
-    }
-  })
-
-  files
-}
-
-fn files_after_a_while(path: Str) -> List<Text> {
-  wait(a_while)
-  files_in(path)
-}
-
-const roof = "Quay/Inspections/2 Roof"
-const roof_forms: List<Text> = ["Checklist 2.txt=Roof at Quay", "Photos/Notes.txt=2 Roof"]
 
 test "a new folder gets the template for its place and name, and old ones get nothing"
     with scenarios {
@@ -284,11 +182,6 @@ test "a folder that's made just as a copy begins is furnished when it ends" with
 
     expect files_after_a_while("Quay/Deliveries/Rebar") == ["Docket.txt=Rebar"]
   })
-}
-
-fn report_after_a_while() -> Text {
-  wait(a_while)
-  read_file("root/Furnishing report.txt") else panic("there's no report")
 }
 
 test "the report lists what a revision left alone, and is the same after a restart" with scenarios {
@@ -484,18 +377,6 @@ test "templates that trigger each other come to an end, whatever restarts there 
     make("Hen/Egg/Hen 2")
     expect files_after_a_while("Hen/Egg/Hen 2") == ["Hen.txt="]
   })
-}
-
-type Destination = new_root | same_root
-
-// Puts a copy in place of everything in the tree. The original is kept out of the way, or the
-// simulated disk would give its inodes to other folders.
-fn restore(destination: Destination) {
-  copy_tree("root", "backup")
-  lost = "lost at {Clock.now().ms()}"
-  if destination is :same_root { return unpack("backup", [], lost) }
-  move_tree("root", lost)
-  move_tree("backup", "root")
 }
 
 test "in a restored tree, a copy isn't taken for the folder that once had its path" with scenarios {
@@ -768,10 +649,6 @@ fn with_inspections(files: [(Str, Str)], folders: [Str], scene: fn(HostProcess))
   })
 }
 
-fn rename_in_template(from: Str, to: Str) {
-  rename("Templates/Inspection/{from}", "Templates/Inspection/{to}")
-}
-
 const numbered_forms: List<(Str, Str)> = [
   ("Form 1.txt", `Permit {{name}}`),
   ("Form 2.txt", `Checklist {{name}}`),
@@ -810,18 +687,6 @@ test "two forms can trade names, even where one was deleted" with scenarios {
     expect files_in("Quay/Inspections")
       == ["1 A/Form 2.txt=Permit 1 A", "2 B/Form 1.txt=Checklist 2 B", "2 B/Form 2.txt=Permit 2 B"]
   })
-}
-
-// The files below a folder as "name=contents", and its subfolders as "name/".
-fn all_in(path: Str) -> List<Text> {
-  var all = files_in(path)
-  by_hand(root => {
-    for entry in root.walk(path, _ => true) {
-      if entry.stat.kind is :folder { all.push("{entry.name}/") }
-    }
-  })
-
-  all.sorted()
 }
 
 test "numbered subfolders keep their own checklists, whether deleted, signed or untouched"
@@ -1089,8 +954,7 @@ type Errand =
 // How a copier fills a folder: with one file, with one every 2 seconds, or with one that stalls. A
 // staged copy is a steady one whose files are written outside the tree, and then moved in.
 type Pace = quick | steady | stalling | staged
-type Site = quay | dock
-type Second = Int where 0 <= it <= 8
+
 type Errands = List<(Errand, Site, Second)> where it.size <= 5
 
 // What happens to the watcher meanwhile.
@@ -1453,51 +1317,6 @@ test "however templates trigger one another and their tree is renamed, it comes 
   })
 }
 
-const empty_sites: List<(Str, Str)> = [
-  ("Templates/Inspection/applies-to.txt", inspection_pattern),
-  ("Templates/Inspection/Sign-off.txt", `Inspection {{name}}`),
-  ("Templates/Inspection/Photos/", ""),
-  ("Quay/Inspections/", ""),
-  ("Mill/Videos/", ""),
-]
-
-// Starts with two sites that have no jobs. With no `site_files`, there's no template for sites.
-fn with_sites(site_files: [(Str, Str)], scene: fn(HostProcess)) {
-  with_tree(empty_sites, () => {
-    if not site_files.is_empty() {
-      put_in("Templates/Site", site_files + [("applies-to.txt", `{{site}}`)])
-    }
-
-    scene(start_watcher(quick_settle))
-  })
-}
-
-fn text_of(path: Str) -> Text? { read_file("root/{path}") }
-
-// What the report says about a path, which is "" if it isn't listed.
-fn remark_on(path: Str) -> Text {
-  report = text_of(names.report) else panic("there's no report")
-  report.split_text("\n  {path}\n").list()[1..].map(rest => rest.cut('\n').0.trim()).join("; ")
-}
-
-fn is_report_empty() -> Bool { text_of(names.report)?.ends_with("left alone.\n") == true }
-
-// Does something four times a second.
-fn keep_doing(seconds: Int, deed: fn(io.Folder) fails io.Error) {
-  for _ in 0..4 * seconds {
-    by_hand(deed)
-    wait(250ms)
-  }
-}
-
-fn add_to_log(root: io.Folder, path: Str) {
-  log = root.open_to_write(path)
-  log.write_at(log.size(), "x")
-  log.close()
-}
-
-fn keep_logging(path: Str, seconds: Int) { keep_doing(seconds, root => add_to_log(root, path)) }
-
 const slab = "Yard/Inspections/12 Slab"
 
 fn with_slab(scene: fn()) {
@@ -1551,21 +1370,6 @@ test "templates that are never quiet are in the report" with scenarios {
     wait(3s)
     expect text_of("{slab}/Sign-off.txt") == "v2 12 Slab" and is_report_empty()
   })
-}
-
-// The ways in which a program can keep a folder from being quiet.
-type Bustle = log | scratch_file | scratch_folder | touch
-
-fn bustle_in(root: io.Folder, folder: Str, bustle: Bustle) {
-  scratch = "{folder}/.scratch"
-  match bustle {
-    :log => add_to_log(root, "{folder}/cure.csv")
-    :scratch_file | :scratch_folder => {
-      if bustle is :scratch_file { root.save(scratch, "x") } else { root.make_folders(scratch) }
-      root.remove(scratch)
-    }
-    :touch => file_details.set_metadata(root, folder, mode: 0o775)
-  }
 }
 
 table Corner | path: Str {
@@ -1657,16 +1461,6 @@ test "an update that can't wait any longer puts nothing in a folder that's being
     expect text_of("Yard/Drawings/Index.txt") == "index" and is_report_empty()
   })
 }
-
-// Keeps a file open, and writes it four times a second.
-fn keep_writing(file: io.File, time: Duration) {
-  for _ in 0..time.ms() / 250 {
-    file.add("x")
-    _ = tasks.sleep(250ms)
-  }
-}
-
-const new_folder = "Quay/Inspections/New folder"
 
 test "a folder that someone names doesn't wait for an upload elsewhere" with scenarios {
   with_sites([], _ => by_hand(root => {
@@ -1808,48 +1602,6 @@ test "however a folder arrives and is filled, naming it makes it fresh only if i
     expect remark_on(job).starts_with("not furnished: ") == not is_fresh
   })
 }
-
-const pre_start = "Inspections/00 Pre-start"
-const site_form = "Templates/Site/Inspections/00 Pre-start/Sign-off.txt"
-const inspection_form = "Templates/Inspection/Sign-off.txt"
-
-fn sign_off(site: Str) -> Text { "{site}/{pre_start}/Sign-off.txt" }
-
-// Makes changes, either all while the watcher runs or each while it's stopped.
-type Coordinator { process: HostProcess, stops_watcher: Bool, options: Text = quick_settle }
-
-// The test is run once for each of the two ways.
-fn coordinator_of(process: HostProcess, options: Str = quick_settle) -> Coordinator {
-  Coordinator { process, stops_watcher: each(false, true), options }
-}
-
-// Returns once the watcher has caught up.
-fn Coordinator.change(edit self, change: fn()) {
-  if @stops_watcher { return @while_stopped(change) }
-  change()
-  wait(a_while)
-}
-
-fn Coordinator.while_stopped(edit self, change: fn()) {
-  stop(@process)
-  change()
-  @process = start_watcher(@options)
-}
-
-fn Coordinator.restart(edit self) {
-  @while_stopped(() => {})
-}
-
-fn with_pre_starts(files: [(Str, Str)], sites: [Str], scene: fn(edit Coordinator)) {
-  with_sites([("{pre_start}/", "")] + files, process => {
-    for site in sites { make(site) }
-    wait(a_while)
-    var coordinator = coordinator_of(process)
-    scene(edit coordinator)
-  })
-}
-
-const site_sign_off: List<(Str, Str)> = [("Inspections/00 Pre-start/Sign-off.txt", `Site {{site}}`)]
 
 test "a form that the outer template drops passes to the inner one" with scenarios {
   sites = ["Bank", "Dock", "Yard"]
@@ -2153,13 +1905,8 @@ test "a remade folder lists a shared subfolder that it goes without" with scenar
   })
 }
 
-// The tests from here on are about sheets. Quay's gives a client and an address.
 const harbour = "client: Harbour Board\naddress: 1 Quay Rd\n"
 const port_trust = "client: Port Trust\naddress: 1 Quay Rd\n"
-
-fn sheet_in(folder: Str) -> Text { names.join(folder, "Form details.txt") }
-fn job(name: Str, site: Str = "Quay") -> Text { "{site}/Inspections/{name}" }
-fn form_in(folder: Str) -> Text? { text_of("{folder}/Sign-off.txt") }
 
 const site_with_sheet: List<(Str, Str)> = [
   ("Templates/Inspection/applies-to.txt", inspection_pattern),
@@ -2173,25 +1920,6 @@ const site_with_sheet: List<(Str, Str)> = [
 // Quay's sheet gives a client and an address. `files` are there before the first run too.
 fn with_sheets(files: [(Str, Str)], scene: fn(HostProcess)) {
   with_watched_tree(site_with_sheet + files, scene)
-}
-
-fn make_all(paths: [Text]) {
-  for path in paths { make(path) }
-  wait(a_while)
-}
-
-// The report's titles and paths, without its remarks.
-fn listed() -> List<Text> {
-  report = text_of(names.report) else panic("there's no report")
-  report.lines()[2..]
-    .filter(it => not it.is_empty() and not it.starts_with("   "))
-    .map(it => copy it.trim())
-}
-
-fn inode_of(path: Str) -> Int? {
-  var inode: Int? = none
-  by_hand(root => inode = root.stat(path)?.inode)
-  inode
 }
 
 test "each blank gets its detail from the nearest sheet" with scenarios {
@@ -2371,8 +2099,10 @@ test "a sheet that's being written holds up its own folders, and no others" with
 const permit = `{{contract}} Permit.txt`
 const site_permit = "Templates/Site/Inspections/00 Pre-start/{permit}"
 
+type Owner = site | inspection
+
 // Dock's pre-start has a permit from `owner`, and Dock's sheet gives the contract A.
-fn with_permit(owner: Layer, scene: fn(edit Coordinator)) {
+fn with_permit(owner: Owner, scene: fn(edit Coordinator)) {
   with_pre_starts([], [], (edit coordinator) => {
     remove(inspection_form)
     remove("Templates/Inspection/Photos")
@@ -2395,7 +2125,7 @@ fn permits() -> List<Text> {
 }
 
 test "a shared form stays one form, and its owner's, when a detail renames it" with scenarios {
-  owner = each(Layer.site, Layer.inspection)
+  owner = each(Owner.all)
   with_permit(owner, (edit coordinator) => {
     coordinator.change(() => give_permit_in_both())
     coordinator.change(() => write(sheet_in("Dock"), "contract: B"))
@@ -2415,7 +2145,7 @@ test "a shared form stays one form, and its owner's, when a detail renames it" w
 
 test "another template doesn't put a deleted form back under the name that a detail gives it"
     with scenarios {
-  with_permit(each(Layer.site, Layer.inspection), (edit coordinator) => {
+  with_permit(each(Owner.all), (edit coordinator) => {
     is_shared_first = each(true, false)
     if is_shared_first { coordinator.change(() => give_permit_in_both()) }
     remove("Dock/{pre_start}/A Permit.txt")
@@ -2463,34 +2193,6 @@ test "a shared form's missing values are listed by its owner alone" with scenari
     expect listed() == ["Blanks with no value (1)", "Dock/{pre_start}"]
     expect remark_on("Dock/{pre_start}") == `no value for {{inner}}`
   })
-}
-
-// The ways in which a sheet can hold up its folders.
-type Flaw = link | too_large | left_open | rewritten | coming_and_going
-
-// Keeps the sheet at `path` flawed for some seconds, and then checks while it still is.
-fn keep_flawed(path: Str, flaw: Flaw, seconds: Int, check: fn()) {
-  match flaw {
-    :link => by_hand(root => {
-      root.remove(path)
-      file_details.make_symlink("../Mill/Form details.txt", "root/{names.sheet}.new")
-      root.rename("{names.sheet}.new", path)
-    })
-    :too_large => write(path, "client: Po\n".pad_end(65_537))
-    :left_open => return by_hand(root => {
-      file = root.open_to_write(path)
-      keep_writing(file, 1s * seconds)
-      check()
-    })
-    :rewritten => keep_doing(seconds, root => root.save(path, "client: Po"))
-    :coming_and_going => keep_doing(seconds, root => {
-      root.save(path, "client: Po")
-      root.remove(path)
-    })
-  }
-
-  if flaw is :link | :too_large { wait(1s * seconds) }
-  check()
 }
 
 test "whatever keeps a sheet from being read, it's listed in ten settle times, and its folders wait"
@@ -2813,42 +2515,8 @@ test "whatever fails while details change, the forms end up right and nothing is
   })
 }
 
-// The tests from here on are about requests. These two jobs were there before the first run.
-const old_5 = "Quay/Inspections/5 Old"
-const old_6 = "Quay/Inspections/6 Old"
 const old_6_contents: List<Text> = ["Photos/", "Photos/b.jpg=b", "Sign-off.txt=mine"]
 
-fn request_in(folder: Str) -> Text { names.join(folder, "Furnish me") }
-
-const old_jobs: List<(Str, Str)> = [
-  ("Templates/Inspection/applies-to.txt", inspection_pattern),
-  (`Templates/Inspection/Checklist {{number}}.txt`, `{{subject}} for {{client}}`),
-  ("Templates/Inspection/Sign-off.txt", `{{name}}`),
-  ("Templates/Inspection/Photos/", ""),
-  ("Quay/Form details.txt", "client: Harbour Board"),
-  ("Quay/Inspections/5 Old/a.jpg", "a"),
-  ("Quay/Inspections/6 Old/Photos/b.jpg", "b"),
-  ("Quay/Inspections/6 Old/Sign-off.txt", "mine"),
-]
-
-// Quay has two jobs from before the first run. `files` are there by then too.
-fn with_old_jobs(files: [(Str, Str)], scene: fn(HostProcess)) {
-  with_watched_tree(old_jobs + files, scene)
-}
-
-// Plays the scene with the watcher running, and with it stopped for each of the coordinator's
-// changes. One more restart at the end has to change nothing.
-fn with_requests(files: [(Str, Str)], scene: fn(edit Coordinator)) {
-  with_old_jobs(files, process => {
-    var coordinator = coordinator_of(process)
-    scene(edit coordinator)
-    before = (all_in("Quay"), text_of(names.report))
-    coordinator.restart()
-    expect (all_in("Quay"), text_of(names.report)) == before
-  })
-}
-
-fn Coordinator.ask(edit self, folder: Str) { @change(() => write(request_in(folder), "")) }
 fn Coordinator.take_back(edit self, folder: Str) { @change(() => remove(request_in(folder))) }
 
 test "an old folder is furnished on request, and is then kept up to date without it"
@@ -2956,8 +2624,6 @@ test "a request in a furnished folder puts nothing back" with scenarios {
     expect is_report_empty()
   })
 }
-
-const no_fit_remark = "not furnished: no template fits"
 
 test "a request that no template fits is listed until one does, or it's taken back" with scenarios {
   with_requests([], (edit coordinator) => {
@@ -3214,7 +2880,7 @@ test "a deleted form isn't put back under the name that a requested template giv
 
 // People ask for three jobs' forms, take that back, rename the jobs and use their sign-offs.
 type Beginning = old | copied | in_use
-type Label = fitting | unfitting | placeholder
+
 type Move = ask | take_back | relabel(Label) | sign | delete
 type Turn = on(Beginning, Move) | revise | catch_up | stop_watcher
 type Turns = List<Turn> where it.size <= 16
@@ -3357,38 +3023,8 @@ test "a request isn't taken as met by a template that has since been renamed" wi
   })
 }
 
-// The tests from here on are about requests that come with their folders.
 const came_with_remark = "not furnished: its request came with the folder. "
   + "To ask again, save the request, or remove it and put it back"
-
-const five_as_left: List<Text> = [
-  "Checklist 5.txt=Old for Harbour Board",
-  "Furnish me=",
-  "Photos/",
-  "a.jpg=a",
-]
-
-// These paths are below the folder that the root is in.
-fn copy_tree(from: Str, to: Str) {
-  beside_root(top => {
-    top.make_folders(to)
-    for entry in top.walk(from, _ => true) {
-      if entry.stat.kind is :folder {
-        top.make_folders("{to}/{entry.name}")
-      } else {
-        top.save("{to}/{entry.name}", top.read("{from}/{entry.name}"))
-      }
-    }
-  })
-}
-
-fn move_tree(from: Str, to: Str) { beside_root(top => top.rename_new(from, to)) }
-
-// Makes a folder outside the root, and moves it to `path`.
-fn move_in_empty(path: Str) {
-  beside_root(top => top.make_folders("outside/{names.last(path)}"))
-  move_tree("outside/{names.last(path)}", "root/{path}")
-}
 
 test "a met request brings no deleted form back in its folder's copies" with scenarios {
   with_requests([], (edit coordinator) => {
@@ -3663,23 +3299,7 @@ test "a request that comes back with a furnished folder doesn't get it another t
   })
 }
 
-// The tests from here on are about what a restore leaves in the root.
 const trash = ".Trash-1000"
-
-// Puts the backup in place of all but `strays`. What it replaces goes to `grave`, which like the
-// backup is below the folder that the root is in.
-fn unpack(backup: Str, strays: [Str], grave: Str) {
-  beside_root(top => {
-    top.make_folders(grave)
-    for name in top.list_names("root") {
-      if not strays.has(name) { top.rename_new("root/{name}", "{grave}/{name}") }
-    }
-
-    for name in top.list_names(backup) {
-      if not strays.has(name) { top.rename_new("{backup}/{name}", "root/{name}") }
-    }
-  })
-}
 
 test "a restore is recognized with lost+found or the trash left in the root" with scenarios {
   (has_lost_and_found, has_trash) = (each(true, false), each(true, false))
@@ -3775,7 +3395,6 @@ test "whatever hidden folders and lost+found hold, a restore ends as it would wi
   expect end_of_restore(castoffs, "root") == end_of_restore(castoffs, "elsewhere")
 }
 
-// The tests from here on are about furnished subfolders that the watcher removes and makes again.
 const closing_sites: List<(Str, Str)> = [
   (`Templates/Inspection/Checklist {{number}}.txt`, `{{subject}}`),
   ("Templates/Site/applies-to.txt", `{{site}}`),
@@ -3982,7 +3601,6 @@ test "whatever fails while a subfolder is removed or made again, nothing is put 
   })
 }
 
-// The tests from here on are about several watchers.
 fn give_templates(folder: Str) {
   copy_tree("root/Templates", "{folder}/Templates")
   beside_root(top => {
@@ -4096,7 +3714,6 @@ test "a folder above the root that's locked by another program, or unreadable, i
   })
 }
 
-// The tests from here on are about the report while an archive is being copied in.
 type Copier { pause: Duration, file: Text = "a.jpg", count: Int = 0 }
 
 // Copies for that long, or until `is_done`, and returns whether it is.
