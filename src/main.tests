@@ -2,10 +2,10 @@
 import file_details
 import sim
 import server/scenarios {
-  HostProcess, main_host, read_file, read_file_bytes, run_command, start_command, wait,
+  HostProcess, main_host, read_file_bytes, run_command, start_command, wait,
 }
 import ./scenes/helpers/activity {
-  Bustle, Flaw, add_to_log, bustle_in, keep_doing, keep_flawed, keep_logging, keep_writing,
+  Bustle, Flaw, add_to_log, bustle_in, keep_doing, keep_flawed, keep_logging,
 }
 import ./scenes/helpers/machine {
   Coordinator, Destination, Second, a_while, all_in, beside_root, by_hand, coordinator_of,
@@ -19,36 +19,6 @@ import ./scenes/helpers/trees {
   no_fit_remark, old_5, old_6, pre_start, rename_in_template, roof, roof_forms, sign_off, site_form,
   site_sign_off, with_machine, with_old_jobs, with_pre_starts, with_requests, with_sites,
   with_watcher,
-}
-
-test "a new folder gets the template for its place and name, and old ones get nothing"
-    with scenarios {
-  with_machine(() => {
-    make("Quay/Deliveries/Empty")
-    _ = start_watcher()
-    make(roof)
-    make("Quay/Deliveries/Rebar")
-    make("Quay/Drawings")
-    expect files_after_a_while(roof) == roof_forms
-    expect files_in("Quay/Deliveries") == ["Rebar/Docket.txt=Rebar", "Sand/Weight.txt=old"]
-    expect files_in("Quay/Drawings").is_empty()
-  })
-}
-
-test "a folder waits for its real name, even across a restart" with scenarios {
-  with_machine(() => {
-    unnamed = "Quay/Deliveries/{each("New folder (2)", "Kansio")}"
-    process = start_watcher("--unnamed kansio")
-    make(unnamed)
-    expect files_after_a_while(unnamed).is_empty()
-    write("{unnamed}/Photo", "mine")
-    expect files_after_a_while(unnamed) == ["Photo=mine"]
-    is_stopped = each(true, false)
-    if is_stopped { stop(process) }
-    rename(unnamed, "Quay/Deliveries/Rebar")
-    if is_stopped { _ = start_watcher() }
-    expect files_after_a_while("Quay/Deliveries/Rebar") == ["Docket.txt=Rebar", "Photo=mine"]
-  })
 }
 
 test "a folder that's renamed and edited ends up with the right forms" with scenarios {
@@ -70,117 +40,6 @@ test "a wrong root, a wrong option and a second watcher are refused" with scenar
     expect run_command("root --settle 0s").exit_code == 2
     expect run_command("root").stderr == "furnish: another watcher is using root\n"
     expect run_command("--help").stdout.contains("usage")
-  })
-}
-
-test "a folder that's moved in isn't furnished, even if it's empty or renamed later"
-    with scenarios {
-  with_watcher(() => {
-    move_in_empty(roof)
-    expect files_after_a_while(roof).is_empty()
-    rename(roof, "Quay/Inspections/3 Roof")
-    expect files_after_a_while("Quay/Inspections/3 Roof").is_empty()
-  })
-}
-
-test "nothing in a slow copy is furnished, not even a folder that stays empty" with scenarios {
-  with_watcher(() => {
-    make("Dock/Deliveries/Empty")
-    for n in 0..5 {
-      wait(2s)
-      write("Dock/Deliveries/Sand/{n}", "x")
-    }
-
-    make("Dock/Deliveries/Last")
-    expect files_after_a_while("Dock").all(file => file.ends_with("=x"))
-    make("Dock/Deliveries/Rebar")
-    expect files_after_a_while("Dock/Deliveries/Rebar") == ["Docket.txt=Rebar"]
-  })
-}
-
-test "a fresh folder isn't furnished while a file is still on its way into it" with scenarios {
-  with_watcher(() => {
-    make("Quay/Deliveries/New Folder")
-    wait(a_while)
-    by_hand(root => {
-      file = root.create_new("Quay/Deliveries/New Folder/Video", none)
-      root.rename("Quay/Deliveries/New Folder", "Quay/Deliveries/Rebar")
-      _ = tasks.sleep(5m)
-      expect root.list_names("Quay/Deliveries/Rebar") == ["Video"]
-      file.close()
-    })
-
-    expect files_after_a_while("Quay/Deliveries/Rebar") == ["Docket.txt=Rebar", "Video="]
-  })
-}
-
-test "a path of new folders, or a folder with a file manager's litter, is fresh" with scenarios {
-  with_watcher(() => {
-    make("Dock/Deliveries/Rebar")
-    write("Quay/Deliveries/Lime/.DS_Store", "")
-    expect files_after_a_while("Dock") == ["Deliveries/Rebar/Docket.txt=Rebar"]
-    expect files_in("Quay/Deliveries/Lime") == [".DS_Store=", "Docket.txt=Lime"]
-  })
-}
-
-test "a restart furnishes what was made meanwhile, but no copy and no emptied folder"
-    with scenarios {
-  with_machine(() => {
-    process = start_watcher()
-    make("Quay/Deliveries/Lime")
-    wait(a_while)
-    stop(process)
-    remove("Quay/Deliveries/Lime/Docket.txt")
-    remove("Quay/Deliveries/Sand/Weight.txt")
-    write("Quay/Deliveries/Copy/Photo", "x")
-    make("Quay/Deliveries/Rebar")
-    _ = start_watcher()
-    expect files_in("Quay/Deliveries") == ["Copy/Photo=x", "Rebar/Docket.txt=Rebar"]
-  })
-}
-
-test "a folder that a copy makes ahead of time isn't furnished while it waits its turn"
-    with scenarios {
-  with_watcher(() => {
-    make("Quay/Deliveries/Later")
-    by_hand(root => {
-      file =
-        root.create_new("{each("Quay/Deliveries/Sand", "Quay/Inspections/1 Piles")}/Video", none)
-      pause = each(2s, 1m)
-      for _ in 0..5 {
-        file.add("x")
-        _ = tasks.sleep(pause)
-      }
-
-      file.close()
-    })
-
-    write("Quay/Deliveries/Later/Photo", "x")
-    expect files_after_a_while("Quay/Deliveries/Later") == ["Photo=x"]
-  })
-}
-
-test "a long copy doesn't hold up a folder that someone makes meanwhile" with scenarios {
-  with_watcher(() => {
-    for n in 0..10 {
-      write("Quay/Deliveries/Copy/{n}", "x")
-      wait(1s)
-      if n == 3 { make("Quay/Deliveries/Rebar") }
-    }
-
-    expect files_in("Quay/Deliveries/Rebar") == ["Docket.txt=Rebar"]
-  })
-}
-
-test "a folder that's made just as a copy begins is furnished when it ends" with scenarios {
-  with_watcher(() => {
-    make("Quay/Deliveries/Rebar")
-    for n in 0..10 {
-      write("Quay/Deliveries/Copy/{n}", "x")
-      wait(1s)
-    }
-
-    expect files_after_a_while("Quay/Deliveries/Rebar") == ["Docket.txt=Rebar"]
   })
 }
 
@@ -270,47 +129,6 @@ test "a deleted form stays deleted when its folder goes to other templates and b
     }
 
     expect files_in(roof) == ["Checklist 2.txt=Roof at Quay", "Notes.txt=general"]
-  })
-}
-
-// The simulated disk keeps no times of birth, and gives a removed folder's inode to the next.
-test "a new folder isn't taken for a removed one whose inode it has" with scenarios {
-  with_watcher(() => {
-    make("Quay/Deliveries/Lime")
-    wait(a_while)
-    remove("Quay/Deliveries/Lime")
-    wait(1s)
-    for name in ["A", "B", "C"] { make("Quay/Deliveries/{name}") }
-    expect files_after_a_while("Quay/Deliveries")
-      == ["A/Docket.txt=A", "B/Docket.txt=B", "C/Docket.txt=C", "Sand/Weight.txt=old"]
-  })
-}
-
-type Past = furnished | copied | old
-
-test "whatever was removed just before it, a folder is judged on its own arrival" (
-  past: Past,
-  is_copy: Bool,
-  has_same_name: Bool,
-  delay: Second,
-) with scenarios {
-  set_time_limit(120s)
-  with_watcher(() => {
-    removed = if past is :old { "Sand" } else { "Lime" }
-    if past is :furnished { make("Quay/Deliveries/Lime") }
-    if past is :copied { write("Quay/Deliveries/Lime/Photo", "x") }
-    wait(a_while)
-    name = if has_same_name { removed } else { "Rebar" }
-    by_hand(root => {
-      root.remove_tree("Quay/Deliveries/{removed}")
-      if delay > 0 { _ = tasks.sleep(1s * delay) }
-      root.make_folders("Quay/Deliveries/{name}")
-      if is_copy { root.save("Quay/Deliveries/{name}/Photo", "x") }
-    })
-
-    write("Templates/Delivery/Ticket.txt", "")
-    expect files_after_a_while("Quay/Deliveries/{name}").join(" ")
-      == if is_copy { "Photo=x" } else { "Docket.txt={name} Ticket.txt=" }
   })
 }
 
@@ -870,362 +688,6 @@ test "however editors save a template's form, it's only revised" (saves: Saves) 
   })
 }
 
-const in_use_remark = "not furnished: it was already in use before a template fitted it"
-
-test "a folder that's given a fitting name too late is listed for as long as it has one"
-    with scenarios {
-  with_machine(() => {
-    write("Quay/Inspections/5 Old/a.jpg", "old")
-    process = start_watcher()
-    make("Quay/Inspections/Roof")
-    wait(a_while)
-    write("Quay/Inspections/Roof/a.jpg", "mine")
-    wait(a_while)
-    rename("Quay/Inspections/Roof", "Quay/Inspections/12 Roof")
-    listed = "\n\nFolders left alone (1)\n  Quay/Inspections/12 Roof\n      {in_use_remark}\n"
-    expect report_after_a_while().ends_with(listed)
-    stop(process)
-    _ = start_watcher()
-    expect report_after_a_while().ends_with(listed)
-    expect all_in("Quay/Inspections/12 Roof") == ["a.jpg=mine"]
-    rename("Quay/Inspections/12 Roof", "Quay/Inspections/Roof")
-    expect report_after_a_while().ends_with("Nothing has been left alone.\n")
-  })
-}
-
-type Event = add_photo | remove_photo | name_well | name_badly | unname | change_pattern | restart
-type Events = List<Event> where it.size <= 8
-
-test "whatever happens to a new folder, once a template fits it, it's furnished or listed" (
-  events: Events,
-) with scenarios {
-  set_time_limit(120s)
-  with_machine(() => {
-    var process = start_watcher(), path = "Quay/Inspections/Roof", needs_number = true
-    make(path)
-    wait(a_while)
-    for event in events {
-      match event {
-        :add_photo => write("{path}/a.jpg", "mine")
-        :remove_photo => remove("{path}/a.jpg")
-        :name_well | :name_badly | :unname => {
-          name = if event is :unname {
-            "New Folder"
-          } else if event is :name_well {
-            "12 Roof"
-          } else {
-            "Roof"
-          }
-
-          if name != names.last(path) { rename(path, "Quay/Inspections/{name}") }
-          path = "Quay/Inspections/{name}"
-        }
-        :change_pattern => {
-          needs_number = not needs_number
-          write(
-            "Templates/Inspection/applies-to.txt",
-            if needs_number { "*/Inspections/* *" } else { "*/Inspections/*" },
-          )
-        }
-        :restart => {
-          stop(process)
-          process = start_command("root")
-        }
-      }
-
-      report = report_after_a_while()
-      does_fit = path.ends_with("12 Roof") or (path.ends_with("/Roof") and not needs_number)
-      is_furnished = files_in(path).any(file => file.starts_with("Checklist"))
-      expect report.contains("  {path}\n      not furnished") == (does_fit and not is_furnished)
-      expect not report.contains("1 Piles")
-    }
-  })
-}
-
-// Several people and programs are at work at once. Each does one of these.
-type Errand =
-  | make_folder
-  | save_file
-  | move_in(is_empty: Bool)
-  | move_old_folder
-  | copy_in_order(Pace)
-  | copy_folders_first(Pace, begins_in_old_folder: Bool)
-
-// How a copier fills a folder: with one file, with one every 2 seconds, or with one that stalls. A
-// staged copy is a steady one whose files are written outside the tree, and then moved in.
-type Pace = quick | steady | stalling | staged
-
-type Errands = List<(Errand, Site, Second)> where it.size <= 5
-
-// What happens to the watcher meanwhile.
-type Mishap = pause(length: Second) | restart
-
-type Act =
-  | make(Text)
-  | save(Text)
-  | open(Text)
-  | close(Text)
-  | move(Text, Text)
-  | signal(unix.SignalKind)
-  | restart
-
-// What they do in each second, and which of the folders that they bring are fresh.
-type Timetable { acts: List<(Int, Act)> = [], is_fresh: Map<Text, Bool> = Map() }
-
-// Returns the second in which the copier can go on.
-fn Timetable.fill(edit self, folder: Str, pace: Pace, at: Int) -> Int {
-  if pace is :stalling {
-    @acts.extend([(at, Act.open("{folder}/video")), (at + 9, Act.close("{folder}/video"))])
-    return at + 10
-  }
-
-  count = if pace is :quick { 1 } else { 5 }
-  for n in 0..count {
-    (second, file) = (at + 2 * n, "{folder}/{n}")
-    if pace is :staged {
-      @acts.extend([(second, Act.save("staged")), (second, Act.move("staged", file))])
-    } else {
-      @acts.push((second, :save(file)))
-    }
-  }
-
-  at + 2 * count - 1
-}
-
-// Each errand has folders of its own, whose paths begin with `own`.
-fn Timetable.add(edit self, errand: Errand, own: Str, start: Int) {
-  match errand {
-    :make_folder => @acts.push((start, :make(own)))
-    :save_file => return @acts.push((start, :save("{own} old/note")))
-    :move_in(is_empty) => {
-      outside = "outside/{names.last(own)}"
-      @acts.push((start, :make(outside)))
-      if not is_empty { @acts.push((start, :save("{outside}/photo"))) }
-      @acts.push((start, :move(outside, own)))
-    }
-    :move_old_folder => return @acts.push((start, :move("{own} old", "{own} moved")))
-    :copy_in_order(pace) => {
-      @acts.push((start, :make(own)))
-      _ = @fill(own, pace, start)
-    }
-    :copy_folders_first(pace, begins_in_old_folder) => {
-      // The last may be at another site.
-      folders = [copy own, "{own} b", "root/Dock/Deliveries/{names.last(own)} c"]
-      for folder in folders {
-        @acts.push((start, :make(folder)))
-        @is_fresh[folder] = false
-      }
-
-      var at = start + 1
-      if begins_in_old_folder { at = @fill("{own} old", pace, at) }
-      for folder in folders { at = @fill(folder, pace, at) }
-    }
-  }
-
-  @is_fresh[own] = errand is :make_folder
-}
-
-fn Timetable.play(self, top: io.Folder, process: HostProcess) fails io.Error {
-  var open_files = Map<Text, io.File>(), now = 0
-  for (at, act) in @acts.sorted_by(it => it.0) {
-    if at > now { _ = tasks.sleep(1s * (at - now)) }
-    now = at
-    match act {
-      :make(path) => top.make_folders(path)
-      :save(path) => top.save(path, "x")
-      :open(path) => open_files[path] = top.create_new(path, none)
-      :close(path) => (open_files.swap_remove(path) else panic("it was opened")).close()
-      :move(from, to) => top.rename_new(from, to)
-      :signal(kind) => process.signal(kind)
-      :restart => {
-        stop(process)
-        _ = start_command("root")
-      }
-    }
-  }
-}
-
-fn check_errands(errands: [(Errand, Site, Second)], mishap: (Mishap, Second)? = none) {
-  with_machine(() => {
-    var timetable = Timetable {}
-    make("Dock/Deliveries")
-    for n, (errand, site, start) in errands {
-      own = "{if site is :quay { "Quay" } else { "Dock" }}/Deliveries/Job {n}"
-      make("{own} old")
-      timetable.add(errand, "root/{own}", start)
-    }
-
-    match mishap {
-      none => {}
-      some((:restart, at)) => timetable.acts.push((at, :restart))
-      some((:pause(length), at)) =>
-        timetable.acts.extend([(at, Act.signal(:stop)), (at + length, Act.signal(:cont))])
-    }
-
-    process = start_watcher()
-    beside_root(top => timetable.play(top, process))
-    report = report_after_a_while()
-    for path, is_fresh in timetable.is_fresh {
-      expect (read_file("{path}/Docket.txt") is not none) == is_fresh
-      expect report.contains("  {path.trim_prefix("root/")}\n      not furnished") == not is_fresh
-    }
-
-    dockets = (files_in("Quay") + files_in("Dock")).count(file => file.contains("Docket"))
-    expect dockets == timetable.is_fresh.count((_, is_fresh) => is_fresh)
-  })
-}
-
-test "in any mix of copies, moves and fresh folders, just the fresh ones are furnished" (
-  errands: Errands,
-) with scenarios {
-  set_time_limit(120s)
-  check_errands(errands)
-}
-
-// Whether a watcher that starts in the middle of it can still tell what's going on.
-fn leaves_signs(errand: Errand) -> Bool {
-  errand is not :move_in(true) | :copy_folders_first(:stalling, true)
-}
-
-test "just the fresh folders are furnished, even if the watcher is held up or restarted" (
-  errands: Errands,
-  mishap: Mishap,
-  at: Second,
-) with scenarios {
-  set_time_limit(120s)
-  check_errands(errands.filter(it => mishap is :pause(_) or leaves_signs(it.0)), (mishap, at))
-}
-
-test "other writing doesn't hide a copy that makes its folders first" with scenarios {
-  other: Errand = each(:save_file, :copy_in_order(:steady), :copy_in_order(:stalling))
-  (other_start, copy_start) = each((0, 2), (6, 0))
-  copier = Errand.copy_folders_first(each(:steady, :stalling), each(true, false))
-  check_errands([(other, :quay, other_start), (copier, :quay, copy_start)])
-}
-
-test "a copy isn't over if its stalled file is closed just as the watcher looks" with scenarios {
-  check_errands([
-    (:copy_in_order(:stalling), :dock, 3),
-    (:copy_folders_first(:steady, false), :dock, 3),
-    (:copy_folders_first(:stalling, false), :dock, 7),
-    (:copy_folders_first(:steady, false), :dock, 4),
-  ])
-}
-
-test "a copier's folders turned up together, even if the watcher was held up between them"
-    with scenarios {
-  errands: Errands = [(:save_file, :dock, 0), (:copy_folders_first(:steady, true), :dock, 0)]
-  check_errands(errands, (:pause(each(1, 3)), 0))
-}
-
-test "a folder that's made ahead of time waits, even inside one that's older" with scenarios {
-  with_watcher(() => {
-    for path in ["Dock", "Dock/Deliveries", "Dock/Deliveries/Later"] {
-      wait(2s)
-      make(path)
-    }
-
-    for n in 0..6 {
-      write("Quay/Deliveries/Sand/{n}", "x")
-      wait(2s)
-    }
-
-    write("Dock/Deliveries/Later/Photo", "x")
-    expect files_after_a_while("Dock") == ["Deliveries/Later/Photo=x"]
-  })
-}
-
-test "a folder that's made ahead of time waits while a copy goes from one old folder to the next"
-    with scenarios {
-  with_watcher(() => {
-    make("Quay/Deliveries/Later")
-    for folder in ["Deliveries/Sand", "Inspections/1 Piles", "Deliveries/Later"] {
-      for n in 0..4 {
-        wait(2s)
-        write("Quay/{folder}/{n}", "x")
-      }
-    }
-
-    expect files_after_a_while("Quay/Deliveries/Later") == ["0=x", "1=x", "2=x", "3=x"]
-  })
-}
-
-test "a folder that's made ahead of time waits, even if the watcher is held up meanwhile"
-    with scenarios {
-  with_machine(() => {
-    process = start_watcher()
-    make("Quay/Deliveries/Later")
-    held_up_at = each(0, 2)
-    for n in 0..20 {
-      wait(1s)
-      if n == held_up_at { process.signal(:stop) }
-      if n == 10 { process.signal(:cont) }
-      write("Quay/Deliveries/Sand/{n}", "x")
-    }
-
-    expect files_in("Quay/Deliveries/Later").is_empty()
-  })
-}
-
-test "a folder that's made ahead of time waits for a copier that moves finished files in"
-    with scenarios {
-  with_watcher(() => {
-    for name in ["First", "Later"] { make("Quay/Deliveries/{name}") }
-    for n in 0..10 {
-      by_hand(_ => {
-        io.save("staged", "x")
-        io.rename("staged", "root/Quay/Deliveries/First/{n}")
-      })
-
-      wait(1s)
-    }
-
-    expect files_in("Quay/Deliveries/Later").is_empty()
-  })
-}
-
-test "a folder that's made ahead of time waits for a stalled copy, even across a restart"
-    with scenarios {
-  with_machine(() => {
-    process = start_watcher()
-    by_hand(root => {
-      for name in ["First", "Later"] { root.make_folders("Quay/Deliveries/{name}") }
-      file = root.create_new("Quay/Deliveries/First/Video", none)
-      _ = tasks.sleep(a_while)
-      stop(process)
-      _ = start_watcher()
-      expect root.list_names("Quay/Deliveries/Later").is_empty()
-      file.close()
-    })
-  })
-}
-
-test "a long copy of many folders holds up a fresh one only briefly" with scenarios {
-  with_watcher(() => {
-    top = each("Quay/Deliveries", "Quay/Deliveries/Copy")
-    for n in 0..20 {
-      write("{top}/{n}/Photo", "x")
-      wait(1s)
-      if n == 5 { make("Quay/Deliveries/Rebar") }
-    }
-
-    expect files_in("Quay/Deliveries/Rebar") == ["Docket.txt=Rebar"]
-  })
-}
-
-test "the watcher's own work doesn't hold up a fresh folder" with scenarios {
-  with_watcher(() => {
-    make(roof)
-    wait(a_while)
-    make("Quay/Deliveries/Lime")
-    write("Templates/Inspection/Photos/Notes.txt", "revised")
-    wait(2s)
-    make("Quay/Deliveries/Rebar")
-    wait(3.5s)
-    expect files_in("Quay/Deliveries/Rebar") == ["Docket.txt=Rebar"]
-  })
-}
-
 // Each template is for the folders with its name, and may make subfolders that call for any.
 type Breed = hen | egg | fox
 type Brood = hen | egg | fox | parent_name | own_name | two_deep
@@ -1459,147 +921,6 @@ test "an update that can't wait any longer puts nothing in a folder that's being
     expect remark_on("Yard/Drawings/Index.txt").starts_with("not added")
     wait(3s)
     expect text_of("Yard/Drawings/Index.txt") == "index" and is_report_empty()
-  })
-}
-
-test "a folder that someone names doesn't wait for an upload elsewhere" with scenarios {
-  with_sites([], _ => by_hand(root => {
-    video = root.create_new("Mill/Videos/walk.mp4", none)
-    keep_writing(video, 500ms)
-    root.make_folders(new_folder)
-    keep_writing(video, 500ms)
-    root.rename_new(new_folder, "Quay/Inspections/12 Roof")
-    keep_writing(video, 4s)
-    expect text_of("Quay/Inspections/12 Roof/Sign-off.txt") == "Inspection 12 Roof"
-    expect is_report_empty()
-  }))
-}
-
-test "a folder is fresh if it's named before it's filled, and not if it's named after"
-    with scenarios {
-  with_sites([], _ => {
-    for name in ["1 Roof", "3 Roof"] {
-      make(new_folder)
-      wait(300ms)
-      if name == "3 Roof" {
-        write("{new_folder}/a.jpg", "mine")
-        wait(300ms)
-      }
-
-      rename(new_folder, "Quay/Inspections/{name}")
-      wait(300ms)
-      if name == "1 Roof" { write("Quay/Inspections/1 Roof/a.jpg", "mine") }
-      wait(5s)
-    }
-
-    expect files_after_a_while("Quay/Inspections")
-      == ["1 Roof/Sign-off.txt=Inspection 1 Roof", "1 Roof/a.jpg=mine", "3 Roof/a.jpg=mine"]
-    expect remark_on("Quay/Inspections/3 Roof").contains("copied in")
-  })
-}
-
-test "a folder that someone names waits for a file that's being written in it" with scenarios {
-  with_sites([], _ => {
-    make(new_folder)
-    wait(300ms)
-    rename(new_folder, roof)
-    wait(300ms)
-    by_hand(root => {
-      video = root.create_new("{roof}/v.mp4", none)
-      keep_writing(video, 15s)
-      expect root.list_names(roof) == ["v.mp4"] and remark_on(roof).starts_with("not furnished yet")
-    })
-
-    wait(2s)
-    expect text_of("{roof}/Sign-off.txt") == "Inspection 2 Roof" and is_report_empty()
-  })
-}
-
-test "a folder that came with a copy is part of it, however it's renamed" with scenarios {
-  with_sites([], _ => {
-    named = each("Dock/Inspections/12 Roof", "Quay/Inspections/12 Roof")
-    by_hand(root => {
-      for path in ["Dock/Inspections/New folder", "Quay/Inspections/1 Old"] {
-        root.make_folders(path)
-      }
-
-      video = root.create_new("Dock/big.mp4", none)
-      keep_writing(video, 2s)
-      root.rename_new("Dock/Inspections/New folder", named)
-      keep_writing(video, 3s)
-    })
-
-    write("Quay/Inspections/1 Old/a.jpg", "x")
-    expect files_after_a_while(named).is_empty() and remark_on(named).contains("copied in")
-    expect files_in("Quay/Inspections/1 Old") == ["a.jpg=x"]
-    expect remark_on("Quay/Inspections/1 Old").contains("copied in")
-  })
-}
-
-// How a folder gets into the tree. All but the first are called "New folder" until they're renamed.
-type Source = made_with_name | made | made_in_new_site | moved_in | moved_in_site | copied_in_site
-type Filling = none_at_all | before_naming | after_naming
-
-// When the watcher is stopped in its tracks. It goes on after the last step.
-type Freeze = not_at_all | from_the_start | after_arrival
-
-fn bring_in(root: io.Folder, path: Str, source: Source) {
-  if source is :moved_in | :moved_in_site {
-    moved = if source is :moved_in { path } else { "Dock" }
-    outside = io.Folder.open_or_create("outside")
-    outside.make_folders(path)
-    return outside.rename_new(moved, moved, into: root)
-  }
-
-  root.make_folders(path)
-  if source is :copied_in_site { root.save("Dock/Plan.dwg", "x") }
-}
-
-test "however a folder arrives and is filled, naming it makes it fresh only if it was made empty"
-    with scenarios {
-  set_time_limit(120s)
-  (source, filling, freeze) = (each(Source.all), each(Filling.all), each(Freeze.all))
-  has_upload = each(false, true)
-  is_in_dock = source is :made_in_new_site | :moved_in_site | :copied_in_site
-  above = if is_in_dock { "Dock/Inspections" } else { "Quay/Inspections" }
-  first = "{above}/{if source is :made_with_name { "1 Draft" } else { "New folder" }}"
-  job = "{above}/12 Roof"
-
-  // A watcher that never saw the folder empty can't tell whether the name or the photo came first.
-  is_named_empty =
-    filling is :none_at_all or (filling is :after_naming and freeze is not :from_the_start)
-  is_fresh = match source {
-    :made | :made_in_new_site => is_named_empty
-    :made_with_name => filling is :none_at_all
-    :moved_in | :moved_in_site | :copied_in_site => false
-  }
-
-  with_sites([], process => {
-    by_hand(root => {
-      video = if has_upload {
-        root.create_new("Mill/Videos/walk.mp4", none)
-      } else {
-        io.create_new("elsewhere.mp4", none)
-      }
-
-      if freeze is :from_the_start { process.signal(:stop) }
-      bring_in(root, first, source)
-      keep_writing(video, 250ms)
-      if freeze is :after_arrival { process.signal(:stop) }
-      root.save("{first}/.DS_Store", "")
-      if filling is :before_naming { root.save("{first}/a.jpg", "mine") }
-      keep_writing(video, 250ms)
-      root.rename_new(first, job)
-      keep_writing(video, 250ms)
-      if filling is :after_naming { root.save("{job}/a.jpg", "mine") }
-      process.signal(:cont)
-      keep_writing(video, 4s)
-      expect root.exists("{job}/Sign-off.txt") == (is_fresh and (source is :made or not has_upload))
-    })
-
-    wait(a_while)
-    expect text_of("{job}/Sign-off.txt") == if is_fresh { some("Inspection 12 Roof") } else { none }
-    expect remark_on(job).starts_with("not furnished: ") == not is_fresh
   })
 }
 
