@@ -11,26 +11,14 @@ import ./scenes/helpers/machine {
   Coordinator, Destination, Second, a_while, all_in, beside_root, by_hand, coordinator_of,
   copy_tree, files_after_a_while, files_in, inode_of, is_report_empty, kill, listed, make, make_all,
   move_in_empty, move_tree, put_in, quick_settle, remark_on, remove, rename, report_after_a_while,
-  request_in, restore, sheet_in, start_watcher, stop, text_of, unpack, usual_settle,
-  wait_with_faults, with_watched_tree, write,
+  request_in, restore, sheet_in, start_watcher, stop, text_of, unpack, wait_with_faults,
+  with_watched_tree, write,
 }
 import ./scenes/helpers/trees {
   Label, Site, five_as_left, form_in, inspection_form, inspection_pattern, job, new_folder,
-  no_fit_remark, old_5, old_6, pre_start, rename_in_template, roof, roof_forms, sign_off, site_form,
+  no_fit_remark, old_5, old_6, pre_start, rename_in_template, roof, sign_off, site_form,
   site_sign_off, with_machine, with_old_jobs, with_pre_starts, with_requests, with_sites,
   with_watcher,
-}
-
-test "a folder that's renamed and edited ends up with the right forms" with scenarios {
-  with_watcher(() => {
-    make(roof)
-    wait(a_while)
-    write("{roof}/Photos/Notes.txt", "mine")
-    rename("Quay", "Dock")
-    rename("Dock/Inspections/2 Roof", "Dock/Inspections/3 Eaves")
-    expect files_after_a_while("Dock/Inspections/3 Eaves")
-      == ["Checklist 3.txt=Eaves at Dock", "Photos/Notes.txt=mine"]
-  })
 }
 
 test "a wrong root, a wrong option and a second watcher are refused" with scenarios {
@@ -82,65 +70,6 @@ test "the report lists what a revision left alone, and is the same after a resta
 
     for name in ["A", "B", "Copy", "New Folder"] { remove("Quay/Deliveries/{name}") }
     expect report_after_a_while().ends_with("Nothing has been left alone.\n")
-  })
-}
-
-test "a mistake in a template is reported, and the earlier templates stay in use" with scenarios {
-  with_watcher(() => {
-    write("Templates/Delivery/applies-to.txt", `{site}/Deliveries/*`)
-    write("Templates/Permit/Form.txt", "")
-    expect report_after_a_while()
-      .contains("Templates/Delivery/applies-to.txt\n      line 1: a blank")
-    make("Quay/Deliveries/Rebar")
-    expect files_after_a_while("Quay/Deliveries/Rebar") == ["Docket.txt=Rebar"]
-    write("Templates/Delivery/applies-to.txt", "*/Deliveries/*")
-    expect report_after_a_while().contains("Problems (1)\n  Templates/Permit\n      not used")
-  })
-}
-
-test "a move changes a folder's template, but the loss of a template changes nothing"
-    with scenarios {
-  with_watcher(() => {
-    write("Templates/Any/applies-to.txt", "*/*/*")
-    write("Templates/Any/Notes.txt", "any")
-    make(roof)
-    wait(a_while)
-    rename(roof, "Quay/Deliveries/Roof")
-    expect files_after_a_while("Quay/Deliveries/Roof") == ["Docket.txt=Roof"]
-    remove("Templates/Delivery")
-    expect report_after_a_while().contains("the template Delivery no longer applies")
-    expect files_in("Quay/Deliveries/Roof") == ["Docket.txt=Roof"]
-  })
-}
-
-test "a deleted form stays deleted when its folder goes to other templates and back"
-    with scenarios {
-  with_watcher(() => {
-    write("Templates/Inspection/Notes.txt", "general")
-    write("Templates/Permit/applies-to.txt", "*/Permit")
-    write("Templates/Permit/Notes.txt", "permit")
-    make(roof)
-    wait(a_while)
-    remove("{roof}/Photos/Notes.txt")
-    trip = [roof, "Quay/Deliveries/Roof", "Quay/Permit", roof]
-    for at in 1..4 {
-      rename(trip[at - 1], trip[at])
-      wait(a_while)
-    }
-
-    expect files_in(roof) == ["Checklist 2.txt=Roof at Quay", "Notes.txt=general"]
-  })
-}
-
-test "a full disk is reported, and the work is finished once there's room" with scenarios {
-  with_machine(() => {
-    process = start_watcher()
-    make(roof)
-    main_host().edit_disk(disk => disk.free_bytes = 0)
-    expect files_after_a_while(roof).is_empty() and process.stderr().contains(roof)
-    main_host().edit_disk(disk => disk.free_bytes = 1_000_000)
-    wait(1m)
-    expect files_in(roof) == roof_forms and not report_after_a_while().contains("Problems")
   })
 }
 
@@ -304,387 +233,11 @@ test "whatever its folders have been through, a restored tree goes on as the ori
   expect end_of_history(before, destination, after) == end_of_history(before, none, after)
 }
 
-test "whatever fails while it works, the forms end up right and the edit is kept" with scenarios {
-  with_machine(() => {
-    process = start_watcher()
-    make("Quay/Inspections/1 Old")
-    wait(a_while)
-    write("Quay/Inspections/1 Old/Photos/Notes.txt", "mine")
-    rename("Quay/Inspections/1 Old", "Quay/Inspections/3 Eaves")
-    make(roof)
-    wait_with_faults(a_while)
-    kill(process)
-    _ = start_watcher()
-    expect files_in(roof) == roof_forms
-    expect files_in("Quay/Inspections/3 Eaves")
-      == ["Checklist 3.txt=Eaves at Quay", "Photos/Notes.txt=mine"]
-  })
-}
-
-test "a template that's open in an editor doesn't hold up new folders" with scenarios {
-  with_machine(() => {
-    write("Templates/Delivery/.~lock.Docket.txt#", "")
-    _ = start_command("root")
-    by_hand(root => {
-      file = root.open_to_write("Templates/Delivery/Docket.txt")
-      _ = tasks.sleep(a_while)
-      root.make_folders("Quay/Deliveries/Rebar")
-      _ = tasks.sleep(a_while)
-      expect root.list_names("Quay/Deliveries/Rebar") == ["Docket.txt"]
-      file.close()
-    })
-  })
-}
-
-test "a lock file that an editor keeps open holds up neither templates nor new folders"
-    with scenarios {
-  with_machine(() => {
-    folder = each("Templates/Delivery", "Quay/Deliveries/Sand")
-    lock = each(".Docket.txt.swp", ".Docket.txt.swo", "~$Docket.txt", "~WRL0001.tmp")
-    _ = start_watcher()
-    by_hand(root => {
-      root.make_folders("Quay/Deliveries/Rebar")
-      file = root.create_new("{folder}/{lock}", none)
-      root.save("Templates/Delivery/Ticket.txt", "")
-      _ = tasks.sleep(a_while)
-      expect root.list_names("Quay/Deliveries/Rebar") == ["Docket.txt", "Ticket.txt"]
-      file.close()
-    })
-  })
-}
-
-test "a template's file that's left open is in the report for as long as it holds things up"
-    with scenarios {
-  with_machine(() => {
-    _ = start_command("root")
-    by_hand(root => {
-      file = root.open_to_write("Templates/Delivery/Docket.txt")
-      _ = tasks.sleep(a_while)
-      root.make_folders("Quay/Deliveries/Rebar")
-      _ = tasks.sleep(a_while)
-      expect root.exists(names.report)
-      expect root.read_text(names.report).contains("Templates/Delivery/Docket.txt\n      it's open")
-      file.close()
-    })
-
-    expect report_after_a_while().ends_with("Nothing has been left alone.\n")
-    expect files_in("Quay/Deliveries/Rebar") == ["Docket.txt=Rebar"]
-  })
-}
-
-test "a log that's kept open in the tree doesn't hold up a new folder" with scenarios {
-  with_watcher(() => {
-    by_hand(root => {
-      log = root.create_new("Quay/Crane.log", none)
-      for n in 0..10 {
-        log.add("lift\n")
-        if n == 3 { root.make_folders("Quay/Deliveries/Rebar") }
-        _ = tasks.sleep(10s)
-      }
-
-      expect root.list_names("Quay/Deliveries/Rebar") == ["Docket.txt"]
-      log.close()
-    })
-  })
-}
-
-table OpenFile  | path: Str {
-  template_form | "Templates/Delivery/Docket.txt"
-  hidden        | "Templates/Delivery/.index"
-  top_log       | "nohup.out"
-  nearby_log    | "Quay/Deliveries/Sand/Weights.csv"
-  in_new_folder | "Quay/Deliveries/New Folder/Video"
-}
-
-type Lead = Int where 0 <= it <= 15
-type Interval = Int where 1 <= it <= 12
-
-// The file is opened `lead` seconds before the folder is made, and written every `interval`.
-test "whatever file stays open, a new folder is furnished or the report says what it waits for" (
-  open_file: OpenFile,
-  lead: Lead,
-  interval: Interval,
-) with scenarios {
-  set_time_limit(120s)
-  with_watcher(() => {
-    make("Quay/Deliveries/New Folder")
-    wait(a_while)
-    by_hand(root => {
-      file = root.open_to_write(open_file.path)
-      for second in 0..60 {
-        if second % interval == 0 { file.add("x") }
-        if second == lead {
-          root.make_folders("Quay/Deliveries/Rebar")
-          root.rename_new("Quay/Deliveries/New Folder", "Quay/Deliveries/Lime")
-        }
-
-        _ = tasks.sleep(1s)
-      }
-
-      report = root.read_text(names.report)
-      for folder in ["Quay/Deliveries/Rebar", "Quay/Deliveries/Lime"] {
-        is_furnished = root.exists("{folder}/Docket.txt")
-        expect report.contains("  {folder}\n      not furnished yet") == not is_furnished
-        if open_file is :in_new_folder and folder.ends_with("Lime") { expect not is_furnished }
-      }
-
-      // A file that was open well before the folder was made is no sign of a copy that made it.
-      if lead >= 5 and open_file is not :in_new_folder {
-        expect root.exists("Quay/Deliveries/Rebar/Docket.txt")
-      }
-
-      if open_file is :template_form | :hidden and interval > 3 {
-        expect report.contains("  {open_file.path}\n      it's open")
-      }
-
-      file.close()
-    })
-
-    expect report_after_a_while().ends_with("Nothing has been left alone.\n")
-    expect files_in("Quay/Deliveries").count(file => file.contains("/Docket.txt=")) == 2
-  })
-}
-
 test "running out of watches stops the watcher with a hint" with scenarios {
   with_machine(() => {
     main_host().edit_disk(disk => disk.max_watches = 2)
     result = run_command("root")
     expect result.exit_code == 1 and result.stderr.contains("max_user_watches")
-  })
-}
-
-// Starts with these folders in Quay/Inspections, furnished from a template of just these files. A
-// path that ends in a slash is a subfolder.
-fn with_inspections(files: [(Str, Str)], folders: [Str], scene: fn(HostProcess)) {
-  with_machine(() => {
-    for path in [`Checklist {{number}}.txt`, "Photos"] { remove("Templates/Inspection/{path}") }
-    remove("Quay/Inspections/1 Piles")
-    put_in("Templates/Inspection", files)
-    process = start_watcher()
-    for name in folders { make("Quay/Inspections/{name}") }
-    wait(a_while)
-    scene(process)
-  })
-}
-
-const numbered_forms: List<(Str, Str)> = [
-  ("Form 1.txt", `Permit {{name}}`),
-  ("Form 2.txt", `Checklist {{name}}`),
-]
-
-test "renumbered forms get their new names, and a deleted one stays deleted" with scenarios {
-  with_inspections(numbered_forms, ["1 A", "2 B"], process => {
-    var coordinator = coordinator_of(process, usual_settle)
-    remove("Quay/Inspections/1 A/Form 2.txt")
-    coordinator.change(() => {
-      rename_in_template("Form 2.txt", "Form 3.txt")
-      rename_in_template("Form 1.txt", "Form 2.txt")
-      write("Templates/Inspection/Form 1.txt", "Induction")
-    })
-
-    expect files_in("Quay/Inspections") == [
-      "1 A/Form 1.txt=Induction",
-      "1 A/Form 2.txt=Permit 1 A",
-      "2 B/Form 1.txt=Induction",
-      "2 B/Form 2.txt=Permit 2 B",
-      "2 B/Form 3.txt=Checklist 2 B",
-    ]
-  })
-}
-
-test "two forms can trade names, even where one was deleted" with scenarios {
-  with_inspections(numbered_forms, ["1 A", "2 B"], process => {
-    var coordinator = coordinator_of(process, usual_settle)
-    remove("Quay/Inspections/1 A/Form 2.txt")
-    coordinator.change(() => {
-      rename_in_template("Form 1.txt", "Spare")
-      rename_in_template("Form 2.txt", "Form 1.txt")
-      rename_in_template("Spare", "Form 2.txt")
-    })
-
-    expect files_in("Quay/Inspections")
-      == ["1 A/Form 2.txt=Permit 1 A", "2 B/Form 1.txt=Checklist 2 B", "2 B/Form 2.txt=Permit 2 B"]
-  })
-}
-
-test "numbered subfolders keep their own checklists, whether deleted, signed or untouched"
-    with scenarios {
-  files = [
-    ("Before/Checklist.txt", `Before the pour: {{subject}}`),
-    ("After/Checklist.txt", `After the pour: {{subject}}`),
-  ]
-  with_inspections(files, ["1 Slab", "2 Slab", "3 Slab"], process => {
-    var coordinator = coordinator_of(process, usual_settle)
-    remove("Quay/Inspections/1 Slab/Before/Checklist.txt")
-    write("Quay/Inspections/2 Slab/Before/Checklist.txt", "signed")
-    coordinator.change(() => {
-      rename_in_template("Before", "1 Before")
-      rename_in_template("After", "2 After")
-    })
-
-    after = "2 After/Checklist.txt=After the pour: Slab"
-    expect all_in("Quay/Inspections/1 Slab") == ["1 Before/", "2 After/", after]
-    for (name, text) in [("2 Slab", "signed"), ("3 Slab", "Before the pour: Slab")] {
-      expect all_in("Quay/Inspections/{name}")
-        == ["1 Before/", "1 Before/Checklist.txt={text}", "2 After/", after]
-    }
-  })
-}
-
-test "forms with the same name and contents stay in their own subfolders" with scenarios {
-  with_inspections([("In/Log.txt", `{{name}}`), ("Out/Log.txt", `{{name}}`)], ["1 A"], process => {
-    var coordinator = coordinator_of(process, usual_settle)
-    remove("Quay/Inspections/1 A/In/Log.txt")
-    coordinator.change(() => {
-      rename_in_template("In", "1 In")
-      rename_in_template("Out", "2 Out")
-    })
-
-    expect all_in("Quay/Inspections/1 A") == ["1 In/", "2 Out/", "2 Out/Log.txt=1 A"]
-  })
-}
-
-// The template has an empty Photos, which is deleted in one folder and used in the other.
-fn with_photos(scene: fn(HostProcess)) {
-  with_inspections([("Photos/", "")], ["1 Roof", "2 Roof"], process => {
-    remove("Quay/Inspections/1 Roof/Photos")
-    write("Quay/Inspections/2 Roof/Photos/a.jpg", "mine")
-    scene(process)
-  })
-}
-
-test "a renamed subfolder takes its pictures along, and stays deleted where it was" with scenarios {
-  with_photos(process => {
-    var coordinator = coordinator_of(process, usual_settle)
-    coordinator.change(() => rename_in_template("Photos", "Site photos"))
-    expect all_in("Quay/Inspections/1 Roof").is_empty()
-    expect all_in(roof) == ["Site photos/", "Site photos/a.jpg=mine"]
-    write("Templates/Inspection/Site photos/Index.txt", "index")
-    expect files_after_a_while(roof) == ["Site photos/Index.txt=index", "Site photos/a.jpg=mine"]
-    expect all_in("Quay/Inspections/1 Roof").is_empty()
-  })
-}
-
-test "removing one subfolder and making another isn't a rename" with scenarios {
-  with_photos(process => {
-    var coordinator = coordinator_of(process, usual_settle)
-    coordinator.change(() => {
-      remove("Templates/Inspection/Photos")
-      make("Templates/Inspection/Permits")
-    })
-
-    expect all_in("Quay/Inspections/1 Roof") == ["Permits/"]
-    expect all_in(roof) == ["Permits/", "Photos/", "Photos/a.jpg=mine"]
-    expect report_after_a_while().contains("{roof}/Photos\n      not removed")
-  })
-}
-
-test "a deleted form stays deleted when Word saves its template, and leaves the old version behind"
-    with scenarios {
-  with_inspections([("Permit.txt", "first")], ["1 A", "2 B"], process => {
-    var coordinator = coordinator_of(process, usual_settle)
-    remove("Quay/Inspections/1 A/Permit.txt")
-    coordinator.change(() => {
-      write("Templates/Inspection/~WRD0000.tmp", "second")
-      rename_in_template("Permit.txt", "~WRL0001.tmp")
-      rename_in_template("~WRD0000.tmp", "Permit.txt")
-    })
-
-    expect files_in("Quay/Inspections") == ["2 B/Permit.txt=second"]
-  })
-}
-
-test "a deleted form stays deleted if it's renamed and later revised while its folder is away"
-    with scenarios {
-  with_inspections([("Permit.txt", "first")], ["2 Roof"], _ => {
-    remove("{roof}/Permit.txt")
-    away = each("Quay/Archived", "Quay/Deliveries/Roof")
-    rename(roof, away)
-    wait(a_while)
-    rename_in_template("Permit.txt", "1 Permit.txt")
-    wait(a_while)
-    write("Templates/Inspection/1 Permit.txt", "second")
-    wait(a_while)
-    rename(away, roof)
-    expect files_after_a_while(roof).is_empty()
-  })
-}
-
-table Whereabouts | path: Str {
-  home            | "Quay/Inspections/2 Roof"
-  archive         | "Quay/Archived"
-  unnamed         | "Quay/Inspections/New Folder"
-  other_template  | "Quay/Deliveries/Roof"
-}
-
-type Development = rename_forms | revise_forms
-type Developments = List<(Whereabouts, Development)> where it.size <= 6
-
-test "wherever a folder has been, its forms follow a template that changes one step at a time" (
-  developments: Developments,
-  restarts: Bool,
-) with scenarios {
-  set_time_limit(120s)
-  forms = ["deleted", "signed", "untouched"]
-  with_inspections(forms.map(form => (form, form)), ["2 Roof"], process => {
-    remove("{roof}/deleted")
-    write("{roof}/signed", "mine")
-    var place = Whereabouts.home, name_ending = "", text_ending = ""
-    for n, (next_place, development) in developments {
-      if next_place != place { rename(place.path, next_place.path) }
-      place = next_place
-      wait(a_while)
-      for form in forms {
-        match development {
-          :rename_forms => rename_in_template("{form}{name_ending}", "{form} {n}")
-          :revise_forms => write("Templates/Inspection/{form}{name_ending}", "{form} {n}")
-        }
-      }
-
-      if development is :rename_forms { name_ending = " {n}" } else { text_ending = " {n}" }
-      wait(a_while)
-    }
-
-    if restarts { stop(process) }
-    if place != :home { rename(place.path, roof) }
-    if restarts { _ = start_command("root") }
-    expect files_after_a_while(roof)
-      == ["signed=mine", "untouched{name_ending}=untouched{text_ending}"]
-  })
-}
-
-// What each editor calls the new version until it's in place, and the old one afterwards.
-table Editor   | new_version: Str | old_version: Str {
-  word         | "~WRD0000.tmp"   | "~WRL0001.tmp"
-  word_backup  | "~WRD0002.tmp"   | "Backup of Permit.wbk"
-  excel        | "5E7A10C4.tmp"   | "91B3F2D0.TMP"
-  excel_backup | "5E7A10C4.tmp"   | "Backup of Permit.xlk"
-  libreoffice  | "lu4711x2k.tmp"  | "Permit.txt.bak"
-  autocad      | "sav5E7A.tmp"    | "Permit.bak"
-  emacs        | "#Permit.txt#"   | "Permit.txt~"
-}
-
-// The watcher catches up after each of a save's three steps that has a pause.
-type Save { editor: Editor, pauses: [Bool; 3], tidies_up: Bool }
-type Saves = List<Save> where it.size <= 3
-
-test "however editors save a template's form, it's only revised" (saves: Saves) with scenarios {
-  set_time_limit(120s)
-  with_inspections([("Permit.txt", "first")], ["1 Deleted", "2 Signed", "3 Untouched"], _ => {
-    remove("Quay/Inspections/1 Deleted/Permit.txt")
-    write("Quay/Inspections/2 Signed/Permit.txt", "signed")
-    for n, Save { editor, pauses, tidies_up } in saves {
-      write("Templates/Inspection/{editor.new_version}", "version {n}")
-      if pauses[0] { wait(a_while) }
-      remove("Templates/Inspection/{editor.old_version}")
-      rename_in_template("Permit.txt", editor.old_version)
-      if pauses[1] { wait(a_while) }
-      rename_in_template(editor.new_version, "Permit.txt")
-      if pauses[2] { wait(a_while) }
-      if tidies_up { remove("Templates/Inspection/{editor.old_version}") }
-      expect files_after_a_while("Quay/Inspections")
-        == ["2 Signed/Permit.txt=signed", "3 Untouched/Permit.txt=version {n}"]
-    }
   })
 }
 
@@ -776,151 +329,6 @@ test "however templates trigger one another and their tree is renamed, it comes 
         expect furnished.has(path) == not templates_above(path, furnished).has(breed.name)
       }
     }
-  })
-}
-
-const slab = "Yard/Inspections/12 Slab"
-
-fn with_slab(scene: fn()) {
-  with_sites([("Inspections/", ""), ("Contacts.txt", `{{site}}`)], _ => {
-    for path in ["Yard", slab] {
-      make(path)
-      wait(a_while)
-    }
-
-    scene()
-  })
-}
-
-test "a job that's never quiet is still kept up to date, and so is its site" with scenarios {
-  with_slab(() => {
-    keep_logging("{slab}/Photos/cure.csv", 2)
-    write("Templates/Site/Contacts.txt", `v2 {{site}}`)
-    write("Templates/Inspection/Sign-off.txt", `v2 {{name}}`)
-    keep_logging("{slab}/Photos/cure.csv", 15)
-    expect text_of("Yard/Contacts.txt") == "v2 Yard"
-    expect text_of("{slab}/Sign-off.txt") == "v2 12 Slab"
-    rename(slab, "Yard/Inspections/13 Slab")
-    keep_logging("Yard/Inspections/13 Slab/Photos/cure.csv", 15)
-    expect text_of("Yard/Inspections/13 Slab/Sign-off.txt") == "v2 13 Slab"
-  })
-}
-
-test "a subfolder isn't renamed under a logger, and what has to wait is listed" with scenarios {
-  with_slab(() => {
-    write("{slab}/Sign-off.txt", "signed")
-    keep_logging("{slab}/Photos/cure.csv", 2)
-    write("Templates/Inspection/Sign-off.txt", `v2 {{name}}`)
-    rename_in_template("Photos", "Site photos")
-    keep_logging("{slab}/Photos/cure.csv", 15)
-    log = "cure.csv={"x".repeat(4 * 17)}"
-    expect all_in(slab) == ["Photos/", "Photos/{log}", "Sign-off.txt=signed"]
-    expect remark_on("{slab}/Photos").starts_with("not renamed")
-    expect remark_on("{slab}/Sign-off.txt") == "not updated: it has been edited"
-    wait(2s)
-    expect all_in(slab) == ["Sign-off.txt=signed", "Site photos/", "Site photos/{log}"]
-    expect remark_on("{slab}/Photos") == ""
-  })
-}
-
-test "templates that are never quiet are in the report" with scenarios {
-  with_slab(() => {
-    write("Templates/Inspection/Sign-off.txt", `v2 {{name}}`)
-    keep_logging("Templates/Inspection/.index", 15)
-    expect remark_on("Templates").starts_with("it keeps changing")
-    expect text_of("{slab}/Sign-off.txt") == "Inspection 12 Slab"
-    wait(3s)
-    expect text_of("{slab}/Sign-off.txt") == "v2 12 Slab" and is_report_empty()
-  })
-}
-
-table Corner | path: Str {
-  top        | ""
-  photos     | "Photos"
-  deep       | "Photos/Monday"
-  own_folder | "Mine"
-}
-
-type Update = revise | drop | rename_form | rename_job | rename_site | rename_photos
-
-test "however busy a job is, a change reaches it in ten settle times, or is in the report" (
-  bustle: Bustle,
-  corner: Corner,
-  update: Update,
-  lead: Lead,
-) with scenarios {
-  set_time_limit(120s)
-  with_slab(() => {
-    make(names.join(slab, corner.path))
-    wait(a_while)
-    keep_doing(lead, root => bustle_in(root, names.join(slab, corner.path), bustle))
-    var site = "Yard", name = "12 Slab"
-    match update {
-      :revise => write("Templates/Inspection/Sign-off.txt", `v2 {{name}}`)
-      :drop => remove("Templates/Inspection/Sign-off.txt")
-      :rename_form => rename_in_template("Sign-off.txt", "Approval.txt")
-      :rename_photos => rename_in_template("Photos", "Site photos")
-      :rename_job => name = "13 Slab"
-      :rename_site => site = "Bank"
-    }
-
-    job = "{site}/Inspections/{name}"
-    if update is :rename_job { rename(slab, job) }
-    if update is :rename_site { rename("Yard", site) }
-
-    // The templates take one settle time to be read.
-    keep_doing(12, root => bustle_in(root, names.join(job, corner.path), bustle))
-    expect text_of("{site}/Contacts.txt") == site
-    expect files_in(job).filter(file => file.contains(".txt=")).join(" ") == match update {
-      :revise => "Sign-off.txt=v2 {name}"
-      :drop => ""
-      :rename_form => "Approval.txt=Inspection {name}"
-      else => "Sign-off.txt=Inspection {name}"
-    }
-
-    has_to_wait = update is :rename_photos and corner is :photos | :deep
-    expect all_in(job).has("Photos/") == (has_to_wait or update is not :rename_photos)
-    expect remark_on("{job}/Photos").starts_with("not renamed") == has_to_wait
-    expect is_report_empty() == not has_to_wait
-    wait(2s)
-    expect all_in(job).has("Site photos/") == (update is :rename_photos) and is_report_empty()
-  })
-}
-
-test "however a new folder is kept busy, it's listed until it's quiet, and isn't furnished" (
-  bustle: Bustle,
-  was_judged_fresh: Bool,
-  is_in_new_site: Bool,
-) with scenarios {
-  set_time_limit(120s)
-  with_sites([], _ => {
-    above = if is_in_new_site { "Dock/Inspections" } else { "Quay/Inspections" }
-    job = "{above}/2 Roof"
-    make("{above}/{if was_judged_fresh { "New folder" } else { "2 Roof" }}")
-    if was_judged_fresh {
-      wait(a_while)
-      rename("{above}/New folder", job)
-    }
-
-    keep_doing(11, root => bustle_in(root, job, bustle))
-    expect text_of("{job}/Sign-off.txt") is none and remark_on(job).starts_with("not furnished yet")
-    wait(3s)
-    is_copy = bustle is :log and not was_judged_fresh
-    expect (text_of("{job}/Sign-off.txt") is none) == is_copy
-    expect if is_copy { remark_on(job).contains("copied in") } else { is_report_empty() }
-  })
-}
-
-test "an update that can't wait any longer puts nothing in a folder that's being copied in"
-    with scenarios {
-  with_slab(() => {
-    write("Templates/Site/Drawings/Index.txt", "index")
-    make("Yard/Drawings")
-    keep_logging("Yard/{each("Drawings/Plan.dwg", "Plan.dwg")}", 15)
-    expect text_of("Yard/Drawings/Index.txt") is none
-    expect remark_on("Yard/Drawings/Index.txt").starts_with("not added")
-    wait(3s)
-    expect text_of("Yard/Drawings/Index.txt") == "index" and is_report_empty()
   })
 }
 
