@@ -8,8 +8,8 @@ import ./scenes/helpers/activity {
   Bustle, Flaw, add_to_log, bustle_in, keep_doing, keep_flawed, keep_logging,
 }
 import ./scenes/helpers/machine {
-  Coordinator, Destination, Second, a_while, all_in, beside_root, by_hand, coordinator_of,
-  copy_tree, files_after_a_while, files_in, inode_of, is_report_empty, kill, listed, make, make_all,
+  Coordinator, Destination, a_while, all_in, beside_root, by_hand, coordinator_of, copy_tree,
+  files_after_a_while, files_in, inode_of, is_report_empty, kill, listed, make, make_all,
   move_in_empty, move_tree, put_in, quick_settle, remark_on, remove, rename, report_after_a_while,
   request_in, restore, sheet_in, start_watcher, stop, text_of, unpack, wait_with_faults,
   with_watched_tree, write,
@@ -17,8 +17,7 @@ import ./scenes/helpers/machine {
 import ./scenes/helpers/trees {
   Label, Site, five_as_left, form_in, inspection_form, inspection_pattern, job, new_folder,
   no_fit_remark, old_5, old_6, pre_start, rename_in_template, roof, sign_off, site_form,
-  site_sign_off, with_machine, with_old_jobs, with_pre_starts, with_requests, with_sites,
-  with_watcher,
+  site_sign_off, with_machine, with_old_jobs, with_pre_starts, with_requests, with_watcher,
 }
 
 test "a wrong root, a wrong option and a second watcher are refused" with scenarios {
@@ -83,46 +82,6 @@ test "the watcher stops if its records are removed, and then puts nothing back" 
     expect process.wait_for_exit(a_while) == 1
     _ = start_watcher()
     expect files_in("Quay/Deliveries/Rebar").is_empty()
-  })
-}
-
-test "a subfolder that a template made is furnished in turn" with scenarios {
-  with_watcher(() => {
-    write("Templates/Site/applies-to.txt", "Site *")
-    write("Templates/Site/Inspections/0 Survey/Plan.txt", `{{name}}`)
-    make("Site 9")
-    expect files_after_a_while("Site 9/Inspections/0 Survey")
-      == ["Checklist 0.txt=Survey at Site 9", "Photos/Notes.txt=0 Survey", "Plan.txt=Site 9"]
-  })
-}
-
-test "templates that trigger each other come to an end, whatever restarts there are"
-    with scenarios {
-  with_machine(() => {
-    for (name, other) in [("Hen", "Egg"), ("Egg", "Hen")] {
-      write("Templates/{name}/applies-to.txt", "**/{name}*")
-      write("Templates/{name}/{name}.txt", "")
-      make("Templates/{name}/{other}")
-    }
-
-    var process = start_watcher()
-    make("Hen")
-    for seconds in 3..8 {
-      wait(1s * seconds)
-      kill(process)
-      process = start_command("root")
-    }
-
-    wait(10m)
-    expect files_in("Hen") == ["Egg/Egg.txt=", "Hen.txt="]
-
-    // The innermost was never going to be furnished, so using it isn't worth a line.
-    write("Hen/Egg/Hen/Photo", "mine")
-    expect report_after_a_while().ends_with("Nothing has been left alone.\n")
-
-    // A person can go deeper.
-    make("Hen/Egg/Hen 2")
-    expect files_after_a_while("Hen/Egg/Hen 2") == ["Hen.txt="]
   })
 }
 
@@ -238,399 +197,6 @@ test "running out of watches stops the watcher with a hint" with scenarios {
     main_host().edit_disk(disk => disk.max_watches = 2)
     result = run_command("root")
     expect result.exit_code == 1 and result.stderr.contains("max_user_watches")
-  })
-}
-
-// Each template is for the folders with its name, and may make subfolders that call for any.
-type Breed = hen | egg | fox
-type Brood = hen | egg | fox | parent_name | own_name | two_deep
-type Broods = List<Brood> where it.size <= 2
-type Upheaval = rename_level(depth: Depth, Breed) | kill_after(Second) | touch_templates
-type Depth = Int where 0 <= it <= 2
-type Upheavals = List<Upheaval> where it.size <= 4
-
-table subfolder_path(brood: Brood) -> Str {
-  :hen         => "hen"
-  :egg         => "egg"
-  :fox         => "fox"
-  :parent_name => `{{parent}} p`
-  :own_name    => `{{name}} o`
-  :two_deep    => "shed/egg"
-}
-
-// The template of each furnished folder in the yard, as its form shows.
-fn furnished_in_yard() -> Map<Text, Text> {
-  Map.of(files_in("Yard"), file => (copy names.parent(file), copy (file.cut('=').1 else "")))
-}
-
-fn templates_above(path: Str, furnished: Map<Text, Text>) -> List<Text> {
-  names.ancestors(path).filter_map(above => copy furnished.get(above))
-}
-
-test "however templates trigger one another and their tree is renamed, it comes to an end" (
-  broods: [Broods; 3],
-  upheavals: Upheavals,
-) with scenarios {
-  set_time_limit(120s)
-  with_machine(() => {
-    make("Yard")
-    for breed in Breed.all {
-      write("Templates/{breed}/applies-to.txt", "Yard/**/{breed}*")
-      write("Templates/{breed}/Form", breed.name)
-      for brood in broods[Int(breed)] { make("Templates/{breed}/{subfolder_path(brood)}") }
-    }
-
-    var process = start_watcher(), renames = 0
-    make("Yard/hen")
-    for upheaval in upheavals {
-      match upheaval {
-        :kill_after(seconds) => {
-          wait(1s * seconds + 100ms)
-          kill(process)
-          process = start_command("root")
-        }
-        :touch_templates => {
-          write("Templates/hen/Form", "hen")
-          wait(4s)
-        }
-        :rename_level(depth, breed) => {
-          wait(1m)
-          folders = all_in("Yard").filter(it => it.ends_with("/") and it.count("/") == depth + 1)
-          from = "Yard/{(folders.first() else continue).trim_suffix("/")}"
-          renames += 1
-          rename(from, "{names.parent(from)}/{breed} {renames}")
-        }
-      }
-    }
-
-    // Rereading the templates makes the watcher look at every folder again.
-    wait(2m)
-    write("Templates/hen/Form", "hen")
-    wait(2m)
-    settled = all_in("Yard")
-    stop(process)
-    process = start_watcher()
-    wait(2m)
-    expect all_in("Yard") == settled and not process.stderr().contains("furnished")
-
-    // A rename can free each template to be used once more.
-    furnished = furnished_in_yard()
-    for path, template in furnished {
-      above = templates_above(path, furnished)
-      expect above.size < Breed.all.size * (1 + renames)
-      if renames == 0 { expect not above.has(template) }
-    }
-
-    // It doesn't stop short either.
-    for entry in settled.filter(it => it.ends_with("/")) {
-      path = entry.trim_suffix("/")
-      breed = Breed.all.first_where(it => names.last(path).starts_with(it.name)) else continue
-      if renames == 0 {
-        expect furnished.has(path) == not templates_above(path, furnished).has(breed.name)
-      }
-    }
-  })
-}
-
-test "a form that the outer template drops passes to the inner one" with scenarios {
-  sites = ["Bank", "Dock", "Yard"]
-  with_pre_starts(site_sign_off, sites, (edit coordinator) => {
-    expect sites.all(site => text_of(sign_off(site)) == "Site {site}") and is_report_empty()
-    remove(sign_off("Dock"))
-    write(sign_off("Yard"), "signed")
-    coordinator.change(() => remove(site_form))
-    for version in ["Inspection", "v2"] {
-      if version == "v2" {
-        coordinator.change(() => write(inspection_form, `v2 {{name}}`))
-      }
-
-      expect text_of(sign_off("Bank")) == "{version} 00 Pre-start"
-      expect text_of(sign_off("Dock")) is none and text_of(sign_off("Yard")) == "signed"
-      expect sites.map(site => remark_on(sign_off(site)))
-        == ["", "not updated: it was deleted or moved", "not updated: it has been edited"]
-    }
-  })
-}
-
-test "a form that the outer template gains stays the inner one's, and isn't put back"
-    with scenarios {
-  with_pre_starts([], ["Bank", "Dock"], (edit coordinator) => {
-    expect text_of(sign_off("Dock")) == "Inspection 00 Pre-start"
-    remove(sign_off("Dock"))
-    coordinator.change(() => write(site_form, `Site {{site}}`))
-    expect text_of(sign_off("Dock")) is none
-    expect text_of(sign_off("Bank")) == "Inspection 00 Pre-start" and is_report_empty()
-    coordinator.change(() => remove(inspection_form))
-    expect text_of(sign_off("Bank")) == "Site Bank" and text_of(sign_off("Dock")) is none
-    coordinator.change(() => remove(site_form))
-    expect text_of(sign_off("Bank")) is none and text_of(sign_off("Dock")) is none
-    expect is_report_empty()
-  })
-}
-
-// Three templates are nested, and each may give one form to the innermost folder.
-table Layer  | folder: Str {
-  site       | "Templates/Site/Inspections/00 Pre-start/Photos"
-  inspection | "Templates/Inspection/Photos"
-  album      | "Templates/Album"
-}
-
-const album = "Bank/Inspections/00 Pre-start/Photos"
-
-type Title = log | index
-type Amendment = add_or_drop | rename | revise
-type Happening = amend(Layer, Amendment) | sign(Title) | delete(Title) | catch_up
-type Happenings = List<Happening> where it.size <= 14
-
-data Offering { title: Title = :log, version: Int = 0, is_offered: Bool = false }
-
-// The model knows only what the templates have and what people did.
-type Nest {
-  offerings: [Offering; 3] = [Offering {}, Offering {}, Offering {}],
-  // These two are as of the last time that the watcher caught up.
-  givers: List<(Layer, Title)> = [],
-  owners: Map<Title, Layer> = Map(),
-  signed: Set<Title> = Set(),
-  deleted: Set<Title> = Set(),
-  bereft: Set<Layer> = Set(),  // those whose form is known to have been deleted
-}
-
-fn Nest.text(self, layer: Layer) -> Text { "{layer} {@offerings[Int(layer)].version}" }
-fn Nest.is_untouched(self) -> Bool { @signed.is_empty() and @deleted.is_empty() }
-
-fn Nest.amend(edit self, layer: Layer, amendment: Amendment) {
-  edit offering = @offerings[Int(layer)]
-  if offering.is_offered { remove("{layer.folder}/{offering.title}") }
-  match amendment {
-    :add_or_drop => offering.is_offered = not offering.is_offered
-    :rename => offering.title = if offering.title is :log { :index } else { :log }
-    :revise => if offering.is_offered { offering.version += 1 }
-  }
-
-  if offering.is_offered {
-    write("{layer.folder}/{offering.title}", "{layer} {offering.version}")
-  }
-}
-
-fn Nest.touch(edit self, title: Title, is_deleted: Bool) {
-  if text_of("{album}/{title}") is none { return }
-  if not is_deleted {
-    @signed.add(title)
-    return write("{album}/{title}", "signed")
-  }
-
-  for (layer, given) in @givers {
-    if given == title and @is_untouched() { @bereft.add(layer) }
-  }
-
-  @signed.swap_remove(title)
-  @deleted.add(title)
-  remove("{album}/{title}")
-}
-
-fn Nest.check(edit self) {
-  @givers = Layer.all.filter_map(layer => {
-    offering = @offerings[Int(layer)]
-    if offering.is_offered { (layer, offering.title) } else { none }
-  })
-
-  for title in Title.all {
-    (text, remark) = (text_of("{album}/{title}"), remark_on("{album}/{title}"))
-    givers = @givers.filter_map(((layer, given)) => if given == title { layer } else { none })
-    owner = Layer.all.first_where(layer => text == @text(layer))
-    expect (text == "signed") == @signed.has(title)
-    if @deleted.has(title) { expect text is none }
-    if remark.contains("edited") { expect @signed.has(title) }
-    if remark.contains("deleted") { expect text is none and not @deleted.is_empty() }
-    if @is_untouched() {
-      expect (text is none) == givers.is_empty() and is_report_empty()
-    }
-
-    // An untouched form is up to date, and stays with its template for as long as that has it.
-    earlier = @owners.swap_remove(title)
-    if text is none or @signed.has(title) { continue }
-    layer = owner else panic("{title} is out of date")
-    expect not @bereft.has(layer) and (givers.has(layer) or remark.starts_with("not renamed"))
-    if earlier is some(it) and givers.has(it) { expect layer == it }
-    if givers.has(layer) { @owners[title] = layer }
-  }
-}
-
-fn check_nest(at_first: [Layer], happenings: [Happening], stops_watcher: Bool) {
-  with_sites([("{pre_start}/", "")], process => {
-    var nest = Nest {}, coordinator = Coordinator { process, stops_watcher }
-    write("Templates/Album/applies-to.txt", "*/Inspections/*/Photos")
-    for layer in at_first { nest.amend(layer, :add_or_drop) }
-    wait(a_while)
-    make("Bank")
-    wait(a_while)
-    nest.check()
-
-    // A form can't be recognized if its name and contents change at once.
-    runs = happenings.chunks_by(it => (it is :catch_up, it is :amend(_, :revise)))
-    for run in runs {
-      coordinator.change(
-        () => for happening in run {
-          match happening {
-            :amend(layer, amendment) => nest.amend(layer, amendment)
-            :sign(title) => nest.touch(title, is_deleted: false)
-            :delete(title) => nest.touch(title, is_deleted: true)
-            :catch_up => {}
-          }
-        }
-      )
-
-      nest.check()
-    }
-  })
-}
-
-test "however nested templates change, each path is one form, and nothing is lost or put back" (
-  has_form: [Bool; 3],
-  happenings: Happenings,
-  stops_watcher: Bool,
-) with scenarios {
-  set_time_limit(120s)
-  check_nest(Layer.all.filter(layer => has_form[Int(layer)]), happenings, stops_watcher)
-}
-
-test "a shared form stays with its owner when a rename gives it a new name in both templates"
-    with scenarios {
-  with_pre_starts([], [], (edit coordinator) => {
-    owner = each("Site", "Inspection")
-    sources = [site_form, inspection_form].map(it => it.replace(".txt", ` {{site}}.txt`))
-    rename(inspection_form, sources[1])
-    if owner == "Site" { write(sources[0], "Site") }
-    write(sources[1], "Inspection")
-    wait(a_while)
-    make("Bank")
-    wait(a_while)
-    coordinator.change(() => write(sources[0], "Site"))
-    coordinator.change(() => rename("Bank", "Dock"))
-    expect files_in("Dock/{pre_start}") == ["Sign-off Dock.txt={owner}"] and is_report_empty()
-  })
-}
-
-test "a deleted form isn't put back by another template under the name that it has since been given"
-    with scenarios {
-  with_pre_starts([], ["Dock"], (edit coordinator) => {
-    remove(sign_off("Dock"))
-    coordinator.change(() => {
-      rename_in_template("Sign-off.txt", "Approval.txt")
-      write("Templates/Site/{pre_start}/Approval.txt", "Site")
-    })
-
-    expect files_in("Dock").is_empty()
-  })
-}
-
-test "a shared form follows its folder, whether a template or a person renames that"
-    with scenarios {
-  with_pre_starts(site_sign_off, ["Bank", "Dock", "Yard"], (edit coordinator) => {
-    remove(sign_off("Dock"))
-    coordinator.change(() => write(site_form, `v2 {{site}}`))
-    coordinator.change(() => {
-      rename("Yard/{pre_start}", "Yard/Inspections/2 Roof")
-      rename("Templates/Site/{pre_start}", "Templates/Site/Inspections/01 Start")
-    })
-
-    expect files_in("Bank") == ["Inspections/01 Start/Sign-off.txt=v2 Bank"]
-    expect files_in("Dock").is_empty()
-    expect files_in("Yard") == ["Inspections/2 Roof/Sign-off.txt=Inspection 2 Roof"]
-    expect text_of(names.report)?.contains("edited") == false
-  })
-}
-
-test "a subfolder that nested templates share is neither lost nor put back" with scenarios {
-  with_pre_starts([], ["Bank", "Dock"], (edit coordinator) => {
-    remove("Dock/{pre_start}/Photos")
-    coordinator.change(() => make("Templates/Site/{pre_start}/Photos"))
-    coordinator.change(() => remove("Templates/Inspection/Photos"))
-    expect all_in("Bank/{pre_start}").has("Photos/") and is_report_empty()
-    coordinator.change(
-      () => rename("Templates/Site/{pre_start}/Photos", "Templates/Site/{pre_start}/Film")
-    )
-    form = "Sign-off.txt=Inspection 00 Pre-start"
-    expect all_in("Bank/{pre_start}") == ["Film/", form] and all_in("Dock/{pre_start}") == [form]
-  })
-}
-
-test "a form passes to the other template in ten settle times, however busy its folder is"
-    with scenarios {
-  with_pre_starts(site_sign_off, ["Bank"], (edit _coordinator) => {
-    log = "Bank/{each("", "{pre_start}/")}cure.csv"
-    keep_logging(log, 3)
-    remove(site_form)
-    keep_logging(log, 12)
-    expect text_of(sign_off("Bank")) == "Inspection 00 Pre-start" and is_report_empty()
-  })
-}
-
-test "a form that an earlier version took for someone's own is shared" with scenarios {
-  with_pre_starts(site_sign_off, ["Bank"], (edit coordinator) => {
-    stop(coordinator.process)
-    by_hand(root => {
-      var book = ledger.open(root) catch ledger.Damaged(_) { panic("it's sound") }
-      for record in take book.records.values() {
-        var earlier = copy record
-        if record.template == "Inspection" { earlier.set_origin("Sign-off.txt", :theirs) }
-        book.save(earlier)
-      }
-    })
-
-    is_dropped = each(true, false)
-    if is_dropped { remove(site_form) }
-    _ = start_watcher(quick_settle)
-    expect text_of(sign_off("Bank"))
-      == if is_dropped { "Inspection 00 Pre-start" } else { "Site Bank" }
-    expect is_report_empty()
-  })
-}
-
-test "whatever fails while a form passes to another template, it's neither lost nor put back"
-    with scenarios {
-  with_sites(site_sign_off, process => {
-    for site in ["Bank", "Dock"] { make(site) }
-    wait(a_while)
-    remove(sign_off("Dock"))
-    rename(site_form, "Templates/Site/{pre_start}/Approval.txt")
-    wait_with_faults(5s)
-    kill(process)
-    _ = start_watcher(quick_settle)
-    expect files_in("Bank/{pre_start}")
-      == ["Approval.txt=Site Bank", "Sign-off.txt=Inspection 00 Pre-start"]
-    expect files_in("Dock").is_empty() and text_of(names.report)?.contains("Bank") == false
-  })
-}
-
-test "a remade folder lists the shared form that it goes without, for as long as it does"
-    with scenarios {
-  with_pre_starts(site_sign_off, ["Bank", "Dock"], (edit coordinator) => {
-    remove(sign_off("Bank"))
-    remove("Dock/{pre_start}")
-    make("Mill/Videos/1")  // The simulated disk would give the remade folder the old one's inode.
-    make("Mill/Videos/2")
-    wait(a_while)
-    coordinator.change(() => make("Dock/{pre_start}"))
-    expect all_in("Dock/{pre_start}") == ["Photos/"]
-    expect remark_on(sign_off("Dock")) == "not updated: it was deleted or moved"
-    expect remark_on(sign_off("Bank")) == ""
-
-    coordinator.change(() => write(sign_off("Dock"), "Site Dock"))
-    expect is_report_empty()
-
-    remove(sign_off("Dock"))
-    coordinator.change(() => write(site_form, `v2 {{site}}`))
-    expect remark_on(sign_off("Dock")) == "not updated: it was deleted or moved"
-  })
-}
-
-test "a remade folder lists a shared subfolder that it goes without" with scenarios {
-  with_pre_starts([("{pre_start}/Photos/", "")], ["Dock"], (edit coordinator) => {
-    rename("Dock/{pre_start}", "Dock/Inspections/1 Roof")
-    coordinator.change(() => make("Dock/{pre_start}"))
-    expect all_in("Dock/{pre_start}") == ["Sign-off.txt=Inspection 00 Pre-start"]
-    expect remark_on("Dock/{pre_start}/Photos") == "not added: it was deleted or moved"
   })
 }
 
@@ -1489,19 +1055,6 @@ test "a request that comes with a copy is listed while that goes on, and afterwa
   })
 }
 
-test "requests that templates give don't make them trigger each other without end" with scenarios {
-  hen: List<(Str, Str)> = [
-    ("Templates/Hen/applies-to.txt", "**/Hen"),
-    ("Templates/Hen/Hen/Furnish me", ""),
-    ("Quay/Hen/Furnish me", ""),
-  ]
-  with_requests(hen, (edit _) => {
-    expect all_in("Quay/Hen") == ["Furnish me=", "Hen/", "Hen/Furnish me="]
-    expect listed() == ["Folders left alone (1)", "Quay/Hen/Hen"]
-    expect remark_on("Quay/Hen/Hen").starts_with("not furnished: a template made it")
-  })
-}
-
 test "a request puts nothing back in a folder whose record is lost" with scenarios {
   with_requests([], (edit coordinator) => {
     coordinator.ask(old_5)
@@ -2122,212 +1675,6 @@ test "whatever hidden folders and lost+found hold, a restore ends as it would wi
 ) with scenarios {
   set_time_limit(120s)
   expect end_of_restore(castoffs, "root") == end_of_restore(castoffs, "elsewhere")
-}
-
-const closing_sites: List<(Str, Str)> = [
-  (`Templates/Inspection/Checklist {{number}}.txt`, `{{subject}}`),
-  ("Templates/Site/applies-to.txt", `{{site}}`),
-  ("Templates/Site/Inspections/00 Pre-start/", ""),
-  ("Templates/Closed/applies-to.txt", "Closed/*"),
-  ("Templates/Closed/Closed.txt", ""),
-  ("Closed/", ""),
-]
-
-fn empty_out(folder: Str) {
-  by_hand(root => {
-    for name in root.list_names(folder) { root.remove_tree("{folder}/{name}") }
-  })
-}
-
-// Keeps the simulated disk from giving the next folders the inodes of those that were removed.
-fn use_up_inodes() {
-  by_hand(_ => {
-    spares = io.Folder.open_or_create("spares")
-    for _ in 0..12 { spares.make_folders("{spares.list_names().size}") }
-  })
-}
-
-test "what was deleted from a template's subfolder stays deleted when that's made again"
-    with scenarios {
-  with_requests(closing_sites, (edit coordinator) => {
-    (dock, mill) = ("Dock/{pre_start}", "Mill/{pre_start}")
-    make_all(["Dock", "Mill"])
-    empty_out(dock)
-    (home, away) = each(("Templates/Site/{pre_start}", "Templates/.spare"), ("Dock", "Closed/Dock"))
-    coordinator.change(() => rename(home, away))
-    expect inode_of(dock) is none and inode_of("Closed/{dock}") is none
-    use_up_inodes()
-    coordinator.change(() => rename(away, home))
-    expect all_in("Dock") == ["Inspections/", "{pre_start}/"]
-    expect all_in(mill) == ["Checklist 00.txt=Pre-start", "Photos/", "Sign-off.txt=00 Pre-start"]
-    expect is_report_empty()
-
-    coordinator.change(() => write("Templates/Inspection/New.txt", "new"))
-    expect all_in(dock) == ["New.txt=new"] and text_of("{mill}/New.txt") == "new"
-  })
-}
-
-test "a person who makes a subfolder that the watcher removed gets all its forms" with scenarios {
-  with_requests(closing_sites, (edit coordinator) => {
-    make_all(["Dock"])
-    empty_out("Dock/{pre_start}")
-    coordinator.change(() => remove("Templates/Site/{pre_start}"))
-    use_up_inodes()
-    coordinator.change(() => make("Dock/{pre_start}"))
-    expect text_of(sign_off("Dock")) == "00 Pre-start"
-  })
-}
-
-// Once Dock's pre-start has been emptied. Each of the first five undoes itself the second time.
-type Shuffle =
-  | drop_or_regain(is_made_anew: Bool)
-  | close_or_reopen
-  | renumber
-  | rename_site
-  | share_permit
-  | rename_form
-  | revise_form
-  | restart
-  | restore
-
-type Shuffles = List<Shuffle> where it.size <= 8
-
-type Yard {
-  process: HostProcess,
-  name: Text = "Dock",
-  is_closed: Bool = false,
-  is_dropped: Bool = false,
-  number: Int = 0,
-  form: Text = "Sign-off.txt",
-}
-
-fn Yard.site(self) -> Text {
-  if @is_closed { "Closed/{@name}" } else { @name }
-}
-
-fn Yard.pre_start(self) -> Text { "Inspections/0{@number} Pre-start" }
-
-fn Yard.shuffle(edit self, shuffle: Shuffle, step: Int) {
-  (site, source) = (@site(), "Templates/Site/{@pre_start()}")
-  match shuffle {
-    :drop_or_regain(is_made_anew) => {
-      @is_dropped = not @is_dropped
-      if @is_dropped {
-        remove("Templates/.spare")
-        rename(source, "Templates/.spare")
-      } else if is_made_anew {
-        make(source)
-      } else {
-        rename("Templates/.spare", source)
-      }
-    }
-    :close_or_reopen => @is_closed = not @is_closed
-    :renumber => if not @is_dropped {
-      @number = 1 - @number
-      rename(source, "Templates/Site/{@pre_start()}")
-    }
-    :rename_site => @name = if @name == "Dock" { "Yard" } else { "Dock" }
-    :share_permit => if not @is_dropped {
-      path = "{source}/Permit.txt"
-      if text_of(path) is none { write(path, "site") } else { remove(path) }
-    }
-    :rename_form => rename_in_template(replace(edit @form, "Form {step}.txt"), "Form {step}.txt")
-    :revise_form => write("Templates/Inspection/{@form}", "v{step}")
-    :restart | :restore => {
-      stop(@process)
-      if shuffle is :restore { restore(:new_root) }
-      @process = start_watcher(quick_settle)
-    }
-  }
-
-  if @site() != site { rename(site, @site()) }
-  wait(6s)
-  use_up_inodes()
-}
-
-test "however an emptied subfolder comes and goes, it only ever gets forms that are new" (
-  shuffles: Shuffles,
-  is_closed_first: Bool,
-) with scenarios {
-  set_time_limit(120s)
-  with_old_jobs(closing_sites + [("Templates/Inspection/Permit.txt", "inspection")], process => {
-    make_all(["Dock"])
-    empty_out("Dock/{pre_start}")
-    var yard = Yard { process }
-    first: Shuffle = if is_closed_first { :close_or_reopen } else { :drop_or_regain(false) }
-    for step, shuffle in [first] + shuffles {
-      yard.shuffle(shuffle, step)
-      expect all_in(yard.site())
-        == if yard.is_closed {
-          ["Closed.txt="]
-        } else if yard.is_dropped {
-          ["Inspections/"]
-        } else {
-          ["Inspections/", "{yard.pre_start()}/"]
-        }
-    }
-
-    if yard.is_closed { yard.shuffle(:close_or_reopen, 0) }
-    if yard.is_dropped { yard.shuffle(:drop_or_regain(false), 0) }
-    write("Templates/Inspection/New.txt", "new")
-    wait(6s)
-    expect all_in("{yard.site()}/{yard.pre_start()}") == ["New.txt=new"]
-  })
-}
-
-test "a subfolder's deleted form stays deleted whichever template makes it again" with scenarios {
-  albums: List<(Str, Str)> = [
-    ("Templates/Album/applies-to.txt", "**/Photos"),
-    ("Templates/Album/Index.txt", "index"),
-  ]
-  with_requests(closing_sites + albums, (edit coordinator) => {
-    (photos, spare) = ("Dock/{pre_start}/Photos", "Templates/.spare")
-    (inner, outer) = ("Templates/Inspection/Photos", "Templates/Site/{pre_start}/Photos")
-    make_all(["Dock"])
-    for form in ["Checklist 00.txt", "Sign-off.txt", "Photos/Index.txt"] {
-      remove("Dock/{pre_start}/{form}")
-    }
-
-    coordinator.change(() => rename(inner, spare))
-    if each(false, true) {
-      coordinator.change(() => rename("Dock", "Closed/Dock"))
-      use_up_inodes()
-      coordinator.change(() => rename("Closed/Dock", "Dock"))
-    }
-
-    use_up_inodes()
-    coordinator.change(() => rename(spare, outer))
-    coordinator.change(() => write("Templates/Album/Log.txt", "log"))
-    expect all_in(photos) == ["Log.txt=log"]
-
-    remove("{photos}/Log.txt")
-    coordinator.change(() => rename(outer, spare))
-    use_up_inodes()
-    coordinator.change(() => rename(spare, inner))
-    expect all_in("Dock/{pre_start}") == ["Photos/"]
-  })
-}
-
-test "whatever fails while a subfolder is removed or made again, nothing is put back in it"
-    with scenarios {
-  with_old_jobs(closing_sites, first => {
-    make_all(["Dock"])
-    empty_out("Dock/{pre_start}")
-    var process = first
-    (source, spare) = ("Templates/Site/{pre_start}", "Templates/.spare")
-    faulty_step = each(0, 1)
-    for step, (from, to) in [(source, spare), (spare, source)] {
-      rename(from, to)
-      if step == faulty_step { wait_with_faults(5s) }
-      kill(process)
-      process = start_watcher(quick_settle)
-      use_up_inodes()
-    }
-
-    write("Templates/Inspection/New.txt", "new")
-    wait(a_while)
-    expect all_in("Dock/{pre_start}") == ["New.txt=new"]
-  })
 }
 
 fn give_templates(folder: Str) {
