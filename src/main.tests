@@ -1,7 +1,7 @@
 // How the command starts, and why it stops. The tests of its work are in scenes/, by subject.
 import server/scenarios { main_host, run_command, wait }
 import ./scenes/helpers/machine { a_while, files_in, make, remove, start_watcher }
-import ./scenes/helpers/trees { with_machine, with_watcher }
+import ./scenes/helpers/trees { with_two_templates, with_watcher }
 
 test "a wrong root, a wrong option and a second watcher are refused" with scenarios {
   with_watcher(() => {
@@ -14,7 +14,7 @@ test "a wrong root, a wrong option and a second watcher are refused" with scenar
 }
 
 test "the watcher stops if its records are removed, and then puts nothing back" with scenarios {
-  with_machine(() => {
+  with_two_templates(() => {
     process = start_watcher()
     make("Quay/Deliveries/Rebar")
     wait(a_while)
@@ -27,7 +27,7 @@ test "the watcher stops if its records are removed, and then puts nothing back" 
 }
 
 test "running out of watches stops the watcher with a hint" with scenarios {
-  with_machine(() => {
+  with_two_templates(() => {
     main_host().edit_disk(disk => disk.max_watches = 2)
     result = run_command("root")
     expect result.exit_code == 1 and result.stderr.contains("max_user_watches")

@@ -10,7 +10,8 @@ import ./helpers/machine {
   stop, text_of, write,
 }
 import ./helpers/trees {
-  Label, Site, five_as_left, form_in, job, old_5, old_6, roof, with_old_jobs, with_requests,
+  NameKind, Site, form_in, job, old_5, old_5_without_sign_off, old_6, roof, with_coordinator,
+  with_old_jobs,
 }
 
 test "a request that comes with a copy is listed while that goes on, and afterwards"
@@ -36,7 +37,7 @@ const came_with_remark = "not furnished: its request came with the folder. "
   + "To ask again, save the request, or remove it and put it back"
 
 test "a met request brings no deleted form back in its folder's copies" with scenarios {
-  with_requests([], (edit coordinator) => {
+  with_coordinator([], (edit coordinator) => {
     (eight, nine) = (job("8 New"), job("9 New"))
     coordinator.ask(old_5)
     remove("{old_5}/Sign-off.txt")
@@ -48,12 +49,12 @@ test "a met request brings no deleted form back in its folder's copies" with sce
 
     coordinator.change(() => copy_tree("root/{old_5}", "root/{eight}"))
     for folder in [old_5, eight] {
-      expect all_in(folder) == five_as_left and remark_on(folder) == came_with_remark
+      expect all_in(folder) == old_5_without_sign_off and remark_on(folder) == came_with_remark
     }
 
     coordinator.change(() => rename(eight, nine))
     coordinator.restart()
-    expect all_in(nine) == five_as_left and remark_on(nine) == came_with_remark
+    expect all_in(nine) == old_5_without_sign_off and remark_on(nine) == came_with_remark
 
     coordinator.ask(nine)
     expect form_in(nine) == "9 New" and text_of("{nine}/Checklist 9.txt") == "New for Harbour Board"
@@ -118,14 +119,14 @@ test "after a quick copy, asking again works as soon as the report says to" with
 
 // How a job turns up with its request. A `late` copy writes that last, and a `hidden` one is made
 // under a hidden name.
-type Carriage = quick | pausing | late | hidden | moved
+type Transfer = quick | pausing | late | hidden | moved
 
 // What's become of the watcher meanwhile.
-type Vigil = running | stopped | restored(Destination) | census_lost
+type WatcherState = running | stopped | restored(Destination) | census_lost
 
 // Nothing here is a person asking.
-type Sequel =
-  | relabel(Label)
+type LaterEvent =
+  | rename_to(NameKind)
   | restart
   | restore(Destination)
   | change_mode
@@ -134,19 +135,19 @@ type Sequel =
   | out_and_back
   | duplicate
 
-type Sequels = List<Sequel> where it.size <= 5
-type Asking = save | save_while_stopped | make_again | move_away_and_back | add_another
+type LaterEvents = List<LaterEvent> where it.size <= 5
+type WayToAsk = save | save_while_stopped | make_again | move_away_and_back | add_another
 
-type Traveller {
+type ArrivedJob {
   process: HostProcess,
   site: Text,
   number: Int = 7,
-  label: Label = :fitting,
+  name_kind: NameKind = :fitting,
   request: Text = "Furnish me",
 }
 
-fn Traveller.folder(self) -> Text {
-  name = match @label {
+fn ArrivedJob.folder(self) -> Text {
+  name = match @name_kind {
     :fitting => "{@number} Slab"
     :unfitting => "Slab{@number}"
     :placeholder => "New folder ({@number})"
@@ -155,27 +156,27 @@ fn Traveller.folder(self) -> Text {
   job(name, @site)
 }
 
-fn Traveller.other_request(self) -> Text {
+fn ArrivedJob.other_request(self) -> Text {
   if @request == "Furnish me" { "furnish me.txt" } else { "Furnish me" }
 }
 
-fn Traveller.meanwhile(edit self, vigil: Vigil, deed: fn()) {
-  if vigil is :running { return deed() }
+fn ArrivedJob.meanwhile(edit self, watcher_state: WatcherState, deed: fn()) {
+  if watcher_state is :running { return deed() }
   stop(@process)
   deed()
-  if vigil is :census_lost { remove(".furnish/census") }
-  if vigil is :restored(destination) { restore(destination) }
+  if watcher_state is :census_lost { remove(".furnish/census") }
+  if watcher_state is :restored(destination) { restore(destination) }
   @process = start_watcher(quick_settle)
 }
 
-fn bring_job(folder: Str, carriage: Carriage) {
-  first: Text = match carriage {
+fn bring_job(folder: Str, transfer: Transfer) {
+  first: Text = match transfer {
     :hidden => "root/.part"
     :moved => "outside"
     else => "root/{folder}"
   }
 
-  if carriage is :late {
+  if transfer is :late {
     make(folder)
     keep_logging("{folder}/a.jpg", 3)
   }
@@ -186,20 +187,20 @@ fn bring_job(folder: Str, carriage: Carriage) {
       top.save("{first}/{name}", "")
     })
 
-    if carriage is :pausing | :hidden { wait(5s) }
+    if transfer is :pausing | :hidden { wait(5s) }
   }
 
-  if carriage is :hidden | :moved {
+  if transfer is :hidden | :moved {
     make(names.parent(folder))
     move_tree(first, "root/{folder}")
   }
 }
 
-fn Traveller.undergo(edit self, sequel: Sequel) {
+fn ArrivedJob.undergo(edit self, event: LaterEvent) {
   folder = @folder()
-  match sequel {
-    :relabel(label) => {
-      @label = label
+  match event {
+    :rename_to(name_kind) => {
+      @name_kind = name_kind
       if @folder() != folder { rename(folder, @folder()) }
     }
     :restart => @meanwhile(:stopped, () => {})
@@ -211,7 +212,7 @@ fn Traveller.undergo(edit self, sequel: Sequel) {
       @request = @other_request()
     }
     :trash_and_back | :out_and_back => {
-      away = if sequel is :trash_and_back { "root/.trashed" } else { "away" }
+      away = if event is :trash_and_back { "root/.trashed" } else { "away" }
       move_tree("root/{folder}", away)
       wait(5s)
       move_tree(away, "root/{folder}")
@@ -223,9 +224,9 @@ fn Traveller.undergo(edit self, sequel: Sequel) {
   }
 }
 
-fn Traveller.ask(edit self, asking: Asking) {
+fn ArrivedJob.ask(edit self, way_to_ask: WayToAsk) {
   (folder, request) = (@folder(), "{@folder()}/{@request}")
-  match asking {
+  match way_to_ask {
     :save => by_hand(root => add_to_log(root, request))
     :save_while_stopped => @meanwhile(:stopped, () => write(request, ""))
     :make_again => {
@@ -241,26 +242,26 @@ fn Traveller.ask(edit self, asking: Asking) {
 }
 
 test "however a job comes with a request, it's listed and gets nothing until a person asks" (
-  carriage: Carriage,
+  transfer: Transfer,
   site: Site,
-  vigil: Vigil,
-  sequels: Sequels,
-  asking: Asking,
+  watcher_state: WatcherState,
+  later_events: LaterEvents,
+  way_to_ask: WayToAsk,
 ) with scenarios {
   set_time_limit(120s)
   with_old_jobs([], process => {
     make_all([roof])
-    var it = Traveller { process, site: if site is :quay { "Quay" } else { "Dock" } }
+    var it = ArrivedJob { process, site: if site is :quay { "Quay" } else { "Dock" } }
     first = it.folder()
-    it.meanwhile(vigil, () => bring_job(first, carriage))
-    for sequel in [Sequel.relabel(:fitting)] + sequels + [:relabel(:fitting)] {
-      it.undergo(sequel)
+    it.meanwhile(watcher_state, () => bring_job(first, transfer))
+    for event in [LaterEvent.rename_to(:fitting)] + later_events + [:rename_to(:fitting)] {
+      it.undergo(event)
       wait(5s)
       expect all_in(it.folder()) == ["{it.request}=", "a.jpg="].sorted()
       expect remark_on(it.folder()) == came_with_remark
     }
 
-    it.ask(asking)
+    it.ask(way_to_ask)
     wait(5s)
     expect form_in(it.folder()) == "{it.number} Slab"
   })
@@ -281,7 +282,7 @@ test "a request counts as soon as a move has ended, even while a copy holds the 
 
 test "a request that comes back with a furnished folder doesn't get it another template"
     with scenarios {
-  with_requests([], (edit coordinator) => {
+  with_coordinator([], (edit coordinator) => {
     make_all([roof])
     move_tree("root/{roof}", "outside")
     rename("Templates/Inspection", "Templates/Visit")

@@ -2,15 +2,15 @@
 import tasks
 import server/scenarios { start_command, wait }
 import ../names
-import ./helpers/activity { Bustle, bustle_in, keep_doing, keep_logging }
+import ./helpers/activity { Disturbance, disturb, keep_doing, keep_logging }
 import ./helpers/machine {
   a_while, all_in, by_hand, files_in, is_report_empty, make, remark_on, remove, rename,
   report_after_a_while, start_watcher, text_of, write,
 }
-import ./helpers/trees { rename_in_template, with_machine, with_sites, with_watcher }
+import ./helpers/trees { rename_in_template, with_sites, with_two_templates, with_watcher }
 
 test "a template that's open in an editor doesn't hold up new folders" with scenarios {
-  with_machine(() => {
+  with_two_templates(() => {
     write("Templates/Delivery/.~lock.Docket.txt#", "")
     _ = start_command("root")
     by_hand(root => {
@@ -26,7 +26,7 @@ test "a template that's open in an editor doesn't hold up new folders" with scen
 
 test "a lock file that an editor keeps open holds up neither templates nor new folders"
     with scenarios {
-  with_machine(() => {
+  with_two_templates(() => {
     folder = each("Templates/Delivery", "Quay/Deliveries/Sand")
     lock = each(".Docket.txt.swp", ".Docket.txt.swo", "~$Docket.txt", "~WRL0001.tmp")
     _ = start_watcher()
@@ -43,7 +43,7 @@ test "a lock file that an editor keeps open holds up neither templates nor new f
 
 test "a template's file that's left open is in the report for as long as it holds things up"
     with scenarios {
-  with_machine(() => {
+  with_two_templates(() => {
     _ = start_command("root")
     by_hand(root => {
       file = root.open_to_write("Templates/Delivery/Docket.txt")
@@ -84,13 +84,13 @@ table OpenFile  | path: Str {
   in_new_folder | "Quay/Deliveries/New Folder/Video"
 }
 
-type Lead = Int where 0 <= it <= 15
+type LeadSeconds = Int where 0 <= it <= 15
 type Interval = Int where 1 <= it <= 12
 
 // The file is opened `lead` seconds before the folder is made, and written every `interval`.
 test "whatever file stays open, a new folder is furnished or the report says what it waits for" (
   open_file: OpenFile,
-  lead: Lead,
+  lead: LeadSeconds,
   interval: Interval,
 ) with scenarios {
   set_time_limit(120s)
@@ -188,26 +188,26 @@ test "templates that are never quiet are in the report" with scenarios {
   })
 }
 
-table Corner | path: Str {
-  top        | ""
-  photos     | "Photos"
-  deep       | "Photos/Monday"
-  own_folder | "Mine"
+table BusyPlace | path: Str {
+  top           | ""
+  photos        | "Photos"
+  deep          | "Photos/Monday"
+  own_folder    | "Mine"
 }
 
 type Update = revise | drop | rename_form | rename_job | rename_site | rename_photos
 
 test "however busy a job is, a change reaches it in ten settle times, or is in the report" (
-  bustle: Bustle,
-  corner: Corner,
+  disturbance: Disturbance,
+  place: BusyPlace,
   update: Update,
-  lead: Lead,
+  lead: LeadSeconds,
 ) with scenarios {
   set_time_limit(120s)
   with_slab(() => {
-    make(names.join(slab, corner.path))
+    make(names.join(slab, place.path))
     wait(a_while)
-    keep_doing(lead, root => bustle_in(root, names.join(slab, corner.path), bustle))
+    keep_doing(lead, root => disturb(root, names.join(slab, place.path), disturbance))
     var site = "Yard", name = "12 Slab"
     match update {
       :revise => write("Templates/Inspection/Sign-off.txt", `v2 {{name}}`)
@@ -223,7 +223,7 @@ test "however busy a job is, a change reaches it in ten settle times, or is in t
     if update is :rename_site { rename("Yard", site) }
 
     // The templates take one settle time to be read.
-    keep_doing(12, root => bustle_in(root, names.join(job, corner.path), bustle))
+    keep_doing(12, root => disturb(root, names.join(job, place.path), disturbance))
     expect text_of("{site}/Contacts.txt") == site
     expect files_in(job).filter(file => file.contains(".txt=")).join(" ") == match update {
       :revise => "Sign-off.txt=v2 {name}"
@@ -232,7 +232,7 @@ test "however busy a job is, a change reaches it in ten settle times, or is in t
       else => "Sign-off.txt=Inspection {name}"
     }
 
-    has_to_wait = update is :rename_photos and corner is :photos | :deep
+    has_to_wait = update is :rename_photos and place is :photos | :deep
     expect all_in(job).has("Photos/") == (has_to_wait or update is not :rename_photos)
     expect remark_on("{job}/Photos").starts_with("not renamed") == has_to_wait
     expect is_report_empty() == not has_to_wait
@@ -242,7 +242,7 @@ test "however busy a job is, a change reaches it in ten settle times, or is in t
 }
 
 test "however a new folder is kept busy, it's listed until it's quiet, and isn't furnished" (
-  bustle: Bustle,
+  disturbance: Disturbance,
   was_judged_fresh: Bool,
   is_in_new_site: Bool,
 ) with scenarios {
@@ -256,10 +256,10 @@ test "however a new folder is kept busy, it's listed until it's quiet, and isn't
       rename("{above}/New folder", job)
     }
 
-    keep_doing(11, root => bustle_in(root, job, bustle))
+    keep_doing(11, root => disturb(root, job, disturbance))
     expect text_of("{job}/Sign-off.txt") is none and remark_on(job).starts_with("not furnished yet")
     wait(3s)
-    is_copy = bustle is :log and not was_judged_fresh
+    is_copy = disturbance is :log and not was_judged_fresh
     expect (text_of("{job}/Sign-off.txt") is none) == is_copy
     expect if is_copy { remark_on(job).contains("copied in") } else { is_report_empty() }
   })

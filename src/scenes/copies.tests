@@ -8,7 +8,7 @@ import ./helpers/machine {
   Second, a_while, beside_root, by_hand, files_after_a_while, files_in, make, move_in_empty, rename,
   report_after_a_while, start_watcher, stop, write,
 }
-import ./helpers/trees { Site, roof, with_machine, with_watcher }
+import ./helpers/trees { Site, roof, with_two_templates, with_watcher }
 
 test "a folder that's moved in isn't furnished, even if it's empty or renamed later"
     with scenarios {
@@ -97,7 +97,7 @@ test "a folder that's made just as a copy begins is furnished when it ends" with
 }
 
 // Several people and programs are at work at once. Each does one of these.
-type Errand =
+type Activity =
   | make_folder
   | save_file
   | move_in(is_empty: Bool)
@@ -109,12 +109,12 @@ type Errand =
 // staged copy is a steady one whose files are written outside the tree, and then moved in.
 type Pace = quick | steady | stalling | staged
 
-type Errands = List<(Errand, Site, Second)> where it.size <= 5
+type Activities = List<(Activity, Site, Second)> where it.size <= 5
 
 // What happens to the watcher meanwhile.
-type Mishap = pause(length: Second) | restart
+type Interruption = pause(length: Second) | restart
 
-type Act =
+type Action =
   | make(Text)
   | save(Text)
   | open(Text)
@@ -124,12 +124,12 @@ type Act =
   | restart
 
 // What they do in each second, and which of the folders that they bring are fresh.
-type Timetable { acts: List<(Int, Act)> = [], is_fresh: Map<Text, Bool> = Map() }
+type Timetable { actions: List<(Int, Action)> = [], is_fresh: Map<Text, Bool> = Map() }
 
 // Returns the second in which the copier can go on.
 fn Timetable.fill(edit self, folder: Str, pace: Pace, at: Int) -> Int {
   if pace is :stalling {
-    @acts.extend([(at, Act.open("{folder}/video")), (at + 9, Act.close("{folder}/video"))])
+    @actions.extend([(at, Action.open("{folder}/video")), (at + 9, Action.close("{folder}/video"))])
     return at + 10
   }
 
@@ -137,36 +137,36 @@ fn Timetable.fill(edit self, folder: Str, pace: Pace, at: Int) -> Int {
   for n in 0..count {
     (second, file) = (at + 2 * n, "{folder}/{n}")
     if pace is :staged {
-      @acts.extend([(second, Act.save("staged")), (second, Act.move("staged", file))])
+      @actions.extend([(second, Action.save("staged")), (second, Action.move("staged", file))])
     } else {
-      @acts.push((second, :save(file)))
+      @actions.push((second, :save(file)))
     }
   }
 
   at + 2 * count - 1
 }
 
-// Each errand has folders of its own, whose paths begin with `own`.
-fn Timetable.add(edit self, errand: Errand, own: Str, start: Int) {
-  match errand {
-    :make_folder => @acts.push((start, :make(own)))
-    :save_file => return @acts.push((start, :save("{own} old/note")))
+// Each activity has folders of its own, whose paths begin with `own`.
+fn Timetable.add(edit self, activity: Activity, own: Str, start: Int) {
+  match activity {
+    :make_folder => @actions.push((start, :make(own)))
+    :save_file => return @actions.push((start, :save("{own} old/note")))
     :move_in(is_empty) => {
       outside = "outside/{names.last(own)}"
-      @acts.push((start, :make(outside)))
-      if not is_empty { @acts.push((start, :save("{outside}/photo"))) }
-      @acts.push((start, :move(outside, own)))
+      @actions.push((start, :make(outside)))
+      if not is_empty { @actions.push((start, :save("{outside}/photo"))) }
+      @actions.push((start, :move(outside, own)))
     }
-    :move_old_folder => return @acts.push((start, :move("{own} old", "{own} moved")))
+    :move_old_folder => return @actions.push((start, :move("{own} old", "{own} moved")))
     :copy_in_order(pace) => {
-      @acts.push((start, :make(own)))
+      @actions.push((start, :make(own)))
       _ = @fill(own, pace, start)
     }
     :copy_folders_first(pace, begins_in_old_folder) => {
       // The last may be at another site.
       folders = [copy own, "{own} b", "root/Dock/Deliveries/{names.last(own)} c"]
       for folder in folders {
-        @acts.push((start, :make(folder)))
+        @actions.push((start, :make(folder)))
         @is_fresh[folder] = false
       }
 
@@ -176,15 +176,15 @@ fn Timetable.add(edit self, errand: Errand, own: Str, start: Int) {
     }
   }
 
-  @is_fresh[own] = errand is :make_folder
+  @is_fresh[own] = activity is :make_folder
 }
 
 fn Timetable.play(self, top: io.Folder, process: HostProcess) fails io.Error {
   var open_files = Map<Text, io.File>(), now = 0
-  for (at, act) in @acts.sorted_by(it => it.0) {
+  for (at, action) in @actions.sorted_by(it => it.0) {
     if at > now { _ = tasks.sleep(1s * (at - now)) }
     now = at
-    match act {
+    match action {
       :make(path) => top.make_folders(path)
       :save(path) => top.save(path, "x")
       :open(path) => open_files[path] = top.create_new(path, none)
@@ -199,21 +199,24 @@ fn Timetable.play(self, top: io.Folder, process: HostProcess) fails io.Error {
   }
 }
 
-fn check_errands(errands: [(Errand, Site, Second)], mishap: (Mishap, Second)? = none) {
-  with_machine(() => {
+fn check_activities(
+  activities: [(Activity, Site, Second)],
+  interruption: (Interruption, Second)? = none,
+) {
+  with_two_templates(() => {
     var timetable = Timetable {}
     make("Dock/Deliveries")
-    for n, (errand, site, start) in errands {
+    for n, (activity, site, start) in activities {
       own = "{if site is :quay { "Quay" } else { "Dock" }}/Deliveries/Job {n}"
       make("{own} old")
-      timetable.add(errand, "root/{own}", start)
+      timetable.add(activity, "root/{own}", start)
     }
 
-    match mishap {
+    match interruption {
       none => {}
-      some((:restart, at)) => timetable.acts.push((at, :restart))
+      some((:restart, at)) => timetable.actions.push((at, :restart))
       some((:pause(length), at)) =>
-        timetable.acts.extend([(at, Act.signal(:stop)), (at + length, Act.signal(:cont))])
+        timetable.actions.extend([(at, Action.signal(:stop)), (at + length, Action.signal(:cont))])
     }
 
     process = start_watcher()
@@ -230,35 +233,38 @@ fn check_errands(errands: [(Errand, Site, Second)], mishap: (Mishap, Second)? = 
 }
 
 test "in any mix of copies, moves and fresh folders, just the fresh ones are furnished" (
-  errands: Errands,
+  activities: Activities,
 ) with scenarios {
   set_time_limit(120s)
-  check_errands(errands)
+  check_activities(activities)
 }
 
 // Whether a watcher that starts in the middle of it can still tell what's going on.
-fn leaves_signs(errand: Errand) -> Bool {
-  errand is not :move_in(true) | :copy_folders_first(:stalling, true)
+fn leaves_signs(activity: Activity) -> Bool {
+  activity is not :move_in(true) | :copy_folders_first(:stalling, true)
 }
 
 test "just the fresh folders are furnished, even if the watcher is held up or restarted" (
-  errands: Errands,
-  mishap: Mishap,
+  activities: Activities,
+  interruption: Interruption,
   at: Second,
 ) with scenarios {
   set_time_limit(120s)
-  check_errands(errands.filter(it => mishap is :pause(_) or leaves_signs(it.0)), (mishap, at))
+  check_activities(
+    activities.filter(it => interruption is :pause(_) or leaves_signs(it.0)),
+    (interruption, at),
+  )
 }
 
 test "other writing doesn't hide a copy that makes its folders first" with scenarios {
-  other: Errand = each(:save_file, :copy_in_order(:steady), :copy_in_order(:stalling))
+  other: Activity = each(:save_file, :copy_in_order(:steady), :copy_in_order(:stalling))
   (other_start, copy_start) = each((0, 2), (6, 0))
-  copier = Errand.copy_folders_first(each(:steady, :stalling), each(true, false))
-  check_errands([(other, :quay, other_start), (copier, :quay, copy_start)])
+  copier = Activity.copy_folders_first(each(:steady, :stalling), each(true, false))
+  check_activities([(other, :quay, other_start), (copier, :quay, copy_start)])
 }
 
 test "a copy isn't over if its stalled file is closed just as the watcher looks" with scenarios {
-  check_errands([
+  check_activities([
     (:copy_in_order(:stalling), :dock, 3),
     (:copy_folders_first(:steady, false), :dock, 3),
     (:copy_folders_first(:stalling, false), :dock, 7),
@@ -268,8 +274,8 @@ test "a copy isn't over if its stalled file is closed just as the watcher looks"
 
 test "a copier's folders turned up together, even if the watcher was held up between them"
     with scenarios {
-  errands: Errands = [(:save_file, :dock, 0), (:copy_folders_first(:steady, true), :dock, 0)]
-  check_errands(errands, (:pause(each(1, 3)), 0))
+  activities: Activities = [(:save_file, :dock, 0), (:copy_folders_first(:steady, true), :dock, 0)]
+  check_activities(activities, (:pause(each(1, 3)), 0))
 }
 
 test "a folder that's made ahead of time waits, even inside one that's older" with scenarios {
@@ -306,7 +312,7 @@ test "a folder that's made ahead of time waits while a copy goes from one old fo
 
 test "a folder that's made ahead of time waits, even if the watcher is held up meanwhile"
     with scenarios {
-  with_machine(() => {
+  with_two_templates(() => {
     process = start_watcher()
     make("Quay/Deliveries/Later")
     held_up_at = each(0, 2)
@@ -340,7 +346,7 @@ test "a folder that's made ahead of time waits for a copier that moves finished 
 
 test "a folder that's made ahead of time waits for a stalled copy, even across a restart"
     with scenarios {
-  with_machine(() => {
+  with_two_templates(() => {
     process = start_watcher()
     by_hand(root => {
       for name in ["First", "Later"] { root.make_folders("Quay/Deliveries/{name}") }

@@ -5,7 +5,7 @@ import ./helpers/machine {
   Second, all_in, files_after_a_while, files_in, kill, listed, make, remark_on, rename,
   report_after_a_while, start_watcher, stop, write,
 }
-import ./helpers/trees { with_machine, with_requests, with_watcher }
+import ./helpers/trees { with_coordinator, with_two_templates, with_watcher }
 
 test "a subfolder that a template made is furnished in turn" with scenarios {
   with_watcher(() => {
@@ -19,7 +19,7 @@ test "a subfolder that a template made is furnished in turn" with scenarios {
 
 test "templates that trigger each other come to an end, whatever restarts there are"
     with scenarios {
-  with_machine(() => {
+  with_two_templates(() => {
     for (name, other) in [("Hen", "Egg"), ("Egg", "Hen")] {
       write("Templates/{name}/applies-to.txt", "**/{name}*")
       write("Templates/{name}/{name}.txt", "")
@@ -48,14 +48,14 @@ test "templates that trigger each other come to an end, whatever restarts there 
 }
 
 // Each template is for the folders with its name, and may make subfolders that call for any.
-type Breed = hen | egg | fox
-type Brood = hen | egg | fox | parent_name | own_name | two_deep
-type Broods = List<Brood> where it.size <= 2
-type Upheaval = rename_level(depth: Depth, Breed) | kill_after(Second) | touch_templates
+type TemplateName = hen | egg | fox
+type Subfolder = hen | egg | fox | parent_name | own_name | two_deep
+type Subfolders = List<Subfolder> where it.size <= 2
+type Event = rename_level(depth: Depth, TemplateName) | kill_after(Second) | touch_templates
 type Depth = Int where 0 <= it <= 2
-type Upheavals = List<Upheaval> where it.size <= 4
+type Events = List<Event> where it.size <= 4
 
-table subfolder_path(brood: Brood) -> Str {
+table subfolder_path(subfolder: Subfolder) -> Str {
   :hen         => "hen"
   :egg         => "egg"
   :fox         => "fox"
@@ -74,22 +74,24 @@ fn templates_above(path: Str, furnished: Map<Text, Text>) -> List<Text> {
 }
 
 test "however templates trigger one another and their tree is renamed, it comes to an end" (
-  broods: [Broods; 3],
-  upheavals: Upheavals,
+  subfolders: [Subfolders; 3],
+  events: Events,
 ) with scenarios {
   set_time_limit(120s)
-  with_machine(() => {
+  with_two_templates(() => {
     make("Yard")
-    for breed in Breed.all {
-      write("Templates/{breed}/applies-to.txt", "Yard/**/{breed}*")
-      write("Templates/{breed}/Form", breed.name)
-      for brood in broods[Int(breed)] { make("Templates/{breed}/{subfolder_path(brood)}") }
+    for template_name in TemplateName.all {
+      write("Templates/{template_name}/applies-to.txt", "Yard/**/{template_name}*")
+      write("Templates/{template_name}/Form", template_name.name)
+      for subfolder in subfolders[Int(template_name)] {
+        make("Templates/{template_name}/{subfolder_path(subfolder)}")
+      }
     }
 
     var process = start_watcher(), renames = 0
     make("Yard/hen")
-    for upheaval in upheavals {
-      match upheaval {
+    for event in events {
+      match event {
         :kill_after(seconds) => {
           wait(1s * seconds + 100ms)
           kill(process)
@@ -99,12 +101,12 @@ test "however templates trigger one another and their tree is renamed, it comes 
           write("Templates/hen/Form", "hen")
           wait(4s)
         }
-        :rename_level(depth, breed) => {
+        :rename_level(depth, template_name) => {
           wait(1m)
           folders = all_in("Yard").filter(it => it.ends_with("/") and it.count("/") == depth + 1)
           from = "Yard/{(folders.first() else continue).trim_suffix("/")}"
           renames += 1
-          rename(from, "{names.parent(from)}/{breed} {renames}")
+          rename(from, "{names.parent(from)}/{template_name} {renames}")
         }
       }
     }
@@ -123,16 +125,17 @@ test "however templates trigger one another and their tree is renamed, it comes 
     furnished = furnished_in_yard()
     for path, template in furnished {
       above = templates_above(path, furnished)
-      expect above.size < Breed.all.size * (1 + renames)
+      expect above.size < TemplateName.all.size * (1 + renames)
       if renames == 0 { expect not above.has(template) }
     }
 
     // It doesn't stop short either.
     for entry in settled.filter(it => it.ends_with("/")) {
       path = entry.trim_suffix("/")
-      breed = Breed.all.first_where(it => names.last(path).starts_with(it.name)) else continue
+      template_name =
+        TemplateName.all.first_where(it => names.last(path).starts_with(it.name)) else continue
       if renames == 0 {
-        expect furnished.has(path) == not templates_above(path, furnished).has(breed.name)
+        expect furnished.has(path) == not templates_above(path, furnished).has(template_name.name)
       }
     }
   })
@@ -144,7 +147,7 @@ test "requests that templates give don't make them trigger each other without en
     ("Templates/Hen/Hen/Furnish me", ""),
     ("Quay/Hen/Furnish me", ""),
   ]
-  with_requests(hen, (edit _) => {
+  with_coordinator(hen, (edit _) => {
     expect all_in("Quay/Hen") == ["Furnish me=", "Hen/", "Hen/Furnish me="]
     expect listed() == ["Folders left alone (1)", "Quay/Hen/Hen"]
     expect remark_on("Quay/Hen/Hen").starts_with("not furnished: a template made it")

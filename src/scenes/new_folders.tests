@@ -8,11 +8,13 @@ import ./helpers/machine {
   Second, a_while, all_in, by_hand, files_after_a_while, files_in, is_report_empty, make, remark_on,
   remove, rename, report_after_a_while, start_watcher, stop, text_of, write,
 }
-import ./helpers/trees { new_folder, roof, roof_forms, with_machine, with_sites, with_watcher }
+import ./helpers/trees {
+  new_folder, roof, roof_forms, with_sites, with_two_templates, with_watcher,
+}
 
 test "a new folder gets the template for its place and name, and old ones get nothing"
     with scenarios {
-  with_machine(() => {
+  with_two_templates(() => {
     make("Quay/Deliveries/Empty")
     _ = start_watcher()
     make(roof)
@@ -25,7 +27,7 @@ test "a new folder gets the template for its place and name, and old ones get no
 }
 
 test "a folder waits for its real name, even across a restart" with scenarios {
-  with_machine(() => {
+  with_two_templates(() => {
     unnamed = "Quay/Deliveries/{each("New folder (2)", "Kansio")}"
     process = start_watcher("--unnamed kansio")
     make(unnamed)
@@ -51,7 +53,7 @@ test "a path of new folders, or a folder with a file manager's litter, is fresh"
 
 test "a restart furnishes what was made meanwhile, but no copy and no emptied folder"
     with scenarios {
-  with_machine(() => {
+  with_two_templates(() => {
     process = start_watcher()
     make("Quay/Deliveries/Lime")
     wait(a_while)
@@ -78,19 +80,19 @@ test "a new folder isn't taken for a removed one whose inode it has" with scenar
   })
 }
 
-type Past = furnished | copied | old
+type RemovedKind = furnished | copied | old
 
 test "whatever was removed just before it, a folder is judged on its own arrival" (
-  past: Past,
+  removed_kind: RemovedKind,
   is_copy: Bool,
   has_same_name: Bool,
   delay: Second,
 ) with scenarios {
   set_time_limit(120s)
   with_watcher(() => {
-    removed = if past is :old { "Sand" } else { "Lime" }
-    if past is :furnished { make("Quay/Deliveries/Lime") }
-    if past is :copied { write("Quay/Deliveries/Lime/Photo", "x") }
+    removed = if removed_kind is :old { "Sand" } else { "Lime" }
+    if removed_kind is :furnished { make("Quay/Deliveries/Lime") }
+    if removed_kind is :copied { write("Quay/Deliveries/Lime/Photo", "x") }
     wait(a_while)
     name = if has_same_name { removed } else { "Rebar" }
     by_hand(root => {
@@ -110,7 +112,7 @@ const in_use_remark = "not furnished: it was already in use before a template fi
 
 test "a folder that's given a fitting name too late is listed for as long as it has one"
     with scenarios {
-  with_machine(() => {
+  with_two_templates(() => {
     write("Quay/Inspections/5 Old/a.jpg", "old")
     process = start_watcher()
     make("Quay/Inspections/Roof")
@@ -136,7 +138,7 @@ test "whatever happens to a new folder, once a template fits it, it's furnished 
   events: Events,
 ) with scenarios {
   set_time_limit(120s)
-  with_machine(() => {
+  with_two_templates(() => {
     var process = start_watcher(), path = "Quay/Inspections/Roof", needs_number = true
     make(path)
     wait(a_while)
@@ -254,10 +256,10 @@ test "a folder that came with a copy is part of it, however it's renamed" with s
 
 // How a folder gets into the tree. All but the first are called "New folder" until they're renamed.
 type Source = made_with_name | made | made_in_new_site | moved_in | moved_in_site | copied_in_site
-type Filling = none_at_all | before_naming | after_naming
+type FillTime = none_at_all | before_naming | after_naming
 
 // When the watcher is stopped in its tracks. It goes on after the last step.
-type Freeze = not_at_all | from_the_start | after_arrival
+type PauseTime = not_at_all | from_the_start | after_arrival
 
 fn bring_in(root: io.Folder, path: Str, source: Source) {
   if source is :moved_in | :moved_in_site {
@@ -274,7 +276,7 @@ fn bring_in(root: io.Folder, path: Str, source: Source) {
 test "however a folder arrives and is filled, naming it makes it fresh only if it was made empty"
     with scenarios {
   set_time_limit(120s)
-  (source, filling, freeze) = (each(Source.all), each(Filling.all), each(Freeze.all))
+  (source, fill_time, pause_time) = (each(Source.all), each(FillTime.all), each(PauseTime.all))
   has_upload = each(false, true)
   is_in_dock = source is :made_in_new_site | :moved_in_site | :copied_in_site
   above = if is_in_dock { "Dock/Inspections" } else { "Quay/Inspections" }
@@ -283,10 +285,10 @@ test "however a folder arrives and is filled, naming it makes it fresh only if i
 
   // A watcher that never saw the folder empty can't tell whether the name or the photo came first.
   is_named_empty =
-    filling is :none_at_all or (filling is :after_naming and freeze is not :from_the_start)
+    fill_time is :none_at_all or (fill_time is :after_naming and pause_time is not :from_the_start)
   is_fresh = match source {
     :made | :made_in_new_site => is_named_empty
-    :made_with_name => filling is :none_at_all
+    :made_with_name => fill_time is :none_at_all
     :moved_in | :moved_in_site | :copied_in_site => false
   }
 
@@ -298,16 +300,16 @@ test "however a folder arrives and is filled, naming it makes it fresh only if i
         io.create_new("elsewhere.mp4", none)
       }
 
-      if freeze is :from_the_start { process.signal(:stop) }
+      if pause_time is :from_the_start { process.signal(:stop) }
       bring_in(root, first, source)
       keep_writing(video, 250ms)
-      if freeze is :after_arrival { process.signal(:stop) }
+      if pause_time is :after_arrival { process.signal(:stop) }
       root.save("{first}/.DS_Store", "")
-      if filling is :before_naming { root.save("{first}/a.jpg", "mine") }
+      if fill_time is :before_naming { root.save("{first}/a.jpg", "mine") }
       keep_writing(video, 250ms)
       root.rename_new(first, job)
       keep_writing(video, 250ms)
-      if filling is :after_naming { root.save("{job}/a.jpg", "mine") }
+      if fill_time is :after_naming { root.save("{job}/a.jpg", "mine") }
       process.signal(:cont)
       keep_writing(video, 4s)
       expect root.exists("{job}/Sign-off.txt") == (is_fresh and (source is :made or not has_upload))

@@ -4,12 +4,12 @@ import ./helpers/machine {
   a_while, all_in, coordinator_of, files_after_a_while, files_in, make, put_in, remove, rename,
   report_after_a_while, start_watcher, stop, usual_settle, write,
 }
-import ./helpers/trees { rename_in_template, roof, with_machine }
+import ./helpers/trees { rename_in_template, roof, with_two_templates }
 
 // Starts with these folders in Quay/Inspections, furnished from a template of just these files. A
 // path that ends in a slash is a subfolder.
 fn with_inspections(files: [(Str, Str)], folders: [Str], scene: fn(HostProcess)) {
-  with_machine(() => {
+  with_two_templates(() => {
     for path in [`Checklist {{number}}.txt`, "Photos"] { remove("Templates/Inspection/{path}") }
     remove("Quay/Inspections/1 Piles")
     put_in("Templates/Inspection", files)
@@ -163,18 +163,18 @@ test "a deleted form stays deleted if it's renamed and later revised while its f
   })
 }
 
-table Whereabouts | path: Str {
-  home            | "Quay/Inspections/2 Roof"
-  archive         | "Quay/Archived"
-  unnamed         | "Quay/Inspections/New Folder"
-  other_template  | "Quay/Deliveries/Roof"
+table JobPlace   | path: Str {
+  home           | "Quay/Inspections/2 Roof"
+  archive        | "Quay/Archived"
+  unnamed        | "Quay/Inspections/New Folder"
+  other_template | "Quay/Deliveries/Roof"
 }
 
-type Development = rename_forms | revise_forms
-type Developments = List<(Whereabouts, Development)> where it.size <= 6
+type TemplateChange = rename_forms | revise_forms
+type TemplateChanges = List<(JobPlace, TemplateChange)> where it.size <= 6
 
 test "wherever a folder has been, its forms follow a template that changes one step at a time" (
-  developments: Developments,
+  changes: TemplateChanges,
   restarts: Bool,
 ) with scenarios {
   set_time_limit(120s)
@@ -182,19 +182,19 @@ test "wherever a folder has been, its forms follow a template that changes one s
   with_inspections(forms.map(form => (form, form)), ["2 Roof"], process => {
     remove("{roof}/deleted")
     write("{roof}/signed", "mine")
-    var place = Whereabouts.home, name_ending = "", text_ending = ""
-    for n, (next_place, development) in developments {
+    var place = JobPlace.home, name_ending = "", text_ending = ""
+    for n, (next_place, change) in changes {
       if next_place != place { rename(place.path, next_place.path) }
       place = next_place
       wait(a_while)
       for form in forms {
-        match development {
+        match change {
           :rename_forms => rename_in_template("{form}{name_ending}", "{form} {n}")
           :revise_forms => write("Templates/Inspection/{form}{name_ending}", "{form} {n}")
         }
       }
 
-      if development is :rename_forms { name_ending = " {n}" } else { text_ending = " {n}" }
+      if change is :rename_forms { name_ending = " {n}" } else { text_ending = " {n}" }
       wait(a_while)
     }
 

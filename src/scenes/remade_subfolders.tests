@@ -5,7 +5,7 @@ import ./helpers/machine {
   a_while, all_in, by_hand, inode_of, is_report_empty, kill, make, make_all, quick_settle, remove,
   rename, restore, start_watcher, stop, text_of, wait_with_faults, write,
 }
-import ./helpers/trees { pre_start, rename_in_template, sign_off, with_old_jobs, with_requests }
+import ./helpers/trees { pre_start, rename_in_template, sign_off, with_coordinator, with_old_jobs }
 
 const closing_sites: List<(Str, Str)> = [
   (`Templates/Inspection/Checklist {{number}}.txt`, `{{subject}}`),
@@ -32,7 +32,7 @@ fn use_up_inodes() {
 
 test "what was deleted from a template's subfolder stays deleted when that's made again"
     with scenarios {
-  with_requests(closing_sites, (edit coordinator) => {
+  with_coordinator(closing_sites, (edit coordinator) => {
     (dock, mill) = ("Dock/{pre_start}", "Mill/{pre_start}")
     make_all(["Dock", "Mill"])
     empty_out(dock)
@@ -51,7 +51,7 @@ test "what was deleted from a template's subfolder stays deleted when that's mad
 }
 
 test "a person who makes a subfolder that the watcher removed gets all its forms" with scenarios {
-  with_requests(closing_sites, (edit coordinator) => {
+  with_coordinator(closing_sites, (edit coordinator) => {
     make_all(["Dock"])
     empty_out("Dock/{pre_start}")
     coordinator.change(() => remove("Templates/Site/{pre_start}"))
@@ -62,7 +62,7 @@ test "a person who makes a subfolder that the watcher removed gets all its forms
 }
 
 // Once Dock's pre-start has been emptied. Each of the first five undoes itself the second time.
-type Shuffle =
+type Event =
   | drop_or_regain(is_made_anew: Bool)
   | close_or_reopen
   | renumber
@@ -73,9 +73,9 @@ type Shuffle =
   | restart
   | restore
 
-type Shuffles = List<Shuffle> where it.size <= 8
+type Events = List<Event> where it.size <= 8
 
-type Yard {
+type SiteModel {
   process: HostProcess,
   name: Text = "Dock",
   is_closed: Bool = false,
@@ -84,15 +84,15 @@ type Yard {
   form: Text = "Sign-off.txt",
 }
 
-fn Yard.site(self) -> Text {
+fn SiteModel.site(self) -> Text {
   if @is_closed { "Closed/{@name}" } else { @name }
 }
 
-fn Yard.pre_start(self) -> Text { "Inspections/0{@number} Pre-start" }
+fn SiteModel.pre_start(self) -> Text { "Inspections/0{@number} Pre-start" }
 
-fn Yard.shuffle(edit self, shuffle: Shuffle, step: Int) {
+fn SiteModel.play(edit self, event: Event, step: Int) {
   (site, source) = (@site(), "Templates/Site/{@pre_start()}")
-  match shuffle {
+  match event {
     :drop_or_regain(is_made_anew) => {
       @is_dropped = not @is_dropped
       if @is_dropped {
@@ -118,7 +118,7 @@ fn Yard.shuffle(edit self, shuffle: Shuffle, step: Int) {
     :revise_form => write("Templates/Inspection/{@form}", "v{step}")
     :restart | :restore => {
       stop(@process)
-      if shuffle is :restore { restore(:new_root) }
+      if event is :restore { restore(:new_root) }
       @process = start_watcher(quick_settle)
     }
   }
@@ -129,32 +129,32 @@ fn Yard.shuffle(edit self, shuffle: Shuffle, step: Int) {
 }
 
 test "however an emptied subfolder comes and goes, it only ever gets forms that are new" (
-  shuffles: Shuffles,
+  events: Events,
   is_closed_first: Bool,
 ) with scenarios {
   set_time_limit(120s)
   with_old_jobs(closing_sites + [("Templates/Inspection/Permit.txt", "inspection")], process => {
     make_all(["Dock"])
     empty_out("Dock/{pre_start}")
-    var yard = Yard { process }
-    first: Shuffle = if is_closed_first { :close_or_reopen } else { :drop_or_regain(false) }
-    for step, shuffle in [first] + shuffles {
-      yard.shuffle(shuffle, step)
-      expect all_in(yard.site())
-        == if yard.is_closed {
+    var model = SiteModel { process }
+    first: Event = if is_closed_first { :close_or_reopen } else { :drop_or_regain(false) }
+    for step, event in [first] + events {
+      model.play(event, step)
+      expect all_in(model.site())
+        == if model.is_closed {
           ["Closed.txt="]
-        } else if yard.is_dropped {
+        } else if model.is_dropped {
           ["Inspections/"]
         } else {
-          ["Inspections/", "{yard.pre_start()}/"]
+          ["Inspections/", "{model.pre_start()}/"]
         }
     }
 
-    if yard.is_closed { yard.shuffle(:close_or_reopen, 0) }
-    if yard.is_dropped { yard.shuffle(:drop_or_regain(false), 0) }
+    if model.is_closed { model.play(:close_or_reopen, 0) }
+    if model.is_dropped { model.play(:drop_or_regain(false), 0) }
     write("Templates/Inspection/New.txt", "new")
     wait(6s)
-    expect all_in("{yard.site()}/{yard.pre_start()}") == ["New.txt=new"]
+    expect all_in("{model.site()}/{model.pre_start()}") == ["New.txt=new"]
   })
 }
 
@@ -163,7 +163,7 @@ test "a subfolder's deleted form stays deleted whichever template makes it again
     ("Templates/Album/applies-to.txt", "**/Photos"),
     ("Templates/Album/Index.txt", "index"),
   ]
-  with_requests(closing_sites + albums, (edit coordinator) => {
+  with_coordinator(closing_sites + albums, (edit coordinator) => {
     (photos, spare) = ("Dock/{pre_start}/Photos", "Templates/.spare")
     (inner, outer) = ("Templates/Inspection/Photos", "Templates/Site/{pre_start}/Photos")
     make_all(["Dock"])

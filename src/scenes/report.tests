@@ -5,10 +5,10 @@ import ./helpers/machine {
   a_while, files_in, listed, make, make_all, remark_on, remove, report_after_a_while, request_in,
   start_watcher, stop, write,
 }
-import ./helpers/trees { inspection_form, no_fit_remark, roof, with_machine, with_old_jobs }
+import ./helpers/trees { inspection_form, no_fit_remark, roof, with_old_jobs, with_two_templates }
 
 test "the report lists what a revision left alone, and is the same after a restart" with scenarios {
-  with_machine(() => {
+  with_two_templates(() => {
     process = start_watcher()
     for name in ["A", "B", "C", "New Folder"] { make("Quay/Deliveries/{name}") }
     wait(a_while)

@@ -1,15 +1,15 @@
 // Asking for a folder's forms.
 import tasks
 import server/scenarios { HostProcess, start_command, wait }
-import ./helpers/activity { Bustle, bustle_in, keep_doing, keep_flawed, keep_logging }
+import ./helpers/activity { Disturbance, disturb, keep_doing, keep_faulty, keep_logging }
 import ./helpers/machine {
   Coordinator, a_while, all_in, by_hand, files_after_a_while, files_in, is_report_empty, kill,
   listed, make, make_all, move_in_empty, put_in, quick_settle, remark_on, remove, rename,
   request_in, sheet_in, start_watcher, stop, text_of, wait_with_faults, write,
 }
 import ./helpers/trees {
-  Label, form_in, inspection_form, job, new_folder, no_fit_remark, old_5, old_6, pre_start, roof,
-  sign_off, site_sign_off, with_old_jobs, with_pre_starts, with_requests,
+  NameKind, form_in, inspection_form, job, new_folder, no_fit_remark, old_5, old_6, pre_start, roof,
+  sign_off, site_sign_off, with_coordinator, with_old_jobs, with_pre_starts,
 }
 
 const old_6_contents: List<Text> = ["Photos/", "Photos/b.jpg=b", "Sign-off.txt=mine"]
@@ -18,7 +18,7 @@ fn Coordinator.take_back(edit self, folder: Str) { @change(() => remove(request_
 
 test "an old folder is furnished on request, and is then kept up to date without it"
     with scenarios {
-  with_requests([], (edit coordinator) => {
+  with_coordinator([], (edit coordinator) => {
     coordinator.ask(old_5)
     expect all_in(old_5) == [
       "Checklist 5.txt=Old for Harbour Board",
@@ -36,7 +36,7 @@ test "an old folder is furnished on request, and is then kept up to date without
 }
 
 test "a file that was there before the request stands in for its form" with scenarios {
-  with_requests([], (edit coordinator) => {
+  with_coordinator([], (edit coordinator) => {
     coordinator.change(() => write("{old_6}/FURNISH ME.TXT", "please"))
     added: List<Text> = ["Checklist 6.txt=Old for Harbour Board", "FURNISH ME.TXT=please"]
     expect all_in(old_6) == added + old_6_contents
@@ -49,7 +49,7 @@ test "a file that was there before the request stands in for its form" with scen
 
 test "only a file with just the right name asks for a folder that was named too late"
     with scenarios {
-  with_requests([], (edit coordinator) => {
+  with_coordinator([], (edit coordinator) => {
     late = job("12 Roof")
     make_all([job("Roof")])
     write("{job("Roof")}/a.jpg", "a")
@@ -74,7 +74,7 @@ const site_template: List<(Str, Str)> = [
 ]
 
 test "a site's request isn't for the jobs that are already in it" with scenarios {
-  with_requests(site_template, (edit coordinator) => {
+  with_coordinator(site_template, (edit coordinator) => {
     coordinator.ask("Quay")
     expect text_of("Quay/Contacts.txt") == "Harbour Board"
     expect text_of(sign_off("Quay")) == "00 Pre-start"
@@ -83,7 +83,7 @@ test "a site's request isn't for the jobs that are already in it" with scenarios
 }
 
 test "a copy or a move is furnished on request" with scenarios {
-  with_requests([], (edit coordinator) => {
+  with_coordinator([], (edit coordinator) => {
     write("{job("1 Copy")}/a.jpg", "a")
     move_in_empty(job("2 Move"))
     wait(a_while)
@@ -112,7 +112,7 @@ test "a request from before the first run is met, but none in the root or a hidd
 }
 
 test "a request in a furnished folder puts nothing back" with scenarios {
-  with_requests([], (edit coordinator) => {
+  with_coordinator([], (edit coordinator) => {
     coordinator.ask(old_5)
     for name in ["Sign-off.txt", "Photos"] { remove("{old_5}/{name}") }
     coordinator.take_back(old_5)
@@ -123,7 +123,7 @@ test "a request in a furnished folder puts nothing back" with scenarios {
 }
 
 test "a request that no template fits is listed until one does, or it's taken back" with scenarios {
-  with_requests([], (edit coordinator) => {
+  with_coordinator([], (edit coordinator) => {
     (gutters, drains) = (job("Gutters"), job("Drains"))
     make_all([gutters, drains])
     for folder in [gutters, drains] { write("{folder}/a.jpg", "a") }
@@ -145,7 +145,7 @@ test "a request that no template fits is listed until one does, or it's taken ba
 }
 
 test "a request is met by a template that's made later, unless it was taken back" with scenarios {
-  with_requests([("Mill/", "")], (edit coordinator) => {
+  with_coordinator([("Mill/", "")], (edit coordinator) => {
     for site in ["Mill", "Quay"] { coordinator.ask(site) }
     expect remark_on("Mill") == no_fit_remark and remark_on("Quay") == no_fit_remark
     coordinator.take_back("Mill")
@@ -156,7 +156,7 @@ test "a request is met by a template that's made later, unless it was taken back
 }
 
 test "a fresh folder is still fresh once its request is taken back" with scenarios {
-  with_requests([], (edit coordinator) => {
+  with_coordinator([], (edit coordinator) => {
     make_all([job("Gutters")])
     coordinator.ask(job("Gutters"))
     expect remark_on(job("Gutters")) == no_fit_remark
@@ -169,7 +169,7 @@ test "a fresh folder is still fresh once its request is taken back" with scenari
 }
 
 test "a request waits for its folder's real name" with scenarios {
-  with_requests([("{new_folder}/a.jpg", "a")], (edit coordinator) => {
+  with_coordinator([("{new_folder}/a.jpg", "a")], (edit coordinator) => {
     coordinator.ask(new_folder)
     expect listed() == ["Folders waiting for a name (1)", new_folder]
     expect all_in(new_folder) == ["Furnish me=", "a.jpg=a"]
@@ -180,15 +180,15 @@ test "a request waits for its folder's real name" with scenarios {
 }
 
 // What can hold up a request in a folder that a template fits.
-type Snag = bustle(Bustle) | open_file | bad_sheet | bad_templates
+type Obstacle = disturbance(Disturbance) | open_file | bad_sheet | bad_templates
 
 // Asks for the forms of `old_5`, and calls `meanwhile` nine seconds later while that's held up.
-fn ask_despite(snag: Snag, process: HostProcess, meanwhile: fn()) {
-  match snag {
-    :bustle(bustle) => {
-      keep_doing(2, root => bustle_in(root, old_5, bustle))
+fn ask_despite(obstacle: Obstacle, process: HostProcess, meanwhile: fn()) {
+  match obstacle {
+    :disturbance(disturbance) => {
+      keep_doing(2, root => disturb(root, old_5, disturbance))
       write(request_in(old_5), "")
-      keep_doing(9, root => bustle_in(root, old_5, bustle))
+      keep_doing(9, root => disturb(root, old_5, disturbance))
       meanwhile()
     }
     :open_file => by_hand(root => {
@@ -200,7 +200,7 @@ fn ask_despite(snag: Snag, process: HostProcess, meanwhile: fn()) {
     })
     :bad_sheet => {
       write(request_in(old_5), "")
-      keep_flawed(sheet_in(""), :too_large, 9, meanwhile)
+      keep_faulty(sheet_in(""), :too_large, 9, meanwhile)
       remove(sheet_in(""))
     }
     :bad_templates => {
@@ -216,16 +216,16 @@ fn ask_despite(snag: Snag, process: HostProcess, meanwhile: fn()) {
 }
 
 test "whatever holds a request up, it's listed in ten settle times, and can still be taken back" (
-  snag: Snag,
+  obstacle: Obstacle,
   is_taken_back: Bool,
 ) with scenarios {
   set_time_limit(120s)
   with_old_jobs([], process => {
-    ask_despite(snag, process, () => {
+    ask_despite(obstacle, process, () => {
       expect form_in(old_5) is none
       expect remark_on(old_5)
-        == "not furnished yet: " + match snag {
-          :bustle(_) | :open_file => "it may be part of a copy that's still going on"
+        == "not furnished yet: " + match obstacle {
+          :disturbance(_) | :open_file => "it may be part of a copy that's still going on"
           :bad_sheet => "it needs Form details.txt"
           :bad_templates => "the templates can't be read"
         }
@@ -239,7 +239,7 @@ test "whatever holds a request up, it's listed in ten settle times, and can stil
 }
 
 test "a request puts nothing back in a folder whose record is lost" with scenarios {
-  with_requests([], (edit coordinator) => {
+  with_coordinator([], (edit coordinator) => {
     coordinator.ask(old_5)
     remove("{old_5}/Sign-off.txt")
     coordinator.while_stopped(() => remove(each(".furnish", ".furnish/records")))
@@ -253,7 +253,7 @@ test "a request puts nothing back in a folder whose record is lost" with scenari
 
 test "a request doesn't clear away a draft that was already in its folder" with scenarios {
   draft = "{old_5}/.furnish-draft"
-  with_requests([(draft, "mine")], (edit coordinator) => {
+  with_coordinator([(draft, "mine")], (edit coordinator) => {
     coordinator.ask(old_5)
     expect all_in(old_5) == [".furnish-draft=mine", "Furnish me=", "a.jpg=a"]
     expect listed() == ["Problems (1)", old_5] and remark_on(old_5).contains(".furnish-draft")
@@ -267,7 +267,7 @@ const lapsed_remark = "not kept up to date: the template Inspection no longer ap
 
 test "a folder whose template was renamed takes it up on a new request, but not on a met one"
     with scenarios {
-  with_requests([], (edit coordinator) => {
+  with_coordinator([], (edit coordinator) => {
     coordinator.ask(old_5)
     remove("{old_5}/Photos")
     coordinator.change(() => rename("Templates/Inspection", "Templates/Visit"))
@@ -292,7 +292,7 @@ test "a folder whose template was renamed takes it up on a new request, but not 
 
 test "a request that changes a folder's template leaves the old one's forms as they are"
     with scenarios {
-  with_requests([("Templates/Inspection/Notes.txt", "notes")], (edit coordinator) => {
+  with_coordinator([("Templates/Inspection/Notes.txt", "notes")], (edit coordinator) => {
     make_all([roof])
     remove("{roof}/Notes.txt")
     before = all_in(roof)
@@ -344,16 +344,16 @@ test "a deleted form isn't put back under the name that a requested template giv
 }
 
 // People ask for three jobs' forms, take that back, rename the jobs and use their sign-offs.
-type Beginning = old | copied | in_use
+type JobOrigin = old | copied | in_use
 
-type Move = ask | take_back | relabel(Label) | sign | delete
-type Turn = on(Beginning, Move) | revise | catch_up | stop_watcher
-type Turns = List<Turn> where it.size <= 16
+type JobEvent = ask | take_back | rename_to(NameKind) | sign | delete
+type Step = on(JobOrigin, JobEvent) | revise | catch_up | stop_watcher
+type Steps = List<Step> where it.size <= 16
 
 // The model knows only what people did. `form` is what the sign-off says.
 data Job {
-  beginning: Beginning,
-  label: Label = :unfitting,
+  origin: JobOrigin,
+  name_kind: NameKind = :unfitting,
   is_asked: Bool = false,
   is_furnished: Bool = false,
   is_touched: Bool = false,
@@ -361,22 +361,22 @@ data Job {
 }
 
 fn Job.name(self) -> Text {
-  match @label {
-    :fitting => "{Int(@beginning)} Roof"
-    :unfitting => "Roof{Int(@beginning)}"
-    :placeholder => "New folder ({Int(@beginning)})"
+  match @name_kind {
+    :fitting => "{Int(@origin)} Roof"
+    :unfitting => "Roof{Int(@origin)}"
+    :placeholder => "New folder ({Int(@origin)})"
   }
 }
 
-fn Job.act(edit self, move: Move) {
+fn Job.act(edit self, event: JobEvent) {
   folder = job(@name())
-  match move {
+  match event {
     :ask | :take_back => {
-      @is_asked = move is :ask
+      @is_asked = event is :ask
       if @is_asked { write(request_in(folder), "") } else { remove(request_in(folder)) }
     }
-    :relabel(label) => {
-      @label = label
+    :rename_to(name_kind) => {
+      @name_kind = name_kind
       if job(@name()) != folder { rename(folder, job(@name())) }
     }
     :sign => {
@@ -391,7 +391,7 @@ fn Job.act(edit self, move: Move) {
 }
 
 fn Job.check(edit self, version: Int) {
-  (folder, does_fit) = (job(@name()), @label is :fitting)
+  (folder, does_fit) = (job(@name()), @name_kind is :fitting)
   if @is_asked and does_fit { @is_furnished = true }
   if @is_furnished and does_fit and not @is_touched { @form = "v{version} {@name()}" }
   expect form_in(folder) == @form and text_of("{folder}/a.jpg") == "a"
@@ -403,34 +403,34 @@ fn Job.check(edit self, version: Int) {
     expect remark.starts_with(lapsed_remark) == not does_fit and (remark == "") == does_fit
   } else if @is_asked {
     expect remark
-      == if @label is :placeholder {
+      == if @name_kind is :placeholder {
         "it will be looked at when it's renamed"
       } else {
         no_fit_remark
       }
   } else {
     // The pattern fits a placeholder too, since that has a space.
-    expect (remark != "") == (match @beginning {
+    expect (remark != "") == (match @origin {
       :old => false
-      :copied => @label is not :unfitting
+      :copied => @name_kind is not :unfitting
       :in_use => does_fit
     })
   }
 }
 
 test "however requests come and go, each is met or listed, and nothing is lost or put back" (
-  turns: Turns,
+  steps: Steps,
 ) with scenarios {
   set_time_limit(120s)
   with_old_jobs([("{job("Roof0")}/a.jpg", "a"), (inspection_form, `v0 {{name}}`)], first => {
     make_all([job("Roof2")])
     for name in ["Roof1", "Roof2"] { write("{job(name)}/a.jpg", "a") }
     wait(a_while)
-    var jobs = Beginning.all.map(beginning => Job { beginning })
+    var jobs = JobOrigin.all.map(origin => Job { origin })
     var process = first, is_running = true, version = 0
-    for turn in turns + [:catch_up] {
-      match turn {
-        :on(beginning, move) => jobs[Int(beginning)].act(move)
+    for step in steps + [:catch_up] {
+      match step {
+        :on(origin, event) => jobs[Int(origin)].act(event)
         :revise => {
           version += 1
           write(inspection_form, "v{version} \{\{name}}")

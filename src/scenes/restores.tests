@@ -6,11 +6,12 @@ import ./helpers/machine {
   restore, start_watcher, stop, text_of, unpack, write,
 }
 import ./helpers/trees {
-  five_as_left, form_in, inspection_form, job, old_5, old_6, roof, with_machine, with_old_jobs,
+  form_in, inspection_form, job, old_5, old_5_without_sign_off, old_6, roof, with_old_jobs,
+  with_two_templates,
 }
 
 test "in a restored tree, a copy isn't taken for the folder that once had its path" with scenarios {
-  with_machine(() => {
+  with_two_templates(() => {
     process = start_watcher()
     make("Quay/Deliveries/Rebar")
     wait(a_while)
@@ -27,7 +28,7 @@ test "in a restored tree, a copy isn't taken for the folder that once had its pa
 
 test "a tree that's restored from a backup is still kept up to date, and gets nothing back"
     with scenarios {
-  with_machine(() => {
+  with_two_templates(() => {
     process = start_watcher()
     for name in ["A", "B"] { make("Quay/Deliveries/{name}") }
     wait(a_while)
@@ -42,7 +43,7 @@ test "a tree that's restored from a backup is still kept up to date, and gets no
 }
 
 test "new Templates alone don't make a restored tree" with scenarios {
-  with_machine(() => {
+  with_two_templates(() => {
     stop(start_watcher())
     rename("Templates", "Old templates")
     write("Templates/Delivery/applies-to.txt", "*/Deliveries/*")
@@ -53,34 +54,34 @@ test "new Templates alone don't make a restored tree" with scenarios {
   })
 }
 
-table Berth | path: Str {
+table Place | path: Str {
   delivery  | "Quay/Deliveries/Rebar"
   unnamed   | "Quay/Deliveries/New Folder"
   archive   | "Quay/Archived"
 }
 
-type Chore =
-  | make(Berth)
-  | copy_in(Berth)
-  | move(Berth, Berth)
-  | add_photo(Berth)
-  | delete_docket(Berth)
+type Event =
+  | make(Place)
+  | copy_in(Place)
+  | move(Place, Place)
+  | add_photo(Place)
+  | delete_docket(Place)
 
-type Chores = List<Chore> where it.size <= 6
+type Events = List<Event> where it.size <= 6
 
-fn do_chores(chores: [Chore]) {
-  for chore in chores {
-    by_hand(root => match chore {
-      :make(berth) => root.make_folders(berth.path)
-      :copy_in(berth) | :add_photo(berth) => if root.exists(berth.path)
-          == (chore is :add_photo(_)) {
-        root.make_folders(berth.path)
-        root.save("{berth.path}/Photo", "x")
+fn play(events: [Event]) {
+  for event in events {
+    by_hand(root => match event {
+      :make(place) => root.make_folders(place.path)
+      :copy_in(place) | :add_photo(place) => if root.exists(place.path)
+          == (event is :add_photo(_)) {
+        root.make_folders(place.path)
+        root.save("{place.path}/Photo", "x")
       }
       :move(from, to) => if root.exists(from.path) and not root.exists(to.path) {
         root.rename_new(from.path, to.path)
       }
-      :delete_docket(berth) => root.remove("{berth.path}/Docket.txt")
+      :delete_docket(place) => root.remove("{place.path}/Docket.txt")
     })
 
     wait(a_while)
@@ -88,19 +89,19 @@ fn do_chores(chores: [Chore]) {
 }
 
 // Returns the report, and all that's in the tree.
-fn end_of_history(before: [Chore], restored_to: Destination?, after: [Chore]) -> List<Text> {
+fn end_of_history(before: [Event], restored_to: Destination?, after: [Event]) -> List<Text> {
   var found = List<Text>()
-  with_machine(() => {
+  with_two_templates(() => {
     // Each delivery has a subfolder that only the nesting rule keeps from being furnished.
     write("Templates/Delivery/applies-to.txt", "**/Deliveries/*")
     make("Templates/Delivery/Deliveries/Part")
     process = start_watcher()
-    do_chores([:make(:delivery)] + before)
+    play([:make(:delivery)] + before)
     stop(process)
     if restored_to is some(destination) { restore(destination) }
     write("Templates/Delivery/Docket.txt", "revised")
     _ = start_watcher()
-    do_chores(after)
+    play(after)
     found = [report_after_a_while()] + all_in("Quay")
   })
 
@@ -108,9 +109,9 @@ fn end_of_history(before: [Chore], restored_to: Destination?, after: [Chore]) ->
 }
 
 test "whatever its folders have been through, a restored tree goes on as the original would" (
-  before: Chores,
+  before: Events,
   destination: Destination,
-  after: Chores,
+  after: Events,
 ) with scenarios {
   set_time_limit(120s)
   expect end_of_history(before, destination, after) == end_of_history(before, none, after)
@@ -153,7 +154,7 @@ test "a restore is recognized with lost+found or the trash left in the root" wit
     _ = start_watcher(quick_settle)
     write(inspection_form, `v2 {{name}}`)
     wait(a_while)
-    expect form_in(job("12 Roof")) == "v2 12 Roof" and all_in(old_5) == five_as_left
+    expect form_in(job("12 Roof")) == "v2 12 Roof" and all_in(old_5) == old_5_without_sign_off
     expect listed().filter(it => not it.starts_with(trash) and not it.ends_with(")"))
       == ["{old_5}/Sign-off.txt"]
     expect remark_on("{old_5}/Sign-off.txt") == "not updated: it was deleted or moved"
@@ -166,24 +167,24 @@ table Stray      | path: Str {
   cache          | ".cache"
 }
 
-table Castoff | path: Str {
-  new_job     | "Quay/Inspections/2 Roof"
-  asked_job   | "Quay/Inspections/5 Old"
-  copied_job  | "Quay/Inspections/8 New"
-  site        | "Quay"
-  templates   | "Templates"
+table Discarded | path: Str {
+  new_job       | "Quay/Inspections/2 Roof"
+  asked_job     | "Quay/Inspections/5 Old"
+  copied_job    | "Quay/Inspections/8 New"
+  site          | "Quay"
+  templates     | "Templates"
 }
 
 // Each is put in a stray folder, either before the backup or once the watcher has been stopped.
-type Castoffs = List<(Castoff, Stray, Bool)> where it.size <= 3
+type Discards = List<(Discarded, Stray, Bool)> where it.size <= 3
 
 // Returns what's in the site after a restore, and what the report says of it. `place` is the folder
 // that the stray ones are in.
-fn end_of_restore(castoffs: [(Castoff, Stray, Bool)], place: Str) -> List<Text> {
+fn end_of_restore(discards: [(Discarded, Stray, Bool)], place: Str) -> List<Text> {
   var found = List<Text>()
   with_old_jobs([], process => {
     beside_root(top => {
-      for (_, stray, _) in castoffs { top.make_folders("{place}/{stray.path}/files") }
+      for (_, stray, _) in discards { top.make_folders("{place}/{stray.path}/files") }
     })
 
     wait(5s)
@@ -199,11 +200,11 @@ fn end_of_restore(castoffs: [(Castoff, Stray, Bool)], place: Str) -> List<Text> 
         copy_tree("root", "backup")
       }
 
-      for n, (castoff, stray, is_stopped) in castoffs {
+      for n, (discarded, stray, is_stopped) in discards {
         // The backup has to have a site and templates.
-        if is_now_stopped == (is_stopped or castoff is :site | :templates)
-            and inode_of(castoff.path) is not none {
-          move_tree("root/{castoff.path}", "{place}/{stray.path}/files/{n}")
+        if is_now_stopped == (is_stopped or discarded is :site | :templates)
+            and inode_of(discarded.path) is not none {
+          move_tree("root/{discarded.path}", "{place}/{stray.path}/files/{n}")
         }
       }
     }
@@ -219,8 +220,8 @@ fn end_of_restore(castoffs: [(Castoff, Stray, Bool)], place: Str) -> List<Text> 
 }
 
 test "whatever hidden folders and lost+found hold, a restore ends as it would without them" (
-  castoffs: Castoffs,
+  discards: Discards,
 ) with scenarios {
   set_time_limit(120s)
-  expect end_of_restore(castoffs, "root") == end_of_restore(castoffs, "elsewhere")
+  expect end_of_restore(discards, "root") == end_of_restore(discards, "elsewhere")
 }

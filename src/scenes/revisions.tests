@@ -4,7 +4,7 @@ import ./helpers/machine {
   a_while, files_after_a_while, files_in, kill, make, remove, rename, report_after_a_while,
   start_watcher, wait_with_faults, write,
 }
-import ./helpers/trees { roof, roof_forms, with_machine, with_watcher }
+import ./helpers/trees { roof, roof_forms, with_two_templates, with_watcher }
 
 test "a folder that's renamed and edited ends up with the right forms" with scenarios {
   with_watcher(() => {
@@ -66,7 +66,7 @@ test "a deleted form stays deleted when its folder goes to other templates and b
 }
 
 test "a full disk is reported, and the work is finished once there's room" with scenarios {
-  with_machine(() => {
+  with_two_templates(() => {
     process = start_watcher()
     make(roof)
     main_host().edit_disk(disk => disk.free_bytes = 0)
@@ -78,7 +78,7 @@ test "a full disk is reported, and the work is finished once there's room" with 
 }
 
 test "whatever fails while it works, the forms end up right and the edit is kept" with scenarios {
-  with_machine(() => {
+  with_two_templates(() => {
     process = start_watcher()
     make("Quay/Inspections/1 Old")
     wait(a_while)

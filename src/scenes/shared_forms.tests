@@ -49,7 +49,7 @@ test "a form that the outer template gains stays the inner one's, and isn't put 
 }
 
 // Three templates are nested, and each may give one form to the innermost folder.
-table Layer  | folder: Str {
+table Level  | folder: Str {
   site       | "Templates/Site/Inspections/00 Pre-start/Photos"
   inspection | "Templates/Inspection/Photos"
   album      | "Templates/Album"
@@ -57,121 +57,122 @@ table Layer  | folder: Str {
 
 const album = "Bank/Inspections/00 Pre-start/Photos"
 
-type Title = log | index
-type Amendment = add_or_drop | rename | revise
-type Happening = amend(Layer, Amendment) | sign(Title) | delete(Title) | catch_up
-type Happenings = List<Happening> where it.size <= 14
+type FormName = log | index
+type FormChange = add_or_drop | rename | revise
+type Event = change_form(Level, FormChange) | sign(FormName) | delete(FormName) | catch_up
+type Events = List<Event> where it.size <= 14
 
-data Offering { title: Title = :log, version: Int = 0, is_offered: Bool = false }
+data TemplateForm { name: FormName = :log, version: Int = 0, is_given: Bool = false }
 
 // The model knows only what the templates have and what people did.
-type Nest {
-  offerings: [Offering; 3] = [Offering {}, Offering {}, Offering {}],
+type Model {
+  forms: [TemplateForm; 3] = [TemplateForm {}, TemplateForm {}, TemplateForm {}],
   // These two are as of the last time that the watcher caught up.
-  givers: List<(Layer, Title)> = [],
-  owners: Map<Title, Layer> = Map(),
-  signed: Set<Title> = Set(),
-  deleted: Set<Title> = Set(),
-  bereft: Set<Layer> = Set(),  // those whose form is known to have been deleted
+  givers: List<(Level, FormName)> = [],
+  owners: Map<FormName, Level> = Map(),
+  signed: Set<FormName> = Set(),
+  deleted: Set<FormName> = Set(),
+  with_deleted_form: Set<Level> = Set(),  // those whose form is known to have been deleted
 }
 
-fn Nest.text(self, layer: Layer) -> Text { "{layer} {@offerings[Int(layer)].version}" }
-fn Nest.is_untouched(self) -> Bool { @signed.is_empty() and @deleted.is_empty() }
+fn Model.text(self, level: Level) -> Text { "{level} {@forms[Int(level)].version}" }
+fn Model.is_untouched(self) -> Bool { @signed.is_empty() and @deleted.is_empty() }
 
-fn Nest.amend(edit self, layer: Layer, amendment: Amendment) {
-  edit offering = @offerings[Int(layer)]
-  if offering.is_offered { remove("{layer.folder}/{offering.title}") }
-  match amendment {
-    :add_or_drop => offering.is_offered = not offering.is_offered
-    :rename => offering.title = if offering.title is :log { :index } else { :log }
-    :revise => if offering.is_offered { offering.version += 1 }
+fn Model.change_form(edit self, level: Level, change: FormChange) {
+  edit form = @forms[Int(level)]
+  if form.is_given { remove("{level.folder}/{form.name}") }
+  match change {
+    :add_or_drop => form.is_given = not form.is_given
+    :rename => form.name = if form.name is :log { :index } else { :log }
+    :revise => if form.is_given { form.version += 1 }
   }
 
-  if offering.is_offered {
-    write("{layer.folder}/{offering.title}", "{layer} {offering.version}")
+  if form.is_given {
+    write("{level.folder}/{form.name}", "{level} {form.version}")
   }
 }
 
-fn Nest.touch(edit self, title: Title, is_deleted: Bool) {
-  if text_of("{album}/{title}") is none { return }
+fn Model.touch(edit self, name: FormName, is_deleted: Bool) {
+  if text_of("{album}/{name}") is none { return }
   if not is_deleted {
-    @signed.add(title)
-    return write("{album}/{title}", "signed")
+    @signed.add(name)
+    return write("{album}/{name}", "signed")
   }
 
-  for (layer, given) in @givers {
-    if given == title and @is_untouched() { @bereft.add(layer) }
+  for (level, given) in @givers {
+    if given == name and @is_untouched() { @with_deleted_form.add(level) }
   }
 
-  @signed.swap_remove(title)
-  @deleted.add(title)
-  remove("{album}/{title}")
+  @signed.swap_remove(name)
+  @deleted.add(name)
+  remove("{album}/{name}")
 }
 
-fn Nest.check(edit self) {
-  @givers = Layer.all.filter_map(layer => {
-    offering = @offerings[Int(layer)]
-    if offering.is_offered { (layer, offering.title) } else { none }
+fn Model.check(edit self) {
+  @givers = Level.all.filter_map(level => {
+    form = @forms[Int(level)]
+    if form.is_given { (level, form.name) } else { none }
   })
 
-  for title in Title.all {
-    (text, remark) = (text_of("{album}/{title}"), remark_on("{album}/{title}"))
-    givers = @givers.filter_map(((layer, given)) => if given == title { layer } else { none })
-    owner = Layer.all.first_where(layer => text == @text(layer))
-    expect (text == "signed") == @signed.has(title)
-    if @deleted.has(title) { expect text is none }
-    if remark.contains("edited") { expect @signed.has(title) }
+  for name in FormName.all {
+    (text, remark) = (text_of("{album}/{name}"), remark_on("{album}/{name}"))
+    givers = @givers.filter_map(((level, given)) => if given == name { level } else { none })
+    owner = Level.all.first_where(level => text == @text(level))
+    expect (text == "signed") == @signed.has(name)
+    if @deleted.has(name) { expect text is none }
+    if remark.contains("edited") { expect @signed.has(name) }
     if remark.contains("deleted") { expect text is none and not @deleted.is_empty() }
     if @is_untouched() {
       expect (text is none) == givers.is_empty() and is_report_empty()
     }
 
     // An untouched form is up to date, and stays with its template for as long as that has it.
-    earlier = @owners.swap_remove(title)
-    if text is none or @signed.has(title) { continue }
-    layer = owner else panic("{title} is out of date")
-    expect not @bereft.has(layer) and (givers.has(layer) or remark.starts_with("not renamed"))
-    if earlier is some(it) and givers.has(it) { expect layer == it }
-    if givers.has(layer) { @owners[title] = layer }
+    earlier = @owners.swap_remove(name)
+    if text is none or @signed.has(name) { continue }
+    level = owner else panic("{name} is out of date")
+    expect not @with_deleted_form.has(level)
+      and (givers.has(level) or remark.starts_with("not renamed"))
+    if earlier is some(it) and givers.has(it) { expect level == it }
+    if givers.has(level) { @owners[name] = level }
   }
 }
 
-fn check_nest(at_first: [Layer], happenings: [Happening], stops_watcher: Bool) {
+fn check_model(at_first: [Level], events: [Event], stops_watcher: Bool) {
   with_sites([("{pre_start}/", "")], process => {
-    var nest = Nest {}, coordinator = Coordinator { process, stops_watcher }
+    var model = Model {}, coordinator = Coordinator { process, stops_watcher }
     write("Templates/Album/applies-to.txt", "*/Inspections/*/Photos")
-    for layer in at_first { nest.amend(layer, :add_or_drop) }
+    for level in at_first { model.change_form(level, :add_or_drop) }
     wait(a_while)
     make("Bank")
     wait(a_while)
-    nest.check()
+    model.check()
 
     // A form can't be recognized if its name and contents change at once.
-    runs = happenings.chunks_by(it => (it is :catch_up, it is :amend(_, :revise)))
+    runs = events.chunks_by(it => (it is :catch_up, it is :change_form(_, :revise)))
     for run in runs {
       coordinator.change(
-        () => for happening in run {
-          match happening {
-            :amend(layer, amendment) => nest.amend(layer, amendment)
-            :sign(title) => nest.touch(title, is_deleted: false)
-            :delete(title) => nest.touch(title, is_deleted: true)
+        () => for event in run {
+          match event {
+            :change_form(level, change) => model.change_form(level, change)
+            :sign(name) => model.touch(name, is_deleted: false)
+            :delete(name) => model.touch(name, is_deleted: true)
             :catch_up => {}
           }
         }
       )
 
-      nest.check()
+      model.check()
     }
   })
 }
 
 test "however nested templates change, each path is one form, and nothing is lost or put back" (
   has_form: [Bool; 3],
-  happenings: Happenings,
+  events: Events,
   stops_watcher: Bool,
 ) with scenarios {
   set_time_limit(120s)
-  check_nest(Layer.all.filter(layer => has_form[Int(layer)]), happenings, stops_watcher)
+  check_model(Level.all.filter(level => has_form[Int(level)]), events, stops_watcher)
 }
 
 test "a shared form stays with its owner when a rename gives it a new name in both templates"

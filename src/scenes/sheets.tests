@@ -2,7 +2,7 @@
 import tasks
 import server/scenarios { HostProcess, wait }
 import ../names
-import ./helpers/activity { Flaw, keep_flawed, keep_logging }
+import ./helpers/activity { SheetFault, keep_faulty, keep_logging }
 import ./helpers/machine {
   Coordinator, a_while, all_in, by_hand, coordinator_of, files_after_a_while, files_in, inode_of,
   is_report_empty, kill, listed, make, make_all, quick_settle, remark_on, remove, rename,
@@ -55,7 +55,7 @@ test "each blank gets its detail from the nearest sheet" with scenarios {
 }
 
 // What else is going on while a sheet changes.
-type Backdrop = calm | watcher_stopped | logger_in_site | logger_in_job
+type Background = calm | watcher_stopped | logger_in_site | logger_in_job
 
 test "a change of details reaches the untouched forms, and the others are listed" with scenarios {
   with_sheets([], process => {
@@ -64,10 +64,10 @@ test "a change of details reaches the untouched forms, and the others are listed
     remove("{a}/Sign-off.txt")
     for form in ["Sign-off.txt", "Notes.txt"] { write("{b}/{form}", "signed") }
     notes = [a, b, c].map(it => inode_of("{it}/Notes.txt"))
-    backdrop = each(Backdrop.all)
-    log = "{if backdrop is :logger_in_job { c } else { "Quay" }}/log.csv"
-    has_logger = backdrop is :logger_in_site | :logger_in_job
-    var coordinator = Coordinator { process, stops_watcher: backdrop is :watcher_stopped }
+    background = each(Background.all)
+    log = "{if background is :logger_in_job { c } else { "Quay" }}/log.csv"
+    has_logger = background is :logger_in_site | :logger_in_job
+    var coordinator = Coordinator { process, stops_watcher: background is :watcher_stopped }
     if has_logger { keep_logging(log, 3) }
     for is_removed in [false, true] {
       if has_logger {
@@ -313,7 +313,7 @@ test "whatever keeps a sheet from being read, it's listed in ten settle times, a
     holder = each("", "Quay", "Quay/Inspections")
     rename(job("New folder"), b)
     write("Templates/Inspection/Notes.txt", "v2")
-    keep_flawed(sheet_in(holder), each(Flaw.all), 9, () => {
+    keep_faulty(sheet_in(holder), each(SheetFault.all), 9, () => {
       expect remark_on(sheet_in(holder)).starts_with("can't be read")
       expect text_of("{a}/Notes.txt") == "1 A" and form_in(a) == "Harbour Board at 1 Quay Rd"
       expect form_in(b) is none
@@ -358,7 +358,7 @@ test "a folder that waits for a sheet still follows its template, and keeps its 
     remove("{a}/Sign-off.txt")
     write(sheet_in("Quay"), port_trust)
     wait(a_while)
-    keep_flawed(sheet_in("Quay"), :too_large, 5, () => {})
+    keep_faulty(sheet_in("Quay"), :too_large, 5, () => {})
     rename_in_template("Sign-off.txt", "Approval.txt")
     wait(a_while)
     write("Templates/Inspection/Approval.txt", "v2")
@@ -399,10 +399,10 @@ test "a folder that comes with a sheet is a copy, unless it was named first" wit
 }
 
 // Two jobs move between two sites, while people change the five sheets and use the forms.
-type Place = root | site(Wharf) | job(Task)
-type Wharf = quay | mill
-type Task = first | second
-type Slot = client | contract
+type Place = root | site(SiteName) | job(JobName)
+type SiteName = quay | mill
+type JobName = first | second
+type Blank = client | contract
 
 table Detail | text: Str      | in_name: Str {
   plain      | "A"            | "A"
@@ -412,55 +412,55 @@ table Detail | text: Str      | in_name: Str {
 }
 
 // The sign-off says "{{client}}/{{contract}}". The permit is called "{{contract}} Permit".
-type Paper = sign_off | permit
+type FormKind = sign_off | permit
 
-type Doing =
-  | give(Place, Slot, Detail)
+type Event =
+  | give(Place, Blank, Detail)
   | remove_sheet(Place)
   | spoil_sheet(Place)
-  | move(Task)
-  | sign(Task, Paper)
-  | delete(Task, Paper)
+  | move(JobName)
+  | sign(JobName, FormKind)
+  | delete(JobName, FormKind)
   | catch_up
 
-type Doings = List<Doing> where it.size <= 14
+type Events = List<Event> where it.size <= 14
 
 // `made_with` has the details that it was last filled with.
-data Leaf { name: Text, text: Text?, made_with: List<Detail?>, is_touched: Bool = false }
+data Form { name: Text, text: Text?, made_with: List<Detail?>, is_touched: Bool = false }
 
 // The model knows only what the sheets say and what people did.
-type Office {
-  details: Map<(Place, Slot), Detail> = Map(),
+type Model {
+  details: Map<(Place, Blank), Detail> = Map(),
   spoiled: Set<Place> = Set(),
-  wharves: [Wharf; 2] = [:quay, :quay],
-  leaves: Map<(Task, Paper), Leaf> = Map(),
+  sites: [SiteName; 2] = [:quay, :quay],
+  forms: Map<(JobName, FormKind), Form> = Map(),
 }
 
-fn Office.path(self, place: Place) -> Text {
+fn Model.path(self, place: Place) -> Text {
   match place {
     :root => ""
-    :site(wharf) => if wharf is :quay { "Quay" } else { "Mill" }
-    :job(task) => job("1 {task}", @path(:site(@wharves[Int(task)])))
+    :site(site_name) => if site_name is :quay { "Quay" } else { "Mill" }
+    :job(job_name) => job("1 {job_name}", @path(:site(@sites[Int(job_name)])))
   }
 }
 
-fn Office.places(self, task: Task) -> List<Place> {
-  [:job(task), :site(@wharves[Int(task)]), :root]
+fn Model.places(self, job_name: JobName) -> List<Place> {
+  [:job(job_name), :site(@sites[Int(job_name)]), :root]
 }
 
-fn Office.detail(self, task: Task, slot: Slot) -> Detail? {
-  @places(task).filter_map(place => copy @details.get((place, slot))).first()
+fn Model.detail(self, job_name: JobName, blank: Blank) -> Detail? {
+  @places(job_name).filter_map(place => copy @details.get((place, blank))).first()
 }
 
-fn Office.new_leaf(self, task: Task, paper: Paper) -> Leaf {
-  (client, contract) = (@detail(task, :client), @detail(task, :contract))
-  match paper {
-    :sign_off => Leaf {
+fn Model.new_form(self, job_name: JobName, kind: FormKind) -> Form {
+  (client, contract) = (@detail(job_name, :client), @detail(job_name, :contract))
+  match kind {
+    :sign_off => Form {
       name: "Sign-off.txt",
       text: "{client?.text else `{{client}}`}/{contract?.text else `{{contract}}`}",
       made_with: [client, contract],
     }
-    :permit => Leaf {
+    :permit => Form {
       name: "{contract?.in_name else `{{contract}}`} Permit",
       text: "permit",
       made_with: [],
@@ -468,12 +468,12 @@ fn Office.new_leaf(self, task: Task, paper: Paper) -> Leaf {
   }
 }
 
-fn Office.act(edit self, doing: Doing) {
-  match doing {
-    :give(place, slot, detail) => {
-      @details[(place, slot)] = detail
+fn Model.act(edit self, event: Event) {
+  match event {
+    :give(place, blank, detail) => {
+      @details[(place, blank)] = detail
       @spoiled.swap_remove(place)
-      lines = Slot.all.filter_map(it => "{it}: {(try @details.get((place, it))).text}\n")
+      lines = Blank.all.filter_map(it => "{it}: {(try @details.get((place, it))).text}\n")
       write(sheet_in(@path(place)), lines.join(""))
     }
     :remove_sheet(place) => {
@@ -485,41 +485,41 @@ fn Office.act(edit self, doing: Doing) {
       @spoiled.add(place)
       write(sheet_in(@path(place)), "client: B".pad_end(65_537))
     }
-    :move(task) => {
-      from = @path(:job(task))
-      @wharves[Int(task)] = if @wharves[Int(task)] is :quay { :mill } else { :quay }
-      rename(from, @path(:job(task)))
+    :move(job_name) => {
+      from = @path(:job(job_name))
+      @sites[Int(job_name)] = if @sites[Int(job_name)] is :quay { :mill } else { :quay }
+      rename(from, @path(:job(job_name)))
     }
-    :sign(task, paper) | :delete(task, paper) => {
-      folder = @path(:job(task))
-      edit leaf = @leaves.get((task, paper)) else panic("it was furnished")
-      if leaf.text is none { return }
-      (leaf.text, leaf.is_touched) = (if doing is :sign(_, _) { "signed" } else { none }, true)
-      path = "{folder}/{leaf.name}"
-      if leaf.text is some(text) { write(path, text) } else { remove(path) }
+    :sign(job_name, kind) | :delete(job_name, kind) => {
+      folder = @path(:job(job_name))
+      edit form = @forms.get((job_name, kind)) else panic("it was furnished")
+      if form.text is none { return }
+      (form.text, form.is_touched) = (if event is :sign(_, _) { "signed" } else { none }, true)
+      path = "{folder}/{form.name}"
+      if form.text is some(text) { write(path, text) } else { remove(path) }
     }
     :catch_up => {}
   }
 }
 
-fn Office.check(edit self, task: Task) {
-  folder = @path(:job(task))
-  spoiled = @places(task).filter(place => @spoiled.has(place))
-  var files = List<Text>(), lacking = Set<Slot>()
-  for paper in Paper.all {
-    new = @new_leaf(task, paper)
-    edit leaf = @leaves.get_or_insert((task, paper), new)
-    if spoiled.is_empty() and not leaf.is_touched {
-      leaf = new
+fn Model.check(edit self, job_name: JobName) {
+  folder = @path(:job(job_name))
+  spoiled = @places(job_name).filter(place => @spoiled.has(place))
+  var files = List<Text>(), lacking = Set<Blank>()
+  for kind in FormKind.all {
+    new = @new_form(job_name, kind)
+    edit form = @forms.get_or_insert((job_name, kind), new)
+    if spoiled.is_empty() and not form.is_touched {
+      form = new
       lacking.add(:contract)
-      if paper is :sign_off { lacking.add(:client) }
+      if kind is :sign_off { lacking.add(:client) }
     }
 
-    if leaf.text is some(text) { files.push("{leaf.name}={text}") }
+    if form.text is some(text) { files.push("{form.name}={text}") }
     if not spoiled.is_empty() { continue }
-    is_behind = leaf.name != new.name or leaf.made_with != new.made_with
-    why = if leaf.text is none { " it was deleted or moved" } else { " it has been edited" }
-    expect remark_on("{folder}/{leaf.name}").cut(':').1 == if is_behind { some(why) } else { none }
+    is_behind = form.name != new.name or form.made_with != new.made_with
+    why = if form.text is none { " it was deleted or moved" } else { " it has been edited" }
+    expect remark_on("{folder}/{form.name}").cut(':').1 == if is_behind { some(why) } else { none }
   }
 
   expect files_in(folder).filter(it => not it.starts_with(names.sheet)) == files.sorted()
@@ -528,13 +528,13 @@ fn Office.check(edit self, task: Task) {
   }
 
   if not spoiled.is_empty() { return }
-  unfilled = Slot.all.filter(slot => lacking.has(slot) and @detail(task, slot) is none)
+  unfilled = Blank.all.filter(blank => lacking.has(blank) and @detail(job_name, blank) is none)
   expect remark_on(folder).trim_prefix("no value for ")
     == unfilled.map(it => "\{\{{it}}}").join(", ")
 }
 
 test "however sheets change and jobs move, each form has its own details or is listed" (
-  doings: Doings,
+  events: Events,
   stops_watcher: Bool,
 ) with scenarios {
   set_time_limit(120s)
@@ -544,21 +544,21 @@ test "however sheets change and jobs move, each form has its own details or is l
       (`Templates/Inspection/{{contract}} Permit`, "permit"),
     ],
     process => {
-      var office = Office {}, coordinator = Coordinator { process, stops_watcher }
+      var model = Model {}, coordinator = Coordinator { process, stops_watcher }
       for path in [sheet_in("Quay"), copy "Templates/Inspection/Notes.txt"] { remove(path) }
       wait(a_while)
-      make_all(Task.all.map(task => office.path(:job(task))))
-      for task in Task.all { office.check(task) }
-      for run in doings.split_where(it => it is :catch_up) {
-        coordinator.change(() => for doing in run { office.act(doing) })
-        for task in Task.all { office.check(task) }
+      make_all(JobName.all.map(job_name => model.path(:job(job_name))))
+      for job_name in JobName.all { model.check(job_name) }
+      for run in events.split_where(it => it is :catch_up) {
+        coordinator.change(() => for event in run { model.act(event) })
+        for job_name in JobName.all { model.check(job_name) }
       }
     },
   )
 }
 
 // Names and contents with which a template's files could feed the sheets that they're filled from.
-table Lure     | name: Str {
+table FileName | name: Str {
   sheet        | "Form details.txt"
   whole_name   | `{{kind}}.txt`
   part_of_name | `Form {{part}}.txt`
@@ -567,18 +567,18 @@ table Lure     | name: Str {
   subfolder    | `{{kind}}.txt/Note`
 }
 
-table Bait | text: Str {
-  growing  | "kind: \{\{kind}}x\npart: \{\{part}}x"
-  naming   | "kind: Form details\npart: details"
-  by_name  | "kind: \{\{name}} 2\npart: \{\{parent}}"
+table SheetText | text: Str {
+  growing       | "kind: \{\{kind}}x\npart: \{\{part}}x"
+  naming        | "kind: Form details\npart: details"
+  by_name       | "kind: \{\{name}} 2\npart: \{\{parent}}"
 }
 
-type Lures = List<(Bool, Lure, Bait)> where it.size <= 5
+type TemplateFiles = List<(Bool, FileName, SheetText)> where it.size <= 5
 
 test "whatever templates put in their sheets and names, the watcher comes to rest" (
-  lures: Lures,
-  later_lures: Lures,
-  top: Bait,
+  first_files: TemplateFiles,
+  later_files: TemplateFiles,
+  top: SheetText,
 ) with scenarios {
   set_time_limit(120s)
   files = [
@@ -588,13 +588,13 @@ test "whatever templates put in their sheets and names, the watcher comes to res
   with_sheets(files, process => {
     write(sheet_in(""), top.text)
     var given = List<Text>()
-    for batch in [lures, later_lures] {
+    for batch in [first_files, later_files] {
       for path in take replace(edit given, []) { remove(path) }
-      for (is_inner, lure, bait) in batch {
+      for (is_inner, file, contents) in batch {
         template = if is_inner { "Templates/Inner" } else { "Templates/Outer" }
-        first = "{template}/{lure.name.cut('/').0}"
+        first = "{template}/{file.name.cut('/').0}"
         remove(first)
-        write("{template}/{lure.name}", bait.text)
+        write("{template}/{file.name}", contents.text)
         given.push(first)
       }
 

@@ -3,7 +3,7 @@ import file_details
 import io
 import server/scenarios { HostProcess, read_file_bytes, start_command, wait }
 import ./helpers/machine { all_in, beside_root, by_hand, copy_tree, kill, make_all, quick_settle }
-import ./helpers/trees { job, with_machine, with_old_jobs }
+import ./helpers/trees { job, with_old_jobs, with_two_templates }
 
 fn give_templates(folder: Str) {
   copy_tree("root/Templates", "{folder}/Templates")
@@ -48,36 +48,36 @@ test "a watcher is refused inside another's tree, or around it" with scenarios {
 }
 
 // Each has Templates. The last two are beside the others, though their names begin alike.
-table Territory | path: Str {
-  top           | "top"
-  middle        | "top/a"
-  bottom        | "top/a/b/c"
-  branch        | "top/a/d"
-  neighbor      | "top/ab"
-  other_top     | "top2"
+table Root  | path: Str {
+  top       | "top"
+  middle    | "top/a"
+  bottom    | "top/a/b/c"
+  branch    | "top/a/d"
+  neighbor  | "top/ab"
+  other_top | "top2"
 }
 
 type Spelling = plain | by_link | roundabout
-type Shift = start(Territory, Spelling) | start_together(Territory, Territory) | kill(Territory)
-type Shifts = List<Shift> where it.size <= 8
+type Event = start(Root, Spelling) | start_together(Root, Root) | kill(Root)
+type Events = List<Event> where it.size <= 8
 
-fn overlap(one: Territory, other: Territory) -> Bool {
+fn overlap(one: Root, other: Root) -> Bool {
   "{one.path}/".starts_with("{other.path}/") or "{other.path}/".starts_with("{one.path}/")
 }
 
 test "however watchers start and stop, just those run that have their trees to themselves" (
-  shifts: Shifts,
+  events: Events,
 ) with scenarios {
   set_time_limit(120s)
-  with_machine(() => {
-    for it in Territory.all {
+  with_two_templates(() => {
+    for it in Root.all {
       copy_tree("root/Templates", "{it.path}/Templates")
       link("{it.name}-link", it.path)
     }
 
-    var running = Map<Territory, HostProcess>()
-    for shift in shifts {
-      match shift {
+    var running = Map<Root, HostProcess>()
+    for event in events {
+      match event {
         :start(it, spelling) => {
           started = try_watcher(match spelling {
             :plain => it.path
@@ -107,7 +107,7 @@ test "however watchers start and stop, just those run that have their trees to t
 
 test "a folder above the root that's locked by another program, or unreadable, is no obstacle"
     with scenarios {
-  with_machine(() => {
+  with_two_templates(() => {
     copy_tree("root/Templates", "top/a/Templates")
     is_locked = each(true, false)
     by_hand(_ => {

@@ -31,14 +31,19 @@ pub fn keep_writing(file: io.File, time: Duration) {
 }
 
 // The ways in which a program can keep a folder from being quiet.
-pub type Bustle = log | scratch_file | scratch_folder | touch
+pub type Disturbance = log | scratch_file | scratch_folder | touch
 
-pub fn bustle_in(root: io.Folder, folder: Str, bustle: Bustle) {
+pub fn disturb(root: io.Folder, folder: Str, disturbance: Disturbance) {
   scratch = "{folder}/.scratch"
-  match bustle {
+  match disturbance {
     :log => add_to_log(root, "{folder}/cure.csv")
     :scratch_file | :scratch_folder => {
-      if bustle is :scratch_file { root.save(scratch, "x") } else { root.make_folders(scratch) }
+      if disturbance is :scratch_file {
+        root.save(scratch, "x")
+      } else {
+        root.make_folders(scratch)
+      }
+
       root.remove(scratch)
     }
     :touch => file_details.set_metadata(root, folder, mode: 0o775)
@@ -46,11 +51,11 @@ pub fn bustle_in(root: io.Folder, folder: Str, bustle: Bustle) {
 }
 
 // The ways in which a sheet can hold up its folders.
-pub type Flaw = link | too_large | left_open | rewritten | coming_and_going
+pub type SheetFault = link | too_large | left_open | rewritten | coming_and_going
 
-// Keeps the sheet at `path` flawed for some seconds, and then checks while it still is.
-pub fn keep_flawed(path: Str, flaw: Flaw, seconds: Int, check: fn()) {
-  match flaw {
+// Keeps the sheet at `path` faulty for some seconds, and then checks while it still is.
+pub fn keep_faulty(path: Str, fault: SheetFault, seconds: Int, check: fn()) {
+  match fault {
     :link => by_hand(root => {
       root.remove(path)
       file_details.make_symlink("../Mill/Form details.txt", "root/{names.sheet}.new")
@@ -69,6 +74,6 @@ pub fn keep_flawed(path: Str, flaw: Flaw, seconds: Int, check: fn()) {
     })
   }
 
-  if flaw is :link | :too_large { wait(1s * seconds) }
+  if fault is :link | :too_large { wait(1s * seconds) }
   check()
 }

@@ -152,13 +152,13 @@ pub fn restore(destination: Destination) {
   move_tree("backup", "root")
 }
 
-// Puts the backup in place of all but `strays`. What it replaces goes to `grave`, which like the
-// backup is below the folder that the root is in.
-pub fn unpack(backup: Str, strays: [Str], grave: Str) {
+// Puts the backup in place of all but `strays`. What it replaces goes to `set_aside`, which like
+// the backup is below the folder that the root is in.
+pub fn unpack(backup: Str, strays: [Str], set_aside: Str) {
   beside_root(top => {
-    top.make_folders(grave)
+    top.make_folders(set_aside)
     for name in top.list_names("root") {
-      if not strays.has(name) { top.rename_new("root/{name}", "{grave}/{name}") }
+      if not strays.has(name) { top.rename_new("root/{name}", "{set_aside}/{name}") }
     }
 
     for name in top.list_names(backup) {

@@ -17,7 +17,7 @@ pub type Site = quay | dock
 
 // The kinds of name that a job can have: one that a template fits, one that none does, or no real
 // one.
-pub type Label = fitting | unfitting | placeholder
+pub type NameKind = fitting | unfitting | placeholder
 
 pub fn job(name: Str, site: Str = "Quay") -> Text { "{site}/Inspections/{name}" }
 
@@ -40,11 +40,11 @@ const two_templates: List<(Str, Str)> = [
 pub const roof_forms: List<Text> = ["Checklist 2.txt=Roof at Quay", "Photos/Notes.txt=2 Roof"]
 
 // Starts with templates for inspections and deliveries, and one old folder of each kind.
-pub fn with_machine(scene: fn()) { with_tree(two_templates, scene) }
+pub fn with_two_templates(scene: fn()) { with_tree(two_templates, scene) }
 
 // The same, with a watcher that has the usual settle time.
 pub fn with_watcher(scene: fn()) {
-  with_machine(() => {
+  with_two_templates(() => {
     _ = start_watcher()
     scene()
   })
@@ -104,7 +104,7 @@ pub const old_5 = "Quay/Inspections/5 Old"
 pub const old_6 = "Quay/Inspections/6 Old"
 
 // What `old_5` has once its request has been met, and its sign-off has been deleted.
-pub const five_as_left: List<Text> = [
+pub const old_5_without_sign_off: List<Text> = [
   "Checklist 5.txt=Old for Harbour Board",
   "Furnish me=",
   "Photos/",
@@ -120,7 +120,7 @@ pub fn with_old_jobs(files: [(Str, Str)], scene: fn(HostProcess)) {
 
 // Plays the scene with the watcher running, and with it stopped for each of the coordinator's
 // changes. One more restart at the end has to change nothing.
-pub fn with_requests(files: [(Str, Str)], scene: fn(edit Coordinator)) {
+pub fn with_coordinator(files: [(Str, Str)], scene: fn(edit Coordinator)) {
   with_old_jobs(files, process => {
     var coordinator = coordinator_of(process)
     scene(edit coordinator)
