@@ -1,15 +1,16 @@
 // Which new folders are furnished, and how they wait for their names.
 import io
 import tasks
-import server/scenarios { start_command, wait }
+import server/scenarios { read_file_bytes, start_command, wait }
 import ../names
+import ../zip
 import ./helpers/activity { keep_writing }
 import ./helpers/machine {
-  Second, a_while, all_in, by_hand, files_after_a_while, files_in, is_report_empty, make, remark_on,
-  remove, rename, report_after_a_while, start_watcher, stop, text_of, write,
+  Second, a_while, all_in, by_hand, files_after_a_while, files_in, is_report_empty, make, make_all,
+  remark_on, remove, rename, report_after_a_while, start_watcher, stop, text_of, write,
 }
 import ./helpers/trees {
-  new_folder, roof, roof_forms, with_sites, with_two_templates, with_watcher,
+  job, new_folder, roof, roof_forms, with_sign_off, with_sites, with_two_templates, with_watcher,
 }
 
 test "a new folder gets the template for its place and name, and old ones get nothing"
@@ -23,6 +24,47 @@ test "a new folder gets the template for its place and name, and old ones get no
     expect files_after_a_while(roof) == roof_forms
     expect files_in("Quay/Deliveries") == ["Rebar/Docket.txt=Rebar", "Sand/Weight.txt=old"]
     expect files_in("Quay/Drawings").is_empty()
+  })
+}
+
+// Each kind of document, and the member of its ZIP file that has its text.
+const documents: List<(Str, Str)> = [
+  ("a.xlsx", "xl/sharedStrings.xml"),
+  ("a.pptx", "ppt/slides/slide1.xml"),
+  ("a.odt", "content.xml"),
+]
+
+fn zip_of(name: Str, text: Str) -> List<u8> {
+  empty = zip.Member {
+    name: name.bytes,
+    flags: 0,
+    method: 0,
+    timestamp: 0,
+    checksum: 0,
+    size: 0,
+    packed: [],
+  }
+
+  zip.write([empty.with_contents(text.bytes)])
+}
+
+test "a folder's name is escaped in workbooks, slides, OpenDocument files and drawings"
+    with scenarios {
+  (markup, filled) = (`<p>{{subject}}</p>`, "<p>M&#38;E</p>")
+  with_sign_off([("Templates/Inspection/a.svg", markup)], _ => {
+    for (file, member) in documents {
+      by_hand(root => root.save("Templates/Inspection/{file}", zip_of(member, markup)))
+    }
+
+    wait(a_while)
+    make_all([job("12 M&E")])
+    expect text_of("{job("12 M&E")}/a.svg") == filled and is_report_empty()
+    for (file, member) in documents {
+      archive = read_file_bytes("root/{job("12 M&E")}/{file}") else panic("{file} is missing")
+      members = zip.read(archive) catch _ { panic("{file} is damaged") }
+      expect members.size == 1 and members[0].name == member.bytes
+      expect (members[0].contents() catch _ { panic("{member} is damaged") }) == filled.bytes
+    }
   })
 }
 

@@ -5,7 +5,9 @@ import ./helpers/machine {
   a_while, files_in, listed, make, make_all, remark_on, remove, report_after_a_while, request_in,
   start_watcher, stop, write,
 }
-import ./helpers/trees { inspection_form, no_fit_remark, roof, with_old_jobs, with_two_templates }
+import ./helpers/trees {
+  inspection_form, job, no_fit_remark, roof, with_old_jobs, with_sign_off, with_two_templates,
+}
 
 test "the report lists what a revision left alone, and is the same after a restart" with scenarios {
   with_two_templates(() => {
@@ -49,6 +51,17 @@ test "the report lists what a revision left alone, and is the same after a resta
   })
 }
 
+test "a name with a line break is listed on one line" with scenarios {
+  with_sign_off([], _ => {
+    write("{job("3 A\nB")}/a.jpg", "a")
+    wait(a_while)
+    expect listed() == ["Folders left alone (1)", job("3 A\u{fffd}B")]
+    expect remark_on(job("3 A\u{fffd}B"))
+      == "not furnished: it was copied in, or came with contents"
+  })
+}
+
+// Copies an archive in, one folder at a time.
 type Copier { pause: Duration, file: Text = "a.jpg", count: Int = 0 }
 
 // Copies for that long, or until `is_done`, and returns whether it is.

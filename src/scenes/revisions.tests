@@ -1,10 +1,12 @@
 // What becomes of a furnished folder when it's renamed or moved, or its template is revised.
 import server/scenarios { main_host, wait }
 import ./helpers/machine {
-  a_while, files_after_a_while, files_in, kill, make, remove, rename, report_after_a_while,
-  start_watcher, wait_with_faults, write,
+  a_while, files_after_a_while, files_in, is_report_empty, kill, make, make_all, put_in, remark_on,
+  remove, rename, report_after_a_while, start_watcher, wait_with_faults, write,
 }
-import ./helpers/trees { roof, roof_forms, with_two_templates, with_watcher }
+import ./helpers/trees {
+  form_in, inspection_form, job, roof, roof_forms, with_sign_off, with_two_templates, with_watcher,
+}
 
 test "a folder that's renamed and edited ends up with the right forms" with scenarios {
   with_watcher(() => {
@@ -62,6 +64,44 @@ test "a deleted form stays deleted when its folder goes to other templates and b
     }
 
     expect files_in(roof) == ["Checklist 2.txt=Roof at Quay", "Notes.txt=general"]
+  })
+}
+
+test "a renamed folder keeps the date on which it was furnished" with scenarios {
+  with_sign_off([(inspection_form, `{{name}} {{date}}`)], _ => {
+    make_all([job("12 Roof")])
+    wait(24h)
+    rename(job("12 Roof"), job("13 Eaves"))
+    make_all([job("14 Wall")])
+    expect form_in(job("13 Eaves")) == "13 Eaves 2027-03-01"
+    expect form_in(job("14 Wall")) == "14 Wall 2027-03-02"
+  })
+}
+
+test "a folder gets a template that fits better only once it's renamed" with scenarios {
+  with_sign_off([], _ => {
+    make_all([job("12 Roof")])
+    put_in("Templates/Roofing", [("applies-to.txt", "*/Inspections/* Roof"), ("Harness.txt", "")])
+    wait(a_while)
+    make_all([job("13 Roof")])
+    expect files_in("Quay/Inspections") == ["12 Roof/Sign-off.txt=12 Roof", "13 Roof/Harness.txt="]
+    rename(job("12 Roof"), job("14 Roof"))
+    expect files_after_a_while(job("14 Roof")) == ["Harness.txt="] and is_report_empty()
+  })
+}
+
+test "a form whose edit is undone is updated again" with scenarios {
+  with_sign_off([], _ => {
+    form = "{job("12 Roof")}/Sign-off.txt"
+    make_all([job("12 Roof")])
+    write(form, "signed")
+    wait(a_while)
+    write(inspection_form, `v2 {{name}}`)
+    wait(a_while)
+    expect remark_on(form) == "not updated: it has been edited"
+    write(form, "12 Roof")
+    wait(a_while)
+    expect form_in(job("12 Roof")) == "v2 12 Roof" and is_report_empty()
   })
 }
 

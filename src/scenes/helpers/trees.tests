@@ -50,11 +50,20 @@ pub fn with_watcher(scene: fn()) {
   })
 }
 
-const empty_sites: List<(Str, Str)> = [
+const plain_inspection: List<(Str, Str)> = [
   ("Templates/Inspection/applies-to.txt", inspection_pattern),
-  ("Templates/Inspection/Sign-off.txt", `Inspection {{name}}`),
-  ("Templates/Inspection/Photos/", ""),
+  (inspection_form, `{{name}}`),
   ("Quay/Inspections/", ""),
+]
+
+// Starts with no jobs, and a template that has only a sign-off and `files`.
+pub fn with_sign_off(files: [(Str, Str)], scene: fn(HostProcess)) {
+  with_watched_tree(plain_inspection + files, scene)
+}
+
+const empty_sites: List<(Str, Str)> = plain_inspection + [
+  (inspection_form, `Inspection {{name}}`),
+  ("Templates/Inspection/Photos/", ""),
   ("Mill/Videos/", ""),
 ]
 
