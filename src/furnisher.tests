@@ -1,14 +1,12 @@
 import file_details
 import system { FakeDisk }
-import time
-import ./identity
-import ./sheets
+import ./fixtures
 
 with Fs, Disk, FileInfo, FileControl = FakeDisk.new()
 
 fn furnish_as(name: Str, files: [(Str, Str)]) -> Text {
   write_template(files)
-  furnish_job(name)
+  refurnish(name)
 }
 
 fn write_template(files: [(Str, Str)]) {
@@ -19,37 +17,16 @@ fn write_template(files: [(Str, Str)]) {
   io.make_folders("root/job")
 }
 
-// Furnishes root/job as if it were called `name`, and returns what was left alone.
-fn furnish_job(name: Str) -> Text { furnish_from(0, name) }
-
-fn furnish_from(template_index: Int, name: Str) -> Text {
-  root = io.Folder.open_to_edit("root")
-  var book = ledger.open(root)
-  folder = root.subfolder("job")
-  id = identity.of(folder)
-  blank = Record { folder: id, path: "job", template: "A", date: time.date(Moment.epoch()) }
-  catalog = templates.load(root)
-  template = catalog.templates[template_index]
-  var record = copy (book.records.get(id) else Record { ..blank, template: template.name })
-  if record.template != template.name { record.change_template(template.name) }
-  if record.pending is none { renames.follow_former(edit record, catalog.templates) }
-  own = Map.of_pairs([(copy "name", copy name)])
-  filling = Filling(own, "job", sheets_over_job(root), template.blank_names)
-  family = Kin { root, catalog, path: "job" }
-  outcome = furnish(folder, record, template, filling, Activity {}, family, edit book)
-  outcome.left_alone
+// Furnishes root/job from the templates as they are, as if it were called `name`. Returns what was
+// left alone.
+fn refurnish(name: Str, template_index: Int = 0) -> Text {
+  catalog = templates.load(io.Folder.open_to_read("root"))
+  fixtures.furnish_job(catalog.templates[template_index], name, catalog).left_alone
     .map(item => match item.why {
       :because(reason) => "{item.path}: {reason.name}"
       :failed(message) => "{item.path}: {message}"
     })
     .join(", ")
-}
-
-fn sheets_over_job(root: io.Folder) -> List<details.Sheet> {
-  ["job", ""].filter_map(folder => {
-    :found(found) = sheets.look_in(root, folder) else return none
-    details.Sheet { folder, details: found.details }
-  })
 }
 
 fn contents() -> Text {
@@ -254,11 +231,11 @@ test "a subfolder can go into a new one that takes its name, or into one that it
   io.save("root/job/a/photo", "mine")
   if each(true, false) {
     rename_in_template([("a", "x"), ("x", "a/old")])
-    expect furnish_job("1") == ""
+    expect refurnish("1") == ""
     expect contents() == "a/ a/old/ a/old/b/ a/old/b/form=f a/old/photo=mine"
   } else {
     rename_in_template([("a/b", "x"), ("a", "x/b"), ("x", "a")])
-    expect furnish_job("1") == "" and contents() == "a/ a/b/ a/b/photo=mine a/form=f"
+    expect refurnish("1") == "" and contents() == "a/ a/b/ a/b/photo=mine a/form=f"
   }
 }
 
@@ -266,7 +243,7 @@ test "nothing steps aside for a trade that can't be finished" {
   _ = furnish_as("1", [("a/b/form", "f"), ("deleted/other", "o")])
   io.remove_tree("root/job/deleted")
   rename_in_template([("a/b/form", "x"), ("a/b", "deleted/b"), ("a", "deleted/b/form"), ("x", "a")])
-  expect furnish_job("1") == "a/b: no_subfolder, a: name_taken, a/b/form: name_taken"
+  expect refurnish("1") == "a/b: no_subfolder, a: name_taken, a/b/form: name_taken"
   expect contents() == "a/ a/b/ a/b/form=f"
 }
 
@@ -275,14 +252,14 @@ test "nothing steps aside for a trade that an earlier move has made impossible" 
   io.remove_tree("root/job/deleted")
   rename_in_template([("b/c/d", "x"), ("b/c", "deleted/c"), ("a", "deleted/c/d"), ("x", "a")])
   rename_in_template([("b", "deleted/c/d/b")])
-  _ = furnish_job("1")
+  _ = refurnish("1")
   expect contents() == "a/ a/b/ a/b/c/ a/b/c/d=d a/form=f"
 }
 
 test "a form doesn't step aside for a new subfolder in which another would take its name" {
   _ = furnish_as("1", [("a", "a"), ("b", "b")])
   rename_in_template([("b", "x"), ("a", "b/1"), ("x", `b/{{name}}`)])
-  expect furnish_job("1") == "b: name_taken, b: name_taken, a: no_subfolder"
+  expect refurnish("1") == "b: name_taken, b: name_taken, a: no_subfolder"
   expect contents() == "a=a b=b"
 }
 
@@ -290,9 +267,9 @@ test "a subfolder isn't renamed while a file in it is open" {
   _ = furnish_as("1", [("a/form", "f")])
   rename_in_template([("a", "b")])
   file = io.open_to_write("root/job/a/video")
-  expect furnish_job("1") == "a: in_use" and contents() == "a/ a/form=f a/video="
+  expect refurnish("1") == "a: in_use" and contents() == "a/ a/form=f a/video="
   file.close()
-  expect furnish_job("1") == "" and contents() == "b/ b/form=f b/video="
+  expect refurnish("1") == "" and contents() == "b/ b/form=f b/video="
 }
 
 // Leaves the record as the first version would have written it.
@@ -307,14 +284,14 @@ test "an earlier version's record follows renamed subfolders, and empty ones aft
   io.make_folders("root/job")
   write_template([("after/list", "a"), ("before/list", "b")])
   io.make_folders("root/Templates/A/photos")
-  _ = furnish_job("1")
+  _ = refurnish("1")
   io.save("root/job/before/list", "signed")
   for name in ["after", "photos"] { io.remove_tree("root/job/{name}") }
   forget_stamps()
   rename_in_template([("before", "1"), ("after", "2")])
-  expect furnish_job("1") == "after: deleted" and contents() == "1/ 1/list=signed"
+  expect refurnish("1") == "after: deleted" and contents() == "1/ 1/list=signed"
   rename_in_template([("photos", "3")])
-  expect furnish_job("1") == "after: deleted, photos: deleted" and contents() == "1/ 1/list=signed"
+  expect refurnish("1") == "after: deleted, photos: deleted" and contents() == "1/ 1/list=signed"
 }
 
 // The model has one of these for each form, and knows nothing of records or digests.
@@ -396,7 +373,7 @@ test "whenever the power or the disk fails, the next run finishes the job" {
   is_power_cut = each(true, false)
   changes = each(0..=130)
   if is_power_cut { Disk.power_loss_after = changes } else { Fs.failing_changes = [changes] }
-  finished = furnish_job("2") catch _ { "failed" }
+  finished = refurnish("2") catch _ { "failed" }
   if changes == 130 { expect finished == "edited: edited" }  // So no moment was left out.
 
   Fs.failing_changes = []
@@ -408,7 +385,7 @@ test "whenever the power or the disk fails, the next run finishes the job" {
 test "whenever the power fails, a form that's deleted before the next run stays deleted" {
   write_template([("a", "a"), ("b", "b")])
   Disk.power_loss_after = each(0..=60)
-  _ = furnish_job("1") catch _ { "" }
+  _ = refurnish("1") catch _ { "" }
   Disk.restart(each(0..4))
   was_there = io.exists("root/job/a")
   io.remove("root/job/a")
@@ -424,13 +401,13 @@ test "whenever the power or the disk fails while forms trade names, the next run
   is_power_cut = each(true, false)
   changes = each(0..=70)
   if is_power_cut { Disk.power_loss_after = changes } else { Fs.failing_changes = [changes] }
-  finished = furnish_job("2") catch _ { "failed" }
+  finished = refurnish("2") catch _ { "failed" }
   left_alone = if is_deleted { "sub/1: deleted" } else { "" }
   if changes == 70 { expect finished == left_alone }  // So no moment was left out.
 
   Fs.failing_changes = []
   if is_power_cut { Disk.restart(each(0..4)) }
-  expect furnish_job("2") == left_alone
+  expect refurnish("2") == left_alone
   expect contents() == if is_deleted { "sub/ sub/2=a" } else { "sub/ sub/1=b sub/2=a" }
 }
 
@@ -442,12 +419,12 @@ test "whenever the power or the disk fails while subfolders trade names, the nex
   is_power_cut = each(true, false)
   changes = each(0..=70)
   if is_power_cut { Disk.power_loss_after = changes } else { Fs.failing_changes = [changes] }
-  finished = furnish_job("1") catch _ { "failed" }
+  finished = refurnish("1") catch _ { "failed" }
   if changes == 70 { expect finished == "" }  // So no moment was left out.
 
   Fs.failing_changes = []
   if is_power_cut { Disk.restart(each(0..4)) }
-  expect furnish_job("1") == ""
+  expect refurnish("1") == ""
   expect contents() == "sub/ sub/a/ sub/a/form=b sub/a/photo=mine sub/b/"
 }
 
@@ -485,7 +462,7 @@ test "whatever its templates share, a folder that moves between them gets nothin
   }
 
   job = io.Folder.open_to_edit("root/job")
-  _ = furnish_from(Int(current), name.name)
+  _ = refurnish(name.name, Int(current))
   for move in moves {
     match move {
       :go_to(which) => current = which
@@ -504,7 +481,7 @@ test "whatever its templates share, a folder that moves between them gets nothin
       }
     }
 
-    left_alone = furnish_from(Int(current), name.name)
+    left_alone = refurnish(name.name, Int(current))
     expect contents().count("signed") == signatures
     for spot, kind in Map.of_pairs(offers[Int(current)]) {
       path = spot.path.replace(`{{name}}`, name.name)
@@ -519,24 +496,24 @@ fn give_details(lines: Str) { io.save("root/{names.sheet}", lines) }
 
 test "details follow into untouched forms and names, and other forms aren't listed" {
   write_template([(`{{ref}}/a {{ref}}`, `{{ref}}`), ("b", `{{ref}}`), ("c", `{{client}}`)])
-  expect furnish_job("1") == ""
+  expect refurnish("1") == ""
   io.save("root/job/b", "mine")
   io.remove("root/job/c")
   give_details("ref: x/../y")
-  expect furnish_job("1") == "b: edited"
+  expect refurnish("1") == "b: edited"
   expect contents() == "b=mine x-..-y/ x-..-y/a x-..-y=x/../y"
   give_details("")
-  expect furnish_job("1") == ""
+  expect refurnish("1") == ""
   expect contents() == `b=mine {{ref}}/ {{ref}}/a {{ref}}={{ref}}`
 }
 
 test "a detail can't lead a form out of its folder, or make a sheet of it" {
   write_template([(each(`{{ref}}`, `{{ref}}/a`), "ref: other")])
   is_placed = each(true, false)
-  if is_placed { _ = furnish_job("1") }
+  if is_placed { _ = refurnish("1") }
   before = contents()
   give_details("ref: {each("..", ".", names.draft, "a\0b", "x".repeat(256), names.sheet)}")
-  expect furnish_job("1").contains(": bad_name") and contents() == before
+  expect refurnish("1").contains(": bad_name") and contents() == before
   expect io.list_names("root") == [".furnish", names.sheet, "Templates", "job"]
 }
 
@@ -544,7 +521,7 @@ test "a template's sheet gets the folder's own values, and no details" {
   write_template([(each(names.sheet, `Form {{name}}.txt`), `ref: {{name}} {{ref}}`)])
   give_details("ref: 7")
   for _ in 0..2 {
-    expect furnish_job("details") == "" and contents() == `Form details.txt=ref: details {{ref}}`
+    expect refurnish("details") == "" and contents() == `Form details.txt=ref: details {{ref}}`
   }
 }
 
@@ -555,6 +532,6 @@ test "a sheet that its template has renamed gets no details until it loses the n
   expect furnish_as("1", [("Info", `ref: {{ref}}+`)]) == "Form details.txt: name_taken"
   expect contents() == `Form details.txt=ref: {{ref}}+ Info=mine`
   io.remove("root/job/Info")
-  for _ in 0..2 { expect furnish_job("1") == "" }
+  for _ in 0..2 { expect refurnish("1") == "" }
   expect contents() == "Info=ref: 7+"
 }

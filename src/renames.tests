@@ -6,28 +6,10 @@ import file_details
 import io
 import sim
 import system { FakeDisk }
-import time
-import ./details { Filling }
+import ./fixtures { furnish_job }
 import ./furnisher { Outcome }
-import ./identity
-import ./kin
-import ./ledger
 
 with Fs, Disk, FileInfo, FileControl = FakeDisk.new()
-
-fn furnish_job(from: Template, name: Str) -> Outcome {
-  root = io.Folder.open_to_edit("root")
-  var book = ledger.open(root)
-  folder = root.subfolder("job")
-  id = identity.of(folder)
-  blank = Record { folder: id, path: "job", template: "A", date: time.date(Moment.epoch()) }
-  var record = copy (book.records.get(id) else blank)
-  record.change_template(from.name)
-  filling = Filling(Map.of_pairs([(copy "name", copy name)]), "job", [], [])
-  catalog = templates.Catalog {}
-  family = kin.Kin { root, catalog, path: "job" }
-  furnisher.furnish(folder, record, from, filling, furnisher.Activity {}, family, edit book)
-}
 
 // What has become of a thing in the furnished folder.
 type Fate = unplaced | untouched | signed | gone

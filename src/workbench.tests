@@ -1,5 +1,5 @@
 import system { FakeDisk }
-import time
+import ./fixtures
 import ./records { StepKind, Written }
 
 with Fs, Disk, FileInfo, FileControl = FakeDisk.new()
@@ -12,13 +12,9 @@ fn form(contents: Str) -> Item {
 // Starts from what's on the disk, as a new run would.
 fn reopen() -> (Workbench, Ledger) {
   io.make_folders("root/job")
-  root = io.Folder.open_to_edit("root")
-  var book = ledger.open(root)
-  folder = root.subfolder("job")
-  id = identity.of(folder)
-  blank = Record { folder: id, path: "job", template: "A", date: time.date(Moment.epoch()) }
-  bench = open(folder, copy (book.records.get(id) else blank), edit book)
-  (bench, book)
+  var job = fixtures.open_job("A")
+  bench = open(take job.folder, job.record, edit job.book)
+  (bench, take job.book)
 }
 
 fn prepare(bench: Workbench, kind: StepKind) -> Step {
