@@ -2,31 +2,15 @@
 """People name folders and change nested templates, while an upload and a logger never let up."""
 import os
 import signal
-import subprocess
 import threading
-import time
 from pathlib import Path
+
+from helpers import Watcher, says
 
 SITE = Path("root/Templates/Site/Inspections/00 Pre-start")
 INSPECTION = Path("root/Templates/Inspection")
 JOBS = Path("root/Quay/Inspections")
-REPORT = Path("root/Furnishing report.txt")
 finished = threading.Event()
-
-
-def wait_for(is_true):
-    deadline = time.monotonic() + 30
-    while not is_true():
-        assert time.monotonic() < deadline, REPORT.read_text()
-        time.sleep(0.05)
-
-
-def says(path, text):
-    return path.exists() and text in path.read_text()
-
-
-def is_listed(path, remark):
-    return says(REPORT, f"  {path.relative_to('root')}\n      {remark}")
 
 
 def keep_writing(path):
@@ -45,39 +29,32 @@ Path("root/Templates/Site/applies-to.txt").write_text("{{site}}")
 (INSPECTION / "applies-to.txt").write_text("{{site}}/Inspections/{{number}} {{subject}}")
 (INSPECTION / "Sign-off.txt").write_text("Inspection {{name}}")
 
-command = [os.environ["PROGRAM"], "root", "--settle", "1s"]
-watcher = subprocess.Popen(command, stderr=subprocess.DEVNULL)
-try:
-    wait_for(REPORT.exists)
-
+with Watcher("1s") as watcher:
     # The watcher sees two folders empty, and is then held up while each is named and filled.
     keep_writing("root/Mill/walk.mp4")
     for name in ["New folder", "New folder (2)"]:
         (JOBS / name).mkdir()
-    wait_for(lambda: is_listed(JOBS / "New folder (2)", "not furnished yet"))
-    watcher.send_signal(signal.SIGSTOP)
+    watcher.wait_for(lambda: watcher.lists(JOBS / "New folder (2)", "not furnished yet"))
+    watcher.process.send_signal(signal.SIGSTOP)
     (JOBS / "New folder").rename(JOBS / "1 Roof")
     (JOBS / "1 Roof/a.jpg").touch()
     (JOBS / "New folder (2)/a.jpg").touch()
     (JOBS / "New folder (2)").rename(JOBS / "2 Roof")
     Path("root/New folder").mkdir()
     Path("root/New folder").rename("root/Bank")
-    watcher.send_signal(signal.SIGCONT)
-    wait_for(lambda: says(JOBS / "1 Roof/Sign-off.txt", "Inspection 1 Roof"))
+    watcher.process.send_signal(signal.SIGCONT)
+    watcher.wait_for(lambda: says(JOBS / "1 Roof/Sign-off.txt", "Inspection 1 Roof"))
 
     job = Path("root/Bank/Inspections/00 Pre-start")
-    wait_for((job / "Photos").exists)
+    watcher.wait_for((job / "Photos").exists)
     assert says(job / "Sign-off.txt", "Site Bank")
     keep_writing(job / "Photos/cure.csv")
     (SITE / "Sign-off.txt").unlink()
     (INSPECTION / "Photos").rename(INSPECTION / "Site photos")
-    wait_for(lambda: says(job / "Sign-off.txt", "Inspection 00 Pre-start"))
-    wait_for(lambda: is_listed(job / "Photos", "not renamed"))
+    watcher.wait_for(lambda: says(job / "Sign-off.txt", "Inspection 00 Pre-start"))
+    watcher.wait_for(lambda: watcher.lists(job / "Photos", "not renamed"))
 
     finished.set()
-    wait_for((job / "Site photos/cure.csv").exists)
-    wait_for(lambda: is_listed(JOBS / "2 Roof", "not furnished: it was copied in"))
+    watcher.wait_for((job / "Site photos/cure.csv").exists)
+    watcher.wait_for(lambda: watcher.lists(JOBS / "2 Roof", "not furnished: it was copied in"))
     assert os.listdir(JOBS / "2 Roof") == ["a.jpg"]
-finally:
-    watcher.kill()
-    watcher.wait()

@@ -2,38 +2,13 @@
 # A deleted form has to stay deleted when its folder is copied, restored or remade. This uses real
 # cp and tar, and a disk that may keep times of birth, as the simulated one doesn't.
 set -eu
+. "$(dirname "$0")/helpers.sh"
 
-# wait_for TEST...: waits up to 30 seconds for the test to pass.
-wait_for() {
-  for _ in $(seq 300); do
-    if "$@"; then return; fi
-    sleep 0.1
-  done
-  echo "still not true: $*"
-  cat log "$report"
-  exit 1
-}
-
-says() { grep -qsF -- "$2" "$1"; }
-reported() { grep -sF -A1 -- "$1" "$report" | grep -qF -- "$2"; }
 has_just() { test "$(LC_ALL=C ls -A "$1" | tr '\n' ,)" = "$2"; }
-
-start() {
-  : > log
-  "$PROGRAM" root --settle 1s 2> log &
-  watcher=$!
-  wait_for says log watching
-}
-
-stop() {
-  kill -TERM $watcher
-  wait $watcher || true
-}
 
 t=root/Templates
 jobs=root/Quay/Inspections
 pre_start='Inspections/00 Pre-start'
-report='root/Furnishing report.txt'
 as_left='Checklist 5.txt,Furnish me,Photos,a.jpg,'
 mkdir -p $t/Inspection/Photos "$t/Site/$pre_start" "$jobs/5 Old" root/lost+found root/.Trash-1000
 echo '{{site}}/Inspections/{{number}} {{subject}}' > $t/Inspection/applies-to.txt
@@ -42,7 +17,6 @@ echo '{{name}}' > $t/Inspection/Sign-off.txt
 echo '{{site}}' > $t/Site/applies-to.txt
 touch "$jobs/5 Old/a.jpg" "$jobs/5 Old/Furnish me"
 start
-trap 'kill $watcher 2> /dev/null || true' EXIT
 mkdir "$jobs/12 Roof" "$jobs/13 Eaves" root/Dock
 for job in "$jobs/5 Old" "$jobs/12 Roof" "$jobs/13 Eaves" "root/Dock/$pre_start"; do
   wait_for test -e "$job/Sign-off.txt"

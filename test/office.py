@@ -1,12 +1,11 @@
 #!/usr/bin/env python3
 """Fills office documents that Python's zipfile wrote, and reads them back with it."""
-import os
 import random
-import subprocess
-import time
 import zipfile
 from pathlib import Path
 from xml.etree import ElementTree
+
+from helpers import Watcher
 
 TEMPLATE = Path("root/Templates/Job")
 JOB = Path("root/Job Smith & <Sons>")
@@ -25,25 +24,12 @@ for level in [0, 1, 9]:
         form.writestr("word/document.xml", f'<w:p xmlns:w="w">{body}</w:p>')
         form.writestr("word/média/logo.png", picture)
 
-
-def wait_for(path):
-    deadline = time.monotonic() + 30
-    while not path.exists():
-        assert time.monotonic() < deadline, path
-        time.sleep(0.05)
-
-
-watcher = subprocess.Popen([os.environ["PROGRAM"], "root", "--settle", "100ms"])
-try:
-    wait_for(Path("root/Furnishing report.txt"))
+with Watcher("100ms") as watcher:
     JOB.mkdir()
     for level in [0, 1, 9]:
-        wait_for(JOB / f"{level}.docx")
+        watcher.wait_for((JOB / f"{level}.docx").exists)
         with zipfile.ZipFile(JOB / f"{level}.docx") as form:
             assert form.namelist() == ["mimetype", "word/document.xml", "word/média/logo.png"]
             assert form.read("word/média/logo.png") == picture
             text = "".join(ElementTree.fromstring(form.read("word/document.xml")).itertext())
             assert text == f"For Smith & <Sons> today. {filler}"
-finally:
-    watcher.kill()
-    watcher.wait()

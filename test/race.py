@@ -5,9 +5,10 @@ Each waits until the watcher has begun to replace a form in their folder, so as 
 """
 import os
 import random
-import subprocess
 import time
 from pathlib import Path
+
+from helpers import Watcher
 
 FORMS = [f"form{n}" for n in range(8)]
 JOBS = [Path(f"root/Job {n}") for n in range(25)]
@@ -17,18 +18,6 @@ TEMPLATE = Path("root/Templates/Job")
 def revise(version):
     for form in FORMS:
         (TEMPLATE / form).write_text(f"version {version}\n")
-
-
-def start():
-    command = [os.environ["PROGRAM"], "root", "--settle", "100ms"]
-    return subprocess.Popen(command, stderr=subprocess.DEVNULL)
-
-
-def wait_for(is_true):
-    deadline = time.monotonic() + 60
-    while not is_true():
-        assert time.monotonic() < deadline, Path("root/Furnishing report.txt").read_text()
-        time.sleep(0.05)
 
 
 def all_have(forms, version):
@@ -47,13 +36,11 @@ def job_being_changed():
 TEMPLATE.mkdir(parents=True)
 (TEMPLATE / "applies-to.txt").write_text("Job *")
 revise(0)
-watcher = start()
-try:
-    wait_for(Path("root/Furnishing report.txt").exists)
+with Watcher("100ms", start_limit=60) as watcher:
     for job in JOBS:
         job.mkdir()
     untouched = {job / form for job in JOBS for form in FORMS}
-    wait_for(lambda: all_have(untouched, 0))
+    watcher.wait_for(lambda: all_have(untouched, 0), 60)
 
     edited, deleted, version = [], [], 0
     deadline = time.monotonic() + 15
@@ -83,11 +70,10 @@ try:
 
         if random.random() < 0.1:
             watcher.kill()
-            watcher.wait()
-            watcher = start()
+            watcher.launch()
 
     revise("last")
-    wait_for(lambda: all_have(untouched, "last") and job_being_changed() is None)
+    watcher.wait_for(lambda: all_have(untouched, "last") and job_being_changed() is None, 60)
     assert edited and deleted
     for form in edited:
         assert form.read_text().endswith(f"signed {form.name}\n"), f"{form} was overwritten"
@@ -96,9 +82,6 @@ try:
     for job in JOBS:
         assert set(os.listdir(job)) <= set(FORMS), os.listdir(job)
 
-    listed = lambda: Path("root/Furnishing report.txt").read_text().splitlines()
-    wait_for(lambda: {f"  {form.relative_to('root')}" for form in edited + deleted} <= set(listed()))
+    listed = lambda: watcher.report.read_text().splitlines()
+    watcher.wait_for(lambda: {f"  {form.relative_to('root')}" for form in edited + deleted} <= set(listed()), 60)
     print(f"{len(edited)} edits and {len(deleted)} deletions were kept")
-finally:
-    watcher.kill()
-    watcher.wait()

@@ -6,8 +6,9 @@ It's done once while the watcher is running, and once while it's stopped.
 import os
 import shutil
 import subprocess
-import time
 from pathlib import Path
+
+from helpers import Watcher
 
 FORMS = int(os.environ.get("FORMS", 40))
 
@@ -27,16 +28,12 @@ def contents(top):
         return "changing"
 
 
-def wait_for(top, expected):
-    deadline = time.monotonic() + 60 + FORMS
-    while contents(top) != expected:
-        assert time.monotonic() < deadline, (top, contents(top))
-        time.sleep(0.1)
-
-
-def start(root):
-    (root / "Furnishing report.txt").unlink(missing_ok=True)
-    return subprocess.Popen([os.environ["PROGRAM"], root, "--settle", "1s"], stderr=subprocess.DEVNULL)
+def expect_contents(watcher, top, expected):
+    try:
+        watcher.wait_for(lambda: contents(top) == expected, 60 + FORMS)
+    except AssertionError:
+        print(top, contents(top))
+        raise
 
 
 def rename(top, *moves):
@@ -60,15 +57,11 @@ def try_it(root, is_stopped):
     for name, files in before.items():
         fill(templates / name, {**files, "applies-to.txt": name})
 
-    watcher = start(root)
-    try:
-        while not (root / "Furnishing report.txt").exists():
-            assert watcher.poll() is None
-            time.sleep(0.1)
+    with Watcher("1s", root) as watcher:
         for name in before:
             (root / name).mkdir()
         for name, files in before.items():
-            wait_for(root / name, files)
+            expect_contents(watcher, root / name, files)
 
         for path in ["Traded/A/a.jpg", "Renamed/Photos/a.jpg", "Remade/Photos/a.jpg"]:
             (root / path).write_text("mine")
@@ -76,8 +69,7 @@ def try_it(root, is_stopped):
         (root / "Copied/A/Log").unlink()
         (root / "Renumbered/Form 0").unlink()
         if is_stopped:
-            watcher.terminate()
-            watcher.wait()
+            watcher.stop()
 
         rename(templates / "Traded", ("A", "x"), ("B", "A"), ("x", "B"))
         rename(templates / "Renamed", ("Photos", "Site photos"))
@@ -89,19 +81,18 @@ def try_it(root, is_stopped):
         moves = [(f"Form {n}", f"Form {n + 1}") for n in reversed(range(FORMS))]
         rename(templates / "Renumbered", *moves, (f"Form {FORMS}", "Form 0"))
         if is_stopped:
-            watcher = start(root)
+            watcher.start()
 
-        wait_for(root / "Traded", {"B": None, "B/a.jpg": "mine"})
-        wait_for(
+        expect_contents(watcher, root / "Traded", {"B": None, "B/a.jpg": "mine"})
+        expect_contents(
+            watcher,
             root / "Renamed",
             {"Photos": None, "Site photos": None, "Site photos/a.jpg": "mine", "Site photos/Index": "index"},
         )
-        wait_for(root / "Remade", {"Permits": None, "Photos": None, "Photos/a.jpg": "mine"})
-        wait_for(root / "Copied", {"A": None, "B": None, "B/Log": "", "New": "new"})
-        wait_for(root / "Renumbered", {k: v for k, v in numbered(1).items() if v != "form 0"})
-    finally:
-        watcher.kill()
-        watcher.wait()
+        expect_contents(watcher, root / "Remade", {"Permits": None, "Photos": None, "Photos/a.jpg": "mine"})
+        expect_contents(watcher, root / "Copied", {"A": None, "B": None, "B/Log": "", "New": "new"})
+        renumbered = {name: text for name, text in numbered(1).items() if text != "form 0"}
+        expect_contents(watcher, root / "Renumbered", renumbered)
 
 
 Path("probe").mkdir()

@@ -1,45 +1,17 @@
 #!/bin/sh
 # Tests the built program, $PROGRAM, with real files, copies and signals. It runs in an empty folder.
 set -eu
+. "$(dirname "$0")/helpers.sh"
 
-# wait_for TEST...: waits up to 30 seconds for the test to pass.
-wait_for() {
-  for _ in $(seq 300); do
-    if "$@"; then return; fi
-    sleep 0.1
-  done
-  echo "still not true: $*"
-  cat log "$report"
-  exit 1
-}
-
-says() { grep -qsF -- "$2" "$1"; }
-reported() { grep -sF -A1 -- "$1" "$report" | grep -qF -- "$2"; }
 has_no_docket() { test ! -e "$d/$1/Docket.txt" || { echo "$1 was furnished"; exit 1; }; }
 
-start() {
-  : > log
-  "$PROGRAM" root --settle 1s 2> log &
-  watcher=$!
-  wait_for says log watching
-}
-
-stop() {
-  kill -TERM $watcher
-  status=0
-  wait $watcher || status=$?
-  test $status = 143  # This is how the shell reports SIGTERM.
-}
-
 d=root/Quay/Deliveries
-report='root/Furnishing report.txt'
 mkdir -p root/Templates/Delivery/Photos $d outside/Moved outside/Aged outside/Late outside/Full/Sub
 echo '{{site}}/Deliveries/*' > root/Templates/Delivery/applies-to.txt
 echo '{{name}} for {{site}}' > root/Templates/Delivery/Docket.txt
 echo photo > outside/Full/Sub/photo
 touch -d '2020-01-01' outside/Aged
 start
-trap '{ kill -CONT $watcher && kill $watcher; } 2> /dev/null || true' EXIT
 
 # A fresh folder waits for its name. Copies and moves get nothing, even if they're empty.
 mkdir "$d/New Folder" $d/Reused "$d/$(printf 'Caf\351')"
