@@ -17,7 +17,7 @@ fn Watcher.find_requests(edit self, path: Str, id: FolderId) -> List<Stamp>? {
   }
 
   var found = List<Stamp>()
-  if requests.count_in(path) {
+  if requests.are_allowed_in(path) {
     found = try @requests_in(path, id)
     @census.note_brought(id, @census.brought(id).filter(it => found.has(it)))
   }

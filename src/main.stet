@@ -38,7 +38,7 @@ claim never uses files except [
 ]
 
 // A record is given up only when Linux says that its folder was removed.
-claim never uses ledger.Ledger.forget except [Watcher.forget_removed]
+claim never uses ledger.Ledger.forget except [Watcher.forget_reusable_ids]
 
 // Fills new folders below ROOT from the templates in ROOT/Templates, and keeps their untouched
 // forms up to date.

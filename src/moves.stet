@@ -30,7 +30,7 @@ pub fn Moves.notice(edit self, path: Str, change: unix.Change) {
 }
 
 // Whether the folder at `path` came from outside, by itself or inside another.
-pub fn Moves.brought(self, path: Str) -> Bool {
+pub fn Moves.is_from_outside(self, path: Str) -> Bool {
   @from_outside.has(path) or names.is_inside_any(path, @from_outside)
 }
 

@@ -7,7 +7,11 @@ fn after(events: [(unix.ChangeKind, Int, Str)]) -> Moves {
   moves
 }
 
-expect after([(:moved_here, 1, "a")]).brought("a/b")
-expect not after([(:moved_away, 1, "a"), (:moved_here, 1, "b")]).brought("b")
-expect after([(:moved_here, 1, "a"), (:moved_away, 2, "a"), (:moved_here, 2, "b")]).brought("b")
-expect not after([(:moved_here, 1, "a"), (:removed, 0, "a"), (:created, 0, "a")]).brought("a")
+expect after([(:moved_here, 1, "a")]).is_from_outside("a/b")
+expect not after([(:moved_away, 1, "a"), (:moved_here, 1, "b")]).is_from_outside("b")
+
+expect after([(:moved_here, 1, "a"), (:moved_away, 2, "a"), (:moved_here, 2, "b")])
+  .is_from_outside("b")
+
+expect not after([(:moved_here, 1, "a"), (:removed, 0, "a"), (:created, 0, "a")])
+  .is_from_outside("a")

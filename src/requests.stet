@@ -6,7 +6,7 @@ import ./names
 pub fn is_request_name(name: Str) -> Bool { name.lower_ascii() is "furnish me" | "furnish me.txt" }
 
 // Whether a request in the folder at `path` means anything.
-pub fn count_in(path: Str) -> Bool { not path.is_empty() and not names.is_hidden(path) }
+pub fn are_allowed_in(path: Str) -> Bool { not path.is_empty() and not names.is_hidden(path) }
 
 // Returns none unless there's a request called `name`.
 pub fn stamp_of(folder: io.Folder, name: Str) -> Stamp? {

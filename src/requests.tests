@@ -9,7 +9,7 @@ expect not ["Furnish me later.txt", "Furnish me.doc", "Furnish me.", "Furnishme"
   is_request_name
 )
 
-expect count_in("Quay/v1.2") and not ["", ".old", "Quay/.old/1 Roof"].any(count_in)
+expect are_allowed_in("Quay/v1.2") and not ["", ".old", "Quay/.old/1 Roof"].any(are_allowed_in)
 
 test "only a plain file in the folder itself is a request" {
   folder = io.Folder.open_or_create("job")

@@ -160,7 +160,7 @@ pub fn Watcher.notice(edit self, changes: [unix.Change], heard_at: MonotonicTime
     }
   }
 
-  @forget_removed(changes)
+  @forget_reusable_ids(changes)
 
   // A sheet counts as changed no later than its folders, so that it's quiet by their turns.
   began = Clock.monotonic()
@@ -220,7 +220,7 @@ fn Watcher.stir_templates(edit self) {
 
 // With no time of birth, the next new folder may have a removed one's identity. If any folder has
 // moved too, the map may not show which was removed, and it's safer to keep every record.
-fn Watcher.forget_removed(edit self, changes: [unix.Change]) {
+fn Watcher.forget_reusable_ids(edit self, changes: [unix.Change]) {
   if changes.any(it => it.is_folder and it.kind is :moved_away | :moved_here) { return }
   for change in changes {
     if not change.is_folder or change.kind is not :removed { continue }
@@ -298,7 +298,7 @@ fn Watcher.greet(edit self, path: Str, id: FolderId) {
   }
 
   // A folder that can't be read is reported when it's judged.
-  if @moves.brought(path) {
+  if @moves.is_from_outside(path) {
     arrival.was_moved_in = true
     arrival.requests = @requests_in(path, id) catch _ { none }
   }

@@ -263,7 +263,7 @@ pub fn Workbench.condition(self, item: Item) -> Condition {
     :theirs | :shared(_) => :edited
     :subfolder(_) => if not @has_subfolder(item.path) {
       :edited
-    } else if @is_busy(item.path) {
+    } else if @has_open_file(item.path) {
       :in_use
     } else {
       :untouched
@@ -292,7 +292,8 @@ pub fn Workbench.digest(self, path: Str) -> Digest? {
   codec.hex(hash.digest())
 }
 
-fn Workbench.is_busy(self, subfolder: Str) -> Bool {
+// Whether a file at any depth is open for writing, or is an editor's lock file.
+fn Workbench.has_open_file(self, subfolder: Str) -> Bool {
   @folder.walk(subfolder, _ => true).any(entry => {
     names.is_editor_lock(names.last(entry.name))
       or @folder.is_open_for_writing(names.join(subfolder, entry.name)) == true
