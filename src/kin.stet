@@ -92,7 +92,7 @@ fn Kin.items_around(self, folder: io.Folder, path: Str, edit book: Ledger) -> Li
     if record_of(relative, book).pending is not none {
       opened = identity.open(@root, relative.path, relative.folder)
         else fail @root.error(relative.path, :changed)
-      _ = workbench.open(opened, record_of(relative, book), edit book)
+      _ = workbench.finish_pending_step(opened, record_of(relative, book), edit book)
     }
 
     found.append(@items_of(relative, record_of(relative, book)))

@@ -34,7 +34,7 @@ claim never uses files except [
   io.Folder.open_to_edit,
   io.Folder.lock,
   furnisher.furnish,
-  workbench.open,
+  workbench.finish_pending_step,
 ]
 
 // A record is given up only when Linux says that its folder was removed.

@@ -12,7 +12,7 @@ fn Furnisher.inner_record(
 ) -> Record? {
   if kind is :withdraw {
     record = copy (try book.records.get(try identity.at(@bench.folder, path)))
-    return workbench.open(@bench.folder.subfolder(path), record, edit book).record
+    return workbench.finish_pending_step(@bench.folder.subfolder(path), record, edit book)
   }
 
   if kind is not :add { return none }

@@ -525,7 +525,11 @@ fn Watcher.attend_to(edit self, id: FolderId) {
   // A step that was cut short is finished even if no template applies now, since its draft may hold
   // someone's work.
   if @book.records.get(id) is some(record) and record.pending is not none {
-    _ = workbench.open(identity.open(@root, path, id) else return, copy record, edit @book)
+    _ = workbench.finish_pending_step(
+      identity.open(@root, path, id) else return,
+      copy record,
+      edit @book,
+    )
   }
 
   present = @find_requests(path, id) else return

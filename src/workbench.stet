@@ -27,6 +27,16 @@ pub fn open(take folder: io.Folder, take record: Record, edit book: Ledger) -> W
   bench
 }
 
+// For a folder that isn't about to be furnished. Returns its record, which then says where its
+// items really are.
+pub fn finish_pending_step(
+  take folder: io.Folder,
+  take record: Record,
+  edit book: Ledger,
+) -> Record {
+  open(folder, record, edit book).record
+}
+
 // Finishes or undoes the step that a failure or a crash left.
 pub fn Workbench.tidy(edit self, edit book: Ledger) {
   if @record.pending is not none or @has(draft) { _ = @conclude(edit book) }
