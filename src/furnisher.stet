@@ -8,6 +8,7 @@ import ./blanks
 import ./details { Filling }
 import ./forms
 import ./identity { FolderId }
+import ./item_keys
 import ./kin { Holder, Kin }
 import ./ledger { Ledger }
 import ./names
@@ -92,8 +93,9 @@ pub fn furnish(
   for _ in 0..=furnisher.all_keys(template).size {
     changes_before = furnisher.changes
     furnisher.finish_all(furnisher.all_keys(template), edit book)
-    is_held_up =
-      furnisher.finished.any((key, shortfall) => key.ends_with("/") and shortfall is not none)
+    is_held_up = furnisher.finished.any(
+      (key, shortfall) => item_keys.is_subfolder(key) and shortfall is not none
+    )
     if furnisher.changes == changes_before or not is_held_up { break }
   }
 
@@ -128,10 +130,10 @@ fn Furnisher.outcome(self) -> Outcome {
 // Dropped forms go first, to free their names. Dropped subfolders go last, and from the inside out,
 // when whatever could be moved out of them has been.
 fn Furnisher.all_keys(self, template: Template) -> List<Text> {
-  dropped = @bench.record.items.keys().filter(key => records.is_dropped(key)).sorted()
-  dropped.filter(key => not key.ends_with("/"))
+  dropped = @bench.record.items.keys().filter(key => item_keys.is_dropped(key)).sorted()
+  dropped.filter(key => not item_keys.is_subfolder(key))
     + template.entries.map(entry => entry.key())
-    + dropped.filter(key => key.ends_with("/")).reversed()
+    + dropped.filter(key => item_keys.is_subfolder(key)).reversed()
 }
 
 // Does all that can be done for each item. One that finds others in its way waits for them.
@@ -232,7 +234,7 @@ fn Furnisher.goal(self, entry: Entry) -> Text {
 fn Furnisher.obstacles(self, key: Str, shortfall: Shortfall?) -> List<Text> {
   some((need, :because(reason))) = shortfall else return []
   record = @bench.record
-  parent = "{names.parent(key.trim_suffix("/"))}/"
+  parent = item_keys.parent(key)
   blockers: List<Text?> = match (reason, @wanted(key)?.path, record.path_of(key)) {
     (:name_taken, some(goal), _) => [record.holder(goal)] + @enclosed_subfolders(key)
     (:no_subfolder, none, _) if not record.items.has(parent) =>
@@ -250,8 +252,7 @@ fn Furnisher.obstacles(self, key: Str, shortfall: Shortfall?) -> List<Text> {
 
 // Returns the subfolders that an item is to go into, but that have yet to be moved out of it.
 fn Furnisher.enclosed_subfolders(self, key: Str) -> List<Text?> {
-  names.ancestors(key.trim_suffix("/"))
-    .map(above => "{above}/")
+  item_keys.ancestors(key)
     .filter(other => {
       @bench.record.path_of(other) is some(path)
         and @bench.record.is_in(path, key)

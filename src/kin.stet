@@ -4,6 +4,7 @@ import io
 import ./blanks { Values }
 import ./details { Filling, Sheet }
 import ./identity { FolderId }
+import ./item_keys
 import ./ledger { Ledger }
 import ./names
 import ./nesting
@@ -143,9 +144,9 @@ fn Kin.items_of(self, relative: Relative, take record: Record) -> List<Holder> {
       continue
     }
 
-    home = if values is some(known) { record.home_of(key.trim_suffix("/"), known) } else { none }
+    home = if values is some(known) { record.home_of(item_keys.source(key), known) } else { none }
     wanted = names.join(relative.path, home else item.path)
-    goal: Text? = if records.is_dropped(key) { none } else { copy names.below(wanted, @path) }
+    goal: Text? = if item_keys.is_dropped(key) { none } else { copy names.below(wanted, @path) }
     holders.push(Holder { relative, item, goal })
   }
 

@@ -5,16 +5,15 @@ import time
 import ./blanks { Values }
 import ./forms { Digest }
 import ./identity { FolderId, Stamp }
+import ./item_keys
 import ./names
 
 pub data Record {
   folder: FolderId,
   path: Text,  // where the folder was when its template was chosen
   template: Text,
-  date: time.Date,  // when it was first furnished
-  // By their paths in the template. A subfolder's ends in a slash, and a dropped item's begins with
-  // one or more, so that no entry has it.
-  items: Map<Text, Item> = Map(),
+  date: time.Date,                 // when it was first furnished
+  items: Map<Text, Item> = Map(),  // by their keys, which item_keys.stet describes
   // The template's other entries as they were last seen, so that none is taken for a renamed item.
   unplaced: Map<Text, Signature> = Map(),
   // A step that was about to be taken. Only the disk can say whether it was.
@@ -34,8 +33,6 @@ pub fn Record.is_sound(self) -> Bool {
   step = @pending else return true
   step.kind is :add or @items.has(step.key)
 }
-
-pub fn is_dropped(key: Str) -> Bool { key.starts_with("/") }
 
 // What a template's entry is recognized by, whatever it's called.
 pub data Signature { original: Digest?, stamp: Stamp? }
@@ -153,7 +150,7 @@ pub fn Record.apply(edit self, step: Step) {
 fn Record.keep_removed(edit self, key: Str, subfolder: Item, inner: Record) {
   @removed.push(Removed {
     template: @template,
-    key: key.trim_start_chars("/"),
+    key: item_keys.before_dropping(key),
     stamp: subfolder.stamp,
     path: subfolder.path,
     record: inner,
@@ -187,7 +184,7 @@ pub fn Record.stop_sparing(edit self, key: Str) {
 // Leaves an item's file to the other records that have it.
 pub fn Record.let_go(edit self, key: Str) {
   item = @items.swap_remove(key) else return
-  if not is_dropped(key) { @unplaced[key] = item.signature() }
+  if not item_keys.is_dropped(key) { @unplaced[key] = item.signature() }
 }
 
 // Files an item under `key`, or as a dropped one if that's taken.
@@ -200,7 +197,7 @@ pub fn Record.file(edit self, key: Str, take item: Item) {
   claim identical(self, Record { ..old self, items: @items })
 
   var free = copy key
-  while @items.has(free) { free = "/{free}" }
+  while @items.has(free) { free = item_keys.as_dropped(free) }
   @items[free] = item
 }
 
@@ -263,7 +260,11 @@ pub fn Record.path_of(self, key: Str) -> Str? {
 // given its own new name.
 pub fn Record.home_of(self, source: Str, values: Values) -> Text? {
   (above, name) = (names.parent(source), blanks.fill(names.last(source), values))
-  if above.is_empty() { name } else { names.join(try @path_of("{above}/"), name) }
+  if above.is_empty() {
+    name
+  } else {
+    names.join(try @path_of(item_keys.of_subfolder(above)), name)
+  }
 }
 
 // Whether `path` is that of the item `key`, or is below it.

@@ -2,6 +2,7 @@
 // could be put back for those who had deleted it, or be taken for another and be lost.
 import ./blanks { Values }
 import ./forms { Digest }
+import ./item_keys
 import ./names
 import ./records { Placement, Record, Removed, Signature, tally }
 import ./templates { Entry, Template }
@@ -41,7 +42,8 @@ pub fn follow(edit record: Record, template: Template, values: Values) {
         == tally(old record.items, placement)
     }
 
-    record.file(if records.is_dropped(it.key) { it.key } else { "/{it.key}" }, it.value)
+    key = if item_keys.is_dropped(it.key) { it.key } else { item_keys.as_dropped(it.key) }
+    record.file(key, it.value)
   }
 }
 
@@ -100,19 +102,17 @@ fn traces(record: Record) -> List<Trace> {
   placed = record.items.map((key, item) => Trace {
     key,
     signature: item.signature(),
-    place: place_of(key),
+    place: item_keys.source(key),
     path: record.path_of(key),
   })
 
   placed + record.unplaced.map((key, signature) => Trace {
     key,
     signature,
-    place: place_of(key),
+    place: item_keys.source(key),
     path: none,
   })
 }
-
-fn place_of(key: Str) -> Str { key.trim_chars("/") }
 
 type Likeness = same_file | same_contents | same_place | same_path | same_name
 
@@ -122,7 +122,7 @@ fn is_like(likeness: Likeness, new: Trace, earlier: Trace) -> Bool {
     :same_contents => new.signature.original == earlier.signature.original
     :same_place => new.place == earlier.place
     :same_path => new.path is not none and new.path == earlier.path
-    :same_name => names.last(place_of(new.key)) == names.last(place_of(earlier.key))
+    :same_name => names.last(item_keys.source(new.key)) == names.last(item_keys.source(earlier.key))
   }
 }
 
@@ -165,7 +165,9 @@ fn Matching.pair_unstamped(edit self) -> Bool {
 }
 
 fn Matching.forms_in(self, subfolder: Trace) -> Set<Digest> {
-  inside = @unmatched.filter(it => names.parent(place_of(it.key)) == place_of(subfolder.key))
+  inside = @unmatched.filter(
+    it => names.parent(item_keys.source(it.key)) == item_keys.source(subfolder.key)
+  )
   Set.of(inside.filter_map(it => it.signature.original))
 }
 
@@ -196,7 +198,10 @@ fn Matching.pair_by_name(edit self, is_dropped: Bool) {
 }
 
 fn Matching.pair_forms_by(edit self, signs: [Likeness], is_dropped: Bool) {
-  _ = @pair(signs, trace => not is_subfolder(trace) and records.is_dropped(trace.key) == is_dropped)
+  _ = @pair(
+    signs,
+    trace => not is_subfolder(trace) and item_keys.is_dropped(trace.key) == is_dropped,
+  )
 }
 
 // Gives each unmatched entry the first candidate that shows all the signs. Returns whether any got
@@ -221,7 +226,7 @@ fn Matching.pair(edit self, signs: [Likeness], is_candidate: fn(Trace) -> Bool) 
 
 fn Matching.trace(self, entry: Entry) -> Trace {
   (above, name) = (names.parent(entry.source), names.last(entry.source))
-  parent = @matched.get("{above}/")
+  parent = @matched.get(item_keys.of_subfolder(above))
   place: Str? = if above.is_empty() { "" } else { parent?.place }
   path: Str? = if above.is_empty() { "" } else { parent?.path }
   Trace {

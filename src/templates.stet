@@ -5,6 +5,7 @@ import unicode
 import ./blanks { Values }
 import ./forms { Form }
 import ./identity { Stamp }
+import ./item_keys
 import ./names
 import ./patterns { Pattern }
 import ./records { Signature }
@@ -19,7 +20,7 @@ pub fn Entry.signature(self) -> Signature { Signature { original: @form?.origina
 
 // What a folder's record files the entry under.
 pub fn Entry.key(self) -> Text {
-  if @form is none { "{@source}/" } else { @source }
+  if @form is none { item_keys.of_subfolder(@source) } else { @source }
 }
 
 // A subfolder comes before the entries that are in it.
