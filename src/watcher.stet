@@ -1,6 +1,6 @@
 // All that the watcher knows, and what it does about each folder. A change only marks the folders
 // around it as due, and they're attended to when the agenda says so.
-part asking, briefing
+part asking, briefing, noticing, starting
 
 import file_details
 import io
@@ -64,76 +64,8 @@ pub type Watcher {
   retry_due: MonotonicTime? = none,  // for a failed save, or what couldn't be read
 }
 
-pub fn start(take root: io.Folder, take options: Options) -> Watcher {
-  book = ledger.open(root)
-  earlier = census.load(root)
-  (root_id, templates_id) = (identity.of(root), identity.of(root.subfolder(names.templates)))
-  var watcher = Watcher {
-    root,
-    agenda: Agenda(options.settle),
-    bursts: Bursts(options.settle),
-    heard_at: Clock.monotonic(),
-    options,
-    book,
-    census: earlier else Census(root_id),
-  }
-
-  watcher.templates_due = watcher.settled_time()
-
-  began = Clock.now()
-  watcher.look_again(Set.of([copy ""]))
-  if earlier is some(known) and not restores.was_restored(known, watcher.tree, templates_id) {
-    watcher.find_stalled_copies()
-  } else {
-    watcher.census = Census(root_id)
-    watcher.take_first_census(began)
-
-    // After an earlier run, any folder may have turned up since.
-    if earlier is not none or not watcher.book.records.is_empty() {
-      for (path, id) in watcher.tree.folders_from("") { watcher.discount_requests(path, id) }
-    }
-
-    if earlier is some(known) {
-      restores.carry_over(known, watcher.tree, edit watcher.census, edit watcher.book)
-    } else if watcher.book.records.is_empty() and watcher.root.exists(names.report) {
-      watcher.distrust_requests()
-    }
-  }
-
-  watcher.census.note_templates(templates_id)
-
-  // Some of these may have gone while the watcher wasn't running.
-  for id in watcher.census.folders() { watcher.stir(id) }
-  watcher.census.save(watcher.root)
-  watcher
-}
-
-// A copy that stalled before the watch began has no events to show for it, but its file is open.
-fn Watcher.find_stalled_copies(edit self) {
-  for (top, id) in @tree.folders_from("") {
-    if not @newcomers.has(id) or @is_in_newcomer(top) { continue }
-
-    // A folder that can't be surveyed is reported when it's judged.
-    contents = arrivals.survey(@root.subfolder(top)) catch _ { continue }
-    file = contents.open_file else continue
-    @notice_writing(names.join(top, file), unix.Change { id: 0, kind: :written })
-  }
-}
-
 fn Watcher.is_in_newcomer(self, path: Str) -> Bool {
   @tree.id_at(names.parent(path)) is some(parent) and @newcomers.has(parent)
-}
-
-fn Watcher.take_first_census(edit self, began: Moment) {
-  for (path, id) in @tree.folders_from("") {
-    is_waiting = @is_unnamed(path)
-      and identity.open(@root, path, id) is some(folder)
-      and arrivals.is_empty(folder)
-    @set_standing(id, if is_waiting { :fresh } else { :ordinary })
-    @census.note_path(id, path)
-  }
-
-  @census.mark_complete(began)
 }
 
 fn Watcher.set_standing(edit self, id: FolderId, standing: Standing) {
@@ -144,71 +76,6 @@ fn Watcher.set_standing(edit self, id: FolderId, standing: Standing) {
 
 pub fn Watcher.stop(edit self) { @census.save(@root) }
 
-// An empty list means that every change so far has been passed on. `heard_at` is the time up to
-// which they have been read, and silence counts only until then: the watcher may be held up at any
-// point, as by a slow disk.
-pub fn Watcher.notice(edit self, changes: [unix.Change], heard_at: MonotonicTime) {
-  claim before Census.set(_, id, _) {
-    last nesting.is_template_made(id) returned true
-      or (last Namings.look(_, _, id, _) returned true and last arrivals.judge returned :fresh)
-  }
-
-  if changes.is_empty() {
-    @moves = Moves()
-    if @newcomers.is_empty() {
-      @census.mark_complete(Clock.now() - (Clock.monotonic() - heard_at))
-    }
-  }
-
-  @forget_reusable_ids(changes)
-
-  // A sheet counts as changed no later than its folders, so that it's quiet by their turns.
-  began = Clock.monotonic()
-  var changed = Set<Text>(), moved = Set<Text>(), with_changed_sheets = Set<Text>()
-  for change in changes {
-    path = system.decode_file_name(change.name)
-    if change.kind is :watch_ended { fail @root.error("", :missing) }
-    if change.kind is :events_lost {
-      changed.add("")
-      @namings = Namings()
-      @templates_due = @settled_time()
-    } else if names.below(path, names.templates) is not none {
-      @stir_templates()
-    } else if names.last(path) == names.draft {
-      @moves.notice(path, change)  // So a form that's put in place doesn't come from outside.
-    } else {
-      is_reshaped = change.is_folder and change.kind is not :metadata_changed
-      if is_reshaped or @tree.unreadable.has(path) { changed.add(path) }
-      if names.last(path) == names.sheet { with_changed_sheets.add(names.parent(path)) }
-      if not change.is_folder { @tree.note_file(path) }
-      @stir_around(path)
-
-      // A moved folder's files are listed as if they had been written.
-      if change.is_folder and change.kind is :moved_here { moved.add(path) }
-      was_only_moved = change.was_listed and names.is_inside_any(path, moved)
-      if not (was_only_moved or @bursts.is_routine(path, change)) { @notice_writing(path, change) }
-
-      // Some copiers write each file elsewhere, and then move it in.
-      if @moves.brings_file(change) {
-        @notice_writing(path, unix.Change { id: change.id, kind: :closed_after_write })
-      }
-
-      @moves.notice(path, change)
-      @namings.notice(
-        path,
-        change,
-        it => names.is_placeholder(names.last(it), @options.placeholders),
-      )
-    }
-  }
-
-  @forget_ended_bursts(heard_at)
-  @look_again(changed)
-  @notice_put_back(changes)
-  for folder in with_changed_sheets { @stir_sheet(folder, began) }
-  @heard_at = heard_at
-}
-
 // Templates that are being changed can't be read, however long that takes. So it's reported.
 fn Watcher.stir_templates(edit self) {
   since = @templates_changed_at else Clock.monotonic()
@@ -216,78 +83,6 @@ fn Watcher.stir_templates(edit self) {
   if Clock.monotonic() - since >= @options.settle * agenda.patience {
     @put_off_templates(names.templates, "it keeps changing. Until that stops", @options.settle)
   }
-}
-
-// With no time of birth, the next new folder may have a removed one's identity. If any folder has
-// moved too, the map may not show which was removed, and it's safer to keep every record.
-fn Watcher.forget_reusable_ids(edit self, changes: [unix.Change]) {
-  if changes.any(it => it.is_folder and it.kind is :moved_away | :moved_here) { return }
-  for change in changes {
-    if not change.is_folder or change.kind is not :removed { continue }
-    for (path, id) in @tree.folders_from(system.decode_file_name(change.name)) {
-      // Until a step has been concluded, a power cut could still undo it.
-      if id.born is not none or @is_in_pending_step(path, id) { continue }
-      @census.forget(id)
-      _ = @newcomers.swap_remove(id)
-      @book.forget(id) catch e { Log.line("{e}") }
-    }
-  }
-}
-
-fn Watcher.since_last_heard(self) -> Span { Span { after: @heard_at, by: Clock.monotonic() } }
-
-fn Watcher.notice_writing(edit self, path: Str, change: unix.Change) {
-  @bursts.notice(
-    path,
-    change,
-    @since_last_heard(),
-    folder => @newcomers.get(try @tree.id_at(folder))?.appeared,
-  )
-}
-
-// While a folder may have to be held back, a burst that has stalled goes on until its files are
-// closed. One that's found closed counts as written just now, since its events may still be to
-// come. With no folder to hold back, one that's still open is set aside.
-fn Watcher.forget_ended_bursts(edit self, heard_at: MonotonicTime) {
-  for file in @bursts.stalled_files(heard_at) {
-    is_open = writers.is_being_written(@root, file) catch _ { true }
-    if not @newcomers.is_empty() {
-      @bursts.note_file(file, not is_open, Clock.monotonic())
-    } else if is_open {
-      @bursts.set_aside(file)
-    }
-  }
-
-  @bursts.forget_quiet(heard_at)
-}
-
-fn Watcher.look_again(edit self, changed: Set<Text>) {
-  for id in @tree.refresh(@root, changed) {
-    @forget_sheet(id)
-    if @tree.path_of(id) is some(path) {
-      if @census.standing(id) is not none {
-        @census.note_path(id, path)
-      } else if not @book.records.has(id) {
-        @greet(copy path, id)
-      } else if not nesting.is_template_made(id, @records_above(path)) {
-        // It's back from outside the tree. If it can't be read, that's reported at its turn.
-        @discount_requests(copy path, id) catch _ {}
-      }
-    }
-
-    @stir(id)
-  }
-
-  @moves.forget_found(path => @tree.id_at(path) is not none)
-  @namings.forget_judged(path => @tree.id_at(path) is some(id) and not @newcomers.has(id))
-  unreadable = @tree.unreadable.map((path, why) => Line {
-    section: :problems,
-    path,
-    remark: "can't be read: {why}",
-  })
-
-  if not unreadable.is_empty() { @retry_later() }
-  @report.set(:unreadable_folders, unreadable)
 }
 
 fn Watcher.greet(edit self, path: Str, id: FolderId) {
@@ -352,28 +147,6 @@ fn Watcher.records_above(self, path: Str) -> List<Record> {
   }
 
   names.ancestors(path).filter_map(above => copy @book.records.get(try @tree.id_at(above)))
-}
-
-// Even an ordinary folder's changes count in a furnished one, where it may stand for a subfolder.
-fn Watcher.stir_around(edit self, path: Str) {
-  var is_in_furnished = false
-  for above in names.ancestors(path).reversed() + [path] {
-    id = @tree.id_at(above) else continue
-    if is_in_furnished { @note_activity(id) } else { @stir(id) }
-    if @book.records.has(id) { is_in_furnished = true }
-  }
-}
-
-fn Watcher.stir(edit self, id: FolderId) {
-  if not @is_dormant(id) or @tree.path_of(id) is none { @note_activity(id) }
-}
-
-fn Watcher.note_activity(edit self, id: FolderId) {
-  now = Clock.monotonic()
-  @agenda.stir(id, now)
-  if @tree.asking.has(id) and not @book.records.has(id) {
-    @agenda.hurry(id, now + @options.settle * request_patience)
-  }
 }
 
 // Whether something in the folder has changed within the settle time.
