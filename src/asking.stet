@@ -41,6 +41,11 @@ fn Watcher.discount_requests(edit self, path: Str, id: FolderId) {
   @census.note_brought(id, found.filter(it => not met.has(it)))
 }
 
+// With no census to say which folders are old, any may have turned up with its request.
+fn Watcher.discount_all_requests(edit self) {
+  for (path, id) in @tree.folders_from("") { @discount_requests(path, id) }
+}
+
 // A request that's moved away and back keeps its stamp, so only the events show that it asks again.
 fn Watcher.notice_put_back(edit self, changes: [unix.Change]) {
   var departures = Map<Int, Text>()  // the folder that each request was in, by its move's number

@@ -1,6 +1,14 @@
 // Starts the watcher, and works out what has become of the tree since it last ran.
 part of watcher
 
+// What there is to go by from an earlier run.
+type Occasion =
+  | first_run
+  | restart
+  | restore(Census)  // Every folder has a new identity. This is the census of the old ones.
+  | census_lost      // The records are still there.
+  | all_lost         // Only the report shows that there was an earlier run.
+
 pub fn start(take root: io.Folder, take options: Options) -> Watcher {
   book = ledger.open(root)
   earlier = census.load(root)
@@ -19,20 +27,20 @@ pub fn start(take root: io.Folder, take options: Options) -> Watcher {
 
   began = Clock.now()
   watcher.look_again(Set.of([copy ""]))
-  if earlier is some(known) and not restores.was_restored(known, watcher.tree, templates_id) {
-    watcher.find_stalled_copies()
-  } else {
-    watcher.census = Census(root_id)
-    watcher.take_first_census(began)
-
-    // After an earlier run, any folder may have turned up since.
-    if earlier is not none or not watcher.book.records.is_empty() {
-      for (path, id) in watcher.tree.folders_from("") { watcher.discount_requests(path, id) }
-    }
-
-    if earlier is some(known) {
+  match watcher.occasion(earlier, templates_id) {
+    :first_run => watcher.take_first_census(root_id, began)
+    :restart => watcher.find_stalled_copies()
+    :restore(known) => {
+      watcher.take_first_census(root_id, began)
+      watcher.discount_all_requests()
       restores.carry_over(known, watcher.tree, edit watcher.census, edit watcher.book)
-    } else if watcher.book.records.is_empty() and watcher.root.exists(names.report) {
+    }
+    :census_lost => {
+      watcher.take_first_census(root_id, began)
+      watcher.discount_all_requests()
+    }
+    :all_lost => {
+      watcher.take_first_census(root_id, began)
       watcher.distrust_requests()
     }
   }
@@ -43,6 +51,19 @@ pub fn start(take root: io.Folder, take options: Options) -> Watcher {
   for id in watcher.census.folders() { watcher.stir(id) }
   watcher.census.save(watcher.root)
   watcher
+}
+
+// The tree has to have been scanned. `earlier` is the census that was saved.
+fn Watcher.occasion(self, take earlier: Census?, templates: FolderId) -> Occasion {
+  match take earlier {
+    some(known) => if restores.was_restored(known, @tree, templates) {
+      :restore(known)
+    } else {
+      :restart
+    }
+    none if not @book.records.is_empty() => :census_lost
+    none => if @root.exists(names.report) { :all_lost } else { :first_run }
+  }
 }
 
 // A copy that stalled before the watch began has no events to show for it, but its file is open.
@@ -57,7 +78,9 @@ fn Watcher.find_stalled_copies(edit self) {
   }
 }
 
-fn Watcher.take_first_census(edit self, began: Moment) {
+// Starts a new census, in which every folder is an old one unless it's waiting for a name.
+fn Watcher.take_first_census(edit self, root_id: FolderId, began: Moment) {
+  @census = Census(root_id)
   for (path, id) in @tree.folders_from("") {
     is_waiting = @is_unnamed(path)
       and identity.open(@root, path, id) is some(folder)
