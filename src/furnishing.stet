@@ -47,7 +47,8 @@ fn Watcher.furnish_if_ready(edit self, path: Str, id: FolderId, asks: [Stamp]) {
       and identical(found[..], given)
   }
 
-  catalog = @catalog else return @turn_down(id, "not furnished yet: the templates can't be read")
+  catalog =
+    @shelf.catalog() else return @turn_down(id, "not furnished yet: the templates can't be read")
   if @is_unnamed(path) {
     return @remark_on(id, :waiting, "it will be looked at when it's renamed")
   }
@@ -110,7 +111,7 @@ fn Watcher.keep_up(edit self, path: Str, record: Record, asks: [Stamp]) {
 
   @census.set(record.folder, :furnished)
   is_asked = asks.any(it => not record.met_requests.has(it))
-  catalog = @catalog else {
+  catalog = @shelf.catalog() else {
     if not is_asked { return @report.set(:folder(record.folder), []) }
     return @turn_down(record.folder, "not updated for now: the templates can't be read")
   }
@@ -120,7 +121,6 @@ fn Watcher.keep_up(edit self, path: Str, record: Record, asks: [Stamp]) {
   is_by_request = is_asked and chosen is none
   if is_by_request { chosen = @choose(catalog, path, record.folder, none) }
   fit = chosen else {
-    @keep_track(record, Values(), asks)
     var remark = "not kept up to date: the template {record.template} no longer applies"
     if is_asked {
       remark.add(", and {@why_no_template(catalog, path)}")
@@ -128,13 +128,14 @@ fn Watcher.keep_up(edit self, path: Str, record: Record, asks: [Stamp]) {
       remark.add(", and {came_with_folder}")
     }
 
+    @keep_track(record, Values(), asks)
     return @remark_on(record.folder, :folders, remark)
   }
 
   // Until a change to the templates has been read, there's no telling whether its own still
   // applies.
   var updated = Record { ..record, path }
-  if is_by_request or @templates_due is none { updated.met_requests = asks }
+  if is_by_request or @shelf.is_current() { updated.met_requests = asks }
   updated.change_template(catalog.templates[fit.index].name)
   renames.follow_former(edit updated, catalog.templates)
   renames.follow_removed(edit updated.removed, catalog.templates)
@@ -154,7 +155,7 @@ fn Watcher.keep_track(edit self, record: Record, values: Values, asks: [Stamp]) 
     saved.folder == record.folder and records.same_placements(saved.items, record.items)
   }
 
-  catalog = @catalog else return
+  catalog = @shelf.catalog() else return
   var updated = Record { ..record, met_requests: record.met_requests.filter(it => asks.has(it)) }
   if catalog.templates.first_where(it => it.name == record.template) is some(template) {
     renames.follow(edit updated, template, values)
@@ -171,7 +172,7 @@ fn Watcher.furnish(edit self, path: Str, record: Record, fit: Fit, found: [Sheet
     and records.same_placements(record.items, saved.items)
   claim before furnisher.furnish(_, given, _, _, _, _, _) { identical(given, record) }
 
-  catalog = @catalog else panic("a fit comes from the catalog")
+  catalog = @shelf.catalog() else panic("a fit comes from the catalog")
   template = catalog.templates[fit.index]
   folder = identity.open(@root, path, record.folder) else return
   filling = Filling(fit.values(path, record.date), path, found, template.blank_names)

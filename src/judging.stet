@@ -149,7 +149,7 @@ fn Watcher.hold_back(edit self, top: Str, id: FolderId) {
 fn Watcher.list_as_held(edit self, top: Str, id: FolderId) {
   var remark = "not furnished yet: it may be part of a copy that's still going on"
   if @tree.asking.has(id) {
-    if @catalog?.fits(top).is_empty() == true { remark.add(", and no template fits") }
+    if @shelf.catalog()?.fits(top).is_empty() == true { remark.add(", and no template fits") }
     match @warning_time(id) {
       some(time) if time > @heard_at => @agenda.call(id, time)
       some(_) =>
@@ -158,7 +158,7 @@ fn Watcher.list_as_held(edit self, top: Str, id: FolderId) {
     }
 
     @remark_on(id, :folders, remark)
-  } else if @catalog is some(catalog)
+  } else if @shelf.catalog() is some(catalog)
       and @tree.folders_from(top).any(((path, _)) => not catalog.fits(path).is_empty()) {
     @remark_on(id, :folders, remark)
   } else {

@@ -28,9 +28,9 @@ pub fn Watcher.notice(edit self, changes: [unix.Change], heard_at: MonotonicTime
     if change.kind is :events_lost {
       changed.add("")
       @namings = Namings()
-      @templates_due = @settled_time()
+      @shelf.read_when_quiet()
     } else if names.below(path, names.templates) is not none {
-      @stir_templates()
+      @shelf.stir(edit @report)
     } else if names.last(path) == names.draft {
       @moves.notice(path, change)  // So a form that's put in place doesn't come from outside.
     } else {

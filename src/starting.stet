@@ -15,6 +15,7 @@ pub fn start(take root: io.Folder, take options: Options) -> Watcher {
   (root_id, templates_id) = (identity.of(root), identity.of(root.subfolder(names.templates)))
   var watcher = Watcher {
     root,
+    shelf: Shelf(options.settle, retry_delay),
     agenda: Agenda(options.settle),
     bursts: Bursts(options.settle),
     heard_at: Clock.monotonic(),
@@ -22,8 +23,6 @@ pub fn start(take root: io.Folder, take options: Options) -> Watcher {
     book,
     census: earlier else Census(root_id),
   }
-
-  watcher.templates_due = watcher.settled_time()
 
   began = Clock.now()
   watcher.look_again(Set.of([copy ""]))

@@ -28,6 +28,7 @@ import ./report { Line, Report, Section }
 import ./requests
 import ./restores
 import ./sheets { Reading }
+import ./shelf { Shelf }
 import ./templates { Catalog, Fit }
 import ./tree { Tree }
 import ./workbench
@@ -47,12 +48,9 @@ pub type Watcher {
   book: Ledger,
   census: Census,
   tree: Tree = Tree(),
-  catalog: Catalog? = none,  // the last one that had no mistakes
-  has_read_templates: Bool = false,
-  templates_due: MonotonicTime? = none,
-  templates_changed_at: MonotonicTime? = none,  // the first time since they were last looked at
-  readings: Map<FolderId, Reading> = Map(),     // of the sheets that have been needed
-  rewrites: Map<FolderId, Rewrite> = Map(),     // the sheets that aren't quiet
+  shelf: Shelf,
+  readings: Map<FolderId, Reading> = Map(),  // of the sheets that have been needed
+  rewrites: Map<FolderId, Rewrite> = Map(),  // the sheets that aren't quiet
   agenda: Agenda,
   newcomers: Map<FolderId, Arrival> = Map(),  // the folders that haven't been judged yet
   moves: Moves = Moves(),
@@ -65,15 +63,6 @@ pub type Watcher {
 }
 
 pub fn Watcher.stop(edit self) { @census.save(@root) }
-
-// Templates that are being changed can't be read, however long that takes. So it's reported.
-fn Watcher.stir_templates(edit self) {
-  since = @templates_changed_at else Clock.monotonic()
-  (@templates_changed_at, @templates_due) = (since, @settled_time())
-  if Clock.monotonic() - since >= @options.settle * agenda.patience {
-    @put_off_templates(names.templates, "it keeps changing. Until that stops", @options.settle)
-  }
-}
 
 fn Watcher.records_above(self, path: Str) -> List<Record> {
   // None is left out.
@@ -93,7 +82,7 @@ fn Watcher.settled_time(self) -> MonotonicTime { Clock.monotonic() + @options.se
 
 // Returns none if there's nothing to do until something changes.
 pub fn Watcher.next_due(self) -> MonotonicTime? {
-  [@agenda.next_turn(), @templates_due, @next_quiet_sheet(), @retry_due, @bursts.next_end()]
+  [@agenda.next_turn(), @shelf.due, @next_quiet_sheet(), @retry_due, @bursts.next_end()]
     .filter_map(at => at)
     .min()
 }
@@ -107,7 +96,7 @@ pub fn Watcher.work(edit self) {
   }
 
   began = Clock.monotonic()
-  if @templates_due is some(at) and at <= @heard_at { @load_templates() }
+  if @shelf.due is some(at) and at <= @heard_at { @review_templates() }
   @review_quiet_sheets()
   if @retry_due is some(at) and at <= @heard_at {
     @retry_due = none
@@ -140,8 +129,8 @@ fn Watcher.save_progress(edit self) {
   // once for the turns that have fallen due meanwhile, since during a copy there may always be
   // some.
   due_by = if @is_report_late { @heard_at } else { Clock.monotonic() }
-  is_caught_up = @has_read_templates and @agenda.ready(due_by).is_empty()
-  @is_report_late = @has_read_templates and @report.has_changed and not is_caught_up
+  is_caught_up = @shelf.has_been_tried() and @agenda.ready(due_by).is_empty()
+  @is_report_late = @shelf.has_been_tried() and @report.has_changed and not is_caught_up
   {
     if @census.has_changed { @census.save(@root) }
     if @report.has_changed and is_caught_up { @report.save(@root) }
@@ -158,32 +147,9 @@ fn Watcher.remark_on(edit self, id: FolderId, section: Section, remark: Str) {
   @report.set(:folder(id), [Line { section, path, remark }])
 }
 
-fn Watcher.load_templates(edit self) {
-  @templates_changed_at = none
-  catalog = {
-    if arrivals.survey(@root.subfolder(names.templates)).open_file is some(file) {
-      problem = "it's open for writing. Until it's closed"
-      return @put_off_templates(names.join(names.templates, file), problem, @options.settle)
-    }
-
-    templates.load(@root)
-  } catch e {
-    (path, problem) = match e {
-      templates.Mistake(mistake) => (mistake.path, mistake.message)
-      io.Error(failure) => (failure.path, "{failure.reason}")
-    }
-
-    return @put_off_templates(path, "{problem}. Until that's mended", retry_delay)
-  }
-
-  @report.set(:templates, catalog.warnings.map(it => Line {
-    section: :problems,
-    path: it.path,
-    remark: it.message,
-  }))
-
-  (@catalog, @has_read_templates, @templates_due) = (catalog, true, none)
-
+// New templates may matter to any folder.
+fn Watcher.review_templates(edit self) {
+  if not @shelf.load(@root, edit @report) { return }
   now = Clock.monotonic()
   for id in @census.folders() {
     if not @is_dormant(id) { @agenda.call(id, now) }
@@ -193,17 +159,6 @@ fn Watcher.load_templates(edit self) {
   for id, arrival in @newcomers {
     if arrival.was_named or @tree.asking.has(id) { @agenda.call(id, @settled_time()) }
   }
-}
-
-fn Watcher.put_off_templates(edit self, path: Str, problem: Str, delay: Duration) {
-  meanwhile = if @catalog is none {
-    "nothing is furnished"
-  } else {
-    "the earlier templates are used"
-  }
-
-  @report.set(:templates, [Line { section: :problems, path, remark: "{problem}, {meanwhile}" }])
-  (@has_read_templates, @templates_due) = (true, Clock.monotonic() + delay)
 }
 
 fn Watcher.attend_to(edit self, id: FolderId) {
@@ -257,7 +212,8 @@ fn Watcher.attend_to(edit self, id: FolderId) {
     some(:ordinary) => @report.set(:folder(id), [])
     some(:copied) => @pass_over(path, id, "not furnished: it was copied in, or came with contents")
     some(:moved) => @pass_over(path, id, "not furnished: it was moved in")
-    some(:in_use) => if @catalog is some(catalog) and @choose(catalog, path, id, none) is not none {
+    some(:in_use) => if @shelf.catalog() is some(catalog)
+        and @choose(catalog, path, id, none) is not none {
       @remark_on(id, :folders, "not furnished: it was already in use before a template fitted it")
     } else {
       @report.set(:folder(id), [])
@@ -279,7 +235,7 @@ fn Watcher.is_in_pending_step(self, path: Str, id: FolderId) -> Bool {
 
 // Only a folder that would otherwise have got a template is worth a line.
 fn Watcher.pass_over(edit self, path: Str, id: FolderId, remark: Str) {
-  if @catalog is some(catalog) and not catalog.fits(path).is_empty() {
+  if @shelf.catalog() is some(catalog) and not catalog.fits(path).is_empty() {
     @remark_on(id, :folders, remark)
   } else {
     @report.set(:folder(id), [])
