@@ -66,9 +66,6 @@ fn Watcher.notice_put_back(edit self, changes: [unix.Change]) {
   }
 }
 
-const came_with_folder = "its request came with the folder. "
-  + "To ask again, save the request, or remove it and put it back"
-
 // Returns when to say that a request won't count, in a folder that's yet to be judged. That's only
 // worth it if the wait is long, since asking again does nothing until it's over.
 fn Watcher.warning_time(self, id: FolderId) -> MonotonicTime? {
@@ -80,21 +77,6 @@ fn Watcher.warning_time(self, id: FolderId) -> MonotonicTime? {
 // Whether the folder needs no turns, since it was passed over and nobody has asked for its forms.
 fn Watcher.is_dormant(self, id: FolderId) -> Bool {
   @census.standing(id) == :ordinary and not @book.records.has(id) and not @tree.asking.has(id)
-}
-
-// Says why a folder's request isn't met. One with no request isn't listed.
-fn Watcher.turn_down(edit self, id: FolderId, remark: Str) {
-  if @tree.asking.has(id) { @remark_on(id, :folders, remark) } else { @report.set(:folder(id), []) }
-}
-
-fn Watcher.why_no_template(self, catalog: Catalog, path: Str) -> Str {
-  if catalog.fits(path).is_empty() {
-    "no template fits"
-  } else if @is_unnamed(path) {
-    "it's waiting for a name"
-  } else {
-    "a template made it, and a folder above it has the template that fits"
-  }
 }
 
 // An earlier run's records are all lost, so any request may be one that it met. Meeting that again

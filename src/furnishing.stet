@@ -20,6 +20,17 @@ fn Watcher.choose(self, catalog: Catalog, path: Str, id: FolderId, only: Str?) -
   if is_allowed { fit } else { none }
 }
 
+// Says why `choose` finds nothing.
+fn Watcher.why_no_template(self, catalog: Catalog, path: Str) -> NoTemplate {
+  if catalog.fits(path).is_empty() {
+    :none_fits
+  } else if @is_unnamed(path) {
+    :unnamed
+  } else {
+    :nested
+  }
+}
+
 fn Watcher.furnish_if_ready(edit self, path: Str, id: FolderId, asks: [Stamp]) {
   // An empty record never takes the place of a folder's own.
   proved require not @book.records.has(id)
@@ -47,12 +58,8 @@ fn Watcher.furnish_if_ready(edit self, path: Str, id: FolderId, asks: [Stamp]) {
       and identical(found[..], given)
   }
 
-  catalog =
-    @shelf.catalog() else return @turn_down(id, "not furnished yet: the templates can't be read")
-  if @is_unnamed(path) {
-    return @remark_on(id, :waiting, "it will be looked at when it's renamed")
-  }
-
+  catalog = @shelf.catalog() else return @list(id, :templates_unreadable(is_furnished: false))
+  if @is_unnamed(path) { return @list(id, :unnamed) }
   folder = identity.open(@root, path, id) else return
   fit = @choose(catalog, path, id, none) else {
     // It's in use as it is, so a later template mustn't move in on it.
@@ -60,7 +67,7 @@ fn Watcher.furnish_if_ready(edit self, path: Str, id: FolderId, asks: [Stamp]) {
       @census.set(id, :in_use)
     }
 
-    return @turn_down(id, "not furnished: {@why_no_template(catalog, path)}")
+    return @list(id, :no_template(@why_no_template(catalog, path)))
   }
 
   chosen = copy catalog.templates[fit.index].name
@@ -68,7 +75,7 @@ fn Watcher.furnish_if_ready(edit self, path: Str, id: FolderId, asks: [Stamp]) {
   if @is_busy(id) or arrivals.survey(folder).open_file is not none { return @hold_back(path, id) }
   found = match briefing {
     :ready(found) => found
-    :awaiting(sheet) => return @report.put_off(id, path, "not furnished yet: it needs {sheet}")
+    :awaiting(sheet) => return @list_as_awaiting(path, id, sheet)
   }
 
   // A furnishing would clear away a draft that came with a copy, though it may hold someone's work.
@@ -112,8 +119,8 @@ fn Watcher.keep_up(edit self, path: Str, record: Record, asks: [Stamp]) {
   @census.set(record.folder, :furnished)
   is_asked = asks.any(it => not record.met_requests.has(it))
   catalog = @shelf.catalog() else {
-    if not is_asked { return @report.set(:folder(record.folder), []) }
-    return @turn_down(record.folder, "not updated for now: the templates can't be read")
+    if not is_asked { return @unlist(record.folder) }
+    return @list(record.folder, :templates_unreadable(is_furnished: true))
   }
 
   kept: Str? = if path == record.path { record.template } else { none }
@@ -121,15 +128,16 @@ fn Watcher.keep_up(edit self, path: Str, record: Record, asks: [Stamp]) {
   is_by_request = is_asked and chosen is none
   if is_by_request { chosen = @choose(catalog, path, record.folder, none) }
   fit = chosen else {
-    var remark = "not kept up to date: the template {record.template} no longer applies"
-    if is_asked {
-      remark.add(", and {@why_no_template(catalog, path)}")
+    refusal: Refusal? = if is_asked {
+      :no_template(@why_no_template(catalog, path))
     } else if @tree.asking.has(record.folder) and not @census.brought(record.folder).is_empty() {
-      remark.add(", and {came_with_folder}")
+      :came_with_folder
+    } else {
+      none
     }
 
     @keep_track(record, Values(), asks)
-    return @remark_on(record.folder, :folders, remark)
+    return @list(record.folder, :template_lapsed(record.template, refusal))
   }
 
   // Until a change to the templates has been read, there's no telling whether its own still
@@ -144,7 +152,7 @@ fn Watcher.keep_up(edit self, path: Str, record: Record, asks: [Stamp]) {
     :ready(found) => @furnish(path, updated, fit, found)
     :awaiting(sheet) => {
       @keep_track(record, fit.values(path, record.date), asks)
-      @report.put_off(record.folder, path, "not updated for now: it needs {sheet}")
+      @list_as_awaiting(path, record.folder, sheet)
     }
   }
 }

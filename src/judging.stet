@@ -75,7 +75,7 @@ fn Watcher.judge_arrival(edit self, top: Str, top_id: FolderId) {
   // An inner folder needs no more turns until then, so the work doesn't grow as a copy does.
   if @is_in_newcomer(top) {
     if @was_named(top_id) or @tree.asking.has(top_id) { return @list_as_held(top, top_id) }
-    return @report.set(:folder(top_id), [])
+    return @unlist(top_id)
   }
 
   folders = @tree.folders_from(top)
@@ -147,27 +147,21 @@ fn Watcher.hold_back(edit self, top: Str, id: FolderId) {
 // The wait has no limit, so it's in the report if it keeps anything from a template, or holds up a
 // request.
 fn Watcher.list_as_held(edit self, top: Str, id: FolderId) {
-  var remark = "not furnished yet: it may be part of a copy that's still going on"
+  var warnings = CopyWarnings {}
   if @tree.asking.has(id) {
-    if @shelf.catalog()?.fits(top).is_empty() == true { remark.add(", and no template fits") }
+    warnings.none_fits = @shelf.catalog()?.fits(top).is_empty() == true
     match @warning_time(id) {
       some(time) if time > @heard_at => @agenda.call(id, time)
-      some(_) =>
-        remark.add(". Its request came with the folder, so save that again once the copy has ended")
+      some(_) => warnings.request_came_with_folder = true
       none => {}
     }
-
-    @remark_on(id, :folders, remark)
-  } else if @shelf.catalog() is some(catalog)
-      and @tree.folders_from(top).any(((path, _)) => not catalog.fits(path).is_empty()) {
-    @remark_on(id, :folders, remark)
-  } else {
-    @report.set(:folder(id), [])
   }
+
+  @list(id, :may_be_copy(warnings))
 }
 
 fn Watcher.set_standing(edit self, id: FolderId, standing: Standing) {
   @census.set(id, standing)
   _ = @newcomers.swap_remove(id)
-  @report.set(:folder(id), [])
+  @unlist(id)
 }

@@ -38,12 +38,12 @@ pub fn Report.set(edit self, subject: Subject, take lines: List<Line>) {
   if not lines.is_empty() { @lines[subject] = lines }
 }
 
-// Says why the folder at `path` has to wait. Its forms stay listed, unless it has moved.
-pub fn Report.put_off(edit self, id: FolderId, path: Str, remark: Str) {
+// Says why a folder has to wait. Its forms stay listed, unless it has moved.
+pub fn Report.put_off(edit self, id: FolderId, take why: Line) {
   forms = (@lines.get(:folder(id)) else []).filter(
-    line => line.section is :forms and names.below(line.path, path) is not none
+    line => line.section is :forms and names.below(line.path, why.path) is not none
   )
-  @set(:folder(id), forms + [Line { section: :folders, path, remark }])
+  @set(:folder(id), forms + [why])
 }
 
 pub fn describe(folder: Str, outcome: Outcome) -> List<Line> {

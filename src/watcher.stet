@@ -1,6 +1,6 @@
 // All that the watcher knows, and what it does about each folder. A change only marks the folders
 // around it as due, and they're attended to when the agenda says so.
-part asking, briefing, furnishing, judging, noticing, starting
+part asking, briefing, furnishing, judging, listing, noticing, starting
 
 import file_details
 import io
@@ -23,8 +23,9 @@ import ./names
 import ./namings { Namings }
 import ./nesting
 import ./records { Record }
+import ./remarks { CopyWarnings, NoTemplate, Refusal, Remark }
 import ./renames
-import ./report { Line, Report, Section }
+import ./report { Line, Report }
 import ./requests
 import ./restores
 import ./sheets { Reading }
@@ -111,7 +112,7 @@ pub fn Watcher.work(edit self) {
     @agenda.begin_turn(id, @heard_at)
     @attend_to(id) catch e {
       if tasks.is_canceled() { fail e }
-      @remark_on(id, :problems, "it will be tried again: {e}")
+      @list(id, :failed("{e}"))
       @agenda.call(id, Clock.monotonic() + retry_delay)
     }
 
@@ -141,11 +142,6 @@ fn Watcher.save_progress(edit self) {
 }
 
 fn Watcher.retry_later(edit self) { @retry_due = @retry_due else Clock.monotonic() + retry_delay }
-
-fn Watcher.remark_on(edit self, id: FolderId, section: Section, remark: Str) {
-  path = @tree.path_of(id) else panic("a folder that's gone has nothing to remark on")
-  @report.set(:folder(id), [Line { section, path, remark }])
-}
 
 // New templates may matter to any folder.
 fn Watcher.review_templates(edit self) {
@@ -179,7 +175,7 @@ fn Watcher.attend_to(edit self, id: FolderId) {
     @census.forget(id)
     _ = @newcomers.swap_remove(id)
     @tree.forget_request(id)
-    return @report.set(:folder(id), [])
+    return @unlist(id)
   }
 
   @census.note_path(id, path)
@@ -205,22 +201,15 @@ fn Watcher.attend_to(edit self, id: FolderId) {
     none => @judge_arrival(path, id)
     some(:fresh) => @furnish_if_ready(path, id, asks)
     some(:ordinary | :copied | :moved | :in_use) if has_request => if asks.is_empty() {
-      @remark_on(id, :folders, "not furnished: {came_with_folder}")
+      @list(id, :request_came_with_folder)
     } else {
       @furnish_if_ready(path, id, asks)
     }
-    some(:ordinary) => @report.set(:folder(id), [])
-    some(:copied) => @pass_over(path, id, "not furnished: it was copied in, or came with contents")
-    some(:moved) => @pass_over(path, id, "not furnished: it was moved in")
-    some(:in_use) => if @shelf.catalog() is some(catalog)
-        and @choose(catalog, path, id, none) is not none {
-      @remark_on(id, :folders, "not furnished: it was already in use before a template fitted it")
-    } else {
-      @report.set(:folder(id), [])
-    }
-    some(:furnished) if has_request =>
-      @turn_down(id, "not furnished: its record is missing, so a deleted form could be put back")
-    some(:furnished) => @pass_over(path, id, "not kept up to date: its record is missing")
+    some(:ordinary) => @unlist(id)
+    some(:copied) => @list(id, :copied)
+    some(:moved) => @list(id, :moved)
+    some(:in_use) => @list(id, :in_use)
+    some(:furnished) => @list(id, :record_lost(has_request))
   }
 }
 
@@ -231,15 +220,6 @@ fn Watcher.is_in_pending_step(self, path: Str, id: FolderId) -> Bool {
     inner = step.inner else return false
     if step.kind is :add { step.item.origin == :subfolder(id) } else { inner.value.folder == id }
   })
-}
-
-// Only a folder that would otherwise have got a template is worth a line.
-fn Watcher.pass_over(edit self, path: Str, id: FolderId, remark: Str) {
-  if @shelf.catalog() is some(catalog) and not catalog.fits(path).is_empty() {
-    @remark_on(id, :folders, remark)
-  } else {
-    @report.set(:folder(id), [])
-  }
 }
 
 fn Watcher.is_unnamed(self, path: Str) -> Bool {
