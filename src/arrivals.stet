@@ -50,8 +50,9 @@ pub data Arrival {
   came_with: FolderId?,  // the outermost of the new folders that it turned up in
   was_moved_in: Bool = false,
   was_named: Bool = false,  // by a person, while it was empty
-  // Those that it had as it was moved in. A copy's aren't known until it has ended.
-  requests: List<Stamp>? = none,
+  // The requests that it had as it was moved in, which go in the census when it's judged. A copy's
+  // aren't known until then.
+  brought: List<Stamp>? = none,
 }
 
 // What's known of a new folder as a person names it, or else once all around it has gone quiet.

@@ -1,6 +1,8 @@
 // Follows the requests. One doesn't change its folder's standing until it's met, so removing it is
-// all that it takes to take it back. One that came with its folder doesn't count, since it may have
-// been met before, and the forms that are missing may have been deleted.
+// all that it takes to take it back.
+//
+// Each turn asks `find_requests` whether any counts. The rest of this file keeps the census's list
+// of those that came with their folders, which `judge_arrival` begins for a copy or a move.
 part of watcher
 
 // How many settle times activity may put off a request's turn. It has to be in the report in ten.
@@ -8,10 +10,10 @@ const request_patience = 5
 
 // The tree knows only where a request may be, so each turn looks. Returns none if the folder has
 // moved.
-fn Watcher.find_requests(edit self, path: Str, id: FolderId) -> List<Stamp>? {
+fn Watcher.find_requests(edit self, path: Str, id: FolderId) -> Requests? {
   // A request that came with its folder is known as such for as long as it's found.
-  claim if succeeds and result is some(present) {
-    every it in present {
+  claim if succeeds and result is some(asked) {
+    asked.brought == @census.brought(id) and every it in asked.found {
       @census.brought(id).has(it) == (old @census).brought(id).has(it)
     }
   }
@@ -23,13 +25,17 @@ fn Watcher.find_requests(edit self, path: Str, id: FolderId) -> List<Stamp>? {
   }
 
   if found.is_empty() { @tree.forget_request(id) }
-  found
+  Requests { found, brought: @census.brought(id), met: @met_requests(id) }
+}
+
+fn Watcher.met_requests(self, id: FolderId) -> List<Stamp> {
+  @book.records.get(id)?.met_requests else []
 }
 
 // Right after a scan, this finds a hidden folder's requests too. Returns none if the folder has
 // moved.
 fn Watcher.requests_in(self, path: Str, id: FolderId) -> List<Stamp>? {
-  if not @tree.asking.has(id) { return List<Stamp>() }
+  if not @tree.may_have_request(id) { return List<Stamp>() }
   requests.all_in(try identity.open(@root, path, id))
 }
 
@@ -37,7 +43,7 @@ fn Watcher.requests_in(self, path: Str, id: FolderId) -> List<Stamp>? {
 // come with it.
 fn Watcher.discount_requests(edit self, path: Str, id: FolderId) {
   found = @requests_in(path, id) else return
-  met = @book.records.get(id)?.met_requests else []
+  met = @met_requests(id)
   @census.note_brought(id, found.filter(it => not met.has(it)))
 }
 
@@ -70,19 +76,19 @@ fn Watcher.notice_put_back(edit self, changes: [unix.Change]) {
 // worth it if the wait is long, since asking again does nothing until it's over.
 fn Watcher.warning_time(self, id: FolderId) -> MonotonicTime? {
   arrival = try @newcomers.get(id)
-  if arrival.was_named or arrival.requests?.is_empty() == true { return none }
+  if arrival.was_named or arrival.brought?.is_empty() == true { return none }
   arrival.appeared.by + @options.settle * request_patience
 }
 
 // Whether the folder needs no turns, since it was passed over and nobody has asked for its forms.
 fn Watcher.is_dormant(self, id: FolderId) -> Bool {
-  @census.standing(id) == :ordinary and not @book.records.has(id) and not @tree.asking.has(id)
+  @census.standing(id) == :ordinary and not @book.records.has(id) and not @tree.may_have_request(id)
 }
 
 // An earlier run's records are all lost, so any request may be one that it met. Meeting that again
 // would put deleted forms back.
 fn Watcher.distrust_requests(edit self) {
   for (path, id) in @tree.folders_from("") {
-    if @find_requests(path, id)?.is_empty() != true { @set_standing(id, :furnished) }
+    if @find_requests(path, id)?.status() != :absent { @set_standing(id, :furnished) }
   }
 }

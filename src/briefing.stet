@@ -122,7 +122,9 @@ fn Watcher.review_sheet(edit self, id: FolderId) {
   path = copy @tree.path_of(id) else return @forget_sheet(id)
   readers = @tree.folders_from(path)
     .map(((_, below)) => below)
-    .filter(it => @book.records.has(it) or @census.standing(it) == :fresh or @tree.asking.has(it))
+    .filter(
+      it => @book.records.has(it) or @census.standing(it) == :fresh or @tree.may_have_request(it)
+    )
   if readers.is_empty() { return @forget_sheet(id) }
   @read_sheet(path, id)
   for reader in readers { @agenda.call(reader, Clock.monotonic()) }

@@ -31,7 +31,7 @@ fn Watcher.why_no_template(self, catalog: Catalog, path: Str) -> NoTemplate {
   }
 }
 
-fn Watcher.furnish_if_ready(edit self, path: Str, id: FolderId, asks: [Stamp]) {
+fn Watcher.furnish_if_ready(edit self, path: Str, id: FolderId, asked: Requests) {
   // An empty record never takes the place of a folder's own.
   proved require not @book.records.has(id)
 
@@ -79,12 +79,12 @@ fn Watcher.furnish_if_ready(edit self, path: Str, id: FolderId, asks: [Stamp]) {
   }
 
   // A furnishing would clear away a draft that came with a copy, though it may hold someone's work.
-  if not asks.is_empty() and folder.stat(names.draft) is not none {
+  if asked.status() is :unmet and folder.stat(names.draft) is not none {
     fail folder.error(names.draft, :exists)
   }
 
   date = @options.time_zone.to_local(Clock.now()).date
-  record = Record { folder: id, path, template: chosen, date, met_requests: asks }
+  record = Record { folder: id, path, template: chosen, date, met_requests: asked.counting() }
   @book.save(record)
   @census.set(id, :furnished)
   @furnish(path, record, fit, found)
@@ -92,8 +92,9 @@ fn Watcher.furnish_if_ready(edit self, path: Str, id: FolderId, asks: [Stamp]) {
 
 // A folder keeps its template until it's renamed or moved, even if a new one would fit better. Once
 // its own no longer applies, a new request gets it another.
-fn Watcher.keep_up(edit self, path: Str, record: Record, asks: [Stamp]) {
+fn Watcher.keep_up(edit self, path: Str, record: Record, asked: Requests) {
   proved require @book.records.get(record.folder) is some(saved) and identical(saved, record)
+  proved require asked.met == record.met_requests
 
   // The folder has its real name, and its template obeys the nesting rule and goes in its record.
   claim before furnisher.furnish(_, given, template, _, _, _, _) {
@@ -112,59 +113,75 @@ fn Watcher.keep_up(edit self, path: Str, record: Record, asks: [Stamp]) {
   claim before Watcher.furnish(_, _, given, _, _) {
     path != record.path
       or given.template == record.template
-      or (asks.any(it => not record.met_requests.has(it))
+      or (asked.counting().any(it => not record.met_requests.has(it))
         and every _, item in given.items { item.is_spared })
   }
 
-  @census.set(record.folder, :furnished)
-  is_asked = asks.any(it => not record.met_requests.has(it))
+  id = record.folder
+  @census.set(id, :furnished)
+  is_asked = asked.status() is :unmet
   catalog = @shelf.catalog() else {
-    if not is_asked { return @unlist(record.folder) }
-    return @list(record.folder, :templates_unreadable(is_furnished: true))
+    return if is_asked { @list(id, :templates_unreadable(is_furnished: true)) } else { @unlist(id) }
   }
 
   kept: Str? = if path == record.path { record.template } else { none }
-  var chosen = @choose(catalog, path, record.folder, kept)
-  is_by_request = is_asked and chosen is none
-  if is_by_request { chosen = @choose(catalog, path, record.folder, none) }
-  fit = chosen else {
-    refusal: Refusal? = if is_asked {
-      :no_template(@why_no_template(catalog, path))
-    } else if @tree.asking.has(record.folder) and not @census.brought(record.folder).is_empty() {
-      :came_with_folder
-    } else {
-      none
-    }
+  if @choose(catalog, path, id, kept) is some(fit) {
+    var updated = refiled(record, path, catalog, fit)
 
-    @keep_track(record, Values(), asks)
-    return @list(record.folder, :template_lapsed(record.template, refusal))
+    // Until a change to the templates has been read, there's no telling whether its own still
+    // applies.
+    if @shelf.is_current() { updated.met_requests = asked.counting() }
+    @update(path, record, updated, fit, asked)
+  } else if is_asked and @choose(catalog, path, id, none) is some(fit) {
+    var updated = refiled(record, path, catalog, fit)
+    updated.met_requests = asked.counting()
+    updated.spare_all()
+    @update(path, record, updated, fit, asked)
+  } else {
+    remark = Remark.template_lapsed(record.template, @refusal(asked, catalog, path))
+    @keep_track(record, Values(), asked)
+    @list(id, remark)
   }
+}
 
-  // Until a change to the templates has been read, there's no telling whether its own still
-  // applies.
+// Returns the record as it's to be for a folder that's at `path`, and gets the template that fits.
+fn refiled(record: Record, path: Str, catalog: Catalog, fit: Fit) -> Record {
   var updated = Record { ..record, path }
-  if is_by_request or @shelf.is_current() { updated.met_requests = asks }
   updated.change_template(catalog.templates[fit.index].name)
   renames.follow_former(edit updated, catalog.templates)
   renames.follow_removed(edit updated.removed, catalog.templates)
-  if is_by_request { updated.spare_all() }
+  updated
+}
+
+// Furnishes the folder from `updated`, unless it has to wait for a sheet. Then `saved` stays its
+// record.
+fn Watcher.update(edit self, path: Str, saved: Record, updated: Record, fit: Fit, asked: Requests) {
   match @brief(path) {
     :ready(found) => @furnish(path, updated, fit, found)
     :awaiting(sheet) => {
-      @keep_track(record, fit.values(path, record.date), asks)
-      @list_as_awaiting(path, record.folder, sheet)
+      @keep_track(saved, fit.values(path, saved.date), asked)
+      @list_as_awaiting(path, saved.folder, sheet)
     }
   }
 }
 
+// Says why a folder's request, if it has one that isn't met, doesn't get it another template.
+fn Watcher.refusal(self, asked: Requests, catalog: Catalog, path: Str) -> Refusal? {
+  match asked.status() {
+    :unmet => :no_template(@why_no_template(catalog, path))
+    :came_with_folder => :came_with_folder
+    :absent | :met => none
+  }
+}
+
 // A folder that's left as it is may fit its template again, so its record still follows that.
-fn Watcher.keep_track(edit self, record: Record, values: Values, asks: [Stamp]) {
+fn Watcher.keep_track(edit self, record: Record, values: Values, asked: Requests) {
   claim before Ledger.save(_, saved) {
     saved.folder == record.folder and records.same_placements(saved.items, record.items)
   }
 
   catalog = @shelf.catalog() else return
-  var updated = Record { ..record, met_requests: record.met_requests.filter(it => asks.has(it)) }
+  var updated = Record { ..record, met_requests: asked.still_met() }
   if catalog.templates.first_where(it => it.name == record.template) is some(template) {
     renames.follow(edit updated, template, values)
   }

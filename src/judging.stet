@@ -11,7 +11,7 @@ fn Watcher.greet(edit self, path: Str, id: FolderId) {
   // A folder that can't be read is reported when it's judged.
   if @moves.is_from_outside(path) {
     arrival.was_moved_in = true
-    arrival.requests = @requests_in(path, id) catch _ { none }
+    arrival.brought = @requests_in(path, id) catch _ { none }
   }
 
   if @namings.has(path) and (@is_fresh_from_naming(path, id, arrival) catch _ { false }) {
@@ -64,7 +64,7 @@ fn Watcher.judge_arrival(edit self, top: Str, top_id: FolderId) {
   // A copy or a move has its requests noted as it's judged: those that it was moved in with, or
   // else all that it has.
   claim before Watcher.set_standing(watcher, id, standing) {
-    standing is :fresh or match (old @newcomers).get(id)?.requests {
+    standing is :fresh or match (old @newcomers).get(id)?.brought {
       some(stamps) => watcher.census.brought(id) == stamps
       none => last requests.all_in returned found and watcher.census.brought(id) == found
     }
@@ -74,7 +74,7 @@ fn Watcher.judge_arrival(edit self, top: Str, top_id: FolderId) {
 
   // An inner folder needs no more turns until then, so the work doesn't grow as a copy does.
   if @is_in_newcomer(top) {
-    if @was_named(top_id) or @tree.asking.has(top_id) { return @list_as_held(top, top_id) }
+    if @was_named(top_id) or @tree.may_have_request(top_id) { return @list_as_held(top, top_id) }
     return @unlist(top_id)
   }
 
@@ -99,7 +99,7 @@ fn Watcher.judge_arrival(edit self, top: Str, top_id: FolderId) {
     has_files = if arrival.was_named { @came_with_copy(arrival, named) } else { contents.has_files }
     standing = arrivals.judge(@evidence(folder, id, arrival, has_files))
     if standing is not :fresh {
-      @census.note_brought(id, arrival.requests else requests.all_in(folder))
+      @census.note_brought(id, arrival.brought else requests.all_in(folder))
     }
 
     @set_standing(id, standing)
@@ -148,7 +148,7 @@ fn Watcher.hold_back(edit self, top: Str, id: FolderId) {
 // request.
 fn Watcher.list_as_held(edit self, top: Str, id: FolderId) {
   var warnings = CopyWarnings {}
-  if @tree.asking.has(id) {
+  if @tree.may_have_request(id) {
     warnings.none_fits = @shelf.catalog()?.fits(top).is_empty() == true
     match @warning_time(id) {
       some(time) if time > @heard_at => @agenda.call(id, time)

@@ -4,7 +4,7 @@ part of watcher
 // Makes this all that the report says of the folder, or nothing if it isn't worth a line.
 fn Watcher.list(edit self, id: FolderId, remark: Remark) {
   path = @tree.path_of(id) else panic("a folder that's gone has nothing to remark on")
-  is_listed = @tree.asking.has(id) or @is_worth_a_line(remark.condition(), path, id)
+  is_listed = @tree.may_have_request(id) or @is_worth_a_line(remark.condition(), path, id)
   @report.set(:folder(id), if is_listed { [remark.line(path)] } else { [] })
 }
 

@@ -155,7 +155,7 @@ fn Watcher.stir(edit self, id: FolderId) {
 fn Watcher.note_activity(edit self, id: FolderId) {
   now = Clock.monotonic()
   @agenda.stir(id, now)
-  if @tree.asking.has(id) and not @book.records.has(id) {
+  if @tree.may_have_request(id) and not @book.records.has(id) {
     @agenda.hurry(id, now + @options.settle * request_patience)
   }
 }

@@ -20,3 +20,19 @@ test "only a plain file in the folder itself is a request" {
   folder.save("Furnish me.txt", "")
   expect all_in(folder).size == 1
 }
+
+fn stamps(inodes: [Int]) -> List<Stamp> {
+  inodes.map(inode => Stamp { inode, time: system.FileTime.from_seconds(0) })
+}
+
+fn status_of(found: [Int], brought: [Int], met: [Int]) -> Status {
+  Requests { found: stamps(found), brought: stamps(brought), met: stamps(met) }.status()
+}
+
+test "a request asks only if it's there, hasn't been met and didn't come with its folder" {
+  expect status_of([], brought: [1], met: [2]) == :absent
+  expect status_of([1], brought: [], met: [1]) == :met
+  expect status_of([1, 2], brought: [1], met: [2]) == :came_with_folder
+  expect status_of([1, 2], brought: [1], met: []) == :unmet
+  expect status_of([1, 2], brought: [], met: [1]) == :unmet
+}

@@ -14,7 +14,7 @@ pub type Tree {
   // The folders that couldn't be read, and why. They aren't in the map.
   pub readonly unreadable: Map<Text, Text> = Map(),
   // The folders that may have a request. Each stays here until it's found to have none.
-  pub readonly asking: Set<FolderId> = Set(),
+  with_request: Set<FolderId> = Set(),
 }
 
 pub fn Tree.new() -> Tree { Tree {} }
@@ -22,15 +22,17 @@ pub fn Tree.new() -> Tree { Tree {} }
 pub fn Tree.id_at(self, path: Str) -> FolderId? { @nodes.get(path)?.id }
 pub fn Tree.path_of(self, id: FolderId) -> Str? { try @paths.get(id) }
 
+pub fn Tree.may_have_request(self, id: FolderId) -> Bool { @with_request.has(id) }
+
 // Notes a file that's at `path`, or was until just now. A folder that isn't in the map yet will be
 // scanned.
 pub fn Tree.note_file(edit self, path: Str) {
   if requests.is_request_name(names.last(path)) and @id_at(names.parent(path)) is some(id) {
-    @asking.add(id)
+    @with_request.add(id)
   }
 }
 
-pub fn Tree.forget_request(edit self, id: FolderId) { @asking.swap_remove(id) }
+pub fn Tree.forget_request(edit self, id: FolderId) { @with_request.swap_remove(id) }
 
 // Returns the folder at `top` and all those below it, each before its children.
 pub fn Tree.folders_from(self, top: Str) -> List<(Text, FolderId)> {
@@ -92,7 +94,7 @@ fn Tree.scan(edit self, root: io.Folder, top: Str, edit seen: Set<FolderId>) {
       if entry.stat.kind is :folder {
         waiting.push(names.join(path, entry.name))
       } else if requests.is_request_name(entry.name) {
-        @asking.add(id)
+        @with_request.add(id)
       }
     }
   }

@@ -26,7 +26,7 @@ import ./records { Record }
 import ./remarks { CopyWarnings, NoTemplate, Refusal, Remark }
 import ./renames
 import ./report { Line, Report }
-import ./requests
+import ./requests { Requests }
 import ./restores
 import ./sheets { Reading }
 import ./shelf { Shelf }
@@ -153,7 +153,7 @@ fn Watcher.review_templates(edit self) {
 
   // What the report says of these depends on the templates, but it needn't hold up a revision.
   for id, arrival in @newcomers {
-    if arrival.was_named or @tree.asking.has(id) { @agenda.call(id, @settled_time()) }
+    if arrival.was_named or @tree.may_have_request(id) { @agenda.call(id, @settled_time()) }
   }
 }
 
@@ -193,23 +193,17 @@ fn Watcher.attend_to(edit self, id: FolderId) {
     )
   }
 
-  present = @find_requests(path, id) else return
-  asks = present.filter(it => not @census.brought(id).has(it))
-  if @book.records.get(id) is some(record) { return @keep_up(path, copy record, asks) }
-  has_request = not present.is_empty()
-  match @census.standing(id) {
-    none => @judge_arrival(path, id)
-    some(:fresh) => @furnish_if_ready(path, id, asks)
-    some(:ordinary | :copied | :moved | :in_use) if has_request => if asks.is_empty() {
-      @list(id, :request_came_with_folder)
-    } else {
-      @furnish_if_ready(path, id, asks)
-    }
-    some(:ordinary) => @unlist(id)
-    some(:copied) => @list(id, :copied)
-    some(:moved) => @list(id, :moved)
-    some(:in_use) => @list(id, :in_use)
-    some(:furnished) => @list(id, :record_lost(has_request))
+  asked = @find_requests(path, id) else return
+  if @book.records.get(id) is some(record) { return @keep_up(path, copy record, asked) }
+  match (@census.standing(id), asked.status()) {
+    (none, _) => @judge_arrival(path, id)
+    (some(:furnished), status) => @list(id, :record_lost(has_request: status is not :absent))
+    (some(:fresh), _) | (_, :unmet) => @furnish_if_ready(path, id, asked)
+    (_, :came_with_folder) => @list(id, :request_came_with_folder)
+    (some(:ordinary), _) => @unlist(id)
+    (some(:copied), _) => @list(id, :copied)
+    (some(:moved), _) => @list(id, :moved)
+    (some(:in_use), _) => @list(id, :in_use)
   }
 }
 
