@@ -170,30 +170,38 @@ fn Watcher.attend_to(edit self, id: FolderId) {
           and any it in found { not (old @census).brought(id).has(it) }))
   }
 
-  path = copy @tree.path_of(id) else {
-    if @is_busy(id) { return }  // It may be in the middle of a move.
-    @census.forget(id)
-    _ = @newcomers.swap_remove(id)
-    @tree.forget_request(id)
-    return @unlist(id)
-  }
-
+  path = copy @tree.path_of(id) else return @forget_folder(id)
   @census.note_path(id, path)
 
   // A subfolder that's made again gets its record only as that step is concluded.
   if @is_in_pending_step(path, id) { return @agenda.call(id, @settled_time()) }
+  if not @finish_own_step(path, id) { return }
+  asked = @find_requests(path, id) else return
+  @act_on(path, id, asked)
+}
 
-  // A step that was cut short is finished even if no template applies now, since its draft may hold
-  // someone's work.
+// Forgets a folder that's no longer in the tree. Its record is kept, in case it comes back.
+fn Watcher.forget_folder(edit self, id: FolderId) {
+  if @is_busy(id) { return }  // It may be in the middle of a move.
+  @census.forget(id)
+  _ = @newcomers.swap_remove(id)
+  @tree.forget_request(id)
+  @unlist(id)
+}
+
+// A step that was cut short is finished even if no template applies now, since its draft may hold
+// someone's work. Returns false if it can't be, because the folder has moved.
+fn Watcher.finish_own_step(edit self, path: Str, id: FolderId) -> Bool {
   if @book.records.get(id) is some(record) and record.pending is not none {
-    _ = workbench.finish_pending_step(
-      identity.open(@root, path, id) else return,
-      copy record,
-      edit @book,
-    )
+    folder = identity.open(@root, path, id) else return false
+    _ = workbench.finish_pending_step(folder, copy record, edit @book)
   }
 
-  asked = @find_requests(path, id) else return
+  true
+}
+
+// Chooses what a folder gets: an update, a judgment, its first furnishing or a line in the report.
+fn Watcher.act_on(edit self, path: Str, id: FolderId, asked: Requests) {
   if @book.records.get(id) is some(record) { return @keep_up(path, copy record, asked) }
   match (@census.standing(id), asked.status()) {
     (none, _) => @judge_arrival(path, id)
