@@ -89,6 +89,6 @@ fn Watcher.is_dormant(self, id: FolderId) -> Bool {
 // would put deleted forms back.
 fn Watcher.distrust_requests(edit self) {
   for (path, id) in @tree.folders_from("") {
-    if @find_requests(path, id)?.status() != :absent { @set_standing(id, :furnished) }
+    if @find_requests(path, id)?.status() != :absent { @set_standing(id, :needs_record) }
   }
 }

@@ -9,10 +9,14 @@ import ./names
 pub type Standing =
   | ordinary  // It was there before the first run, or the first version passed it over.
   | fresh     // Someone made it, and it's waiting for a name that a template fits.
-  | furnished
+  // It was furnished, or may have been before the records were lost. Without a record it gets
+  // nothing, since any form that's missing may have been deleted.
+  | needs_record
   | copied
   | moved
   | in_use  // Someone made it, and it was put to use with no template.
+
+pub Standing is Bytes { needs_record as "furnished" }
 
 data Saved {
   root: FolderId,

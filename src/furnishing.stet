@@ -86,7 +86,7 @@ fn Watcher.furnish_if_ready(edit self, path: Str, id: FolderId, asked: Requests)
   date = @options.time_zone.to_local(Clock.now()).date
   record = Record { folder: id, path, template: chosen, date, met_requests: asked.counting() }
   @book.save(record)
-  @census.set(id, :furnished)
+  @census.set(id, :needs_record)
   @furnish(path, record, fit, found)
 }
 
@@ -118,7 +118,7 @@ fn Watcher.keep_up(edit self, path: Str, record: Record, asked: Requests) {
   }
 
   id = record.folder
-  @census.set(id, :furnished)
+  @census.set(id, :needs_record)
   is_asked = asked.status() is :unmet
   catalog = @shelf.catalog() else {
     return if is_asked { @list(id, :templates_unreadable(is_furnished: true)) } else { @unlist(id) }

@@ -205,7 +205,7 @@ fn Watcher.act_on(edit self, path: Str, id: FolderId, asked: Requests) {
   if @book.records.get(id) is some(record) { return @keep_up(path, copy record, asked) }
   match (@census.standing(id), asked.status()) {
     (none, _) => @judge_arrival(path, id)
-    (some(:furnished), status) => @list(id, :record_lost(has_request: status is not :absent))
+    (some(:needs_record), status) => @list(id, :record_lost(has_request: status is not :absent))
     (some(:fresh), _) | (_, :unmet) => @furnish_if_ready(path, id, asked)
     (_, :came_with_folder) => @list(id, :request_came_with_folder)
     (some(:ordinary), _) => @unlist(id)
