@@ -156,6 +156,9 @@ fn refiled(record: Record, path: Str, catalog: Catalog, fit: Fit) -> Record {
 // Furnishes the folder from `updated`, unless it has to wait for a sheet. Then `saved` stays its
 // record.
 fn Watcher.update(edit self, path: Str, saved: Record, updated: Record, fit: Fit, asked: Requests) {
+  proved require @book.records.get(updated.folder) is some(it)
+    and records.same_placements(updated.items, it.items)
+
   match @brief(path) {
     :ready(found) => @furnish(path, updated, fit, found)
     :awaiting(sheet) => {

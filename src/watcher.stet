@@ -202,6 +202,8 @@ fn Watcher.finish_own_step(edit self, path: Str, id: FolderId) -> Bool {
 
 // Chooses what a folder gets: an update, a judgment, its first furnishing or a line in the report.
 fn Watcher.act_on(edit self, path: Str, id: FolderId, asked: Requests) {
+  proved require asked.met == @met_requests(id)
+
   if @book.records.get(id) is some(record) { return @keep_up(path, copy record, asked) }
   match (@census.standing(id), asked.status()) {
     (none, _) => @judge_arrival(path, id)
