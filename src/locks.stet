@@ -5,6 +5,16 @@ import ./names
 
 // Returns none if another watcher is running on `top`, or on a folder above or below it.
 pub fn take_tree(top: Path, root: io.Folder) -> List<io.Lock>? {
+  // Above the root, no file is read and no folder is listed. It only looks for a watcher's two
+  // names.
+  claim never uses files except [
+    io.real_path,
+    io.Folder.open_to_read,
+    io.Folder.lock,
+    io.Folder.exists,
+  ]
+  claim before io.Folder.exists(_, name) { name == names.templates or name == names.state }
+
   var locks = List<io.Lock>(), above = copy top
   for _ in 0..io.real_path(top).trim_suffix("/").count("/") {
     above = "{above}/.."

@@ -2,6 +2,7 @@
 //
 // Watches ROOT, and fills each new folder below it from a template in ROOT/Templates.
 import cli
+import file_details
 import file_watch { TreeWatch }
 import io
 import sockets
@@ -35,6 +36,44 @@ claim never uses files except [
   io.Folder.lock,
   furnisher.furnish,
   workbench.finish_pending_step,
+]
+
+// The locks need `may read anything` in package.stet, so this is what confines reading. Only the
+// first four take a path. The rest work on what's already open, and no name can lead out of a
+// Folder.
+claim never uses files except [
+  system.time_zone,
+  locks.take_tree,
+  io.Folder.open_to_edit,
+  file_watch.watch_tree,
+  TreeWatch.next,
+  FileInfo.id_of,
+  file_details.metadata_of,
+  file_details.set_metadata,
+  io.Folder.subfolder,
+  io.Folder.exists,
+  io.Folder.stat,
+  io.Folder.list,
+  io.Folder.list_names,
+  io.Folder.walk,
+  io.Folder.read,
+  io.Folder.read_text,
+  io.Folder.open,
+  io.Folder.is_open_for_writing,
+  io.Folder.save,
+  io.Folder.stage,
+  io.Folder.create_new,
+  io.Folder.make_folders,
+  io.Folder.rename,
+  io.Folder.rename_new,
+  io.Folder.swap,
+  io.Folder.remove,
+  io.Folder.remove_folder_if_empty,
+  io.Folder.sync,
+  io.File.read_with,
+  io.File.add,
+  io.File.sync,
+  io.File.close,
 ]
 
 // A record is given up only when Linux says that its folder was removed.
@@ -73,6 +112,10 @@ fn next_changes(edit watch: TreeWatch, due: MonotonicTime?) -> (List<unix.Change
 }
 
 fn serve(top: Path, options: watcher.Options) -> u8 {
+  // The only tree that's opened or watched is the one that was named.
+  claim before io.Folder.open_to_edit(path) { identical(path, top) }
+  claim before file_watch.watch_tree(path, _) { identical(path, top) }
+
   root = io.Folder.open_to_edit(top) catch e { return io.report(2, "furnish: {e}") }
   if root.stat(names.templates)?.kind != :folder {
     return io.report(2, "furnish: {top.display()} has no folder called Templates")
