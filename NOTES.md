@@ -76,7 +76,7 @@ None.
   next start is taken for a furnished one whose record is lost, so its requests are refused (rule 2).
 - A request isn't met while the folder has a .furnish-draft, as a copy may, since that would be
   removed (rule 10). That's under Problems.
-- It counts as contents when a new folder is judged, but it doesn't put a fresh folder in use.
+- A request counts as contents when a new folder is judged, but it doesn't put a fresh folder in use.
 - In a folder that's being kept up to date it's already met, and brings nothing back. So it isn't
   listed, even if it came back with that folder from outside ROOT.
 - In a folder whose template no longer applies, a new request gets the template that fits now. What
@@ -100,9 +100,9 @@ None.
 - A file that already has a form's name stands in for that form from then on, even in a fresh folder.
 - A form that someone renames or moves counts as deleted. A deleted subfolder isn't put back, even
   for a new form.
-- A form that's open for writing waits until it's closed. So does one of which Linux won't say, as on
-  a network mount, and one that has any of three lock files beside it: LibreOffice's `.~lock.NAME#`,
-  Microsoft Office's `~$NAME` and Vim's `.NAME.swp`.
+- A form that's open for writing waits until it's closed. So does one of which Linux won't say, as
+  on a network mount, and one that has any of three lock files beside it: LibreOffice's
+  `.~lock.NAME#`, Microsoft Office's `~$NAME` and Vim's `.NAME.swp`.
 - A subfolder is renamed with everything in it, once nothing in it is open. It's removed only if
   empty. One that a person made before the template had it keeps its name, and is in the report.
 - A subfolder that someone makes in place of one of the template's is taken for that one.
@@ -138,7 +138,7 @@ None.
   mended.
 
 **Nested templates**
-- A subfolder that they both give is one subfolder, and passes from one to another as a form does.
+- A subfolder that two templates give is one subfolder, and passes between them as a form does.
 - A template that renames a shared form leaves the file to the others, and gets a new one under the
   new name. But if the form was edited or deleted, it gets none, and that's in the report.
 - A shared subfolder stays where it is with people's files, and the template that renames it gets a
@@ -179,4 +179,5 @@ None.
   restored one at its old path. A single folder that's restored counts as a copy.
 - Which tree a watcher is on goes by where its ROOT leads. One that a link in ROOT points to is a
   separate tree, since that link isn't followed.
-- A damaged record stops the watcher from starting. A folder whose record is lost is left as it is.
+- A damaged record or census stops the watcher from starting, until it's restored or removed. A
+  folder whose record is lost is left as it is.
