@@ -113,7 +113,7 @@ fn Watcher.keep_up(edit self, path: Str, record: Record, asked: Requests) {
   claim before Watcher.furnish(_, _, given, _, _) {
     path != record.path
       or given.template == record.template
-      or (asked.counting().any(it => not record.met_requests.has(it))
+      or (asked.found.any(it => not asked.brought.has(it) and not record.met_requests.has(it))
         and every _, item in given.items { item.is_spared })
   }
 
